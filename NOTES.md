@@ -1,0 +1,33 @@
+# Notes
+
+## Open questions
+The brief leaves these open. Each says what the app does until the owner decides otherwise.
+
+- **Is the shadda an optional mark?** It's treated as one, since print usually leaves it out. So عِلْم and عَلَّمَ count as one word.
+- **Should a missing hamza, ة for ه, ى for ي, or the article ال be ignored too?** They aren't, since they're spelling and not vowel marks. So أمة and امة count as two words, and so do دولة and الدولة.
+- **Does allowing a pair last for ever?** It lasts while the two terms stay on that word. If they part and meet again, on any word, the editor is asked again.
+- **Is a new vowel mark, or new guidance, a change of ruling?** It is, so the queries go back. Translators copy the exact spelling into the book.
+- **Does a new editor inherit the notes?** No. They stay private to whoever wrote them.
+
+## Rules that always hold
+
+### Who may see and do what
+- **Someone who isn't on a book** sees nothing of it and can't change it, even if they edit other books.
+- **A translator** on a book reads its glossary, its rulings and everyone's queries. They ask in their own name, withdraw their own query until it's answered, and confirm rulings on their own queries.
+- **A book's editor** reads the same. Only they rule, allow a pair, look after the list of terms, and choose the translators.
+- **An admin** says who is an editor, sees every book's title and editor, and can hand a book to another editor.
+- Nobody but its writer can read or change a private note, or tell that there is one.
+
+### Rulings
+- Two terms in one book never share a word unless the editor has expressly allowed that pair. Three terms on one word are three pairs.
+- Vowel marks and stretching never make two renderings count as different words.
+- Comparing never alters a spelling. A proposal and a ruling are kept exactly as they were typed.
+- A ruling is never edited or erased. It's replaced by the next one, and stays in the term's history.
+
+### Confirmations
+- When a ruling is changed, everyone who asked about that term gets their query back to confirm.
+- A confirmation of an old ruling never counts for its replacement, even if the wording later changes back.
+- Only the translator who asked can confirm, and only the ruling that's in force.
+- What a translator asked is never rewritten, and an answered query is never removed.
+
+## Other rules that a user would notice
