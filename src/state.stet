@@ -1,12 +1,11 @@
 // What the server saves, and the rules that it follows. Rows are held in memory, and each change is
 // synced to a log on disk before the reply is sent.
-part rules
-
 import server/members
 import server/saved_state { Tx }
 import server/store
 import ./book { Book }
 import ./roles { Role }
+import ./rules
 
 // A form shows the message that follows each `where`.
 pub type UserName = Text
@@ -44,11 +43,21 @@ pub State is saved_state.Stored {
   keeps_jobs = true
   staff_role = Role.editor.rank()  // The lowest rank for an export that takes `Staff`.
 
+  // This runs after every change, and if a rule is broken, nothing is saved. Each `proved require`
+  // also has `stet prove` show that no mutation can break that rule.
   fn rules(before: State, after: State, edit tx: Tx) {
-    // A new table won't compile until it's listed here. Give it its rules in rules.stet.
+    // A new table won't compile until it's listed here. Give it a rule too.
     State { names: _, books: _ } = after
 
-    name_rules(before, after, edit tx)
-    book_rules(before, after, edit tx)
+    tx.guard_rule(
+      "only staff can set someone else's name",
+      rules.names_are_set_by_owner_or_staff(before, after, tx),
+    )
+
+    kept_books = tx.keeps_rule(
+      "only an editor opens a book, and only they change it",
+      rules.books_are_kept_by_their_editors(before, after, tx),
+    )
+    proved require kept_books
   }
 }
