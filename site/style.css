@@ -19,9 +19,12 @@ h1 { font-size: 2rem }
   font: 1rem/1 var(--font-arabic);
 }
 
+.open-book { padding: .5rem .75rem; font: italic 1.1rem/1.3 var(--font-heading); overflow-wrap: anywhere; white-space: normal }
+
 /* The list of books */
 .shelf { display: grid; gap: 1rem; grid-template-columns: repeat(auto-fill, minmax(min(19rem, 100%), 1fr)) }
-.book { border-inline-start: .5rem solid var(--primary); background: var(--paper) }
+.book { border-inline-start: .5rem solid var(--primary); background: var(--paper); color: inherit; text-decoration: none }
+.book h2 { font-size: 1.5rem }
 
 /* Signing in */
 .welcome {

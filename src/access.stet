@@ -3,21 +3,53 @@
 import calls
 import server/backend { User }
 import ./book { Book }
+import ./roles { Role }
 import ./state { State }
 
 // Someone who works on a book. Only this module can make one, so no export can skip the test.
-pub check Member { pub readonly id: Text, pub readonly book_id: Text, pub readonly book: Book }
-
-// Someone who isn't on a book is told the same as if it didn't exist.
-pub fn member(db: State, user: User, book_id: Str) -> Member {
-  if db.books.get(book_id) is some(found) and found.editor_id == user.id {
-    return Member { id: user.id, book_id, book: found }
-  }
-
-  fail calls.not_found("That book isn't one of yours. Ask its editor to add you.")
+pub check Member {
+  pub readonly id: Text,
+  pub readonly book_id: Text,
+  pub readonly book: Book,
+  pub readonly is_editor: Bool,
 }
 
-// The ids of the books that the user works on.
+// Someone who isn't on a book is told the same as if it didn't exist.
+const not_your_book = "That book isn't one of yours. Ask its editor to add you."
+
+pub fn member(db: State, user: User, book_id: Str) -> Member {
+  claim if succeeds {
+    result.book_id == book_id
+      and (db.is_editor(book_id, user.id) or db.seats.has((book_id, user.id)))
+  }
+
+  found = db.books.get(book_id) else fail calls.not_found(not_your_book)
+  is_editor = found.editor_id == user.id and user.role >= Role.editor.rank()
+  if not is_editor and not db.seats.has((book_id, user.id)) { fail calls.not_found(not_your_book) }
+  Member { id: user.id, book_id, book: found, is_editor }
+}
+
+pub fn editor(db: State, user: User, book_id: Str) -> Member {
+  found = member(db, user, book_id)
+  if not found.is_editor { fail calls.forbidden("Only the book's editor can do that.") }
+  found
+}
+
+// The ids of the books that the user works on, newest first.
 pub fn book_ids(db: State, user: User) -> List<Text> {
-  db.books.all_with_key(it => it.editor, user.id).keys()
+  var ids = db.seats.all_with_key(it => it.translator, user.id).keys().map(key => key.0)
+  if user.role >= Role.editor.rank() {
+    for id in db.books.all_with_key(it => it.editor, user.id).keys() {
+      if not ids.has(id) { ids.push(id) }
+    }
+  }
+
+  ids.sorted().reversed()
+}
+
+// The key of one of the book's rows.
+pub fn Member.key(self, id: Str) -> (Text, Text) { (@book_id, id) }
+
+pub fn Member.translator_ids(self, db: State) -> List<Text> {
+  db.seats.all().under(@book_id).keys().map(key => key.1)
 }

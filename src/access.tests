@@ -1,24 +1,36 @@
 import server/access_test { Customer }
-import server/scenarios { anonymous }
+import server/scenarios { TestClient, anonymous }
 import server/two_worlds
 import ./account { joined, signed_in }
+import ./books
+import ./team
 import ./main { play }
 import ./people { invited }
 
-// This fails if a user can see or change what's another's, or use what's only for staff. It finds
-// each export by itself, so keep it when you replace the example. If the app is meant to share
-// something, list that here.
-test "each route keeps users apart" with scenarios {
+// These fail if a user can see or change what's another's, or use what their role may not. They
+// find each export by themselves. One is about accounts, and the other has every other route.
+test "each route for accounts keeps users apart" with scenarios {
   set_time_limit(5m)
   access_test.run(play, set_up_users, [
     :shared("/_calls/account/join"),
     :shared("/_calls/reset/*"),
+    :untested("/* except {account_routes}"),
   ])
 }
 
-// The test above lets a `:shared` route send anything. This one plays a scene twice, changing only
-// a secret, and fails if any route then sends an outsider something different. Copy it for each
-// thing that your app hides, such as a private title or a bid.
+test "each other route keeps books apart, and translators from the editor's work" with scenarios {
+  set_time_limit(5m)
+  access_test.run(play, set_up_book, [:untested(account_routes)])
+}
+
+// Opening a book is here because the second test needs each team to have just one.
+const account_routes = """
+  /_calls/account/* /_calls/people/* /_calls/reset/* /_calls/session /_calls/sign_out
+  /_calls/books/open
+  """
+
+// The tests above let a `:shared` route send anything. This one plays a scene twice, changing only
+// a secret, and fails if any route then sends an outsider something different.
 test "only staff can tell what a member's email address is" with scenarios {
   set_time_limit(5m)
   two_worlds.run(play, worlds => {
@@ -51,5 +63,23 @@ fn set_up_users(name: Str) -> Customer {
     staff_only: ["/_calls/people/*", "/_calls/books/open"],
     refused: [(signed_out, "/_calls/account/my_name"), (clerk, only_for_admins)],
     leavers: [(leaver, admin.new_call(Server.people.set_disabled(leaver_id, true)))],
+  }
+}
+
+const only_for_editors = """
+  /_calls/* except /_calls/account/* /_calls/reset/* /_calls/session /_calls/sign_out
+  /_calls/books/mine /_calls/books/one /_calls/team/list
+  """
+
+fn set_up_book(name: Str) -> Customer {
+  ((editor, _), translator) = (invited("editor-{name}", :editor), joined(name))
+  (leaver, leaver_id) = invited("left-{name}")
+  book = editor.send(Server.books.open(books.Details { title: "{name}'s book", author: name }))
+  for who in ["{name}", "left-{name}"] { editor.send(Server.team.add(book, "{who}@example.com")) }
+
+  Customer {
+    people: [copy editor, copy translator],
+    refused: [(translator, only_for_editors)],
+    leavers: [(leaver, editor.new_call(Server.team.remove(book, leaver_id)))],
   }
 }

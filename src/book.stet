@@ -7,3 +7,6 @@ pub type Title = Text
 pub type Author = Text where it.char_count() <= 120, "Keep the author's name to 120 characters."
 
 pub data Book { title: Title, author: Author, editor_id: Text }
+
+// A translator's place on a book's team.
+pub data Seat { since: Moment }

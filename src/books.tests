@@ -1,6 +1,7 @@
 import test_tabs { css }
 import server/scenarios
 import ./account { joined }
+import ./cast { Cast }
 import ./main { play }
 import ./people { invited }
 
@@ -23,5 +24,19 @@ test "a translator can't open a book" with scenarios, test_tabs {
     expect not rami.open_tab("/").is_visible("New book")
     opening = Server.books.open(Details { title: "Mine", author: "" })
     expect rami.send(opening) fails e and e.kind is :forbidden
+  })
+}
+
+test "only the editor retitles a book" with scenarios, test_tabs {
+  play(() => {
+    desk = Cast()
+    tab = desk.hala.open_tab("/books/{desk.book}/team")
+    tab.type("Title", "Nations")
+    tab.click("Save details")
+    saved = desk.rami.send(Server.books.one(desk.book)).details
+    expect saved == Details { title: "Nations", author: "E. M. Hart" }
+
+    change = Edit.of(saved, Details { title: "Mine", author: "" })
+    expect desk.rami.send(Server.books.retitle(desk.book, change)) fails e and e.kind is :forbidden
   })
 }

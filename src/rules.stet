@@ -16,3 +16,7 @@ pub fn books_are_kept_by_their_editors(before: State, after: State, tx: Tx) -> B
     is_own and previous.editor_id == tx.user_id
   })
 }
+
+pub fn teams_are_chosen_by_editors(before: State, after: State, tx: Tx) -> Bool {
+  after.seats.all_changes(before.seats, (key, _, _) => before.is_editor(key.0, tx.user_id))
+}

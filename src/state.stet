@@ -3,7 +3,7 @@
 import server/members
 import server/saved_state { Tx }
 import server/store
-import ./book { Book }
+import ./book { Book, Seat }
 import ./roles { Role }
 import ./rules
 
@@ -17,13 +17,25 @@ pub BookIndexes is store.Indexes<Text, Book> {
   fn add_keys(edit self, _id: Text, row: Book) { @editor.add(row.editor_id) }
 }
 
+pub data SeatIndexes { translator: store.Index<Text> }
+
+pub SeatIndexes is store.Indexes<(Text, Text), Seat> {
+  fn add_keys(edit self, key: (Text, Text), _row: Seat) { @translator.add(key.1) }
+}
+
 pub type State {
   // By user id. Show these to others, and not email addresses.
   pub names: store.Table<Text, UserName> = store.Table(),
   pub books: store.Table<Text, Book, store.InMemory, BookIndexes> = store.Table(),  // by id
+  // By book and translator.
+  pub seats: store.Table<(Text, Text), Seat, store.InMemory, SeatIndexes> = store.Table(),
 }
 
 pub State is store.Tables
+
+pub fn State.is_editor(self, book_id: Str, user_id: Str) -> Bool {
+  @books.get(book_id) is some(found) and found.editor_id == user_id
+}
 
 pub const database = saved_state.Database<State>.new()
 
@@ -47,7 +59,7 @@ pub State is saved_state.Stored {
   // also has `stet prove` show that no mutation can break that rule.
   fn rules(before: State, after: State, edit tx: Tx) {
     // A new table won't compile until it's listed here. Give it a rule too.
-    State { names: _, books: _ } = after
+    State { names: _, books: _, seats: _ } = after
 
     tx.guard_rule(
       "only staff can set someone else's name",
@@ -59,5 +71,11 @@ pub State is saved_state.Stored {
       rules.books_are_kept_by_their_editors(before, after, tx),
     )
     proved require kept_books
+
+    kept_teams = tx.keeps_rule(
+      "only a book's editor chooses its translators",
+      rules.teams_are_chosen_by_editors(before, after, tx),
+    )
+    proved require kept_teams
   }
 }

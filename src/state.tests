@@ -2,10 +2,12 @@
 // rule were weakened or removed.
 
 const halas_book = Book { title: "The Long Nation", author: "", editor_id: "hala" }
+const seat = Seat { since: Moment.epoch() }
 
 fn sample() -> State {
   var db = State {}
   db.books.insert("book", halas_book)
+  for name in ["rami", "nour"] { db.seats.insert(("book", name), seat) }
   db
 }
 
@@ -42,4 +44,10 @@ test "only its editor retitles a book, and nobody removes one" {
   retitled = Book { ..halas_book, title: "Nations" }
   expect is_allowed(user, db => db.books.put("book", retitled)) == (user == "hala")
   expect not is_allowed(user, db => db.books.remove("book"))
+}
+
+test "only a book's editor chooses its translators" {
+  user = each("hala", "omar", "rami", "admin")
+  expect is_allowed(user, db => db.seats.put(("book", "omar"), seat)) == (user == "hala")
+  expect is_allowed(user, db => db.seats.remove(("book", "nour"))) == (user == "hala")
 }

@@ -1,5 +1,6 @@
 // The first screen, which lists the books that someone works on.
 import icons { Icon }
+import router
 import widgets/dialog
 import ../../src/account
 import ../../src/books { Summary }
@@ -37,10 +38,19 @@ view BooksScreen() at "/" in HomeLayout {
 }
 
 view BookCard(summary: Summary) {
-  <article class="card book">
-    <h2 dir="auto">{summary.details.title}</h2>
-    <p class="muted">"Edited by " <bdi>{summary.editor}</bdi></p>
-  </article>
+  <a class="card stack book" href="/books/{summary.id}/team" aria-label={summary.details.title}>
+    <hgroup>
+      <h2 dir="auto">{summary.details.title}</h2>
+      <p dir="auto">{summary.details.author}</p>
+    </hgroup>
+    <p class="muted">
+      if summary.is_editor {
+        "You edit this book"
+      } else {
+        "Edited by " <bdi>{summary.editor}</bdi>
+      }
+    </p>
+  </a>
 }
 
 view NewBookDialog(on.close) {
@@ -48,8 +58,8 @@ view NewBookDialog(on.close) {
     <h2>"Open a book"</h2>
     <form
       on.submit={
-        _ = await Server.books.open(form)
-        on.close()
+        id = await Server.books.open(form)
+        router.push("/books/{id}/team")
       }
     >
       <Field label="Title" name="title" dir="auto" required autofocus/>

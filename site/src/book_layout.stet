@@ -1,0 +1,24 @@
+// Goes around the screens of one book.
+import icons { Icon }
+import ../../src/account
+import ../../src/books
+import ./layout { AccountMenu, Brand, Layout, NavLink }
+
+pub view BookLayout(book_id: Text, children: view()) at "/books/{book_id}" in Layout {
+  live name = await Server.account.my_name()
+  live book = await Server.books.one(book_id)
+
+  task live { await Server.follow_changes() }
+
+  <div class="shell side">
+    <header>
+      <Brand/>
+      <nav>
+        <p class="open-book wide-only" dir="auto">{@book.details.title}</p>
+        <NavLink href="/books/{book_id}/team"><Icon name={icons.users}/>"Team"</NavLink>
+      </nav>
+      <AccountMenu name={@name}/>
+    </header>
+    <main class="flow">children()</main>
+  </div>
+}
