@@ -4,7 +4,7 @@ import calls
 import server/backend { User }
 import ./book { Book }
 import ./roles { Role }
-import ./state { State }
+import ./state { Key, State }
 
 // Someone who works on a book. Only this module can make one, so no export can skip the test.
 pub check Member {
@@ -48,7 +48,7 @@ pub fn book_ids(db: State, user: User) -> List<Text> {
 }
 
 // The key of one of the book's rows.
-pub fn Member.key(self, id: Str) -> (Text, Text) { (@book_id, id) }
+pub fn Member.key(self, id: Str) -> Key { (@book_id, id) }
 
 pub fn Member.translator_ids(self, db: State) -> List<Text> {
   db.seats.all().under(@book_id).keys().map(key => key.1)

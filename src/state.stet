@@ -6,10 +6,14 @@ import server/store
 import ./book { Book, Seat }
 import ./roles { Role }
 import ./rules
+import ./term { Term }
 
 // A form shows the message that follows each `where`.
 pub type UserName = Text
   where not it.is_blank() and it.char_count() <= 100, "Enter a name of up to 100 characters."
+
+// A book's id, and then the id of something in that book.
+pub type Key = (Text, Text)
 
 pub data BookIndexes { editor: store.Index<Text> }
 
@@ -19,8 +23,18 @@ pub BookIndexes is store.Indexes<Text, Book> {
 
 pub data SeatIndexes { translator: store.Index<Text> }
 
-pub SeatIndexes is store.Indexes<(Text, Text), Seat> {
-  fn add_keys(edit self, key: (Text, Text), _row: Seat) { @translator.add(key.1) }
+pub SeatIndexes is store.Indexes<Key, Seat> {
+  fn add_keys(edit self, key: Key, _row: Seat) { @translator.add(key.1) }
+}
+
+// Each key is a book's id, and then the term's name or word as it's compared.
+pub data TermIndexes { name: store.Index<(Text, Text)>, word: store.Index<(Text, Text)> }
+
+pub TermIndexes is store.Indexes<Key, Term> {
+  fn add_keys(edit self, key: Key, row: Term) {
+    @name.add_unique((key.0, term.name_key(row.name)))
+    if row.word() is some(word) { @word.add((key.0, word)) }
+  }
 }
 
 pub type State {
@@ -28,13 +42,34 @@ pub type State {
   pub names: store.Table<Text, UserName> = store.Table(),
   pub books: store.Table<Text, Book, store.InMemory, BookIndexes> = store.Table(),  // by id
   // By book and translator.
-  pub seats: store.Table<(Text, Text), Seat, store.InMemory, SeatIndexes> = store.Table(),
+  pub seats: store.Table<Key, Seat, store.InMemory, SeatIndexes> = store.Table(),
+  // By book and id.
+  pub terms: store.Table<Key, Term, store.InMemory, TermIndexes> = store.Table(),
 }
 
 pub State is store.Tables
 
 pub fn State.is_editor(self, book_id: Str, user_id: Str) -> Bool {
   @books.get(book_id) is some(found) and found.editor_id == user_id
+}
+
+// The ids of the book's terms that land on `word`.
+pub fn State.terms_on(self, book_id: Str, word: Str) -> List<Text> {
+  claim every id: Text {
+    result.has(id) == (@terms.row((book_id, id))?.word() == word)
+  }
+
+  keys = @terms.all_with_key(it => it.word, (book_id, word)).keys()
+  prove every key in keys { key.0 == book_id and @terms.row(key)?.word() == word }
+  keys.map(key => key.1)
+}
+
+// Whether two terms are on one word, and the editor has allowed that. The later ruling says so.
+pub fn State.share_by_permission(self, book_id: Str, first_id: Str, second_id: Str) -> Bool {
+  first = @terms.get((book_id, first_id)) else return false
+  second = @terms.get((book_id, second_id)) else return false
+  first.word() == second.word()
+    and (first.may_share_with(second_id) or second.may_share_with(first_id))
 }
 
 pub const database = saved_state.Database<State>.new()
@@ -59,7 +94,7 @@ pub State is saved_state.Stored {
   // also has `stet prove` show that no mutation can break that rule.
   fn rules(before: State, after: State, edit tx: Tx) {
     // A new table won't compile until it's listed here. Give it a rule too.
-    State { names: _, books: _, seats: _ } = after
+    State { names: _, books: _, seats: _, terms: _ } = after
 
     tx.guard_rule(
       "only staff can set someone else's name",
@@ -77,5 +112,26 @@ pub State is saved_state.Stored {
       rules.teams_are_chosen_by_editors(before, after, tx),
     )
     proved require kept_teams
+
+    kept_rulings = tx.keeps_rule(
+      "only a book's editor rules on its terms",
+      rules.terms_are_kept_by_editors(before, after, tx),
+    )
+    proved require kept_rulings
+
+    kept_history = tx.keeps_rule(
+      "a ruling is never edited or erased",
+      rules.rulings_are_only_added(before, after),
+    )
+    proved require kept_history
+  }
+
+  // These run after every change too, and a new release tests them on the rows that it starts with.
+  fn invariants(before: State, after: State, edit checks: saved_state.Checks) {
+    kept_words = checks.keeps_rule(
+      "two terms share a word only if the editor has allowed that pair",
+      rules.shared_words_are_allowed(before, after),
+    )
+    proved require kept_words
   }
 }

@@ -4,10 +4,19 @@
 const halas_book = Book { title: "The Long Nation", author: "", editor_id: "hala" }
 const seat = Seat { since: Moment.epoch() }
 
+fn ruling_of(wording: term.Wording, shares_with: List<Text> = []) -> term.Ruling {
+  term.Ruling { wording, guidance: "", shares_with, editor_id: "hala", given_at: Moment.epoch() }
+}
+
+fn put_term(edit db: State, name: term.Name, rulings: List<term.Ruling>) {
+  db.terms.put(("book", name), Term { name, rulings })
+}
+
 fn sample() -> State {
   var db = State {}
   db.books.insert("book", halas_book)
   for name in ["rami", "nour"] { db.seats.insert(("book", name), seat) }
+  put_term(edit db, "science", [ruling_of("معرفة"), ruling_of("عِلْم")])
   db
 }
 
@@ -50,4 +59,24 @@ test "only a book's editor chooses its translators" {
   user = each("hala", "omar", "rami", "admin")
   expect is_allowed(user, db => db.seats.put(("book", "omar"), seat)) == (user == "hala")
   expect is_allowed(user, db => db.seats.remove(("book", "nour"))) == (user == "hala")
+}
+
+test "a translator may raise a term, but only the editor rules on it" {
+  user = each("hala", "omar", "rami", "admin")
+  expect is_allowed(user, db => put_term(edit db, "flag", [])) == (user is "hala" | "rami")
+  expect is_allowed(user, db => put_term(edit db, "flag", [ruling_of("راية")])) == (user == "hala")
+}
+
+test "a ruling is never edited or erased" {
+  (first, second) = (ruling_of("معرفة"), ruling_of("عِلْم"))
+  expect is_allowed("hala", db => put_term(edit db, "science", [first, second, ruling_of("علم")]))
+  expect not is_allowed("hala", db => put_term(edit db, "science", [first, ruling_of("علم")]))
+  expect not is_allowed("hala", db => put_term(edit db, "science", [first]))
+  expect not is_allowed("hala", db => db.terms.remove(("book", "science")))
+}
+
+test "two terms share a word only if the editor has allowed that pair" {
+  expect is_allowed("hala", db => put_term(edit db, "flag", [ruling_of("عَلَم", ["science"])]))
+  unallowed = ruling_of("عَلَم", each([], ["flag"], ["banner"]))
+  expect not is_allowed("hala", db => put_term(edit db, "flag", [unallowed]))
 }

@@ -65,6 +65,7 @@ view AddTranslator(book_id: Text) {
     not person.is_disabled and text_search.contains("{person.name} {person.email}", @typed)
   })
 
+  // allow(unchecked-edit): The form only suggests addresses, and replaces nothing.
   <form
     class="card"
     on.submit={

@@ -1,0 +1,60 @@
+// Giving a ruling, which is the only way that a term comes to have a word.
+import calls
+import ../share/arabic
+import ./state { State }
+import ./term { Remark, Ruling, Term, Wording }
+
+// `allowed` has the ids of the terms that the editor has ticked, to let this one share their word.
+pub data Decision { wording: Wording, guidance: Remark, allowed: List<Text> }
+
+// The ids of the book's other terms that are ruled to have the same word as `wording`.
+pub fn rivals(db: State, book_id: Str, term_id: Str, wording: Str) -> List<Text> {
+  db.terms_on(book_id, arabic.bare(wording)).filter(id => id != term_id)
+}
+
+pub fn give(
+  edit db: State,
+  book_id: Str,
+  term_id: Str,
+  decision: Decision,
+  editor_id: Str,
+  now: Moment,
+) {
+  // The spelling is saved as it was given.
+  claim if succeeds {
+    db.terms.row((book_id, term_id))?.ruling()?.wording == decision.wording
+  }
+
+  // No pair is recorded as allowed unless the editor ticked it now, or had allowed it already.
+  claim every id: Text {
+    if succeeds and db.terms.row((book_id, term_id))?.may_share_with(id) == true {
+      decision.allowed.has(id) or (old db).share_by_permission(book_id, term_id, id)
+    }
+  }
+
+  var ruled = db.terms.get((book_id, term_id)) else fail calls.not_found()
+  if ruled.ruling() is some(current)
+      and current.wording == decision.wording
+      and current.guidance == decision.guidance {
+    fail calls.invalid("That's the ruling already.", field: "wording")
+  }
+
+  shares_with = rivals(db, book_id, term_id, decision.wording)
+  refused = shares_with.first_where(id => {
+    not decision.allowed.has(id) and not db.share_by_permission(book_id, term_id, id)
+  })
+
+  if refused is some(id) { fail clash(db, book_id, id) }
+
+  Decision { wording, guidance, .. } = decision
+  ruled.rulings.push(Ruling { wording, guidance, shares_with, editor_id, given_at: now })
+  db.terms.put((book_id, term_id), ruled)
+}
+
+fn clash(db: State, book_id: Str, rival_id: Str) -> calls.CallError {
+  rival = db.terms.get((book_id, rival_id)) else panic("the index has just found it")
+  calls.invalid(
+    "“{rival.name}” already has this word. Allow the pair, or choose other wording.",
+    field: "wording",
+  )
+}

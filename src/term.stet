@@ -1,0 +1,40 @@
+// A term of a book, and the rulings that its editor has given on it.
+import unicode
+import ../share/arabic
+
+pub type Name = Text
+  where not it.is_blank() and it.char_count() <= 80, "Enter a term of up to 80 characters."
+
+// It's kept just as it was typed, with its vowel marks and stretching.
+pub type Wording = Text
+  where arabic.has_letter(it) and it.char_count() <= 120,
+    "Enter Arabic wording, of up to 120 characters."
+
+pub type Remark = Text where it.char_count() <= 1_000, "Keep this to 1,000 characters."
+
+pub data Ruling {
+  wording: Wording,
+  guidance: Remark,
+  // The ids of the terms that already had this word, each of which the editor allowed to share it.
+  shares_with: List<Text>,
+  editor_id: Text,
+  given_at: Moment,
+}
+
+// The rulings are numbered from 1, oldest first, and the last one is in force.
+pub data Term { name: Name, rulings: List<Ruling> = [] }
+
+pub fn Term.ruling(self) -> Ruling? { @rulings.last() }
+
+// This is 0 until the first ruling.
+pub fn Term.ruling_number(self) -> Size { @rulings.size }
+
+// The word that the term lands on, as it's compared.
+pub fn Term.word(self) -> Text? { arabic.bare((try @rulings.last()).wording) }
+
+pub fn Term.may_share_with(self, other_id: Str) -> Bool {
+  @rulings.last() is some(current) and current.shares_with.has(other_id)
+}
+
+// "Civil  Society" and "civil society" are one term.
+pub fn name_key(name: Str) -> Text { unicode.name_key(unicode.words(name).join(" ")) }
