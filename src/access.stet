@@ -5,6 +5,7 @@ import server/backend { User }
 import ./book { Book }
 import ./roles { Role }
 import ./state { Key, State }
+import ./term { Term }
 
 // Someone who works on a book. Only this module can make one, so no export can skip the test.
 pub check Member {
@@ -52,4 +53,17 @@ pub fn Member.key(self, id: Str) -> Key { (@book_id, id) }
 
 pub fn Member.translator_ids(self, db: State) -> List<Text> {
   db.seats.all().under(@book_id).keys().map(key => key.1)
+}
+
+pub fn Member.terms(self, db: State) -> List<(Text, Term)> {
+  db.terms.all().under(@book_id).map(row => (row.key().1, row.value()))
+}
+
+pub fn Member.term(self, db: State, id: Str) -> Term {
+  db.terms.get(@key(id)) else fail calls.not_found("That term isn't in this book's glossary.")
+}
+
+pub fn Member.id_of_term(self, db: State, name: Str) -> Text? {
+  (key, _) = try db.terms.find(it => it.name, (@book_id, term.name_key(name)))
+  key.1
 }

@@ -3,6 +3,9 @@ import server/scenarios { TestClient, anonymous }
 import server/two_worlds
 import ./account { joined, signed_in }
 import ./books
+import ./cast { Cast }
+import ./glossary
+import ./terms
 import ./team
 import ./main { play }
 import ./people { invited }
@@ -68,7 +71,8 @@ fn set_up_users(name: Str) -> Customer {
 
 const only_for_editors = """
   /_calls/* except /_calls/account/* /_calls/reset/* /_calls/session /_calls/sign_out
-  /_calls/books/mine /_calls/books/one /_calls/team/list
+  /_calls/books/mine /_calls/books/one /_calls/team/list /_calls/glossary/list
+  /_calls/terms/one /_calls/terms/rivals
   """
 
 fn set_up_book(name: Str) -> Customer {
@@ -76,6 +80,11 @@ fn set_up_book(name: Str) -> Customer {
   (leaver, leaver_id) = invited("left-{name}")
   book = editor.send(Server.books.open(books.Details { title: "{name}'s book", author: name }))
   for who in ["{name}", "left-{name}"] { editor.send(Server.team.add(book, "{who}@example.com")) }
+
+  desk = Cast { book, hala: editor, rami: translator, nour: leaver }
+  desk.rule("{name}'s science", "عِلْم")
+  _ = translator.send(Server.terms.rivals(book, "flag", "علم"))
+  editor.send(Server.glossary.remove(book, desk.term_id("slip"), calls.Seen.of("slip")))
 
   Customer {
     people: [copy editor, copy translator],

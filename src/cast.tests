@@ -1,9 +1,14 @@
 // The people and the book that most scenes begin with.
+import calls { ExportCall, Seen }
 import server/scenarios { TestClient }
 import ./account { joined }
 import ./books { Details }
 import ./people { invited }
+import ./glossary
+import ./ruling { Decision }
 import ./team
+import ./term { Name, Remark, Wording }
+import ./terms { Dossier }
 
 // Hala edits the book, and Rami and Nour translate it.
 pub data Cast { book: Text, hala: TestClient, rami: TestClient, nour: TestClient }
@@ -20,4 +25,33 @@ pub fn Cast.take_off(self, name: Str) {
   translators = @hala.send(Server.team.list(@book))
   leaver = translators.first_where(it => it.name == name) else panic("not on the team")
   @hala.send(Server.team.remove(@book, leaver.id))
+}
+
+// This adds the term if it's new.
+pub fn Cast.term_id(self, name: Name) -> Text { @hala.send(Server.glossary.add(@book, name)) }
+
+pub fn Cast.dossier(self, name: Name) -> Dossier {
+  @hala.send(Server.terms.one(@book, @term_id(name)))
+}
+
+// The call that would rule on the term as it stands now. `allowed` has other terms' names.
+pub fn Cast.ruling(
+  self,
+  name: Name,
+  wording: Wording,
+  allowed: List<Name> = [],
+  guidance: Remark = "",
+) -> ExportCall<()> {
+  decision = Decision { wording, guidance, allowed: allowed.map(it => @term_id(it)) }
+  Server.terms.rule(@book, Seen.of(@dossier(name).matter), decision)
+}
+
+pub fn Cast.rule(
+  self,
+  name: Name,
+  wording: Wording,
+  allowed: List<Name> = [],
+  guidance: Remark = "",
+) {
+  @hala.send(@ruling(name, wording, allowed, guidance))
 }

@@ -5,6 +5,8 @@ import ./account
 import ./account_mail
 import ./books
 import ./team
+import ./glossary
+import ./terms
 import ./people
 import ./reset
 import ./state { database }
@@ -23,6 +25,8 @@ pub fn add(edit router: backend.Router) {
   people.add_routes(edit router)
   reset.add_routes(edit router)
   team.add_routes(edit router)
+  glossary.add_routes(edit router)
+  terms.add_routes(edit router)
   backend.add_sign_out(edit router, database)
   router.background(() => account_mail.send_codes(database))
   router.background(() => account_mail.send_links(database))

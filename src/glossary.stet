@@ -1,0 +1,95 @@
+// A book's list of terms.
+import calls { Edit, Seen }
+import fields
+import server/backend { Tx, User }
+import ../share/arabic
+import ./access { Member }
+import ./ruling
+import ./state { State }
+import ./term { Name, Term }
+
+// `wording` is empty until there's a ruling. `word` is the same without its marks, to search in.
+pub data Entry {
+  key id: Text,
+  name: Text,
+  wording: Text,
+  word: Text,
+  guidance: Text,
+  shares_with: Text,
+}
+
+pub Entry is fields.Fields
+
+// A term that's ruled to have the same word as some other wording.
+pub data Rival { key id: Text, name: Text, wording: Text }
+
+export query list(user: User, db: State, book_id: Text) -> List<Entry> {
+  member = access.member(db, user, book_id)
+  member.terms(db).map(((id, saved)) => entry(db, member, id, saved))
+}
+
+fn entry(db: State, member: Member, id: Str, saved: Term) -> Entry {
+  wording = saved.ruling()?.wording else ""
+  Entry {
+    id,
+    name: saved.name,
+    wording,
+    word: arabic.bare(wording),
+    guidance: saved.ruling()?.guidance else "",
+    shares_with: rivals_of(db, member, id, wording).map(it => it.name).join(", "),
+  }
+}
+
+pub fn rivals_of(db: State, member: Member, term_id: Str, wording: Str) -> List<Rival> {
+  ruling.rivals(db, member.book_id, term_id, wording).map(id => {
+    rival = member.term(db, id)
+    Rival {
+      id,
+      name: rival.name,
+      wording: rival.ruling()?.wording else panic("a rival has a ruling"),
+    }
+  })
+}
+
+// For a term that the editor wants to settle before anyone asks.
+export mutation add(user: User, edit db: State, edit tx: Tx, book_id: Text, name: Name) -> Text {
+  editor = access.editor(db, user, book_id)
+  find_or_add(edit db, edit tx, editor, name)
+}
+
+// Returns the term's id.
+pub fn find_or_add(edit db: State, edit tx: Tx, member: Member, name: Name) -> Text {
+  if member.id_of_term(db, name) is some(known_id) { return known_id }
+  id = tx.new_id()
+  db.terms.insert(member.key(id), Term { name })
+  id
+}
+
+export mutation respell(
+  user: User,
+  edit db: State,
+  book_id: Text,
+  term_id: Text,
+  change: Edit<Name>,
+) -> Name {
+  editor = access.editor(db, user, book_id)
+  saved = editor.term(db, term_id)
+  name = change.over(saved.name)
+  if editor.id_of_term(db, name) is some(holder) and holder != term_id {
+    fail calls.invalid("The glossary already has that term.")
+  }
+
+  db.terms.put(editor.key(term_id), Term { ..saved, name })
+  name
+}
+
+export mutation remove(user: User, edit db: State, book_id: Text, term_id: Text, name: Seen<Text>) {
+  editor = access.editor(db, user, book_id)
+  saved = editor.term(db, term_id)
+  name.check_unchanged(saved.name)
+  if saved.ruling_number() > 0 {
+    fail calls.invalid("A term that has a ruling can't be removed.")
+  }
+
+  db.terms.remove(editor.key(term_id))
+}

@@ -1,0 +1,36 @@
+import server/scenarios
+import ./cast { Cast }
+import ./main { play }
+
+test "a term is listed once, whatever its capitals and spaces" with scenarios {
+  play(() => {
+    desk = Cast()
+    expect desk.term_id("Civil society") == desk.term_id(" civil  SOCIETY ")
+    expect desk.rami.send(Server.glossary.list(desk.book)).map(it => it.name) == ["Civil society"]
+  })
+}
+
+test "a term can be respelled, but not as another term" with scenarios {
+  play(() => {
+    desk = Cast()
+    desk.rule("sovereinty", "سيادة")
+    (id, _) = (desk.term_id("sovereinty"), desk.term_id("state"))
+    expect desk.hala.send(
+      Server.glossary.respell(desk.book, id, Edit.of("sovereinty", "State"))
+    ) fails e and e.message == "The glossary already has that term."
+
+    _ = desk.hala.send(Server.glossary.respell(desk.book, id, Edit.of("sovereinty", "sovereignty")))
+    expect desk.dossier("sovereignty").rulings.map(it => it.wording) == ["سيادة"]
+  })
+}
+
+test "only a term with no ruling can be removed" with scenarios {
+  play(() => {
+    desk = Cast()
+    desk.rule("state", "دولة")
+    desk.hala.send(Server.glossary.remove(desk.book, desk.term_id("stat"), Seen.of("stat")))
+    removing = Server.glossary.remove(desk.book, desk.term_id("state"), Seen.of("state"))
+    expect desk.hala.send(removing) fails e and e.message.contains("has a ruling")
+    expect desk.rami.send(Server.glossary.list(desk.book)).map(it => it.name) == ["state"]
+  })
+}
