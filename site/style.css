@@ -26,6 +26,16 @@ h1 { font-size: 2rem }
 .book { border-inline-start: .5rem solid var(--primary); background: var(--paper); color: inherit; text-decoration: none }
 .book h2 { font-size: 1.5rem }
 
+/* A term and its rulings */
+.term { font: 600 1.15rem var(--font-heading) }
+.prose { white-space: pre-line; overflow-wrap: anywhere }
+.dossier { display: flex; flex-wrap: wrap; align-items: start; gap: 2rem }
+.dossier > div { flex: 3 1 24rem; min-width: 0 }
+.dossier > aside { flex: 2 1 19rem; min-width: 0 }
+.in-force { display: grid; gap: .5rem; justify-items: center; padding: 1.5rem; border-radius: var(--radius); background: var(--paper); text-align: center }
+.headword { font-size: 3rem; overflow-wrap: anywhere }
+.clash .stack { --gap: .25rem }
+
 /* Signing in */
 .welcome {
   display: grid; grid-template-columns: repeat(auto-fit, minmax(min(20rem, 100%), 1fr)); gap: 3rem;

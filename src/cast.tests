@@ -55,3 +55,5 @@ pub fn Cast.rule(
 ) {
   @hala.send(@ruling(name, wording, allowed, guidance))
 }
+
+pub fn Cast.term_path(self, name: Name) -> Text { "/books/{@book}/terms/{@term_id(name)}" }

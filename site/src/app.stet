@@ -6,6 +6,8 @@ import ./layout { Layout }
 import ./account_screen
 import ./books_screen
 import ./team_screen
+import ./glossary_screen
+import ./term_screen
 import ./people_screen
 import ./reset_screens
 import ./sign_in { Welcome }

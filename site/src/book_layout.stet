@@ -15,6 +15,7 @@ pub view BookLayout(book_id: Text, children: view()) at "/books/{book_id}" in La
       <Brand/>
       <nav>
         <p class="open-book wide-only" dir="auto">{@book.details.title}</p>
+        <NavLink href="/books/{book_id}/glossary"><Icon name={icons.book_a}/>"Glossary"</NavLink>
         <NavLink href="/books/{book_id}/team"><Icon name={icons.users}/>"Team"</NavLink>
       </nav>
       <AccountMenu name={@name}/>

@@ -1,0 +1,75 @@
+// Every term of a book, with its ruling.
+import icons { Icon }
+import router
+import extra/data_table { DataTable }
+import widgets/dialog
+import ../../src/books
+import ../../src/glossary { Entry }
+import ./book_layout { BookLayout }
+import ./layout { Field }
+import ./wording { Arabic }
+
+const columns = [
+  data_table.column("name", "Term"),
+  data_table.column("wording", "Arabic", cell_class: "card-top", also_shows: ["word"]),
+  data_table.column("guidance", "Guidance", sortable: false, cell_class: "wrap"),
+  data_table.column("shares_with", "Shares its word with", cell_class: "wrap"),
+]
+
+view GlossaryScreen(book_id: Text) at "/books/{book_id}/glossary" in BookLayout {
+  live book = await Server.books.one(book_id)
+  live entries = await Server.glossary.list(book_id)
+  live table = data_table.table(@entries, entry => entry.id, columns, default_sort: "name")
+  var is_adding = false
+
+  <title>"Glossary · {@book.details.title}"</title>
+  <header>
+    <hgroup>
+      <h1>"Glossary"</h1>
+      <p>
+        "{@entries.size.with_noun("term", "terms")}, {@entries.count(it => not it.wording.is_empty())} with a ruling"
+      </p>
+    </hgroup>
+    if @book.is_editor {
+      <button class="primary" on.click={@is_adding = true}>
+        <Icon name={icons.plus}/>"Add a term"
+      </button>
+    }
+  </header>
+  <DataTable
+    table={@table}
+    label="Glossary"
+    empty="A term is listed here once someone asks about it."
+  >
+    view cell(entry, field) {
+      match field {
+        "name" => <a class="row-link term" dir="auto" href="/books/{book_id}/terms/{entry.id}">
+          {entry.name}
+        </a>
+        "wording" => <Arabic text={entry.wording}/>
+        else => <bdi>{@table.cell_text(entry, field)}</bdi>
+      }
+    }
+  </DataTable>
+  if @is_adding {
+    <NewTermDialog book_id={book_id} on.close={@is_adding = false}/>
+  }
+}
+
+view NewTermDialog(book_id: Text, on.close) {
+  <dialog.Dialog aria-label="New term" on.close={on.close()}>
+    <h2>"Settle a term before anyone asks"</h2>
+    <form
+      on.submit={
+        id = await Server.glossary.add(book_id, form)
+        router.push("/books/{book_id}/terms/{id}")
+      }
+    >
+      <Field label="Source term" name="name" dir="auto" autocomplete="off" required autofocus/>
+      <footer>
+        <button type="button" on.click={on.close()}>"Cancel"</button>
+        <button class="primary">"Go on to the ruling"</button>
+      </footer>
+    </form>
+  </dialog.Dialog>
+}

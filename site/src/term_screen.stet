@@ -1,0 +1,73 @@
+// Everything about one term. This is where the editor rules.
+import widgets/relative_time { RelativeTime }
+import ../../src/books
+import ../../src/terms { Dossier, GivenRuling }
+import ./book_layout { BookLayout }
+import ./ruling_form { RulingForm }
+import ./term_tools { TermTools }
+import ./wording { Arabic }
+
+view TermScreen(book_id: Text, term_id: Text) at "/books/{book_id}/terms/{term_id}" in BookLayout {
+  live book = await Server.books.one(book_id)
+  live dossier = await Server.terms.one(book_id, term_id)
+
+  <title>"{@dossier.matter.name} · {@book.details.title}"</title>
+  <header>
+    <h1 dir="auto">{@dossier.matter.name}</h1>
+    if @book.is_editor { <TermTools book_id={book_id} dossier={@dossier}/> }
+  </header>
+  <div class="dossier">
+    <div class="stack">
+      <RulingInForce book_id={book_id} dossier={@dossier}/>
+      if @dossier.rulings.size > 1 {
+        <h2>"Earlier rulings"</h2>
+        <ul class="list history">
+          for given in @dossier.rulings[1..] { <EarlierRuling given={given}/> }
+        </ul>
+      }
+    </div>
+    if @book.is_editor {
+      <aside class="stack"><RulingForm book_id={book_id} dossier={@dossier}/></aside>
+    }
+  </div>
+}
+
+view RulingInForce(book_id: Text, dossier: Dossier) {
+  <div class="in-force">
+    if dossier.rulings.first() is some(current) {
+      <Arabic class="headword" text={current.wording}/>
+      if not current.guidance.is_empty() { <p class="prose" dir="auto">{current.guidance}</p> }
+      for other in dossier.shares_with {
+        <p class="sharing">
+          "Allowed to share its word with "
+          <a href="/books/{book_id}/terms/{other.id}">{other.name}</a>
+        </p>
+      }
+      <Signature given={current}/>
+    } else {
+      <p class="muted">"There's no ruling on this term yet."</p>
+    }
+  </div>
+}
+
+view EarlierRuling(given: GivenRuling) {
+  <li>
+    <div>
+      <p class="prose" dir="auto">{given.guidance}</p>
+      <Signature given={given}/>
+      if not given.allowed_with.is_empty() {
+        <small>"Shared its word with {given.allowed_with.join(", ")}"</small>
+      }
+    </div>
+    <Arabic text={given.wording}/>
+  </li>
+}
+
+view Signature(given: GivenRuling) {
+  <small class="muted">
+    "Ruling {given.number} · "
+    <bdi>{given.editor}</bdi>
+    " · "
+    <RelativeTime at={given.given_at} is_past={true}/>
+  </small>
+}

@@ -1,0 +1,29 @@
+// Showing and typing Arabic wording.
+import icons { Icon }
+
+// Its direction is kept apart from the text around it, so punctuation doesn't change sides.
+pub view Arabic(text: Str, ...bdi) {<bdi lang="ar" dir="rtl" ...>{text}</bdi>}
+
+pub view WordingField(label: Str, edit typed: Text, ...input) {
+  <div>
+    <label>
+      {label}
+      <input
+        lang="ar"
+        dir="rtl"
+        autocomplete="off"
+        spellcheck="false"
+        required
+        value={edit @typed}
+        ...
+      />
+    </label>
+  </div>
+}
+
+pub view ClashWarning(children: view()) {
+  <div class="alert warning clash" role="status">
+    <Icon name={icons.triangle_alert}/>
+    <div class="stack">children()</div>
+  </div>
+}

@@ -1,0 +1,87 @@
+// What the editor sees and does, through the page.
+import test_tabs { css }
+import server/scenarios
+import ./cast { Cast }
+import ./main { play }
+
+with scenarios, test_tabs
+
+test "the editor is warned of a clash, and has to allow the pair" {
+  play(() => {
+    desk = Cast()
+    desk.rule("science", "عِلْم")
+    tab = desk.hala.open_tab("/books/{desk.book}/glossary")
+    tab.click("Add a term")
+    tab.type("Source term", "flag")
+    tab.click("Go on to the ruling")
+    tab.type("Arabic wording", "راية")
+    expect tab.count(css(".clash")) == 0
+
+    tab.type("Arabic wording", "عَـلَم")
+    expect tab.texts(css(".clash p")) == ["“science” is already عِلْم"]
+    tab.click("Give the ruling")
+    expect tab.is_visible(
+      "“science” already has this word. Allow the pair, or choose other wording."
+    )
+
+    tab.click("Let “flag” and “science” share it")
+    tab.click("Give the ruling")
+    expect tab.texts(css(".headword")) == ["عَـلَم"]
+    expect tab.texts(css(".sharing")) == ["Allowed to share its word with science"]
+    expect tab.count(css(".clash")) == 0
+
+    tab.click("science")
+    expect tab.texts(css(".sharing")) == ["Allowed to share its word with flag"]
+  })
+}
+
+test "a changed ruling goes into the history, once, even if the reply is lost" {
+  play(() => {
+    desk = Cast()
+    desk.rule("state", "حالة")
+    desk.rule("state", "ولاية")
+    tab = desk.hala.open_tab(desk.term_path("state"))
+    tab.type("Arabic wording", "دولة")
+    tab.set_network(:lost_reply(1))
+    tab.click("Change the ruling")
+    test_tabs.wait(30s)
+    expect tab.texts(css(".headword")) == ["دولة"]
+    expect tab.has_text(css(".in-force"), "Ruling 3")
+    expect tab.texts(css(".history [lang=ar]")) == ["ولاية", "حالة"]
+  })
+}
+
+test "the glossary is in order, and is searched without marks or stretching" {
+  play(() => {
+    desk = Cast()
+    desk.rule("state", "دولة")
+    desk.rule("science", "عِلْم")
+    desk.rule("flag", "عَـلَم", allowed: ["science"])
+    _ = desk.term_id("nation")
+    tab = desk.rami.open_tab("/books/{desk.book}/glossary")
+    expect tab.is_visible("4 terms, 3 with a ruling")
+    expect tab.texts(css("tbody .term")) == ["flag", "nation", "science", "state"]
+    expect tab.texts(css("tbody tr > :nth-child(2)")) == ["عَـلَم", "", "عِلْم", "دولة"]
+    expect tab.texts(css("tbody tr > :nth-child(4)")) == ["science", "", "flag", ""]
+
+    for typed in ["علم", "عُلم", "علـــم"] {
+      tab.type(css("input[type=search]"), typed)
+      test_tabs.wait(1s)
+      expect tab.texts(css("tbody .term")) == ["flag", "science"]
+    }
+  })
+}
+
+test "the editor respells a term, and removes it" {
+  play(() => {
+    desk = Cast()
+    tab = desk.hala.open_tab(desk.term_path("stat"))
+    tab.click("Respell")
+    tab.type("Source term", "state")
+    tab.click("Save")
+    expect tab.texts(css("h1")) == ["state"]
+    tab.click("Remove")
+    tab.click("Remove it")
+    expect tab.is_visible("0 terms, 0 with a ruling")
+  })
+}
