@@ -91,5 +91,9 @@ export mutation remove(user: User, edit db: State, book_id: Text, term_id: Text,
     fail calls.invalid("A term that has a ruling can't be removed.")
   }
 
+  if db.queries.count_by(it => it.term, editor.key(term_id)) > 0 {
+    fail calls.invalid("Someone has asked about this term, so it can't be removed.")
+  }
+
   db.terms.remove(editor.key(term_id))
 }

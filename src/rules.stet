@@ -1,5 +1,6 @@
 // The tests behind `State.rules`. Each is given the data as it was before a change and after it.
 import server/saved_state { Tx }
+import ./query { Query }
 import ./roles { Role }
 import ./state { State }
 
@@ -46,4 +47,64 @@ pub fn shared_words_are_allowed(before: State, after: State) -> Bool {
     after.terms_on(book_id, word)
       .all(other => other == id or after.share_by_permission(book_id, id, other))
   })
+}
+
+pub fn questions_are_their_askers(before: State, after: State, tx: Tx) -> Bool {
+  after.queries.all_changes(before.queries, (key, old_query, new_query) => {
+    changed = new_query else return true
+    previous =
+      old_query else return changed.asker_id == tx.user_id and before.seats.has((key.0, tx.user_id))
+    changed.asker_id == previous.asker_id and changed.question == previous.question
+  })
+}
+
+pub fn answered_queries_stay(before: State, after: State, tx: Tx) -> Bool {
+  after.queries.all_changes(before.queries, (key, old_query, new_query) => {
+    previous = old_query else return true
+    new_query is not none
+      or (previous.asker_id == tx.user_id and is_waiting(before, key.0, previous))
+  })
+}
+
+pub fn answers_are_the_editors(before: State, after: State, tx: Tx) -> Bool {
+  after.queries.all_changes(before.queries, (key, old_query, new_query) => {
+    changed = new_query else return true
+    previous = old_query else return is_waiting(after, key.0, changed) and changed.reply.is_empty()
+    is_as_it_was = changed.term_id == previous.term_id
+      and changed.first_ruling == previous.first_ruling
+      and changed.reply == previous.reply
+    is_as_it_was or (before.is_editor(key.0, tx.user_id) and is_waiting(before, key.0, previous))
+  })
+}
+
+fn is_waiting(db: State, book_id: Str, asked: Query) -> Bool {
+  db.ruling_number(book_id, asked.term_id) is some(number) and number < asked.first_ruling
+}
+
+pub fn confirmations_are_current(before: State, after: State, tx: Tx) -> Bool {
+  after.queries.all_changes(before.queries, (key, old_query, new_query) => {
+    changed = new_query else return true
+    number = changed.confirmed_ruling else return true
+    if old_query?.confirmed_ruling == number and old_query?.term_id == changed.term_id {
+      return true
+    }
+
+    changed.asker_id == tx.user_id
+      and after.ruling_number(key.0, changed.term_id) is some(in_force)
+      and number == in_force
+  })
+}
+
+pub fn queries_follow_their_terms(before: State, after: State) -> Bool {
+  none_is_ahead = after.queries.all_changes(before.queries, (key, _, new_query) => {
+    changed = new_query else return true
+    in_force = after.ruling_number(key.0, changed.term_id) else return false
+    changed.first_ruling <= in_force + 1 and (changed.confirmed_ruling else 0) <= in_force
+  })
+
+  none_is_orphaned = after.terms.all_changes(before.terms, (key, _, new_term) => {
+    new_term is not none or after.queries.count_by(it => it.term, key) == 0
+  })
+
+  none_is_ahead and none_is_orphaned
 }

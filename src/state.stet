@@ -4,6 +4,7 @@ import server/members
 import server/saved_state { Tx }
 import server/store
 import ./book { Book, Seat }
+import ./query { Query }
 import ./roles { Role }
 import ./rules
 import ./term { Term }
@@ -37,20 +38,33 @@ pub TermIndexes is store.Indexes<Key, Term> {
   }
 }
 
+pub data QueryIndexes { term: store.Index<Key>, asker: store.Index<Key> }
+
+pub QueryIndexes is store.Indexes<Key, Query> {
+  fn add_keys(edit self, key: Key, row: Query) {
+    @term.add((key.0, row.term_id))
+    @asker.add((key.0, row.asker_id))
+  }
+}
+
 pub type State {
   // By user id. Show these to others, and not email addresses.
   pub names: store.Table<Text, UserName> = store.Table(),
   pub books: store.Table<Text, Book, store.InMemory, BookIndexes> = store.Table(),  // by id
-  // By book and translator.
   pub seats: store.Table<Key, Seat, store.InMemory, SeatIndexes> = store.Table(),
-  // By book and id.
   pub terms: store.Table<Key, Term, store.InMemory, TermIndexes> = store.Table(),
+  pub queries: store.Table<Key, Query, store.InMemory, QueryIndexes> = store.Table(),
 }
 
 pub State is store.Tables
 
 pub fn State.is_editor(self, book_id: Str, user_id: Str) -> Bool {
   @books.get(book_id) is some(found) and found.editor_id == user_id
+}
+
+// Returns none if there's no such term.
+pub fn State.ruling_number(self, book_id: Str, term_id: Str) -> Size? {
+  @terms.get((book_id, term_id))?.ruling_number()
 }
 
 // The ids of the book's terms that land on `word`.
@@ -94,7 +108,7 @@ pub State is saved_state.Stored {
   // also has `stet prove` show that no mutation can break that rule.
   fn rules(before: State, after: State, edit tx: Tx) {
     // A new table won't compile until it's listed here. Give it a rule too.
-    State { names: _, books: _, seats: _, terms: _ } = after
+    State { names: _, books: _, seats: _, terms: _, queries: _ } = after
 
     tx.guard_rule(
       "only staff can set someone else's name",
@@ -124,6 +138,30 @@ pub State is saved_state.Stored {
       rules.rulings_are_only_added(before, after),
     )
     proved require kept_history
+
+    kept_askers = tx.keeps_rule(
+      "only a book's translator asks, and what they asked is never rewritten",
+      rules.questions_are_their_askers(before, after, tx),
+    )
+    proved require kept_askers
+
+    kept_queries = tx.keeps_rule(
+      "only its asker withdraws a query, and only until it's answered",
+      rules.answered_queries_stay(before, after, tx),
+    )
+    proved require kept_queries
+
+    kept_answers = tx.keeps_rule(
+      "only the editor answers or refiles a query, and only while it waits",
+      rules.answers_are_the_editors(before, after, tx),
+    )
+    proved require kept_answers
+
+    kept_confirmations = tx.keeps_rule(
+      "only its asker confirms a query, and only the ruling in force",
+      rules.confirmations_are_current(before, after, tx),
+    )
+    proved require kept_confirmations
   }
 
   // These run after every change too, and a new release tests them on the rows that it starts with.
@@ -133,5 +171,11 @@ pub State is saved_state.Stored {
       rules.shared_words_are_allowed(before, after),
     )
     proved require kept_words
+
+    kept_numbers = checks.keeps_rule(
+      "a query's term exists, and its next ruling will reach the query",
+      rules.queries_follow_their_terms(before, after),
+    )
+    proved require kept_numbers
   }
 }

@@ -4,6 +4,22 @@
 const halas_book = Book { title: "The Long Nation", author: "", editor_id: "hala" }
 const seat = Seat { since: Moment.epoch() }
 
+const waiting = Query {
+  term_id: "science",
+  asker_id: "rami",
+  question: query.Question {
+    sentence: "It is a science.",
+    place: "",
+    proposal: "عِلْم",
+    comment: "",
+  },
+  asked_at: Moment.epoch(),
+  first_ruling: 3,
+}
+
+// Rami confirmed the first of the term's two rulings.
+const sent_back = Query { ..waiting, first_ruling: 1, confirmed_ruling: 1 }
+
 fn ruling_of(wording: term.Wording, shares_with: List<Text> = []) -> term.Ruling {
   term.Ruling { wording, guidance: "", shares_with, editor_id: "hala", given_at: Moment.epoch() }
 }
@@ -12,11 +28,15 @@ fn put_term(edit db: State, name: term.Name, rulings: List<term.Ruling>) {
   db.terms.put(("book", name), Term { name, rulings })
 }
 
+fn put_query(edit db: State, id: Str, row: Query) { db.queries.put(("book", id), row) }
+
 fn sample() -> State {
   var db = State {}
   db.books.insert("book", halas_book)
   for name in ["rami", "nour"] { db.seats.insert(("book", name), seat) }
   put_term(edit db, "science", [ruling_of("معرفة"), ruling_of("عِلْم")])
+  put_query(edit db, "waiting", waiting)
+  put_query(edit db, "sent back", sent_back)
   db
 }
 
@@ -79,4 +99,49 @@ test "two terms share a word only if the editor has allowed that pair" {
   expect is_allowed("hala", db => put_term(edit db, "flag", [ruling_of("عَلَم", ["science"])]))
   unallowed = ruling_of("عَلَم", each([], ["flag"], ["banner"]))
   expect not is_allowed("hala", db => put_term(edit db, "flag", [unallowed]))
+}
+
+test "only a book's translator asks, and what they asked is never rewritten" {
+  user = each("hala", "rami", "nour")
+  expect is_allowed(user, db => put_query(edit db, "new", waiting)) == (user == "rami")
+  expect not is_allowed("omar", db => put_query(edit db, "new", Query {
+    ..waiting,
+    asker_id: "omar",
+  }))
+
+  unvowelled = Query { ..waiting, question: query.Question { ..waiting.question, proposal: "علم" } }
+  expect not is_allowed(user, db => put_query(edit db, "waiting", unvowelled))
+}
+
+test "only its asker withdraws a query, and only until it's answered" {
+  user = each("hala", "rami", "nour")
+  expect is_allowed(user, db => db.queries.remove(("book", "waiting"))) == (user == "rami")
+  expect not is_allowed(user, db => db.queries.remove(("book", "sent back")))
+}
+
+test "only the editor answers a query, and only while it waits" {
+  user = each("hala", "rami")
+  upheld = Query { ..waiting, first_ruling: 2 }
+  expect is_allowed(user, db => put_query(edit db, "waiting", upheld)) == (user == "hala")
+  expect not is_allowed(user, db => put_query(edit db, "new", upheld))
+  expect not is_allowed(user, db => put_query(edit db, "sent back", waiting))
+}
+
+test "only its asker confirms a query, and only the ruling in force" {
+  (user, number) = (each("hala", "rami", "nour"), each(0, 2, 3))
+  confirmed = Query { ..sent_back, confirmed_ruling: number }
+  expect is_allowed(user, db => put_query(edit db, "sent back", confirmed))
+    == (user == "rami" and number == 2)
+}
+
+test "a query's term exists, and its next ruling will reach the query" {
+  expect not is_allowed("rami", db => put_query(edit db, "new", Query {
+    ..waiting,
+    first_ruling: 4,
+  }))
+
+  expect not is_allowed("hala", db => put_query(edit db, "waiting", Query {
+    ..waiting,
+    term_id: "flag",
+  }))
 }
