@@ -38,3 +38,7 @@ The brief leaves these open. Each says what the app does until the owner decides
 - Terms that differ only in capitals or spacing are one term. A second sense needs its own name, such as "state (condition)".
 - Wording needs at least one Arabic letter. Repeating a ruling exactly is refused.
 - The editor can correct a term's spelling, which sends no query back, and can remove a term that has no ruling and no query.
+- A ruling answers every query that's waiting on its term, and is refused if one has come in that the editor hasn't seen.
+- A query about a term that has a ruling still waits for the editor. They may uphold the ruling for it, which leaves other confirmations alone, or refile it under another term.
+- A first ruling needs confirming too, and each query is confirmed separately.
+- A proposal that clashes is flagged, and can still be sent. Proposals aren't compared with one another.

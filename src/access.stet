@@ -3,6 +3,7 @@
 import calls
 import server/backend { User }
 import ./book { Book }
+import ./query { Query, Status }
 import ./roles { Role }
 import ./state { Key, State }
 import ./term { Term }
@@ -36,6 +37,15 @@ pub fn editor(db: State, user: User, book_id: Str) -> Member {
   found
 }
 
+pub fn translator(db: State, user: User, book_id: Str) -> Member {
+  found = member(db, user, book_id)
+  if found.is_editor {
+    fail calls.forbidden("Queries come from the translators. Add the term to the glossary instead.")
+  }
+
+  found
+}
+
 // The ids of the books that the user works on, newest first.
 pub fn book_ids(db: State, user: User) -> List<Text> {
   var ids = db.seats.all_with_key(it => it.translator, user.id).keys().map(key => key.0)
@@ -55,6 +65,10 @@ pub fn Member.translator_ids(self, db: State) -> List<Text> {
   db.seats.all().under(@book_id).keys().map(key => key.1)
 }
 
+pub fn Member.works_with(self, db: State, translator_id: Str) -> Bool {
+  db.seats.has(@key(translator_id))
+}
+
 pub fn Member.terms(self, db: State) -> List<(Text, Term)> {
   db.terms.all().under(@book_id).map(row => (row.key().1, row.value()))
 }
@@ -66,4 +80,28 @@ pub fn Member.term(self, db: State, id: Str) -> Term {
 pub fn Member.id_of_term(self, db: State, name: Str) -> Text? {
   (key, _) = try db.terms.find(it => it.name, (@book_id, term.name_key(name)))
   key.1
+}
+
+pub fn Member.query(self, db: State, id: Str) -> Query {
+  db.queries.get(@key(id)) else fail calls.not_found("That query has been withdrawn.")
+}
+
+pub fn Member.has_asked(self, asked: Query) -> Bool { asked.asker_id == @id }
+
+pub fn Member.own_query(self, db: State, id: Str) -> Query {
+  asked = @query(db, id)
+  if not @has_asked(asked) {
+    fail calls.forbidden("Only the translator who asked can do that.")
+  }
+
+  asked
+}
+
+// Everyone's queries about a term, with their ids, oldest first.
+pub fn Member.queries_about(self, db: State, term_id: Str) -> List<(Text, Query)> {
+  db.queries.all_with_key(it => it.term, @key(term_id)).map(row => (row.key().1, row.value()))
+}
+
+pub fn Member.status_of(self, db: State, asked: Query) -> Status {
+  asked.status(@term(db, asked.term_id).ruling_number())
 }

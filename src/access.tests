@@ -5,6 +5,8 @@ import ./account { joined, signed_in }
 import ./books
 import ./cast { Cast }
 import ./glossary
+import ./queries
+import ./term { Name }
 import ./terms
 import ./team
 import ./main { play }
@@ -73,6 +75,7 @@ const only_for_editors = """
   /_calls/* except /_calls/account/* /_calls/reset/* /_calls/session /_calls/sign_out
   /_calls/books/mine /_calls/books/one /_calls/team/list /_calls/glossary/list
   /_calls/terms/one /_calls/terms/rivals
+  /_calls/queries/ask /_calls/queries/withdraw /_calls/queries/confirm
   """
 
 fn set_up_book(name: Str) -> Customer {
@@ -81,14 +84,30 @@ fn set_up_book(name: Str) -> Customer {
   book = editor.send(Server.books.open(books.Details { title: "{name}'s book", author: name }))
   for who in ["{name}", "left-{name}"] { editor.send(Server.team.add(book, "{who}@example.com")) }
 
-  desk = Cast { book, hala: editor, rami: translator, nour: leaver }
-  desk.rule("{name}'s science", "عِلْم")
-  _ = translator.send(Server.terms.rivals(book, "flag", "علم"))
-  editor.send(Server.glossary.remove(book, desk.term_id("slip"), calls.Seen.of("slip")))
-
+  use_each_route(Cast { book, hala: editor, rami: translator, nour: leaver }, name)
   Customer {
     people: [copy editor, copy translator],
     refused: [(translator, only_for_editors)],
     leavers: [(leaver, editor.new_call(Server.team.remove(book, leaver_id)))],
   }
+}
+
+// Sends the calls that the test couldn't make up by itself, and leaves a query in each state.
+fn use_each_route(desk: Cast, name: Str) {
+  Cast { book, hala, rami, nour } = desk
+  science: Name = "{name}'s science"
+  desk.ask(nour, science, "علم")
+  desk.ask(rami, science, "علم")
+  desk.rule(science, "عِلْم", guidance: "{name}'s guidance")
+  desk.confirm(rami, science)
+  _ = rami.send(Server.terms.rivals(book, "flag", "علم"))
+
+  desk.ask(rami, "slip", "زلة")
+  rami.send(Server.queries.withdraw(book, desk.seen(rami, "slip").value.query_id))
+  desk.ask(rami, "slip", "معرفة")
+  desk.ask(rami, science, "دراية")
+  (misfiled, challenge) = (desk.seen(rami, "slip"), desk.seen(rami, science))
+  _ = hala.send(Server.queries.refile(book, misfiled, science))
+  hala.send(Server.queries.uphold(book, challenge, "{name}'s reply"))
+  hala.send(Server.glossary.remove(book, desk.term_id("slip"), calls.Seen.of("slip")))
 }

@@ -5,6 +5,9 @@ import ./account { joined }
 import ./books { Details }
 import ./people { invited }
 import ./glossary
+import ./cards { Footing }
+import ./queries
+import ./query { Question, Status }
 import ./ruling { Decision }
 import ./team
 import ./term { Name, Remark, Wording }
@@ -57,3 +60,27 @@ pub fn Cast.rule(
 }
 
 pub fn Cast.term_path(self, name: Name) -> Text { "/books/{@book}/terms/{@term_id(name)}" }
+
+pub fn Cast.ask(self, translator: TestClient, name: Name, proposal: Wording) {
+  question = Question { sentence: "The {name} endures.", place: "p. 12", proposal, comment: "" }
+  translator.send(Server.queries.ask(@book, name, question))
+}
+
+// The translator's latest query about the term, as it stands now.
+pub fn Cast.seen(self, translator: TestClient, name: Name) -> Seen<Footing> {
+  shown = translator.send(Server.terms.one(@book, @term_id(name))).queries
+  Seen.of((shown.last_where(it => it.is_own) else panic("they haven't asked")).footing)
+}
+
+pub fn Cast.confirming(self, translator: TestClient, name: Name) -> ExportCall<()> {
+  Server.queries.confirm(@book, @seen(translator, name))
+}
+
+pub fn Cast.confirm(self, translator: TestClient, name: Name) {
+  translator.send(@confirming(translator, name))
+}
+
+// Of the queries about the term, oldest first.
+pub fn Cast.statuses(self, name: Name) -> List<Status> {
+  @dossier(name).queries.map(it => it.status)
+}

@@ -21,7 +21,7 @@ pub data Entry {
 pub Entry is fields.Fields
 
 // A term that's ruled to have the same word as some other wording.
-pub data Rival { key id: Text, name: Text, wording: Text }
+pub data Rival { key id: Text, name: Text, wording: Text, is_allowed: Bool }
 
 export query list(user: User, db: State, book_id: Text) -> List<Entry> {
   member = access.member(db, user, book_id)
@@ -47,6 +47,7 @@ pub fn rivals_of(db: State, member: Member, term_id: Str, wording: Str) -> List<
       id,
       name: rival.name,
       wording: rival.ruling()?.wording else panic("a rival has a ruling"),
+      is_allowed: db.share_by_permission(member.book_id, term_id, id),
     }
   })
 }

@@ -7,6 +7,7 @@ import ./books
 import ./team
 import ./glossary
 import ./terms
+import ./queries
 import ./people
 import ./reset
 import ./state { database }
@@ -27,6 +28,7 @@ pub fn add(edit router: backend.Router) {
   team.add_routes(edit router)
   glossary.add_routes(edit router)
   terms.add_routes(edit router)
+  queries.add_routes(edit router)
   backend.add_sign_out(edit router, database)
   router.background(() => account_mail.send_codes(database))
   router.background(() => account_mail.send_links(database))

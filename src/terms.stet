@@ -1,15 +1,16 @@
 // One term, and the editor's rulings on it.
 import calls { Seen }
 import server/backend { Tx, User }
-import ./access
+import ./access { Member }
 import ./account
+import ./cards { Card }
 import ./glossary { Rival }
 import ./ruling { Decision }
 import ./state { State }
 import ./term { Name, Term }
 
 // What the editor had in front of them. If any of it has changed, their ruling is refused.
-pub data Matter { id: Text, name: Name, ruling_number: Int }
+pub data Matter { id: Text, name: Name, ruling_number: Int, waiting_ids: List<Text> }
 
 pub data GivenRuling {
   key number: Int,
@@ -24,23 +25,29 @@ pub data Dossier {
   matter: Matter,
   rulings: List<GivenRuling>,  // The one in force is first.
   shares_with: List<Rival>,
+  queries: List<Card>,
 }
 
 export query one(user: User, db: State, book_id: Text, term_id: Text) -> Dossier {
   member = access.member(db, user, book_id)
   saved = member.term(db, term_id)
   Dossier {
-    matter: matter_of(term_id, saved),
+    matter: matter_of(db, member, term_id),
     rulings: history(db, member, saved),
     shares_with: glossary.rivals_of(db, member, term_id, saved.ruling()?.wording else ""),
+    queries: member.queries_about(db, term_id)
+      .map(((id, asked)) => cards.card(db, member, id, asked)),
   }
 }
 
-fn matter_of(id: Str, saved: Term) -> Matter {
-  Matter { id, name: saved.name, ruling_number: saved.ruling_number() }
+fn matter_of(db: State, member: Member, id: Str) -> Matter {
+  saved = member.term(db, id)
+  ruling_number = saved.ruling_number()
+  waiting = member.queries_about(db, id).filter(it => it.1.status(ruling_number) is :waiting)
+  Matter { id, name: saved.name, ruling_number, waiting_ids: waiting.map(it => it.0) }
 }
 
-fn history(db: State, member: access.Member, saved: Term) -> List<GivenRuling> {
+fn history(db: State, member: Member, saved: Term) -> List<GivenRuling> {
   var rulings = List<GivenRuling>()
   for index, given in reverse saved.rulings {
     rulings.push(GivenRuling {
@@ -79,6 +86,6 @@ export mutation rule(
 ) {
   editor = access.editor(db, user, book_id)
   id = seen.value.id
-  seen.check_unchanged(matter_of(id, editor.term(db, id)))
+  seen.check_unchanged(matter_of(db, editor, id))
   ruling.give(edit db, book_id, id, decision, editor.id, tx.now)
 }

@@ -26,7 +26,7 @@ pub view RulingForm(book_id: Text, dossier: Dossier) {
       if @is_change { "A new ruling" } else { "Your ruling" }
     </h2>
     <WordingField label="Arabic wording" name="wording" typed={edit @typed}/>
-    <Clashes name={@matter.name} rivals={@rivals.value else []} allowed={dossier.shares_with}/>
+    <Clashes name={@matter.name} rivals={@rivals.value else []}/>
     <div>
       <label>
         "Guidance for translators"
@@ -42,8 +42,8 @@ pub view RulingForm(book_id: Text, dossier: Dossier) {
 }
 
 // Each new pair has a box of its own, which is never ticked in advance.
-view Clashes(name: Str, rivals: [Rival], allowed: [Rival]) {
-  live unallowed = rivals.filter(rival => not allowed.any(it => it.id == rival.id))
+view Clashes(name: Str, rivals: [Rival]) {
+  live unallowed = rivals.filter(rival => not rival.is_allowed)
 
   if not @unallowed.is_empty() {
     <ClashWarning>

@@ -1,0 +1,101 @@
+// What happens to a query: its asker sends, withdraws and confirms it, and the editor may answer it
+// without a new ruling.
+import calls { Seen }
+import server/backend { Tx, User }
+import ./access
+import ./cards { Footing }
+import ./glossary
+import ./query { Query, Question }
+import ./state { State }
+import ./term { Name, Remark }
+
+// A query waits for the editor even if its term has a ruling, since the sentence may call for
+// another.
+export mutation ask(
+  user: User,
+  edit db: State,
+  edit tx: Tx,
+  book_id: Text,
+  name: Name,
+  question: Question,
+) {
+  translator = access.translator(db, user, book_id)
+  term_id = glossary.find_or_add(edit db, edit tx, translator, name)
+  first_ruling = translator.term(db, term_id).ruling_number() + 1
+  asked = Query { term_id, asker_id: translator.id, question, asked_at: tx.now, first_ruling }
+  db.queries.insert(translator.key(tx.new_id()), asked)
+}
+
+export mutation withdraw(user: User, edit db: State, book_id: Text, query_id: Text) {
+  member = access.member(db, user, book_id)
+  check_is_waiting(db, member, member.own_query(db, query_id))
+  db.queries.remove(member.key(query_id))
+}
+
+export mutation confirm(user: User, edit db: State, book_id: Text, seen: Seen<Footing>) {
+  // What's confirmed is the ruling that the translator was shown, and never one that came later.
+  claim if succeeds {
+    db.queries.row((book_id, seen.value.query_id))?.confirmed_ruling == seen.value.ruling_number
+  }
+
+  member = access.member(db, user, book_id)
+  id = seen.value.query_id
+  asked = member.own_query(db, id)
+  footing = cards.footing(db, member, id, asked)
+  seen.check_unchanged(
+    footing,
+    message: "The ruling has changed since you saw it. Read the new one first.",
+  )
+  if asked.status(footing.ruling_number) is :waiting {
+    fail calls.invalid("The editor hasn't answered this query yet.")
+  }
+
+  db.queries.put(member.key(id), Query { ..asked, confirmed_ruling: footing.ruling_number })
+}
+
+// Answers one query with the ruling in force, which leaves everyone else's confirmation alone.
+export mutation uphold(
+  user: User,
+  edit db: State,
+  book_id: Text,
+  seen: Seen<Footing>,
+  reply: Remark,
+) {
+  editor = access.editor(db, user, book_id)
+  id = seen.value.query_id
+  asked = editor.query(db, id)
+  footing = cards.footing(db, editor, id, asked)
+  seen.check_unchanged(footing)
+  check_is_waiting(db, editor, asked)
+  if footing.ruling_number == 0 { fail calls.invalid("This term has no ruling to uphold.") }
+
+  upheld = Query { ..asked, first_ruling: footing.ruling_number, reply, confirmed_ruling: none }
+  db.queries.put(editor.key(id), upheld)
+}
+
+// For a query whose term is misspelled, or is used in another sense.
+export mutation refile(
+  user: User,
+  edit db: State,
+  edit tx: Tx,
+  book_id: Text,
+  seen: Seen<Footing>,
+  name: Name,
+) -> Text {
+  editor = access.editor(db, user, book_id)
+  id = seen.value.query_id
+  asked = editor.query(db, id)
+  seen.check_unchanged(cards.footing(db, editor, id, asked))
+  check_is_waiting(db, editor, asked)
+
+  term_id = glossary.find_or_add(edit db, edit tx, editor, name)
+  first_ruling = editor.term(db, term_id).ruling_number() + 1
+  db.queries.put(editor.key(id), Query { ..asked, term_id, first_ruling, confirmed_ruling: none })
+  term_id
+}
+
+fn check_is_waiting(db: State, member: access.Member, asked: Query) {
+  if member.status_of(db, asked) is not :waiting {
+    fail calls.invalid("That query has been answered already.")
+  }
+}
