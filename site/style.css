@@ -36,6 +36,16 @@ h1 { font-size: 2rem }
 .headword { font-size: 3rem; overflow-wrap: anywhere }
 .clash .stack { --gap: .25rem }
 
+/* Queries */
+.ask { max-width: 40rem }
+.query blockquote { margin: 0; font: 1.1rem/1.5 var(--font-heading); color: inherit }
+.query .buttons:not(:has(*)), .consequences:not(:has(*)) { display: none }
+.wordings { display: flex; flex-wrap: wrap; gap: .5rem }
+.wordings > div { display: block; flex: 0 1 auto; min-width: 7rem; padding: .5rem 1rem; border-radius: var(--radius); background: var(--paper); text-align: center }
+.wordings .ruled { box-shadow: inset 0 0 0 1.5px var(--primary-text) }
+.wordings dt { font-size: .75rem }
+.wordings dd { margin: 0; font-size: 1.15rem; overflow-wrap: anywhere }
+
 /* Signing in */
 .welcome {
   display: grid; grid-template-columns: repeat(auto-fit, minmax(min(20rem, 100%), 1fr)); gap: 3rem;

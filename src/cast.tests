@@ -63,7 +63,7 @@ pub fn Cast.term_path(self, name: Name) -> Text { "/books/{@book}/terms/{@term_i
 
 pub fn Cast.ask(self, translator: TestClient, name: Name, proposal: Wording) {
   question = Question { sentence: "The {name} endures.", place: "p. 12", proposal, comment: "" }
-  translator.send(Server.queries.ask(@book, name, question))
+  _ = translator.send(Server.queries.ask(@book, name, question))
 }
 
 // The translator's latest query about the term, as it stands now.

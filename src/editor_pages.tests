@@ -85,3 +85,41 @@ test "the editor respells a term, and removes it" {
     expect tab.is_visible("0 terms, 0 with a ruling")
   })
 }
+
+test "the editor takes up a proposal, and is told whose queries a change sends back" {
+  play(() => {
+    desk = Cast()
+    desk.ask(desk.rami, "state", "ولاية")
+    desk.ask(desk.rami, "state", "حكومة")
+    desk.rule("state", "ولاية")
+    desk.ask(desk.nour, "state", "دَوْلة")
+    tab = desk.hala.open_tab(desk.term_path("state"))
+    expect tab.texts(css(".proposals button")) == ["دَوْلة"]
+    expect tab.texts(css(".consequences p"))
+      == ["This answers 1 waiting query.", "A change sends 2 queries back to rami."]
+    tab.click("Use دَوْلة")
+    tab.click("Change the ruling")
+    expect tab.texts(css(".headword")) == ["دَوْلة"]
+    expect tab.texts(css(".query .badge"))
+      == ["Correction to confirm", "Correction to confirm", "Ruling to confirm"]
+  })
+}
+
+test "the editor refiles a misspelled query, and upholds the ruling for it" {
+  play(() => {
+    desk = Cast()
+    desk.rule("state", "دولة")
+    desk.ask(desk.rami, "stat", "ولاية")
+    tab = desk.hala.open_tab(desk.term_path("stat"))
+    tab.click("Refile the query from rami")
+    tab.type("Source term", "state")
+    tab.press("enter")
+    expect tab.texts(css("h1")) == ["state"]
+
+    tab.click("Uphold the ruling for rami")
+    tab.type("Your reply (optional)", "It suits this too.")
+    tab.click("Uphold it")
+    expect tab.is_visible("The editor's reply: It suits this too.")
+    expect desk.statuses("state") == [:ruled] and tab.has_text(css(".in-force"), "Ruling 1")
+  })
+}

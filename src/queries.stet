@@ -10,7 +10,7 @@ import ./state { State }
 import ./term { Name, Remark }
 
 // A query waits for the editor even if its term has a ruling, since the sentence may call for
-// another.
+// another. This returns the term's id.
 export mutation ask(
   user: User,
   edit db: State,
@@ -18,12 +18,13 @@ export mutation ask(
   book_id: Text,
   name: Name,
   question: Question,
-) {
+) -> Text {
   translator = access.translator(db, user, book_id)
   term_id = glossary.find_or_add(edit db, edit tx, translator, name)
   first_ruling = translator.term(db, term_id).ruling_number() + 1
   asked = Query { term_id, asker_id: translator.id, question, asked_at: tx.now, first_ruling }
   db.queries.insert(translator.key(tx.new_id()), asked)
+  term_id
 }
 
 export mutation withdraw(user: User, edit db: State, book_id: Text, query_id: Text) {

@@ -8,6 +8,7 @@ import ./books_screen
 import ./team_screen
 import ./glossary_screen
 import ./term_screen
+import ./ask_screen
 import ./people_screen
 import ./reset_screens
 import ./sign_in { Welcome }

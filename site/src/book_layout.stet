@@ -15,6 +15,11 @@ pub view BookLayout(book_id: Text, children: view()) at "/books/{book_id}" in La
       <Brand/>
       <nav>
         <p class="open-book wide-only" dir="auto">{@book.details.title}</p>
+        if not @book.is_editor {
+          <NavLink href="/books/{book_id}/ask">
+            <Icon name={icons.message_square_plus}/>"Ask"
+          </NavLink>
+        }
         <NavLink href="/books/{book_id}/glossary"><Icon name={icons.book_a}/>"Glossary"</NavLink>
         <NavLink href="/books/{book_id}/team"><Icon name={icons.users}/>"Team"</NavLink>
       </nav>

@@ -1,6 +1,7 @@
 // The form in which the editor rules on a term. It warns of a clash as they type.
 import calls
 import widgets/toasts
+import ../../src/cards { Card }
 import ../../src/glossary { Rival }
 import ../../src/terms { Dossier }
 import ./wording { Arabic, ClashWarning, WordingField }
@@ -26,6 +27,7 @@ pub view RulingForm(book_id: Text, dossier: Dossier) {
       if @is_change { "A new ruling" } else { "Your ruling" }
     </h2>
     <WordingField label="Arabic wording" name="wording" typed={edit @typed}/>
+    <Proposals queries={dossier.queries} on.pick={@typed = value}/>
     <Clashes name={@matter.name} rivals={@rivals.value else []}/>
     <div>
       <label>
@@ -33,6 +35,7 @@ pub view RulingForm(book_id: Text, dossier: Dossier) {
         <textarea name="guidance" dir="auto" value={edit @guidance}></textarea>
       </label>
     </div>
+    <Consequences queries={dossier.queries}/>
     <footer>
       <button class="primary">
         if @is_change { "Change the ruling" } else { "Give the ruling" }
@@ -57,4 +60,48 @@ view Clashes(name: Str, rivals: [Rival]) {
       }
     </ClashWarning>
   }
+}
+
+view Proposals(queries: [Card], on.pick: Text) {
+  live proposals = distinct_texts(
+    queries.filter(it => it.status is :waiting).map(it => Text(it.question.proposal))
+  )
+
+  if not @proposals.is_empty() {
+    <div class="row proposals">
+      <small class="muted">"Use a proposal"</small>
+      for proposal in @proposals {
+        <button type="button" aria-label="Use {proposal}" on.click={on.pick(proposal)}>
+          <Arabic text={proposal}/>
+        </button>
+      }
+    </div>
+  }
+}
+
+view Consequences(queries: [Card]) {
+  live waiting = queries.count(it => it.status is :waiting)
+  live answered = queries.filter(it => it.status is not :waiting and not it.asker_has_left)
+  live askers = distinct_texts(@answered.map(it => it.asker))
+
+  <div class="muted consequences">
+    if @waiting > 0 {
+      <p>"This answers {@waiting.with_noun("waiting query", "waiting queries")}."</p>
+    }
+    if not @answered.is_empty() {
+      <p>
+        "A change sends {@answered.size.with_noun("query", "queries")} back to "
+        <bdi>{@askers.join(", ")}</bdi> "."
+      </p>
+    }
+  </div>
+}
+
+fn distinct_texts(texts: [Text]) -> List<Text> {
+  var found = List<Text>()
+  for text in texts {
+    if not found.has(text) { found.push(text) }
+  }
+
+  found
 }

@@ -3,6 +3,7 @@ import widgets/relative_time { RelativeTime }
 import ../../src/books
 import ../../src/terms { Dossier, GivenRuling }
 import ./book_layout { BookLayout }
+import ./query_card { QueryCard }
 import ./ruling_form { RulingForm }
 import ./term_tools { TermTools }
 import ./wording { Arabic }
@@ -14,11 +15,22 @@ view TermScreen(book_id: Text, term_id: Text) at "/books/{book_id}/terms/{term_i
   <title>"{@dossier.matter.name} · {@book.details.title}"</title>
   <header>
     <h1 dir="auto">{@dossier.matter.name}</h1>
-    if @book.is_editor { <TermTools book_id={book_id} dossier={@dossier}/> }
+    if @book.is_editor {
+      <TermTools book_id={book_id} dossier={@dossier}/>
+    } else {
+      <a class="button" href="/books/{book_id}/ask?term={@dossier.matter.name}">"Ask about it"</a>
+    }
   </header>
   <div class="dossier">
     <div class="stack">
       <RulingInForce book_id={book_id} dossier={@dossier}/>
+      if not @dossier.queries.is_empty() {
+        <h2>{@dossier.queries.size.with_noun("query", "queries")}</h2>
+      }
+      for card in @dossier.queries.sorted_by(it => it.status is not :waiting)
+          key card.footing.query_id {
+        <QueryCard book_id={book_id} card={card} is_editor={@book.is_editor}/>
+      }
       if @dossier.rulings.size > 1 {
         <h2>"Earlier rulings"</h2>
         <ul class="list history">

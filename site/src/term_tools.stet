@@ -17,7 +17,7 @@ pub view TermTools(book_id: Text, dossier: Dossier) {
     <button class="ghost" on.click={@is_respelling = true}>
       <Icon name={icons.pencil}/>"Respell"
     </button>
-    if dossier.rulings.is_empty() {
+    if dossier.rulings.is_empty() and dossier.queries.is_empty() {
       <button
         class="ghost"
         on.click={

@@ -1,0 +1,100 @@
+// One query, with its answer and what the reader may do about it.
+import text_search
+import widgets/relative_time { RelativeTime }
+import ../../src/cards { Answer, Card }
+import ../../src/query { Status }
+import ./query_buttons { QueryButtons }
+import ./wording { Arabic, ClashWarning }
+
+table status_label(status: Status) -> Str {
+  :waiting   => "Awaiting a ruling"
+  :ruled     => "Ruling to confirm"
+  :returned  => "Correction to confirm"
+  :confirmed => "Confirmed"
+}
+
+table tone(status: Status) -> Literal {
+  :waiting   => ""
+  :ruled     => "primary"
+  :returned  => "danger"
+  :confirmed => "success"
+}
+
+// On a term's own screen, the card leaves out the term's name.
+pub view QueryCard(book_id: Text, card: Card, is_editor: Bool, names_term: Bool = false) {
+  <article class="card stack query" tabindex="-1">
+    <div class="row">
+      <div>
+        if names_term {
+          <h3>
+            <a class="term" href="/books/{book_id}/terms/{card.footing.term_id}">{card.term}</a>
+          </h3>
+        }
+        <Byline card={card}/>
+      </div>
+      <span class="end badge {tone(card.status)}">{status_label(card.status)}</span>
+    </div>
+    <Quotation sentence={card.question.sentence} term={card.term}/>
+    if not card.question.comment.is_empty() {
+      <p class="prose muted" dir="auto">{card.question.comment}</p>
+    }
+    <Wordings proposal={card.question.proposal} answer={card.answer}/>
+    if card.answer is some(answer) {
+      if names_term { <Remark label="Guidance" text={answer.guidance}/> }
+      <Remark label="The editor's reply" text={answer.reply}/>
+    }
+    if not card.clashes.is_empty() {
+      <ClashWarning>
+        for rival in card.clashes {
+          <p>"“{rival.name}” is already " <Arabic text={rival.wording}/></p>
+        }
+      </ClashWarning>
+    }
+    <QueryButtons book_id={book_id} card={card} is_editor={is_editor} links_to_term={names_term}/>
+  </article>
+}
+
+view Byline(card: Card) {
+  <p class="muted byline">
+    <bdi>{card.asker}</bdi>
+    if card.asker_has_left { " (has left the book)" }
+    if not card.question.place.is_blank() { " · " <bdi>{card.question.place}</bdi> }
+    " · " <RelativeTime at={card.asked_at} is_past={true}/>
+  </p>
+}
+
+// Marks the term wherever the sentence has it.
+view Quotation(sentence: Str, term: Str) {
+  live spans = text_search.find_all(sentence, term.trim())
+
+  <blockquote class="prose" dir="auto">
+    for i, span in @spans key i {
+      {sentence[(@spans.get(i - 1)?.end else 0)..span.start]}
+      <mark>{sentence[span.start..span.end]}</mark>
+    }
+    {sentence[(@spans.last()?.end else 0)..]}
+  </blockquote>
+}
+
+view Wordings(proposal: Str, answer: Answer?) {
+  <dl class="wordings">
+    <div><dt>"Proposed"</dt><dd><Arabic text={proposal}/></dd></div>
+    if answer is some(given) {
+      if given.replaces is some(earlier) and earlier != given.wording {
+        <div><dt>"Was ruled"</dt><dd class="muted"><Arabic text={earlier}/></dd></div>
+      }
+      <div class="ruled">
+        <dt>
+          if given.replaces is none { "Ruled" } else { "Now ruled" }
+        </dt>
+        <dd><Arabic text={given.wording}/></dd>
+      </div>
+    }
+  </dl>
+}
+
+view Remark(label: Str, text: Str) {
+  if not text.is_blank() {
+    <p class="prose"><strong>"{label}: "</strong><bdi>{text}</bdi></p>
+  }
+}

@@ -1,0 +1,71 @@
+// What a translator sees and does, through the page.
+import test_tabs { css }
+import server/scenarios
+import ./cast { Cast }
+import ./main { play }
+
+with scenarios, test_tabs
+
+test "a translator is warned of a clash, asks anyway, and withdraws" {
+  play(() => {
+    desk = Cast()
+    desk.rule("science", "عِلْم")
+    tab = desk.rami.open_tab("/books/{desk.book}/ask")
+    tab.type("Source term", "Science")
+    expect tab.has_text(css(".known"), "عِلْم")
+
+    tab.type("Source term", "flag")
+    tab.type("The sentence", "Flag after flag came down.")
+    tab.type("Your proposal", "alam")
+    tab.click("Send to the editor")
+    expect tab.is_visible("Enter Arabic wording, of up to 120 characters.")
+
+    tab.type("Your proposal", "عَــلَم")
+    expect tab.texts(css(".clash p")) == ["“science” is already عِلْم"]
+    tab.click("Send to the editor")
+    expect tab.texts(css(".query blockquote")) == ["Flag after flag came down."]
+    expect tab.texts(css(".query mark")) == ["Flag", "flag"]
+    expect tab.texts(css(".wordings dd")) == ["عَــلَم"]
+    expect tab.texts(css(".query .clash p")) == ["“science” is already عِلْم"]
+    expect not tab.is_visible("Give the ruling") and not tab.is_visible("Respell")
+
+    tab.click("Withdraw flag")
+    tab.click("Withdraw it")
+    expect tab.count(css(".query")) == 0
+  })
+}
+
+test "a returned query shows the wording that its asker last confirmed, and the new one" {
+  play(() => {
+    desk = Cast()
+    desk.ask(desk.rami, "state", "حكومة")
+    desk.rule("state", "حالة")
+    desk.confirm(desk.rami, "state")
+    desk.rule("state", "ولاية")
+    desk.rule("state", "دولة")
+    expect not desk.nour.open_tab(desk.term_path("state")).is_visible("Confirm state")
+
+    tab = desk.rami.open_tab(desk.term_path("state"))
+    expect tab.texts(css(".query .badge")) == ["Correction to confirm"]
+    expect tab.texts(css(".wordings dt")) == ["Proposed", "Was ruled", "Now ruled"]
+    expect tab.texts(css(".wordings dd")) == ["حكومة", "حالة", "دولة"]
+    tab.click("Confirm state")
+    expect tab.texts(css(".query .badge")) == ["Confirmed"]
+  })
+}
+
+test "Confirm is stopped once if the ruling has changed under the translator's eyes" {
+  play(() => {
+    desk = Cast()
+    desk.ask(desk.rami, "state", "ولاية")
+    desk.rule("state", "ولاية")
+    tab = desk.rami.open_tab(desk.term_path("state"))
+    desk.rule("state", "دولة")
+    test_tabs.wait(3s)
+    tab.click("Confirm state")
+    expect tab.has_text(css("body"), "has changed since")
+    expect desk.statuses("state") == [:returned]
+    tab.click("Confirm state")
+    expect desk.statuses("state") == [:confirmed]
+  })
+}
