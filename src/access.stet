@@ -102,6 +102,15 @@ pub fn Member.queries_about(self, db: State, term_id: Str) -> List<(Text, Query)
   db.queries.all_with_key(it => it.term, @key(term_id)).map(row => (row.key().1, row.value()))
 }
 
+// The editor's desk has every query of the book, and a translator's has their own.
+pub fn Member.queries_on_desk(self, db: State) -> List<(Text, Query)> {
+  if @is_editor {
+    return db.queries.all().under(@book_id).map(row => (row.key().1, row.value()))
+  }
+
+  db.queries.all_with_key(it => it.asker, @key(@id)).map(row => (row.key().1, row.value()))
+}
+
 pub fn Member.status_of(self, db: State, asked: Query) -> Status {
   asked.status(@term(db, asked.term_id).ruling_number())
 }

@@ -74,7 +74,7 @@ fn set_up_users(name: Str) -> Customer {
 const only_for_editors = """
   /_calls/* except /_calls/account/* /_calls/reset/* /_calls/session /_calls/sign_out
   /_calls/books/mine /_calls/books/one /_calls/team/list /_calls/glossary/list
-  /_calls/terms/one /_calls/terms/rivals
+  /_calls/terms/one /_calls/terms/rivals /_calls/desk/open
   /_calls/queries/ask /_calls/queries/withdraw /_calls/queries/confirm
   """
 

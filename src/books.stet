@@ -4,11 +4,12 @@ import server/backend { Staff, Tx, User }
 import ./access { Member }
 import ./account
 import ./book { Author, Book, Title }
+import ./desk
 import ./state { State }
 
 pub data Details { title: Title, author: Author }
 
-pub data Summary { key id: Text, details: Details, editor: Text, is_editor: Bool }
+pub data Summary { key id: Text, details: Details, editor: Text, is_editor: Bool, to_do: Int }
 
 export query mine(user: User, db: State) -> List<Summary> {
   access.book_ids(db, user).map(id => summarize(db, access.member(db, user, id)))
@@ -24,6 +25,7 @@ fn summarize(db: State, member: Member) -> Summary {
     details: details_of(member.book),
     editor: account.name_of(db, member.book.editor_id),
     is_editor: member.is_editor,
+    to_do: desk.count_to_do(db, member),
   }
 }
 

@@ -4,9 +4,12 @@ import fields
 import server/backend { Tx, User }
 import ../share/arabic
 import ./access { Member }
+import ./desk
 import ./ruling
 import ./state { State }
 import ./term { Name, Term }
+
+pub type Standing = queried | to_confirm | settled | no_ruling
 
 // `wording` is empty until there's a ruling. `word` is the same without its marks, to search in.
 pub data Entry {
@@ -16,6 +19,7 @@ pub data Entry {
   word: Text,
   guidance: Text,
   shares_with: Text,
+  standing: Standing,
 }
 
 pub Entry is fields.Fields
@@ -37,7 +41,15 @@ fn entry(db: State, member: Member, id: Str, saved: Term) -> Entry {
     word: arabic.bare(wording),
     guidance: saved.ruling()?.guidance else "",
     shares_with: rivals_of(db, member, id, wording).map(it => it.name).join(", "),
+    standing: standing_of(db, member, id, saved),
   }
+}
+
+fn standing_of(db: State, member: Member, id: Str, saved: Term) -> Standing {
+  trays = member.queries_about(db, id).filter_map(it => desk.tray_of(db, member, it.1))
+  if trays.has(:waiting) { return :queried }
+  if trays.has(:to_confirm) { return :to_confirm }
+  if saved.ruling_number() > 0 { :settled } else { :no_ruling }
 }
 
 pub fn rivals_of(db: State, member: Member, term_id: Str, wording: Str) -> List<Rival> {

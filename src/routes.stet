@@ -8,6 +8,7 @@ import ./team
 import ./glossary
 import ./terms
 import ./queries
+import ./desk
 import ./people
 import ./reset
 import ./state { database }
@@ -29,6 +30,7 @@ pub fn add(edit router: backend.Router) {
   glossary.add_routes(edit router)
   terms.add_routes(edit router)
   queries.add_routes(edit router)
+  desk.add_routes(edit router)
   backend.add_sign_out(edit router, database)
   router.background(() => account_mail.send_codes(database))
   router.background(() => account_mail.send_links(database))

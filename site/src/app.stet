@@ -9,6 +9,7 @@ import ./team_screen
 import ./glossary_screen
 import ./term_screen
 import ./ask_screen
+import ./desk_screen
 import ./people_screen
 import ./reset_screens
 import ./sign_in { Welcome }

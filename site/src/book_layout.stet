@@ -15,6 +15,10 @@ pub view BookLayout(book_id: Text, children: view()) at "/books/{book_id}" in La
       <Brand/>
       <nav>
         <p class="open-book wide-only" dir="auto">{@book.details.title}</p>
+        <NavLink href="/books/{book_id}">
+          <Icon name={icons.inbox}/>"Desk"
+          if @book.to_do > 0 { <span class="badge primary end">"{@book.to_do}"</span> }
+        </NavLink>
         if not @book.is_editor {
           <NavLink href="/books/{book_id}/ask">
             <Icon name={icons.message_square_plus}/>"Ask"

@@ -38,7 +38,7 @@ view BooksScreen() at "/" in HomeLayout {
 }
 
 view BookCard(summary: Summary) {
-  <a class="card stack book" href="/books/{summary.id}/team" aria-label={summary.details.title}>
+  <a class="card stack book" href="/books/{summary.id}" aria-label={summary.details.title}>
     <hgroup>
       <h2 dir="auto">{summary.details.title}</h2>
       <p dir="auto">{summary.details.author}</p>
@@ -50,6 +50,13 @@ view BookCard(summary: Summary) {
         "Edited by " <bdi>{summary.editor}</bdi>
       }
     </p>
+    if summary.to_do > 0 {
+      <div>
+        <span class="badge primary">
+          "{summary.to_do} {if summary.is_editor { "to rule on" } else { "to confirm" }}"
+        </span>
+      </div>
+    }
   </a>
 }
 

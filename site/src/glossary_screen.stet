@@ -4,16 +4,34 @@ import router
 import extra/data_table { DataTable }
 import widgets/dialog
 import ../../src/books
-import ../../src/glossary { Entry }
+import ../../src/glossary { Entry, Standing }
 import ./book_layout { BookLayout }
 import ./layout { Field }
 import ./wording { Arabic }
+
+table standing_label(standing: Standing) -> Str {
+  :queried    => "Queried"
+  :to_confirm => "To confirm"
+  :settled    => "Settled"
+  :no_ruling  => "No ruling"
+}
+
+table tone(standing: Standing) -> Literal {
+  :queried    => "warning"
+  :to_confirm => "primary"
+  :settled    => "success"
+  :no_ruling  => ""
+}
+
+const standings =
+  Standing.all.map(it => data_table.FilterOption { value: it.name, label: standing_label(it) })
 
 const columns = [
   data_table.column("name", "Term"),
   data_table.column("wording", "Arabic", cell_class: "card-top", also_shows: ["word"]),
   data_table.column("guidance", "Guidance", sortable: false, cell_class: "wrap"),
   data_table.column("shares_with", "Shares its word with", cell_class: "wrap"),
+  data_table.column("standing", "Standing", options: standings, searchable: false),
 ]
 
 view GlossaryScreen(book_id: Text) at "/books/{book_id}/glossary" in BookLayout {
@@ -47,6 +65,9 @@ view GlossaryScreen(book_id: Text) at "/books/{book_id}/glossary" in BookLayout 
           {entry.name}
         </a>
         "wording" => <Arabic text={entry.wording}/>
+        "standing" => <span class="status {tone(entry.standing)}">
+          {standing_label(entry.standing)}
+        </span>
         else => <bdi>{@table.cell_text(entry, field)}</bdi>
       }
     }

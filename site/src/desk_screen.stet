@@ -1,0 +1,101 @@
+// A book's first screen. The editor's has every query, and a translator's has their own.
+import icons { Icon }
+import extra/data_table/pagination { Pagination }
+import widgets/tabs
+import ../../src/books
+import ../../src/desk { Counts, Tray }
+import ./book_layout { BookLayout }
+import ./query_card { QueryCard }
+
+const editors_trays: List<Tray> = [:waiting, :to_confirm, :confirmed]
+const translators_trays: List<Tray> = [:to_confirm, :waiting, :confirmed]
+
+table tray_label(tray: Tray, is_editor: Bool) -> Str {
+  :waiting    | true  => "To rule on"
+  :waiting    | false => "With the editor"
+  :to_confirm | true  => "With translators"
+  :to_confirm | false => "To confirm"
+  :confirmed  | _     => "Confirmed"
+}
+
+table empty_text(tray: Tray, is_editor: Bool) -> Str {
+  :waiting    | true  => "No query is waiting for you."
+  :waiting    | false => "You have no query with the editor."
+  :to_confirm | true  => "No translator has anything to confirm."
+  :to_confirm | false => "You have nothing to confirm. New rulings and corrections arrive here."
+  :confirmed  | _     => "Nothing has been confirmed yet."
+}
+
+fn count_in(counts: Counts, tray: Tray) -> Int {
+  match tray {
+    :waiting => counts.waiting
+    :to_confirm => counts.to_confirm
+    :confirmed => counts.confirmed
+  }
+}
+
+view DeskScreen(
+  book_id: Text,
+  edit tray: Tray? = none,
+  edit page: Int = 1,
+) at "/books/{book_id}" in BookLayout {
+  live book = await Server.books.one(book_id)
+  live shown = await Server.desk.open(book_id, @tray, @page)
+
+  <title>"Desk · {@book.details.title}"</title>
+  <header>
+    <hgroup>
+      <h1>
+        if @book.is_editor { "The editor's desk" } else { "Your queries" }
+      </h1>
+      <p><bdi>{@book.details.title}</bdi></p>
+    </hgroup>
+    if not @book.is_editor {
+      <a class="button" href="/books/{book_id}/ask"><Icon name={icons.plus}/>"Ask about a term"</a>
+    }
+  </header>
+  <Attention counts={@shown.counts} is_editor={@book.is_editor}/>
+  <tabs.Tabs
+    id="trays"
+    aria-label="Trays"
+    items={if @book.is_editor { editors_trays } else { translators_trays }}
+    selected={@shown.tray}
+    on.select={
+      @tray = value
+      @page = 1
+    }
+  >
+    view label(item) {
+      "{tray_label(item, @book.is_editor)} ({count_in(@shown.counts, item)})"
+    }
+  </tabs.Tabs>
+  <tabs.Panel id="trays" class="stack">
+    if @shown.cards.is_empty() {
+      <div class="empty">
+        <Icon name={icons.inbox}/><p>{empty_text(@shown.tray, @book.is_editor)}</p>
+      </div>
+    }
+    <div class="tray">
+      for card in @shown.cards key card.footing.query_id {
+        <QueryCard book_id={book_id} card={card} is_editor={@book.is_editor} names_term={true}/>
+      }
+    </div>
+    if @shown.page_count > 1 {
+      <Pagination page={@shown.page} page_count={@shown.page_count} on.change={@page = value}/>
+    }
+  </tabs.Panel>
+}
+
+view Attention(counts: Counts, is_editor: Bool) {
+  if is_editor and counts.clashing > 0 {
+    <p class="alert warning attention">
+      <Icon name={icons.triangle_alert}/>
+      "{counts.clashing.with_noun("proposal lands", "proposals land")} on a word that another term has."
+    </p>
+  } else if not is_editor and counts.returned > 0 {
+    <p class="alert danger attention">
+      <Icon name={icons.undo_2}/>
+      "{counts.returned.with_noun("query has", "queries have")} come back with a changed ruling. Correct your pages, then confirm."
+    </p>
+  }
+}

@@ -1,0 +1,76 @@
+// A member's desk, on which the queries that concern them are sorted into trays.
+import server/backend { User }
+import ./access { Member }
+import ./cards { Card }
+import ./query { Query }
+import ./state { State }
+
+pub type Tray = waiting | to_confirm | confirmed
+
+pub data Counts { waiting: Int, to_confirm: Int, confirmed: Int, returned: Int, clashing: Int }
+
+pub data OpenTray { tray: Tray, cards: List<Card>, page: Size, page_count: Size, counts: Counts }
+
+data Filed { id: Text, asked: Query, tray: Tray }
+
+const page_size = 20
+
+// With no `tray`, this opens the one that the user has to act on.
+export query open(user: User, db: State, book_id: Text, tray: Tray?, page: Int) -> OpenTray {
+  member = access.member(db, user, book_id)
+  opened = tray else own_tray(member)
+  everything = filed(db, member)
+  var inside = everything.filter(it => it.tray == opened)
+
+  // Work to do is listed oldest first, so that nothing is left at the bottom.
+  if opened is :confirmed { inside.reverse() }
+
+  // A page may have emptied since it was asked for.
+  page_count = max(1, inside.size.ceil_div(page_size))
+  shown_page = page.clamp(1, page_count)
+  shown = inside[(shown_page - 1) * page_size..min(shown_page * page_size, inside.size)]
+  OpenTray {
+    tray: opened,
+    cards: shown.map(it => cards.card(db, member, it.id, it.asked)),
+    page: shown_page,
+    page_count,
+    counts: count(db, member, everything),
+  }
+}
+
+// How many queries the member has to act on.
+pub fn count_to_do(db: State, member: Member) -> Int {
+  filed(db, member).count(it => it.tray == own_tray(member))
+}
+
+fn own_tray(member: Member) -> Tray {
+  if member.is_editor { :waiting } else { :to_confirm }
+}
+
+fn filed(db: State, member: Member) -> List<Filed> {
+  member.queries_on_desk(db)
+    .filter_map(((id, asked)) => Filed { id, asked, tray: try tray_of(db, member, asked) })
+}
+
+// A query is in no tray if it would wait for ever, on a translator who has left.
+pub fn tray_of(db: State, member: Member, asked: Query) -> Tray? {
+  match member.status_of(db, asked) {
+    :waiting => :waiting
+    :ruled | :returned => if member.works_with(db, asked.asker_id) { :to_confirm } else { none }
+    :confirmed => :confirmed
+  }
+}
+
+fn count(db: State, member: Member, everything: [Filed]) -> Counts {
+  Counts {
+    waiting: everything.count(it => it.tray is :waiting),
+    to_confirm: everything.count(it => it.tray is :to_confirm),
+    confirmed: everything.count(it => it.tray is :confirmed),
+    returned: everything.count(
+      it => it.tray is :to_confirm and member.status_of(db, it.asked) is :returned
+    ),
+    clashing: everything.count(
+      it => it.tray is :waiting and not cards.clashes(db, member, it.asked).is_empty()
+    ),
+  }
+}
