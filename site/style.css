@@ -6,12 +6,14 @@
 :root {
   --font-heading: "Iowan Old Style", Charter, Georgia, "Liberation Serif", serif;
   --font-arabic: "Noto Naskh Arabic", Amiri, "Geeza Pro", "Sakkal Majalla", "Times New Roman", serif;
-  --paper: light-dark(#faf6ee, #221f1a);
+  --paper: light-dark(#f6efe0, #221f1a);
 }
 
 /* Vowel marks need more size and more room between lines than Latin letters do. */
 [lang=ar] { font-family: var(--font-arabic); font-size: 1.4em; font-weight: 400; line-height: 1.8 }
-h1 { font-size: 2rem }
+h1 { font-size: 2rem; overflow-wrap: anywhere }
+.columns { align-items: start }
+.list > li { column-gap: .75rem }
 
 .seal {
   display: inline-grid; place-items: center; width: 2rem; height: 2rem; padding-bottom: .3rem;
@@ -34,14 +36,21 @@ h1 { font-size: 2rem }
 .dossier > aside { flex: 2 1 19rem; min-width: 0 }
 .in-force { display: grid; gap: .5rem; justify-items: center; padding: 1.5rem; border-radius: var(--radius); background: var(--paper); text-align: center }
 .headword { font-size: 3rem; overflow-wrap: anywhere }
-.clash .stack { --gap: .25rem }
+.clash .stack { --gap: .5rem }
+.clash [lang=ar] { line-height: 1 }
 
 /* Queries */
 .ask { max-width: 40rem }
-.query blockquote { margin: 0; font: 1.1rem/1.5 var(--font-heading); color: inherit }
+.query { display: grid; gap: .75rem }
+.query > * { margin: 0 }
+.facing { display: flex; flex-wrap: wrap; align-items: start; justify-content: end; gap: .75rem 2rem }
+.facing > .stack { --gap: .5rem; flex: 1 1 18rem; min-width: 0 }
+.facing blockquote { margin: 0; padding: 0; font: 1.1rem/1.5 var(--font-heading) }
+.facing p { color: var(--muted-foreground) }
+.attention { max-width: none }
 .query .buttons:not(:has(*)), .consequences:not(:has(*)) { display: none }
-.wordings { display: flex; flex-wrap: wrap; gap: .5rem }
-.wordings > div { display: block; flex: 0 1 auto; min-width: 7rem; padding: .5rem 1rem; border-radius: var(--radius); background: var(--paper); text-align: center }
+.wordings { display: flex; flex-wrap: wrap; justify-content: end; gap: .5rem }
+.wordings > div { display: block; flex: 0 1 auto; min-width: 6rem; padding: .5rem .75rem; border-radius: var(--radius); background: var(--paper); text-align: center }
 .wordings .ruled { box-shadow: inset 0 0 0 1.5px var(--primary-text) }
 .wordings dt { font-size: .75rem }
 .wordings dd { margin: 0; font-size: 1.15rem; overflow-wrap: anywhere }

@@ -9,7 +9,7 @@ import ../../src/queries
 import ../../src/terms
 import ./book_layout { BookLayout }
 import ./layout { Field }
-import ./wording { Arabic, ClashWarning, WordingField }
+import ./wording { Arabic, ClashWarning, TakenBy, WordingField }
 
 view AskScreen(book_id: Text, term: Text = "") at "/books/{book_id}/ask" in BookLayout {
   live entries = await Server.glossary.list(book_id)
@@ -94,7 +94,7 @@ view ProposalClashes(book_id: Text, name: Text, proposal: Text) {
   if not @clashes.is_empty() {
     <ClashWarning>
       for rival in @clashes {
-        <p>"“{rival.name}” is already " <Arabic text={rival.wording}/></p>
+        <TakenBy rival={rival}/>
       }
       <small>
         "You can still propose it. The editor decides whether two terms may share a word."

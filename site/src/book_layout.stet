@@ -14,6 +14,7 @@ pub view BookLayout(book_id: Text, children: view()) at "/books/{book_id}" in La
     <header>
       <Brand/>
       <nav>
+        <a class="wide-only" href="/"><Icon name={icons.arrow_left}/>"Books"</a>
         <p class="open-book wide-only" dir="auto">{@book.details.title}</p>
         <NavLink href="/books/{book_id}">
           <Icon name={icons.inbox}/>"Desk"

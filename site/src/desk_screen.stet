@@ -51,7 +51,9 @@ view DeskScreen(
       <p><bdi>{@book.details.title}</bdi></p>
     </hgroup>
     if not @book.is_editor {
-      <a class="button" href="/books/{book_id}/ask"><Icon name={icons.plus}/>"Ask about a term"</a>
+      <a class="button wide-only" href="/books/{book_id}/ask">
+        <Icon name={icons.plus}/>"Ask about a term"
+      </a>
     }
   </header>
   <Attention counts={@shown.counts} is_editor={@book.is_editor}/>
@@ -75,7 +77,7 @@ view DeskScreen(
         <Icon name={icons.inbox}/><p>{empty_text(@shown.tray, @book.is_editor)}</p>
       </div>
     }
-    <div class="tray">
+    <div class="stack">
       for card in @shown.cards key card.footing.query_id {
         <QueryCard book_id={book_id} card={card} is_editor={@book.is_editor} names_term={true}/>
       }

@@ -4,7 +4,7 @@ import widgets/relative_time { RelativeTime }
 import ../../src/cards { Answer, Card }
 import ../../src/query { Status }
 import ./query_buttons { QueryButtons }
-import ./wording { Arabic, ClashWarning }
+import ./wording { Arabic, ClashWarning, TakenBy }
 
 table status_label(status: Status) -> Str {
   :waiting   => "Awaiting a ruling"
@@ -20,34 +20,33 @@ table tone(status: Status) -> Literal {
   :confirmed => "success"
 }
 
-// On a term's own screen, the card leaves out the term's name.
+// It's laid out like a facing-page edition, with the source on the left and the Arabic on the
+// right. On a term's own screen, it leaves out the term's name and guidance.
 pub view QueryCard(book_id: Text, card: Card, is_editor: Bool, names_term: Bool = false) {
-  <article class="card stack query" tabindex="-1">
+  <article class="card query" tabindex="-1">
     <div class="row">
-      <div>
-        if names_term {
-          <h3>
-            <a class="term" href="/books/{book_id}/terms/{card.footing.term_id}">{card.term}</a>
-          </h3>
-        }
-        <Byline card={card}/>
-      </div>
+      if names_term {
+        <h3>
+          <a class="term" href="/books/{book_id}/terms/{card.footing.term_id}">{card.term}</a>
+        </h3>
+      }
+      <Byline card={card}/>
       <span class="end badge {tone(card.status)}">{status_label(card.status)}</span>
     </div>
-    <Quotation sentence={card.question.sentence} term={card.term}/>
-    if not card.question.comment.is_empty() {
-      <p class="prose muted" dir="auto">{card.question.comment}</p>
-    }
-    <Wordings proposal={card.question.proposal} answer={card.answer}/>
-    if card.answer is some(answer) {
-      if names_term { <Remark label="Guidance" text={answer.guidance}/> }
-      <Remark label="The editor's reply" text={answer.reply}/>
-    }
+    <div class="facing">
+      <div class="stack">
+        <Quotation sentence={card.question.sentence} term={card.term}/>
+        <Remark label="Reasoning" text={card.question.comment}/>
+        if card.answer is some(answer) {
+          if names_term { <Remark label="Guidance" text={answer.guidance}/> }
+          <Remark label="The editor's reply" text={answer.reply}/>
+        }
+      </div>
+      <Wordings proposal={card.question.proposal} answer={card.answer}/>
+    </div>
     if not card.clashes.is_empty() {
       <ClashWarning>
-        for rival in card.clashes {
-          <p>"“{rival.name}” is already " <Arabic text={rival.wording}/></p>
-        }
+        for rival in card.clashes { <TakenBy rival={rival}/> }
       </ClashWarning>
     }
     <QueryButtons book_id={book_id} card={card} is_editor={is_editor} links_to_term={names_term}/>

@@ -4,7 +4,7 @@ import widgets/toasts
 import ../../src/cards { Card }
 import ../../src/glossary { Rival }
 import ../../src/terms { Dossier }
-import ./wording { Arabic, ClashWarning, WordingField }
+import ./wording { Arabic, ClashWarning, TakenBy, WordingField }
 
 pub view RulingForm(book_id: Text, dossier: Dossier) {
   live matter = dossier.matter
@@ -52,7 +52,7 @@ view Clashes(name: Str, rivals: [Rival]) {
     <ClashWarning>
       <strong>"This word is taken"</strong>
       for rival in @unallowed {
-        <p>"“{rival.name}” is already " <Arabic text={rival.wording}/></p>
+        <TakenBy rival={rival}/>
         <label>
           <input type="checkbox" name="allowed" value={rival.id}/>
           "Let “{name}” and “{rival.name}” share it"

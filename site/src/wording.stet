@@ -1,5 +1,6 @@
 // Showing and typing Arabic wording.
 import icons { Icon }
+import ../../src/glossary { Rival }
 
 // Its direction is kept apart from the text around it, so punctuation doesn't change sides.
 pub view Arabic(text: Str, ...bdi) {<bdi lang="ar" dir="rtl" ...>{text}</bdi>}
@@ -26,4 +27,8 @@ pub view ClashWarning(children: view()) {
     <Icon name={icons.triangle_alert}/>
     <div class="stack">children()</div>
   </div>
+}
+
+pub view TakenBy(rival: Rival) {
+  <p>"“{rival.name}” is already " <Arabic text={rival.wording}/></p>
 }
