@@ -38,6 +38,7 @@ h1 { font-size: 2rem; overflow-wrap: anywhere }
 .headword { font-size: 3rem; overflow-wrap: anywhere }
 .clash .stack { --gap: .5rem }
 .clash [lang=ar] { line-height: 1 }
+.note { background: var(--paper) }
 
 /* Queries */
 .ask { max-width: 40rem }

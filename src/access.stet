@@ -2,11 +2,12 @@
 // test the user themselves.
 import calls
 import server/backend { User }
+import server/private_rows
 import ./book { Book }
 import ./query { Query, Status }
 import ./roles { Role }
 import ./state { Key, State }
-import ./term { Term }
+import ./term { Note, Term }
 
 // Someone who works on a book. Only this module can make one, so no export can skip the test.
 pub check Member {
@@ -21,7 +22,8 @@ const not_your_book = "That book isn't one of yours. Ask its editor to add you."
 
 pub fn member(db: State, user: User, book_id: Str) -> Member {
   claim if succeeds {
-    result.book_id == book_id
+    result.id == user.id
+      and result.book_id == book_id
       and (db.is_editor(book_id, user.id) or db.seats.has((book_id, user.id)))
   }
 
@@ -113,4 +115,14 @@ pub fn Member.queries_on_desk(self, db: State) -> List<(Text, Query)> {
 
 pub fn Member.status_of(self, db: State, asked: Query) -> Status {
   asked.status(@term(db, asked.term_id).ruling_number())
+}
+
+pub fn Member.note_key(self, term_id: Str) -> (Text, Text, Text) { (@id, @book_id, term_id) }
+
+// This is the only code that can look inside a note.
+pub fn Member.note(self, db: State, term_id: Str) -> Note? {
+  claim if result is not none { db.notes.row(@note_key(term_id))?.owner == @id }
+
+  stored = try db.notes.get(@note_key(term_id))
+  stored.read(private_rows.read_as(@id))
 }

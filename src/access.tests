@@ -99,6 +99,7 @@ fn use_each_route(desk: Cast, name: Str) {
   desk.ask(nour, science, "علم")
   desk.ask(rami, science, "علم")
   desk.rule(science, "عِلْم", guidance: "{name}'s guidance")
+  _ = hala.send(desk.noting(science, "{name}'s note"))
   desk.confirm(rami, science)
   _ = rami.send(Server.terms.rivals(book, "flag", "علم"))
 

@@ -1,16 +1,17 @@
 // The people and the book that most scenes begin with.
-import calls { ExportCall, Seen }
+import calls { Edit, ExportCall, Seen }
 import server/scenarios { TestClient }
 import ./account { joined }
 import ./books { Details }
 import ./people { invited }
 import ./glossary
 import ./cards { Footing }
+import ./notes
 import ./queries
 import ./query { Question, Status }
 import ./ruling { Decision }
 import ./team
-import ./term { Name, Remark, Wording }
+import ./term { Name, NoteText, Remark, Wording }
 import ./terms { Dossier }
 
 // Hala edits the book, and Rami and Nour translate it.
@@ -83,4 +84,9 @@ pub fn Cast.confirm(self, translator: TestClient, name: Name) {
 // Of the queries about the term, oldest first.
 pub fn Cast.statuses(self, name: Name) -> List<Status> {
   @dossier(name).queries.map(it => it.status)
+}
+
+// The call that would write a first note on the term.
+pub fn Cast.noting(self, name: Name, text: NoteText) -> ExportCall<NoteText> {
+  Server.notes.save(@book, @term_id(name), Edit.of("", text))
 }

@@ -109,4 +109,5 @@ export mutation remove(user: User, edit db: State, book_id: Text, term_id: Text,
   }
 
   db.terms.remove(editor.key(term_id))
+  db.notes.remove(editor.note_key(term_id))
 }

@@ -9,6 +9,7 @@ import ./glossary
 import ./terms
 import ./queries
 import ./desk
+import ./notes
 import ./people
 import ./reset
 import ./state { database }
@@ -31,6 +32,7 @@ pub fn add(edit router: backend.Router) {
   terms.add_routes(edit router)
   queries.add_routes(edit router)
   desk.add_routes(edit router)
+  notes.add_routes(edit router)
   backend.add_sign_out(edit router, database)
   router.background(() => account_mail.send_codes(database))
   router.background(() => account_mail.send_links(database))

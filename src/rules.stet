@@ -108,3 +108,9 @@ pub fn queries_follow_their_terms(before: State, after: State) -> Bool {
 
   none_is_ahead and none_is_orphaned
 }
+
+pub fn notes_are_their_writers(before: State, after: State, tx: Tx) -> Bool {
+  after.notes.all_changes(before.notes, (key, _, new_note) => {
+    key.0 == tx.user_id and (new_note is none or new_note?.owner == tx.user_id)
+  })
+}

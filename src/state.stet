@@ -1,13 +1,14 @@
 // What the server saves, and the rules that it follows. Rows are held in memory, and each change is
 // synced to a log on disk before the reply is sent.
 import server/members
+import server/private_rows { Private }
 import server/saved_state { Tx }
 import server/store
 import ./book { Book, Seat }
 import ./query { Query }
 import ./roles { Role }
 import ./rules
-import ./term { Term }
+import ./term { Note, Term }
 
 // A form shows the message that follows each `where`.
 pub type UserName = Text
@@ -54,6 +55,8 @@ pub type State {
   pub seats: store.Table<Key, Seat, store.InMemory, SeatIndexes> = store.Table(),
   pub terms: store.Table<Key, Term, store.InMemory, TermIndexes> = store.Table(),
   pub queries: store.Table<Key, Query, store.InMemory, QueryIndexes> = store.Table(),
+  // By writer, book and term.
+  pub notes: store.Table<(Text, Text, Text), Private<Note>> = store.Table(),
 }
 
 pub State is store.Tables
@@ -108,7 +111,7 @@ pub State is saved_state.Stored {
   // also has `stet prove` show that no mutation can break that rule.
   fn rules(before: State, after: State, edit tx: Tx) {
     // A new table won't compile until it's listed here. Give it a rule too.
-    State { names: _, books: _, seats: _, terms: _, queries: _ } = after
+    State { names: _, books: _, seats: _, terms: _, queries: _, notes: _ } = after
 
     tx.guard_rule(
       "only staff can set someone else's name",
@@ -162,6 +165,12 @@ pub State is saved_state.Stored {
       rules.confirmations_are_current(before, after, tx),
     )
     proved require kept_confirmations
+
+    kept_notes = tx.keeps_rule(
+      "only its writer changes a note",
+      rules.notes_are_their_writers(before, after, tx),
+    )
+    proved require kept_notes
   }
 
   // These run after every change too, and a new release tests them on the rows that it starts with.

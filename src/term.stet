@@ -38,3 +38,8 @@ pub fn Term.may_share_with(self, other_id: Str) -> Bool {
 
 // "Civil  Society" and "civil society" are one term.
 pub fn name_key(name: Str) -> Text { unicode.name_key(unicode.words(name).join(" ")) }
+
+pub type NoteText = Text where it.char_count() <= 5_000, "Keep the note to 5,000 characters."
+
+// What an editor has written about a term, for their own eyes.
+pub data Note { text: NoteText, saved_at: Moment }

@@ -10,6 +10,7 @@ import ./glossary_screen
 import ./term_screen
 import ./ask_screen
 import ./desk_screen
+import ./notes_screen
 import ./people_screen
 import ./reset_screens
 import ./sign_in { Welcome }

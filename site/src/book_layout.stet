@@ -26,6 +26,9 @@ pub view BookLayout(book_id: Text, children: view()) at "/books/{book_id}" in La
           </NavLink>
         }
         <NavLink href="/books/{book_id}/glossary"><Icon name={icons.book_a}/>"Glossary"</NavLink>
+        if @book.is_editor {
+          <NavLink href="/books/{book_id}/notes"><Icon name={icons.notebook_pen}/>"Notes"</NavLink>
+        }
         <NavLink href="/books/{book_id}/team"><Icon name={icons.users}/>"Team"</NavLink>
       </nav>
       <AccountMenu name={@name}/>

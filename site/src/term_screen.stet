@@ -3,6 +3,7 @@ import widgets/relative_time { RelativeTime }
 import ../../src/books
 import ../../src/terms { Dossier, GivenRuling }
 import ./book_layout { BookLayout }
+import ./notes_screen { TermNote }
 import ./query_card { QueryCard }
 import ./ruling_form { RulingForm }
 import ./term_tools { TermTools }
@@ -39,7 +40,10 @@ view TermScreen(book_id: Text, term_id: Text) at "/books/{book_id}/terms/{term_i
       }
     </div>
     if @book.is_editor {
-      <aside class="stack"><RulingForm book_id={book_id} dossier={@dossier}/></aside>
+      <aside class="stack">
+        <RulingForm book_id={book_id} dossier={@dossier}/>
+        <TermNote book_id={book_id} term_id={term_id}/>
+      </aside>
     }
   </div>
 }

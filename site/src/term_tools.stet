@@ -23,6 +23,7 @@ pub view TermTools(book_id: Text, dossier: Dossier) {
         on.click={
           if await dialog.confirm(
             "Remove “{@matter.name}”?",
+            "Any note that you have on it goes too.",
             accept: "Remove it",
             is_destructive: true,
           ) {
