@@ -15,7 +15,7 @@ The brief leaves these open. Each says what the app does until the owner decides
 - **Someone who isn't on a book** sees nothing of it and can't change it, even if they edit other books.
 - **A translator** on a book reads its glossary, its rulings and everyone's queries. They ask in their own name, withdraw their own query until it's answered, and confirm rulings on their own queries.
 - **A book's editor** reads the same. Only they rule, allow a pair, look after the list of terms, and choose the translators.
-- **An admin** says who is an editor, sees every book's title and editor, and can hand a book to another editor.
+- **An admin** says who is an editor, sees every book's title and editor, and can hand a book to another editor, or to themselves.
 - Nobody but its writer can read or change a private note, or tell that there is one.
 
 ### Rulings
@@ -33,7 +33,7 @@ The brief leaves these open. Each says what the app does until the owner decides
 ## Other rules that a user would notice
 - Comparison also ignores invisible direction marks, extra spaces, the wasla, Quranic annotation signs, letter shapes pasted from a PDF, and a Persian keyboard's ک and ی.
 - Anyone can create an account, and sees no book until its editor adds them. Editors see every account's address, and can invite or disable translators.
-- An editor who is demoted loses their books at once.
+- An editor who is demoted loses their books at once, and an admin then hands them over.
 - A translator who is taken off a book leaves their queries behind, and has them again if they're added back.
 - Terms that differ only in capitals or spacing are one term. A second sense needs its own name, such as "state (condition)".
 - Wording needs at least one Arabic letter. Repeating a ruling exactly is refused.

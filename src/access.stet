@@ -60,6 +60,17 @@ pub fn book_ids(db: State, user: User) -> List<Text> {
   ids.sorted().reversed()
 }
 
+// An admin sees each book's title and editor, but nothing that's in it.
+pub fn every_book(db: State, rank: Int) -> List<(Text, Book)> {
+  roles.check_at_least(rank, :admin)
+  db.books.all().to_list()
+}
+
+pub fn book_to_hand_over(db: State, rank: Int, book_id: Str) -> Book {
+  roles.check_at_least(rank, :admin)
+  db.books.get(book_id) else fail calls.not_found()
+}
+
 // The key of one of the book's rows.
 pub fn Member.key(self, id: Str) -> Key { (@book_id, id) }
 

@@ -31,7 +31,7 @@ test "each other route keeps books apart, and translators from the editor's work
 // Opening a book is here because the second test needs each team to have just one.
 const account_routes = """
   /_calls/account/* /_calls/people/* /_calls/reset/* /_calls/session /_calls/sign_out
-  /_calls/books/open
+  /_calls/books/open /_calls/handover/*
   """
 
 // The tests above let a `:shared` route send anything. This one plays a scene twice, changing only
@@ -51,8 +51,8 @@ test "only staff can tell what a member's email address is" with scenarios {
 
 // List what a lower role may use after `except`, so that a route that's added later is refused too.
 const only_for_admins = """
-  /_calls/people/* except /_calls/people/list /_calls/people/invite /_calls/people/withdraw
-  /_calls/people/set_disabled
+  /_calls/people/* /_calls/handover/* except /_calls/people/list /_calls/people/invite
+  /_calls/people/withdraw /_calls/people/set_disabled
   """
 
 // This is called for each of two users, on one server. If the test can't make an export work, it
@@ -65,7 +65,7 @@ fn set_up_users(name: Str) -> Customer {
   Customer {
     people: [user],
     staff: [copy admin, copy clerk],  // They may see every user's data.
-    staff_only: ["/_calls/people/*", "/_calls/books/open"],
+    staff_only: ["/_calls/people/*", "/_calls/books/open", "/_calls/handover/*"],
     refused: [(signed_out, "/_calls/account/my_name"), (clerk, only_for_admins)],
     leavers: [(leaver, admin.new_call(Server.people.set_disabled(leaver_id, true)))],
   }

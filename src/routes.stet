@@ -10,6 +10,7 @@ import ./terms
 import ./queries
 import ./desk
 import ./notes
+import ./handover
 import ./people
 import ./reset
 import ./state { database }
@@ -33,6 +34,7 @@ pub fn add(edit router: backend.Router) {
   queries.add_routes(edit router)
   desk.add_routes(edit router)
   notes.add_routes(edit router)
+  handover.add_routes(edit router)
   backend.add_sign_out(edit router, database)
   router.background(() => account_mail.send_codes(database))
   router.background(() => account_mail.send_links(database))

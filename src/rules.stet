@@ -14,7 +14,10 @@ pub fn books_are_kept_by_their_editors(before: State, after: State, tx: Tx) -> B
     changed = new_book else return false
     is_own = changed.editor_id == tx.user_id
     previous = old_book else return is_own and tx.role >= Role.editor.rank()
-    is_own and previous.editor_id == tx.user_id
+    is_handover = tx.role >= Role.admin.rank()
+      and changed.title == previous.title
+      and changed.author == previous.author
+    is_handover or (is_own and previous.editor_id == tx.user_id)
   })
 }
 

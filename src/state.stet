@@ -119,7 +119,7 @@ pub State is saved_state.Stored {
     )
 
     kept_books = tx.keeps_rule(
-      "only an editor opens a book, and only they change it",
+      "only its editor opens or retitles a book, and only an admin hands it over",
       rules.books_are_kept_by_their_editors(before, after, tx),
     )
     proved require kept_books

@@ -75,6 +75,12 @@ test "only its editor retitles a book, and nobody removes one" {
   expect not is_allowed(user, db => db.books.remove("book"))
 }
 
+test "only an admin hands a book over" {
+  user = each("hala", "omar", "rami", "admin")
+  omars_book = Book { ..halas_book, editor_id: "omar" }
+  expect is_allowed(user, db => db.books.put("book", omars_book)) == (user == "admin")
+}
+
 test "only a book's editor chooses its translators" {
   user = each("hala", "omar", "rami", "admin")
   expect is_allowed(user, db => db.seats.put(("book", "omar"), seat)) == (user == "hala")

@@ -2,6 +2,7 @@
 import ../../src/account
 import ../../src/people { Person }
 import ../../src/roles { Role }
+import ./handover_list { HandoverList }
 import ./layout { Field, HomeLayout }
 
 view PeopleScreen() at "/people" in HomeLayout {
@@ -36,6 +37,7 @@ view PeopleScreen() at "/people" in HomeLayout {
     }
     <button class="primary">"Invite"</button>
   </form>
+  if @is_admin { <HandoverList everyone={@everyone}/> }
 }
 
 view PersonRow(person: Person, is_admin: Bool) {
