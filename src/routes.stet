@@ -11,6 +11,7 @@ import ./queries
 import ./desk
 import ./notes
 import ./handover
+import ./spreadsheet
 import ./people
 import ./reset
 import ./state { database }
@@ -35,6 +36,7 @@ pub fn add(edit router: backend.Router) {
   desk.add_routes(edit router)
   notes.add_routes(edit router)
   handover.add_routes(edit router)
+  spreadsheet.add_routes(edit router)
   backend.add_sign_out(edit router, database)
   router.background(() => account_mail.send_codes(database))
   router.background(() => account_mail.send_links(database))

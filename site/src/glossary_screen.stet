@@ -48,6 +48,9 @@ view GlossaryScreen(book_id: Text) at "/books/{book_id}/glossary" in BookLayout 
         "{@entries.size.with_noun("term", "terms")}, {@entries.count(it => not it.wording.is_empty())} with a ruling"
       </p>
     </hgroup>
+    <a class="button" href="/books/{book_id}/glossary.csv" download>
+      <Icon name={icons.download}/>"Download"
+    </a>
     if @book.is_editor {
       <button class="primary" on.click={@is_adding = true}>
         <Icon name={icons.plus}/>"Add a term"

@@ -1,0 +1,29 @@
+// A book's rulings as a file, for the typesetter or a translator's own tools.
+import csv
+import error
+import server/backend { Request, Router, User }
+import server/sheets
+import server/verbs { Verbs }
+import ./glossary
+import ./state { database }
+import ./term
+
+pub fn add_routes(edit router: Router) {
+  router.read("GET /books/:book_id/glossary.csv", (user: User, request: Request, book_id: Str) => {
+    database.read(request, db => {
+      entries = glossary.list(user, db, book_id) catch _ { fail error.not_found() }
+      sheets.download("glossary.csv", sheet_of(entries))
+    })
+  })
+}
+
+fn sheet_of(entries: [glossary.Entry]) -> csv.Writer {
+  var sheet = csv.Writer.for_people(',', [:words, :words, :words, :words])
+  sheet.write_row(["Term", "Arabic", "Guidance", "Shares its word with"])
+  for entry in entries.sorted_by(it => term.name_key(it.name)) {
+    if entry.wording.is_empty() { continue }
+    sheet.write_row([entry.name, entry.wording, entry.guidance, entry.shares_with])
+  }
+
+  sheet
+}
