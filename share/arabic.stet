@@ -49,6 +49,13 @@ pub fn has_letter(text: Str) -> Bool {
   })
 }
 
+// A remark in English often begins with an Arabic word, so its first letter can't say which way it
+// runs.
+pub fn is_mostly_arabic(text: Str) -> Bool {
+  words = text.words().list()
+  words.count(word => has_letter(word)) * 2 > words.size
+}
+
 // Putting a vowel mark or a stretch anywhere in a spelling never makes it another word.
 pub proof fn marks_make_no_difference(
   plain: Str,

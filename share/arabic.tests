@@ -51,3 +51,8 @@ test "marks alone aren't Arabic wording" {
   expect has_letter(each("دولة", "حمض DNA", "\u{FECB}"))
   expect not has_letter(each("", "state", "ـــ", "\u{064E}\u{0651}", "؟"))
 }
+
+test "a remark runs the way that most of its words do" {
+  expect not is_mostly_arabic(each("", "ولاية is for a province."))
+  expect is_mostly_arabic("State هنا بمعنى الدولة")
+}

@@ -26,7 +26,7 @@ h1 { font-size: 2rem; overflow-wrap: anywhere }
 /* The list of books */
 .shelf { display: grid; gap: 1rem; grid-template-columns: repeat(auto-fill, minmax(min(19rem, 100%), 1fr)) }
 .book { border-inline-start: .5rem solid var(--primary); background: var(--paper); color: inherit; text-decoration: none }
-.book h2 { font-size: 1.5rem }
+.book h2 { font-family: var(--font-heading); font-size: 1.5rem }
 
 /* A term and its rulings */
 .term { font: 600 1.15rem var(--font-heading) }
@@ -35,9 +35,11 @@ h1 { font-size: 2rem; overflow-wrap: anywhere }
 .dossier > div { flex: 3 1 24rem; min-width: 0 }
 .dossier > aside { flex: 2 1 19rem; min-width: 0 }
 .in-force { display: grid; gap: .5rem; justify-items: center; padding: 1.5rem; border-radius: var(--radius); background: var(--paper); text-align: center }
+.history p:has(> :empty) { display: none }
 .headword { font-size: 3rem; overflow-wrap: anywhere }
 .clash .stack { --gap: .5rem }
 .clash [lang=ar] { line-height: 1 }
+.note button { background: var(--card) }
 .note { background: var(--paper) }
 
 /* Queries */
@@ -46,7 +48,7 @@ h1 { font-size: 2rem; overflow-wrap: anywhere }
 .query > * { margin: 0 }
 .facing { display: flex; flex-wrap: wrap; align-items: start; justify-content: end; gap: .75rem 2rem }
 .facing > .stack { --gap: .5rem; flex: 1 1 18rem; min-width: 0 }
-.facing blockquote { margin: 0; padding: 0; font: 1.1rem/1.5 var(--font-heading) }
+.facing blockquote { margin: 0; padding: 0; font: 1.1rem/1.5 var(--font-heading); color: inherit }
 .facing p { color: var(--muted-foreground) }
 .attention { max-width: none }
 .query .buttons:not(:has(*)), .consequences:not(:has(*)) { display: none }

@@ -9,7 +9,7 @@ import ../../src/queries
 import ../../src/terms
 import ./book_layout { BookLayout }
 import ./layout { Field }
-import ./wording { Arabic, ClashWarning, TakenBy, WordingField }
+import ./wording { Arabic, ClashWarning, Prose, TakenBy, WordingField }
 
 view AskScreen(book_id: Text, term: Text = "") at "/books/{book_id}/ask" in BookLayout {
   live entries = await Server.glossary.list(book_id)
@@ -79,7 +79,7 @@ view KnownRuling(entries: [Entry], name: Str) {
     <div class="alert known" role="status">
       <div>
         <p>"The editor has ruled on this term: " <Arabic text={entry.wording}/></p>
-        <p class="prose" dir="auto">{entry.guidance}</p>
+        <p><Prose text={entry.guidance}/></p>
         <p class="muted">"Ask anyway if that doesn't suit your sentence."</p>
       </div>
     </div>

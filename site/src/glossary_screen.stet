@@ -7,7 +7,7 @@ import ../../src/books
 import ../../src/glossary { Entry, Standing }
 import ./book_layout { BookLayout }
 import ./layout { Field }
-import ./wording { Arabic }
+import ./wording { Arabic, Prose }
 
 table standing_label(standing: Standing) -> Str {
   :queried    => "Queried"
@@ -29,8 +29,8 @@ const standings =
 const columns = [
   data_table.column("name", "Term"),
   data_table.column("wording", "Arabic", cell_class: "card-top", also_shows: ["word"]),
-  data_table.column("guidance", "Guidance", sortable: false, cell_class: "wrap"),
-  data_table.column("shares_with", "Shares its word with", cell_class: "wrap"),
+  data_table.column("guidance", "Guidance", sortable: false, cell_class: "wrap wide-only"),
+  data_table.column("shares_with", "Shares its word with", cell_class: "wrap wide-only"),
   data_table.column("standing", "Standing", options: standings, searchable: false),
 ]
 
@@ -71,7 +71,7 @@ view GlossaryScreen(book_id: Text) at "/books/{book_id}/glossary" in BookLayout 
         "standing" => <span class="status {tone(entry.standing)}">
           {standing_label(entry.standing)}
         </span>
-        else => <bdi>{@table.cell_text(entry, field)}</bdi>
+        else => <Prose text={@table.cell_text(entry, field)}/>
       }
     }
   </DataTable>

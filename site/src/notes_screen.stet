@@ -7,7 +7,7 @@ import widgets/toasts
 import ../../src/notes { ListedNote }
 import ../../src/term { NoteText }
 import ./book_layout { BookLayout }
-import ./wording { Arabic }
+import ./wording { Arabic, Prose }
 
 view NotesScreen(book_id: Text) at "/books/{book_id}/notes" in BookLayout {
   live listed = await Server.notes.list(book_id)
@@ -51,7 +51,7 @@ view NoteCard(book_id: Text, note: ListedNote) {
       <a class="term" href="/books/{book_id}/terms/{note.term_id}">{note.term}</a>
       <span class="end"><Arabic text={note.wording}/></span>
     </div>
-    <p class="prose" dir="auto">{note.text}</p>
+    <p><Prose text={note.text}/></p>
     <small class="muted"><RelativeTime at={note.saved_at} is_past={true}/></small>
   </div>
 }

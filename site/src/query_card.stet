@@ -4,7 +4,7 @@ import widgets/relative_time { RelativeTime }
 import ../../src/cards { Answer, Card }
 import ../../src/query { Status }
 import ./query_buttons { QueryButtons }
-import ./wording { Arabic, ClashWarning, TakenBy }
+import ./wording { Arabic, ClashWarning, Prose, TakenBy }
 
 table status_label(status: Status) -> Str {
   :waiting   => "Awaiting a ruling"
@@ -94,6 +94,6 @@ view Wordings(proposal: Str, answer: Answer?) {
 
 view Remark(label: Str, text: Str) {
   if not text.is_blank() {
-    <p class="prose"><strong>"{label}: "</strong><bdi>{text}</bdi></p>
+    <p><strong>"{label}: "</strong><Prose text={text}/></p>
   }
 }

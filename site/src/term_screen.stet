@@ -7,7 +7,7 @@ import ./notes_screen { TermNote }
 import ./query_card { QueryCard }
 import ./ruling_form { RulingForm }
 import ./term_tools { TermTools }
-import ./wording { Arabic }
+import ./wording { Arabic, Prose }
 
 view TermScreen(book_id: Text, term_id: Text) at "/books/{book_id}/terms/{term_id}" in BookLayout {
   live book = await Server.books.one(book_id)
@@ -52,7 +52,7 @@ view RulingInForce(book_id: Text, dossier: Dossier) {
   <div class="in-force">
     if dossier.rulings.first() is some(current) {
       <Arabic class="headword" text={current.wording}/>
-      if not current.guidance.is_empty() { <p class="prose" dir="auto">{current.guidance}</p> }
+      if not current.guidance.is_empty() { <p><Prose text={current.guidance}/></p> }
       for other in dossier.shares_with {
         <p class="sharing">
           "Allowed to share its word with "
@@ -69,7 +69,7 @@ view RulingInForce(book_id: Text, dossier: Dossier) {
 view EarlierRuling(given: GivenRuling) {
   <li>
     <div>
-      <p class="prose" dir="auto">{given.guidance}</p>
+      <p><Prose text={given.guidance}/></p>
       <Signature given={given}/>
       if not given.allowed_with.is_empty() {
         <small>"Shared its word with {given.allowed_with.join(", ")}"</small>

@@ -1,9 +1,17 @@
 // Showing and typing Arabic wording.
 import icons { Icon }
+import ../../share/arabic
 import ../../src/glossary { Rival }
 
 // Its direction is kept apart from the text around it, so punctuation doesn't change sides.
 pub view Arabic(text: Str, ...bdi) {<bdi lang="ar" dir="rtl" ...>{text}</bdi>}
+
+// What someone wrote, in either language or both.
+pub view Prose(text: Str) {
+  <bdi class="prose" dir={if arabic.is_mostly_arabic(text) { "rtl" } else { "ltr" }}>
+    {text}
+  </bdi>
+}
 
 pub view WordingField(label: Str, edit typed: Text, ...input) {
   <div>
