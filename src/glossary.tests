@@ -6,6 +6,7 @@ test "a term is listed once, whatever its capitals and spaces" with scenarios {
   play(() => {
     desk = Cast()
     expect desk.term_id("Civil society") == desk.term_id(" civil  SOCIETY ")
+    expect desk.term_id("Civil society") == desk.term_id("\u{200E}civil society\u{200F}")
     expect desk.rami.send(Server.glossary.list(desk.book)).map(it => it.name) == ["Civil society"]
   })
 }

@@ -36,8 +36,12 @@ pub fn Term.may_share_with(self, other_id: Str) -> Bool {
   @rulings.last() is some(current) and current.shares_with.has(other_id)
 }
 
-// "Civil  Society" and "civil society" are one term.
-pub fn name_key(name: Str) -> Text { unicode.name_key(unicode.words(name).join(" ")) }
+// "Civil  Society" and "civil society" are one term. So is a copy of either from a right-to-left
+// document, which may bring an invisible direction mark along.
+pub fn name_key(name: Str) -> Text {
+  visible = Text.from_chars(name.char_list().filter(c => not unicode.is_default_ignorable(c)))
+  unicode.name_key(unicode.words(visible).join(" "))
+}
 
 pub type NoteText = Text where it.char_count() <= 5_000, "Keep the note to 5,000 characters."
 
