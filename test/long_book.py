@@ -1,0 +1,100 @@
+#!/usr/bin/env python3
+"""Fills the built server with a very long book, restarts it, and reads each screen's data back."""
+import contextlib, http.client, json, os, re, subprocess, time, uuid
+
+TERMS, QUERIES_PER_TERM = 1000, 3
+LETTERS = "بتثجحخدذرز"
+PASSWORD = "a-long-password"
+
+
+class Person:
+    def __init__(self):
+        self.cookie = ""
+
+    def call(self, export, **arguments):
+        headers = {"content-type": "application/json", "origin": os.environ["URL"].rstrip("/"),
+                   "cookie": self.cookie, "idempotency-key": str(uuid.uuid4())}
+        with contextlib.closing(connect()) as connection:
+            connection.request("POST", f"/_calls/{export}", json.dumps(arguments), headers)
+            reply = connection.getresponse()
+            body = reply.read()
+        assert reply.status < 300, (export, reply.status, body)
+        self.cookie = (reply.getheader("set-cookie") or self.cookie).split(";")[0]
+        return json.loads(body or "null")
+
+
+def connect():
+    connection = http.client.HTTPConnection("127.0.0.1", int(os.environ["PORT"]), timeout=60)
+    connection.connect()
+    return connection
+
+
+def wait_for(attempt):
+    for _ in range(600):
+        with contextlib.suppress(ConnectionError):
+            if result := attempt():
+                return result
+        time.sleep(0.1)
+    raise TimeoutError
+
+
+@contextlib.contextmanager
+def server():
+    settings = {"ADMIN_EMAIL": "hala@example.com", "ADMIN_PASSWORD": PASSWORD, "SMTP": "log"}
+    with open("server.log", "w") as log:
+        process = subprocess.Popen([os.environ["PROGRAM"]], env=os.environ | settings, stdout=log, stderr=log)
+    try:
+        wait_for(connect).close()
+        yield
+    finally:
+        process.kill()
+        process.wait()
+
+
+def join(email):
+    person, details = Person(), {"name": "Rami", "email": email, "password": PASSWORD}
+    person.call("account/join", **details)
+    code = wait_for(lambda: re.search(r"mail: +(\w+-\w+-\w+)\n", open("server.log").read()))
+    person.call("account/join", code=code[1], **details)
+    return person
+
+
+def longest_wording(number):
+    # The ligature grows to 18 characters when it's compared, which is the most that any does.
+    word = "".join(LETTERS[int(digit)] for digit in str(number))
+    return word.ljust(120, "ﷺ" if number < 10 else "ـ")
+
+
+def fill(editor, translator, book):
+    for number in range(TERMS):
+        wording = longest_wording(number)
+        question = {"sentence": "word " * 400, "place": "", "proposal": wording, "comment": ""}
+        for _ in range(QUERIES_PER_TERM):
+            term = translator.call("queries/ask", book_id=book, name=f"term {number}", question=question)
+        if number % 2 == 0:
+            matter = editor.call("terms/one", book_id=book, term_id=term)["matter"]
+            decision = {"wording": wording, "guidance": "g" * 1000, "allowed": []}
+            editor.call("terms/rule", book_id=book, seen=matter, decision=decision)
+
+
+def timed(person, export, **arguments):
+    start = time.monotonic()
+    result = person.call(export, **arguments)
+    print(f"{export}: {(time.monotonic() - start) * 1000:.0f} ms")
+    return result
+
+
+with server():
+    hala, rami = Person(), join("rami@example.com")
+    hala.call("account/sign_in", email="hala@example.com", password=PASSWORD)
+    book = hala.call("books/open", details={"title": "The Long Nation", "author": ""})
+    hala.call("team/add", book_id=book, email="rami@example.com")
+    fill(hala, rami, book)
+
+with server():
+    half = TERMS * QUERIES_PER_TERM // 2
+    assert timed(rami, "books/mine")[0]["to_do"] == half
+    counts = timed(hala, "desk/open", book_id=book, page=1)["counts"]
+    assert (counts["waiting"], counts["to_confirm"], counts["clashing"]) == (half, half, 0), counts
+    wordings = [entry["wording"] for entry in timed(rami, "glossary/list", book_id=book)]
+    assert wordings == [longest_wording(n) if n % 2 == 0 else "" for n in range(TERMS)]
