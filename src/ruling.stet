@@ -25,6 +25,18 @@ pub fn give(
     db.terms.row((book_id, term_id))?.ruling()?.wording == decision.wording
   }
 
+  // Every ruling has a new number, which is what sends the term's queries back.
+  claim if succeeds and (old db).ruling_number(book_id, term_id) is some(number) {
+    db.ruling_number(book_id, term_id) is some(next) and next == number + 1
+  }
+
+  // New wording is never refused once each of its pairs is ticked.
+  claim if (old db).terms.row((book_id, term_id)) is some(saved)
+      and saved.ruling()?.wording != decision.wording
+      and rivals(old db, book_id, term_id, decision.wording).all(id => decision.allowed.has(id)) {
+    succeeds
+  }
+
   // No pair is recorded as allowed unless the editor ticked it now, or had allowed it already.
   claim every id: Text {
     if succeeds and db.terms.row((book_id, term_id))?.may_share_with(id) == true {

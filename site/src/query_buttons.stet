@@ -133,6 +133,7 @@ view RefileDialog(book_id: Text, on.refile: Name, on.close) {
 
   <dialog.Dialog aria-label="Refile under another term" on.close={on.close()}>
     <h2>"Refile under another term"</h2>
+    // allow(unchecked-edit): The form only suggests terms, and starts blank.
     <form on.submit={await send(form)}>
       <p class="muted">"For a term that's misspelled, or is used here in another sense."</p>
       <TermField entries={@entries else []} name={edit @typed}/>
