@@ -42,3 +42,5 @@ The brief leaves these open. Each says what the app does until the owner decides
 - A query about a term that has a ruling still waits for the editor. They may uphold the ruling for it, which leaves other confirmations alone, or refile it under another term.
 - A first ruling needs confirming too, and each query is confirmed separately.
 - A proposal that clashes is flagged, and can still be sent. Proposals aren't compared with one another.
+- The editor's desk and the glossary don't wait for a confirmation from someone who has left the book.
+- The downloaded glossary has only the terms with a ruling. Saving a blank note erases it.
