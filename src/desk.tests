@@ -89,3 +89,16 @@ test "a tray's second page starts where its first one ends" {
     expect tab.texts(css(".query h3")) == ["term 21", "term 22"]
   })
 }
+
+test "a proposal isn't flagged against a term that it's allowed to share with" {
+  play(() => {
+    desk = Cast()
+    desk.rule("science", "عِلْم")
+    desk.rule("flag", "عَلَم", allowed: ["science"])
+    desk.ask(desk.rami, "flag", "علم")
+    desk.ask(desk.rami, "knowledge", "علم")
+    tab = desk.hala.open_tab("/books/{desk.book}")
+    expect tab.has_text(css(".attention"), "1 proposal lands")
+    expect tab.texts(css(".clash p")) == ["“science” is already عِلْم", "“flag” is already عَلَم"]
+  })
+}

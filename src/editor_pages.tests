@@ -123,3 +123,23 @@ test "the editor refiles a misspelled query, and upholds the ruling for it" {
     expect desk.statuses("state") == [:ruled] and tab.has_text(css(".in-force"), "Ruling 1")
   })
 }
+
+test "a tick covers only its own pair, if a third term takes the word meanwhile" {
+  play(() => {
+    desk = Cast()
+    desk.rule("science", "عِلْم")
+    tab = desk.hala.open_tab(desk.term_path("flag"))
+    tab.type("Arabic wording", "عَلَم")
+    tab.type("Guidance for translators", "Print the vowels.")
+    tab.click("Let “flag” and “science” share it")
+    desk.rule("knowledge", "علم", allowed: ["science"])
+    test_tabs.wait(3s)
+    tab.click("Give the ruling")
+    expect desk.dossier("flag").rulings.is_empty()
+
+    tab.click("Let “flag” and “knowledge” share it")
+    tab.click("Give the ruling")
+    expect tab.texts(css(".sharing a")) == ["science", "knowledge"]
+    expect tab.has_text(css(".in-force"), "Print the vowels.")
+  })
+}

@@ -69,3 +69,19 @@ test "Confirm is stopped once if the ruling has changed under the translator's e
     expect desk.statuses("state") == [:confirmed]
   })
 }
+
+test "a correction shows the ruling before it, if none was confirmed, and its guidance" {
+  play(() => {
+    desk = Cast()
+    desk.ask(desk.rami, "church & state", "الكنيسة والحكم")
+    desk.rule("church & state", "الكنيسة والدولة")
+    desk.rule("church & state", "الدين والدولة", guidance: "It isn't about one church.")
+    tab = desk.rami.open_tab("/books/{desk.book}")
+    expect tab.texts(css(".wordings dd")) == ["الكنيسة والحكم", "الكنيسة والدولة", "الدين والدولة"]
+    expect tab.is_visible("Guidance: It isn't about one church.")
+
+    tab.click("church & state")
+    tab.click("Ask about it")
+    expect tab.value("Source term") == "church & state"
+  })
+}
