@@ -29,6 +29,7 @@ For the functions that decide:
 - The test of membership passes only a book's editor and its translators.
 
 ## What's only tested
+- The two small helpers that the sharing rule and the code both rely on: `Term.word`, which takes a term's word from its latest ruling, and `State.share_by_permission`, which reads whether a pair is allowed.
 - That different letters make different words, and the handling of hamzas and of pasted text.
 - That a proposal is saved as it was typed, and that two spellings of a term's name are one term.
 - That each route asks for membership, so that books are kept apart, and that nobody else can tell that a note exists.

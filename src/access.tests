@@ -5,12 +5,12 @@ import ./account { joined, signed_in }
 import ./books
 import ./cast { Cast }
 import ./glossary
-import ./queries
-import ./term { Name }
-import ./terms
-import ./team
 import ./main { play }
 import ./people { invited }
+import ./queries
+import ./team
+import ./term { Name }
+import ./terms
 
 // These fail if a user can see or change what's another's, or use what their role may not. They
 // find each export by themselves. One is about accounts, and the other has every other route.

@@ -3,10 +3,10 @@ import calls { Edit, ExportCall, Seen }
 import server/scenarios { TestClient }
 import ./account { joined }
 import ./books { Details }
-import ./people { invited }
-import ./glossary
 import ./cards { Footing }
+import ./glossary
 import ./notes
+import ./people { invited }
 import ./queries
 import ./query { Question, Status }
 import ./ruling { Decision }

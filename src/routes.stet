@@ -4,17 +4,17 @@ import server/http
 import ./account
 import ./account_mail
 import ./books
-import ./team
-import ./glossary
-import ./terms
-import ./queries
 import ./desk
-import ./notes
+import ./glossary
 import ./handover
-import ./spreadsheet
+import ./notes
 import ./people
+import ./queries
 import ./reset
+import ./spreadsheet
 import ./state { database }
+import ./team
+import ./terms
 
 // To keep one user from filling the server, add `calls_per_tenant` (`stet doc OVERLOAD`).
 pub fn config() -> http.Config {
@@ -27,16 +27,16 @@ pub fn config() -> http.Config {
 pub fn add(edit router: backend.Router) {
   account.add_routes(edit router)
   books.add_routes(edit router)
-  people.add_routes(edit router)
-  reset.add_routes(edit router)
-  team.add_routes(edit router)
-  glossary.add_routes(edit router)
-  terms.add_routes(edit router)
-  queries.add_routes(edit router)
   desk.add_routes(edit router)
-  notes.add_routes(edit router)
+  glossary.add_routes(edit router)
   handover.add_routes(edit router)
+  notes.add_routes(edit router)
+  people.add_routes(edit router)
+  queries.add_routes(edit router)
+  reset.add_routes(edit router)
   spreadsheet.add_routes(edit router)
+  team.add_routes(edit router)
+  terms.add_routes(edit router)
   backend.add_sign_out(edit router, database)
   router.background(() => account_mail.send_codes(database))
   router.background(() => account_mail.send_links(database))

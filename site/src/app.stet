@@ -2,18 +2,18 @@
 // import that file here.
 import calls { CallError }
 import site
-import ./layout { Layout }
 import ./account_screen
-import ./books_screen
-import ./team_screen
-import ./glossary_screen
-import ./term_screen
 import ./ask_screen
+import ./books_screen
 import ./desk_screen
+import ./glossary_screen
+import ./layout { Layout }
 import ./notes_screen
 import ./people_screen
 import ./reset_screens
 import ./sign_in { Welcome }
+import ./team_screen
+import ./term_screen
 
 // The page's settings, which an ordinary app leaves as they are.
 const config = site.Config {}
