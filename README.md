@@ -52,3 +52,5 @@ For a hosting service, run `stet release --verify --target x86_64-linux-gnu` and
 - DATA is the folder that it saves in, which has to be on a disk that lasts. After the first start, set DATA_THERE=1, so that it won't start empty if that disk is missing. Back it up with `out/backup --from FOLDER --to NEW_FOLDER`, and never with cp.
 - ADMIN_EMAIL and ADMIN_PASSWORD add an admin. Use an address that's yours, since its mail can reset the password. If no admin can sign in, a new address adds another.
 - SMTP is the mail relay's HOST:PORT, and SMTP_LOGIN is user:password@HOST if it needs a login. MAIL_FROM is the sender's address, and SITE_URL is where a mail's links lead.
+
+A release that ignores more marks than the last one won't start if two saved rulings now land on one word without permission. It changes nothing, and its log gives the book's id and the term's. In the earlier release, open /books/BOOK/terms/TERM, and rule again on whichever of the two has the rare mark. Choose other wording, or drop the mark and tick the pair.

@@ -6,32 +6,33 @@ pub fn is_same_word(first: Str, second: Str) -> Bool { bare(first) == bare(secon
 
 // Returns just the letters of `spelling`, with one space between its words.
 pub fn bare(spelling: Str) -> Text {
-  // The marks go first, since a stretch can keep a hamza from joining its letter, and NFKC turns a
-  // mark's standalone shape into a space.
+  // The marks go first, since NFKD turns a mark's standalone shape into a space.
   normalized(without_marks(spelling.char_list()))
 }
 
-fn without_marks(chars: [Char]) -> List<Char> { chars.filter(c => not is_ignored(c)) }
-
-// Text from a PDF often has a code for each shape of a letter, which NFKC undoes. Some of those
-// shapes have a mark inside them.
-fn normalized(chars: [Char]) -> Text {
-  letters = without_marks(unicode.nfkc(Text.from_chars(chars)).char_list())
-  unicode.words(Text.from_chars(letters.map(usual_letter))).join(" ")
+fn without_marks(chars: [Char]) -> List<Char> {
+  chars.filter(c => not is_mark(c) and not unicode.is_default_ignorable(c))
 }
 
-// The madda and the hamza, U+0653 to U+0655, aren't here, because they're part of the spelling.
-table is_ignored(c: Char) -> Bool {
-  '\u{064B}'..='\u{0652}'  => true  // tanwin, fatha, damma, kasra, shadda and sukun
-  '\u{0670}'               => true  // the dagger alif
-  '\u{0640}'               => true  // the tatweel, which stretches a letter
+// Text from a PDF often has a code for each shape of a letter, which NFKD undoes. Some of those
+// shapes have a mark inside them. A hamza is joined to its letter last, once that's the usual one.
+fn normalized(chars: [Char]) -> Text {
+  letters = without_marks(unicode.nfkd(Text.from_chars(chars)).char_list())
+  unicode.words(unicode.nfc(Text.from_chars(letters.map(usual_letter)))).join(" ")
+}
+
+// The madda and the hamzas, U+0653 to U+0655 and U+065F, aren't here, because they're part of the
+// spelling.
+table is_mark(c: Char) -> Bool {
+  '\u{064B}'..='\u{0652}'   => true  // tanwin, fatha, damma, kasra, shadda and sukun
+  '\u{0670}'                => true  // the dagger alif
+  '\u{0640}'                => true  // the tatweel, which stretches a letter
   '\u{0656}'..='\u{065E}' or '\u{08E3}'..='\u{08FF}' => true  // rarer vowel signs
   '\u{0610}'..='\u{061A}' or '\u{06D6}'..='\u{06ED}' => true  // Quranic annotation
+  '\u{0897}'..='\u{089F}' or '\u{08C9}'..='\u{08E2}' => true  // more of both
+  '\u{10EFA}'..='\u{10EFF}' => true  // and the newest
   '\u{FE70}'..='\u{FE7F}' or '\u{FC5E}'..='\u{FC63}' => true  // standalone shapes of marks
-  '\u{200B}'..='\u{200F}' or '\u{202A}'..='\u{202E}' => true  // joiners and direction marks
-  '\u{2060}'..='\u{2069}' or '\u{061C}' or '\u{FEFF}' => true  // more of those
-  '\u{00AD}' or '\u{034F}' => true  // the soft hyphen and the grapheme joiner
-  else                     => false
+  else                      => false
 }
 
 table usual_letter(c: Char) -> Char {
@@ -45,7 +46,7 @@ pub fn has_letter(text: Str) -> Bool {
   text.char_list().any(c => {
     c is '\u{0621}'..='\u{064A}' | '\u{FB50}'..='\u{FD3D}' | '\u{FDF0}'..='\u{FDFB}'
         | '\u{FE80}'..='\u{FEFC}'
-      and not is_ignored(c)
+      and not is_mark(c)
   })
 }
 
