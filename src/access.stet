@@ -20,12 +20,20 @@ pub check Member {
 // Someone who isn't on a book is told the same as if it didn't exist.
 const not_your_book = "That book isn't one of yours. Ask its editor to add you."
 
+// For claims, these say who works on a book. The code doesn't use them, so one slip can't change
+// both. Rank 0 is what anyone gets by joining, and what a demoted editor is left with.
+pub spec fn edits(db: State, user: User, book_id: Str) -> Bool {
+  db.books.row(book_id)?.editor_id == user.id and user.role > 0
+}
+
+pub spec fn has_seat(db: State, user: User, book_id: Str) -> Bool {
+  db.books.row(book_id) is not none and db.seats.row((book_id, user.id)) is not none
+}
+
 pub fn member(db: State, user: User, book_id: Str) -> Member {
-  claim if succeeds {
-    result.id == user.id
-      and result.book_id == book_id
-      and (db.is_editor(book_id, user.id) or db.seats.has((book_id, user.id)))
-  }
+  claim succeeds == (edits(db, user, book_id) or has_seat(db, user, book_id))
+  claim if succeeds { result.id == user.id and result.book_id == book_id }
+  claim if succeeds { result.is_editor == edits(db, user, book_id) }
 
   found = db.books.get(book_id) else fail calls.not_found(not_your_book)
   is_editor = found.editor_id == user.id and user.role >= Role.editor.rank()
@@ -34,12 +42,16 @@ pub fn member(db: State, user: User, book_id: Str) -> Member {
 }
 
 pub fn editor(db: State, user: User, book_id: Str) -> Member {
+  claim succeeds == edits(db, user, book_id)
+
   found = member(db, user, book_id)
   if not found.is_editor { fail calls.forbidden("Only the book's editor can do that.") }
   found
 }
 
 pub fn translator(db: State, user: User, book_id: Str) -> Member {
+  claim succeeds == (has_seat(db, user, book_id) and not edits(db, user, book_id))
+
   found = member(db, user, book_id)
   if found.is_editor {
     fail calls.forbidden("Queries come from the translators. Add the term to the glossary instead.")
