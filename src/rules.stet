@@ -12,8 +12,8 @@ pub fn names_are_set_by_owner_or_staff(before: State, after: State, tx: Tx) -> B
 pub fn books_are_kept_by_their_editors(before: State, after: State, tx: Tx) -> Bool {
   after.books.all_changes(before.books, (_, old_book, new_book) => {
     changed = new_book else return false
-    is_own = changed.editor_id == tx.user_id
-    previous = old_book else return is_own and tx.role >= Role.editor.rank()
+    is_own = changed.editor_id == tx.user_id and tx.role >= Role.editor.rank()
+    previous = old_book else return is_own
     is_handover = tx.role >= Role.admin.rank()
       and changed.title == previous.title
       and changed.author == previous.author
@@ -21,16 +21,20 @@ pub fn books_are_kept_by_their_editors(before: State, after: State, tx: Tx) -> B
   })
 }
 
+// A book still names an editor who has been demoted, until an admin hands it over.
+fn is_by_editor(db: State, book_id: Str, tx: Tx) -> Bool {
+  db.books.get(book_id)?.editor_id == tx.user_id and tx.role >= Role.editor.rank()
+}
+
 pub fn teams_are_chosen_by_editors(before: State, after: State, tx: Tx) -> Bool {
-  after.seats.all_changes(before.seats, (key, _, _) => before.is_editor(key.0, tx.user_id))
+  after.seats.all_changes(before.seats, (key, _, _) => is_by_editor(before, key.0, tx))
 }
 
 // A translator's query may bring a new term, but never a ruling.
 pub fn terms_are_kept_by_editors(before: State, after: State, tx: Tx) -> Bool {
   after.terms.all_changes(before.terms, (key, old_term, new_term) => {
     is_just_raised = old_term is none and new_term?.ruling_number() == 0
-    before.is_editor(key.0, tx.user_id)
-      or (is_just_raised and before.seats.has((key.0, tx.user_id)))
+    is_by_editor(before, key.0, tx) or (is_just_raised and before.seats.has((key.0, tx.user_id)))
   })
 }
 
@@ -76,7 +80,7 @@ pub fn answers_are_the_editors(before: State, after: State, tx: Tx) -> Bool {
     is_as_it_was = changed.term_id == previous.term_id
       and changed.first_ruling == previous.first_ruling
       and changed.reply == previous.reply
-    is_as_it_was or (before.is_editor(key.0, tx.user_id) and is_waiting(before, key.0, previous))
+    is_as_it_was or (is_by_editor(before, key.0, tx) and is_waiting(before, key.0, previous))
   })
 }
 

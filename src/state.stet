@@ -61,10 +61,6 @@ pub type State {
 
 pub State is store.Tables
 
-pub fn State.is_editor(self, book_id: Str, user_id: Str) -> Bool {
-  @books.get(book_id) is some(found) and found.editor_id == user_id
-}
-
 // Returns none if there's no such term.
 pub fn State.ruling_number(self, book_id: Str, term_id: Str) -> Size? {
   @terms.get((book_id, term_id))?.ruling_number()

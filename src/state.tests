@@ -48,9 +48,13 @@ table role_of(user_id: Str) -> Role {
 
 // Returns whether the rules let `user_id` make this edit to the sample.
 fn is_allowed(user_id: Str, make_edit: fn(edit State)) -> Bool {
+  is_allowed_as(user_id, role_of(user_id), make_edit)
+}
+
+fn is_allowed_as(user_id: Str, role: Role, make_edit: fn(edit State)) -> Bool {
   before = sample()
   var after = copy before
-  var tx = saved_state.fake_tx(user_id, Moment.epoch(), role_of(user_id).rank())
+  var tx = saved_state.fake_tx(user_id, Moment.epoch(), role.rank())
   make_edit(edit after)
   saved_state.run_rules(before, after, edit tx)
   tx.broken_rule is none
@@ -91,6 +95,24 @@ test "a translator may raise a term, but only the editor rules on it" {
   user = each("hala", "omar", "rami", "admin")
   expect is_allowed(user, db => put_term(edit db, "flag", [])) == (user is "hala" | "rami")
   expect is_allowed(user, db => put_term(edit db, "flag", [ruling_of("راية")])) == (user == "hala")
+}
+
+test "an editor who is demoted can change nothing in their book" {
+  role = each(Role.editor, Role.translator)
+  verdicts = [
+    is_allowed_as("hala", role, db => db.books.put("book", Book {
+      ..halas_book,
+      title: "Nations",
+    })),
+    is_allowed_as("hala", role, db => db.seats.remove(("book", "nour"))),
+    is_allowed_as("hala", role, db => put_term(edit db, "flag", [ruling_of("راية")])),
+    is_allowed_as("hala", role, db => put_query(edit db, "waiting", Query {
+      ..waiting,
+      first_ruling: 2,
+    })),
+  ]
+
+  expect verdicts == [role is :editor; 4]
 }
 
 test "a ruling is never edited or erased" {
