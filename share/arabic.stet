@@ -70,3 +70,30 @@ pub proof fn marks_make_no_difference(
   require marked.char_list() == start + [mark] + end
   claim is_same_word(plain, marked)
 }
+
+// A spelling without its vowel marks, Quranic signs and stretching. This lists them apart from
+// `is_mark`, so that a range that's lost from there fails the proof below.
+pub spec fn unmarked(chars: [Char]) -> [Char] {
+  chars.filter(c => {
+    c is not '\u{0610}'..='\u{061A}' | '\u{0640}' | '\u{064B}'..='\u{0652}'
+      | '\u{0656}'..='\u{065E}' | '\u{0670}' | '\u{06D6}'..='\u{06ED}' | '\u{0897}'..='\u{089F}'
+      | '\u{08C9}'..='\u{08FF}' | '\u{10EFA}'..='\u{10EFF}'
+  })
+}
+
+// It doesn't matter how many marks each spelling has, or whether they have the same ones.
+pub proof fn only_the_letters_count(first: Str, second: Str) {
+  claim if unmarked(first.char_list()) == unmarked(second.char_list()) {
+    bare(first) == bare(second)
+  }
+
+  unmarking_first_changes_nothing(first.char_list())
+  unmarking_first_changes_nothing(second.char_list())
+}
+
+proof fn unmarking_first_changes_nothing(chars: [Char]) {
+  claim unmarked(chars).filter(c => not is_mark(c) and not unicode.is_default_ignorable(c))
+    == chars.filter(c => not is_mark(c) and not unicode.is_default_ignorable(c))
+
+  if chars.size > 0 { unmarking_first_changes_nothing(chars[1..]) }
+}

@@ -1,6 +1,7 @@
 // Giving a ruling, which is the only way that a term comes to have a word.
 import calls
 import ../share/arabic
+import ./sharing
 import ./state { State }
 import ./term { Remark, Ruling, Term, Wording }
 
@@ -43,6 +44,10 @@ pub fn give(
       decision.allowed.has(id) or (old db).share_by_permission(book_id, term_id, id)
     }
   }
+
+  // And no pair that it makes goes unrecorded.
+  claim if succeeds { sharing.records_every_pair(db, book_id, term_id) }
+  claim if succeeds { sharing.new_rulings_record_their_pairs(old db, db) }
 
   var ruled = db.terms.get((book_id, term_id)) else fail calls.not_found()
   if ruled.ruling() is some(current)

@@ -8,6 +8,7 @@ import ./book { Book, Seat }
 import ./query { Query }
 import ./roles { Role }
 import ./rules
+import ./sharing
 import ./term { Note, Term }
 
 // A form shows the message that follows each `where`.
@@ -167,6 +168,12 @@ pub State is saved_state.Stored {
       rules.notes_are_their_writers(before, after, tx),
     )
     proved require kept_notes
+
+    // By `sharing.only_a_new_ruling_can_clash`, a server with no clash then never comes to have
+    // one. `invariants` checks for clashes as it runs, but with the code's own helpers.
+    if not tx.skips_proof {
+      proved require sharing.new_rulings_record_their_pairs(before, after)
+    }
   }
 
   // These run after every change too, and a new release tests them on the rows that it starts with.
