@@ -19,6 +19,22 @@ export mutation ask(
   name: Name,
   question: Question,
 ) -> Text {
+  // A translator's query is never refused, even if its proposal clashes.
+  claim succeeds
+    == (access.has_seat(old db, user, book_id) and not access.edits(old db, user, book_id))
+
+  // It adds one query, in their name, with the proposal and all the rest as they were typed.
+  claim if succeeds {
+    any key, saved in db.queries.contents() {
+      key.0 == book_id
+        and (old db).queries.row(key) is none
+        and db.queries.differs_only_at((old db).queries, key)
+        and saved.question == question
+        and saved.asker_id == user.id
+        and saved.term_id == result
+    }
+  }
+
   translator = access.translator(db, user, book_id)
   term_id = glossary.find_or_add(edit db, edit tx, translator, name)
   first_ruling = translator.term(db, term_id).ruling_number() + 1
@@ -38,6 +54,17 @@ export mutation confirm(user: User, edit db: State, book_id: Text, seen: Seen<Fo
   claim if succeeds {
     db.queries.row((book_id, seen.value.query_id))?.confirmed_ruling == seen.value.ruling_number
   }
+
+  // It's accepted just when its asker, who is still on the book, confirms the term's latest ruling,
+  // and that has answered them.
+  claim succeeds
+    == ((access.has_seat(old db, user, book_id) or access.edits(old db, user, book_id))
+      and (old db).queries.row((book_id, seen.value.query_id)) is some(saved)
+      and saved.asker_id == user.id
+      and saved.term_id == seen.value.term_id
+      and (old db).terms.row((book_id, saved.term_id)) is some(about)
+      and about.rulings.size == seen.value.ruling_number
+      and about.rulings.size >= saved.first_ruling)
 
   member = access.member(db, user, book_id)
   id = seen.value.query_id

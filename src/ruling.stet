@@ -34,14 +34,14 @@ pub fn give(
   // New wording is never refused once each of its pairs is ticked.
   claim if (old db).terms.row((book_id, term_id)) is some(saved)
       and saved.ruling()?.wording != decision.wording
-      and rivals(old db, book_id, term_id, decision.wording).all(id => decision.allowed.has(id)) {
+      and sharing.ticks_every_pair(old db, book_id, term_id, decision) {
     succeeds
   }
 
   // No pair is recorded as allowed unless the editor ticked it now, or had allowed it already.
   claim every id: Text {
-    if succeeds and db.terms.row((book_id, term_id))?.may_share_with(id) == true {
-      decision.allowed.has(id) or (old db).share_by_permission(book_id, term_id, id)
+    if succeeds and sharing.records_pair(db, book_id, term_id, id) {
+      decision.allowed.has(id) or sharing.share_by_permission(old db, book_id, term_id, id)
     }
   }
 

@@ -2,6 +2,7 @@
 // reads the rows by itself, and not through `Term.word`, the index or `State.share_by_permission`,
 // so a slip in one of those can't change the rule along with the code.
 import ../share/arabic
+import ./ruling { Decision }
 import ./state { State }
 import ./term { Ruling }
 
@@ -28,6 +29,18 @@ pub spec fn records_pair(db: State, book_id: Str, term_id: Str, other_id: Str) -
 
 pub spec fn is_allowed(db: State, book_id: Str, first_id: Str, second_id: Str) -> Bool {
   records_pair(db, book_id, first_id, second_id) or records_pair(db, book_id, second_id, first_id)
+}
+
+pub spec fn share_by_permission(db: State, book_id: Str, first_id: Str, second_id: Str) -> Bool {
+  are_on_one_word(db, book_id, first_id, second_id) and is_allowed(db, book_id, first_id, second_id)
+}
+
+pub spec fn ticks_every_pair(db: State, book_id: Str, term_id: Str, decision: Decision) -> Bool {
+  every other_id: Text {
+    if other_id != term_id and in_force(db, book_id, other_id) is some(other) {
+      decision.allowed.has(other_id) or are_two_words(other.wording, decision.wording)
+    }
+  }
 }
 
 spec fn clash(db: State, book_id: Str, first_id: Str, second_id: Str) -> Bool {

@@ -6,6 +6,7 @@ import ./account
 import ./cards { Card }
 import ./glossary { Rival }
 import ./ruling { Decision }
+import ./sharing
 import ./state { State }
 import ./term { Name, Term }
 
@@ -84,6 +85,44 @@ export mutation rule(
   seen: Seen<Matter>,
   decision: Decision,
 ) {
+  spec term_id = seen.value.id
+
+  // The ruling is saved as it was typed, and replaces the one that the editor saw.
+  claim if succeeds {
+    sharing.in_force(db, book_id, term_id) is some(given)
+      and given.wording == decision.wording
+      and given.guidance == decision.guidance
+  }
+
+  claim if succeeds {
+    db.terms.row((book_id, term_id)) is some(ruled)
+      and ruled.rulings.size == seen.value.ruling_number + 1
+  }
+
+  // The terms that it was compared with keep their spellings, and so do the proposals.
+  claim if succeeds {
+    db.terms.differs_only_at((old db).terms, (book_id, term_id))
+      and identical(db.queries, (old db).queries)
+  }
+
+  // A pair is recorded only if the page sent its tick, or it shared its word by permission already.
+  claim every other_id: Text {
+    if succeeds and sharing.records_pair(db, book_id, term_id, other_id) {
+      decision.allowed.has(other_id)
+        or sharing.share_by_permission(old db, book_id, term_id, other_id)
+    }
+  }
+
+  // From a screen that's up to date, the editor's new wording is accepted once its pairs are
+  // ticked.
+  claim if access.edits(old db, user, book_id)
+      and (old db).terms.row((book_id, term_id)) is not none
+      and matter_of(old db, access.editor(old db, user, book_id), term_id) == seen.value
+      and sharing.in_force(old db, book_id, term_id)?.wording != decision.wording
+      and sharing.ticks_every_pair(old db, book_id, term_id, decision) {
+    succeeds
+  }
+
   editor = access.editor(db, user, book_id)
   id = seen.value.id
   seen.check_unchanged(matter_of(db, editor, id))
