@@ -62,9 +62,13 @@ pub fn Cast.rule(
 
 pub fn Cast.term_path(self, name: Name) -> Text { "/books/{@book}/terms/{@term_id(name)}" }
 
-pub fn Cast.ask(self, translator: TestClient, name: Name, proposal: Wording) {
+pub fn Cast.asking(self, name: Name, proposal: Wording) -> ExportCall<Text> {
   question = Question { sentence: "The {name} endures.", place: "p. 12", proposal, comment: "" }
-  _ = translator.send(Server.queries.ask(@book, name, question))
+  Server.queries.ask(@book, name, question)
+}
+
+pub fn Cast.ask(self, translator: TestClient, name: Name, proposal: Wording) {
+  _ = translator.send(@asking(name, proposal))
 }
 
 // The translator's latest query about the term, as it stands now.

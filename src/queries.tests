@@ -1,4 +1,3 @@
-import tasks
 import server/scenarios { kill, start }
 import ./cast { Cast }
 import ./main { play }
@@ -52,35 +51,6 @@ test "a new vowel mark, or new guidance, is a change too" {
     desk.confirm(desk.rami, "state")
     desk.rule("state", "دَولة", guidance: "Only for a country.")
     expect desk.statuses("state") == [:returned]
-  })
-}
-
-test "a confirmation that races a new ruling never counts for it" {
-  play(() => {
-    desk = Cast()
-    desk.ask(desk.rami, "state", "ولاية")
-    desk.rule("state", "ولاية")
-    both = [
-      desk.rami.new_call(desk.confirming(desk.rami, "state")),
-      desk.hala.new_call(desk.ruling("state", "دولة")),
-    ]
-    simulate(only: [], () => {
-      _ = tasks.map_index(2, i => both[i].send())
-      expect desk.statuses("state") == [:returned]
-    })
-  })
-}
-
-test "two translators who raise a term at once get one term" {
-  play(() => {
-    desk = Cast()
-    simulate(only: [], () => {
-      _ = tasks.all(
-        () => desk.ask(desk.rami, "state", "دولة"),
-        () => desk.ask(desk.nour, "State", "ولاية"),
-      )
-      expect desk.statuses("state") == [:waiting, :waiting]
-    })
   })
 }
 

@@ -1,4 +1,3 @@
-import tasks
 import server/scenarios
 import ./cast { Cast }
 import ./main { play }
@@ -10,18 +9,6 @@ test "a ruling from a screen that's out of date is refused" with scenarios {
     desk.rule("state", "دولة")
     expect desk.hala.send(late) fails e and e.message.contains("changed since you saw it")
     expect desk.dossier("state").rulings.map(it => it.wording) == ["دولة"]
-  })
-}
-
-test "of two rulings that reach for one word at once, just one is given" with scenarios {
-  play(() => {
-    desk = Cast()
-    both = [desk.ruling("science", "عِلْم"), desk.ruling("flag", "عَلَم")]
-    simulate(only: [], () => {
-      replies = tasks.map_index(2, i => desk.hala.post_call(both[i]))
-      expect replies.count(it => it.contains("already has this word")) == 1
-      expect desk.rami.send(Server.glossary.list(desk.book)).count(it => it.word == "علم") == 1
-    })
   })
 }
 

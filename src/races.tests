@@ -1,0 +1,137 @@
+// Calls that reach the server together. Each test says what holds whichever of them wins.
+import calls { Seen }
+import tasks
+import server/scenarios { Call, Reply, wait }
+import ./cast { Cast }
+import ./glossary
+import ./main { play }
+import ./queries
+
+with scenarios
+
+// How many milliseconds a caller waits before sending. A call takes several, so most runs overlap.
+// A scene with no parameters is only run in a dozen orders, and one that takes these in hundreds.
+type Lag = Int where 0 <= it <= 8
+
+fn race(racers: [Call], lags: [Lag]) -> List<Reply> {
+  simulate(only: [], () => {
+    tasks.map_index(racers.size, i => {
+      wait(1ms * lags[i])
+      racers[i].send()
+    })
+  })
+}
+
+fn is_accepted(reply: Reply) -> Bool { reply.status() is 200 | 204 }
+
+test "of three rulings that reach for one word at once, just one is given" (lags: [Lag; 3]) {
+  play(() => {
+    desk = Cast()
+    rulings = [
+      desk.ruling("science", "عِلْم"), desk.ruling("flag", "عَلَم"), desk.ruling("lore", "عـلم"),
+    ]
+    replies = race(rulings.map(it => desk.hala.new_call(it)), lags)
+    expect replies.count(it => it.contains("already has this word")) == 2
+
+    listed = desk.rami.send(Server.glossary.list(desk.book))
+    expect listed.count(it => it.word == "علم") == 1
+    expect listed.map(it => it.word == "علم") == replies.map(is_accepted)
+  })
+}
+
+test "of two rulings on one term at once, the later is refused" (lags: [Lag; 2]) {
+  play(() => {
+    desk = Cast()
+    rulings = [desk.ruling("state", "دولة"), desk.ruling("state", "ولاية")]
+    replies = race(rulings.map(it => desk.hala.new_call(it)), lags)
+    expect replies.count(it => it.contains("changed since you saw it")) == 1
+    expect desk.dossier("state").rulings.map(it => it.wording)
+      == [if is_accepted(replies[0]) { "دولة" } else { "ولاية" }]
+  })
+}
+
+test "a confirmation that races a new ruling never counts for it" (lags: [Lag; 3]) {
+  play(() => {
+    desk = Cast()
+    desk.ask(desk.rami, "state", "ولاية")
+    desk.ask(desk.nour, "state", "دولة")
+    desk.rule("state", "ولاية")
+    racers = [
+      desk.hala.new_call(desk.ruling("state", "دولة")),
+      desk.rami.new_call(desk.confirming(desk.rami, "state")),
+      desk.nour.new_call(desk.confirming(desk.nour, "state")),
+    ]
+
+    replies = race(racers, lags)
+    expect is_accepted(replies[0])
+    expect replies[1..].all(it => is_accepted(it) or it.contains("The ruling has changed"))
+    expect desk.statuses("state") == [:returned, :returned]
+  })
+}
+
+test "two translators who raise a term at once get one term" (lags: [Lag; 2]) {
+  play(() => {
+    desk = Cast()
+    racers = [
+      desk.rami.new_call(desk.asking("state", "دولة")),
+      desk.nour.new_call(desk.asking("State", "ولاية")),
+    ]
+
+    expect race(racers, lags).all(is_accepted)
+    expect desk.statuses("state") == [:waiting, :waiting]
+  })
+}
+
+test "a ruling never answers a query that races it" (lags: [Lag; 2]) {
+  play(() => {
+    desk = Cast()
+    desk.ask(desk.rami, "state", "دولة")
+    racers = [
+      desk.hala.new_call(desk.ruling("state", "دولة")),
+      desk.nour.new_call(desk.asking("state", "حالة")),
+    ]
+
+    replies = race(racers, lags)
+    if is_accepted(replies[0]) {
+      expect desk.statuses("state") == [:ruled, :waiting]
+    } else {
+      expect replies[0].contains("changed since you saw it")
+      expect desk.statuses("state") == [:waiting, :waiting]
+    }
+  })
+}
+
+test "a query is withdrawn or answered, and never both" (lags: [Lag; 2], is_upheld: Bool) {
+  play(() => {
+    desk = Cast()
+    desk.rule("state", "دولة")
+    desk.ask(desk.rami, "state", "ولاية")
+    seen = desk.seen(desk.rami, "state")
+    answering = if is_upheld {
+      Server.queries.uphold(desk.book, seen, "")
+    } else {
+      desk.ruling("state", "ولاية")
+    }
+
+    withdrawing = Server.queries.withdraw(desk.book, seen.value.query_id)
+
+    replies = race([desk.hala.new_call(answering), desk.rami.new_call(withdrawing)], lags)
+    if is_accepted(replies[0]) {
+      expect replies[1].contains("answered already") and desk.statuses("state") == [:ruled]
+    } else {
+      expect replies[0].contains(if is_upheld { "withdrawn" } else { "changed since you saw it" })
+      expect is_accepted(replies[1]) and desk.statuses("state").is_empty()
+    }
+  })
+}
+
+test "a query isn't lost if its term is being removed" (lags: [Lag; 2]) {
+  play(() => {
+    desk = Cast()
+    removing = Server.glossary.remove(desk.book, desk.term_id("state"), Seen.of("state"))
+    replies =
+      race([desk.hala.new_call(removing), desk.rami.new_call(desk.asking("state", "دولة"))], lags)
+    expect is_accepted(replies[0]) or replies[0].contains("Someone has asked")
+    expect is_accepted(replies[1]) and desk.statuses("state") == [:waiting]
+  })
+}
