@@ -1,82 +1,282 @@
 // Plays generated days at the desk against the server and against a plain model, which has no
-// ruling numbers and never compares Arabic.
-import server/scenarios
+// ruling numbers and never compares Arabic. After each step, they have to agree on everyone's desk.
+import calls { ExportCall, Seen }
+import server/scenarios { TestClient, kill, start }
+import ./books
+import ./cards { Card, Footing }
 import ./cast { Cast }
+import ./desk { Counts, Tray }
+import ./glossary { Standing }
 import ./main { play }
+import ./queries
 import ./query { Status }
+import ./team
 import ./term { Name, Wording }
 
 type Topic = science | flag | knowledge
+type Translator = rami | nour
 
-table Spelling | text: Str | word: Int {
-  plain        | "علم"     | 1
-  vowelled     | "عِلْم"     | 1
-  stretched    | "عـلم"    | 1
-  other        | "راية"    | 2
+table Spelling | text: Str                     | word: Int {
+  plain        | "علم"                         | 1
+  vowelled     | "عِلْم"                         | 1
+  stretched    | "عـلم"                        | 1
+  pasted       | "\u{200F}\u{FECB}ل\u{08D4}م " | 1
+  other        | "راية"                        | 2
+  other_marked | "رَايَة"                        | 2
 }
 
+// Which query a step is about, counting back from the newest.
+type Pick = Int where 0 <= it < 6
+
 type Step =
-  | ask(topic: Topic, by_rami: Bool)
-  | confirm(topic: Topic, by_rami: Bool)
+  | ask(topic: Topic, asker: Translator, proposal: Spelling)
+  | confirm(pick: Pick, sender: Translator, reloads_first: Bool)
+  | withdraw(pick: Pick, sender: Translator)
   | rule(topic: Topic, spelling: Spelling, ticked: [Topic; 2])
+  | uphold(pick: Pick)
+  | refile(pick: Pick, topic: Topic)
+  | change_team(absent: Translator?)
 
-data Asked { topic: Topic, by_rami: Bool, status: Status }
+// `screen` is the query as its asker last loaded it. The model only passes that back.
+data Asked {
+  topic: Topic,
+  asker: Translator,
+  proposal: Spelling,
+  screen: Footing,
+  is_screen_stale: Bool = false,
+  status: Status = :waiting,
+  last_confirmed: Spelling? = none,
+  to_replace: Spelling? = none,
+}
 
-data Model { rulings: Map<Topic, Spelling> = Map(), queries: List<Asked> = [] }
+data Model {
+  rulings: Map<Topic, Spelling> = Map(),
+  queries: List<Asked> = [],
+  absent: Translator? = none,
+}
 
-fn name_of(topic: Topic) -> Name { Text(topic.name) }
+type Outcome = done | invalid | forbidden | not_found
 
-// Returns whether the ruling is given.
-fn Model.rule(edit self, topic: Topic, spelling: Spelling, ticked: [Topic]) -> Bool {
+fn Model.position(self, pick: Pick) -> Size? {
+  if @queries.is_empty() { return none }
+  @queries.size - 1 - pick % @queries.size
+}
+
+// The terms that `topic` would newly share a word with.
+fn Model.clashes(self, topic: Topic, spelling: Spelling) -> List<Topic> {
+  if @rulings.get(topic)?.word == spelling.word { return [] }
+  Topic.all.filter(other => @rulings.get(other)?.word == spelling.word)
+}
+
+fn Model.rule(edit self, topic: Topic, spelling: Spelling, ticked: [Topic]) -> Outcome {
   previous = @rulings.get(topic)
-  meets_unticked =
-    @rulings.any((other, given) => given.word == spelling.word and not ticked.has(other))
-  if previous == spelling or (previous?.word != spelling.word and meets_unticked) { return false }
+  if previous == spelling or @clashes(topic, spelling).any(it => not ticked.has(it)) {
+    return :invalid
+  }
 
   @rulings[topic] = spelling
   for edit asked in @queries {
-    if asked.topic == topic {
-      asked.status = if asked.status is :waiting { :ruled } else { :returned }
-    }
+    if asked.topic != topic { continue }
+    asked.status = if asked.status is :waiting { :ruled } else { :returned }
+    asked.to_replace = if asked.last_confirmed is none { previous } else { asked.last_confirmed }
+    asked.is_screen_stale = true
   }
 
-  true
+  :done
 }
 
-fn take_step(desk: Cast, edit model: Model, step: Step) {
+fn Model.confirm(edit self, at: Size, sender: Translator) -> Outcome {
+  if @absent == sender { return :not_found }
+  edit asked = @queries[at]
+  if asked.asker != sender { return :forbidden }
+  if asked.status is :waiting or asked.is_screen_stale { return :invalid }
+  asked.status = :confirmed
+  asked.last_confirmed = @rulings.get(asked.topic)
+  :done
+}
+
+fn Model.withdraw(edit self, at: Size, sender: Translator) -> Outcome {
+  if @absent == sender { return :not_found }
+  if @queries[at].asker != sender { return :forbidden }
+  if @queries[at].status is not :waiting { return :invalid }
+  @queries.remove(at)
+  :done
+}
+
+fn Model.uphold(edit self, at: Size) -> Outcome {
+  if @queries[at].status is not :waiting or not @rulings.has(@queries[at].topic) { return :invalid }
+  @queries[at].status = :ruled
+  :done
+}
+
+fn Model.refile(edit self, at: Size, topic: Topic) -> Outcome {
+  if @queries[at].status is not :waiting { return :invalid }
+  @queries[at].topic = topic
+  :done
+}
+
+// An `owner` of none is the editor.
+fn Model.tray(self, owner: Translator?, tray: Tray) -> List<Asked> {
+  @queries.filter(it => owner is none or owner == it.asker).filter(it => match tray {
+    :waiting => it.status is :waiting
+    :to_confirm => it.status is :ruled | :returned and @absent != it.asker
+    :confirmed => it.status is :confirmed
+  })
+}
+
+fn Model.standing(self, topic: Topic) -> Standing {
+  if @tray(none, :waiting).any(it => it.topic == topic) { return :queried }
+  if @tray(none, :to_confirm).any(it => it.topic == topic) { return :to_confirm }
+  if @rulings.has(topic) { :settled } else { :no_ruling }
+}
+
+fn name_of(topic: Topic) -> Name { Text(topic.name) }
+fn wording_of(spelling: Spelling) -> Wording { Text(spelling.text) }
+
+fn client_of(real: Cast, person: Translator?) -> TestClient {
+  match person {
+    none => real.hala
+    some(:rami) => real.rami
+    some(:nour) => real.nour
+  }
+}
+
+fn outcome<T: Owned>(sender: TestClient, call: ExportCall<T>) -> Outcome {
+  _ = sender.send(call) catch e {
+    return Outcome.from_name(e.kind.name) else panic("an unexpected kind of failure")
+  }
+
+  :done
+}
+
+fn load(real: Cast, asked: Asked) -> Footing {
+  shown = real.dossier(name_of(asked.topic)).queries.map(it => it.footing)
+  shown.first_where(it => it.query_id == asked.screen.query_id) else panic("the query is lost")
+}
+
+fn Asked.reload(edit self, real: Cast) {
+  @screen = load(real, self)
+  @is_screen_stale = false
+}
+
+fn take_step(real: Cast, edit model: Model, step: Step) {
   match step {
-    :ask(topic, by_rami) => {
-      desk.ask(if by_rami { desk.rami } else { desk.nour }, name_of(topic), "علم")
-      model.queries.push(Asked { topic, by_rami, status: :waiting })
+    :ask(topic, asker, proposal) => {
+      sent = outcome(client_of(real, asker), real.asking(name_of(topic), wording_of(proposal)))
+      expect sent == if model.absent == asker { :not_found } else { :done }
+      if sent is not :done { return }
+      screen = real.seen(client_of(real, asker), name_of(topic)).value
+      model.queries.push(Asked { topic, asker, proposal, screen })
     }
-    :confirm(topic, by_rami) => {
-      latest =
-        model.queries.find_last_where(it => it.topic == topic and it.by_rami == by_rami) else return
-      is_refused = desk.confirm(if by_rami { desk.rami } else { desk.nour }, name_of(topic)) fails e
-        and e.kind is :invalid
-      expect is_refused == (model.queries[latest].status is :waiting)
-      if not is_refused { model.queries[latest].status = :confirmed }
+    :confirm(pick, sender, reloads_first) => {
+      at = model.position(pick) else return
+      if reloads_first { model.queries[at].reload(real) }
+      call = Server.queries.confirm(real.book, Seen.of(model.queries[at].screen))
+      expect outcome(client_of(real, sender), call) == model.confirm(at, sender)
+    }
+    :withdraw(pick, sender) => {
+      at = model.position(pick) else return
+      call = Server.queries.withdraw(real.book, model.queries[at].screen.query_id)
+      expect outcome(client_of(real, sender), call) == model.withdraw(at, sender)
     }
     :rule(topic, spelling, ticked) => {
-      wording: Wording = Text(spelling.text)
-      is_refused =
-        desk.rule(name_of(topic), wording, ticked.map(name_of)) fails e and e.kind is :invalid
-      expect model.rule(topic, spelling, ticked) != is_refused
+      call = real.ruling(name_of(topic), wording_of(spelling), ticked.map(name_of))
+      expect outcome(real.hala, call) == model.rule(topic, spelling, ticked)
+    }
+    :uphold(pick) => {
+      at = model.position(pick) else return
+      call = Server.queries.uphold(real.book, Seen.of(load(real, model.queries[at])), "")
+      expect outcome(real.hala, call) == model.uphold(at)
+    }
+    :refile(pick, topic) => {
+      at = model.position(pick) else return
+      seen = Seen.of(load(real, model.queries[at]))
+      expect outcome(real.hala, Server.queries.refile(real.book, seen, name_of(topic)))
+        == model.refile(at, topic)
+      model.queries[at].reload(real)
+    }
+    :change_team(absent) => {
+      if model.absent is some(back) {
+        real.hala.send(Server.team.add(real.book, "{back.name}@example.com"))
+      }
+
+      if absent is some(leaver) { real.take_off(leaver.name) }
+      model.absent = absent
     }
   }
 }
 
-test "the desk agrees with a plain model" (steps: [Step; 16]) with scenarios {
+fn compare_card(model: Model, card: Card, asked: Asked) {
+  expect card.term == asked.topic.name and card.asker == asked.asker.name
+  expect card.status == asked.status
+  expect card.question.proposal == asked.proposal.text
+
+  is_waiting = asked.status is :waiting
+  answer = if is_waiting { none } else { model.rulings.get(asked.topic) }
+  replaced = if asked.status is :returned { asked.to_replace } else { none }
+  expect card.answer?.wording == answer?.text and card.answer?.replaces == replaced?.text
+
+  flagged: List<Topic> = if is_waiting { model.clashes(asked.topic, asked.proposal) } else { [] }
+  expect card.clashes.map(it => it.name).sorted() == flagged.map(it => Text(it.name)).sorted()
+}
+
+fn compare_desk(real: Cast, model: Model, owner: Translator?) {
+  viewer = client_of(real, owner)
+  badges = viewer.send(Server.books.mine()).map(it => it.to_do)
+  if owner is not none and owner == model.absent {
+    expect badges.is_empty() and outcome(viewer, Server.desk.open(real.book, none, 1)) is :not_found
+    return
+  }
+
+  (waiting, to_confirm) = (model.tray(owner, :waiting), model.tray(owner, :to_confirm))
+  expect badges == [if owner is none { waiting.size } else { to_confirm.size }]
+  counts = Counts {
+    waiting: waiting.size,
+    to_confirm: to_confirm.size,
+    confirmed: model.tray(owner, :confirmed).size,
+    returned: to_confirm.count(it => it.status is :returned),
+    clashing: waiting.count(it => not model.clashes(it.topic, it.proposal).is_empty()),
+  }
+
+  for tray in Tray.all {
+    var first_page = model.tray(owner, tray)
+    if tray is :confirmed { first_page.reverse() }
+    first_page.truncate(20)
+
+    shown = viewer.send(Server.desk.open(real.book, tray, 1))
+    expect shown.counts == counts
+    expect shown.cards.map(it => it.footing.query_id) == first_page.map(it => it.screen.query_id)
+    for i, card in shown.cards { compare_card(model, card, first_page[i]) }
+  }
+}
+
+fn compare_desks(real: Cast, model: Model) {
+  compare_desk(real, model, none)
+  for translator in Translator.all { compare_desk(real, model, translator) }
+  for entry in real.hala.send(Server.glossary.list(real.book)) {
+    topic = Topic.from_name(entry.name) else panic("nobody raised that term")
+    expect entry.wording == (model.rulings.get(topic)?.text else "")
+    expect entry.standing == model.standing(topic)
+  }
+}
+
+test "the desk agrees with a plain model" (steps: [Step; 60]) with scenarios {
   set_time_limit(5m)
   play(() => {
-    desk = Cast()
+    real = Cast()
     var model = Model {}
-    for step in steps { take_step(desk, edit model, step) }
+    for step in steps {
+      take_step(real, edit model, step)
+      compare_desks(real, model)
+    }
 
+    kill()
+    start([])
+    compare_desks(real, model)
     for topic in Topic.all {
-      expect desk.statuses(name_of(topic))
+      expect real.statuses(name_of(topic))
         == model.queries.filter(it => it.topic == topic).map(it => it.status)
-      expect desk.dossier(name_of(topic)).rulings.first()?.wording == model.rulings.get(topic)?.text
+      expect real.dossier(name_of(topic)).rulings.first()?.wording == model.rulings.get(topic)?.text
     }
   })
 }
