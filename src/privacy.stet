@@ -1,0 +1,72 @@
+// Proves that someone else's note makes no difference to how these calls are answered or refused.
+// Nothing calls this code. The other routes, most of which walk rows, are left to notes.tests.
+import calls { CallError, Edit, Seen }
+import error
+import server/backend { Tx, User }
+import server/private_rows { Private }
+import ./cards { Footing }
+import ./glossary
+import ./notes
+import ./queries
+import ./query { Question }
+import ./state { State }
+import ./term { Name, Note, NoteText, Remark }
+
+pub type Call =
+  | read_note(term_id: Text)
+  | save_note(term_id: Text, change: Edit<NoteText>)
+  | respell(term_id: Text, change: Edit<Name>)
+  | remove(term_id: Text, name: Seen<Text>)
+  | uphold(seen: Seen<Footing>, reply: Remark)
+  | refile(seen: Seen<Footing>, name: Name)
+  | ask(name: Name, question: Question)
+  | withdraw(query_id: Text)
+  | confirm(seen: Seen<Footing>)
+
+type Outcome = replied(Text) | refused(CallError) | broke(error.Error)
+
+fn reply_to(edit db: State, edit tx: Tx, user: User, book_id: Text, call: Call) -> Text {
+  match call {
+    :read_note(term_id) => return notes.text_of(user, db, book_id, term_id)
+    :save_note(term_id, change) =>
+      return notes.save(user, edit db, edit tx, book_id, term_id, change)
+    :respell(term_id, change) => return glossary.respell(user, edit db, book_id, term_id, change)
+    :refile(seen, name) => return queries.refile(user, edit db, edit tx, book_id, seen, name)
+    :ask(name, question) => return queries.ask(user, edit db, edit tx, book_id, name, question)
+    :withdraw(query_id) => queries.withdraw(user, edit db, book_id, query_id)
+    :confirm(seen) => queries.confirm(user, edit db, book_id, seen)
+    :remove(term_id, name) => glossary.remove(user, edit db, book_id, term_id, name)
+    :uphold(seen, reply) => queries.uphold(user, edit db, book_id, seen, reply)
+  }
+
+  ""
+}
+
+fn outcome_of(take db: State, take tx: Tx, user: User, book_id: Text, call: Call) -> Outcome {
+  // allow(lost-edit): only the answer is compared
+  :replied(reply_to(edit db, edit tx, user, book_id, call) catch e {
+    return match e {
+      CallError(why) => :refused(why)
+      error.Error(why) => :broke(why)
+    }
+  })
+}
+
+pub fn anothers_note_changes_no_answer(
+  db: State,
+  tx: Tx,
+  user: User,
+  book_id: Text,
+  call: Call,
+  key: (Text, Text, Text),
+  note: Private<Note>,
+) -> ProofOnly<Bool> fails nothing {
+  claim result
+
+  if key.0 == user.id { return proof_only(true) }
+  var noted = copy db
+  noted.notes.put(key, note)
+  without_it = outcome_of(copy db, copy tx, user, book_id, call)
+  with_it = outcome_of(noted, copy tx, user, book_id, call)
+  proof_only(identical(without_it, with_it))
+}
