@@ -51,8 +51,12 @@ fn is_allowed(user_id: Str, make_edit: fn(edit State)) -> Bool {
   is_allowed_as(user_id, role_of(user_id), make_edit)
 }
 
-fn is_allowed_as(user_id: Str, role: Role, make_edit: fn(edit State)) -> Bool {
-  before = sample()
+fn is_allowed_as(
+  user_id: Str,
+  role: Role,
+  before: State = sample(),
+  make_edit: fn(edit State),
+) -> Bool {
   var after = copy before
   var tx = saved_state.fake_tx(user_id, Moment.epoch(), role.rank())
   make_edit(edit after)
@@ -172,4 +176,41 @@ test "a query's term exists, and its next ruling will reach the query" {
     ..waiting,
     term_id: "flag",
   }))
+}
+
+test "a term isn't removed while a query is about it" {
+  is_asked_about = each(false, true)
+  var before = sample()
+  put_term(edit before, "flag", [])
+  if is_asked_about {
+    put_query(edit before, "new", Query { ..waiting, term_id: "flag", first_ruling: 1 })
+  }
+
+  expect is_allowed_as("hala", :editor, before: before, db => db.terms.remove(("book", "flag")))
+    != is_asked_about
+}
+
+fn note_by(owner: Str, text: term.NoteText) -> Private<Note> {
+  Private(owner, Note { text, saved_at: Moment.epoch() })
+}
+
+test "only its writer changes a note" {
+  user = each("hala", "omar", "rami", "admin")
+  key: (Text, Text, Text) = ("hala", "book", "science")
+  expect is_allowed(user, db => db.notes.put(key, note_by(user, "New."))) == (user == "hala")
+  expect not is_allowed(user, db => db.notes.put(key, note_by("omar", "New.")))
+
+  var noted = sample()
+  noted.notes.put(key, note_by("hala", "Ask the author."))
+  verdicts = [
+    is_allowed_as(
+      user,
+      role_of(user),
+      before: noted,
+      db => db.notes.put(key, note_by("hala", "New.")),
+    ),
+    is_allowed_as(user, role_of(user), before: noted, db => db.notes.remove(key)),
+  ]
+
+  expect verdicts == [user == "hala"; 2]
 }
