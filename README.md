@@ -13,32 +13,41 @@ That needs Node 22.15 or later. Open http://127.0.0.1:8081 and sign in. Invite e
 To check it, run `stet prove --thorough` and `stet test --thorough --scripts`. After changing a saved type, run `stet accept`.
 
 ## What's proved
-For every mutation, including any that's added later (src/state.stet and src/rules.stet):
-- A ruling that lands on another term's word records that the pair is allowed.
-- Only a book's editor rules or changes its team, and a ruling is never edited or erased.
+The proofs take Stet's store and sign-in on trust, and say nothing of a call that crashes.
+
+For every mutation, including any that's added later (src/state.stet, rules.stet and sharing.stet):
+- Starting from an empty server, two of a book's terms are never on one word unless a ruling records that pair as allowed. A new ruling has to record each of its pairs itself.
+- That covers any two saved wordings that differ only in vowel marks, Quranic signs or stretching, however many each has.
+- Only a book's editor rules or changes its team, and not once they're demoted. A ruling is never edited or erased.
 - Only its asker confirms a query, and only the ruling that's in force.
 - What a translator asked is never rewritten, and an answered query is never removed.
 - Only its writer changes a note, and only an admin hands a book over.
 
-For the functions that decide:
-- Adding a short vowel, tanwin, shadda, sukun, dagger alif or stretch anywhere in a spelling never makes it another word, and looking a word up misses none of the book's terms.
-- A pair is recorded as allowed only if the editor ticked it, or it already shared its word by permission. New wording isn't refused as a clash once its pairs are ticked, and it's saved as it was spelled.
+For today's routes, so a new one needs claims of its own:
+- **Ruling** records a pair only if the page sent its tick, or it already shared its word by permission. The wording and guidance are saved as they were sent, and no other term or proposal changes. From an up-to-date screen, the editor's new wording is accepted once its pairs are ticked.
 - Every ruling gets a new number, and under a later number no query is confirmed or left waiting.
-- What's confirmed is the ruling whose number the translator's page sent.
-- Just one function can look inside a saved note, and it opens only the asking member's own.
-- The test of membership passes only a book's editor and its translators.
+- **Asking** is accepted from the book's translators and nobody else, and adds one query, with its proposal as it was sent.
+- **Confirming** is accepted just when the asker, who is still on the book, sends the number of the latest ruling, and that has answered them. That number is what's saved.
+- Someone else's note doesn't change the answer or the refusal when one asks, withdraws, confirms, upholds, refiles, respells, removes a term, or reads or saves one's own note (src/privacy.stet). Just one function can look inside a saved note, and it opens only the asking member's own.
+- The test of membership passes just a book's editor and its translators. It counts as the editor just the person whom the book names, unless they've been demoted.
+
+## What's checked as it runs
+- Each change is checked against the rules in src/rules.stet, and isn't saved if it breaks one. For the rule that only staff set someone else's name, that check is all there is.
+- Rows that another release saved are outside the proofs. A release whose checks differ tests them as it starts, for shared words and for queries that a ruling wouldn't reach.
 
 ## What's only tested
-- The two small helpers that the sharing rule and the code both rely on: `Term.word`, which takes a term's word from its latest ruling, and `State.share_by_permission`, which reads whether a pair is allowed.
-- That different letters make different words, and the handling of hamzas and of pasted text.
-- That a proposal is saved as it was typed, and that two spellings of a term's name are one term.
-- That each route asks for membership, so that books are kept apart, and that nobody else can tell that a note exists.
-- That a returned query reaches the right desk, and everything that the page shows, including its warnings and counts.
-- Old screens, races, a lost reply and restarts. src/model.tests compares generated days with a plain model, and test/long_book.py runs 1,000 terms and 3,000 queries through the built server.
+- That the list of marks is complete, by comparing it with Unicode's tables. That different letters make different words, and the handling of hamzas, invisible characters and pasted text.
+- That two spellings of a term's name are one term, and that a query is filed under the term that it names.
+- That each of the other routes asks for membership, so that books are kept apart.
+- That no other route, and nothing that a call saves, gives a note away to a translator, an admin or the book's next editor. How long a reply takes isn't checked.
+- That a returned query reaches the right desk, that a ruling is refused if a query has come in unseen, and everything that the page shows or sends, including its warnings, counts and ticks.
+- Old screens, races, a lost reply and restarts. src/races.tests runs each race some 200 times.
+
+src/model.tests plays generated days, on which people ask, rule, confirm, uphold, refile, withdraw and change the team, and compares everyone's desk with a plain model after each step. test/long_book.py runs 1,000 terms and 3,000 queries through the built server.
 
 ## The code
 - share/arabic.stet says when two spellings are one word.
-- In src/, book, term and query.stet are the saved rows, access.stet says who may do what, and ruling.stet gives a ruling. The files that routes.stet lists are what the page calls.
+- In src/, book, term and query.stet are the saved rows, access.stet says who may do what, and ruling.stet gives a ruling. sharing.stet and privacy.stet are only for proofs. The files that routes.stet lists are what the page calls.
 - site/src/ has a file for each screen, starting from app.stet.
 
 The page uses Stet's look, data table, pagination, tabs, dialogs, toasts, menus, combobox, avatars and icons. It leaves out diff_view, since a ruling is a word or two and reads better whole, and panes, since the two columns of a term's screen have to stack on a phone. Its buttons are labeled and its commands are few, so there are no tooltips or shortcuts.
