@@ -1,12 +1,13 @@
 // The people and the book that most scenes begin with.
 import calls { Edit, ExportCall, Seen }
 import server/scenarios { TestClient }
-import ./account { joined }
+import ./account { joined, signed_in }
 import ./books { Details }
 import ./cards { Footing }
 import ./glossary
+import ./handover
 import ./notes
-import ./people { invited }
+import ./people { id_of, invited }
 import ./queries
 import ./query { Question, Status }
 import ./ruling { Decision }
@@ -29,6 +30,15 @@ pub fn Cast.take_off(self, name: Str) {
   translators = @hala.send(Server.team.list(@book))
   leaver = translators.first_where(it => it.name == name) else panic("not on the team")
   @hala.send(Server.team.remove(@book, leaver.id))
+}
+
+// The admin makes someone an editor, and gives them the book.
+pub fn Cast.hand_over_to(self, name: Str) {
+  admin = signed_in("admin")
+  id = id_of(admin, name)
+  admin.send(Server.people.set_role(id, :editor))
+  assignment = admin.send(Server.handover.list()).first_where(it => it.book_id == @book)
+  admin.send(Server.handover.give(Seen.of(assignment else panic("not listed")), id))
 }
 
 // This adds the term if it's new.

@@ -1,4 +1,4 @@
-import test_tabs
+import test_tabs { css }
 import server/scenarios
 import ./account { signed_in }
 import ./cast { Cast }
@@ -33,5 +33,49 @@ test "only an admin hands a book over, and only to an editor" with scenarios {
     expect omar.send(Server.handover.give(seen, omar_id)) fails e and e.kind is :forbidden
     expect admin.send(Server.handover.give(seen, dima_id)) fails e and e.kind is :invalid
     expect admin.send(Server.glossary.list(desk.book)) fails e and e.kind is :not_found
+  })
+}
+
+// Rami and Nour have each confirmed a ruling that has since been changed.
+fn desk_with_corrections() -> Cast {
+  desk = Cast()
+  for translator in [desk.nour, desk.rami] { desk.ask(translator, "state", "ولاية") }
+  desk.rule("state", "ولاية")
+  for translator in [desk.nour, desk.rami] { desk.confirm(translator, "state") }
+  desk.rule("state", "دولة")
+  desk
+}
+
+test "a translator who becomes the editor still gets their query back" with scenarios, test_tabs {
+  had_left = each(false, true)
+  play(() => {
+    desk = desk_with_corrections()
+    desk.ask(desk.nour, "nation", "أمة")
+    if had_left { desk.take_off("rami") }
+    desk.hand_over_to("rami")
+
+    tab = desk.rami.open_tab("/")
+    expect tab.texts(css(".book .badge")) == ["1 to rule on", "1 to confirm"]
+    tab.click("The Long Nation")
+    expect tab.texts(css("nav .badge")) == ["2"]
+    expect tab.has_text(css(".attention"), "1 query has come back")
+    tab.click("To confirm (1)")
+    expect not tab.has_text(css(".byline"), "has left")
+    tab.click("Confirm state")
+    expect tab.texts(css("nav .badge")) == ["1"] and tab.count(css(".attention")) == 0
+    expect tab.is_visible("With translators (1)")
+  })
+}
+
+test "a translator who becomes the editor is on the team once" with scenarios, test_tabs {
+  play(() => {
+    desk = Cast()
+    desk.hand_over_to("rami")
+    tab = desk.rami.open_tab("/books/{desk.book}/team")
+    expect tab.texts(css(".list bdi")) == ["rami", "nour"]
+
+    desk.hand_over_to("hala")
+    tab.reload()
+    expect tab.texts(css(".list bdi")) == ["hala", "nour", "rami"]
   })
 }
