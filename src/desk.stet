@@ -54,6 +54,14 @@ fn filed(db: State, member: Member) -> List<Filed> {
 
 // A query is in no tray if it would wait for ever, on a translator who has left.
 pub fn tray_of(db: State, member: Member, asked: Query) -> Tray? {
+  // Whatever their place on the book, an asker has an answered query to confirm until they've
+  // confirmed the term's latest ruling.
+  claim if asked.asker_id == member.id
+      and db.terms.row((member.book_id, asked.term_id)) is some(about)
+      and about.rulings.size >= asked.first_ruling {
+    succeeds and (result == :to_confirm) == (asked.confirmed_ruling != about.rulings.size)
+  }
+
   match member.status_of(db, asked) {
     :waiting => :waiting
     :ruled | :returned => if member.works_with(db, asked.asker_id) { :to_confirm } else { none }

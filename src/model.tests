@@ -36,6 +36,7 @@ type Step =
   | uphold(pick: Pick)
   | refile(pick: Pick, topic: Topic)
   | change_team(absent: Translator?)
+  | hand_over(editor: Translator?)
 
 // `screen` is the query as its asker last loaded it. The model only passes that back.
 data Asked {
@@ -49,13 +50,19 @@ data Asked {
   to_replace: Spelling? = none,
 }
 
+// A person is a `Translator?`, where none is Hala. She's only on the book while she edits it.
 data Model {
   rulings: Map<Topic, Spelling> = Map(),
   queries: List<Asked> = [],
   absent: Translator? = none,
+  editor: Translator? = none,
 }
 
 type Outcome = done | invalid | forbidden | not_found
+
+fn Model.is_on_book(self, person: Translator?) -> Bool {
+  person == @editor or (person is not none and person != @absent)
+}
 
 fn Model.position(self, pick: Pick) -> Size? {
   if @queries.is_empty() { return none }
@@ -86,7 +93,7 @@ fn Model.rule(edit self, topic: Topic, spelling: Spelling, ticked: [Topic]) -> O
 }
 
 fn Model.confirm(edit self, at: Size, sender: Translator) -> Outcome {
-  if @absent == sender { return :not_found }
+  if not @is_on_book(sender) { return :not_found }
   edit asked = @queries[at]
   if asked.asker != sender { return :forbidden }
   if asked.status is :waiting or asked.is_screen_stale { return :invalid }
@@ -96,7 +103,7 @@ fn Model.confirm(edit self, at: Size, sender: Translator) -> Outcome {
 }
 
 fn Model.withdraw(edit self, at: Size, sender: Translator) -> Outcome {
-  if @absent == sender { return :not_found }
+  if not @is_on_book(sender) { return :not_found }
   if @queries[at].asker != sender { return :forbidden }
   if @queries[at].status is not :waiting { return :invalid }
   @queries.remove(at)
@@ -115,18 +122,17 @@ fn Model.refile(edit self, at: Size, topic: Topic) -> Outcome {
   :done
 }
 
-// An `owner` of none is the editor.
 fn Model.tray(self, owner: Translator?, tray: Tray) -> List<Asked> {
-  @queries.filter(it => owner is none or owner == it.asker).filter(it => match tray {
+  @queries.filter(it => owner == @editor or owner == it.asker).filter(it => match tray {
     :waiting => it.status is :waiting
-    :to_confirm => it.status is :ruled | :returned and @absent != it.asker
+    :to_confirm => it.status is :ruled | :returned and @is_on_book(it.asker)
     :confirmed => it.status is :confirmed
   })
 }
 
 fn Model.standing(self, topic: Topic) -> Standing {
-  if @tray(none, :waiting).any(it => it.topic == topic) { return :queried }
-  if @tray(none, :to_confirm).any(it => it.topic == topic) { return :to_confirm }
+  if @tray(@editor, :waiting).any(it => it.topic == topic) { return :queried }
+  if @tray(@editor, :to_confirm).any(it => it.topic == topic) { return :to_confirm }
   if @rulings.has(topic) { :settled } else { :no_ruling }
 }
 
@@ -139,6 +145,11 @@ fn client_of(real: Cast, person: Translator?) -> TestClient {
     some(:rami) => real.rami
     some(:nour) => real.nour
   }
+}
+
+// Cast's helpers act as Hala, so this puts the book's editor in her place.
+fn under_editor(real: Cast, model: Model) -> Cast {
+  Cast { ..real, hala: client_of(real, model.editor) }
 }
 
 fn outcome<T: Owned>(sender: TestClient, call: ExportCall<T>) -> Outcome {
@@ -163,7 +174,8 @@ fn take_step(real: Cast, edit model: Model, step: Step) {
   match step {
     :ask(topic, asker, proposal) => {
       sent = outcome(client_of(real, asker), real.asking(name_of(topic), wording_of(proposal)))
-      expect sent == if model.absent == asker { :not_found } else { :done }
+      if_on_book: Outcome = if model.editor == asker { :forbidden } else { :done }
+      expect sent == if model.is_on_book(asker) { if_on_book } else { :not_found }
       if sent is not :done { return }
       screen = real.seen(client_of(real, asker), name_of(topic)).value
       model.queries.push(Asked { topic, asker, proposal, screen })
@@ -196,12 +208,18 @@ fn take_step(real: Cast, edit model: Model, step: Step) {
       model.queries[at].reload(real)
     }
     :change_team(absent) => {
+      // An editor doesn't add or remove themselves.
+      if model.editor is not none and [absent, model.absent].has(model.editor) { return }
       if model.absent is some(back) {
         real.hala.send(Server.team.add(real.book, "{back.name}@example.com"))
       }
 
       if absent is some(leaver) { real.take_off(leaver.name) }
       model.absent = absent
+    }
+    :hand_over(editor) => {
+      real.hand_over_to(editor?.name else "hala")
+      model.editor = editor
     }
   }
 }
@@ -223,13 +241,14 @@ fn compare_card(model: Model, card: Card, asked: Asked) {
 fn compare_desk(real: Cast, model: Model, owner: Translator?) {
   viewer = client_of(real, owner)
   badges = viewer.send(Server.books.mine()).map(it => it.to_do)
-  if owner is not none and owner == model.absent {
+  if not model.is_on_book(owner) {
     expect badges.is_empty() and outcome(viewer, Server.desk.open(real.book, none, 1)) is :not_found
     return
   }
 
   (waiting, to_confirm) = (model.tray(owner, :waiting), model.tray(owner, :to_confirm))
-  expect badges == [if owner is none { waiting.size } else { to_confirm.size }]
+  to_rule_on = if owner == model.editor { waiting.size } else { 0 }
+  expect badges == [to_rule_on + to_confirm.count(it => owner == it.asker)]
   counts = Counts {
     waiting: waiting.size,
     to_confirm: to_confirm.size,
@@ -253,7 +272,7 @@ fn compare_desk(real: Cast, model: Model, owner: Translator?) {
 fn compare_desks(real: Cast, model: Model) {
   compare_desk(real, model, none)
   for translator in Translator.all { compare_desk(real, model, translator) }
-  for entry in real.hala.send(Server.glossary.list(real.book)) {
+  for entry in client_of(real, model.editor).send(Server.glossary.list(real.book)) {
     topic = Topic.from_name(entry.name) else panic("nobody raised that term")
     expect entry.wording == (model.rulings.get(topic)?.text else "")
     expect entry.standing == model.standing(topic)
@@ -266,17 +285,18 @@ test "the desk agrees with a plain model" (steps: [Step; 60]) with scenarios {
     real = Cast()
     var model = Model {}
     for step in steps {
-      take_step(real, edit model, step)
+      take_step(under_editor(real, model), edit model, step)
       compare_desks(real, model)
     }
 
     kill()
     start([])
     compare_desks(real, model)
+    last = under_editor(real, model)
     for topic in Topic.all {
-      expect real.statuses(name_of(topic))
+      expect last.statuses(name_of(topic))
         == model.queries.filter(it => it.topic == topic).map(it => it.status)
-      expect real.dossier(name_of(topic)).rulings.first()?.wording == model.rulings.get(topic)?.text
+      expect last.dossier(name_of(topic)).rulings.first()?.wording == model.rulings.get(topic)?.text
     }
   })
 }
