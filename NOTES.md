@@ -35,7 +35,7 @@ The brief leaves these open. Each says what the app does until the owner decides
 - Anyone can create an account, and sees no book until its editor adds them. Editors see every account's address, and can invite or disable translators.
 - An editor who is demoted loses their books at once, and an admin then hands them over.
 - A translator who is taken off a book leaves their queries behind, and has them again if they're added back.
-- A translator who is made the book's editor still confirms their own earlier queries, which they find under "With translators".
+- A translator who is made the book's editor still confirms their own earlier queries, in a "To confirm" tray of their own. They keep their place on the team for when the book is handed on, or they're demoted.
 - Terms that differ only in capitals, spacing or invisible marks are one term. A second sense needs its own name, such as "state (condition)".
 - Wording needs at least one Arabic letter. Repeating a ruling exactly is refused.
 - The editor can correct a term's spelling, which sends no query back, and can remove a term that has no ruling and no query.

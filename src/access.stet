@@ -86,12 +86,13 @@ pub fn book_to_hand_over(db: State, rank: Int, book_id: Str) -> Book {
 // The key of one of the book's rows.
 pub fn Member.key(self, id: Str) -> Key { (@book_id, id) }
 
+// A translator who is made the editor keeps their seat, for when the book is handed on.
 pub fn Member.translator_ids(self, db: State) -> List<Text> {
-  db.seats.all().under(@book_id).keys().map(key => key.1)
+  db.seats.all().under(@book_id).keys().map(key => key.1).filter(id => id != @book.editor_id)
 }
 
-pub fn Member.works_with(self, db: State, translator_id: Str) -> Bool {
-  db.seats.has(@key(translator_id))
+pub fn Member.works_with(self, db: State, person_id: Str) -> Bool {
+  person_id == @book.editor_id or db.seats.has(@key(person_id))
 }
 
 pub fn Member.terms(self, db: State) -> List<(Text, Term)> {

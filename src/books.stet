@@ -4,12 +4,12 @@ import server/backend { Staff, Tx, User }
 import ./access { Member }
 import ./account
 import ./book { Author, Book, Title }
-import ./desk
+import ./desk { ToDo }
 import ./state { State }
 
 pub data Details { title: Title, author: Author }
 
-pub data Summary { key id: Text, details: Details, editor: Text, is_editor: Bool, to_do: Int }
+pub data Summary { key id: Text, details: Details, editor: Text, is_editor: Bool, to_do: ToDo }
 
 export query mine(user: User, db: State) -> List<Summary> {
   access.book_ids(db, user).map(id => summarize(db, access.member(db, user, id)))

@@ -5,9 +5,20 @@ import ./cards { Card }
 import ./query { Query }
 import ./state { State }
 
-pub type Tray = waiting | to_confirm | confirmed
+// `to_confirm` has the member's own queries. An editor may have some, from when they translated.
+pub type Tray = waiting | to_confirm | with_translators | confirmed
 
-pub data Counts { waiting: Int, to_confirm: Int, confirmed: Int, returned: Int, clashing: Int }
+pub data Counts {
+  waiting: Int,
+  to_confirm: Int,
+  with_translators: Int,
+  confirmed: Int,
+  returned: Int,
+  clashing: Int,
+}
+
+// How many queries the member has to act on.
+pub data ToDo { to_rule_on: Size, to_confirm: Size }
 
 pub data OpenTray { tray: Tray, cards: List<Card>, page: Size, page_count: Size, counts: Counts }
 
@@ -15,7 +26,7 @@ data Filed { id: Text, asked: Query, tray: Tray }
 
 const page_size = 20
 
-// With no `tray`, this opens the one that the user has to act on.
+// With no `tray`, this opens the one that has the user's main work.
 export query open(user: User, db: State, book_id: Text, tray: Tray?, page: Int) -> OpenTray {
   member = access.member(db, user, book_id)
   opened = tray else own_tray(member)
@@ -38,9 +49,12 @@ export query open(user: User, db: State, book_id: Text, tray: Tray?, page: Int) 
   }
 }
 
-// How many queries the member has to act on.
-pub fn count_to_do(db: State, member: Member) -> Int {
-  filed(db, member).count(it => it.tray == own_tray(member))
+pub fn count_to_do(db: State, member: Member) -> ToDo {
+  everything = filed(db, member)
+  ToDo {
+    to_rule_on: everything.count(it => it.tray is :waiting and member.is_editor),
+    to_confirm: everything.count(it => it.tray is :to_confirm),
+  }
 }
 
 fn own_tray(member: Member) -> Tray {
@@ -64,7 +78,9 @@ pub fn tray_of(db: State, member: Member, asked: Query) -> Tray? {
 
   match member.status_of(db, asked) {
     :waiting => :waiting
-    :ruled | :returned => if member.works_with(db, asked.asker_id) { :to_confirm } else { none }
+    :ruled | :returned if member.has_asked(asked) => :to_confirm
+    :ruled | :returned if member.works_with(db, asked.asker_id) => :with_translators
+    :ruled | :returned => none
     :confirmed => :confirmed
   }
 }
@@ -73,6 +89,7 @@ fn count(db: State, member: Member, everything: [Filed]) -> Counts {
   Counts {
     waiting: everything.count(it => it.tray is :waiting),
     to_confirm: everything.count(it => it.tray is :to_confirm),
+    with_translators: everything.count(it => it.tray is :with_translators),
     confirmed: everything.count(it => it.tray is :confirmed),
     returned: everything.count(
       it => it.tray is :to_confirm and member.status_of(db, it.asked) is :returned

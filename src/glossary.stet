@@ -48,7 +48,7 @@ fn entry(db: State, member: Member, id: Str, saved: Term) -> Entry {
 fn standing_of(db: State, member: Member, id: Str, saved: Term) -> Standing {
   trays = member.queries_about(db, id).filter_map(it => desk.tray_of(db, member, it.1))
   if trays.has(:waiting) { return :queried }
-  if trays.has(:to_confirm) { return :to_confirm }
+  if trays.has(:to_confirm) or trays.has(:with_translators) { return :to_confirm }
   if saved.ruling_number() > 0 { :settled } else { :no_ruling }
 }
 

@@ -79,3 +79,19 @@ test "a translator who becomes the editor is on the team once" with scenarios, t
     expect tab.texts(css(".list bdi")) == ["hala", "nour", "rami"]
   })
 }
+
+test "an editor's open desk becomes a translator's when the book is handed on"
+    with scenarios, test_tabs {
+  play(() => {
+    desk = desk_with_corrections()
+    desk.hand_over_to("rami")
+    tab = desk.rami.open_tab("/books/{desk.book}")
+    tab.click("With translators (1)")
+    desk.hand_over_to("hala")
+    test_tabs.wait(3s)
+    expect not tab.is_visible("With translators (1)")
+    expect tab.count(css(`[role=tab][tabindex="0"]`)) == 1
+    tab.click("To confirm (1)")
+    expect tab.is_visible("Confirm state")
+  })
+}

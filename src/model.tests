@@ -5,7 +5,7 @@ import server/scenarios { TestClient, kill, start }
 import ./books
 import ./cards { Card, Footing }
 import ./cast { Cast }
-import ./desk { Counts, Tray }
+import ./desk { Counts, ToDo, Tray }
 import ./glossary { Standing }
 import ./main { play }
 import ./queries
@@ -125,14 +125,17 @@ fn Model.refile(edit self, at: Size, topic: Topic) -> Outcome {
 fn Model.tray(self, owner: Translator?, tray: Tray) -> List<Asked> {
   @queries.filter(it => owner == @editor or owner == it.asker).filter(it => match tray {
     :waiting => it.status is :waiting
-    :to_confirm => it.status is :ruled | :returned and @is_on_book(it.asker)
+    :to_confirm => it.status is :ruled | :returned and owner == it.asker
+    :with_translators =>
+      it.status is :ruled | :returned and owner != it.asker and @is_on_book(it.asker)
     :confirmed => it.status is :confirmed
   })
 }
 
 fn Model.standing(self, topic: Topic) -> Standing {
   if @tray(@editor, :waiting).any(it => it.topic == topic) { return :queried }
-  if @tray(@editor, :to_confirm).any(it => it.topic == topic) { return :to_confirm }
+  unconfirmed = @tray(@editor, :to_confirm) + @tray(@editor, :with_translators)
+  if unconfirmed.any(it => it.topic == topic) { return :to_confirm }
   if @rulings.has(topic) { :settled } else { :no_ruling }
 }
 
@@ -248,10 +251,11 @@ fn compare_desk(real: Cast, model: Model, owner: Translator?) {
 
   (waiting, to_confirm) = (model.tray(owner, :waiting), model.tray(owner, :to_confirm))
   to_rule_on = if owner == model.editor { waiting.size } else { 0 }
-  expect badges == [to_rule_on + to_confirm.count(it => owner == it.asker)]
+  expect badges == [ToDo { to_rule_on, to_confirm: to_confirm.size }]
   counts = Counts {
     waiting: waiting.size,
     to_confirm: to_confirm.size,
+    with_translators: model.tray(owner, :with_translators).size,
     confirmed: model.tray(owner, :confirmed).size,
     returned: to_confirm.count(it => it.status is :returned),
     clashing: waiting.count(it => not model.clashes(it.topic, it.proposal).is_empty()),

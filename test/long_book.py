@@ -93,8 +93,8 @@ with server():
 
 with server():
     half = TERMS * QUERIES_PER_TERM // 2
-    assert timed(rami, "books/mine")[0]["to_do"] == half
+    assert timed(rami, "books/mine")[0]["to_do"] == {"to_rule_on": 0, "to_confirm": half}
     counts = timed(hala, "desk/open", book_id=book, page=1)["counts"]
-    assert (counts["waiting"], counts["to_confirm"], counts["clashing"]) == (half, half, 0), counts
+    assert (counts["waiting"], counts["with_translators"], counts["clashing"]) == (half, half, 0), counts
     wordings = [entry["wording"] for entry in timed(rami, "glossary/list", book_id=book)]
     assert wordings == [longest_wording(n) if n % 2 == 0 else "" for n in range(TERMS)]

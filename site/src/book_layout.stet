@@ -7,6 +7,7 @@ import ./layout { AccountMenu, Brand, Layout, NavLink }
 pub view BookLayout(book_id: Text, children: view()) at "/books/{book_id}" in Layout {
   live name = await Server.account.my_name()
   live book = await Server.books.one(book_id)
+  live to_do = @book.to_do.to_rule_on + @book.to_do.to_confirm
 
   task live { await Server.follow_changes() }
 
@@ -18,7 +19,7 @@ pub view BookLayout(book_id: Text, children: view()) at "/books/{book_id}" in La
         <p class="open-book wide-only" dir="auto">{@book.details.title}</p>
         <NavLink href="/books/{book_id}">
           <Icon name={icons.inbox}/>"Desk"
-          if @book.to_do > 0 { <span class="badge primary end">"{@book.to_do}"</span> }
+          if @to_do > 0 { <span class="badge primary end">"{@to_do}"</span> }
         </NavLink>
         if not @book.is_editor {
           <NavLink href="/books/{book_id}/ask">

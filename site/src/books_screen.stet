@@ -50,11 +50,11 @@ view BookCard(summary: Summary) {
         "Edited by " <bdi>{summary.editor}</bdi>
       }
     </p>
-    if summary.to_do > 0 {
-      <div>
-        <span class="badge primary">
-          "{summary.to_do} {if summary.is_editor { "to rule on" } else { "to confirm" }}"
-        </span>
+    (to_rule_on, to_confirm) = (summary.to_do.to_rule_on, summary.to_do.to_confirm)
+    if to_rule_on + to_confirm > 0 {
+      <div class="row">
+        if to_rule_on > 0 { <span class="badge primary">"{to_rule_on} to rule on"</span> }
+        if to_confirm > 0 { <span class="badge primary">"{to_confirm} to confirm"</span> }
       </div>
     }
   </a>

@@ -3,33 +3,42 @@ import icons { Icon }
 import extra/data_table/pagination { Pagination }
 import widgets/tabs
 import ../../src/books
-import ../../src/desk { Counts, Tray }
+import ../../src/desk { Counts, OpenTray, Tray }
 import ./book_layout { BookLayout }
 import ./query_card { QueryCard }
 
-const editors_trays: List<Tray> = [:waiting, :to_confirm, :confirmed]
-const translators_trays: List<Tray> = [:to_confirm, :waiting, :confirmed]
+fn trays_to_offer(shown: OpenTray, is_editor: Bool) -> List<Tray> {
+  if not is_editor { return [:to_confirm, :waiting, :confirmed] }
+
+  // Only an editor who used to translate the book has anything to confirm.
+  if shown.counts.to_confirm > 0 or shown.tray is :to_confirm {
+    return [:waiting, :to_confirm, :with_translators, :confirmed]
+  }
+
+  [:waiting, :with_translators, :confirmed]
+}
 
 table tray_label(tray: Tray, is_editor: Bool) -> Str {
-  :waiting    | true  => "To rule on"
-  :waiting    | false => "With the editor"
-  :to_confirm | true  => "With translators"
-  :to_confirm | false => "To confirm"
-  :confirmed  | _     => "Confirmed"
+  :waiting          | true  => "To rule on"
+  :waiting          | false => "With the editor"
+  :to_confirm       | _     => "To confirm"
+  :with_translators | _     => "With translators"
+  :confirmed        | _     => "Confirmed"
 }
 
 table empty_text(tray: Tray, is_editor: Bool) -> Str {
-  :waiting    | true  => "No query is waiting for you."
-  :waiting    | false => "You have no query with the editor."
-  :to_confirm | true  => "No translator has anything to confirm."
-  :to_confirm | false => "You have nothing to confirm. New rulings and corrections arrive here."
-  :confirmed  | _     => "Nothing has been confirmed yet."
+  :waiting          | true  => "No query is waiting for you."
+  :waiting          | false => "You have no query with the editor."
+  :to_confirm       | _     => "You have nothing to confirm. New rulings and corrections arrive here."
+  :with_translators | _     => "No translator has anything to confirm."
+  :confirmed        | _     => "Nothing has been confirmed yet."
 }
 
 fn count_in(counts: Counts, tray: Tray) -> Int {
   match tray {
     :waiting => counts.waiting
     :to_confirm => counts.to_confirm
+    :with_translators => counts.with_translators
     :confirmed => counts.confirmed
   }
 }
@@ -60,7 +69,7 @@ view DeskScreen(
   <tabs.Tabs
     id="trays"
     aria-label="Trays"
-    items={if @book.is_editor { editors_trays } else { translators_trays }}
+    items={trays_to_offer(@shown, @book.is_editor)}
     selected={@shown.tray}
     on.select={
       @tray = value
@@ -94,7 +103,8 @@ view Attention(counts: Counts, is_editor: Bool) {
       <Icon name={icons.triangle_alert}/>
       "{counts.clashing.with_noun("proposal lands", "proposals land")} on a word that another term has."
     </p>
-  } else if not is_editor and counts.returned > 0 {
+  }
+  if counts.returned > 0 {
     <p class="alert danger attention">
       <Icon name={icons.undo_2}/>
       "{counts.returned.with_noun("query has", "queries have")} come back with a changed ruling. Correct your pages, then confirm."
