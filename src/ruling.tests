@@ -28,6 +28,12 @@ test "a second term gets a word only if that pair is allowed" {
   expect db.terms.get(("book", "science"))?.ruling()?.wording == "عِلْم"
 }
 
+test "the Quran's sign for a long vowel doesn't hide a clash" {
+  var db = glossary()
+  expect is_given(edit db, "science", "سوء")
+  expect not is_given(edit db, "flag", "سُو\u{0653}ء")
+}
+
 test "a third term needs both of its pairs allowed" {
   var db = glossary()
   expect is_given(edit db, "science", "علم") and is_given(edit db, "flag", "علم", ["science"])
