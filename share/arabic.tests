@@ -44,6 +44,24 @@ test "every invisible character is ignored, and every mark of the Arabic script 
   expect ignorable.filter(c => bare("{c}عل{c}م {c}") != "علم").map(c => Int(c).hex(4)) == []
 }
 
+// This goes by block, since Unicode files the commonest marks under no script.
+test "a mark only counts if it's a hamza, or makes its letter into another" {
+  marks = chars_where(c => {
+    c is '\u{0600}'..='\u{06FF}' | '\u{0870}'..='\u{08FF}' | '\u{10EC0}'..='\u{10EFF}'
+      and unicode.mark_category(c) is not none
+  })
+
+  for letter in "ءآأؤإئابةتثجحخدذرزسشصضطظعغفقكلمنهوىي".chars {
+    counted = marks.filter(mark => not is_same_word("ع{letter}{mark}م", "ع{letter}م"))
+    spelling = marks.filter(mark => {
+      mark is '\u{0654}' | '\u{0655}' | '\u{065F}'
+        or unicode.nfc("{letter}{mark}").char_count() == 1
+    })
+
+    expect counted.map(c => Int(c).hex(4)) == spelling.map(c => Int(c).hex(4))
+  }
+}
+
 test "no letter of the Arabic script is ignored" {
   // Unicode files the standalone shapes of marks under letters too.
   letters = chars_where(c => {
