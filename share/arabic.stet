@@ -18,11 +18,15 @@ fn without_marks(chars: [Char]) -> List<Char> {
 // shapes have a mark inside them. A hamza is joined to its letter last, once that's the usual one.
 fn normalized(chars: [Char]) -> Text {
   letters = without_marks(unicode.nfkd(Text.from_chars(chars)).char_list())
-  unicode.words(unicode.nfc(Text.from_chars(letters.map(usual_letter)))).join(" ")
+  joined = unicode.nfc(Text.from_chars(letters.map(usual_letter)))
+
+  // A madda that hasn't joined an alif is the Quran's sign for a long vowel. It may have kept a
+  // hamza from its letter.
+  unicode.words(unicode.nfc(joined.replace("\u{0653}", ""))).join(" ")
 }
 
-// The madda and the hamzas, U+0653 to U+0655 and U+065F, aren't here, because they're part of the
-// spelling.
+// The madda and the hamzas, U+0653 to U+0655 and U+065F, aren't here, because they can be part of
+// the spelling.
 table is_mark(c: Char) -> Bool {
   '\u{064B}'..='\u{0652}'   => true  // tanwin, fatha, damma, kasra, shadda and sukun
   '\u{0670}'                => true  // the dagger alif

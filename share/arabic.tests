@@ -83,6 +83,7 @@ test "what comes along with pasted text is ignored" {
 test "a hamza is the same whether it's typed with its letter or after it" {
   expect bare(each("ا\u{0654}مة", "اُ\u{0654}مّة", "ا\u{0654}\u{064F}مة")) == "أمة"
   expect bare("ا\u{0653}لة") == "آلة"
+  expect bare("سو\u{0653}\u{0654}ال") == "سؤال"
 }
 
 test "a hamza joins a Persian keyboard's ya, and a letter that a PDF has stretched" {
