@@ -4,7 +4,7 @@ import ./account { joined, signed_in }
 import ./books
 import ./cast { Cast }
 import ./main { play }
-import ./people { invited }
+import ./people { id_of, invited }
 
 test "the editor adds a translator by their address, and takes them off" with scenarios, test_tabs {
   play(() => {
@@ -56,5 +56,35 @@ test "an editor who is demoted loses their books" with scenarios {
     signed_in("admin").send(Server.people.set_role(omar_id, :translator))
     expect omar.send(Server.books.mine()).is_empty()
     expect omar.send(Server.team.list(id)) fails e and e.kind is :not_found
+  })
+}
+
+test "another editor can't take someone off the team by deleting their invitation" with scenarios {
+  play(() => {
+    (desk, (omar, _)) = (Cast(), invited("omar", :editor))
+    desk.hala.send(Server.people.invite("dima", "dima@example.com", :translator))
+    desk.hala.send(Server.team.add(desk.book, "dima@example.com"))
+    deleting = Server.people.withdraw(id_of(omar, "dima"))
+    expect omar.send(deleting) fails e and e.message.contains("on a book")
+    expect desk.hala.send(Server.team.list(desk.book)).map(it => it.name)
+      == ["dima", "nour", "rami"]
+
+    desk.take_off("dima")
+    omar.send(deleting)
+    expect not omar.send(Server.people.list()).any(it => it.email == "dima@example.com")
+  })
+}
+
+test "deleting an invitation doesn't leave a book with no editor" with scenarios {
+  play(() => {
+    (desk, admin) = (Cast(), signed_in("admin"))
+    admin.send(Server.people.invite("omar", "omar@example.com", :editor))
+    desk.hand_over_to("omar")
+    deleting = Server.people.withdraw(id_of(admin, "omar"))
+    expect admin.send(deleting) fails e and e.message.contains("on a book")
+    expect desk.rami.send(Server.books.one(desk.book)).editor == "omar"
+
+    desk.hand_over_to("hala")
+    admin.send(deleting)
   })
 }
