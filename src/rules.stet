@@ -30,6 +30,15 @@ pub fn teams_are_chosen_by_editors(before: State, after: State, tx: Tx) -> Bool 
   after.seats.all_changes(before.seats, (key, _, _) => is_by_editor(before, key.0, tx))
 }
 
+// An account's name goes when the account does.
+pub fn people_on_books_stay(before: State, after: State) -> Bool {
+  after.names.all_changes(before.names, (id, _, new_name) => {
+    new_name is not none
+      or (after.seats.count_by(it => it.translator, id) == 0
+        and after.books.count_by(it => it.editor, id) == 0)
+  })
+}
+
 // A translator's query may bring a new term, but never a ruling.
 pub fn terms_are_kept_by_editors(before: State, after: State, tx: Tx) -> Bool {
   after.terms.all_changes(before.terms, (key, old_term, new_term) => {

@@ -127,6 +127,12 @@ pub State is saved_state.Stored {
     )
     proved require kept_teams
 
+    kept_people = tx.keeps_rule(
+      "nobody is deleted while they're on a book",
+      rules.people_on_books_stay(before, after),
+    )
+    proved require kept_people
+
     kept_rulings = tx.keeps_rule(
       "only a book's editor rules on its terms",
       rules.terms_are_kept_by_editors(before, after, tx),

@@ -95,6 +95,14 @@ test "only a book's editor chooses its translators" {
   expect is_allowed(user, db => db.seats.remove(("book", "nour"))) == (user == "hala")
 }
 
+test "nobody is deleted while they're on a book" {
+  person = each("hala", "rami", "omar")
+  var before = sample()
+  before.names.put(person, "Someone")
+  expect is_allowed_as("admin", :admin, before: before, db => db.names.remove(person))
+    == (person == "omar")
+}
+
 test "a translator may raise a term, but only the editor rules on it" {
   user = each("hala", "omar", "rami", "admin")
   expect is_allowed(user, db => put_term(edit db, "flag", [])) == (user is "hala" | "rami")
