@@ -33,6 +33,7 @@ The brief leaves these open. Each says what the app does until the owner decides
 ## Other rules that a user would notice
 - Comparison also ignores invisible characters such as direction marks, extra spaces, the wasla, Quranic annotation signs, a madda on any letter but alif, letter shapes pasted from a PDF, and a Persian keyboard's ک and ی.
 - Anyone can create an account, and sees no book until its editor adds them. Editors see every account's address, and can invite or disable translators.
+- An invitation can't be deleted while its person is on a book. The refusal doesn't say which book.
 - An editor who is demoted loses their books at once, and an admin then hands them over.
 - A translator who is taken off a book leaves their queries behind, and has them again if they're added back.
 - A translator who is made the book's editor still confirms their own earlier queries, in a "To confirm" tray of their own. They keep their place on the team for when the book is handed on, or they're demoted.
