@@ -85,3 +85,13 @@ test "a correction shows the ruling before it, if none was confirmed, and its gu
     expect tab.value("Source term") == "church & state"
   })
 }
+
+test "a translator is shown the ruling on a term that was entered with a space after it" {
+  play(() => {
+    desk = Cast()
+    desk.rule("state ", "دولة")
+    tab = desk.rami.open_tab(desk.term_path("state"))
+    tab.click("Ask about it")
+    expect tab.texts(css(".known [lang=ar]")) == ["دولة"]
+  })
+}
