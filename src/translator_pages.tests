@@ -3,6 +3,7 @@ import test_tabs { css }
 import server/scenarios
 import ./cast { Cast }
 import ./main { play }
+import ./term { Name }
 
 with scenarios, test_tabs
 
@@ -93,5 +94,24 @@ test "a translator is shown the ruling on a term that was entered with a space a
     tab = desk.rami.open_tab(desk.term_path("state"))
     tab.click("Ask about it")
     expect tab.texts(css(".known [lang=ar]")) == ["دولة"]
+  })
+}
+
+test "a term's ruling is shown for just the names that the server would file under it" {
+  set_time_limit(2m)
+  play(() => {
+    desk = Cast()
+    desk.rule("naïve belief", "اعتقاد ساذج")
+    ruled_id = desk.term_id("naïve belief")
+    tab = desk.rami.open_tab("/books/{desk.book}/ask")
+    for first in ["naïve", " NAÏVE", "nai\u{0308}ve", "\u{200E}naïve", "naive"] {
+      for gap in [" ", "  ", "\u{00A0}", "-"] {
+        for last in ["belief", "be\u{00AD}lief ", "beliefs"] {
+          name: Name = "{first}{gap}{last}"
+          tab.type("Source term", name)
+          expect tab.is_visible(css(".known")) == (desk.term_id(name) == ruled_id)
+        }
+      }
+    }
   })
 }
