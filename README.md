@@ -46,7 +46,7 @@ For today's routes, so a new one needs claims of its own:
 src/model.tests plays generated days, on which people ask, rule, confirm, uphold, refile, withdraw and change the team, and compares everyone's desk with a plain model after each step. test/long_book.py runs 1,000 terms and 3,000 queries through the built server.
 
 ## The code
-- share/arabic.stet says when two spellings are one word.
+- share/arabic.stet says when two spellings are one word, and term_names.stet when two names are one term.
 - In src/, book, term and query.stet are the saved rows, access.stet says who may do what, and ruling.stet gives a ruling. sharing.stet and privacy.stet are only for proofs. The files that routes.stet lists are what the page calls.
 - site/src/ has a file for each screen, starting from app.stet.
 

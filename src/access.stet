@@ -3,6 +3,7 @@
 import calls
 import server/backend { User }
 import server/private_rows
+import ../share/term_names
 import ./book { Book }
 import ./query { Query, Status }
 import ./roles { Role }
@@ -104,7 +105,7 @@ pub fn Member.term(self, db: State, id: Str) -> Term {
 }
 
 pub fn Member.id_of_term(self, db: State, name: Str) -> Text? {
-  (key, _) = try db.terms.find(it => it.name, (@book_id, term.name_key(name)))
+  (key, _) = try db.terms.find(it => it.name, (@book_id, term_names.key(name)))
   key.1
 }
 

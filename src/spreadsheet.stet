@@ -4,9 +4,9 @@ import error
 import server/backend { Request, Router, User }
 import server/sheets
 import server/verbs { Verbs }
+import ../share/term_names
 import ./glossary
 import ./state { database }
-import ./term
 
 pub fn add_routes(edit router: Router) {
   router.read("GET /books/:book_id/glossary.csv", (user: User, request: Request, book_id: Str) => {
@@ -20,7 +20,7 @@ pub fn add_routes(edit router: Router) {
 fn sheet_of(entries: [glossary.Entry]) -> csv.Writer {
   var sheet = csv.Writer.for_people(',', [:words, :words, :words, :words])
   sheet.write_row(["Term", "Arabic", "Guidance", "Shares its word with"])
-  for entry in entries.sorted_by(it => term.name_key(it.name)) {
+  for entry in entries.sorted_by(it => term_names.key(it.name)) {
     if entry.wording.is_empty() { continue }
     sheet.write_row([entry.name, entry.wording, entry.guidance, entry.shares_with])
   }

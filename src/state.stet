@@ -4,6 +4,7 @@ import server/members
 import server/private_rows { Private }
 import server/saved_state { Tx }
 import server/store
+import ../share/term_names
 import ./book { Book, Seat }
 import ./query { Query }
 import ./roles { Role }
@@ -35,7 +36,7 @@ pub data TermIndexes { name: store.Index<(Text, Text)>, word: store.Index<(Text,
 
 pub TermIndexes is store.Indexes<Key, Term> {
   fn add_keys(edit self, key: Key, row: Term) {
-    @name.add_unique((key.0, term.name_key(row.name)))
+    @name.add_unique((key.0, term_names.key(row.name)))
     if row.word() is some(word) { @word.add((key.0, word)) }
   }
 }

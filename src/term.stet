@@ -1,5 +1,4 @@
 // A term of a book, and the rulings that its editor has given on it.
-import unicode
 import ../share/arabic
 
 pub type Name = Text
@@ -34,13 +33,6 @@ pub fn Term.word(self) -> Text? { arabic.bare((try @rulings.last()).wording) }
 
 pub fn Term.may_share_with(self, other_id: Str) -> Bool {
   @rulings.last() is some(current) and current.shares_with.has(other_id)
-}
-
-// "Civil  Society" and "civil society" are one term. So is a copy of either from a right-to-left
-// document, which may bring an invisible direction mark along.
-pub fn name_key(name: Str) -> Text {
-  visible = Text.from_chars(name.char_list().filter(c => not unicode.is_default_ignorable(c)))
-  unicode.name_key(unicode.words(visible).join(" "))
 }
 
 pub type NoteText = Text where it.char_count() <= 5_000, "Keep the note to 5,000 characters."

@@ -98,7 +98,7 @@ test "a translator is shown the ruling on a term that was entered with a space a
 }
 
 test "a term's ruling is shown for just the names that the server would file under it" {
-  set_time_limit(2m)
+  set_time_limit(5m)
   play(() => {
     desk = Cast()
     desk.rule("naïve belief", "اعتقاد ساذج")

@@ -4,6 +4,7 @@ import router
 import text_search
 import widgets/combobox
 import widgets/toasts
+import ../../share/term_names
 import ../../src/glossary { Entry }
 import ../../src/queries
 import ../../src/terms
@@ -73,7 +74,9 @@ pub view TermField(entries: [Entry], edit name: Text) {
 }
 
 view KnownRuling(entries: [Entry], name: Str) {
-  entry = entries.first_where(it => text_search.equals_no_case(it.name, name.trim())) else return
+  live by_key = Map.of(entries, it => (term_names.key(it.name), it))
+
+  entry = @by_key.get(term_names.key(name)) else return
 
   if not entry.wording.is_empty() {
     <div class="alert known" role="status">
