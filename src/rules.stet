@@ -100,12 +100,18 @@ fn is_waiting(db: State, book_id: Str, asked: Query) -> Bool {
 pub fn confirmations_are_current(before: State, after: State, tx: Tx) -> Bool {
   after.queries.all_changes(before.queries, (key, old_query, new_query) => {
     changed = new_query else return true
-    number = changed.confirmed_ruling else return true
+    number = changed.confirmed_ruling else {
+      previous = old_query else return true
+      return previous.confirmed_ruling is none or is_waiting(before, key.0, previous)
+    }
+
     if old_query?.confirmed_ruling == number and old_query?.term_id == changed.term_id {
       return true
     }
 
     changed.asker_id == tx.user_id
+      and (before.seats.has((key.0, tx.user_id)) or is_by_editor(before, key.0, tx))
+      and changed.first_ruling <= number
       and after.ruling_number(key.0, changed.term_id) is some(in_force)
       and number == in_force
   })

@@ -174,6 +174,26 @@ test "only its asker confirms a query, and only the ruling in force" {
     == (user == "rami" and number == 2)
 }
 
+test "a query isn't confirmed while it waits, or by an asker who has left" {
+  too_soon = Query { ..waiting, confirmed_ruling: 2 }
+  expect not is_allowed("rami", db => put_query(edit db, "waiting", too_soon))
+
+  var without_rami = sample()
+  without_rami.seats.remove(("book", "rami"))
+  confirmed = Query { ..sent_back, confirmed_ruling: 2 }
+  expect not is_allowed_as(
+    "rami",
+    :translator,
+    before: without_rami,
+    db => put_query(edit db, "sent back", confirmed),
+  )
+}
+
+test "nobody erases a confirmation" {
+  erased = Query { ..sent_back, confirmed_ruling: none }
+  expect not is_allowed(each("hala", "rami", "omar"), db => put_query(edit db, "sent back", erased))
+}
+
 test "a query's term exists, and its next ruling will reach the query" {
   expect not is_allowed("rami", db => put_query(edit db, "new", Query {
     ..waiting,
