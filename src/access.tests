@@ -40,12 +40,28 @@ test "only staff can tell what a member's email address is" with scenarios {
   set_time_limit(5m)
   two_worlds.run(play, worlds => {
     (admin, (bo, _)) = (signed_in("admin"), invited("bo"))
+    book = admin.send(Server.books.open(books.Details { title: "Salt", author: "" }))
+    admin.send(Server.team.add(book, "bo@example.com"))
+    desk = Cast { book, hala: admin, rami: bo, nour: bo }
     _ = worlds.secretly_either(
       owner: admin,
       outsiders: [bo, anonymous()],
       () => admin.post_call(Server.people.invite("Ann", "ann@example.com", :translator)),
       () => admin.post_call(Server.people.invite("Ann", "amy@example.com", :translator)),
     )
+
+    // two_worlds can't make up these calls.
+    desk.ask(bo, "salt", "ملح")
+    salt = desk.term_id("salt")
+    replies = [
+      bo.post_call(desk.ruling("salt", "ملح")),
+      bo.post_call(desk.noting("salt", "Mine.")),
+      bo.post_call(Server.glossary.respell(book, salt, calls.Edit.of("salt", "sea salt"))),
+      bo.post_call(Server.glossary.remove(book, salt, calls.Seen.of("salt"))),
+    ]
+
+    expect replies.all(it => it.status() == 403)
+    _ = bo.send(Server.terms.rivals(book, "ann@example.com", "ann@example.com"))
   })
 }
 

@@ -8,7 +8,7 @@ import ./cast { Cast }
 import ./glossary
 import ./handover
 import ./main { play }
-import ./people { invited }
+import ./people { id_of, invited }
 import ./queries
 import ./term { Name }
 import ./terms
@@ -122,6 +122,12 @@ test "the book's next editor can't tell that the last one had a note" with scena
     admin.send(Server.handover.give(Seen.of(admin.send(Server.handover.list())[0]), omar_id))
     expect try_editors_work(Cast { ..desk, hala: omar }, omar).all(it => it is 200 | 204)
     for name in noted { _ = omar.send(Server.terms.rivals(desk.book, name, "حالة")) }
+    for entry in omar.send(Server.glossary.list(desk.book)) {
+      _ = omar.send(Server.notes.text_of(desk.book, entry.id))
+    }
+
+    omar.send(Server.people.invite("dima", "dima@example.com", :translator))
+    omar.send(Server.people.withdraw(id_of(omar, "dima")))
   })
 }
 
