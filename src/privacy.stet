@@ -1,16 +1,20 @@
 // Proves that someone else's note makes no difference to how these calls are answered or refused.
-// Nothing calls this code. The other routes, most of which walk rows, are left to notes.tests.
+// Nothing calls this code. The other routes are left to notes.tests.
 import calls { CallError, Edit, Seen }
 import error
 import server/backend { Tx, User }
 import server/private_rows { Private }
+import ./books
 import ./cards { Footing }
+import ./desk
 import ./glossary
 import ./notes
 import ./queries
 import ./query { Question }
 import ./state { State }
+import ./team
 import ./term { Name, Note, NoteText, Remark }
+import ./terms
 
 pub type Call =
   | read_note(term_id: Text)
@@ -68,5 +72,62 @@ pub fn anothers_note_changes_no_answer(
   noted.notes.put(key, note)
   without_it = outcome_of(copy db, copy tx, user, book_id, call)
   with_it = outcome_of(noted, copy tx, user, book_id, call)
+  proof_only(identical(without_it, with_it))
+}
+
+// What the page reads of a book for anyone on it.
+pub type Read =
+  | shelf
+  | book
+  | team
+  | tray(tray: desk.Tray?, page: Int)
+  | glossary
+  | dossier(term_id: Text)
+  | rivals(name: Text, wording: Text)
+
+type Answer =
+  | shelf(List<books.Summary>)
+  | book(books.Summary)
+  | team(List<team.Translator>)
+  | tray(desk.OpenTray)
+  | glossary(List<glossary.Entry>)
+  | dossier(terms.Dossier)
+  | rivals(List<glossary.Rival>)
+  | refused(CallError)
+  | broke(error.Error)
+
+fn answer_to(db: State, user: User, book_id: Text, asked: Read) -> Answer {
+  match asked {
+    :shelf => Answer.shelf(books.mine(user, db))
+    :book => :book(books.one(user, db, book_id))
+    :team => :team(team.list(user, db, book_id))
+    :tray(tray, page) => :tray(desk.open(user, db, book_id, tray, page))
+    :glossary => :glossary(glossary.list(user, db, book_id))
+    :dossier(term_id) => :dossier(terms.one(user, db, book_id, term_id))
+    :rivals(name, wording) => :rivals(terms.rivals(user, db, book_id, name, wording))
+  } catch e {
+    match e {
+      CallError(why) => :refused(why)
+      error.Error(why) => :broke(why)
+    }
+  }
+}
+
+pub fn no_note_changes_what_the_team_reads(
+  db: State,
+  user: User,
+  book_id: Text,
+  asked: Read,
+  key: (Text, Text, Text),
+  note: Private<Note>,
+) -> ProofOnly<Bool> fails nothing {
+  claim result
+
+  var noted = copy db
+
+  // allow(lost-edit): that nothing reads it is the point
+  noted.notes.put(key, note)
+  without_it = answer_to(db, user, book_id, asked)
+  with_it = answer_to(noted, user, book_id, asked)
   proof_only(identical(without_it, with_it))
 }

@@ -28,7 +28,9 @@ pub type Status = waiting | ruled | returned | confirmed
 // sends every query back without touching any, and can't miss one.
 pub fn Query.status(self, ruling_number: Int) -> Status {
   claim (result is :waiting) == (@first_ruling > ruling_number)
-  claim if result is not :waiting { (result is :confirmed) == (@confirmed_ruling == ruling_number) }
+  claim if result is not :waiting {
+    (result is :confirmed) == (@confirmed_ruling == ruling_number)
+  }
 
   if ruling_number < @first_ruling { return :waiting }
   if @confirmed_ruling == ruling_number { return :confirmed }
