@@ -3,11 +3,14 @@
 ## Open questions
 The brief leaves these open. Each says what the app does until the owner decides otherwise.
 
+- **Should respelling a term that has a ruling ask again?** It doesn't, since it's meant for a slip of the pen. But the editor can turn "flag" into "knowledge", which then shares a word with "science" though nobody ticked that pair, and has confirmations that were given for "flag". It could instead count as a new ruling.
+- **Should only an admin disable and enable accounts?** Any editor can, for any translator. So one can lock out another book's translators, or let back in someone whom an admin has shut out.
 - **Is the shadda an optional mark?** It's treated as one, since print usually leaves it out. So عِلْم and عَلَّمَ count as one word.
-- **Should a missing hamza, ة for ه, ى for ي, or the article ال be ignored too?** They aren't, since they're spelling and not vowel marks. So أمة and امة count as two words, and so do دولة and الدولة.
+- **Should a missing hamza, ة for ه, ى for ي, or the article ال be ignored too?** They aren't, since they're spelling and not vowel marks. So أمة and امة count as two words, and so do دولة and الدولة. Nor are the madda of آ (سمآء and سماء), punctuation, a hamza typed after ى, or the ھ that some PDFs give for ه.
 - **Does allowing a pair last for ever?** It lasts while the two terms stay on that word. If they part and meet again, on any word, the editor is asked again.
 - **Is a new vowel mark, or new guidance, a change of ruling?** It is, so the queries go back. Translators copy the exact spelling into the book.
-- **Does a new editor inherit the notes?** No. They stay private to whoever wrote them.
+- **Does a new editor inherit the notes?** No. They stay private to whoever wrote them, who can't read them either unless the book is handed back.
+- **May the editor dismiss a query?** No, and there's no limit on asking. One that was sent in error waits until it's withdrawn or ruled on, even if its asker has left.
 
 ## Rules that always hold
 
@@ -44,5 +47,6 @@ The brief leaves these open. Each says what the app does until the owner decides
 - A query about a term that has a ruling still waits for the editor. They may uphold the ruling for it, which leaves other confirmations alone, or refile it under another term.
 - A first ruling needs confirming too, and each query is confirmed separately.
 - A proposal that clashes is flagged, and can still be sent. Proposals aren't compared with one another.
-- The editor's desk and the glossary don't wait for a confirmation from someone who has left the book.
+- The editor's desk and the glossary don't wait for a confirmation from someone who has left the book. They do wait for someone who is only disabled.
+- Searching ignores less than comparison does, so letter shapes pasted from a PDF may find nothing.
 - The downloaded glossary has only the terms with a ruling. Saving a blank note erases it.

@@ -17,17 +17,22 @@ The proofs take Stet's store and sign-in on trust, and say nothing of a call tha
 
 For every mutation, including any that's added later (src/state.stet, rules.stet and sharing.stet):
 - Starting from an empty server, two of a book's terms are never on one word unless a ruling records that pair as allowed. A new ruling has to record each of its pairs itself.
-- That covers any two saved wordings that differ only in vowel marks, Quranic signs or stretching, however many each has.
+- That covers any two saved wordings that differ only in vowel marks, Quranic signs or stretching, however many each has. It leaves out the madda, which is only tested.
 - Only a book's editor rules or changes its team, and not once they're demoted. A ruling is never edited or erased.
-- Only its asker confirms a query, and only the ruling that's in force.
-- What a translator asked is never rewritten, and an answered query is never removed.
+- Only its asker confirms a query, while they're on the book, once it's answered, and only the ruling that's in force. An answered query's confirmation is never erased.
+- A translator's sentence, proposal and reasoning are never rewritten, and an answered query is never removed.
 - Only its writer changes a note, and only an admin hands a book over.
+- Nobody's name is deleted while they're on a book.
+
+To these proofs, a term that's respelled is the same term, whatever its new name. It keeps its allowed pairs and its confirmations.
 
 For today's routes, so a new one needs claims of its own:
 - **Ruling** records a pair only if the page sent its tick, or it already shared its word by permission. The wording and guidance are saved as they were sent, and no other term or proposal changes. From an up-to-date screen, the editor's new wording is accepted once its pairs are ticked.
 - Every ruling gets a new number, and under a later number no query is confirmed or left waiting.
 - **Asking** is accepted from the book's translators and nobody else, and adds one query, with its proposal as it was sent.
 - **Confirming** is accepted just when the asker, who is still on the book, sends the number of the latest ruling, and that has answered them. That number is what's saved.
+- An asker's desk files their answered query under "To confirm" just until they've confirmed the latest ruling. Finding their queries, and counting them, is only tested.
+- No note changes the answer or the refusal when one reads the list of books, a book, its team, its glossary, a desk, a term, or the warning of a clash.
 - Someone else's note doesn't change the answer or the refusal when one asks, withdraws, confirms, upholds, refiles, respells, removes a term, or reads or saves one's own note (src/privacy.stet). Just one function can look inside a saved note, and it opens only the asking member's own.
 - The test of membership passes just a book's editor and its translators. It counts as the editor just the person whom the book names, unless they've been demoted.
 
@@ -36,14 +41,14 @@ For today's routes, so a new one needs claims of its own:
 - Rows that another release saved are outside the proofs. A release whose checks differ tests them as it starts, for shared words and for queries that a ruling wouldn't reach.
 
 ## What's only tested
-- That the list of marks is complete, by comparing it with Unicode's tables. That different letters make different words, and the handling of hamzas, invisible characters and pasted text.
+- That the list of marks is complete, by comparing it with Unicode's tables. That different letters make different words, and the handling of hamzas, maddas, invisible characters and pasted text.
 - That two spellings of a term's name are one term, and that a query is filed under the term that it names.
 - That each of the other routes asks for membership, so that books are kept apart.
 - That no other route, and nothing that a call saves, gives a note away to a translator, an admin or the book's next editor. How long a reply takes isn't checked.
-- That a returned query reaches the right desk, that a ruling is refused if a query has come in unseen, and everything that the page shows or sends, including its warnings, counts and ticks.
+- That a desk has all of its queries, that deleting an account deletes its name, that a ruling is refused if a query has come in unseen, and everything that the page shows or sends, including its warnings, counts and ticks.
 - Old screens, races, a lost reply and restarts. src/races.tests runs each race some 200 times.
 
-src/model.tests plays generated days, on which people ask, rule, confirm, uphold, refile, withdraw and change the team, and compares everyone's desk with a plain model after each step. test/long_book.py runs 1,000 terms and 3,000 queries through the built server.
+src/model.tests plays generated days, on which people ask, rule, confirm, uphold, refile, withdraw, change the team and hand the book over, and compares everyone's desk with a plain model after each step. test/long_book.py runs 1,000 terms and 3,000 queries through the built server.
 
 ## The code
 - share/arabic.stet says when two spellings are one word, and term_names.stet when two names are one term.
