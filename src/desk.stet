@@ -29,7 +29,7 @@ const page_size = 20
 // With no `tray`, this opens the one that has the user's main work.
 export query open(user: User, db: State, book_id: Text, tray: Tray?, page: Int) -> OpenTray {
   member = access.member(db, user, book_id)
-  opened = tray else own_tray(member)
+  opened = tray else main_tray(member)
   everything = filed(db, member)
   var inside = everything.filter(it => it.tray == opened)
 
@@ -57,7 +57,7 @@ pub fn count_to_do(db: State, member: Member) -> ToDo {
   }
 }
 
-fn own_tray(member: Member) -> Tray {
+fn main_tray(member: Member) -> Tray {
   if member.is_editor { :waiting } else { :to_confirm }
 }
 
