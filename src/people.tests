@@ -1,6 +1,7 @@
-import test_tabs { open_tab }
+import test_tabs { css, open_tab }
 import server/scenarios { TestClient, anonymous, checkpoint }
 import ./account { mailed_code, signed_in }
+import ./cast { Cast }
 import ./main { play }
 import ./people
 import ./reset
@@ -56,5 +57,67 @@ test "an admin can disable another, even the first, but not themselves" with sce
     ann.send(Server.people.set_disabled(id_of(ann, "admin"), true))
     expect first.send(Server.people.list()) fails e and e.kind is :signed_out
     expect ann.send(Server.people.set_disabled(ann_id, true)) fails e and e.kind is :forbidden
+  })
+}
+
+test "an editor can't disable or enable a translator, on their own book or another's"
+    with scenarios {
+  play(() => {
+    (desk, (omar, _), admin) = (Cast(), invited("omar", :editor), signed_in("admin"))
+    id = id_of(admin, "rami")
+    for editor in [desk.hala, omar] {
+      expect editor.send(Server.people.set_disabled(id, true)) fails e and e.kind is :forbidden
+    }
+
+    expect desk.rami.send(Server.account.my_name()) == "rami"
+    admin.send(Server.people.set_disabled(id, true))
+    for editor in [desk.hala, omar] {
+      expect editor.send(Server.people.set_disabled(id, false)) fails e and e.kind is :forbidden
+    }
+
+    signing_in = Server.account.sign_in("rami@example.com", "a-password")
+    expect anonymous().send(signing_in) fails e and e.kind is :forbidden
+    admin.send(Server.people.set_disabled(id, false))
+    expect signed_in("rami").send(Server.account.my_name()) == "rami"
+  })
+}
+
+test "an editor can't enable, delete or renew a disabled invitation" with scenarios {
+  play(() => {
+    ((omar, _), admin) = (invited("omar", :editor), signed_in("admin"))
+    inviting = Server.people.invite("dima", "dima@example.com", :translator)
+    omar.send(inviting)
+    id = id_of(admin, "dima")
+    admin.send(Server.people.set_disabled(id, true))
+    expect omar.send(Server.people.withdraw(id)) fails e and e.kind is :forbidden
+    expect omar.send(Server.people.set_disabled(id, false)) fails e and e.kind is :forbidden
+    expect omar.send(inviting) fails e and e.kind is :invalid
+    expect admin.send(Server.people.list()).filter(it => it.is_disabled).map(it => it.id) == [id]
+
+    for is_disabled in [false, true] { admin.send(Server.people.set_disabled(id, is_disabled)) }
+    admin.send(Server.people.withdraw(id))
+    omar.send(inviting)
+  })
+}
+
+test "only an admin is offered Disable, Enable, or Delete for a disabled invitation"
+    with scenarios, test_tabs {
+  play(() => {
+    (desk, admin) = (Cast(), signed_in("admin"))
+    admin.send(Server.people.invite("dima", "dima@example.com", :translator))
+    admin.send(Server.people.invite("ziad", "ziad@example.com", :translator))
+    admin.send(Server.people.invite("omar", "omar@example.com", :editor))
+    office = admin.open_tab("/people")
+    office.click("Disable dima@example.com")
+    office.click("Disable nour@example.com")
+
+    tab = desk.hala.open_tab("/people")
+    expect tab.texts(css(".list button")) == ["Delete"]
+    tab.click("Delete ziad@example.com")
+    office.click("Enable nour@example.com")
+    office.click("Delete dima@example.com")
+    left = admin.send(Server.people.list())
+    expect left.map(it => it.name) == ["Admin", "hala", "rami", "nour", "omar"]
+    expect not left.any(it => it.is_disabled)
   })
 }
