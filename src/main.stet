@@ -10,6 +10,7 @@ import server/compression
 import server/config
 import server/earlier_pages
 import server/http
+import server/members
 import server/private_rows
 import server/saved_state
 import ./access
@@ -20,6 +21,12 @@ import ./state { database }
 
 // Only this function can look inside a saved note, and it reads only for the note's writer.
 claim never uses private_rows.read_as except [access.Member.note]
+
+// Only these two shut anyone out or let them back in, and each claims whom it does that for.
+claim never uses members.disable except [people.set_disabled]
+claim never uses members.enable except [people.set_disabled]
+claim never uses members.withdraw_invitation except [people.withdraw]
+claim never uses members.remove_account
 
 fn main() {
   system.private_file_modes()  // so that this machine's other users can't read what it saves

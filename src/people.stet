@@ -71,6 +71,11 @@ Invitation is backend.Change {
 
 // Removes someone who hasn't accepted, which ends their link and frees their address.
 export mutation withdraw(staff: Staff, edit db: State, edit tx: Tx, id: Text) {
+  // Otherwise an editor could let them back in, by inviting the address afresh.
+  claim if succeeds and (old tx).members.get(id)?.disabled == true {
+    staff.role >= Role.admin.rank()
+  }
+
   members.withdraw_invitation(edit tx, id, members.as_staff(staff), database)
   if db.seats.count_by(it => it.translator, id) > 0 {
     fail calls.invalid("They're on a book's team. Its editor has to take them off first.")
@@ -96,6 +101,8 @@ export mutation set_disabled(
   id: Text,
   is_disabled: Bool,
 ) {
+  claim if succeeds { staff.role >= Role.admin.rank() }
+
   if is_disabled {
     members.disable(edit tx, id, members.as_staff(staff), database)
   } else {
