@@ -70,6 +70,15 @@ pub fn Cast.rule(
   @hala.send(@ruling(name, wording, allowed, guidance))
 }
 
+// The call that would respell the term as it stands now.
+pub fn Cast.respelling(self, name: Name, new_name: Name) -> ExportCall<Name> {
+  Server.glossary.respell(@book, @term_id(name), Edit.of(name, new_name))
+}
+
+pub fn Cast.respell(self, name: Name, new_name: Name) {
+  _ = @hala.send(@respelling(name, new_name))
+}
+
 pub fn Cast.term_path(self, name: Name) -> Text { "/books/{@book}/terms/{@term_id(name)}" }
 
 pub fn Cast.asking(self, name: Name, proposal: Wording) -> ExportCall<Text> {

@@ -35,3 +35,29 @@ test "only a term with no ruling can be removed" with scenarios {
     expect desk.rami.send(Server.glossary.list(desk.book)).map(it => it.name) == ["state"]
   })
 }
+
+test "respelling doesn't carry a pair or a confirmation over to another name" with scenarios {
+  play(() => {
+    desk = Cast()
+    desk.rule("science", "عِلْم")
+    for name in ["flag", "state"] { desk.ask(desk.rami, name, "كلمة") }
+    desk.rule("flag", "عَلَم", allowed: ["science"])
+    desk.rule("state", "دولة")
+    for name in ["flag", "state"] { desk.confirm(desk.rami, name) }
+
+    expect desk.respell("flag", "knowledge") fails e and e.message.contains("“science”")
+    desk.respell("state", "nation")
+    expect desk.rami.send(Server.glossary.list(desk.book)).map(it => "{it.name} {it.standing.name}")
+      == ["science settled", "flag settled", "nation to_confirm"]
+  })
+}
+
+test "a tick from an old screen doesn't count for the other term's new name" with scenarios {
+  play(() => {
+    desk = Cast()
+    desk.rule("science", "عِلْم")
+    late = desk.ruling("flag", "عَلَم", allowed: ["science"])
+    desk.respell("science", "knowledge")
+    expect desk.hala.send(late) fails e and e.message.contains("“knowledge” already has this word")
+  })
+}
