@@ -1,5 +1,6 @@
 // The tests behind `State.rules`. Each is given the data as it was before a change and after it.
 import server/saved_state { Tx }
+import ../share/term_names
 import ./query { Query }
 import ./roles { Role }
 import ./state { State }
@@ -53,6 +54,17 @@ pub fn rulings_are_only_added(before: State, after: State) -> Bool {
     changed = new_term else return previous.rulings.is_empty()
     count = previous.rulings.size
     count <= changed.rulings.size and changed.rulings[..count] == previous.rulings
+  })
+}
+
+// A new ruling has to record its own pairs, and nobody has confirmed it.
+pub fn new_names_are_new_rulings(before: State, after: State) -> Bool {
+  after.terms.all_changes(before.terms, (_, old_term, new_term) => {
+    previous = old_term else return true
+    changed = new_term else return true
+    previous.rulings.is_empty()
+      or changed.rulings.size > previous.rulings.size
+      or term_names.key(changed.name) == term_names.key(previous.name)
   })
 }
 

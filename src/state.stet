@@ -146,6 +146,12 @@ pub State is saved_state.Stored {
     )
     proved require kept_history
 
+    kept_names = tx.keeps_rule(
+      "a term that has a ruling only takes another name with a new one",
+      rules.new_names_are_new_rulings(before, after),
+    )
+    proved require kept_names
+
     kept_askers = tx.keeps_rule(
       "only a book's translator asks, and what they asked is never rewritten",
       rules.questions_are_their_askers(before, after, tx),

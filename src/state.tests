@@ -135,6 +135,14 @@ test "a ruling is never edited or erased" {
   expect not is_allowed("hala", db => db.terms.remove(("book", "science")))
 }
 
+test "a term that has a ruling only takes another name with a new one" {
+  (name, is_ruled_again) = (each("knowledge", " Science\u{200F}"), each(false, true))
+  var renamed = Term { name, rulings: [ruling_of("معرفة"), ruling_of("عِلْم")] }
+  if is_ruled_again { renamed.rulings.push(ruling_of("عِلْم")) }
+  expect is_allowed("hala", db => db.terms.put(("book", "science"), renamed))
+    == (is_ruled_again or name != "knowledge")
+}
+
 test "two terms share a word only if the editor has allowed that pair" {
   expect is_allowed("hala", db => put_term(edit db, "flag", [ruling_of("عَلَم", ["science"])]))
   unallowed = ruling_of("عَلَم", each([], ["flag"], ["banner"]))
