@@ -7,3 +7,5 @@ pub fn key(name: Str) -> Text {
   visible = Text.from_chars(name.char_list().filter(c => not unicode.is_default_ignorable(c)))
   unicode.name_key(unicode.words(visible).join(" "))
 }
+
+pub fn is_same_term(first: Str, second: Str) -> Bool { key(first) == key(second) }

@@ -56,7 +56,7 @@ test "only staff can tell what a member's email address is" with scenarios {
     replies = [
       bo.post_call(desk.ruling("salt", "ملح")),
       bo.post_call(desk.noting("salt", "Mine.")),
-      bo.post_call(Server.glossary.respell(book, salt, calls.Edit.of("salt", "sea salt"))),
+      bo.post_call(desk.respelling("salt", "sea salt")),
       bo.post_call(Server.glossary.remove(book, salt, calls.Seen.of("salt"))),
     ]
 

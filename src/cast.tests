@@ -56,7 +56,7 @@ pub fn Cast.ruling(
   allowed: List<Name> = [],
   guidance: Remark = "",
 ) -> ExportCall<()> {
-  decision = Decision { wording, guidance, allowed: allowed.map(it => @term_id(it)) }
+  decision = Decision { wording, guidance, allowed: allowed.map(it => Text(it)) }
   Server.terms.rule(@book, Seen.of(@dossier(name).matter), decision)
 }
 
@@ -71,12 +71,18 @@ pub fn Cast.rule(
 }
 
 // The call that would respell the term as it stands now.
-pub fn Cast.respelling(self, name: Name, new_name: Name) -> ExportCall<Name> {
-  Server.glossary.respell(@book, @term_id(name), Edit.of(name, new_name))
+pub fn Cast.respelling(
+  self,
+  name: Name,
+  new_name: Name,
+  allowed: List<Text> = [],
+) -> ExportCall<Name> {
+  Dossier { matter, stakes, .. } = @dossier(name)
+  Server.glossary.respell(@book, matter.id, Seen.of(stakes), Edit.of(name, new_name), allowed)
 }
 
-pub fn Cast.respell(self, name: Name, new_name: Name) {
-  _ = @hala.send(@respelling(name, new_name))
+pub fn Cast.respell(self, name: Name, new_name: Name, allowed: List<Text> = []) {
+  _ = @hala.send(@respelling(name, new_name, allowed))
 }
 
 pub fn Cast.term_path(self, name: Name) -> Text { "/books/{@book}/terms/{@term_id(name)}" }

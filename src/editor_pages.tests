@@ -143,3 +143,22 @@ test "a tick covers only its own pair, if a third term takes the word meanwhile"
     expect tab.has_text(css(".in-force"), "Print the vowels.")
   })
 }
+
+test "a tick is cleared if either of its terms takes another name" {
+  (name, new_name, pair, stays) = each(
+    ("flag", "banner", "“banner” and “science”", false),
+    ("science", "knowledge", "“flag” and “knowledge”", false),
+    ("science", "Science", "“flag” and “Science”", true),
+  )
+
+  play(() => {
+    desk = Cast()
+    desk.rule("science", "عِلْم")
+    tab = desk.hala.open_tab(desk.term_path("flag"))
+    tab.type("Arabic wording", "عَلَم")
+    tab.click("Let “flag” and “science” share it")
+    desk.respell(name, new_name)
+    test_tabs.wait(3s)
+    expect tab.is_checked("Let {pair} share it") == stays
+  })
+}

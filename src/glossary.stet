@@ -3,8 +3,10 @@ import calls { Edit, Seen }
 import fields
 import server/backend { Tx, User }
 import ../share/arabic
+import ../share/term_names
 import ./access { Member }
 import ./desk
+import ./respelling { Stakes }
 import ./ruling
 import ./state { State }
 import ./term { Name, Term }
@@ -78,12 +80,16 @@ pub fn find_or_add(edit db: State, edit tx: Tx, member: Member, name: Name) -> T
   id
 }
 
+// `seen` and the ticks in `allowed` only matter if this makes a new ruling.
 export mutation respell(
   user: User,
   edit db: State,
+  edit tx: Tx,
   book_id: Text,
   term_id: Text,
+  seen: Seen<Stakes>,
   change: Edit<Name>,
+  allowed: List<Text>,
 ) -> Name {
   editor = access.editor(db, user, book_id)
   saved = editor.term(db, term_id)
@@ -92,7 +98,13 @@ export mutation respell(
     fail calls.invalid("The glossary already has that term.")
   }
 
-  db.terms.put(editor.key(term_id), Term { ..saved, name })
+  if saved.rulings.is_empty() or term_names.is_same_term(name, saved.name) {
+    db.terms.put(editor.key(term_id), Term { ..saved, name })
+  } else {
+    seen.check_unchanged(respelling.stakes(db, editor, term_id))
+    respelling.rule_again(edit db, editor, term_id, name, allowed, tx.now)
+  }
+
   name
 }
 

@@ -15,13 +15,12 @@ test "a term can be respelled, but not as another term" with scenarios {
   play(() => {
     desk = Cast()
     desk.rule("sovereinty", "سيادة")
-    (id, _) = (desk.term_id("sovereinty"), desk.term_id("state"))
-    expect desk.hala.send(
-      Server.glossary.respell(desk.book, id, Edit.of("sovereinty", "State"))
-    ) fails e and e.message == "The glossary already has that term."
+    _ = desk.term_id("state")
+    expect desk.respell("sovereinty", "State") fails e
+      and e.message == "The glossary already has that term."
 
-    _ = desk.hala.send(Server.glossary.respell(desk.book, id, Edit.of("sovereinty", "sovereignty")))
-    expect desk.dossier("sovereignty").rulings.map(it => it.wording) == ["سيادة"]
+    desk.respell("sovereinty", "sovereignty")
+    expect desk.dossier("sovereignty").rulings.map(it => it.wording) == ["سيادة", "سيادة"]
   })
 }
 

@@ -71,9 +71,7 @@ fn try_editors_work(desk: Cast, outsider: TestClient) -> List<Int> {
   replies: List<Reply> = [
     outsider.post_call(Server.queries.uphold(book, desk.seen(desk.rami, "state"), "It stands.")),
     outsider.post_call(Server.queries.refile(book, desk.seen(desk.rami, "stat"), "state")),
-    outsider.post_call(
-      Server.glossary.respell(book, desk.term_id("stat"), Edit.of("stat", "status"))
-    ),
+    outsider.post_call(desk.respelling("stat", "status")),
     outsider.post_call(Server.glossary.remove(book, desk.term_id("slip"), Seen.of("slip"))),
     outsider.post_call(desk.ruling("state", "حالة")),
     outsider.post_call(desk.noting("state", "My own note.")),

@@ -11,6 +11,7 @@ import ./glossary
 import ./notes
 import ./queries
 import ./query { Question }
+import ./respelling { Stakes }
 import ./state { State }
 import ./team
 import ./term { Name, Note, NoteText, Remark }
@@ -19,7 +20,7 @@ import ./terms
 pub type Call =
   | read_note(term_id: Text)
   | save_note(term_id: Text, change: Edit<NoteText>)
-  | respell(term_id: Text, change: Edit<Name>)
+  | respell(term_id: Text, seen: Seen<Stakes>, change: Edit<Name>, allowed: List<Text>)
   | remove(term_id: Text, name: Seen<Text>)
   | uphold(seen: Seen<Footing>, reply: Remark)
   | refile(seen: Seen<Footing>, name: Name)
@@ -34,7 +35,8 @@ fn reply_to(edit db: State, edit tx: Tx, user: User, book_id: Text, call: Call) 
     :read_note(term_id) => return notes.text_of(user, db, book_id, term_id)
     :save_note(term_id, change) =>
       return notes.save(user, edit db, edit tx, book_id, term_id, change)
-    :respell(term_id, change) => return glossary.respell(user, edit db, book_id, term_id, change)
+    :respell(term_id, seen, change, allowed) =>
+      return glossary.respell(user, edit db, edit tx, book_id, term_id, seen, change, allowed)
     :refile(seen, name) => return queries.refile(user, edit db, edit tx, book_id, seen, name)
     :ask(name, question) => return queries.ask(user, edit db, edit tx, book_id, name, question)
     :withdraw(query_id) => queries.withdraw(user, edit db, book_id, query_id)

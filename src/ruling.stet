@@ -1,11 +1,13 @@
 // Giving a ruling, which is the only way that a term comes to have a word.
 import calls
 import ../share/arabic
+import ../share/term_names
 import ./sharing
 import ./state { State }
 import ./term { Remark, Ruling, Term, Wording }
 
-// `allowed` has the ids of the terms that the editor has ticked, to let this one share their word.
+// `allowed` has the terms that the editor has ticked, to let this one share their word. They go by
+// name, so that a tick doesn't count for a term that has been respelled since.
 pub data Decision { wording: Wording, guidance: Remark, allowed: List<Text> }
 
 // The ids of the book's other terms that are ruled to have the same word as `wording`.
@@ -41,7 +43,8 @@ pub fn give(
   // No pair is recorded as allowed unless the editor ticked it now, or had allowed it already.
   claim every id: Text {
     if succeeds and sharing.records_pair(db, book_id, term_id, id) {
-      decision.allowed.has(id) or sharing.share_by_permission(old db, book_id, term_id, id)
+      sharing.has_tick(old db, book_id, id, decision.allowed)
+        or sharing.share_by_permission(old db, book_id, term_id, id)
     }
   }
 
@@ -57,9 +60,8 @@ pub fn give(
   }
 
   shares_with = rivals(db, book_id, term_id, decision.wording)
-  refused = shares_with.first_where(id => {
-    not decision.allowed.has(id) and not db.share_by_permission(book_id, term_id, id)
-  })
+  refused = unticked(db, book_id, shares_with, decision.allowed)
+    .first_where(id => not db.share_by_permission(book_id, term_id, id))
 
   if refused is some(id) { fail clash(db, book_id, id) }
 
@@ -68,10 +70,18 @@ pub fn give(
   db.terms.put((book_id, term_id), ruled)
 }
 
+pub fn unticked(db: State, book_id: Str, rival_ids: [Text], allowed: [Text]) -> List<Text> {
+  ticked = allowed.map(name => term_names.key(name))
+  rival_ids.filter(id => not ticked.has(term_names.key(name_of(db, book_id, id))))
+}
+
+fn name_of(db: State, book_id: Str, rival_id: Str) -> Text {
+  db.terms.get((book_id, rival_id))?.name else panic("the index has just found it")
+}
+
 fn clash(db: State, book_id: Str, rival_id: Str) -> calls.CallError {
-  rival = db.terms.get((book_id, rival_id)) else panic("the index has just found it")
   calls.invalid(
-    "“{rival.name}” already has this word. Allow the pair, or choose other wording.",
+    "“{name_of(db, book_id, rival_id)}” already has this word. Allow the pair, or choose other wording.",
     field: "wording",
   )
 }

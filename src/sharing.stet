@@ -2,6 +2,7 @@
 // reads the rows by itself, and not through `Term.word`, the index or `State.share_by_permission`,
 // so a slip in one of those can't change the rule along with the code.
 import ../share/arabic
+import ../share/term_names
 import ./ruling { Decision }
 import ./state { State }
 import ./term { Ruling }
@@ -35,10 +36,17 @@ pub spec fn share_by_permission(db: State, book_id: Str, first_id: Str, second_i
   are_on_one_word(db, book_id, first_id, second_id) and is_allowed(db, book_id, first_id, second_id)
 }
 
+// Whether one of the ticks is for the name that the term has now.
+pub spec fn has_tick(db: State, book_id: Str, term_id: Str, ticks: [Text]) -> Bool {
+  db.terms.row((book_id, term_id)) is some(saved)
+    and any name in ticks { term_names.key(name) == term_names.key(saved.name) }
+}
+
 pub spec fn ticks_every_pair(db: State, book_id: Str, term_id: Str, decision: Decision) -> Bool {
   every other_id: Text {
     if other_id != term_id and in_force(db, book_id, other_id) is some(other) {
-      decision.allowed.has(other_id) or are_two_words(other.wording, decision.wording)
+      has_tick(db, book_id, other_id, decision.allowed)
+        or are_two_words(other.wording, decision.wording)
     }
   }
 }

@@ -18,6 +18,8 @@ pub data Ruling {
   shares_with: List<Text>,
   editor_id: Text,
   given_at: Moment,
+  // The term's name until then, if this ruling was given by respelling it.
+  respelled_from: Name? = none,
 }
 
 // The rulings are numbered from 1, oldest first, and the last one is in force.

@@ -5,6 +5,7 @@ import ./access { Member }
 import ./account
 import ./cards { Card }
 import ./glossary { Rival }
+import ./respelling { Stakes }
 import ./ruling { Decision }
 import ./sharing
 import ./state { State }
@@ -24,6 +25,7 @@ pub data GivenRuling {
 
 pub data Dossier {
   matter: Matter,
+  stakes: Stakes,
   rulings: List<GivenRuling>,  // The one in force is first.
   shares_with: List<Rival>,
   queries: List<Card>,
@@ -34,6 +36,7 @@ export query one(user: User, db: State, book_id: Text, term_id: Text) -> Dossier
   saved = member.term(db, term_id)
   Dossier {
     matter: matter_of(db, member, term_id),
+    stakes: respelling.stakes(db, member, term_id),
     rulings: history(db, member, saved),
     shares_with: glossary.rivals_of(db, member, term_id, saved.ruling()?.wording else ""),
     queries: member.queries_about(db, term_id)
@@ -108,7 +111,7 @@ export mutation rule(
   // A pair is recorded only if the page sent its tick, or it shared its word by permission already.
   claim every other_id: Text {
     if succeeds and sharing.records_pair(db, book_id, term_id, other_id) {
-      decision.allowed.has(other_id)
+      sharing.has_tick(old db, book_id, other_id, decision.allowed)
         or sharing.share_by_permission(old db, book_id, term_id, other_id)
     }
   }

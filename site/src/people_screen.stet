@@ -67,10 +67,7 @@ view PersonRow(person: Person, is_admin: Bool) {
       </button>
     }
     if person.may_delete {
-      <button
-        aria-label="Delete {person.email}"
-        on.click={await Server.people.withdraw(person.id)}
-      >
+      <button aria-label="Delete {person.email}" on.click={await Server.people.withdraw(person.id)}>
         "Delete"
       </button>
     }

@@ -1,6 +1,7 @@
 // The form in which the editor rules on a term. It warns of a clash as they type.
 import calls
 import widgets/toasts
+import ../../share/term_names
 import ../../src/cards { Card }
 import ../../src/glossary { Rival }
 import ../../src/terms { Dossier }
@@ -28,7 +29,7 @@ pub view RulingForm(book_id: Text, dossier: Dossier) {
     </h2>
     <WordingField label="Arabic wording" name="wording" typed={edit @typed}/>
     <Proposals queries={dossier.queries} on.pick={@typed = value}/>
-    <Clashes name={@matter.name} rivals={@rivals.value else []}/>
+    <Clashes name={@matter.name} rivals={(@rivals.value else []).filter(it => not it.is_allowed)}/>
     <div>
       <label>
         "Guidance for translators"
@@ -44,22 +45,29 @@ pub view RulingForm(book_id: Text, dossier: Dossier) {
   </form>
 }
 
-// Each new pair has a box of its own, which is never ticked in advance.
-view Clashes(name: Str, rivals: [Rival]) {
-  live unallowed = rivals.filter(rival => not rival.is_allowed)
-
-  if not @unallowed.is_empty() {
+// Each new pair has a box of its own, which is never ticked in advance. If either name changes,
+// that's another pair.
+pub view Clashes(name: Str, rivals: [Rival]) {
+  if not rivals.is_empty() {
     <ClashWarning>
       <strong>"This word is taken"</strong>
-      for rival in @unallowed {
+      for rival in rivals {
         <TakenBy rival={rival}/>
-        <label>
-          <input type="checkbox" name="allowed" value={rival.id}/>
-          "Let “{name}” and “{rival.name}” share it"
-        </label>
+        <PairBox
+          name={name}
+          other={rival.name}
+          key={(term_names.key(name), term_names.key(rival.name))}
+        />
       }
     </ClashWarning>
   }
+}
+
+view PairBox(name: Str, other: Str) {
+  <label>
+    <input type="checkbox" name="allowed" value={other}/>
+    "Let “{name}” and “{other}” share it"
+  </label>
 }
 
 view Proposals(queries: [Card], on.pick: Text) {
@@ -81,20 +89,25 @@ view Proposals(queries: [Card], on.pick: Text) {
 
 view Consequences(queries: [Card]) {
   live waiting = queries.count(it => it.status is :waiting)
-  live answered = queries.filter(it => it.status is not :waiting and not it.asker_has_left)
-  live askers = distinct_texts(@answered.map(it => it.asker))
 
   <div class="muted consequences">
     if @waiting > 0 {
       <p>"This answers {@waiting.with_noun("waiting query", "waiting queries")}."</p>
     }
-    if not @answered.is_empty() {
-      <p>
-        "A change sends {@answered.size.with_noun("query", "queries")} back to "
-        <bdi>{@askers.join(", ")}</bdi> "."
-      </p>
-    }
+    <GoingBack queries={queries}/>
   </div>
+}
+
+pub view GoingBack(queries: [Card]) {
+  live answered = queries.filter(it => it.status is not :waiting and not it.asker_has_left)
+  live askers = distinct_texts(@answered.map(it => it.asker))
+
+  if not @answered.is_empty() {
+    <p>
+      "A change sends {@answered.size.with_noun("query", "queries")} back to "
+      <bdi>{@askers.join(", ")}</bdi> "."
+    </p>
+  }
 }
 
 fn distinct_texts(texts: [Text]) -> List<Text> {

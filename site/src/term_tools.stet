@@ -4,9 +4,11 @@ import editing { Draft }
 import icons { Icon }
 import router
 import widgets/dialog
+import ../../share/term_names
 import ../../src/glossary
-import ../../src/terms { Dossier, Matter }
+import ../../src/terms { Dossier }
 import ./layout { Field }
+import ./ruling_form { Clashes, GoingBack }
 
 pub view TermTools(book_id: Text, dossier: Dossier) {
   live matter = dossier.matter
@@ -37,27 +39,42 @@ pub view TermTools(book_id: Text, dossier: Dossier) {
     }
   </div>
   if @is_respelling {
-    <RespellDialog book_id={book_id} matter={@matter} on.close={@is_respelling = false}/>
+    <RespellDialog book_id={book_id} dossier={dossier} on.close={@is_respelling = false}/>
   }
 }
 
-view RespellDialog(book_id: Text, matter: Matter, on.close) {
-  var draft = Draft.of(matter.name)
+view RespellDialog(book_id: Text, dossier: Dossier, on.close) {
+  var draft = Draft.of(dossier.matter.name)
+  live decision = calls.deciding_on(dossier.stakes)
+  live is_new_ruling = not dossier.rulings.is_empty()
+    and not term_names.is_same_term(@draft.text(), dossier.matter.name)
 
   <dialog.Dialog aria-label="Respell the term" on.close={on.close()}>
     <h2>"Respell the term"</h2>
     <form
       edits={edit @draft}
-      key={matter.id}
+      key={dossier.matter.id}
       on.submit={
-        await Server.glossary.respell(book_id, matter.id, form)
+        // allow(unchecked-edit): Nothing is at stake unless this makes a new ruling.
+        seen = if @is_new_ruling { @decision.seen } else { calls.Seen.of(dossier.stakes) }
+        await Server.glossary.respell(book_id, dossier.matter.id, seen, form)
         on.close()
       }
     >
       <Field label="Source term" dir="auto" value={edit @draft} required autofocus/>
-      <p class="muted">
-        "This is for a slip of the pen. Its ruling stays, and no query goes back."
-      </p>
+      if @is_new_ruling {
+        <Clashes name={@draft.text()} rivals={dossier.shares_with}/>
+      }
+      <div class="muted consequences">
+        if @is_new_ruling {
+          <p>"This counts as a new ruling, with the same wording and guidance."</p>
+          <GoingBack queries={dossier.queries}/>
+        } else if dossier.rulings.is_empty() {
+          <p>"It has no ruling yet, so no query goes back."</p>
+        } else {
+          <p>"Another name counts as a new ruling. For capitals or spacing, no query goes back."</p>
+        }
+      </div>
       <footer>
         <button type="button" on.click={on.close()}>"Cancel"</button>
         <button class="primary">"Save"</button>

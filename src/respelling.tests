@@ -1,0 +1,133 @@
+import test_tabs { css }
+import server/scenarios
+import ./cast { Cast }
+import ./main { play }
+import ./notes
+import ./queries
+
+with scenarios, test_tabs
+
+// "science" and "flag" share their word. Nour has confirmed the first, and Rami the second.
+fn desk_with_a_pair() -> Cast {
+  desk = Cast()
+  desk.ask(desk.nour, "science", "علم")
+  desk.ask(desk.rami, "flag", "علم")
+  desk.rule("science", "عِلْم")
+  desk.rule("flag", "عَلَم", allowed: ["science"], guidance: "Print the vowels.")
+  desk.confirm(desk.nour, "science")
+  desk.confirm(desk.rami, "flag")
+  desk
+}
+
+test "a respelling is a new ruling, which needs its tick and has to be confirmed" {
+  play(() => {
+    desk = desk_with_a_pair()
+    _ = desk.hala.send(desk.noting("flag", "Ask the author."))
+    (before, late) = (desk.dossier("flag"), desk.confirming(desk.rami, "flag"))
+    expect desk.respell("flag", "knowledge") fails e and e.message.contains("Allow the pair")
+    expect desk.dossier("flag") == before
+
+    desk.respell("flag", "knowledge", allowed: ["science"])
+    given = desk.dossier("knowledge").rulings[0]
+    expect given.number == 2 and given.wording == "عَلَم" and given.guidance == "Print the vowels."
+    expect desk.rami.send(late) fails e and e.message.contains("The ruling has changed")
+    expect desk.statuses("knowledge") == [:returned] and desk.statuses("science") == [:confirmed]
+    expect desk.hala.send(Server.notes.list(desk.book)).map(it => it.term) == ["knowledge"]
+
+    expect desk.respell("knowledge", "flag") fails e and e.message.contains("Allow the pair")
+    desk.respell("knowledge", "flag", allowed: ["science"])
+    expect desk.dossier("flag").matter.ruling_number == 3 and desk.statuses("flag") == [:returned]
+  })
+}
+
+test "capitals, spacing and invisible marks make no new ruling" {
+  new_name: Name = each("Civil  Society", "civil society\u{200F}")
+  play(() => {
+    desk = Cast()
+    desk.rule("community", "مجتمع")
+    desk.ask(desk.rami, "civil society", "مجتمع")
+    desk.rule("civil society", "مجتمع", allowed: ["community"])
+    desk.confirm(desk.rami, "civil society")
+    desk.respell("civil society", new_name)
+    after = desk.dossier(new_name)
+    expect after.matter.name == new_name and after.matter.ruling_number == 1
+    expect after.shares_with.map(it => it.is_allowed) == [true]
+    expect desk.statuses(new_name) == [:confirmed]
+  })
+}
+
+test "a respelled term with no ruling still has none" {
+  play(() => {
+    desk = Cast()
+    desk.ask(desk.rami, "natoin", "أمة")
+    desk.respell("natoin", "nation")
+    expect desk.dossier("nation").rulings.is_empty() and desk.statuses("nation") == [:waiting]
+  })
+}
+
+test "a respelling is refused if it would send back more than the editor was told" {
+  play(() => {
+    desk = Cast()
+    before_ruling = desk.respelling("stat", "state")
+    desk.rule("stat", "دولة")
+    expect desk.hala.send(before_ruling) fails e and e.message.contains("changed since you saw it")
+
+    before_upholding = desk.respelling("stat", "state")
+    desk.ask(desk.rami, "stat", "دولة")
+    desk.hala.send(Server.queries.uphold(desk.book, desk.seen(desk.rami, "stat"), ""))
+    expect desk.hala.send(before_upholding) fails e
+      and e.message.contains("changed since you saw it")
+  })
+}
+
+test "the editor is told whose queries go back, and ticks each pair for the name that's typed" {
+  play(() => {
+    desk = desk_with_a_pair()
+    desk.rule("lore", "علم", allowed: ["science", "flag"])
+    desk.ask(desk.nour, "flag", "راية")
+    tab = desk.hala.open_tab(desk.term_path("flag"))
+    tab.click("Respell")
+    tab.type("Source term", "Flag ")
+    expect tab.count(css("dialog .clash")) == 0
+      and tab.has_text(css("dialog"), "no query goes back")
+
+    tab.type("Source term", "banner")
+    tab.click("Let “banner” and “lore” share it")
+    tab.type("Source term", "knowledge")
+    expect tab.texts(css("dialog .consequences p")) == [
+      "This counts as a new ruling, with the same wording and guidance.",
+      "A change sends 1 query back to rami.",
+    ]
+
+    for other in ["science", "lore"] {
+      expect not tab.is_checked("Let “knowledge” and “{other}” share it")
+    }
+
+    tab.click("Let “knowledge” and “science” share it")
+    tab.click("Save")
+    expect tab.is_visible("“lore” has the same word. Allow the pair, or keep the term's name.")
+    tab.click("Let “knowledge” and “lore” share it")
+    tab.click("Save")
+    expect tab.texts(css("h1")) == ["knowledge"]
+    expect tab.texts(css(".sharing a")) == ["science", "lore"]
+    expect desk.statuses("knowledge") == [:returned, :waiting]
+  })
+}
+
+test "Save is stopped once if the term is ruled on while the dialog is open" {
+  play(() => {
+    desk = Cast()
+    desk.ask(desk.rami, "stat", "دولة")
+    tab = desk.hala.open_tab(desk.term_path("stat"))
+    tab.click("Respell")
+    tab.type("Source term", "state")
+    desk.rule("stat", "دولة")
+    test_tabs.wait(3s)
+    tab.click("Save")
+    expect tab.has_text(css("dialog"), "has changed since") and desk.statuses("stat") == [:ruled]
+    tab.set_network(:lost_reply(1))
+    tab.click("Save")
+    test_tabs.wait(30s)
+    expect desk.dossier("state").matter.ruling_number == 2
+  })
+}
