@@ -1,4 +1,5 @@
 // A query as the page shows it.
+import ../share/term_names
 import ./access { Member }
 import ./account
 import ./glossary { Rival }
@@ -9,8 +10,15 @@ import ./term { Term }
 // Where a query stood when someone decided on it. The page passes this back in place of an id.
 pub data Footing { query_id: Text, term_id: Text, ruling_number: Int }
 
-// `replaces` is the wording to correct, if the query has been returned.
-pub data Answer { wording: Text, guidance: Text, reply: Text, replaces: Text? }
+// If the query has been returned, `replaces` is any wording to correct, and `earlier_names` are
+// those that its term has been respelled from meanwhile, oldest first.
+pub data Answer {
+  wording: Text,
+  guidance: Text,
+  reply: Text,
+  replaces: Text?,
+  earlier_names: List<Text>,
+}
 
 pub data Card {
   footing: Footing,
@@ -54,16 +62,27 @@ pub fn clashes(db: State, member: Member, asked: Query) -> List<Rival> {
 }
 
 fn answer(asked: Query, about: Term) -> Answer? {
-  (current, number) = (try about.ruling(), about.ruling_number())
-  status = asked.status(number)
-  if status is :waiting { return none }
+  // Nobody is told that wording replaces itself.
+  claim if result is some(given) { given.replaces != given.wording }
 
-  // Their pages have what they last confirmed, however many rulings have come since.
-  last_used = asked.confirmed_ruling else (number - 1)
+  current = try about.ruling()
+  if asked.status(about.ruling_number()) is :waiting { return none }
+
+  // A respelling repeats the ruling before it, so it changes neither the reply nor what to correct.
+  later_rulings = about.rulings[asked.first_ruling..]
+  last_change = later_rulings.find_last_where(it => it.respelled_from is none)
+
+  // Their pages have what they last confirmed, however many rulings have come since. If they never
+  // did, it's taken to be the ruling before the last change.
+  last_used = asked.confirmed_ruling else (asked.first_ruling + (last_change else 0))
+  used = about.rulings[last_used - 1].wording
   Answer {
     wording: current.wording,
     guidance: current.guidance,
-    reply: if number == asked.first_ruling { asked.reply } else { "" },
-    replaces: if status is :returned { Text(about.rulings[last_used - 1].wording) } else { none },
+    reply: if last_change is none { asked.reply } else { "" },
+    replaces: if used != current.wording { Text(used) } else { none },
+    earlier_names: about.rulings[(asked.confirmed_ruling else asked.first_ruling)..]
+      .filter_map(it => Text(try it.respelled_from))
+      .filter(name => not term_names.is_same_term(name, about.name)),
   }
 }

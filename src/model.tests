@@ -234,7 +234,12 @@ fn compare_card(model: Model, card: Card, asked: Asked) {
 
   is_waiting = asked.status is :waiting
   answer = if is_waiting { none } else { model.rulings.get(asked.topic) }
-  replaced = if asked.status is :returned { asked.to_replace } else { none }
+  replaced = if asked.status is :returned and asked.to_replace != answer {
+    asked.to_replace
+  } else {
+    none
+  }
+
   expect card.answer?.wording == answer?.text and card.answer?.replaces == replaced?.text
 
   flagged: List<Topic> = if is_waiting { model.clashes(asked.topic, asked.proposal) } else { [] }

@@ -131,3 +131,73 @@ test "Save is stopped once if the term is ruled on while the dialog is open" {
     expect desk.dossier("state").matter.ruling_number == 2
   })
 }
+
+test "a returned query names what its term was respelled from, and no wording to correct" {
+  play(() => {
+    desk = desk_with_a_pair()
+    desk.respell("flag", "knowledge", allowed: ["science"])
+    tab = desk.rami.open_tab("/books/{desk.book}")
+    expect tab.texts(css(".respelled")) == ["The term was respelled from “flag”."]
+    expect tab.texts(css(".wordings dt")) == ["Proposed", "Now ruled"]
+
+    desk.respell("knowledge", "flag", allowed: ["science"])
+    tab.reload()
+    expect tab.texts(css(".respelled")) == ["The term was respelled from “knowledge”."]
+    tab.click("Confirm flag")
+    tab.click("Confirmed (1)")
+    expect tab.count(css(".query")) == 1 and tab.count(css(".respelled")) == 0
+
+    desk.respell("flag", "baner", allowed: ["science"])
+    desk.respell("baner", "banner", allowed: ["science"])
+    tab.visit(desk.term_path("banner"))
+    expect tab.texts(css(".respelled"))
+      == ["The term was respelled from “flag”, then from “baner”."]
+  })
+}
+
+test "a correction outlasts a respelling, and a waiting query still waits" {
+  had_confirmed = each(true, false)
+  play(() => {
+    desk = Cast()
+    desk.ask(desk.rami, "sovereignity", "حكم")
+    desk.rule("sovereignity", "سلطة")
+    if had_confirmed { desk.confirm(desk.rami, "sovereignity") }
+    desk.rule("sovereignity", "سيادة")
+    desk.ask(desk.nour, "sovereignity", "ملك")
+    desk.respell("sovereignity", "sovereignty")
+    expect desk.statuses("sovereignty") == [:returned, :waiting]
+
+    tab = desk.rami.open_tab("/books/{desk.book}")
+    expect tab.texts(css(".respelled")) == ["The term was respelled from “sovereignity”."]
+    expect tab.texts(css(".wordings dt")) == ["Proposed", "Was ruled", "Now ruled"]
+    expect tab.texts(css(".wordings dd")) == ["حكم", "سلطة", "سيادة"]
+
+    seen = desk.seen(desk.nour, "sovereignty")
+    desk.hala.send(Server.queries.uphold(desk.book, seen, "It stands."))
+    upheld = desk.dossier("sovereignty").queries[1]
+    expect upheld.status is :ruled and upheld.footing.ruling_number == 3
+    expect upheld.answer is some(answer)
+      and answer.earlier_names.is_empty()
+      and answer.replaces is none
+
+    desk.respell("sovereignty", "state sovereignty")
+    expect desk.dossier("state sovereignty").queries[1].answer?.reply == "It stands."
+  })
+}
+
+test "the history has each name as it was when the ruling was given" {
+  play(() => {
+    desk = desk_with_a_pair()
+    desk.respell("flag", "banner", allowed: ["science"])
+    desk.rule("banner", "راية")
+    desk.respell("science", "knowledge")
+    tab = desk.rami.open_tab(desk.term_path("banner"))
+    expect tab.texts(css(".history small + small")) == [
+      "Shared its word with science",
+      "The term was then “flag”",
+      "Shared its word with science",
+    ]
+
+    expect tab.has_text(css(".history"), "Ruling 2 · respelled from “flag”")
+  })
+}

@@ -37,6 +37,15 @@ pub fn Term.may_share_with(self, other_id: Str) -> Bool {
   @rulings.last() is some(current) and current.shares_with.has(other_id)
 }
 
+// What the term was called under the ruling that has this number.
+pub fn Term.name_under(self, number: Size) -> Name {
+  @rulings[number..].first_where(it => it.respelled_from is not none)?.respelled_from else @name
+}
+
+pub fn Term.name_at(self, moment: Moment) -> Name {
+  @name_under(@rulings.count(it => it.given_at <= moment))
+}
+
 pub type NoteText = Text where it.char_count() <= 5_000, "Keep the note to 5,000 characters."
 
 // What an editor has written about a term, for their own eyes.

@@ -16,6 +16,8 @@ pub data Matter { id: Text, name: Name, ruling_number: Int, waiting_ids: List<Te
 
 pub data GivenRuling {
   key number: Int,
+  name: Text,  // This and `allowed_with` have the names as they were at the time.
+  respelled_from: Text?,
   wording: Text,
   guidance: Text,
   allowed_with: List<Text>,
@@ -56,9 +58,11 @@ fn history(db: State, member: Member, saved: Term) -> List<GivenRuling> {
   for index, given in reverse saved.rulings {
     rulings.push(GivenRuling {
       number: index + 1,
+      name: saved.name_under(index + 1),
+      respelled_from: given.respelled_from,
       wording: given.wording,
       guidance: given.guidance,
-      allowed_with: given.shares_with.map(id => Text(member.term(db, id).name)),
+      allowed_with: given.shares_with.map(id => Text(member.term(db, id).name_at(given.given_at))),
       editor: account.name_of(db, given.editor_id),
       given_at: given.given_at,
     })

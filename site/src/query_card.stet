@@ -33,6 +33,16 @@ pub view QueryCard(book_id: Text, card: Card, is_editor: Bool, names_term: Bool 
       <Byline card={card}/>
       <span class="end badge {tone(card.status)}">{status_label(card.status)}</span>
     </div>
+    if card.answer is some(answer) and not answer.earlier_names.is_empty() {
+      <p class="respelled">
+        "The term was respelled from "
+        for i, name in answer.earlier_names key i {
+          if i > 0 { ", then from " }
+          "“" <bdi>{name}</bdi> "”"
+        }
+        "."
+      </p>
+    }
     <div class="facing">
       <div class="stack">
         <Quotation sentence={card.question.sentence} term={card.term}/>
@@ -42,7 +52,11 @@ pub view QueryCard(book_id: Text, card: Card, is_editor: Bool, names_term: Bool 
           <Remark label="The editor's reply" text={answer.reply}/>
         }
       </div>
-      <Wordings proposal={card.question.proposal} answer={card.answer}/>
+      <Wordings
+        proposal={card.question.proposal}
+        answer={card.answer}
+        is_returned={card.status is :returned}
+      />
     </div>
     if not card.clashes.is_empty() {
       <ClashWarning>
@@ -75,16 +89,16 @@ view Quotation(sentence: Str, term: Str) {
   </blockquote>
 }
 
-view Wordings(proposal: Str, answer: Answer?) {
+view Wordings(proposal: Str, answer: Answer?, is_returned: Bool) {
   <dl class="wordings">
     <div><dt>"Proposed"</dt><dd><Arabic text={proposal}/></dd></div>
     if answer is some(given) {
-      if given.replaces is some(earlier) and earlier != given.wording {
+      if given.replaces is some(earlier) {
         <div><dt>"Was ruled"</dt><dd class="muted"><Arabic text={earlier}/></dd></div>
       }
       <div class="ruled">
         <dt>
-          if given.replaces is none { "Ruled" } else { "Now ruled" }
+          if is_returned { "Now ruled" } else { "Ruled" }
         </dt>
         <dd><Arabic text={given.wording}/></dd>
       </div>

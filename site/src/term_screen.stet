@@ -35,7 +35,9 @@ view TermScreen(book_id: Text, term_id: Text) at "/books/{book_id}/terms/{term_i
       if @dossier.rulings.size > 1 {
         <h2>"Earlier rulings"</h2>
         <ul class="list history">
-          for given in @dossier.rulings[1..] { <EarlierRuling given={given}/> }
+          for given in @dossier.rulings[1..] {
+            <EarlierRuling given={given} name={@dossier.matter.name}/>
+          }
         </ul>
       }
     </div>
@@ -66,11 +68,14 @@ view RulingInForce(book_id: Text, dossier: Dossier) {
   </div>
 }
 
-view EarlierRuling(given: GivenRuling) {
+view EarlierRuling(given: GivenRuling, name: Str) {
   <li>
     <div>
       <p><Prose text={given.guidance}/></p>
       <Signature given={given}/>
+      if given.name != name {
+        <small>"The term was then “" <bdi>{given.name}</bdi> "”"</small>
+      }
       if not given.allowed_with.is_empty() {
         <small>"Shared its word with {given.allowed_with.join(", ")}"</small>
       }
@@ -82,6 +87,7 @@ view EarlierRuling(given: GivenRuling) {
 view Signature(given: GivenRuling) {
   <small class="muted">
     "Ruling {given.number} · "
+    if given.respelled_from is some(earlier) { "respelled from “" <bdi>{earlier}</bdi> "” · " }
     <bdi>{given.editor}</bdi>
     " · "
     <RelativeTime at={given.given_at} is_past={true}/>
