@@ -75,13 +75,19 @@ pub fn Cast.respelling(
   self,
   name: Name,
   new_name: Name,
-  allowed: List<Text> = [],
+  allowed: List<Name> = [],
 ) -> ExportCall<Name> {
   Dossier { matter, stakes, .. } = @dossier(name)
-  Server.glossary.respell(@book, matter.id, Seen.of(stakes), Edit.of(name, new_name), allowed)
+  Server.glossary.respell(
+    @book,
+    matter.id,
+    Seen.of(stakes),
+    Edit.of(name, new_name),
+    allowed.map(it => Text(it)),
+  )
 }
 
-pub fn Cast.respell(self, name: Name, new_name: Name, allowed: List<Text> = []) {
+pub fn Cast.respell(self, name: Name, new_name: Name, allowed: List<Name> = []) {
   _ = @hala.send(@respelling(name, new_name, allowed))
 }
 

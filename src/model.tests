@@ -25,6 +25,14 @@ table Spelling | text: Str                     | word: Int {
   other_marked | "رَايَة"                        | 2
 }
 
+// The ways to write a topic's name. Two with the same `term` differ only in spaces and marks.
+table Naming | ending: Str  | term: Int {
+  singular   | ""           | 1
+  spaced     | " \u{200F}"  | 1
+  plural     | "s"          | 2
+  glossed    | " (sense 2)" | 3
+}
+
 // Which query a step is about, counting back from the newest.
 type Pick = Int where 0 <= it < 6
 
@@ -33,6 +41,7 @@ type Step =
   | confirm(pick: Pick, sender: Translator, reloads_first: Bool)
   | withdraw(pick: Pick, sender: Translator)
   | rule(topic: Topic, spelling: Spelling, ticked: [Topic; 2])
+  | respell(topic: Topic, naming: Naming, ticked: [Topic; 2])
   | uphold(pick: Pick)
   | refile(pick: Pick, topic: Topic)
   | change_team(absent: Translator?)
@@ -48,11 +57,13 @@ data Asked {
   status: Status = :waiting,
   last_confirmed: Spelling? = none,
   to_replace: Spelling? = none,
+  respelled_from: List<Naming> = [],
 }
 
 // A person is a `Translator?`, where none is Hala. She's only on the book while she edits it.
 data Model {
   rulings: Map<Topic, Spelling> = Map(),
+  namings: Map<Topic, Naming> = Map(),
   queries: List<Asked> = [],
   absent: Translator? = none,
   editor: Translator? = none,
@@ -63,6 +74,10 @@ type Outcome = done | invalid | forbidden | not_found
 fn Model.is_on_book(self, person: Translator?) -> Bool {
   person == @editor or (person is not none and person != @absent)
 }
+
+fn name_of(topic: Topic, naming: Naming) -> Name { "{topic.name}{naming.ending}" }
+fn Model.naming(self, topic: Topic) -> Naming { @namings.get(topic) else :singular }
+fn Model.name(self, topic: Topic) -> Name { name_of(topic, @naming(topic)) }
 
 fn Model.position(self, pick: Pick) -> Size? {
   if @queries.is_empty() { return none }
@@ -85,10 +100,31 @@ fn Model.rule(edit self, topic: Topic, spelling: Spelling, ticked: [Topic]) -> O
   for edit asked in @queries {
     if asked.topic != topic { continue }
     asked.status = if asked.status is :waiting { :ruled } else { :returned }
-    asked.to_replace = if asked.last_confirmed is none { previous } else { asked.last_confirmed }
+    if asked.status is :returned {
+      asked.to_replace = if asked.last_confirmed is none { previous } else { asked.last_confirmed }
+    }
+
     asked.is_screen_stale = true
   }
 
+  :done
+}
+
+fn Model.respell(edit self, topic: Topic, naming: Naming, ticked: [Topic]) -> Outcome {
+  previous = @naming(topic)
+  if @rulings.get(topic) is some(spelling) and naming.term != previous.term {
+    sharers = Topic.all.filter(it => it != topic and @rulings.get(it)?.word == spelling.word)
+    if sharers.any(it => not ticked.has(it)) { return :invalid }
+    for edit asked in @queries {
+      if asked.topic != topic { continue }
+      asked.is_screen_stale = true
+      if asked.status is :waiting { continue }
+      asked.status = :returned
+      asked.respelled_from.push(previous)
+    }
+  }
+
+  @namings[topic] = naming
   :done
 }
 
@@ -99,6 +135,8 @@ fn Model.confirm(edit self, at: Size, sender: Translator) -> Outcome {
   if asked.status is :waiting or asked.is_screen_stale { return :invalid }
   asked.status = :confirmed
   asked.last_confirmed = @rulings.get(asked.topic)
+  asked.to_replace = none
+  asked.respelled_from.clear()
   :done
 }
 
@@ -139,7 +177,6 @@ fn Model.standing(self, topic: Topic) -> Standing {
   if @rulings.has(topic) { :settled } else { :no_ruling }
 }
 
-fn name_of(topic: Topic) -> Name { Text(topic.name) }
 fn wording_of(spelling: Spelling) -> Wording { Text(spelling.text) }
 
 fn client_of(real: Cast, person: Translator?) -> TestClient {
@@ -163,29 +200,30 @@ fn outcome<T: Owned>(sender: TestClient, call: ExportCall<T>) -> Outcome {
   :done
 }
 
-fn load(real: Cast, asked: Asked) -> Footing {
-  shown = real.dossier(name_of(asked.topic)).queries.map(it => it.footing)
+fn Model.load(self, real: Cast, at: Size) -> Footing {
+  asked = @queries[at]
+  shown = real.dossier(@name(asked.topic)).queries.map(it => it.footing)
   shown.first_where(it => it.query_id == asked.screen.query_id) else panic("the query is lost")
 }
 
-fn Asked.reload(edit self, real: Cast) {
-  @screen = load(real, self)
-  @is_screen_stale = false
+fn Model.reload(edit self, real: Cast, at: Size) {
+  @queries[at].screen = @load(real, at)
+  @queries[at].is_screen_stale = false
 }
 
 fn take_step(real: Cast, edit model: Model, step: Step) {
   match step {
     :ask(topic, asker, proposal) => {
-      sent = outcome(client_of(real, asker), real.asking(name_of(topic), wording_of(proposal)))
+      sent = outcome(client_of(real, asker), real.asking(model.name(topic), wording_of(proposal)))
       if_on_book: Outcome = if model.editor == asker { :forbidden } else { :done }
       expect sent == if model.is_on_book(asker) { if_on_book } else { :not_found }
       if sent is not :done { return }
-      screen = real.seen(client_of(real, asker), name_of(topic)).value
+      screen = real.seen(client_of(real, asker), model.name(topic)).value
       model.queries.push(Asked { topic, asker, proposal, screen })
     }
     :confirm(pick, sender, reloads_first) => {
       at = model.position(pick) else return
-      if reloads_first { model.queries[at].reload(real) }
+      if reloads_first { model.reload(real, at) }
       call = Server.queries.confirm(real.book, Seen.of(model.queries[at].screen))
       expect outcome(client_of(real, sender), call) == model.confirm(at, sender)
     }
@@ -195,20 +233,25 @@ fn take_step(real: Cast, edit model: Model, step: Step) {
       expect outcome(client_of(real, sender), call) == model.withdraw(at, sender)
     }
     :rule(topic, spelling, ticked) => {
-      call = real.ruling(name_of(topic), wording_of(spelling), ticked.map(name_of))
+      call = real.ruling(model.name(topic), wording_of(spelling), ticked.map(it => model.name(it)))
       expect outcome(real.hala, call) == model.rule(topic, spelling, ticked)
+    }
+    :respell(topic, naming, ticked) => {
+      call =
+        real.respelling(model.name(topic), name_of(topic, naming), ticked.map(it => model.name(it)))
+      expect outcome(real.hala, call) == model.respell(topic, naming, ticked)
     }
     :uphold(pick) => {
       at = model.position(pick) else return
-      call = Server.queries.uphold(real.book, Seen.of(load(real, model.queries[at])), "")
+      call = Server.queries.uphold(real.book, Seen.of(model.load(real, at)), "")
       expect outcome(real.hala, call) == model.uphold(at)
     }
     :refile(pick, topic) => {
       at = model.position(pick) else return
-      seen = Seen.of(load(real, model.queries[at]))
-      expect outcome(real.hala, Server.queries.refile(real.book, seen, name_of(topic)))
+      seen = Seen.of(model.load(real, at))
+      expect outcome(real.hala, Server.queries.refile(real.book, seen, model.name(topic)))
         == model.refile(at, topic)
-      model.queries[at].reload(real)
+      model.reload(real, at)
     }
     :change_team(absent) => {
       // An editor doesn't add or remove themselves.
@@ -228,22 +271,21 @@ fn take_step(real: Cast, edit model: Model, step: Step) {
 }
 
 fn compare_card(model: Model, card: Card, asked: Asked) {
-  expect card.term == asked.topic.name and card.asker == asked.asker.name
+  expect card.term == model.name(asked.topic) and card.asker == asked.asker.name
   expect card.status == asked.status
   expect card.question.proposal == asked.proposal.text
 
   is_waiting = asked.status is :waiting
   answer = if is_waiting { none } else { model.rulings.get(asked.topic) }
-  replaced = if asked.status is :returned and asked.to_replace != answer {
-    asked.to_replace
-  } else {
-    none
-  }
-
+  replaced = if asked.to_replace != answer { asked.to_replace } else { none }
   expect card.answer?.wording == answer?.text and card.answer?.replaces == replaced?.text
 
+  earlier = asked.respelled_from.filter(it => it.term != model.naming(asked.topic).term)
+  expect (card.answer?.earlier_names else []) == earlier.map(it => Text(name_of(asked.topic, it)))
+
   flagged: List<Topic> = if is_waiting { model.clashes(asked.topic, asked.proposal) } else { [] }
-  expect card.clashes.map(it => it.name).sorted() == flagged.map(it => Text(it.name)).sorted()
+  expect card.clashes.map(it => it.name).sorted()
+    == flagged.map(it => Text(model.name(it))).sorted()
 }
 
 fn compare_desk(real: Cast, model: Model, owner: Translator?) {
@@ -282,7 +324,8 @@ fn compare_desks(real: Cast, model: Model) {
   compare_desk(real, model, none)
   for translator in Translator.all { compare_desk(real, model, translator) }
   for entry in client_of(real, model.editor).send(Server.glossary.list(real.book)) {
-    topic = Topic.from_name(entry.name) else panic("nobody raised that term")
+    topic = Topic.all.first_where(it => model.name(it) == entry.name)
+      else panic("nobody raised that term")
     expect entry.wording == (model.rulings.get(topic)?.text else "")
     expect entry.standing == model.standing(topic)
   }
@@ -303,9 +346,10 @@ test "the desk agrees with a plain model" (steps: [Step; 60]) with scenarios {
     compare_desks(real, model)
     last = under_editor(real, model)
     for topic in Topic.all {
-      expect last.statuses(name_of(topic))
+      expect last.statuses(model.name(topic))
         == model.queries.filter(it => it.topic == topic).map(it => it.status)
-      expect last.dossier(name_of(topic)).rulings.first()?.wording == model.rulings.get(topic)?.text
+      expect last.dossier(model.name(topic)).rulings.first()?.wording
+        == model.rulings.get(topic)?.text
     }
   })
 }

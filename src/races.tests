@@ -135,3 +135,42 @@ test "a query isn't lost if its term is being removed" (lags: [Lag; 2]) {
     expect is_accepted(replies[1]) and desk.statuses("state") == [:waiting]
   })
 }
+
+test "a respelling neither takes a confirmation nor answers a query that races it" (
+  lags: [Lag; 3],
+) {
+  play(() => {
+    desk = Cast()
+    desk.ask(desk.rami, "stat", "دولة")
+    desk.rule("stat", "دولة")
+    racers = [
+      desk.hala.new_call(desk.respelling("stat", "state")),
+      desk.rami.new_call(desk.confirming(desk.rami, "stat")),
+      desk.nour.new_call(desk.asking("stat", "ولاية")),
+    ]
+
+    replies = race(racers, lags)
+    expect is_accepted(replies[0]) and is_accepted(replies[2])
+    expect is_accepted(replies[1]) or replies[1].contains("The ruling has changed")
+
+    // A query that comes second raises the old name afresh.
+    expect desk.statuses("state") + desk.statuses("stat") == [:returned, :waiting]
+  })
+}
+
+test "if both terms of a pair are respelled at once, the later is refused" (lags: [Lag; 2]) {
+  play(() => {
+    desk = Cast()
+    desk.rule("science", "عِلْم")
+    desk.rule("flag", "عَلَم", allowed: ["science"])
+    respellings = [
+      desk.respelling("science", "knowledge", allowed: ["flag"]),
+      desk.respelling("flag", "banner", allowed: ["science"]),
+    ]
+
+    replies = race(respellings.map(it => desk.hala.new_call(it)), lags)
+    expect replies.count(it => it.contains("Allow the pair")) == 1
+    expect desk.rami.send(Server.glossary.list(desk.book)).map(it => it.name).join(", ")
+      == if is_accepted(replies[0]) { "knowledge, flag" } else { "science, banner" }
+  })
+}
