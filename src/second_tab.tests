@@ -49,3 +49,74 @@ test "wording that was typed before the change stays, and its first save is stop
     expect in_force(desk) == (3, "حكومة", "No vowels.")
   })
 }
+
+table Choice | wording: Str | guidance: Str {
+  first      | "ولاية"      | ""
+  second     | "دولة"       | "No vowels."
+  third      | "دَوْلة"       | "Only for a country."
+}
+
+type Step =
+  | type_wording(Choice)
+  | type_guidance(Choice)
+  | rule_elsewhere(wording: Choice, guidance: Choice)
+  | save
+
+// `typed_wording` and `typed_guidance` are none while the editor hasn't changed that box.
+data Form {
+  number: Int = 1,
+  wording: Choice = :first,
+  guidance: Choice = :first,
+  typed_wording: Choice? = none,
+  typed_guidance: Choice? = none,
+  owes_warning: Bool = false,
+}
+
+fn Form.shown(self) -> (Choice, Choice) {
+  (@typed_wording else @wording, @typed_guidance else @guidance)
+}
+
+fn take_step(desk: Cast, tab: BrowserTab, edit form: Form, step: Step) {
+  match step {
+    :type_wording(choice) => {
+      tab.type("Arabic wording", choice.wording)
+      form.typed_wording = if choice == form.wording { none } else { choice }
+    }
+    :type_guidance(choice) => {
+      tab.type("Guidance for translators", choice.guidance)
+      form.typed_guidance = if choice == form.guidance { none } else { choice }
+    }
+    :rule_elsewhere(wording, guidance) => {
+      if (wording, guidance) == (form.wording, form.guidance) { return }
+      desk.rule("state", Text(wording.wording), guidance: Text(guidance.guidance))
+      test_tabs.wait(3s)
+      owes_warning = form.typed_wording is not none or form.typed_guidance is not none
+      form = Form { ..form, number: form.number + 1, wording, guidance, owes_warning }
+    }
+    :save => {
+      tab.click("Change the ruling")
+      expect is_warned(tab) == form.owes_warning
+      (wording, guidance) = form.shown()
+      if not form.owes_warning and (wording, guidance) != (form.wording, form.guidance) {
+        form = Form { number: form.number + 1, wording, guidance }
+      }
+
+      form.owes_warning = false
+    }
+  }
+}
+
+test "each box has what the editor typed there, or else the ruling in force" (steps: [Step; 16]) {
+  set_time_limit(5m)
+  play(() => {
+    desk = Cast()
+    desk.rule("state", "ولاية")
+    tab = desk.hala.open_tab(desk.term_path("state"))
+    var form = Form {}
+    for step in steps {
+      take_step(desk, tab, edit form, step)
+      expect boxes(tab) == (form.shown().0.wording, form.shown().1.guidance)
+      expect in_force(desk) == (form.number, form.wording.wording, form.guidance.guidance)
+    }
+  })
+}
