@@ -3,6 +3,7 @@ import test_tabs { BrowserTab, css }
 import server/scenarios
 import ./cast { Cast }
 import ./main { play }
+import ./term { Wording }
 
 with scenarios, test_tabs
 
@@ -26,6 +27,7 @@ test "guidance that's typed in a second tab doesn't bring back old wording" {
     first.type("Arabic wording", "دولة")
     first.click("Change the ruling")
     test_tabs.wait(3s)
+    expect first.is_focused("Change the ruling") and first.is_visible("Your ruling is given.")
     expect second.texts(css(".headword")) == ["دولة"]
     expect boxes(second) == ("دولة", "")
 
@@ -47,6 +49,74 @@ test "wording that was typed before the change stays, and its first save is stop
     expect is_warned(tab) and in_force(desk) == (2, "دولة", "No vowels.")
     tab.click("Change the ruling")
     expect in_force(desk) == (3, "حكومة", "No vowels.")
+  })
+}
+
+test "a proposal that was picked stays, even if it was the wording in force" {
+  proposal: Wording = each("حكومة", "ولاية")
+  play(() => {
+    desk = Cast()
+    desk.rule("state", "ولاية")
+    desk.ask(desk.rami, "state", proposal)
+    tab = desk.hala.open_tab(desk.term_path("state"))
+    tab.click("Use {proposal}")
+    desk.rule("state", "دولة")
+    test_tabs.wait(3s)
+    tab.click("Change the ruling")
+    expect is_warned(tab) and boxes(tab) == (Text(proposal), "")
+  })
+}
+
+test "a query still stops the first save, if it comes with a ruling or after one" {
+  comes_with_it = each(false, true)
+  play(() => {
+    desk = Cast()
+    desk.rule("state", "ولاية")
+    tab = desk.hala.open_tab(desk.term_path("state"))
+    if comes_with_it { tab.set_network(:offline) }
+    desk.rule("state", "دولة")
+    test_tabs.wait(3s)
+    desk.ask(desk.rami, "state", "حكومة")
+    tab.set_network(:ok)
+    test_tabs.wait(1m)
+    tab.type("Guidance for translators", "No vowels.")
+    tab.click("Change the ruling")
+    expect is_warned(tab) and desk.statuses("state") == [:waiting]
+    tab.click("Change the ruling")
+    expect in_force(desk) == (3, "دولة", "No vowels.")
+  })
+}
+
+test "a save that a change overtakes is refused once, and then has the new wording" {
+  play(() => {
+    desk = Cast()
+    desk.rule("state", "ولاية")
+    tab = desk.hala.open_tab(desk.term_path("state"))
+    tab.type("Guidance for translators", "No vowels.")
+    tab.set_network(:offline)
+    tab.click("Change the ruling")
+    desk.rule("state", "دولة")
+    tab.set_network(:ok)
+    test_tabs.wait(1m)
+    expect is_warned(tab)
+    tab.click("Change the ruling")
+    expect in_force(desk) == (3, "دولة", "No vowels.")
+  })
+}
+
+test "what a reload puts back is still the editor's own" {
+  has_followed = each(false, true)
+  play(() => {
+    desk = Cast()
+    desk.rule("state", "ولاية")
+    tab = desk.hala.open_tab(desk.term_path("state"))
+    if has_followed { desk.rule("state", "حالة") }
+    test_tabs.wait(3s)
+    tab.type("Arabic wording", "حكومة")
+    tab.reload()
+    desk.rule("state", "دولة", guidance: "No vowels.")
+    test_tabs.wait(3s)
+    expect boxes(tab) == ("حكومة", "No vowels.")
   })
 }
 
@@ -79,10 +149,12 @@ fn Form.shown(self) -> (Choice, Choice) {
 fn take_step(desk: Cast, tab: BrowserTab, edit form: Form, step: Step) {
   match step {
     :type_wording(choice) => {
+      if choice == form.shown().0 { return }
       tab.type("Arabic wording", choice.wording)
       form.typed_wording = if choice == form.wording { none } else { choice }
     }
     :type_guidance(choice) => {
+      if choice == form.shown().1 { return }
       tab.type("Guidance for translators", choice.guidance)
       form.typed_guidance = if choice == form.guidance { none } else { choice }
     }

@@ -4,36 +4,75 @@ import widgets/toasts
 import ../../share/term_names
 import ../../src/cards { Card }
 import ../../src/glossary { Rival }
-import ../../src/terms { Dossier }
+import ../../src/terms { Dossier, Matter }
 import ./wording { Arabic, ClashWarning, TakenBy, WordingField }
 
 pub view RulingForm(book_id: Text, dossier: Dossier) {
   live matter = dossier.matter
   live decision = calls.deciding_on(@matter)
   live is_change = @matter.ruling_number > 0
-  var typed = dossier.rulings.first()?.wording else ""
-  var guidance = dossier.rulings.first()?.guidance else ""
+  live ruled_wording = dossier.rulings.first()?.wording else ""
+  live ruled_guidance = dossier.rulings.first()?.guidance else ""
+  var typed = @ruled_wording
+  var guidance = @ruled_guidance
   live latest_rivals = Server.terms.rivals(book_id, @matter.name, @typed)
   live rivals = calls.keep_previous(@latest_rivals)
+
+  // A box follows the ruling in force, unless the editor has put something of their own in it.
+  var has_own_wording = false
+  var has_own_guidance = false
+
+  // `decision` warns of every change, but the editor needs no warning of a ruling that came before
+  // they began, unless a query came too. This is the matter as such a ruling left it.
+  var followed: Matter? = none
+  var opened_under = @matter.ruling_number
+
+  fn follow_ruling() {
+    if not @has_own_wording { @typed = @ruled_wording }
+    if not @has_own_guidance { @guidance = @ruled_guidance }
+    has_begun = @has_own_wording or @has_own_guidance
+    if @matter.ruling_number > @opened_under and not has_begun and @matter.waiting_ids.is_empty() {
+      @followed = @matter
+    }
+  }
+
+  task following {
+    restart on @matter.ruling_number
+
+    follow_ruling()
+  }
 
   // allow(unchecked-edit): A ruling that has changed meanwhile is caught by `decision`.
   <form
     class="card"
     on.submit={
-      await Server.terms.rule(book_id, @decision.seen, form)
+      seen = if @followed == @matter { calls.Seen.of(@matter) } else { @decision.seen }
+      await Server.terms.rule(book_id, seen, form)
+      (@has_own_wording, @has_own_guidance) = (false, false)
+      follow_ruling()
       toasts.show("Your ruling is given.", kind: :success)
     }
   >
     <h2>
       if @is_change { "A new ruling" } else { "Your ruling" }
     </h2>
-    <WordingField label="Arabic wording" name="wording" typed={edit @typed}/>
-    <Proposals queries={dossier.queries} on.pick={@typed = value}/>
+    <WordingField
+      label="Arabic wording"
+      name="wording"
+      typed={edit @typed}
+      on.input={@has_own_wording = value != @ruled_wording}
+    />
+    <Proposals queries={dossier.queries} on.pick={(@typed, @has_own_wording) = (value, true)}/>
     <Clashes name={@matter.name} rivals={(@rivals.value else []).filter(it => not it.is_allowed)}/>
     <div>
       <label>
         "Guidance for translators"
-        <textarea name="guidance" dir="auto" value={edit @guidance}></textarea>
+        <textarea
+          name="guidance"
+          dir="auto"
+          value={edit @guidance}
+          on.input={@has_own_guidance = value != @ruled_guidance}
+        ></textarea>
       </label>
     </div>
     <Consequences queries={dossier.queries}/>
