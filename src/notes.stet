@@ -6,7 +6,15 @@ import ./access
 import ./state { State }
 import ./term { Note, NoteText }
 
-pub data ListedNote { key term_id: Text, term: Text, wording: Text, text: Text, saved_at: Moment }
+// `word` is the wording as it's compared, to search in.
+pub data ListedNote {
+  key term_id: Text,
+  term: Text,
+  wording: Text,
+  word: Text,
+  text: Text,
+  saved_at: Moment,
+}
 
 // The most recently saved is first.
 export query list(user: User, db: State, book_id: Text) -> List<ListedNote> {
@@ -17,6 +25,7 @@ export query list(user: User, db: State, book_id: Text) -> List<ListedNote> {
       term_id,
       term: about.name,
       wording: about.ruling()?.wording else "",
+      word: about.word() else "",
       text,
       saved_at,
     }

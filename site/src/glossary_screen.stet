@@ -3,11 +3,12 @@ import icons { Icon }
 import router
 import extra/data_table { DataTable }
 import widgets/dialog
+import ../../share/arabic
 import ../../src/books
 import ../../src/glossary { Entry, Standing }
 import ./book_layout { BookLayout }
 import ./layout { Field }
-import ./wording { Arabic, Prose }
+import ./wording { Arabic, Prose, has_letters }
 
 table standing_label(standing: Standing) -> Str {
   :queried    => "Queried"
@@ -34,10 +35,30 @@ const columns = [
   data_table.column("standing", "Standing", options: standings, searchable: false),
 ]
 
+// The table has its own way of matching, which knows less Arabic. To have it find a ruling that has
+// the same letters too, this adds the search to that entry's `word`, which isn't shown.
+fn made_findable(entries: [Entry], search: Str) -> List<Entry> {
+  sought = arabic.bare(search)
+  entries.map(it => if has_letters(it.word, sought) {
+    Entry { ..it, word: "{it.word} {search}" }
+  } else {
+    it
+  })
+}
+
 view GlossaryScreen(book_id: Text) at "/books/{book_id}/glossary" in BookLayout {
   live book = await Server.books.one(book_id)
   live entries = await Server.glossary.list(book_id)
-  live table = data_table.table(@entries, entry => entry.id, columns, default_sort: "name")
+  var query = data_table.Query {}
+  live rows = made_findable(@entries, @query.search)
+  live table = data_table.table(
+    @rows,
+    entry => entry.id,
+    columns,
+    @query,
+    default_sort: "name",
+    on.query: @query = value,
+  )
   var is_adding = false
 
   <title>"Glossary · {@book.details.title}"</title>

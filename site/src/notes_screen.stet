@@ -4,16 +4,20 @@ import icons { Icon }
 import text_search
 import widgets/relative_time { RelativeTime }
 import widgets/toasts
+import ../../share/arabic
 import ../../src/notes { ListedNote }
 import ../../src/term { NoteText }
 import ./book_layout { BookLayout }
-import ./wording { Arabic, Prose }
+import ./wording { Arabic, Prose, has_letters }
 
 view NotesScreen(book_id: Text) at "/books/{book_id}/notes" in BookLayout {
   live listed = await Server.notes.list(book_id)
   var search = ""
-  live found =
-    @listed.filter(it => text_search.contains("{it.term} {it.wording} {it.text}", @search))
+  live sought = arabic.bare(@search)
+  live found = @listed.filter(it => {
+    text_search.contains("{it.term} {it.wording} {it.text}", @search)
+      or has_letters(it.word, @sought)
+  })
 
   <title>"Your notes"</title>
   <header>

@@ -40,3 +40,8 @@ pub view ClashWarning(children: view()) {
 pub view TakenBy(rival: Rival) {
   <p>"“{rival.name}” is already " <Arabic text={rival.wording}/></p>
 }
+
+// Whether a search finds a ruling by its letters. Both are as `arabic.bare` returns them.
+pub fn has_letters(word: Str, sought: Str) -> Bool {
+  not sought.is_empty() and word.contains(sought)
+}
