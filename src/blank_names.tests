@@ -1,0 +1,67 @@
+// Names that have nothing but spaces and invisible marks.
+import test_tabs { css }
+import server/scenarios
+import ./cast { Cast }
+import ./glossary
+import ./main { play }
+
+with scenarios, test_tabs
+
+const blanks: List<Text> = [" ", "\u{200F}", "\u{200B} \u{200E}"]
+
+type Way = asking | adding | refiling | respelling
+
+test "a term's name that doesn't show is refused as a blank one is" {
+  way = each(Way.asking, Way.adding, Way.refiling, Way.respelling)
+  play(() => {
+    desk = Cast()
+    desk.ask(desk.rami, "state", "دولة")
+    before = (desk.rami.send(Server.glossary.list(desk.book)), desk.dossier("state"))
+    tab = match way {
+      :asking => desk.rami.open_tab("/books/{desk.book}/ask")
+      :adding => desk.hala.open_tab("/books/{desk.book}/glossary")
+      :refiling | :respelling => desk.hala.open_tab(desk.term_path("state"))
+    }
+
+    match way {
+      :asking => {
+        tab.type("The sentence", "The state endures.")
+        tab.type("Your proposal", "دولة")
+      }
+      :adding => tab.click("Add a term")
+      :refiling => tab.click("Refile the query from rami")
+      :respelling => tab.click("Respell")
+    }
+
+    for blank in blanks {
+      tab.type("Source term", blank)
+      tab.press("enter")
+      expect tab.texts(css(".field-error")) == ["Enter a term of up to 80 characters."]
+      expect (desk.rami.send(Server.glossary.list(desk.book)), desk.dossier("state")) == before
+    }
+
+    tab.type("Source term", "state\u{200F}")
+    tab.press("enter")
+    expect tab.count(css(".field-error")) == 0 and tab.address() == desk.term_path("state")
+  })
+}
+
+test "so is a person's" {
+  is_invited = each(false, true)
+  play(() => {
+    tab = if is_invited { Cast().hala.open_tab("/people") } else { test_tabs.open_tab("/") }
+    if is_invited {
+      tab.type("Their email", "dima@example.com")
+    } else {
+      tab.click("Create an account")
+      tab.type("Email", "dima@example.com")
+      tab.type("Password", "a-password")
+    }
+
+    for blank in blanks {
+      tab.type(css("[name=name]"), blank)
+      tab.press("enter")
+      expect tab.texts(css(".field-error")) == ["Enter a name of up to 100 characters."]
+    }
+  })
+}
