@@ -1,5 +1,6 @@
 // The tests behind `State.rules`. Each is given the data as it was before a change and after it.
 import server/saved_state { Tx }
+import ../share/blanks { looks_blank }
 import ../share/term_names
 import ./query { Query }
 import ./roles { Role }
@@ -8,6 +9,12 @@ import ./state { State }
 pub fn names_are_set_by_owner_or_staff(before: State, after: State, tx: Tx) -> Bool {
   tx.role >= Role.editor.rank()
     or after.names.all_changes(before.names, (id, _, _) => id == tx.user_id)
+}
+
+// A blank name that an earlier release saved can stay.
+pub fn new_names_show(before: State, after: State) -> Bool {
+  after.terms.all_new_values(before.terms, row => row.name, name => not looks_blank(name))
+    and after.names.all_new_values(before.names, name => name, name => not looks_blank(name))
 }
 
 pub fn books_are_kept_by_their_editors(before: State, after: State, tx: Tx) -> Bool {

@@ -116,6 +116,12 @@ pub State is saved_state.Stored {
       rules.names_are_set_by_owner_or_staff(before, after, tx),
     )
 
+    kept_visible = tx.keeps_rule(
+      "no term or person is given a name that looks blank",
+      rules.new_names_show(before, after),
+    )
+    proved require kept_visible
+
     kept_books = tx.keeps_rule(
       "only its editor opens or retitles a book, and only an admin hands it over",
       rules.books_are_kept_by_their_editors(before, after, tx),

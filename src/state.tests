@@ -70,6 +70,17 @@ test "only staff can set someone else's name" {
   expect is_allowed("hala", db => db.names.put("rami", "Rami"))
 }
 
+test "no term or person is given a name that looks blank, but one that's saved can stay" {
+  expect not is_allowed("rami", db => db.names.put("rami", "\u{200F}"))
+  expect not is_allowed("hala", db => put_term(edit db, "\u{200F}", []))
+
+  var before = sample()
+  put_term(edit before, "\u{200F}", [])
+  expect is_allowed_as("hala", :editor, before: before, db => put_term(edit db, "\u{200F}", [
+    ruling_of("راية"),
+  ]))
+}
+
 test "only an editor opens a book, and in their own name" {
   expect is_allowed("hala", db => db.books.put("new", halas_book))
   expect not is_allowed("omar", db => db.books.put("new", halas_book))
