@@ -73,4 +73,6 @@ h1 { font-size: 2rem; overflow-wrap: anywhere }
 .sign-in-again[open] { display: grid; gap: 1rem }
 .sign-in-again > .row { order: -1 }
 .sign-in-again::backdrop { background: var(--background) }
-fieldset[name=code] { display: contents }
+
+/* A named fieldset only says where a message goes. */
+fieldset[name] { display: contents }

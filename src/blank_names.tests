@@ -4,6 +4,7 @@ import server/scenarios
 import ./cast { Cast }
 import ./glossary
 import ./main { play }
+import ./queries
 
 with scenarios, test_tabs
 
@@ -46,7 +47,27 @@ test "a term's name that doesn't show is refused as a blank one is" {
   })
 }
 
-test "so is a person's" {
+test "the server refuses it too" {
+  play(() => {
+    desk = Cast()
+    desk.ask(desk.rami, "state", "دولة")
+    before = (desk.rami.send(Server.glossary.list(desk.book)), desk.dossier("state"))
+    for (sender, call) in [
+      (desk.rami, desk.asking("BLANK", "دولة")),
+      (desk.hala, Server.glossary.add(desk.book, "BLANK")),
+      (desk.hala, Server.queries.refile(desk.book, desk.seen(desk.rami, "state"), "BLANK")),
+    ] {
+      for blank in blanks {
+        expect sender.post(call.path, call.body.replace("BLANK", blank)).contains("Enter a term")
+      }
+    }
+
+    expect desk.respell("state", "\u{200F}") fails e and e.message.contains("Enter a term")
+    expect (desk.rami.send(Server.glossary.list(desk.book)), desk.dossier("state")) == before
+  })
+}
+
+test "a person's name that doesn't show is refused as a blank one is" {
   is_invited = each(false, true)
   play(() => {
     tab = if is_invited { Cast().hala.open_tab("/people") } else { test_tabs.open_tab("/") }

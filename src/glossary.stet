@@ -9,7 +9,7 @@ import ./desk
 import ./respelling { Stakes }
 import ./ruling
 import ./state { State }
-import ./term { Name, Term }
+import ./term { Name, NewName, Term }
 
 pub type Standing = queried | to_confirm | settled | no_ruling
 
@@ -67,13 +67,13 @@ pub fn rivals_of(db: State, member: Member, term_id: Str, wording: Str) -> List<
 }
 
 // For a term that the editor wants to settle before anyone asks.
-export mutation add(user: User, edit db: State, edit tx: Tx, book_id: Text, name: Name) -> Text {
+export mutation add(user: User, edit db: State, edit tx: Tx, book_id: Text, name: NewName) -> Text {
   editor = access.editor(db, user, book_id)
   find_or_add(edit db, edit tx, editor, name)
 }
 
 // Returns the term's id.
-pub fn find_or_add(edit db: State, edit tx: Tx, member: Member, name: Name) -> Text {
+pub fn find_or_add(edit db: State, edit tx: Tx, member: Member, name: NewName) -> Text {
   if member.id_of_term(db, name) is some(known_id) { return known_id }
   id = tx.new_id()
   db.terms.insert(member.key(id), Term { name })
@@ -93,7 +93,10 @@ export mutation respell(
 ) -> Name {
   editor = access.editor(db, user, book_id)
   saved = editor.term(db, term_id)
-  name = change.over(saved.name)
+
+  // `change` can't hold NewNames, since the name that's being replaced may look blank.
+  name = NewName.of(change.over(saved.name))
+    else fail calls.invalid("Enter a term of up to 80 characters.", field: "name")
   if editor.id_of_term(db, name) is some(holder) and holder != term_id {
     fail calls.invalid("The glossary already has that term.")
   }

@@ -14,7 +14,7 @@ import ./query { Question }
 import ./respelling { Stakes }
 import ./state { State }
 import ./team
-import ./term { Name, Note, NoteText, Remark }
+import ./term { Name, NewName, Note, NoteText, Remark }
 import ./terms
 
 pub type Call =
@@ -23,8 +23,8 @@ pub type Call =
   | respell(term_id: Text, seen: Seen<Stakes>, change: Edit<Name>, allowed: List<Text>)
   | remove(term_id: Text, name: Seen<Text>)
   | uphold(seen: Seen<Footing>, reply: Remark)
-  | refile(seen: Seen<Footing>, name: Name)
-  | ask(name: Name, question: Question)
+  | refile(seen: Seen<Footing>, name: NewName)
+  | ask(name: NewName, question: Question)
   | withdraw(query_id: Text)
   | confirm(seen: Seen<Footing>)
 

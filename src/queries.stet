@@ -7,7 +7,7 @@ import ./cards { Footing }
 import ./glossary
 import ./query { Query, Question }
 import ./state { State }
-import ./term { Name, Remark }
+import ./term { NewName, Remark }
 
 // A query waits for the editor even if its term has a ruling, since the sentence may call for
 // another. This returns the term's id.
@@ -16,7 +16,7 @@ export mutation ask(
   edit db: State,
   edit tx: Tx,
   book_id: Text,
-  name: Name,
+  name: NewName,
   question: Question,
 ) -> Text {
   // A translator's query is never refused, even if its proposal clashes.
@@ -108,7 +108,7 @@ export mutation refile(
   edit tx: Tx,
   book_id: Text,
   seen: Seen<Footing>,
-  name: Name,
+  name: NewName,
 ) -> Text {
   editor = access.editor(db, user, book_id)
   id = seen.value.query_id

@@ -4,7 +4,7 @@ import ./access { Member }
 import ./query { Query }
 import ./ruling
 import ./state { State }
-import ./term { Name, Ruling, Term }
+import ./term { NewName, Ruling, Term }
 
 // What the editor is told before they save: the ruling that's given again, and how many queries go
 // back. An answered query stays with its term, so counting them is enough to notice another.
@@ -21,7 +21,7 @@ pub fn rule_again(
   edit db: State,
   editor: Member,
   term_id: Str,
-  name: Name,
+  name: NewName,
   allowed: [Text],
   now: Moment,
 ) {

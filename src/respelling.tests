@@ -4,6 +4,7 @@ import ./cast { Cast }
 import ./main { play }
 import ./notes
 import ./queries
+import ./term { Name }
 
 with scenarios, test_tabs
 

@@ -1,8 +1,13 @@
 // A term of a book, and the rulings that its editor has given on it.
 import ../share/arabic
+import ../share/blanks { looks_blank }
 
+// A name as it's saved. One from an earlier release may have nothing but invisible marks.
 pub type Name = Text
   where not it.is_blank() and it.char_count() <= 80, "Enter a term of up to 80 characters."
+
+// A name that someone enters.
+pub type NewName = Name where not looks_blank(it), "Enter a term of up to 80 characters."
 
 // It's kept just as it was typed, with its vowel marks and stretching.
 pub type Wording = Text

@@ -6,7 +6,7 @@ import widgets/dialog
 import ../../src/cards { Card }
 import ../../src/glossary
 import ../../src/queries
-import ../../src/term { Name, Remark }
+import ../../src/term { NewName, Remark }
 import ./ask_screen { TermField }
 
 pub view QueryButtons(book_id: Text, card: Card, is_editor: Bool, links_to_term: Bool) {
@@ -125,11 +125,11 @@ view UpholdDialog(asker: Str, on.uphold: Remark, on.close) {
   </dialog.Dialog>
 }
 
-view RefileDialog(book_id: Text, on.refile: Name, on.close) {
+view RefileDialog(book_id: Text, on.refile: NewName, on.close) {
   live entries = Server.glossary.list(book_id)
   var typed = ""
 
-  fn send(name: Name) { await on.refile(name) }
+  fn send(name: NewName) { await on.refile(name) }
 
   <dialog.Dialog aria-label="Refile under another term" on.close={on.close()}>
     <h2>"Refile under another term"</h2>

@@ -61,7 +61,9 @@ view RespellDialog(book_id: Text, dossier: Dossier, on.close) {
         on.close()
       }
     >
-      <Field label="Source term" dir="auto" value={edit @draft} required autofocus/>
+      <fieldset name="name">
+        <Field label="Source term" dir="auto" value={edit @draft} required autofocus/>
+      </fieldset>
       if @is_new_ruling {
         <Clashes name={@draft.text()} rivals={dossier.shares_with}/>
       }
