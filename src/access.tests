@@ -119,6 +119,9 @@ fn use_each_route(desk: Cast, name: Str) {
   desk.confirm(rami, science)
   _ = rami.send(Server.terms.rivals(book, "flag", "علم"))
 
+  desk.rule("{name}'s stat", "دولة")
+  desk.respell("{name}'s stat", "{name}'s state")
+
   desk.ask(rami, "slip", "زلة")
   rami.send(Server.queries.withdraw(book, desk.seen(rami, "slip").value.query_id))
   desk.ask(rami, "slip", "معرفة")

@@ -1,9 +1,11 @@
 // Giving another name to a term that has a ruling, which counts as a new ruling.
 import calls
+import server/store
 import ./access { Member }
 import ./query { Query }
 import ./ruling
-import ./state { State }
+import ./sharing
+import ./state { Key, QueryIndexes, State }
 import ./term { NewName, Ruling, Term }
 
 // What the editor is told before they save: the ruling that's given again, and how many queries go
@@ -25,6 +27,9 @@ pub fn rule_again(
   allowed: [Text],
   now: Moment,
 ) {
+  claim if succeeds { sharing.records_every_pair(db, editor.book_id, term_id) }
+  claim if succeeds { sharing.new_rulings_record_their_pairs(old db, db) }
+
   saved = editor.term(db, term_id)
   current = saved.ruling() else panic("the term has a ruling")
   shares_with = ruling.rivals(db, editor.book_id, term_id, current.wording)
@@ -42,15 +47,40 @@ pub fn rule_again(
     respelled_from: saved.name,
   }
 
-  db.terms.put(editor.key(term_id), Term { name, rulings: saved.rulings + [renewed] })
-  keep_waiting(edit db, editor, term_id, saved.ruling_number() + 1)
+  var respelled = Term { ..saved, name }
+  respelled.rulings.push(renewed)
+  keep_waiting(edit db.queries, editor.key(term_id), respelled.ruling_number())
+  db.terms.put(editor.key(term_id), respelled)
 }
 
+type Queries = store.Table<Key, Query, store.InMemory, QueryIndexes>
+
 // Has the queries that ruling `number` would answer wait for the one after it.
-fn keep_waiting(edit db: State, editor: Member, term_id: Str, number: Int) {
-  for (id, asked) in editor.queries_about(db, term_id) {
+fn keep_waiting(edit queries: Queries, term_key: Key, number: Size) {
+  claim every key: Key {
+    queries.row(key) == put_off(old queries, key, term_key, number)
+  }
+
+  keys = queries.all_with_key(it => it.term, term_key).keys()
+  for done, key in keys {
+    invariant every other: Key {
+      queries.row(other)
+        == if keys[..done].has(other) {
+          put_off(old queries, other, term_key, number)
+        } else {
+          (old queries).row(other)
+        }
+    }
+
+    asked = queries.get(key) else panic("the index has just found it")
     if asked.first_ruling == number {
-      db.queries.put(editor.key(id), Query { ..asked, first_ruling: number + 1 })
+      queries.put(key, Query { ..asked, first_ruling: number + 1, confirmed_ruling: none })
     }
   }
+}
+
+spec fn put_off(queries: Queries, key: Key, term_key: Key, number: Size) -> Query? {
+  asked = try queries.row(key)
+  if (key.0, asked.term_id) != term_key or asked.first_ruling != number { return asked }
+  Query { ..asked, first_ruling: number + 1, confirmed_ruling: none }
 }

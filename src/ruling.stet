@@ -12,6 +12,10 @@ pub data Decision { wording: Wording, guidance: Remark, allowed: List<Text> }
 
 // The ids of the book's other terms that are ruled to have the same word as `wording`.
 pub fn rivals(db: State, book_id: Str, term_id: Str, wording: Str) -> List<Text> {
+  claim every id: Text {
+    result.has(id) == (id != term_id and sharing.is_on_word_of(db, book_id, id, wording))
+  }
+
   db.terms_on(book_id, arabic.bare(wording)).filter(id => id != term_id)
 }
 
@@ -71,6 +75,10 @@ pub fn give(
 }
 
 pub fn unticked(db: State, book_id: Str, rival_ids: [Text], allowed: [Text]) -> List<Text> {
+  claim every id: Text {
+    result.has(id) == (rival_ids.has(id) and not sharing.has_tick(db, book_id, id, allowed))
+  }
+
   ticked = allowed.map(name => term_names.key(name))
   rival_ids.filter(id => not ticked.has(term_names.key(name_of(db, book_id, id))))
 }

@@ -16,6 +16,10 @@ spec fn are_two_words(first: Str, second: Str) -> Bool {
   if arabic.bare(first) returns one and arabic.bare(second) returns other { one != other }
 }
 
+pub spec fn is_on_word_of(db: State, book_id: Str, term_id: Str, wording: Str) -> Bool {
+  in_force(db, book_id, term_id) is some(given) and not are_two_words(wording, given.wording)
+}
+
 pub spec fn are_on_one_word(db: State, book_id: Str, first_id: Str, second_id: Str) -> Bool {
   first_id != second_id
     and in_force(db, book_id, first_id) is some(first)
