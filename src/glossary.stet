@@ -8,7 +8,8 @@ import ./access { Member }
 import ./desk
 import ./respelling { Stakes }
 import ./ruling
-import ./state { State }
+import ./sharing
+import ./state { Key, State }
 import ./term { Name, NewName, Term }
 
 pub type Standing = queried | to_confirm | settled | no_ruling
@@ -80,6 +81,12 @@ pub fn find_or_add(edit db: State, edit tx: Tx, member: Member, name: NewName) -
   id
 }
 
+spec fn needs_new_ruling(db: State, key: Key, name: Str) -> Bool {
+  db.terms.row(key) is some(was)
+    and was.rulings.size > 0
+    and term_names.key(name) != term_names.key(was.name)
+}
+
 // `seen` and the ticks in `allowed` only matter if this makes a new ruling.
 export mutation respell(
   user: User,
@@ -91,6 +98,52 @@ export mutation respell(
   change: Edit<Name>,
   allowed: List<Text>,
 ) -> Name {
+  spec key = (book_id, term_id)
+
+  // Another name adds one ruling, which has the same wording and guidance, and the earlier name.
+  claim if succeeds and needs_new_ruling(old db, key, result) {
+    (old db).terms.row(key) is some(was)
+      and db.terms.row(key) is some(now)
+      and now.rulings.size == was.rulings.size + 1
+      and was.rulings.last() is some(previous)
+      and now.rulings.last() is some(given)
+      and given.wording == previous.wording
+      and given.guidance == previous.guidance
+      and given.respelled_from == was.name
+  }
+
+  // Each term that shares its word was ticked in this call, whatever had been allowed before.
+  claim every other_id: Text {
+    if succeeds
+        and needs_new_ruling(old db, key, result)
+        and sharing.are_on_one_word(old db, book_id, term_id, other_id) {
+      sharing.has_tick(old db, book_id, other_id, allowed)
+    }
+  }
+
+  // The new ruling doesn't answer a query that was waiting, and no other query is touched.
+  claim every query_key, asked in (old db).queries.contents() {
+    if succeeds
+        and needs_new_ruling(old db, key, result)
+        and (old db).terms.row(key) is some(was)
+        and (query_key.0, asked.term_id) == key
+        and asked.first_ruling > was.rulings.size {
+      db.queries.row(query_key) is some(kept)
+        and kept.term_id == term_id
+        and kept.first_ruling > was.rulings.size + 1
+    } else if succeeds {
+      db.queries.row(query_key) == asked
+    }
+  }
+
+  claim if succeeds and not needs_new_ruling(old db, key, result) {
+    db.terms.row(key)?.rulings == (old db).terms.row(key)?.rulings
+  }
+
+  claim if succeeds {
+    db.terms.row(key)?.name == result and db.terms.differs_only_at((old db).terms, key)
+  }
+
   editor = access.editor(db, user, book_id)
   saved = editor.term(db, term_id)
 

@@ -4,7 +4,6 @@ import server/store
 import ./access { Member }
 import ./query { Query }
 import ./ruling
-import ./sharing
 import ./state { Key, QueryIndexes, State }
 import ./term { NewName, Ruling, Term }
 
@@ -27,9 +26,6 @@ pub fn rule_again(
   allowed: [Text],
   now: Moment,
 ) {
-  claim if succeeds { sharing.records_every_pair(db, editor.book_id, term_id) }
-  claim if succeeds { sharing.new_rulings_record_their_pairs(old db, db) }
-
   saved = editor.term(db, term_id)
   current = saved.ruling() else panic("the term has a ruling")
   shares_with = ruling.rivals(db, editor.book_id, term_id, current.wording)
