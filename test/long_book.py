@@ -77,6 +77,21 @@ def fill(editor, translator, book):
             editor.call("terms/rule", book_id=book, seen=matter, decision=decision)
 
 
+def crowd_one_word(editor, translator, book, names):
+    """Gives all the names one word, and the last one 500 answered queries and 2,500 that wait."""
+    question = {"sentence": "word " * 400, "place": "", "proposal": "علم", "comment": ""}
+    for _ in range(500):
+        translator.call("queries/ask", book_id=book, name=names[-1], question=question)
+    for name in names:
+        term = editor.call("glossary/add", book_id=book, name=name)
+        matter = editor.call("terms/one", book_id=book, term_id=term)["matter"]
+        decision = {"wording": "عَلَم", "guidance": "", "allowed": names}
+        editor.call("terms/rule", book_id=book, seen=matter, decision=decision)
+    for _ in range(2500):
+        translator.call("queries/ask", book_id=book, name=names[-1], question=question)
+    return term
+
+
 def timed(person, export, **arguments):
     start = time.monotonic()
     result = person.call(export, **arguments)
@@ -98,3 +113,10 @@ with server():
     assert (counts["waiting"], counts["with_translators"], counts["clashing"]) == (half, half, 0), counts
     wordings = [entry["wording"] for entry in timed(rami, "glossary/list", book_id=book)]
     assert wordings == [longest_wording(n) if n % 2 == 0 else "" for n in range(TERMS)]
+
+    names = [f"sense {number}".ljust(80, "s") for number in range(100)]
+    term = crowd_one_word(hala, rami, book, names)
+    timed(hala, "glossary/respell", book_id=book, term_id=term, allowed=names,
+          seen={"ruling_number": 1, "answered": 500}, change={"was": names[-1], "now": "flag"})
+    cards = timed(hala, "terms/one", book_id=book, term_id=term)["queries"]
+    assert [card["status"] for card in cards] == ["returned"] * 500 + ["waiting"] * 2500
