@@ -88,6 +88,8 @@ test "the editor is told whose queries go back, and ticks each pair for the name
     desk.ask(desk.nour, "flag", "راية")
     tab = desk.hala.open_tab(desk.term_path("flag"))
     tab.click("Respell")
+    tab.type("Source term", "")
+    expect tab.count(css("dialog .clash")) == 0
     tab.type("Source term", "Flag ")
     expect tab.count(css("dialog .clash")) == 0
       and tab.has_text(css("dialog"), "no query goes back")

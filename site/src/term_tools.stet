@@ -4,6 +4,7 @@ import editing { Draft }
 import icons { Icon }
 import router
 import widgets/dialog
+import ../../share/blanks { looks_blank }
 import ../../share/term_names
 import ../../src/glossary
 import ../../src/terms { Dossier }
@@ -47,6 +48,7 @@ view RespellDialog(book_id: Text, dossier: Dossier, on.close) {
   var draft = Draft.of(dossier.matter.name)
   live decision = calls.deciding_on(dossier.stakes)
   live is_new_ruling = not dossier.rulings.is_empty()
+    and not looks_blank(@draft.text())
     and not term_names.is_same_term(@draft.text(), dossier.matter.name)
 
   <dialog.Dialog aria-label="Respell the term" on.close={on.close()}>
