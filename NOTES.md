@@ -1,7 +1,7 @@
 # Notes
 
 ## Open questions
-There are none.
+- **Should a book's title, or a quoted sentence, be refused if it has only invisible marks?** Neither is. Only names are, both a term's and a person's.
 
 ## Rules that always hold
 
@@ -40,9 +40,13 @@ There are none.
 - A translator who is taken off a book leaves their queries behind, and has them again if they're added back.
 - A translator who is made the book's editor still confirms their own earlier queries, in a "To confirm" tray of their own. They keep their place on the team for when the book is handed on, or they're demoted.
 - Terms that differ only in capitals, spacing or invisible marks are one term. A second sense needs its own name, such as "state (condition)".
+- A name that has only spaces and invisible marks is refused as a blank one is. One that's already saved stays, and such a term can be respelled.
+- A box of the ruling form follows the ruling in force until the editor types something else in it, or picks a proposal. If the ruling changes after that, their next save is stopped with a warning.
 - Wording needs at least one Arabic letter. Repeating a ruling exactly is refused.
 - Respelling a term that has a ruling is a new ruling, with the same wording and guidance. Each term that shares its word needs a fresh tick, or nothing is saved. The editor is first told whose queries will go back, and the history then shows the earlier name.
 - A respelling sends every answered query back, saying what the term was respelled from, along with any wording that it already had to correct. A waiting query stays waiting.
+- A query names each of the term's other names since its asker last confirmed it, or was answered. It keeps the editor's reply through a respelling, though not through any other new ruling.
+- A tick is for two names. If either term takes another before the editor saves, it's cleared, and doesn't count from an old screen.
 - Changing only a name's capitals, spacing or invisible marks adds no ruling and sends nothing back. Nor does respelling a term with no ruling. Terms that an earlier release respelled stay as they are.
 - The editor can remove a term that has no ruling and no query.
 - A ruling answers every query that's waiting on its term, and is refused if one has come in that the editor hasn't seen.
@@ -50,5 +54,5 @@ There are none.
 - A first ruling needs confirming too, and each query is confirmed separately.
 - A proposal that clashes is flagged, and can still be sent. Proposals aren't compared with one another.
 - The editor's desk and the glossary don't wait for a confirmation from someone who has left the book. They do wait for someone who is only disabled.
-- Searching ignores less than comparison does, so letter shapes pasted from a PDF may find nothing.
+- Searching the glossary or the notes finds all or part of a ruling's wording, ignoring whatever comparison does. In other text it ignores only capitals, accents and vowel marks.
 - The downloaded glossary has only the terms with a ruling. Saving a blank note erases it.

@@ -1,6 +1,6 @@
 # The Translators' Term Desk
 
-A query desk for Arabic translators who share a long book. A translator quotes a sentence and proposes wording for a term, and the editor rules. The desk warns when two terms would land on one Arabic word, whatever their vowel marks or stretching, and lets them share it only if the editor ticks that pair. When a ruling changes, every query about the term goes back to its asker's desk to be confirmed. The editor keeps private notes, and the team can search or download the glossary.
+A query desk for Arabic translators who share a long book. A translator quotes a sentence and proposes wording for a term, and the editor rules. The desk warns when two terms would land on one Arabic word, whatever their vowel marks or stretching, and lets them share it only if the editor ticks that pair. When a ruling changes, or its term is respelled, every answered query about the term goes back to its asker's desk to be confirmed. The editor keeps private notes, and the team can search or download the glossary.
 
 The screens are in English, and news arrives on the desk and not by mail. NOTES.md has the rules and the open questions.
 
@@ -23,12 +23,15 @@ For every mutation, including any that's added later (src/state.stet, rules.stet
 - A translator's sentence, proposal and reasoning are never rewritten, and an answered query is never removed.
 - Only its writer changes a note, and only an admin hands a book over.
 - Nobody's name is deleted while they're on a book.
-
-To these proofs, a term that's respelled is the same term, whatever its new name. It keeps its allowed pairs and its confirmations.
+- A term that has a ruling only takes another name along with a new ruling.
+- No term or person is given a name that looks blank. Which characters count as blank is only tested.
+- Only an admin disables or enables an account, or deletes a disabled invitation (src/main.stet and people.stet).
 
 For today's routes, so a new one needs claims of its own:
-- **Ruling** records a pair only if the page sent its tick, or it already shared its word by permission. The wording and guidance are saved as they were sent, and no other term or proposal changes. From an up-to-date screen, the editor's new wording is accepted once its pairs are ticked.
-- Every ruling gets a new number, and under a later number no query is confirmed or left waiting.
+- **Ruling** records a pair only if the page sent a tick for the other term's present name, or it already shared its word by permission. The wording and guidance are saved as they were sent, and no other term or proposal changes. From an up-to-date screen, the editor's new wording is accepted once its pairs are ticked.
+- **Respelling** a term that has a ruling adds one ruling, with the same wording and guidance, and the earlier name. It's only saved with a tick for each term that shares its word. It answers no waiting query, and touches no other query or term. If the term has no ruling, or the two names count as one, it adds no ruling. That a respelling is accepted is only tested.
+- Every ruling gets a new number, under which no query is confirmed. Only a respelling leaves one waiting.
+- A query never says that wording replaces itself.
 - **Asking** is accepted from the book's translators and nobody else, and adds one query, with its proposal as it was sent.
 - **Confirming** is accepted just when the asker, who is still on the book, sends the number of the latest ruling, and that has answered them. That number is what's saved.
 - An asker's desk files their answered query under "To confirm" just until they've confirmed the latest ruling. Finding their queries, and counting them, is only tested.
@@ -45,14 +48,15 @@ For today's routes, so a new one needs claims of its own:
 - That two spellings of a term's name are one term, and that a query is filed under the term that it names.
 - That each of the other routes asks for membership, so that books are kept apart.
 - That no other route, and nothing that a call saves, gives a note away to a translator, an admin or the book's next editor. How long a reply takes isn't checked.
+- Which wording and earlier names a returned query shows, the names in a term's history, what a search finds, and that the ruling form follows a change from another tab.
 - That a desk has all of its queries, that deleting an account deletes its name, that a ruling is refused if a query has come in unseen, and everything that the page shows or sends, including its warnings, counts and ticks.
 - Old screens, races, a lost reply and restarts. src/races.tests runs each race some 200 times.
 
-src/model.tests plays generated days, on which people ask, rule, confirm, uphold, refile, withdraw, change the team and hand the book over, and compares everyone's desk with a plain model after each step. test/long_book.py runs 1,000 terms and 3,000 queries through the built server.
+src/model.tests plays generated days, on which people ask, rule, respell, confirm, uphold, refile, withdraw, change the team and hand the book over, and compares everyone's desk with a plain model after each step. test/long_book.py runs 1,000 terms and 3,000 queries through the built server, and respells a term that has 99 pairs and 3,000 more.
 
 ## The code
-- share/arabic.stet says when two spellings are one word, and term_names.stet when two names are one term.
-- In src/, book, term and query.stet are the saved rows, access.stet says who may do what, and ruling.stet gives a ruling. sharing.stet and privacy.stet are only for proofs. The files that routes.stet lists are what the page calls.
+- share/arabic.stet says when two spellings are one word, term_names.stet when two names are one term, and blanks.stet when a name looks blank.
+- In src/, book, term and query.stet are the saved rows, access.stet says who may do what, ruling.stet gives a ruling, and respelling.stet gives it again under another name. sharing.stet and privacy.stet are only for proofs. The files that routes.stet lists are what the page calls.
 - site/src/ has a file for each screen, starting from app.stet.
 
 The page uses Stet's look, data table, pagination, tabs, dialogs, toasts, menus, combobox, avatars and icons. It leaves out diff_view, since a ruling is a word or two and reads better whole, and panes, since the two columns of a term's screen have to stack on a phone. Its buttons are labeled and its commands are few, so there are no tooltips or shortcuts.
@@ -66,5 +70,7 @@ For a hosting service, run `stet release --verify --target x86_64-linux-gnu` and
 - DATA is the folder that it saves in, which has to be on a disk that lasts. After the first start, set DATA_THERE=1, so that it won't start empty if that disk is missing. Back it up with `out/backup --from FOLDER --to NEW_FOLDER`, and never with cp.
 - ADMIN_EMAIL and ADMIN_PASSWORD add an admin. Use an address that's yours, since its mail can reset the password. If no admin can sign in, a new address adds another.
 - SMTP is the mail relay's HOST:PORT, and SMTP_LOGIN is user:password@HOST if it needs a login. MAIL_FROM is the sender's address, and SITE_URL is where a mail's links lead.
+
+Rulings now record a respelled term's earlier name. A release from before that won't start on data that has one, so take a backup before you upgrade from it.
 
 A release that ignores more marks than the last one won't start if two saved rulings now land on one word without permission. It changes nothing, and its log gives the book's id and the term's. In the earlier release, open /books/BOOK/terms/TERM, and rule again on whichever of the two has the rare mark. Choose other wording, or drop the mark and tick the pair.
