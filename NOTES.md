@@ -1,23 +1,24 @@
 # Notes
 
 ## Open questions
-- **Should a book's title, or a quoted sentence, be refused if it has only invisible marks?** Neither is. Only names are, both a term's and a person's.
+None.
 
 ## Rules that always hold
 
 ### Who may see and do what
 - **Someone who isn't on a book** sees nothing of it and can't change it, even if they edit other books.
 - **A translator** on a book reads its glossary, its rulings and everyone's queries. They ask in their own name, withdraw their own query until it's answered, and confirm rulings on their own queries.
-- **A book's editor** reads the same. Only they rule, allow a pair, look after the list of terms, and choose the translators.
+- **A book's editor** reads the same. Only they rule, allow a pair, list and accept near pairs, look after the list of terms, and choose the translators.
 - **An admin** says who is an editor, sees every book's title and editor, and can hand a book to another editor, or to themselves.
 - Only an admin shuts someone out or lets them back in: by disabling or enabling an account, or deleting a disabled invitation.
 - Nobody but its writer can read or change a private note, or tell that there is one.
 
 ### Rulings
-- Two terms in one book never share a word unless the editor has expressly allowed that pair. Three terms on one word are three pairs.
+- Two terms in one book never share a word, in any of their forms, unless the editor has expressly allowed that pair that word. Three terms on one word are three pairs. Accepting a near pair never allows it.
+- Every near pair is either on the editor's list, or was accepted by the book's editor with its present names and forms.
 - Vowel marks and stretching never make two renderings count as different words.
 - Respelling never carries a permission or a confirmation over to another name.
-- Comparing, searching and respelling never alter stored Arabic. A proposal and a ruling are kept exactly as they were typed.
+- Comparing, searching and respelling never alter stored Arabic. A proposal and every form of a ruling are kept exactly as they were typed.
 - A ruling is never edited or erased. It's replaced by the next one, and stays in the term's history.
 
 ### Confirmations
@@ -30,8 +31,15 @@
 - Comparison also ignores invisible characters such as direction marks, extra spaces, the wasla, Quranic annotation signs, a madda on any letter but alif, letter shapes pasted from a PDF, and a Persian keyboard's ک and ی.
 - The shadda is an optional mark, so عِلْم and عَلَّمَ are one word.
 - A missing hamza, ة for ه, ى for ي and the article ال each make another word, so أمة and امة are two, and so are دولة and الدولة. So do the madda of آ (سمآء and سماء), punctuation, a hamza typed after ى, and the ھ that some PDFs give for ه.
-- A pair stays allowed while the two terms keep their names and stay on that word. If they part and meet again, on any word, the editor is asked again.
-- A new vowel mark, or new guidance, is a change of ruling, so the queries go back.
+- A ruling's forms are its wording and up to five extra forms, which are typed one to a line, and each have a wording's limits. Blank lines are left out. A sixth, or an exact repeat within the ruling, is refused. A proposal is one wording, and is compared with every form.
+- Wherever a ruling is shown, so are its forms, in order. The download's last column has the extra ones, one to a line. A warning names only the forms that it's about.
+- A pair stays allowed a word while the two terms keep their names and both keep that word, in any form. For a further word, or one on which they part and meet again, the editor is asked again.
+- A new vowel mark, new guidance, or adding, dropping or reordering forms, is a change of ruling, so the queries go back.
+- A returned query lists as dropped each extra form that the term has had since its asker last confirmed it, or was answered, unless that exact spelling is still among its forms.
+- Near words need no tick and stop nothing. They bring a milder warning as someone types a proposal or a ruling, and on a waiting query, even between terms that also share a word.
+- Two terms that have near forms, and share no word, are a near pair. Accepting one takes it off the editor's list, adds no ruling and sends nothing back.
+- An accepted pair's exact spellings bring no near warning between those two terms. The whole team sees it named on both terms' screens, where the editor can take it back.
+- An acceptance ends for good when either term takes another name, or its forms change at all, even in their order. Accepting from a screen older than such a change is refused. New guidance, a name's capitals or spacing, or a new editor does neither.
 - A new editor doesn't inherit the notes. Their writer can't read them either, unless the book is handed back.
 - The editor can't dismiss a query, and there's no limit on asking. One that was sent in error waits until it's withdrawn or ruled on, even if its asker has left.
 - Anyone can create an account, and sees no book until its editor adds them. Editors see every account's address, and can invite translators, or delete a translator's invitation that isn't disabled.
@@ -40,13 +48,13 @@
 - A translator who is taken off a book leaves their queries behind, and has them again if they're added back.
 - A translator who is made the book's editor still confirms their own earlier queries, in a "To confirm" tray of their own. They keep their place on the team for when the book is handed on, or they're demoted.
 - Terms that differ only in capitals, spacing or invisible marks are one term. A second sense needs its own name, such as "state (condition)".
-- A name that has only spaces and invisible marks is refused as a blank one is. One that's already saved stays, and such a term can be respelled.
+- A name, a title or a quoted sentence that has only spaces and invisible marks is refused as a blank one is. One that's already saved stays. Such a term can be respelled, and such a book's author changed.
 - A box of the ruling form follows the ruling in force until the editor types something else in it, or picks a proposal. If the ruling changes after that, their next save is stopped with a warning.
 - Wording needs at least one Arabic letter. Repeating a ruling exactly is refused.
-- Respelling a term that has a ruling is a new ruling, with the same wording and guidance. Each term that shares its word needs a fresh tick, or nothing is saved. The editor is first told whose queries will go back, and the history then shows the earlier name.
+- Respelling a term that has a ruling is a new ruling, with the same forms and guidance. Each term that shares a word with it needs a fresh tick, or nothing is saved. The editor is first told whose queries will go back, and the history then shows the earlier name.
 - A respelling sends every answered query back, saying what the term was respelled from, along with any wording that it already had to correct. A waiting query stays waiting.
 - A query names each of the term's other names since its asker last confirmed it, or was answered. It keeps the editor's reply through a respelling, though not through any other new ruling.
-- A tick is for two names. If either term takes another before the editor saves, it's cleared, and doesn't count from an old screen.
+- A tick is for two names, and the words that its warning showed. If any of those changes before the editor saves, it's cleared. From an old screen, it counts for no other name or word.
 - Changing only a name's capitals, spacing or invisible marks adds no ruling and sends nothing back. Nor does respelling a term with no ruling. Terms that an earlier release respelled stay as they are.
 - The editor can remove a term that has no ruling and no query.
 - A ruling answers every query that's waiting on its term, and is refused if one has come in that the editor hasn't seen.
@@ -54,5 +62,5 @@
 - A first ruling needs confirming too, and each query is confirmed separately.
 - A proposal that clashes is flagged, and can still be sent. Proposals aren't compared with one another.
 - The editor's desk and the glossary don't wait for a confirmation from someone who has left the book. They do wait for someone who is only disabled.
-- Searching the glossary or the notes finds all or part of a ruling's wording, ignoring whatever comparison does. In other text it ignores only capitals, accents and vowel marks.
+- Searching the glossary or the notes finds all or part of any form, ignoring whatever comparison does, and a form that as a whole is near the search. In other text it ignores only capitals, accents and vowel marks.
 - The downloaded glossary has only the terms with a ruling. Saving a blank note erases it.
