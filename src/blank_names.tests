@@ -1,6 +1,7 @@
-// Names that have nothing but spaces and invisible marks.
+// Names, titles and sentences that have nothing but spaces and invisible marks.
 import test_tabs { css }
 import server/scenarios
+import ./books
 import ./cast { Cast }
 import ./glossary
 import ./main { play }
@@ -83,6 +84,35 @@ test "a person's name that doesn't show is refused as a blank one is" {
       tab.type(css("[name=name]"), blank)
       tab.press("enter")
       expect tab.texts(css(".field-error")) == ["Enter a name of up to 100 characters."]
+    }
+  })
+}
+
+test "a title that doesn't show is refused as a blank one is" {
+  is_new = each(false, true)
+  play(() => {
+    desk = Cast()
+    tab = desk.hala.open_tab(if is_new { "/" } else { "/books/{desk.book}/team" })
+    if is_new { tab.click("New book") }
+    for blank in blanks {
+      tab.type("Title", blank)
+      tab.press("enter")
+      expect tab.texts(css(".field-error")) == ["Enter a title of up to 160 characters."]
+      expect desk.hala.send(Server.books.mine()).map(it => it.details.title) == ["The Long Nation"]
+    }
+  })
+}
+
+test "a sentence that doesn't show is refused as a blank one is" {
+  play(() => {
+    desk = Cast()
+    tab = desk.rami.open_tab("/books/{desk.book}/ask?term=state")
+    tab.type("Your proposal", "دولة")
+    for blank in blanks {
+      tab.type("The sentence", blank)
+      tab.click("Send to the editor")
+      expect tab.texts(css(".field-error")) == ["Quote the sentence, in up to 2,000 characters."]
+      expect desk.rami.send(Server.glossary.list(desk.book)).is_empty()
     }
   })
 }

@@ -2,6 +2,7 @@
 // without a new ruling.
 import calls { Seen }
 import server/backend { Tx, User }
+import ../share/blanks { looks_blank }
 import ./access
 import ./cards { Footing }
 import ./glossary
@@ -19,9 +20,11 @@ export mutation ask(
   name: NewName,
   question: Question,
 ) -> Text {
-  // A translator's query is never refused, even if its proposal clashes.
+  // A translator's query is never refused if its sentence shows, even if its proposal clashes.
   claim succeeds
-    == (access.has_seat(old db, user, book_id) and not access.edits(old db, user, book_id))
+    == (access.has_seat(old db, user, book_id)
+      and not access.edits(old db, user, book_id)
+      and not looks_blank(question.sentence))
 
   // It adds one query, in their name, with the proposal and all the rest as they were typed.
   claim if succeeds {
@@ -36,6 +39,12 @@ export mutation ask(
   }
 
   translator = access.translator(db, user, book_id)
+
+  // `Sentence` can't refuse this, since an earlier release may have saved one.
+  if looks_blank(question.sentence) {
+    fail calls.invalid("Quote the sentence, in up to 2,000 characters.", field: "sentence")
+  }
+
   term_id = glossary.find_or_add(edit db, edit tx, translator, name)
   first_ruling = translator.term(db, term_id).ruling_number() + 1
   asked = Query { term_id, asker_id: translator.id, question, asked_at: tx.now, first_ruling }

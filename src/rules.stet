@@ -17,6 +17,15 @@ pub fn new_names_show(before: State, after: State) -> Bool {
     and after.names.all_new_values(before.names, name => name, name => not looks_blank(name))
 }
 
+pub fn new_titles_and_sentences_show(before: State, after: State) -> Bool {
+  after.books.all_new_values(before.books, row => row.title, title => not looks_blank(title))
+    and after.queries.all_new_values(
+      before.queries,
+      row => row.question.sentence,
+      sentence => not looks_blank(sentence),
+    )
+}
+
 pub fn books_are_kept_by_their_editors(before: State, after: State, tx: Tx) -> Bool {
   after.books.all_changes(before.books, (_, old_book, new_book) => {
     changed = new_book else return false

@@ -122,6 +122,12 @@ pub State is saved_state.Stored {
     )
     proved require kept_visible
 
+    kept_legible = tx.keeps_rule(
+      "no new title or quoted sentence looks blank",
+      rules.new_titles_and_sentences_show(before, after),
+    )
+    proved require kept_legible
+
     kept_books = tx.keeps_rule(
       "only its editor opens or retitles a book, and only an admin hands it over",
       rules.books_are_kept_by_their_editors(before, after, tx),

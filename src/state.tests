@@ -81,6 +81,25 @@ test "no term or person is given a name that looks blank, but one that's saved c
   ]))
 }
 
+test "no new title or sentence looks blank, but one that's saved can stay" {
+  untitled = Book { ..halas_book, title: "\u{200F}" }
+  unquoted = Query {
+    ..waiting,
+    question: query.Question { ..waiting.question, sentence: "\u{200F}" },
+  }
+
+  expect not is_allowed("hala", db => db.books.put(each("book", "new"), untitled))
+  expect not is_allowed("rami", db => put_query(edit db, "new", unquoted))
+
+  var before = sample()
+  before.books.put("book", untitled)
+  put_query(edit before, "waiting", unquoted)
+  expect is_allowed_as("hala", :editor, before: before, db => {
+    db.books.put("book", Book { ..untitled, author: "E. M. Hart" })
+    put_query(edit db, "waiting", Query { ..unquoted, first_ruling: 2 })
+  })
+}
+
 test "only an editor opens a book, and in their own name" {
   expect is_allowed("hala", db => db.books.put("new", halas_book))
   expect not is_allowed("omar", db => db.books.put("new", halas_book))
