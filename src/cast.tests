@@ -10,7 +10,7 @@ import ./notes
 import ./people { id_of, invited }
 import ./queries
 import ./query { Question, Status }
-import ./ruling { Decision }
+import ./ruling { Decision, Tick }
 import ./team
 import ./term { Name, NoteText, Remark, Wording }
 import ./terms { Dossier }
@@ -48,6 +48,9 @@ pub fn Cast.dossier(self, name: Name) -> Dossier {
   @hala.send(Server.terms.one(@book, @term_id(name)))
 }
 
+// Ticks each of the terms for all of these forms.
+fn ticks(names: [Name], forms: List<Text>) -> List<Tick> { names.map(name => Tick { name, forms }) }
+
 // The call that would rule on the term as it stands now. `allowed` has other terms' names.
 pub fn Cast.ruling(
   self,
@@ -56,7 +59,7 @@ pub fn Cast.ruling(
   allowed: List<Name> = [],
   guidance: Remark = "",
 ) -> ExportCall<()> {
-  decision = Decision { wording, guidance, allowed: allowed.map(it => Text(it)) }
+  decision = Decision { wording, guidance, allowed: ticks(allowed, [Text(wording)]) }
   Server.terms.rule(@book, Seen.of(@dossier(name).matter), decision)
 }
 
@@ -77,13 +80,13 @@ pub fn Cast.respelling(
   new_name: Name,
   allowed: List<Name> = [],
 ) -> ExportCall<Name> {
-  Dossier { matter, stakes, .. } = @dossier(name)
+  Dossier { matter, stakes, rulings, .. } = @dossier(name)
   Server.glossary.respell(
     @book,
     matter.id,
     Seen.of(stakes),
     Edit.of(name, new_name),
-    allowed.map(it => Text(it)),
+    ticks(allowed, [rulings.first()?.wording else ""]),
   )
 }
 

@@ -162,3 +162,17 @@ test "a tick is cleared if either of its terms takes another name" {
     expect tab.is_checked("Let {pair} share it") == stays
   })
 }
+
+test "a tick is cleared if the pair meets on another word" {
+  play(() => {
+    desk = Cast()
+    desk.rule("science", "عِلْم")
+    tab = desk.hala.open_tab(desk.term_path("flag"))
+    tab.type("Arabic wording", "عَلَم")
+    tab.click("Let “flag” and “science” share it")
+    desk.rule("science", "راية")
+    tab.type("Arabic wording", "راية")
+    expect tab.texts(css(".clash p")) == ["“science” is already راية"]
+    expect not tab.is_checked("Let “flag” and “science” share it")
+  })
+}

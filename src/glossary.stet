@@ -7,7 +7,7 @@ import ../share/term_names
 import ./access { Member }
 import ./desk
 import ./respelling { Stakes }
-import ./ruling
+import ./ruling { Tick }
 import ./sharing
 import ./state { Key, State }
 import ./term { Name, NewName, Term }
@@ -96,7 +96,7 @@ export mutation respell(
   term_id: Text,
   seen: Seen<Stakes>,
   change: Edit<Name>,
-  allowed: List<Text>,
+  allowed: List<Tick>,
 ) -> Name {
   spec key = (book_id, term_id)
 
@@ -117,7 +117,8 @@ export mutation respell(
     if succeeds
         and needs_new_ruling(old db, key, result)
         and sharing.are_on_one_word(old db, book_id, term_id, other_id) {
-      sharing.has_tick(old db, book_id, other_id, allowed)
+      sharing.in_force(old db, book_id, term_id) is some(given)
+        and sharing.has_tick(old db, book_id, other_id, arabic.bare(given.wording), allowed)
     }
   }
 

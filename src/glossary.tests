@@ -1,6 +1,7 @@
 import server/scenarios
 import ./cast { Cast }
 import ./main { play }
+import ./terms
 
 test "a term is listed once, whatever its capitals and spaces" with scenarios {
   play(() => {
@@ -58,5 +59,22 @@ test "a tick from an old screen doesn't count for the other term's new name" wit
     late = desk.ruling("flag", "عَلَم", allowed: ["science"])
     desk.respell("science", "knowledge")
     expect desk.hala.send(late) fails e and e.message.contains("“knowledge” already has this word")
+  })
+}
+
+test "a tick doesn't count for a word that its warning didn't show" with scenarios {
+  play(() => {
+    desk = Cast()
+    desk.rule("science", "عِلْم")
+    seen = Seen.of(desk.dossier("flag").matter)
+    late = ruling.Decision {
+      wording: "راية",
+      guidance: "",
+      allowed: [Tick { name: "science", forms: ["عِلْم"] }],
+    }
+
+    desk.rule("science", "راية")
+    expect desk.hala.send(Server.terms.rule(desk.book, seen, late)) fails e
+      and e.message.contains("“science” already has this word")
   })
 }

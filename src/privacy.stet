@@ -12,6 +12,7 @@ import ./notes
 import ./queries
 import ./query { Question }
 import ./respelling { Stakes }
+import ./ruling { Tick }
 import ./state { State }
 import ./team
 import ./term { Name, NewName, Note, NoteText, Remark }
@@ -20,7 +21,7 @@ import ./terms
 pub type Call =
   | read_note(term_id: Text)
   | save_note(term_id: Text, change: Edit<NoteText>)
-  | respell(term_id: Text, seen: Seen<Stakes>, change: Edit<Name>, allowed: List<Text>)
+  | respell(term_id: Text, seen: Seen<Stakes>, change: Edit<Name>, allowed: List<Tick>)
   | remove(term_id: Text, name: Seen<Text>)
   | uphold(seen: Seen<Footing>, reply: Remark)
   | refile(seen: Seen<Footing>, name: NewName)

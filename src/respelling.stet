@@ -1,9 +1,10 @@
 // Giving another name to a term that has a ruling, which counts as a new ruling.
 import calls
 import server/store
+import ../share/arabic
 import ./access { Member }
 import ./query { Query }
-import ./ruling
+import ./ruling { Tick }
 import ./state { Key, QueryIndexes, State }
 import ./term { NewName, Ruling, Term }
 
@@ -23,13 +24,14 @@ pub fn rule_again(
   editor: Member,
   term_id: Str,
   name: NewName,
-  allowed: [Text],
+  allowed: [Tick],
   now: Moment,
 ) {
   saved = editor.term(db, term_id)
   current = saved.ruling() else panic("the term has a ruling")
   shares_with = ruling.rivals(db, editor.book_id, term_id, current.wording)
-  if ruling.unticked(db, editor.book_id, shares_with, allowed).first() is some(id) {
+  if ruling.unticked(db, editor.book_id, shares_with, arabic.bare(current.wording), allowed).first()
+      is some(id) {
     fail calls.invalid(
       "“{editor.term(db, id).name}” has the same word. Allow the pair, or keep the term's name."
     )

@@ -6,9 +6,11 @@ import ./sharing
 import ./state { State }
 import ./term { Remark, Ruling, Term, Wording }
 
-// `allowed` has the terms that the editor has ticked, to let this one share their word. They go by
-// name, so that a tick doesn't count for a term that has been respelled since.
-pub data Decision { wording: Wording, guidance: Remark, allowed: List<Text> }
+// The editor's leave to share words with another term. It has that term as the warning showed it,
+// so it doesn't count for a name or a word that the term has taken since.
+pub data Tick { name: Text, forms: List<Text> }
+
+pub data Decision { wording: Wording, guidance: Remark, allowed: List<Tick> }
 
 // The ids of the book's other terms that are ruled to have the same word as `wording`.
 pub fn rivals(db: State, book_id: Str, term_id: Str, wording: Str) -> List<Text> {
@@ -47,7 +49,7 @@ pub fn give(
   // No pair is recorded as allowed unless the editor ticked it now, or had allowed it already.
   claim every id: Text {
     if succeeds and sharing.records_pair(db, book_id, term_id, id) {
-      sharing.has_tick(old db, book_id, id, decision.allowed)
+      sharing.has_tick(old db, book_id, id, arabic.bare(decision.wording), decision.allowed)
         or sharing.share_by_permission(old db, book_id, term_id, id)
     }
   }
@@ -64,7 +66,7 @@ pub fn give(
   }
 
   shares_with = rivals(db, book_id, term_id, decision.wording)
-  refused = unticked(db, book_id, shares_with, decision.allowed)
+  refused = unticked(db, book_id, shares_with, arabic.bare(decision.wording), decision.allowed)
     .first_where(id => not db.share_by_permission(book_id, term_id, id))
 
   if refused is some(id) { fail clash(db, book_id, id) }
@@ -74,12 +76,20 @@ pub fn give(
   db.terms.put((book_id, term_id), ruled)
 }
 
-pub fn unticked(db: State, book_id: Str, rival_ids: [Text], allowed: [Text]) -> List<Text> {
+pub fn unticked(
+  db: State,
+  book_id: Str,
+  rival_ids: [Text],
+  word: Str,
+  allowed: [Tick],
+) -> List<Text> {
   claim every id: Text {
-    result.has(id) == (rival_ids.has(id) and not sharing.has_tick(db, book_id, id, allowed))
+    result.has(id) == (rival_ids.has(id) and not sharing.has_tick(db, book_id, id, word, allowed))
   }
 
-  ticked = allowed.map(name => term_names.key(name))
+  ticked = allowed
+    .filter(it => it.forms.any(form => arabic.bare(form) == word))
+    .map(it => term_names.key(it.name))
   rival_ids.filter(id => not ticked.has(term_names.key(name_of(db, book_id, id))))
 }
 

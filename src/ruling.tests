@@ -13,7 +13,12 @@ fn is_given(
   allowed: List<Text> = [],
   book_id: Str = "book",
 ) -> Bool {
-  decision = Decision { wording, guidance: "", allowed }
+  decision = Decision {
+    wording,
+    guidance: "",
+    allowed: allowed.map(name => Tick { name, forms: [Text(wording)] }),
+  }
+
   give(edit db, book_id, id, decision, "hala", Moment.epoch()) catch _ { return false }
   true
 }

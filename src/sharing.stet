@@ -3,7 +3,7 @@
 // so a slip in one of those can't change the rule along with the code.
 import ../share/arabic
 import ../share/term_names
-import ./ruling { Decision }
+import ./ruling { Decision, Tick }
 import ./state { State }
 import ./term { Ruling }
 
@@ -40,16 +40,18 @@ pub spec fn share_by_permission(db: State, book_id: Str, first_id: Str, second_i
   are_on_one_word(db, book_id, first_id, second_id) and is_allowed(db, book_id, first_id, second_id)
 }
 
-// Whether one of the ticks is for the name that the term has now.
-pub spec fn has_tick(db: State, book_id: Str, term_id: Str, ticks: [Text]) -> Bool {
-  db.terms.row((book_id, term_id)) is some(saved)
-    and any name in ticks { term_names.key(name) == term_names.key(saved.name) }
+// Whether one of the ticks is for the name that the term has now, and showed `word`.
+pub spec fn has_tick(db: State, book_id: Str, term_id: Str, word: Str, ticks: [Tick]) -> Bool {
+  db.terms.row((book_id, term_id)) is some(saved) and any tick in ticks {
+    term_names.key(tick.name) == term_names.key(saved.name)
+      and any form in tick.forms { arabic.bare(form) == word }
+  }
 }
 
 pub spec fn ticks_every_pair(db: State, book_id: Str, term_id: Str, decision: Decision) -> Bool {
   every other_id: Text {
     if other_id != term_id and in_force(db, book_id, other_id) is some(other) {
-      has_tick(db, book_id, other_id, decision.allowed)
+      has_tick(db, book_id, other_id, arabic.bare(decision.wording), decision.allowed)
         or are_two_words(other.wording, decision.wording)
     }
   }

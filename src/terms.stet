@@ -1,6 +1,7 @@
 // One term, and the editor's rulings on it.
 import calls { Seen }
 import server/backend { Tx, User }
+import ../share/arabic
 import ./access { Member }
 import ./account
 import ./cards { Card }
@@ -115,7 +116,7 @@ export mutation rule(
   // A pair is recorded only if the page sent its tick, or it shared its word by permission already.
   claim every other_id: Text {
     if succeeds and sharing.records_pair(db, book_id, term_id, other_id) {
-      sharing.has_tick(old db, book_id, other_id, decision.allowed)
+      sharing.has_tick(old db, book_id, other_id, arabic.bare(decision.wording), decision.allowed)
         or sharing.share_by_permission(old db, book_id, term_id, other_id)
     }
   }

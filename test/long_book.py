@@ -77,6 +77,10 @@ def fill(editor, translator, book):
             editor.call("terms/rule", book_id=book, seen=matter, decision=decision)
 
 
+def ticks(names, forms):
+    return [{"name": name, "forms": forms} for name in names]
+
+
 def crowd_one_word(editor, translator, book, names):
     """Gives all the names one word, and the last one 500 answered queries and 2,500 that wait."""
     question = {"sentence": "word " * 400, "place": "", "proposal": "علم", "comment": ""}
@@ -85,7 +89,7 @@ def crowd_one_word(editor, translator, book, names):
     for name in names:
         term = editor.call("glossary/add", book_id=book, name=name)
         matter = editor.call("terms/one", book_id=book, term_id=term)["matter"]
-        decision = {"wording": "عَلَم", "guidance": "", "allowed": names}
+        decision = {"wording": "عَلَم", "guidance": "", "allowed": ticks(names, ["علم"])}
         editor.call("terms/rule", book_id=book, seen=matter, decision=decision)
     for _ in range(2500):
         translator.call("queries/ask", book_id=book, name=names[-1], question=question)
@@ -116,7 +120,7 @@ with server():
 
     names = [f"sense {number}".ljust(80, "s") for number in range(100)]
     term = crowd_one_word(hala, rami, book, names)
-    timed(hala, "glossary/respell", book_id=book, term_id=term, allowed=names,
+    timed(hala, "glossary/respell", book_id=book, term_id=term, allowed=ticks(names, ["علم"]),
           seen={"ruling_number": 1, "answered": 500}, change={"was": names[-1], "now": "flag"})
     cards = timed(hala, "terms/one", book_id=book, term_id=term)["queries"]
     assert [card["status"] for card in cards] == ["returned"] * 500 + ["waiting"] * 2500

@@ -1,6 +1,7 @@
 // The form in which the editor rules on a term. It warns of a clash as they type.
 import calls
 import widgets/toasts
+import ../../share/arabic
 import ../../share/term_names
 import ../../src/cards { Card }
 import ../../src/glossary { Rival }
@@ -85,28 +86,36 @@ pub view RulingForm(book_id: Text, dossier: Dossier) {
 }
 
 // Each new pair has a box of its own, which is never ticked in advance. If either name changes,
-// that's another pair.
+// or the word does, it needs another tick.
 pub view Clashes(name: Str, rivals: [Rival]) {
   if not rivals.is_empty() {
     <ClashWarning>
       <strong>"This word is taken"</strong>
-      for rival in rivals {
+      for row, rival in rivals {
         <TakenBy rival={rival}/>
         <PairBox
           name={name}
-          other={rival.name}
-          key={(term_names.key(name), term_names.key(rival.name))}
+          other={rival}
+          row={row}
+          key={(term_names.key(name), term_names.key(rival.name), arabic.bare(rival.wording))}
         />
       }
     </ClashWarning>
   }
 }
 
-view PairBox(name: Str, other: Str) {
+// A tick sends back the other term's name and forms, as they're shown above the box.
+view PairBox(name: Str, other: Rival, row: Int) {
+  var is_ticked = false
+
   <label>
-    <input type="checkbox" name="allowed" value={other}/>
-    "Let “{name}” and “{other}” share it"
+    <input type="checkbox" checked={edit @is_ticked}/>
+    "Let “{name}” and “{other.name}” share it"
   </label>
+  if @is_ticked {
+    <input type="hidden" name="allowed[{row}].name" value={other.name}/>
+    <input type="hidden" name="allowed[{row}].forms" value={other.wording}/>
+  }
 }
 
 view Proposals(queries: [Card], on.pick: Text) {
