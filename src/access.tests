@@ -61,7 +61,7 @@ test "only staff can tell what a member's email address is" with scenarios {
     ]
 
     expect replies.all(it => it.status() == 403)
-    _ = bo.send(Server.terms.rivals(book, "ann@example.com", "ann@example.com"))
+    _ = bo.send(Server.terms.rivals(book, "ann@example.com", ["ann@example.com"]))
   })
 }
 
@@ -117,7 +117,7 @@ fn use_each_route(desk: Cast, name: Str) {
   desk.rule(science, "عِلْم", guidance: "{name}'s guidance")
   _ = hala.send(desk.noting(science, "{name}'s note"))
   desk.confirm(rami, science)
-  _ = rami.send(Server.terms.rivals(book, "flag", "علم"))
+  _ = rami.send(Server.terms.rivals(book, "flag", ["علم"]))
 
   desk.rule("{name}'s stat", "دولة")
   desk.respell("{name}'s stat", "{name}'s state")

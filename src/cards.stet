@@ -57,8 +57,7 @@ pub fn card(db: State, member: Member, id: Str, asked: Query) -> Card {
 
 // The terms whose word the proposal lands on, apart from those that are allowed to share it.
 pub fn clashes(db: State, member: Member, asked: Query) -> List<Rival> {
-  glossary.rivals_of(db, member, asked.term_id, asked.question.proposal)
-    .filter(it => not it.is_allowed)
+  glossary.clashes_of(db, member, asked.term_id, [Text(asked.question.proposal)])
 }
 
 fn answer(asked: Query, about: Term) -> Answer? {

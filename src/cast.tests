@@ -58,8 +58,15 @@ pub fn Cast.ruling(
   wording: Wording,
   allowed: List<Name> = [],
   guidance: Remark = "",
+  extra: List<Text> = [],
 ) -> ExportCall<()> {
-  decision = Decision { wording, guidance, allowed: ticks(allowed, [Text(wording)]) }
+  decision = Decision {
+    wording,
+    extra_forms: extra.join("\n"),
+    guidance,
+    allowed: ticks(allowed, [Text(wording)] + extra),
+  }
+
   Server.terms.rule(@book, Seen.of(@dossier(name).matter), decision)
 }
 
@@ -69,8 +76,9 @@ pub fn Cast.rule(
   wording: Wording,
   allowed: List<Name> = [],
   guidance: Remark = "",
+  extra: List<Text> = [],
 ) {
-  @hala.send(@ruling(name, wording, allowed, guidance))
+  @hala.send(@ruling(name, wording, allowed, guidance, extra))
 }
 
 // The call that would respell the term as it stands now.
@@ -86,7 +94,7 @@ pub fn Cast.respelling(
     matter.id,
     Seen.of(stakes),
     Edit.of(name, new_name),
-    ticks(allowed, [rulings.first()?.wording else ""]),
+    ticks(allowed, rulings.first_items(1).flat_map(it => [it.wording] + it.extra_forms)),
   )
 }
 

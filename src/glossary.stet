@@ -27,8 +27,8 @@ pub data Entry {
 
 pub Entry is fields.Fields
 
-// A term that's ruled to have the same word as some other wording.
-pub data Rival { key id: Text, name: Text, wording: Text, is_allowed: Bool }
+// A term that some other wording lands on, with just those of its forms that it lands on.
+pub data Rival { key id: Text, name: Text, forms: List<Text> }
 
 export query list(user: User, db: State, book_id: Text) -> List<Entry> {
   member = access.member(db, user, book_id)
@@ -43,7 +43,7 @@ fn entry(db: State, member: Member, id: Str, saved: Term) -> Entry {
     wording,
     word: arabic.bare(wording),
     guidance: saved.ruling()?.guidance else "",
-    shares_with: rivals_of(db, member, id, wording).map(it => it.name).join(", "),
+    shares_with: rivals_on(db, member, id, saved.words()).map(it => it.name).join(", "),
     standing: standing_of(db, member, id, saved),
   }
 }
@@ -55,16 +55,26 @@ fn standing_of(db: State, member: Member, id: Str, saved: Term) -> Standing {
   if saved.ruling_number() > 0 { :settled } else { :no_ruling }
 }
 
-pub fn rivals_of(db: State, member: Member, term_id: Str, wording: Str) -> List<Rival> {
-  ruling.rivals(db, member.book_id, term_id, wording).map(id => {
+// The book's other terms that have any of these words, oldest first.
+pub fn rivals_on(db: State, member: Member, term_id: Str, words: [Text]) -> List<Rival> {
+  var ids = words.flat_map(word => db.terms_on(member.book_id, word)).sorted()
+  ids.dedup()
+  ids.filter(id => id != term_id).map(id => {
     rival = member.term(db, id)
     Rival {
       id,
       name: rival.name,
-      wording: rival.ruling()?.wording else panic("a rival has a ruling"),
-      is_allowed: db.share_by_permission(member.book_id, term_id, id),
+      forms: rival.spellings().filter(it => words.has(arabic.bare(it))),
     }
   })
+}
+
+// The terms that `wordings` would land on without permission. A word that the term has already is
+// left out, since `State.invariants` holds that it's only shared by permission.
+pub fn clashes_of(db: State, member: Member, term_id: Str, wordings: [Text]) -> List<Rival> {
+  own_words = db.terms.get(member.key(term_id))?.words() else []
+  words = wordings.map(it => arabic.bare(it)).filter(word => not own_words.has(word))
+  rivals_on(db, member, term_id, words)
 }
 
 // For a term that the editor wants to settle before anyone asks.
@@ -100,7 +110,7 @@ export mutation respell(
 ) -> Name {
   spec key = (book_id, term_id)
 
-  // Another name adds one ruling, which has the same wording and guidance, and the earlier name.
+  // Another name adds one ruling, which has the same forms and guidance, and the earlier name.
   claim if succeeds and needs_new_ruling(old db, key, result) {
     (old db).terms.row(key) is some(was)
       and db.terms.row(key) is some(now)
@@ -108,17 +118,19 @@ export mutation respell(
       and was.rulings.last() is some(previous)
       and now.rulings.last() is some(given)
       and given.wording == previous.wording
+      and given.extra_forms.map(it => it.spelling) == previous.extra_forms.map(it => it.spelling)
       and given.guidance == previous.guidance
       and given.respelled_from == was.name
   }
 
-  // Each term that shares its word was ticked in this call, whatever had been allowed before.
+  // Each term that shares a word was ticked for it in this call, whatever had been allowed before.
   claim every other_id: Text {
-    if succeeds
-        and needs_new_ruling(old db, key, result)
-        and sharing.are_on_one_word(old db, book_id, term_id, other_id) {
-      sharing.in_force(old db, book_id, term_id) is some(given)
-        and sharing.has_tick(old db, book_id, other_id, arabic.bare(given.wording), allowed)
+    every word: Text {
+      if succeeds
+          and needs_new_ruling(old db, key, result)
+          and sharing.share(old db, book_id, term_id, other_id, word) {
+        sharing.has_tick(old db, book_id, other_id, word, allowed)
+      }
     }
   }
 

@@ -25,7 +25,7 @@ export query list(user: User, db: State, book_id: Text) -> List<ListedNote> {
       term_id,
       term: about.name,
       wording: about.ruling()?.wording else "",
-      word: about.word() else "",
+      word: about.words().join("\n"),
       text,
       saved_at,
     }

@@ -92,7 +92,10 @@ test "nobody else can tell that the editor has a note" with scenarios {
 
     expect try_editors_work(desk, rami) == [403; 6]
     expect try_editors_work(desk, admin) == [404; 6]
-    for name in noted { _ = rami.send(Server.terms.rivals(desk.book, name, "ولاية")) }
+    for name in noted {
+      _ = rami.send(Server.terms.rivals(desk.book, name, ["ولاية"]))
+    }
+
     desk.rule("state", "دولة")
     desk.confirm(rami, "state")
     desk.ask(rami, "state", "حكومة")
@@ -119,7 +122,10 @@ test "the book's next editor can't tell that the last one had a note" with scena
 
     admin.send(Server.handover.give(Seen.of(admin.send(Server.handover.list())[0]), omar_id))
     expect try_editors_work(Cast { ..desk, hala: omar }, omar).all(it => it is 200 | 204)
-    for name in noted { _ = omar.send(Server.terms.rivals(desk.book, name, "حالة")) }
+    for name in noted {
+      _ = omar.send(Server.terms.rivals(desk.book, name, ["حالة"]))
+    }
+
     for entry in omar.send(Server.glossary.list(desk.book)) {
       _ = omar.send(Server.notes.text_of(desk.book, entry.id))
     }

@@ -86,7 +86,7 @@ pub type Read =
   | tray(tray: desk.Tray?, page: Int)
   | glossary
   | dossier(term_id: Text)
-  | rivals(name: Text, wording: Text)
+  | rivals(name: Text, wordings: List<Text>)
 
 type Answer =
   | shelf(List<books.Summary>)
@@ -107,7 +107,7 @@ fn answer_to(db: State, user: User, book_id: Text, asked: Read) -> Answer {
     :tray(tray, page) => :tray(desk.open(user, db, book_id, tray, page))
     :glossary => :glossary(glossary.list(user, db, book_id))
     :dossier(term_id) => :dossier(terms.one(user, db, book_id, term_id))
-    :rivals(name, wording) => :rivals(terms.rivals(user, db, book_id, name, wording))
+    :rivals(name, wordings) => :rivals(terms.rivals(user, db, book_id, name, wordings))
   } catch e {
     match e {
       CallError(why) => :refused(why)

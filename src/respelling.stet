@@ -6,7 +6,7 @@ import ./access { Member }
 import ./query { Query }
 import ./ruling { Tick }
 import ./state { Key, QueryIndexes, State }
-import ./term { NewName, Ruling, Term }
+import ./term { Form, NewName, Ruling, Term, Wording }
 
 // What the editor is told before they save: the ruling that's given again, and how many queries go
 // back. An answered query stays with its term, so counting them is enough to notice another.
@@ -29,17 +29,12 @@ pub fn rule_again(
 ) {
   saved = editor.term(db, term_id)
   current = saved.ruling() else panic("the term has a ruling")
-  shares_with = ruling.rivals(db, editor.book_id, term_id, current.wording)
-  if ruling.unticked(db, editor.book_id, shares_with, arabic.bare(current.wording), allowed).first()
-      is some(id) {
-    fail calls.invalid(
-      "“{editor.term(db, id).name}” has the same word. Allow the pair, or keep the term's name."
-    )
-  }
-
   renewed = Ruling {
     ..current,
-    shares_with,
+    shares_with: ticked_afresh(db, editor, term_id, current.wording, allowed).shares_with,
+    extra_forms: current.extra_forms.map(
+      it => ticked_afresh(db, editor, term_id, it.spelling, allowed)
+    ),
     editor_id: editor.id,
     given_at: now,
     respelled_from: saved.name,
@@ -49,6 +44,25 @@ pub fn rule_again(
   respelled.rulings.push(renewed)
   keep_waiting(edit db.queries, editor.key(term_id), respelled.ruling_number())
   db.terms.put(editor.key(term_id), respelled)
+}
+
+// Fails if another term has the word and isn't ticked for it, whatever was allowed before.
+fn ticked_afresh(
+  db: State,
+  editor: Member,
+  term_id: Str,
+  spelling: Wording,
+  allowed: [Tick],
+) -> Form {
+  shares_with = ruling.rivals(db, editor.book_id, term_id, spelling)
+  unticked = ruling.unticked(db, editor.book_id, shares_with, arabic.bare(spelling), allowed)
+  if unticked.first() is some(id) {
+    fail calls.invalid(
+      "“{editor.term(db, id).name}” has the same word. Allow the pair, or keep the term's name."
+    )
+  }
+
+  Form { spelling, shares_with }
 }
 
 type Queries = store.Table<Key, Query, store.InMemory, QueryIndexes>

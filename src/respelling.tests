@@ -52,7 +52,7 @@ test "capitals, spacing and invisible marks make no new ruling" {
     desk.respell("civil society", new_name)
     after = desk.dossier(new_name)
     expect after.matter.name == new_name and after.matter.ruling_number == 1
-    expect after.shares_with.map(it => it.is_allowed) == [true]
+    expect after.shares_with.map(it => it.name) == ["community"]
     expect desk.statuses(new_name) == [:confirmed]
   })
 }

@@ -87,9 +87,11 @@ pub fn new_names_are_new_rulings(before: State, after: State) -> Bool {
 pub fn shared_words_are_allowed(before: State, after: State) -> Bool {
   after.terms.all_changes(before.terms, ((book_id, id), old_term, new_term) => {
     if new_term?.rulings == old_term?.rulings { return true }
-    word = new_term?.word() else return true
-    after.terms_on(book_id, word)
-      .all(other => other == id or after.share_by_permission(book_id, id, other))
+    changed = new_term else return true
+    changed.words().all(word => {
+      after.terms_on(book_id, word)
+        .all(other => other == id or after.share_by_permission(book_id, id, other, word))
+    })
   })
 }
 

@@ -2,23 +2,49 @@
 import calls
 import ../share/arabic
 import ../share/term_names
+import ../share/typed_forms
 import ./sharing
 import ./state { State }
-import ./term { Remark, Ruling, Term, Wording }
+import ./term { Form, Remark, Ruling, Term, Wording, max_extra_forms }
 
 // The editor's leave to share words with another term. It has that term as the warning showed it,
 // so it doesn't count for a name or a word that the term has taken since.
 pub data Tick { name: Text, forms: List<Text> }
 
-pub data Decision { wording: Wording, guidance: Remark, allowed: List<Tick> }
+// `extra_forms` has one to a line.
+pub data Decision {
+  wording: Wording,
+  extra_forms: Text = "",
+  guidance: Remark,
+  allowed: List<Tick>,
+}
 
 // The ids of the book's other terms that are ruled to have the same word as `wording`.
 pub fn rivals(db: State, book_id: Str, term_id: Str, wording: Str) -> List<Text> {
   claim every id: Text {
-    result.has(id) == (id != term_id and sharing.is_on_word_of(db, book_id, id, wording))
+    result.has(id) == (id != term_id and sharing.has_word(db, book_id, id, arabic.bare(wording)))
   }
 
   db.terms_on(book_id, arabic.bare(wording)).filter(id => id != term_id)
+}
+
+pub spec fn has_the_forms_of(given: Ruling, decision: Decision) -> Bool {
+  lines = typed_forms.in_lines(decision.extra_forms)
+  given.wording == decision.wording
+    and given.extra_forms.size == lines.size
+    and every i, form in given.extra_forms { form.spelling == lines[i] }
+}
+
+pub spec fn is_in_order(db: State, book_id: Str, term_id: Str, decision: Decision) -> Bool {
+  lines = typed_forms.in_lines(decision.extra_forms)
+  lines.size <= 5
+    and sharing.ticks_every_pair(db, book_id, term_id, decision.wording, decision.allowed)
+    and every i, line in lines {
+      Wording.of(line) is not none
+        and line != decision.wording
+        and not lines[..i].has(line)
+        and sharing.ticks_every_pair(db, book_id, term_id, line, decision.allowed)
+    }
 }
 
 pub fn give(
@@ -29,9 +55,9 @@ pub fn give(
   editor_id: Str,
   now: Moment,
 ) {
-  // The spelling is saved as it was given.
+  // Each spelling is saved as it was given.
   claim if succeeds {
-    db.terms.row((book_id, term_id))?.ruling()?.wording == decision.wording
+    sharing.in_force(db, book_id, term_id) is some(given) and has_the_forms_of(given, decision)
   }
 
   // Every ruling has a new number, which is what sends the term's queries back.
@@ -39,18 +65,21 @@ pub fn give(
     db.ruling_number(book_id, term_id) is some(next) and next == number + 1
   }
 
-  // New wording is never refused once each of its pairs is ticked.
+  // New wording is never refused once its forms are valid, and each of their pairs is ticked.
   claim if (old db).terms.row((book_id, term_id)) is some(saved)
       and saved.ruling()?.wording != decision.wording
-      and sharing.ticks_every_pair(old db, book_id, term_id, decision) {
+      and is_in_order(old db, book_id, term_id, decision) {
     succeeds
   }
 
-  // No pair is recorded as allowed unless the editor ticked it now, or had allowed it already.
+  // No pair is recorded as allowed a word unless the editor ticked it for that word now, or had
+  // allowed it that word already.
   claim every id: Text {
-    if succeeds and sharing.records_pair(db, book_id, term_id, id) {
-      sharing.has_tick(old db, book_id, id, arabic.bare(decision.wording), decision.allowed)
-        or sharing.share_by_permission(old db, book_id, term_id, id)
+    every word: Text {
+      if succeeds and sharing.records_pair(db, book_id, term_id, id, word) {
+        sharing.has_tick(old db, book_id, id, word, decision.allowed)
+          or sharing.share_by_permission(old db, book_id, term_id, id, word)
+      }
     }
   }
 
@@ -59,21 +88,69 @@ pub fn give(
   claim if succeeds { sharing.new_rulings_record_their_pairs(old db, db) }
 
   var ruled = db.terms.get((book_id, term_id)) else fail calls.not_found()
+  Decision { wording, guidance, allowed, .. } = decision
+  extra_spellings = checked_extra_forms(decision)
   if ruled.ruling() is some(current)
-      and current.wording == decision.wording
-      and current.guidance == decision.guidance {
+      and current.wording == wording
+      and current.extra_forms.map(it => it.spelling) == extra_spellings
+      and current.guidance == guidance {
     fail calls.invalid("That's the ruling already.", field: "wording")
   }
 
-  shares_with = rivals(db, book_id, term_id, decision.wording)
-  refused = unticked(db, book_id, shares_with, arabic.bare(decision.wording), decision.allowed)
-    .first_where(id => not db.share_by_permission(book_id, term_id, id))
+  shares_with = permitted(db, book_id, term_id, wording, allowed, "wording").shares_with
+  extra_forms =
+    extra_spellings.map(it => permitted(db, book_id, term_id, it, allowed, "extra_forms"))
+  ruled.rulings.push(Ruling {
+    wording,
+    guidance,
+    shares_with,
+    editor_id,
+    given_at: now,
+    extra_forms,
+  })
 
-  if refused is some(id) { fail clash(db, book_id, id) }
-
-  Decision { wording, guidance, .. } = decision
-  ruled.rulings.push(Ruling { wording, guidance, shares_with, editor_id, given_at: now })
   db.terms.put((book_id, term_id), ruled)
+}
+
+fn checked_extra_forms(decision: Decision) -> List<Wording> {
+  lines = typed_forms.in_lines(decision.extra_forms)
+  if lines.size > max_extra_forms {
+    fail calls.invalid(
+      "A ruling can have up to {max_extra_forms} extra forms.",
+      field: "extra_forms",
+    )
+  }
+
+  for i, line in lines {
+    if line == decision.wording or lines[..i].has(line) {
+      fail calls.invalid("The ruling has the same form twice.", field: "extra_forms")
+    }
+  }
+
+  lines.map(
+    line => Wording.of(line) else fail calls.invalid(
+      "Enter Arabic wording on each line, of up to 120 characters.",
+      field: "extra_forms",
+    )
+  )
+}
+
+// Fails at `field` if another term has the word, unless that's ticked now or was allowed already.
+fn permitted(
+  db: State,
+  book_id: Str,
+  term_id: Str,
+  spelling: Wording,
+  allowed: [Tick],
+  field: Str,
+) -> Form {
+  word = arabic.bare(spelling)
+  shares_with = rivals(db, book_id, term_id, spelling)
+  refused = unticked(db, book_id, shares_with, word, allowed)
+    .first_where(id => not db.share_by_permission(book_id, term_id, id, word))
+
+  if refused is some(id) { fail clash(db, book_id, id, field) }
+  Form { spelling, shares_with }
 }
 
 pub fn unticked(
@@ -97,9 +174,9 @@ fn name_of(db: State, book_id: Str, rival_id: Str) -> Text {
   db.terms.get((book_id, rival_id))?.name else panic("the index has just found it")
 }
 
-fn clash(db: State, book_id: Str, rival_id: Str) -> calls.CallError {
+fn clash(db: State, book_id: Str, rival_id: Str, field: Str) -> calls.CallError {
   calls.invalid(
     "“{name_of(db, book_id, rival_id)}” already has this word. Allow the pair, or choose other wording.",
-    field: "wording",
+    field: field,
   )
 }

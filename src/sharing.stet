@@ -1,9 +1,9 @@
-// The rule about sharing a word, stated of all the saved wordings. Only proofs use this file. It
-// reads the rows by itself, and not through `Term.word`, the index or `State.share_by_permission`,
-// so a slip in one of those can't change the rule along with the code.
+// The rule about sharing a word, stated of all the saved forms. Only proofs use this file. It reads
+// the rows by itself, and not through `Term.words`, the index or `State.share_by_permission`, so a
+// slip in one of those can't change the rule along with the code.
 import ../share/arabic
 import ../share/term_names
-import ./ruling { Decision, Tick }
+import ./ruling { Tick }
 import ./state { State }
 import ./term { Ruling }
 
@@ -12,92 +12,126 @@ pub spec fn in_force(db: State, book_id: Str, term_id: Str) -> Ruling? {
 }
 
 // `returns` leaves out a comparison that runs out of memory, which a `proved require` has to do.
-spec fn are_two_words(first: Str, second: Str) -> Bool {
-  if arabic.bare(first) returns one and arabic.bare(second) returns other { one != other }
+spec fn is_another_word(spelling: Str, word: Str) -> Bool {
+  if arabic.bare(spelling) returns letters { letters != word }
 }
 
-pub spec fn is_on_word_of(db: State, book_id: Str, term_id: Str, wording: Str) -> Bool {
-  in_force(db, book_id, term_id) is some(given) and not are_two_words(wording, given.wording)
+pub spec fn spells(spelling: Str, word: Str) -> Bool { not is_another_word(spelling, word) }
+
+pub spec fn has_form(given: Ruling, spelling: Str) -> Bool {
+  given.wording == spelling or any form in given.extra_forms { form.spelling == spelling }
 }
 
-pub spec fn are_on_one_word(db: State, book_id: Str, first_id: Str, second_id: Str) -> Bool {
+pub spec fn has_word(db: State, book_id: Str, term_id: Str, word: Str) -> Bool {
+  in_force(db, book_id, term_id) is some(given)
+    and (spells(given.wording, word)
+      or any form in given.extra_forms { spells(form.spelling, word) })
+}
+
+pub spec fn share(db: State, book_id: Str, first_id: Str, second_id: Str, word: Str) -> Bool {
   first_id != second_id
-    and in_force(db, book_id, first_id) is some(first)
-    and in_force(db, book_id, second_id) is some(second)
-    and not are_two_words(first.wording, second.wording)
+    and has_word(db, book_id, first_id, word)
+    and has_word(db, book_id, second_id, word)
 }
 
-// Whether the term's ruling records that the editor let it share with the other.
-pub spec fn records_pair(db: State, book_id: Str, term_id: Str, other_id: Str) -> Bool {
-  in_force(db, book_id, term_id) is some(given) and given.shares_with.has(other_id)
+// Whether the term's ruling records that the editor let it share `word` with the other.
+pub spec fn records_pair(db: State, book_id: Str, term_id: Str, other_id: Str, word: Str) -> Bool {
+  in_force(db, book_id, term_id) is some(given)
+    and ((spells(given.wording, word) and given.shares_with.has(other_id))
+      or any form in given.extra_forms {
+        spells(form.spelling, word) and form.shares_with.has(other_id)
+      })
 }
 
-pub spec fn is_allowed(db: State, book_id: Str, first_id: Str, second_id: Str) -> Bool {
-  records_pair(db, book_id, first_id, second_id) or records_pair(db, book_id, second_id, first_id)
+pub spec fn is_allowed(db: State, book_id: Str, first_id: Str, second_id: Str, word: Str) -> Bool {
+  records_pair(db, book_id, first_id, second_id, word)
+    or records_pair(db, book_id, second_id, first_id, word)
 }
 
-pub spec fn share_by_permission(db: State, book_id: Str, first_id: Str, second_id: Str) -> Bool {
-  are_on_one_word(db, book_id, first_id, second_id) and is_allowed(db, book_id, first_id, second_id)
+pub spec fn share_by_permission(
+  db: State,
+  book_id: Str,
+  first_id: Str,
+  second_id: Str,
+  word: Str,
+) -> Bool {
+  share(db, book_id, first_id, second_id, word)
+    and is_allowed(db, book_id, first_id, second_id, word)
 }
 
 // Whether one of the ticks is for the name that the term has now, and showed `word`.
 pub spec fn has_tick(db: State, book_id: Str, term_id: Str, word: Str, ticks: [Tick]) -> Bool {
   db.terms.row((book_id, term_id)) is some(saved) and any tick in ticks {
     term_names.key(tick.name) == term_names.key(saved.name)
-      and any form in tick.forms { arabic.bare(form) == word }
+      and any form in tick.forms { spells(form, word) }
   }
 }
 
-pub spec fn ticks_every_pair(db: State, book_id: Str, term_id: Str, decision: Decision) -> Bool {
+// Whether each other term that has the word of `spelling` is ticked for it.
+pub spec fn ticks_every_pair(
+  db: State,
+  book_id: Str,
+  term_id: Str,
+  spelling: Str,
+  ticks: [Tick],
+) -> Bool {
   every other_id: Text {
-    if other_id != term_id and in_force(db, book_id, other_id) is some(other) {
-      has_tick(db, book_id, other_id, arabic.bare(decision.wording), decision.allowed)
-        or are_two_words(other.wording, decision.wording)
+    if other_id != term_id and has_word(db, book_id, other_id, arabic.bare(spelling)) {
+      has_tick(db, book_id, other_id, arabic.bare(spelling), ticks)
     }
   }
 }
 
-spec fn clash(db: State, book_id: Str, first_id: Str, second_id: Str) -> Bool {
-  are_on_one_word(db, book_id, first_id, second_id)
-    and not is_allowed(db, book_id, first_id, second_id)
+spec fn clash(db: State, book_id: Str, first_id: Str, second_id: Str, word: Str) -> Bool {
+  share(db, book_id, first_id, second_id, word)
+    and not is_allowed(db, book_id, first_id, second_id, word)
 }
 
 pub spec fn has_no_clash(db: State) -> Bool {
   opaque
 
   every key, _ in db.terms.contents() {
-    every other, _ in db.terms.contents() { not clash(db, key.0, key.1, other.1) }
+    every other, _ in db.terms.contents() {
+      every word: Text { not clash(db, key.0, key.1, other.1, word) }
+    }
   }
 }
 
 pub proof fn a_new_server_has_no_clash() { claim has_no_clash(State {}) }
 
-// The harm that the rule is there to prevent: two terms that read the same once their marks are
-// left out, as they will be in print, though the editor never allowed it.
-pub proof fn marks_never_hide_a_clash(db: State, book_id: Str, first_id: Str, second_id: Str) {
+// The harm that the rule is there to prevent: two terms that read the same, in any of their forms,
+// once their marks are left out, as they will be in print, though the editor never allowed it.
+pub proof fn marks_never_hide_a_clash(
+  db: State,
+  book_id: Str,
+  first_id: Str,
+  second_id: Str,
+  first_form: Str,
+  second_form: Str,
+) {
   require has_no_clash(db), first_id != second_id
   claim if in_force(db, book_id, first_id) is some(first)
       and in_force(db, book_id, second_id) is some(second)
-      and arabic.unmarked(first.wording.char_list()) == arabic.unmarked(second.wording.char_list())
-      and arabic.bare(first.wording) returns _
-      and arabic.bare(second.wording) returns _ {
-    is_allowed(db, book_id, first_id, second_id)
+      and has_form(first, first_form)
+      and has_form(second, second_form)
+      and arabic.unmarked(first_form.char_list()) == arabic.unmarked(second_form.char_list())
+      and arabic.bare(first_form) returns word
+      and arabic.bare(second_form) returns _ {
+    is_allowed(db, book_id, first_id, second_id, word)
   }
 
-  prove not clash(db, book_id, first_id, second_id)
-
-  if in_force(db, book_id, first_id) is some(first)
-      and in_force(db, book_id, second_id) is some(second) {
-    arabic.only_the_letters_count(first.wording, second.wording)
-  }
+  arabic.only_the_letters_count(first_form, second_form)
+  prove not clash(db, book_id, first_id, second_id, arabic.bare(first_form))
 }
 
 pub spec fn records_every_pair(db: State, book_id: Str, term_id: Str) -> Bool {
   opaque
 
   every other, _ in db.terms.contents() {
-    if are_on_one_word(db, book_id, term_id, other.1) {
-      records_pair(db, book_id, term_id, other.1)
+    every word: Text {
+      if share(db, book_id, term_id, other.1, word) {
+        records_pair(db, book_id, term_id, other.1, word)
+      }
     }
   }
 }
@@ -121,9 +155,11 @@ pub proof fn only_a_new_ruling_can_clash(before: State, after: State) {
   claim has_no_clash(after)
 
   prove every key, _ in after.terms.contents() {
-    every other, _ in after.terms.contents() { not clash(after, key.0, key.1, other.1) }
+    every other, _ in after.terms.contents() {
+      every word: Text { not clash(after, key.0, key.1, other.1, word) }
+    }
   } by {
-    pair_stays_clear(before, after, key.0, key.1, other.1)
+    pair_stays_clear(before, after, key.0, key.1, other.1, word)
   }
 }
 
@@ -133,16 +169,17 @@ proof fn pair_stays_clear(
   book_id: Str,
   first_id: Str,
   second_id: Str,
+  word: Str,
 ) {
   require has_no_clash(before), new_rulings_record_their_pairs(before, after)
-  claim not clash(after, book_id, first_id, second_id)
+  claim not clash(after, book_id, first_id, second_id, word)
 
-  prove not clash(before, book_id, first_id, second_id)
+  prove not clash(before, book_id, first_id, second_id, word)
 
-  if clash(after, book_id, first_id, second_id) {
+  if clash(after, book_id, first_id, second_id, word) {
     prove after.terms.contents().has((book_id, first_id))
       and after.terms.contents().has((book_id, second_id))
-    prove are_on_one_word(after, book_id, second_id, first_id)
+    prove share(after, book_id, second_id, first_id, word)
     prove not records_every_pair(after, book_id, first_id)
     prove not records_every_pair(after, book_id, second_id)
     prove not has_new_ruling(before, after, book_id, first_id)

@@ -31,13 +31,13 @@ pub SeatIndexes is store.Indexes<Key, Seat> {
   fn add_keys(edit self, key: Key, _row: Seat) { @translator.add(key.1) }
 }
 
-// Each key is a book's id, and then the term's name or word as it's compared.
+// Each key is a book's id, and then the term's name or one of its words, as it's compared.
 pub data TermIndexes { name: store.Index<(Text, Text)>, word: store.Index<(Text, Text)> }
 
 pub TermIndexes is store.Indexes<Key, Term> {
   fn add_keys(edit self, key: Key, row: Term) {
     @name.add_unique((key.0, term_names.key(row.name)))
-    if row.word() is some(word) { @word.add((key.0, word)) }
+    for word in row.words() { @word.add((key.0, word)) }
   }
 }
 
@@ -70,21 +70,28 @@ pub fn State.ruling_number(self, book_id: Str, term_id: Str) -> Size? {
 
 // The ids of the book's terms that land on `word`.
 pub fn State.terms_on(self, book_id: Str, word: Str) -> List<Text> {
-  claim every id: Text {
-    result.has(id) == (@terms.row((book_id, id))?.word() == word)
-  }
+  claim every id: Text { result.has(id) == sharing.has_word(self, book_id, id, word) }
 
   keys = @terms.all_with_key(it => it.word, (book_id, word)).keys()
-  prove every key in keys { key.0 == book_id and @terms.row(key)?.word() == word }
+  prove every key in keys {
+    key.0 == book_id and sharing.has_word(self, book_id, key.1, word)
+  }
+
   keys.map(key => key.1)
 }
 
-// Whether two terms are on one word, and the editor has allowed that. The later ruling says so.
-pub fn State.share_by_permission(self, book_id: Str, first_id: Str, second_id: Str) -> Bool {
-  first = @terms.get((book_id, first_id)) else return false
-  second = @terms.get((book_id, second_id)) else return false
-  first.word() == second.word()
-    and (first.may_share_with(second_id) or second.may_share_with(first_id))
+// Whether two terms are both on `word`, and the editor has allowed that. The later ruling says so.
+pub fn State.share_by_permission(
+  self,
+  book_id: Str,
+  first_id: Str,
+  second_id: Str,
+  word: Str,
+) -> Bool {
+  first = @terms.get((book_id, first_id))?.forms_on(word) else return false
+  second = @terms.get((book_id, second_id))?.forms_on(word) else return false
+  if first.is_empty() or second.is_empty() { return false }
+  first.any(it => it.shares_with.has(second_id)) or second.any(it => it.shares_with.has(first_id))
 }
 
 pub const database = saved_state.Database<State>.new()
@@ -204,7 +211,7 @@ pub State is saved_state.Stored {
   // These run after every change too, and a new release tests them on the rows that it starts with.
   fn invariants(before: State, after: State, edit checks: saved_state.Checks) {
     kept_words = checks.keeps_rule(
-      "two terms share a word only if the editor has allowed that pair",
+      "two terms share a word only if the editor has allowed that pair that word",
       rules.shared_words_are_allowed(before, after),
     )
     proved require kept_words

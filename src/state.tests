@@ -179,6 +179,26 @@ test "two terms share a word only if the editor has allowed that pair" {
   expect not is_allowed("hala", db => put_term(edit db, "flag", [unallowed]))
 }
 
+test "a pair that's allowed one word isn't allowed another" {
+  (for_wording, for_extra) = (each(false, true), each(false, true))
+  var before = sample()
+  put_term(edit before, "lore", [
+    term.Ruling {
+      ..ruling_of("تراث"),
+      extra_forms: [term.Form { spelling: "حكمة", shares_with: [] }],
+    },
+  ])
+  given = term.Ruling {
+    ..ruling_of("تُراث", if for_wording { ["lore"] } else { [] }),
+    extra_forms: [
+      term.Form { spelling: "حِكمة", shares_with: if for_extra { ["lore"] } else { [] } },
+    ],
+  }
+
+  expect is_allowed_as("hala", :editor, before: before, db => put_term(edit db, "wisdom", [given]))
+    == (for_wording and for_extra)
+}
+
 test "only a book's translator asks, and what they asked is never rewritten" {
   user = each("hala", "rami", "nour")
   expect is_allowed(user, db => put_query(edit db, "new", waiting)) == (user == "rami")

@@ -16,16 +16,29 @@ pub type Wording = Text
 
 pub type Remark = Text where it.char_count() <= 1_000, "Keep this to 1,000 characters."
 
+// One of a ruling's spellings. `shares_with` has the ids of the terms that already had its word,
+// each of which the editor allowed to share it.
+pub data Form { spelling: Wording, shares_with: List<Text> }
+
+pub const max_extra_forms = 5
+
 pub data Ruling {
   wording: Wording,
   guidance: Remark,
-  // The ids of the terms that already had this word, each of which the editor allowed to share it.
-  shares_with: List<Text>,
+  shares_with: List<Text>,  // for the wording, as a Form has it
   editor_id: Text,
   given_at: Moment,
   // The term's name until then, if this ruling was given by respelling it.
   respelled_from: Name? = none,
+  extra_forms: List<Form> = [],
 }
+
+// The wording is the first form.
+pub fn Ruling.forms(self) -> List<Form> {
+  [Form { spelling: @wording, shares_with: @shares_with }] + @extra_forms
+}
+
+pub fn Ruling.extra_spellings(self) -> List<Text> { @extra_forms.map(it => Text(it.spelling)) }
 
 // The rulings are numbered from 1, oldest first, and the last one is in force.
 pub data Term { name: Name, rulings: List<Ruling> = [] }
@@ -35,11 +48,16 @@ pub fn Term.ruling(self) -> Ruling? { @rulings.last() }
 // This is 0 until the first ruling.
 pub fn Term.ruling_number(self) -> Size { @rulings.size }
 
-// The word that the term lands on, as it's compared.
-pub fn Term.word(self) -> Text? { arabic.bare((try @rulings.last()).wording) }
+// The forms in force, of which there are none until the first ruling.
+pub fn Term.forms(self) -> List<Form> { @rulings.last()?.forms() else [] }
 
-pub fn Term.may_share_with(self, other_id: Str) -> Bool {
-  @rulings.last() is some(current) and current.shares_with.has(other_id)
+pub fn Term.spellings(self) -> List<Text> { @forms().map(it => Text(it.spelling)) }
+
+// The words that the term lands on, as they're compared.
+pub fn Term.words(self) -> List<Text> { @forms().map(it => arabic.bare(it.spelling)) }
+
+pub fn Term.forms_on(self, word: Str) -> List<Form> {
+  @forms().filter(it => arabic.bare(it.spelling) == word)
 }
 
 // What the term was called under the ruling that has this number.

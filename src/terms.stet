@@ -1,7 +1,6 @@
 // One term, and the editor's rulings on it.
 import calls { Seen }
 import server/backend { Tx, User }
-import ../share/arabic
 import ./access { Member }
 import ./account
 import ./cards { Card }
@@ -20,6 +19,7 @@ pub data GivenRuling {
   name: Text,  // This and `allowed_with` have the names as they were at the time.
   respelled_from: Text?,
   wording: Text,
+  extra_forms: List<Text>,
   guidance: Text,
   allowed_with: List<Text>,
   editor: Text,
@@ -41,7 +41,7 @@ export query one(user: User, db: State, book_id: Text, term_id: Text) -> Dossier
     matter: matter_of(db, member, term_id),
     stakes: respelling.stakes(db, member, term_id),
     rulings: history(db, member, saved),
-    shares_with: glossary.rivals_of(db, member, term_id, saved.ruling()?.wording else ""),
+    shares_with: glossary.rivals_on(db, member, term_id, saved.words()),
     queries: member.queries_about(db, term_id)
       .map(((id, asked)) => cards.card(db, member, id, asked)),
   }
@@ -57,13 +57,16 @@ fn matter_of(db: State, member: Member, id: Str) -> Matter {
 fn history(db: State, member: Member, saved: Term) -> List<GivenRuling> {
   var rulings = List<GivenRuling>()
   for index, given in reverse saved.rulings {
+    var sharer_ids = given.forms().flat_map(it => it.shares_with).sorted()
+    sharer_ids.dedup()
     rulings.push(GivenRuling {
       number: index + 1,
       name: saved.name_under(index + 1),
       respelled_from: given.respelled_from,
       wording: given.wording,
+      extra_forms: given.extra_spellings(),
       guidance: given.guidance,
-      allowed_with: given.shares_with.map(id => Text(member.term(db, id).name_at(given.given_at))),
+      allowed_with: sharer_ids.map(id => Text(member.term(db, id).name_at(given.given_at))),
       editor: account.name_of(db, given.editor_id),
       given_at: given.given_at,
     })
@@ -72,17 +75,17 @@ fn history(db: State, member: Member, saved: Term) -> List<GivenRuling> {
   rulings
 }
 
-// The terms that `wording` would land on, if it were given to the term called `name`. The page asks
-// this as someone types, so either may be unfinished.
+// The terms that `wordings` would clash with, if they were given to the term called `name`. The
+// page asks this as someone types, so any of them may be unfinished.
 export query rivals(
   user: User,
   db: State,
   book_id: Text,
   name: Text,
-  wording: Text,
+  wordings: List<Text>,
 ) -> List<Rival> {
   member = access.member(db, user, book_id)
-  glossary.rivals_of(db, member, member.id_of_term(db, name) else "", wording)
+  glossary.clashes_of(db, member, member.id_of_term(db, name) else "", wordings)
 }
 
 export mutation rule(
@@ -98,7 +101,7 @@ export mutation rule(
   // The ruling is saved as it was typed, and replaces the one that the editor saw.
   claim if succeeds {
     sharing.in_force(db, book_id, term_id) is some(given)
-      and given.wording == decision.wording
+      and ruling.has_the_forms_of(given, decision)
       and given.guidance == decision.guidance
   }
 
@@ -113,21 +116,24 @@ export mutation rule(
       and identical(db.queries, (old db).queries)
   }
 
-  // A pair is recorded only if the page sent its tick, or it shared its word by permission already.
+  // A pair is allowed a word only if the page sent a tick that showed it, or the pair shared that
+  // word by permission already.
   claim every other_id: Text {
-    if succeeds and sharing.records_pair(db, book_id, term_id, other_id) {
-      sharing.has_tick(old db, book_id, other_id, arabic.bare(decision.wording), decision.allowed)
-        or sharing.share_by_permission(old db, book_id, term_id, other_id)
+    every word: Text {
+      if succeeds and sharing.records_pair(db, book_id, term_id, other_id, word) {
+        sharing.has_tick(old db, book_id, other_id, word, decision.allowed)
+          or sharing.share_by_permission(old db, book_id, term_id, other_id, word)
+      }
     }
   }
 
-  // From a screen that's up to date, the editor's new wording is accepted once its pairs are
-  // ticked.
+  // From a screen that's up to date, the editor's new wording is accepted once its forms are
+  // valid and their pairs are ticked.
   claim if access.edits(old db, user, book_id)
       and (old db).terms.row((book_id, term_id)) is not none
       and matter_of(old db, access.editor(old db, user, book_id), term_id) == seen.value
       and sharing.in_force(old db, book_id, term_id)?.wording != decision.wording
-      and sharing.ticks_every_pair(old db, book_id, term_id, decision) {
+      and ruling.is_in_order(old db, book_id, term_id, decision) {
     succeeds
   }
 

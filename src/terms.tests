@@ -16,11 +16,11 @@ test "wording is compared with every term but its own" with scenarios {
   play(() => {
     desk = Cast()
     desk.rule("science", "عِلْم")
-    expect desk.rami.send(Server.terms.rivals(desk.book, "flag", "عـلم")).map(it => it.name)
+    expect desk.rami.send(Server.terms.rivals(desk.book, "flag", ["عـلم"])).map(it => it.name)
       == ["science"]
-    expect desk.rami.send(Server.terms.rivals(desk.book, "Science", "عـلم")).is_empty()
-    expect desk.rami.send(Server.terms.rivals(desk.book, "", "")).is_empty()
-    expect desk.rami.send(Server.terms.rivals(desk.book, "a".repeat(9_000), "ع".repeat(9_000)))
+    expect desk.rami.send(Server.terms.rivals(desk.book, "Science", ["عـلم"])).is_empty()
+    expect desk.rami.send(Server.terms.rivals(desk.book, "", [""])).is_empty()
+    expect desk.rami.send(Server.terms.rivals(desk.book, "a".repeat(9_000), ["ع".repeat(9_000)]))
       .is_empty()
   })
 }

@@ -90,9 +90,9 @@ view KnownRuling(entries: [Entry], name: Str) {
 }
 
 view ProposalClashes(book_id: Text, name: Text, proposal: Text) {
-  live latest = Server.terms.rivals(book_id, name, proposal)
+  live latest = Server.terms.rivals(book_id, name, [proposal])
   live rivals = calls.keep_previous(@latest)
-  live clashes = (@rivals.value else []).filter(rival => not rival.is_allowed)
+  live clashes = @rivals.value else []
 
   if not @clashes.is_empty() {
     <ClashWarning>

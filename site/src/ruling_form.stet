@@ -16,7 +16,7 @@ pub view RulingForm(book_id: Text, dossier: Dossier) {
   live ruled_guidance = dossier.rulings.first()?.guidance else ""
   var typed = @ruled_wording
   var guidance = @ruled_guidance
-  live latest_rivals = Server.terms.rivals(book_id, @matter.name, @typed)
+  live latest_rivals = Server.terms.rivals(book_id, @matter.name, [@typed])
   live rivals = calls.keep_previous(@latest_rivals)
 
   // A box follows the ruling in force, unless the editor has put something of their own in it.
@@ -64,7 +64,7 @@ pub view RulingForm(book_id: Text, dossier: Dossier) {
       on.input={@has_own_wording = value != @ruled_wording}
     />
     <Proposals queries={dossier.queries} on.pick={(@typed, @has_own_wording) = (value, true)}/>
-    <Clashes name={@matter.name} rivals={(@rivals.value else []).filter(it => not it.is_allowed)}/>
+    <Clashes name={@matter.name} rivals={@rivals.value else []}/>
     <div>
       <label>
         "Guidance for translators"
@@ -86,7 +86,7 @@ pub view RulingForm(book_id: Text, dossier: Dossier) {
 }
 
 // Each new pair has a box of its own, which is never ticked in advance. If either name changes,
-// or the word does, it needs another tick.
+// or the words do, it needs another tick.
 pub view Clashes(name: Str, rivals: [Rival]) {
   if not rivals.is_empty() {
     <ClashWarning>
@@ -97,11 +97,15 @@ pub view Clashes(name: Str, rivals: [Rival]) {
           name={name}
           other={rival}
           row={row}
-          key={(term_names.key(name), term_names.key(rival.name), arabic.bare(rival.wording))}
+          key={(term_names.key(name), term_names.key(rival.name), words_in(rival.forms))}
         />
       }
     </ClashWarning>
   }
+}
+
+fn words_in(forms: [Text]) -> List<Text> {
+  distinct_texts(forms.map(it => arabic.bare(it))).sorted()
 }
 
 // A tick sends back the other term's name and forms, as they're shown above the box.
@@ -114,7 +118,9 @@ view PairBox(name: Str, other: Rival, row: Int) {
   </label>
   if @is_ticked {
     <input type="hidden" name="allowed[{row}].name" value={other.name}/>
-    <input type="hidden" name="allowed[{row}].forms" value={other.wording}/>
+    for spelling in other.forms {
+      <input type="hidden" name="allowed[{row}].forms" value={spelling}/>
+    }
   }
 }
 

@@ -37,8 +37,16 @@ pub view ClashWarning(children: view()) {
   </div>
 }
 
+// Several forms within a sentence.
+pub view InLine(forms: [Text]) {
+  for i, spelling in forms key i {
+    if i > 0 { " and " }
+    <Arabic text={spelling}/>
+  }
+}
+
 pub view TakenBy(rival: Rival) {
-  <p>"“{rival.name}” is already " <Arabic text={rival.wording}/></p>
+  <p>"“{rival.name}” is already " <InLine forms={rival.forms}/></p>
 }
 
 // Whether a search finds a ruling by its letters. Both are as `arabic.bare` returns them.

@@ -1,0 +1,122 @@
+// Rulings that have more forms than their wording.
+import calls { Seen }
+import server/scenarios
+import ./cast { Cast }
+import ./main { play }
+import ./ruling { Decision, Tick }
+import ./terms
+
+with scenarios
+
+// Each term that a proposal would be flagged against, with the forms that it lands on.
+fn flags(desk: Cast, name: Str, proposal: Str) -> List<Text> {
+  desk.rami.send(Server.terms.rivals(desk.book, name, [proposal]))
+    .map(it => "{it.name}: {it.forms.join(" ")}")
+}
+
+test "an extra form's word is taken, and a tick for it allows no other" {
+  play(() => {
+    desk = Cast()
+    desk.rule("power", "قوة", extra: ["سُلْطة"])
+    expect flags(desk, "authority", "سلطة") == ["power: سُلْطة"]
+    expect desk.rule("authority", "سلطة") fails e and e.message.contains("“power” already has")
+    desk.rule("authority", "سلطة", allowed: ["power"])
+    desk.rule("authority", "سلطة", guidance: "Of an office.")
+    expect flags(desk, "authority", "سلطة") == []
+
+    expect flags(desk, "authority", "قوة") == ["power: قوة"]
+    expect desk.rule("authority", "سلطة", extra: ["قوة"]) fails e
+      and e.message.contains("“power” already has")
+    desk.rule("authority", "سلطة", allowed: ["power"], extra: ["قوة"])
+    expect desk.dossier("authority").rulings.map(it => it.allowed_with)
+      == [["power"], ["power"], ["power"]]
+  })
+}
+
+test "a pair that parts on one word needs a tick to meet on it again, though it kept another" {
+  play(() => {
+    desk = Cast()
+    desk.rule("power", "قوة", extra: ["سلطة"])
+    desk.rule("authority", "سلطة", allowed: ["power"], extra: ["قوة"])
+    desk.rule("power", "سلطة", extra: ["قوة"])
+    desk.rule("power", "سلطة")
+    expect desk.rule("power", "سلطة", extra: ["قوة"]) fails e
+      and e.message.contains("“authority” already has")
+  })
+}
+
+test "a tick doesn't count for a word that the other term has gained since" {
+  play(() => {
+    desk = Cast()
+    desk.rule("influence", "نفوذ")
+    seen = Seen.of(desk.dossier("sway").matter)
+    late = Decision {
+      wording: "نفوذ",
+      extra_forms: "تأثير",
+      guidance: "",
+      allowed: [Tick { name: "influence", forms: ["نفوذ"] }],
+    }
+
+    desk.rule("influence", "نفوذ", extra: ["تأثير"])
+    expect desk.hala.send(Server.terms.rule(desk.book, seen, late)) fails e
+      and e.message.contains("“influence” already has")
+    expect desk.dossier("sway").rulings.is_empty()
+  })
+}
+
+test "a blank form is left out, and two of one term's forms may be one word" {
+  play(() => {
+    desk = Cast()
+    desk.rule("lion", "أَسَد", extra: ["", "أُسْد", " \u{200F}"])
+    expect desk.dossier("lion").rulings.map(it => (it.wording, it.extra_forms))
+      == [("أَسَد", ["أُسْد"])]
+    expect flags(desk, "lion", "أُسْد") == [] and flags(desk, "cat", "أسد") == ["lion: أَسَد أُسْد"]
+
+    five: List<Text> = ["ليث", " سبع ", "", "ضرغام", "هزبر", "ع".repeat(120)]
+    desk.rule("lion", "أَسَد", extra: five)
+    expect desk.dossier("lion").rulings[0].extra_forms == five.filter(it => it != "")
+  })
+}
+
+test "a repeat, a sixth extra form, or one that isn't a wording is refused" {
+  (lines, reason) = each(
+    ("أَسَد", "the same form twice"),
+    ("ليث\nسبع\nليث", "the same form twice"),
+    ("ليث\nسبع\nضرغام\nهزبر\nغضنفر\nقسورة", "up to 5 extra forms"),
+    ("lions", "Enter Arabic wording"),
+    ("ع".repeat(121)[..], "Enter Arabic wording"),
+  )
+
+  play(() => {
+    desk = Cast()
+    expect desk.rule("lion", "أَسَد", extra: [lines]) fails e and e.message.contains(reason)
+    expect desk.dossier("lion").rulings.is_empty()
+  })
+}
+
+test "adding, changing, reordering or dropping forms is a new ruling, and repeating them isn't" {
+  play(() => {
+    desk = Cast()
+    desk.ask(desk.rami, "state", "دولة")
+    desk.rule("state", "دولة", extra: ["دول"])
+    changes: List<List<Text>> = [["دول", "ولاية"], ["دُوَل", "ولاية"], ["ولاية", "دُوَل"], []]
+    for extra in changes {
+      desk.confirm(desk.rami, "state")
+      desk.rule("state", "دولة", extra: extra)
+      expect desk.statuses("state") == [:returned]
+      expect desk.rule("state", "دولة", extra: extra + [""]) fails e
+        and e.message == "That's the ruling already."
+    }
+  })
+}
+
+test "a respelling keeps the forms, and needs a tick for a word in any of them" {
+  play(() => {
+    desk = Cast()
+    desk.rule("authority", "سلطة")
+    desk.rule("power", "قوة", allowed: ["authority"], extra: ["قوى", "سُلْطة"])
+    expect desk.respell("power", "might") fails e and e.message.contains("“authority” has the same")
+    desk.respell("power", "might", allowed: ["authority"])
+    expect desk.dossier("might").rulings[0].extra_forms == ["قوى", "سُلْطة"]
+  })
+}
