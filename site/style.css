@@ -37,6 +37,8 @@ h1 { font-size: 2rem; overflow-wrap: anywhere }
 .in-force { display: grid; gap: .5rem; justify-items: center; padding: 1.5rem; border-radius: var(--radius); background: var(--paper); text-align: center }
 .history p:has(> :empty) { display: none }
 .headword { font-size: 3rem; overflow-wrap: anywhere }
+.forms { display: inline-grid; justify-items: center; max-width: 100%; overflow-wrap: anywhere }
+.in-force .forms { font-size: 1.25rem }
 .clash .stack { --gap: .5rem }
 .clash [lang=ar] { line-height: 1 }
 .note button { background: var(--card) }

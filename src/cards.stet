@@ -14,6 +14,7 @@ pub data Footing { query_id: Text, term_id: Text, ruling_number: Int }
 // those that its term has been respelled from meanwhile, oldest first.
 pub data Answer {
   wording: Text,
+  extra_forms: List<Text>,
   guidance: Text,
   reply: Text,
   replaces: Text?,
@@ -77,6 +78,7 @@ fn answer(asked: Query, about: Term) -> Answer? {
   used = about.rulings[last_used - 1].wording
   Answer {
     wording: current.wording,
+    extra_forms: current.extra_spellings(),
     guidance: current.guidance,
     reply: if last_change is none { asked.reply } else { "" },
     replaces: if used != current.wording { Text(used) } else { none },

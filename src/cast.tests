@@ -15,6 +15,8 @@ import ./team
 import ./term { Name, NoteText, Remark, Wording }
 import ./terms { Dossier }
 
+pub const extra_forms_box = "Extra forms (up to five, one to a line)"
+
 // Hala edits the book, and Rami and Nour translate it.
 pub data Cast { book: Text, hala: TestClient, rami: TestClient, nour: TestClient }
 

@@ -1,12 +1,13 @@
 // Rulings that have more forms than their wording.
 import calls { Seen }
+import test_tabs { css }
 import server/scenarios
-import ./cast { Cast }
+import ./cast { Cast, extra_forms_box }
 import ./main { play }
 import ./ruling { Decision, Tick }
 import ./terms
 
-with scenarios
+with scenarios, test_tabs
 
 // Each term that a proposal would be flagged against, with the forms that it lands on.
 fn flags(desk: Cast, name: Str, proposal: Str) -> List<Text> {
@@ -118,5 +119,79 @@ test "a respelling keeps the forms, and needs a tick for a word in any of them" 
     expect desk.respell("power", "might") fails e and e.message.contains("“authority” has the same")
     desk.respell("power", "might", allowed: ["authority"])
     expect desk.dossier("might").rulings[0].extra_forms == ["قوى", "سُلْطة"]
+  })
+}
+
+test "a tick is cleared when its pair gains a word, and one fresh tick allows both" {
+  play(() => {
+    desk = Cast()
+    desk.rule("influence", "نفوذ")
+    tab = desk.hala.open_tab(desk.term_path("sway"))
+    tab.type("Arabic wording", "نفوذ")
+    tab.type(extra_forms_box, "تأثير")
+    tab.click("Let “sway” and “influence” share it")
+    desk.rule("influence", "نفوذ", extra: ["تأثير"])
+    test_tabs.wait(3s)
+    tab.click("Give the ruling")
+    expect desk.dossier("sway").rulings.is_empty()
+
+    expect tab.texts(css(".clash p")) == ["“influence” is already نفوذ and تأثير"]
+    tab.click("Let “sway” and “influence” share them")
+    tab.click("Give the ruling")
+    expect tab.texts(css(".sharing")) == ["Allowed to share نفوذ and تأثير with influence"]
+  })
+}
+
+test "a reload doesn't put a tick back under a warning that shows more" {
+  play(() => {
+    desk = Cast()
+    desk.rule("influence", "نفوذ", extra: ["سطوة"])
+    tab = desk.hala.open_tab(desk.term_path("sway"))
+    tab.type("Arabic wording", "نفوذ")
+    tab.type(extra_forms_box, "سطوة\nتأثير")
+    tab.click("Let “sway” and “influence” share them")
+    tab.set_network(:offline)
+    desk.rule("influence", "نفوذ", extra: ["سطوة", "تأثير"])
+    tab.set_network(:ok)
+    tab.reload()
+    test_tabs.wait(3s)
+    expect not tab.is_checked("Let “sway” and “influence” share them")
+  })
+}
+
+test "the box says why its forms are refused, and saves them as they're typed" {
+  play(() => {
+    desk = Cast()
+    tab = desk.hala.open_tab(desk.term_path("lion"))
+    tab.type("Arabic wording", "أَسَد")
+    tab.type(extra_forms_box, "lions")
+    tab.click("Give the ruling")
+    expect tab.texts(css("aside .field-error"))
+      == ["Enter Arabic wording on each line, of up to 120 characters."]
+
+    tab.type(extra_forms_box, "أُسْد \n\nليث\n")
+    expect tab.count(css(".clash")) == 0
+    tab.click("Give the ruling")
+    expect desk.dossier("lion").rulings.map(it => it.extra_forms) == [["أُسْد ", "ليث"]]
+    expect tab.value(extra_forms_box) == "أُسْد \nليث"
+  })
+}
+
+test "wherever a ruling is shown, so are its forms, in order" {
+  play(() => {
+    desk = Cast()
+    desk.ask(desk.rami, "state", "حكومة")
+    desk.rule("state", "دولة", extra: ["ولاية", "دول"])
+    desk.rule("state", "دولة", guidance: "No vowels.", extra: ["ولاية", "دول"])
+    tab = desk.rami.open_tab(desk.term_path("state"))
+    expect tab.texts(css(".in-force [lang=ar]")) == ["دولة", "ولاية", "دول"]
+    expect tab.texts(css(".history [lang=ar]")) == ["دولة", "ولاية", "دول"]
+    expect tab.texts(css(".ruled [lang=ar]")) == ["دولة", "ولاية", "دول"]
+    tab.click("Glossary")
+    expect tab.texts(css("tbody [lang=ar]")) == ["دولة", "ولاية", "دول"]
+    tab.click("Ask")
+    tab.type("Source term", "state")
+    expect tab.texts(css("[role=option] [lang=ar]")) == ["دولة", "ولاية", "دول"]
+    expect tab.texts(css(".known [lang=ar]")) == ["دولة", "ولاية", "دول"]
   })
 }

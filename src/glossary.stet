@@ -14,12 +14,14 @@ import ./term { Name, NewName, Term }
 
 pub type Standing = queried | to_confirm | settled | no_ruling
 
-// `wording` is empty until there's a ruling. `word` is the same without its marks, to search in.
+// `wording` is empty until there's a ruling. `words` has the forms as they're compared, one to a
+// line, to search in.
 pub data Entry {
   key id: Text,
   name: Text,
   wording: Text,
-  word: Text,
+  extra_forms: List<Text>,
+  words: Text,
   guidance: Text,
   shares_with: Text,
   standing: Standing,
@@ -36,14 +38,15 @@ export query list(user: User, db: State, book_id: Text) -> List<Entry> {
 }
 
 fn entry(db: State, member: Member, id: Str, saved: Term) -> Entry {
-  wording = saved.ruling()?.wording else ""
+  words = saved.words()
   Entry {
     id,
     name: saved.name,
-    wording,
-    word: arabic.bare(wording),
+    wording: saved.ruling()?.wording else "",
+    extra_forms: saved.ruling()?.extra_spellings() else [],
+    words: words.join("\n"),
     guidance: saved.ruling()?.guidance else "",
-    shares_with: rivals_on(db, member, id, saved.words()).map(it => it.name).join(", "),
+    shares_with: rivals_on(db, member, id, words).map(it => it.name).join(", "),
     standing: standing_of(db, member, id, saved),
   }
 }

@@ -6,12 +6,12 @@ import ./access
 import ./state { State }
 import ./term { Note, NoteText }
 
-// `word` is the wording as it's compared, to search in.
+// `words` has the forms as they're compared, one to a line, to search in.
 pub data ListedNote {
   key term_id: Text,
   term: Text,
-  wording: Text,
-  word: Text,
+  forms: List<Text>,
+  words: Text,
   text: Text,
   saved_at: Moment,
 }
@@ -24,8 +24,8 @@ export query list(user: User, db: State, book_id: Text) -> List<ListedNote> {
     ListedNote {
       term_id,
       term: about.name,
-      wording: about.ruling()?.wording else "",
-      word: about.words().join("\n"),
+      forms: about.spellings(),
+      words: about.words().join("\n"),
       text,
       saved_at,
     }

@@ -34,8 +34,8 @@ test "of three rulings that reach for one word at once, just one is given" (lags
     expect replies.count(it => it.contains("already has this word")) == 2
 
     listed = desk.rami.send(Server.glossary.list(desk.book))
-    expect listed.count(it => it.word == "علم") == 1
-    expect listed.map(it => it.word == "علم") == replies.map(is_accepted)
+    expect listed.count(it => it.words == "علم") == 1
+    expect listed.map(it => it.words == "علم") == replies.map(is_accepted)
   })
 }
 

@@ -76,3 +76,21 @@ test "a search also finds text as it's written, and marks alone aren't a word" {
     expect search(tab, "\u{06DD}").is_empty() and search(tab, "") == ["détente", "truce"]
   })
 }
+
+test "a search looks in every form" {
+  screen = each("glossary", "notes")
+  play(() => {
+    desk = Cast()
+    desk.rule("power", "قوة", extra: ["سُلْطة"])
+    desk.rule("authority", "سلطة", allowed: ["power"])
+    desk.rule("war", "حرب")
+    for name in ["power", "authority", "war"] { _ = desk.hala.send(desk.noting(name, "Ask.")) }
+    tab = desk.hala.open_tab("/books/{desk.book}/{screen}")
+    for typed in ["سلطة", "سلط", "\u{FEB3}لطة"] {
+      expect search(tab, typed) == ["authority", "power"]
+    }
+
+    expect search(tab, "قوة") == ["power"]
+    expect tab.texts(css("main [lang=ar]")) == ["قوة", "سُلْطة"]
+  })
+}

@@ -1,7 +1,7 @@
 // What the ruling form does when the ruling is changed somewhere else.
 import test_tabs { BrowserTab, css }
 import server/scenarios
-import ./cast { Cast }
+import ./cast { Cast, extra_forms_box }
 import ./main { play }
 import ./term { Wording }
 
@@ -120,30 +120,35 @@ test "what a reload puts back is still the editor's own" {
   })
 }
 
-table Choice | wording: Str | guidance: Str {
-  first      | "ولاية"      | ""
-  second     | "دولة"       | "No vowels."
-  third      | "دَوْلة"       | "Only for a country."
+table Choice | wording: Str | forms: Str | guidance: Str {
+  first      | "ولاية"      | ""         | ""
+  second     | "دولة"       | "دول"      | "No vowels."
+  third      | "دَوْلة"       | "دول\nأمة" | "Only for a country."
 }
 
 type Step =
   | type_wording(Choice)
+  | type_forms(Choice)
   | type_guidance(Choice)
-  | rule_elsewhere(wording: Choice, guidance: Choice)
+  | rule_elsewhere(wording: Choice, forms: Choice, guidance: Choice)
   | save
 
-// `typed_wording` and `typed_guidance` are none while the editor hasn't changed that box.
+// Each `typed_` field is none while the editor hasn't changed that box.
 data Form {
   number: Int = 1,
   wording: Choice = :first,
+  forms: Choice = :first,
   guidance: Choice = :first,
   typed_wording: Choice? = none,
+  typed_forms: Choice? = none,
   typed_guidance: Choice? = none,
   owes_warning: Bool = false,
 }
 
-fn Form.shown(self) -> (Choice, Choice) {
-  (@typed_wording else @wording, @typed_guidance else @guidance)
+fn Form.ruled(self) -> (Choice, Choice, Choice) { (@wording, @forms, @guidance) }
+
+fn Form.shown(self) -> (Choice, Choice, Choice) {
+  (@typed_wording else @wording, @typed_forms else @forms, @typed_guidance else @guidance)
 }
 
 fn take_step(desk: Cast, tab: BrowserTab, edit form: Form, step: Step) {
@@ -153,24 +158,33 @@ fn take_step(desk: Cast, tab: BrowserTab, edit form: Form, step: Step) {
       tab.type("Arabic wording", choice.wording)
       form.typed_wording = if choice == form.wording { none } else { choice }
     }
-    :type_guidance(choice) => {
+    :type_forms(choice) => {
       if choice == form.shown().1 { return }
+      tab.type(extra_forms_box, choice.forms)
+      form.typed_forms = if choice == form.forms { none } else { choice }
+    }
+    :type_guidance(choice) => {
+      if choice == form.shown().2 { return }
       tab.type("Guidance for translators", choice.guidance)
       form.typed_guidance = if choice == form.guidance { none } else { choice }
     }
-    :rule_elsewhere(wording, guidance) => {
-      if (wording, guidance) == (form.wording, form.guidance) { return }
-      desk.rule("state", Text(wording.wording), guidance: Text(guidance.guidance))
+    :rule_elsewhere(wording, forms, guidance) => {
+      if (wording, forms, guidance) == form.ruled() { return }
+      desk.rule("state", Text(wording.wording), guidance: Text(guidance.guidance), extra: [
+        forms.forms,
+      ])
       test_tabs.wait(3s)
-      owes_warning = form.typed_wording is not none or form.typed_guidance is not none
-      form = Form { ..form, number: form.number + 1, wording, guidance, owes_warning }
+      owes_warning = form.typed_wording is not none
+        or form.typed_forms is not none
+        or form.typed_guidance is not none
+      form = Form { ..form, number: form.number + 1, wording, forms, guidance, owes_warning }
     }
     :save => {
       tab.click("Change the ruling")
       expect is_warned(tab) == form.owes_warning
-      (wording, guidance) = form.shown()
-      if not form.owes_warning and (wording, guidance) != (form.wording, form.guidance) {
-        form = Form { number: form.number + 1, wording, guidance }
+      (wording, forms, guidance) = form.shown()
+      if not form.owes_warning and form.shown() != form.ruled() {
+        form = Form { number: form.number + 1, wording, forms, guidance }
       }
 
       form.owes_warning = false
@@ -187,7 +201,9 @@ test "each box has what the editor typed there, or else the ruling in force" (st
     var form = Form {}
     for step in steps {
       take_step(desk, tab, edit form, step)
-      expect boxes(tab) == (form.shown().0.wording, form.shown().1.guidance)
+      expect boxes(tab) == (form.shown().0.wording, form.shown().2.guidance)
+      expect tab.value(extra_forms_box) == form.shown().1.forms
+      expect desk.dossier("state").rulings[0].extra_forms.join("\n") == form.forms.forms
       expect in_force(desk) == (form.number, form.wording.wording, form.guidance.guidance)
     }
   })

@@ -18,11 +18,12 @@ pub fn add_routes(edit router: Router) {
 }
 
 fn sheet_of(entries: [glossary.Entry]) -> csv.Writer {
-  var sheet = csv.Writer.for_people(',', [:words, :words, :words, :words])
-  sheet.write_row(["Term", "Arabic", "Guidance", "Shares its word with"])
+  var sheet = csv.Writer.for_people(',', [:words, :words, :words, :words, :words])
+  sheet.write_row(["Term", "Arabic", "Guidance", "Shares its word with", "Extra forms"])
   for entry in entries.sorted_by(it => term_names.key(it.name)) {
     if entry.wording.is_empty() { continue }
-    sheet.write_row([entry.name, entry.wording, entry.guidance, entry.shares_with])
+    extra_forms = entry.extra_forms.join("\n")
+    sheet.write_row([entry.name, entry.wording, entry.guidance, entry.shares_with, extra_forms])
   }
 
   sheet

@@ -10,7 +10,7 @@ import ../../src/queries
 import ../../src/terms
 import ./book_layout { BookLayout }
 import ./layout { Field }
-import ./wording { Arabic, ClashWarning, Prose, TakenBy, WordingField }
+import ./wording { ClashWarning, FormList, InLine, Prose, TakenBy, WordingField }
 
 view AskScreen(book_id: Text, term: Text = "") at "/books/{book_id}/ask" in BookLayout {
   live entries = await Server.glossary.list(book_id)
@@ -66,7 +66,9 @@ pub view TermField(entries: [Entry], edit name: Text) {
         on.pick={@name = value.name}
       >
         view row(entry) {
-          <bdi>{entry.name}</bdi> <span class="end"><Arabic text={entry.wording}/></span>
+          <bdi>{entry.name}</bdi> <span class="end">
+            <FormList forms={[entry.wording] + entry.extra_forms}/>
+          </span>
         }
       </combobox.Combobox>
     </label>
@@ -81,7 +83,10 @@ view KnownRuling(entries: [Entry], name: Str) {
   if not entry.wording.is_empty() {
     <div class="alert known" role="status">
       <div>
-        <p>"The editor has ruled on this term: " <Arabic text={entry.wording}/></p>
+        <p>
+          "The editor has ruled on this term: "
+          <InLine forms={[entry.wording] + entry.extra_forms}/>
+        </p>
         <p><Prose text={entry.guidance}/></p>
         <p class="muted">"Ask anyway if that doesn't suit your sentence."</p>
       </div>

@@ -8,7 +8,7 @@ import ../../src/books
 import ../../src/glossary { Entry, Standing }
 import ./book_layout { BookLayout }
 import ./layout { Field }
-import ./wording { Arabic, Prose, has_letters }
+import ./wording { FormList, Prose, has_letters }
 
 table standing_label(standing: Standing) -> Str {
   :queried    => "Queried"
@@ -29,18 +29,18 @@ const standings =
 
 const columns = [
   data_table.column("name", "Term"),
-  data_table.column("wording", "Arabic", cell_class: "card-top", also_shows: ["word"]),
+  data_table.column("wording", "Arabic", cell_class: "card-top", also_shows: ["words"]),
   data_table.column("guidance", "Guidance", sortable: false, cell_class: "wrap wide-only"),
   data_table.column("shares_with", "Shares its word with", cell_class: "wrap wide-only"),
   data_table.column("standing", "Standing", options: standings, searchable: false),
 ]
 
 // The table has its own way of matching, which knows less Arabic. To have it find a ruling that has
-// the same letters too, this adds the search to that entry's `word`, which isn't shown.
+// the same letters too, this adds the search to that entry's `words`, which isn't shown.
 fn made_findable(entries: [Entry], search: Str) -> List<Entry> {
   sought = arabic.bare(search)
-  entries.map(it => if has_letters(it.word, sought) {
-    Entry { ..it, word: "{it.word} {search}" }
+  entries.map(it => if has_letters(it.words, sought) {
+    Entry { ..it, words: "{it.words} {search}" }
   } else {
     it
   })
@@ -88,7 +88,7 @@ view GlossaryScreen(book_id: Text) at "/books/{book_id}/glossary" in BookLayout 
         "name" => <a class="row-link term" dir="auto" href="/books/{book_id}/terms/{entry.id}">
           {entry.name}
         </a>
-        "wording" => <Arabic text={entry.wording}/>
+        "wording" => <FormList forms={[entry.wording] + entry.extra_forms}/>
         "standing" => <span class="status {tone(entry.standing)}">
           {standing_label(entry.standing)}
         </span>

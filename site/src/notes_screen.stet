@@ -8,15 +8,15 @@ import ../../share/arabic
 import ../../src/notes { ListedNote }
 import ../../src/term { NoteText }
 import ./book_layout { BookLayout }
-import ./wording { Arabic, Prose, has_letters }
+import ./wording { FormList, Prose, has_letters }
 
 view NotesScreen(book_id: Text) at "/books/{book_id}/notes" in BookLayout {
   live listed = await Server.notes.list(book_id)
   var search = ""
   live sought = arabic.bare(@search)
   live found = @listed.filter(it => {
-    text_search.contains("{it.term} {it.wording} {it.text}", @search)
-      or has_letters(it.word, @sought)
+    text_search.contains("{it.term} {it.forms.join(" ")} {it.text}", @search)
+      or has_letters(it.words, @sought)
   })
 
   <title>"Your notes"</title>
@@ -53,7 +53,7 @@ view NoteCard(book_id: Text, note: ListedNote) {
   <div class="card stack note">
     <div class="row">
       <a class="term" href="/books/{book_id}/terms/{note.term_id}">{note.term}</a>
-      <span class="end"><Arabic text={note.wording}/></span>
+      <span class="end"><FormList forms={note.forms}/></span>
     </div>
     <p><Prose text={note.text}/></p>
     <small class="muted"><RelativeTime at={note.saved_at} is_past={true}/></small>

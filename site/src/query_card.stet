@@ -4,7 +4,7 @@ import widgets/relative_time { RelativeTime }
 import ../../src/cards { Answer, Card }
 import ../../src/query { Status }
 import ./query_buttons { QueryButtons }
-import ./wording { Arabic, ClashWarning, Prose, TakenBy }
+import ./wording { Arabic, ClashWarning, FormList, Prose, TakenBy }
 
 table status_label(status: Status) -> Str {
   :waiting   => "Awaiting a ruling"
@@ -100,7 +100,7 @@ view Wordings(proposal: Str, answer: Answer?, is_returned: Bool) {
         <dt>
           if is_returned { "Now ruled" } else { "Ruled" }
         </dt>
-        <dd><Arabic text={given.wording}/></dd>
+        <dd><FormList forms={[given.wording] + given.extra_forms}/></dd>
       </div>
     }
   </dl>

@@ -3,6 +3,7 @@ import calls
 import widgets/toasts
 import ../../share/arabic
 import ../../share/term_names
+import ../../share/typed_forms
 import ../../src/cards { Card }
 import ../../src/glossary { Rival }
 import ../../src/terms { Dossier, Matter }
@@ -13,14 +14,18 @@ pub view RulingForm(book_id: Text, dossier: Dossier) {
   live decision = calls.deciding_on(@matter)
   live is_change = @matter.ruling_number > 0
   live ruled_wording = dossier.rulings.first()?.wording else ""
+  live ruled_forms = dossier.rulings.first()?.extra_forms.join("\n") else ""
   live ruled_guidance = dossier.rulings.first()?.guidance else ""
   var typed = @ruled_wording
+  var extra_forms = @ruled_forms
   var guidance = @ruled_guidance
-  live latest_rivals = Server.terms.rivals(book_id, @matter.name, [@typed])
+  live latest_rivals =
+    Server.terms.rivals(book_id, @matter.name, [@typed] + typed_forms.in_lines(@extra_forms))
   live rivals = calls.keep_previous(@latest_rivals)
 
   // A box follows the ruling in force, unless the editor has put something of their own in it.
   var has_own_wording = false
+  var has_own_forms = false
   var has_own_guidance = false
 
   // `decision` warns of every change, but the editor needs no warning of a ruling that came before
@@ -30,8 +35,9 @@ pub view RulingForm(book_id: Text, dossier: Dossier) {
 
   fn follow_ruling() {
     if not @has_own_wording { @typed = @ruled_wording }
+    if not @has_own_forms { @extra_forms = @ruled_forms }
     if not @has_own_guidance { @guidance = @ruled_guidance }
-    has_begun = @has_own_wording or @has_own_guidance
+    has_begun = @has_own_wording or @has_own_forms or @has_own_guidance
     if @matter.ruling_number > @opened_under and not has_begun and @matter.waiting_ids.is_empty() {
       @followed = @matter
     }
@@ -49,7 +55,7 @@ pub view RulingForm(book_id: Text, dossier: Dossier) {
     on.submit={
       seen = if @followed == @matter { calls.Seen.of(@matter) } else { @decision.seen }
       await Server.terms.rule(book_id, seen, form)
-      (@has_own_wording, @has_own_guidance) = (false, false)
+      (@has_own_wording, @has_own_forms, @has_own_guidance) = (false, false, false)
       follow_ruling()
       toasts.show("Your ruling is given.", kind: :success)
     }
@@ -64,6 +70,19 @@ pub view RulingForm(book_id: Text, dossier: Dossier) {
       on.input={@has_own_wording = value != @ruled_wording}
     />
     <Proposals queries={dossier.queries} on.pick={(@typed, @has_own_wording) = (value, true)}/>
+    <div>
+      <label>
+        "Extra forms (up to five, one to a line)"
+        <textarea
+          name="extra_forms"
+          lang="ar"
+          dir="rtl"
+          spellcheck="false"
+          value={edit @extra_forms}
+          on.input={@has_own_forms = value != @ruled_forms}
+        ></textarea>
+      </label>
+    </div>
     <Clashes name={@matter.name} rivals={@rivals.value else []}/>
     <div>
       <label>
@@ -90,7 +109,13 @@ pub view RulingForm(book_id: Text, dossier: Dossier) {
 pub view Clashes(name: Str, rivals: [Rival]) {
   if not rivals.is_empty() {
     <ClashWarning>
-      <strong>"This word is taken"</strong>
+      <strong>
+        if words_in(rivals.flat_map(it => it.forms)).size > 1 {
+          "These words are taken"
+        } else {
+          "This word is taken"
+        }
+      </strong>
       for row, rival in rivals {
         <TakenBy rival={rival}/>
         <PairBox
@@ -114,7 +139,7 @@ view PairBox(name: Str, other: Rival, row: Int) {
 
   <label>
     <input type="checkbox" checked={edit @is_ticked}/>
-    "Let “{name}” and “{other.name}” share it"
+    "Let “{name}” and “{other.name}” share {if words_in(other.forms).size > 1 { "them" } else { "it" }}"
   </label>
   if @is_ticked {
     <input type="hidden" name="allowed[{row}].name" value={other.name}/>

@@ -7,7 +7,7 @@ import ./notes_screen { TermNote }
 import ./query_card { QueryCard }
 import ./ruling_form { RulingForm }
 import ./term_tools { TermTools }
-import ./wording { Arabic, Prose }
+import ./wording { Arabic, FormList, InLine, Prose }
 
 view TermScreen(book_id: Text, term_id: Text) at "/books/{book_id}/terms/{term_id}" in BookLayout {
   live book = await Server.books.one(book_id)
@@ -54,10 +54,15 @@ view RulingInForce(book_id: Text, dossier: Dossier) {
   <div class="in-force">
     if dossier.rulings.first() is some(current) {
       <Arabic class="headword" text={current.wording}/>
+      <FormList forms={current.extra_forms}/>
       if not current.guidance.is_empty() { <p><Prose text={current.guidance}/></p> }
       for other in dossier.shares_with {
         <p class="sharing">
-          "Allowed to share its word with "
+          if current.extra_forms.is_empty() {
+            "Allowed to share its word with "
+          } else {
+            "Allowed to share " <InLine forms={other.forms}/> " with "
+          }
           <a href="/books/{book_id}/terms/{other.id}">{other.name}</a>
         </p>
       }
@@ -77,10 +82,12 @@ view EarlierRuling(given: GivenRuling, name: Str) {
         <small>"The term was then “" <bdi>{given.name}</bdi> "”"</small>
       }
       if not given.allowed_with.is_empty() {
-        <small>"Shared its word with {given.allowed_with.join(", ")}"</small>
+        <small>
+          "Shared {if given.extra_forms.is_empty() { "its" } else { "a" }} word with {given.allowed_with.join(", ")}"
+        </small>
       }
     </div>
-    <Arabic text={given.wording}/>
+    <FormList forms={[given.wording] + given.extra_forms}/>
   </li>
 }
 

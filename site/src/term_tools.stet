@@ -71,7 +71,8 @@ view RespellDialog(book_id: Text, dossier: Dossier, on.close) {
       }
       <div class="muted consequences">
         if @is_new_ruling {
-          <p>"This counts as a new ruling, with the same wording and guidance."</p>
+          kept = if dossier.rulings[0].extra_forms.is_empty() { "wording" } else { "forms" }
+          <p>"This counts as a new ruling, with the same {kept} and guidance."</p>
           <GoingBack queries={dossier.queries}/>
         } else if dossier.rulings.is_empty() {
           <p>"It has no ruling yet, so no query goes back."</p>

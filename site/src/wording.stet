@@ -37,6 +37,15 @@ pub view ClashWarning(children: view()) {
   </div>
 }
 
+// Forms are set one to a line, since any of them may have a space or a slash in it.
+pub view FormList(forms: [Text]) {
+  if not forms.is_empty() {
+    <span class="forms">
+      for i, spelling in forms key i { <Arabic text={spelling}/> }
+    </span>
+  }
+}
+
 // Several forms within a sentence.
 pub view InLine(forms: [Text]) {
   for i, spelling in forms key i {
@@ -49,7 +58,8 @@ pub view TakenBy(rival: Rival) {
   <p>"“{rival.name}” is already " <InLine forms={rival.forms}/></p>
 }
 
-// Whether a search finds a ruling by its letters. Both are as `arabic.bare` returns them.
-pub fn has_letters(word: Str, sought: Str) -> Bool {
-  not sought.is_empty() and word.contains(sought)
+// Whether a search finds a ruling by its letters. Both are as `arabic.bare` returns them, and
+// `words` has one to a line.
+pub fn has_letters(words: Str, sought: Str) -> Bool {
+  not sought.is_empty() and words.contains(sought)
 }
