@@ -10,14 +10,16 @@ import ./term { Term }
 // Where a query stood when someone decided on it. The page passes this back in place of an id.
 pub data Footing { query_id: Text, term_id: Text, ruling_number: Int }
 
-// If the query has been returned, `replaces` is any wording to correct, and `earlier_names` are
-// those that its term has been respelled from meanwhile, oldest first.
+// If the query has been returned, `replaces` is any wording to correct. `dropped` has the extra
+// forms that its term has lost meanwhile, and `earlier_names` those that it has been respelled
+// from, both oldest first.
 pub data Answer {
   wording: Text,
   extra_forms: List<Text>,
   guidance: Text,
   reply: Text,
   replaces: Text?,
+  dropped: List<Text>,
   earlier_names: List<Text>,
 }
 
@@ -82,8 +84,20 @@ fn answer(asked: Query, about: Term) -> Answer? {
     guidance: current.guidance,
     reply: if last_change is none { asked.reply } else { "" },
     replaces: if used != current.wording { Text(used) } else { none },
+    dropped: dropped_since(about, asked.confirmed_ruling else asked.first_ruling),
     earlier_names: about.rulings[(asked.confirmed_ruling else asked.first_ruling)..]
       .filter_map(it => Text(try it.respelled_from))
       .filter(name => not term_names.is_same_term(name, about.name)),
   }
+}
+
+// The extra forms of ruling `number` and of each later one, apart from those still in force.
+fn dropped_since(about: Term, number: Int) -> List<Text> {
+  in_force = about.spellings()
+  var dropped = List<Text>()
+  for spelling in about.rulings[number - 1..].flat_map(it => it.extra_spellings()) {
+    if not in_force.has(spelling) and not dropped.has(spelling) { dropped.push(spelling) }
+  }
+
+  dropped
 }

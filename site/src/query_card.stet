@@ -96,6 +96,11 @@ view Wordings(proposal: Str, answer: Answer?, is_returned: Bool) {
       if given.replaces is some(earlier) {
         <div><dt>"Was ruled"</dt><dd class="muted"><Arabic text={earlier}/></dd></div>
       }
+      if not given.dropped.is_empty() {
+        <div class="dropped">
+          <dt>"Dropped"</dt><dd class="muted"><FormList forms={given.dropped}/></dd>
+        </div>
+      }
       <div class="ruled">
         <dt>
           if is_returned { "Now ruled" } else { "Ruled" }
