@@ -3,6 +3,7 @@ import calls { Edit, Seen }
 import fields
 import server/backend { Tx, User }
 import ../share/arabic
+import ../share/nearness
 import ../share/term_names
 import ./access { Member }
 import ./desk
@@ -15,13 +16,14 @@ import ./term { Name, NewName, Term }
 pub type Standing = queried | to_confirm | settled | no_ruling
 
 // `wording` is empty until there's a ruling. `words` has the forms as they're compared, one to a
-// line, to search in.
+// line, and `outlines` has what near words have in common. Both are to search in.
 pub data Entry {
   key id: Text,
   name: Text,
   wording: Text,
   extra_forms: List<Text>,
   words: Text,
+  outlines: List<Text>,
   guidance: Text,
   shares_with: Text,
   standing: Standing,
@@ -45,6 +47,7 @@ fn entry(db: State, member: Member, id: Str, saved: Term) -> Entry {
     wording: saved.ruling()?.wording else "",
     extra_forms: saved.ruling()?.extra_spellings() else [],
     words: words.join("\n"),
+    outlines: words.map(it => nearness.outline(it)),
     guidance: saved.ruling()?.guidance else "",
     shares_with: rivals_on(db, member, id, words).map(it => it.name).join(", "),
     standing: standing_of(db, member, id, saved),

@@ -6,12 +6,13 @@ import ./access
 import ./state { State }
 import ./term { Note, NoteText }
 
-// `words` has the forms as they're compared, one to a line, to search in.
+// `words` and `outlines` are to search in, as a glossary's entry has them.
 pub data ListedNote {
   key term_id: Text,
   term: Text,
   forms: List<Text>,
   words: Text,
+  outlines: List<Text>,
   text: Text,
   saved_at: Moment,
 }
@@ -26,6 +27,7 @@ export query list(user: User, db: State, book_id: Text) -> List<ListedNote> {
       term: about.name,
       forms: about.spellings(),
       words: about.words().join("\n"),
+      outlines: about.outlines(),
       text,
       saved_at,
     }

@@ -86,11 +86,29 @@ test "a search looks in every form" {
     desk.rule("war", "حرب")
     for name in ["power", "authority", "war"] { _ = desk.hala.send(desk.noting(name, "Ask.")) }
     tab = desk.hala.open_tab("/books/{desk.book}/{screen}")
-    for typed in ["سلطة", "سلط", "\u{FEB3}لطة"] {
+    for typed in ["سلطة", "السلطة", "سلط", "\u{FEB3}لطة"] {
       expect search(tab, typed) == ["authority", "power"]
     }
 
     expect search(tab, "قوة") == ["power"]
     expect tab.texts(css("main [lang=ar]")) == ["قوة", "سُلْطة"]
+  })
+}
+
+test "a search finds the forms that are near it, and guesses no others" {
+  screen = each("glossary", "notes")
+  play(() => {
+    desk = Cast()
+    desk.rule("state", "دولة")
+    desk.rule("by the state", "بالدولة")
+    desk.rule("civil society", "أهالي", extra: ["مجتمع مدني"])
+    for name in ["state", "by the state", "civil society"] {
+      _ = desk.hala.send(desk.noting(name, "Ask."))
+    }
+
+    tab = desk.hala.open_tab("/books/{desk.book}/{screen}")
+    expect search(tab, "«الدوله»") == ["state"]
+    expect search(tab, "المجتمع المدنى") == ["civil society"]
+    expect search(tab, "الدول") == ["by the state"] and search(tab, "«»").is_empty()
   })
 }

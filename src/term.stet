@@ -1,6 +1,7 @@
 // A term of a book, and the rulings that its editor has given on it.
 import ../share/arabic
 import ../share/blanks { looks_blank }
+import ../share/nearness
 
 // A name as it's saved. One from an earlier release may have nothing but invisible marks.
 pub type Name = Text
@@ -55,6 +56,8 @@ pub fn Term.spellings(self) -> List<Text> { @forms().map(it => Text(it.spelling)
 
 // The words that the term lands on, as they're compared.
 pub fn Term.words(self) -> List<Text> { @forms().map(it => arabic.bare(it.spelling)) }
+
+pub fn Term.outlines(self) -> List<Text> { @words().map(it => nearness.outline(it)) }
 
 pub fn Term.forms_on(self, word: Str) -> List<Form> {
   @forms().filter(it => arabic.bare(it.spelling) == word)

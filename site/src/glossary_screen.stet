@@ -3,12 +3,11 @@ import icons { Icon }
 import router
 import extra/data_table { DataTable }
 import widgets/dialog
-import ../../share/arabic
 import ../../src/books
 import ../../src/glossary { Entry, Standing }
 import ./book_layout { BookLayout }
 import ./layout { Field }
-import ./wording { FormList, Prose, has_letters }
+import ./wording { FormList, Prose, Search }
 
 table standing_label(standing: Standing) -> Str {
   :queried    => "Queried"
@@ -36,10 +35,11 @@ const columns = [
 ]
 
 // The table has its own way of matching, which knows less Arabic. To have it find a ruling that has
-// the same letters too, this adds the search to that entry's `words`, which isn't shown.
+// the same letters or near ones too, this adds the search to that entry's `words`, which isn't
+// shown.
 fn made_findable(entries: [Entry], search: Str) -> List<Entry> {
-  sought = arabic.bare(search)
-  entries.map(it => if has_letters(it.words, sought) {
+  sought = Search(search)
+  entries.map(it => if sought.finds(it.words, it.outlines) {
     Entry { ..it, words: "{it.words} {search}" }
   } else {
     it

@@ -4,19 +4,18 @@ import icons { Icon }
 import text_search
 import widgets/relative_time { RelativeTime }
 import widgets/toasts
-import ../../share/arabic
 import ../../src/notes { ListedNote }
 import ../../src/term { NoteText }
 import ./book_layout { BookLayout }
-import ./wording { FormList, Prose, has_letters }
+import ./wording { FormList, Prose, Search }
 
 view NotesScreen(book_id: Text) at "/books/{book_id}/notes" in BookLayout {
   live listed = await Server.notes.list(book_id)
   var search = ""
-  live sought = arabic.bare(@search)
+  live sought = Search(@search)
   live found = @listed.filter(it => {
     text_search.contains("{it.term} {it.forms.join(" ")} {it.text}", @search)
-      or has_letters(it.words, @sought)
+      or @sought.finds(it.words, it.outlines)
   })
 
   <title>"Your notes"</title>

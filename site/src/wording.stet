@@ -1,6 +1,7 @@
 // Showing and typing Arabic wording.
 import icons { Icon }
 import ../../share/arabic
+import ../../share/nearness
 import ../../src/glossary { Rival }
 
 // Its direction is kept apart from the text around it, so punctuation doesn't change sides.
@@ -58,8 +59,15 @@ pub view TakenBy(rival: Rival) {
   <p>"“{rival.name}” is already " <InLine forms={rival.forms}/></p>
 }
 
-// Whether a search finds a ruling by its letters. Both are as `arabic.bare` returns them, and
-// `words` has one to a line.
-pub fn has_letters(words: Str, sought: Str) -> Bool {
-  not sought.is_empty() and words.contains(sought)
+// What someone has typed in a search box, as Arabic is compared.
+pub type Search { letters: Text, outline: Text }
+
+pub fn Search.new(typed: Str) -> Search {
+  letters = arabic.bare(typed)
+  Search { letters, outline: nearness.outline(letters) }
+}
+
+// Whether a ruling has these letters in one of its `words`, or has a form that's near as a whole.
+pub fn Search.finds(self, words: Str, outlines: [Text]) -> Bool {
+  not @letters.is_empty() and (words.contains(@letters) or outlines.has(@outline))
 }
