@@ -39,8 +39,8 @@ h1 { font-size: 2rem; overflow-wrap: anywhere }
 .headword { font-size: 3rem; overflow-wrap: anywhere }
 .forms { display: inline-grid; justify-items: center; max-width: 100%; overflow-wrap: anywhere }
 .in-force .forms { font-size: 1.25rem }
-.clash .stack { --gap: .5rem }
-.clash [lang=ar] { line-height: 1 }
+.clash .stack, .near .stack { --gap: .5rem }
+.clash [lang=ar], .near [lang=ar] { line-height: 1 }
 .note button { background: var(--card) }
 .note { background: var(--paper) }
 

@@ -3,6 +3,7 @@ import ../share/term_names
 import ./access { Member }
 import ./account
 import ./glossary { Rival }
+import ./near_pairs
 import ./query { Query, Question, Status }
 import ./state { State }
 import ./term { Term }
@@ -34,6 +35,7 @@ pub data Card {
   status: Status,
   answer: Answer?,
   clashes: List<Rival>,
+  near: List<Rival>,
 }
 
 pub fn footing(db: State, member: Member, id: Str, asked: Query) -> Footing {
@@ -55,6 +57,11 @@ pub fn card(db: State, member: Member, id: Str, asked: Query) -> Card {
     status,
     answer: answer(asked, about),
     clashes: if status is :waiting { clashes(db, member, asked) } else { [] },
+    near: if status is :waiting {
+      near_pairs.near_to(db, member, asked.term_id, [Text(asked.question.proposal)])
+    } else {
+      []
+    },
   }
 }
 

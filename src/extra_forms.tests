@@ -12,7 +12,7 @@ with scenarios, test_tabs
 
 // Each term that a proposal would be flagged against, with the forms that it lands on.
 fn flags(desk: Cast, name: Str, proposal: Str) -> List<Text> {
-  desk.rami.send(Server.terms.rivals(desk.book, name, [proposal]))
+  desk.rami.send(Server.terms.rivals(desk.book, name, [proposal])).clashes
     .map(it => "{it.name}: {it.forms.join(" ")}")
 }
 

@@ -95,7 +95,7 @@ type Answer =
   | tray(desk.OpenTray)
   | glossary(List<glossary.Entry>)
   | dossier(terms.Dossier)
-  | rivals(List<glossary.Rival>)
+  | rivals(terms.Rivals)
   | refused(CallError)
   | broke(error.Error)
 

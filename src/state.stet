@@ -31,13 +31,19 @@ pub SeatIndexes is store.Indexes<Key, Seat> {
   fn add_keys(edit self, key: Key, _row: Seat) { @translator.add(key.1) }
 }
 
-// Each key is a book's id, and then the term's name or one of its words, as it's compared.
-pub data TermIndexes { name: store.Index<(Text, Text)>, word: store.Index<(Text, Text)> }
+// Each key is a book's id, and then the term's name, one of its words or such a word's outline, as
+// it's compared.
+pub data TermIndexes {
+  name: store.Index<(Text, Text)>,
+  word: store.Index<(Text, Text)>,
+  outline: store.Index<(Text, Text)>,
+}
 
 pub TermIndexes is store.Indexes<Key, Term> {
   fn add_keys(edit self, key: Key, row: Term) {
     @name.add_unique((key.0, term_names.key(row.name)))
     for word in row.words() { @word.add((key.0, word)) }
+    for outline in row.outlines() { @outline.add((key.0, outline)) }
   }
 }
 
@@ -78,6 +84,11 @@ pub fn State.terms_on(self, book_id: Str, word: Str) -> List<Text> {
   }
 
   keys.map(key => key.1)
+}
+
+// The ids of the book's terms that have a word with this outline.
+pub fn State.terms_with_outline(self, book_id: Str, outline: Str) -> List<Text> {
+  @terms.all_with_key(it => it.outline, (book_id, outline)).keys().map(key => key.1)
 }
 
 // Whether two terms are both on `word`, and the editor has allowed that. The later ruling says so.

@@ -5,6 +5,7 @@ import ./access { Member }
 import ./account
 import ./cards { Card }
 import ./glossary { Rival }
+import ./near_pairs
 import ./respelling { Stakes }
 import ./ruling { Decision }
 import ./sharing
@@ -75,17 +76,23 @@ fn history(db: State, member: Member, saved: Term) -> List<GivenRuling> {
   rulings
 }
 
-// The terms that `wordings` would clash with, if they were given to the term called `name`. The
-// page asks this as someone types, so any of them may be unfinished.
+pub data Rivals { clashes: List<Rival>, near: List<Rival> }
+
+// The terms that `wordings` would clash with or be near, if they were given to the term called
+// `name`. The page asks this as someone types, so any of them may be unfinished.
 export query rivals(
   user: User,
   db: State,
   book_id: Text,
   name: Text,
   wordings: List<Text>,
-) -> List<Rival> {
+) -> Rivals {
   member = access.member(db, user, book_id)
-  glossary.clashes_of(db, member, member.id_of_term(db, name) else "", wordings)
+  term_id = member.id_of_term(db, name) else ""
+  Rivals {
+    clashes: glossary.clashes_of(db, member, term_id, wordings),
+    near: near_pairs.near_to(db, member, term_id, wordings),
+  }
 }
 
 export mutation rule(

@@ -16,11 +16,13 @@ test "wording is compared with every term but its own" with scenarios {
   play(() => {
     desk = Cast()
     desk.rule("science", "عِلْم")
-    expect desk.rami.send(Server.terms.rivals(desk.book, "flag", ["عـلم"])).map(it => it.name)
+    no_rivals = Rivals { clashes: [], near: [] }
+    expect desk.rami.send(Server.terms.rivals(desk.book, "flag", ["عـلم"])).clashes
+        .map(it => it.name)
       == ["science"]
-    expect desk.rami.send(Server.terms.rivals(desk.book, "Science", ["عـلم"])).is_empty()
-    expect desk.rami.send(Server.terms.rivals(desk.book, "", [""])).is_empty()
+    expect desk.rami.send(Server.terms.rivals(desk.book, "Science", ["عـلم"])) == no_rivals
+    expect desk.rami.send(Server.terms.rivals(desk.book, "", [""])) == no_rivals
     expect desk.rami.send(Server.terms.rivals(desk.book, "a".repeat(9_000), ["ع".repeat(9_000)]))
-      .is_empty()
+      == no_rivals
   })
 }

@@ -10,7 +10,7 @@ import ../../src/queries
 import ../../src/terms
 import ./book_layout { BookLayout }
 import ./layout { Field }
-import ./wording { ClashWarning, FormList, InLine, Prose, TakenBy, WordingField }
+import ./wording { ClashWarning, FormList, InLine, NearWarning, Prose, TakenBy, WordingField }
 
 view AskScreen(book_id: Text, term: Text = "") at "/books/{book_id}/ask" in BookLayout {
   live entries = await Server.glossary.list(book_id)
@@ -97,7 +97,7 @@ view KnownRuling(entries: [Entry], name: Str) {
 view ProposalClashes(book_id: Text, name: Text, proposal: Text) {
   live latest = Server.terms.rivals(book_id, name, [proposal])
   live rivals = calls.keep_previous(@latest)
-  live clashes = @rivals.value else []
+  live clashes = @rivals.value?.clashes else []
 
   if not @clashes.is_empty() {
     <ClashWarning>
@@ -109,4 +109,5 @@ view ProposalClashes(book_id: Text, name: Text, proposal: Text) {
       </small>
     </ClashWarning>
   }
+  <NearWarning near={@rivals.value?.near else []}/>
 }

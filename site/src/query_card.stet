@@ -4,7 +4,7 @@ import widgets/relative_time { RelativeTime }
 import ../../src/cards { Answer, Card }
 import ../../src/query { Status }
 import ./query_buttons { QueryButtons }
-import ./wording { Arabic, ClashWarning, FormList, Prose, TakenBy }
+import ./wording { Arabic, ClashWarning, FormList, NearWarning, Prose, TakenBy }
 
 table status_label(status: Status) -> Str {
   :waiting   => "Awaiting a ruling"
@@ -63,6 +63,7 @@ pub view QueryCard(book_id: Text, card: Card, is_editor: Bool, names_term: Bool 
         for rival in card.clashes { <TakenBy rival={rival}/> }
       </ClashWarning>
     }
+    <NearWarning near={card.near}/>
     <QueryButtons book_id={book_id} card={card} is_editor={is_editor} links_to_term={names_term}/>
   </article>
 }

@@ -7,7 +7,7 @@ import ../../share/typed_forms
 import ../../src/cards { Card }
 import ../../src/glossary { Rival }
 import ../../src/terms { Dossier, Matter }
-import ./wording { Arabic, ClashWarning, TakenBy, WordingField }
+import ./wording { Arabic, ClashWarning, NearWarning, TakenBy, WordingField }
 
 pub view RulingForm(book_id: Text, dossier: Dossier) {
   live matter = dossier.matter
@@ -83,7 +83,8 @@ pub view RulingForm(book_id: Text, dossier: Dossier) {
         ></textarea>
       </label>
     </div>
-    <Clashes name={@matter.name} rivals={@rivals.value else []}/>
+    <Clashes name={@matter.name} rivals={@rivals.value?.clashes else []}/>
+    <NearWarning near={@rivals.value?.near else []}/>
     <div>
       <label>
         "Guidance for translators"

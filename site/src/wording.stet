@@ -59,6 +59,20 @@ pub view TakenBy(rival: Rival) {
   <p>"“{rival.name}” is already " <InLine forms={rival.forms}/></p>
 }
 
+// It's quieter than a clash, since it needs no tick.
+pub view NearWarning(near: [Rival]) {
+  if not near.is_empty() {
+    <div class="alert near" role="status">
+      <Icon name={icons.info}/>
+      <div class="stack">
+        for rival in near {
+          <p>"Near “{rival.name}”, which is " <InLine forms={rival.forms}/></p>
+        }
+      </div>
+    </div>
+  }
+}
+
 // What someone has typed in a search box, as Arabic is compared.
 pub type Search { letters: Text, outline: Text }
 
