@@ -60,6 +60,12 @@ h1 { font-size: 2rem; overflow-wrap: anywhere }
 .wordings dt { font-size: .75rem }
 .wordings dd { margin: 0; font-size: 1.15rem; overflow-wrap: anywhere }
 
+/* Near pairs */
+.pair { display: flex; flex-wrap: wrap; align-items: center; justify-content: end; gap: .75rem 2rem }
+.pair > * { margin: 0 }
+.pair .wordings { flex: 1 1 18rem }
+.pair .wordings > div { flex: 1 1 0; overflow-wrap: anywhere }
+
 /* Signing in */
 .welcome {
   display: grid; grid-template-columns: repeat(auto-fit, minmax(min(20rem, 100%), 1fr)); gap: 3rem;

@@ -4,8 +4,10 @@ import server/scenarios { TestClient }
 import ./account { joined, signed_in }
 import ./books { Details }
 import ./cards { Footing }
+import ./desk
 import ./glossary
 import ./handover
+import ./near_pairs { NearPair }
 import ./notes
 import ./people { id_of, invited }
 import ./queries
@@ -132,6 +134,11 @@ pub fn Cast.confirm(self, translator: TestClient, name: Name) {
 // Of the queries about the term, oldest first.
 pub fn Cast.statuses(self, name: Name) -> List<Status> {
   @dossier(name).queries.map(it => it.status)
+}
+
+// The first page of the editor's list.
+pub fn Cast.near_pairs(self) -> List<NearPair> {
+  @hala.send(Server.desk.open(@book, :near_pairs, 1)).pairs
 }
 
 // The call that would write a first note on the term.

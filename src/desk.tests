@@ -33,7 +33,7 @@ test "the editor's desk has everyone's queries, and counts the clashes" {
     tab.click("The Long Nation")
     expect tab.texts(css("nav .badge")) == ["4"]
     expect tab.texts(css("[role=tab]"))
-      == ["To rule on (4)", "With translators (3)", "Confirmed (1)"]
+      == ["To rule on (4)", "With translators (3)", "Confirmed (1)", "Near pairs (0)"]
     expect tab.texts(css(".attention")) == ["1 proposal lands on a word that another term has."]
     expect tab.texts(css(".query h3")) == ["flag", "empire", "province", "nation"]
     tab.click("With translators (3)")

@@ -167,6 +167,7 @@ fn Model.tray(self, owner: Translator?, tray: Tray) -> List<Asked> {
     :with_translators =>
       it.status is :ruled | :returned and owner != it.asker and @is_on_book(it.asker)
     :confirmed => it.status is :confirmed
+    :near_pairs => false
   })
 }
 
@@ -306,9 +307,10 @@ fn compare_desk(real: Cast, model: Model, owner: Translator?) {
     confirmed: model.tray(owner, :confirmed).size,
     returned: to_confirm.count(it => it.status is :returned),
     clashing: waiting.count(it => not model.clashes(it.topic, it.proposal).is_empty()),
+    near_pairs: 0,
   }
 
-  for tray in Tray.all {
+  for tray in Tray.all.filter(it => it is not :near_pairs) {
     var first_page = model.tray(owner, tray)
     if tray is :confirmed { first_page.reverse() }
     first_page.truncate(20)

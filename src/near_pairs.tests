@@ -1,6 +1,9 @@
 import test_tabs { css }
 import server/scenarios
+import ./account { signed_in }
+import ./books
 import ./cast { Cast, extra_forms_box }
+import ./desk
 import ./main { play }
 
 with scenarios, test_tabs
@@ -37,5 +40,68 @@ test "a near ruling is warned of in any form, and needs no tick" {
     expect tab.texts(css(".near p")) == ["Near “state”, which is ولاية"]
     tab.click("Change the ruling")
     expect tab.texts(css(".in-force [lang=ar]")) == ["كيان", "الكيان", "الولايه"]
+  })
+}
+
+fn names_listed(cast: Cast) -> List<Text> {
+  cast.near_pairs().map(it => "{it.first.name} {it.second.name}")
+}
+
+test "the desk counts the near pairs, and shows each once, with its forms and its two terms" {
+  play(() => {
+    desk = Cast()
+    tab = desk.hala.open_tab("/books/{desk.book}")
+    tab.click("Near pairs (0)")
+    expect tab.is_visible("No near pair is waiting for you.")
+
+    desk.rule("state", "دولة", extra: ["دول", "الدول"])
+    desk.rule("polity", "الدولة", extra: ["«دول»"])
+    desk.rule("authority", "سلطة")
+    desk.rule("power", "قوة / سلطة")
+    test_tabs.wait(3s)
+    expect tab.is_visible("Near pairs (1)")
+    expect tab.texts(css(".pair a")) == ["state", "polity"]
+    expect tab.texts(css(".pair [lang=ar]")) == ["دولة", "دول", "الدول", "الدولة", "«دول»"]
+    tab.click("polity")
+    expect tab.address() == desk.term_path("polity")
+  })
+}
+
+test "two terms that share a word aren't a near pair, and nor are two in different books" {
+  play(() => {
+    desk = Cast()
+    other = Cast {
+      ..desk,
+      book: desk.hala.send(Server.books.open(books.Details { title: "Salt", author: "" })),
+    }
+
+    other.rule("the state", "الدولة")
+    desk.rule("state", "دولة", extra: ["كيان"])
+    desk.rule("polity", "الدولة", allowed: ["state"], extra: ["كِيان"])
+    expect names_listed(desk) == []
+    desk.rule("state", "دولة")
+    expect names_listed(desk) == ["state polity"]
+  })
+}
+
+test "the list's second page starts where its first one ends" {
+  play(() => {
+    desk = Cast()
+    for number in 1..=7 { desk.rule("term {number}", "دولة{"!".repeat(number)}") }
+    expect names_listed(desk).last() == "term 5 term 7"
+    tab = desk.hala.open_tab("/books/{desk.book}?tray=near_pairs&page=2")
+    expect tab.is_visible("Near pairs (21)") and tab.texts(css(".pair a")) == ["term 6", "term 7"]
+  })
+}
+
+test "neither a translator nor an admin can read the list" {
+  play(() => {
+    desk = Cast()
+    desk.rule("state", "دولة")
+    desk.rule("polity", "الدولة")
+    reading = Server.desk.open(desk.book, :near_pairs, 1)
+    expect desk.rami.send(reading) fails e and e.kind is :forbidden
+    expect signed_in("admin").send(reading) fails e and e.kind is :not_found
+    expect not desk.rami.open_tab("/books/{desk.book}").screen().contains("Near pairs")
   })
 }

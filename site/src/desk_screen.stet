@@ -5,6 +5,7 @@ import widgets/tabs
 import ../../src/books
 import ../../src/desk { Counts, OpenTray, Tray }
 import ./book_layout { BookLayout }
+import ./pair_card { PairCard }
 import ./query_card { QueryCard }
 
 fn trays_to_offer(shown: OpenTray, is_editor: Bool) -> List<Tray> {
@@ -12,10 +13,10 @@ fn trays_to_offer(shown: OpenTray, is_editor: Bool) -> List<Tray> {
 
   // Only an editor who used to translate the book has anything to confirm.
   if shown.counts.to_confirm > 0 or shown.tray is :to_confirm {
-    return [:waiting, :to_confirm, :with_translators, :confirmed]
+    return [:waiting, :to_confirm, :with_translators, :confirmed, :near_pairs]
   }
 
-  [:waiting, :with_translators, :confirmed]
+  [:waiting, :with_translators, :confirmed, :near_pairs]
 }
 
 table tray_label(tray: Tray, is_editor: Bool) -> Str {
@@ -24,6 +25,7 @@ table tray_label(tray: Tray, is_editor: Bool) -> Str {
   :to_confirm       | _     => "To confirm"
   :with_translators | _     => "With translators"
   :confirmed        | _     => "Confirmed"
+  :near_pairs       | _     => "Near pairs"
 }
 
 table empty_text(tray: Tray, is_editor: Bool) -> Str {
@@ -32,6 +34,7 @@ table empty_text(tray: Tray, is_editor: Bool) -> Str {
   :to_confirm       | _     => "You have nothing to confirm. New rulings and corrections arrive here."
   :with_translators | _     => "No translator has anything to confirm."
   :confirmed        | _     => "Nothing has been confirmed yet."
+  :near_pairs       | _     => "No near pair is waiting for you."
 }
 
 fn count_in(counts: Counts, tray: Tray) -> Int {
@@ -40,6 +43,7 @@ fn count_in(counts: Counts, tray: Tray) -> Int {
     :to_confirm => counts.to_confirm
     :with_translators => counts.with_translators
     :confirmed => counts.confirmed
+    :near_pairs => counts.near_pairs
   }
 }
 
@@ -81,7 +85,7 @@ view DeskScreen(
     }
   </tabs.Tabs>
   <tabs.Panel id="trays" class="stack">
-    if @shown.cards.is_empty() {
+    if @shown.cards.is_empty() and @shown.pairs.is_empty() {
       <div class="empty">
         <Icon name={icons.inbox}/><p>{empty_text(@shown.tray, @book.is_editor)}</p>
       </div>
@@ -89,6 +93,9 @@ view DeskScreen(
     <div class="stack">
       for card in @shown.cards key card.footing.query_id {
         <QueryCard book_id={book_id} card={card} is_editor={@book.is_editor} names_term={true}/>
+      }
+      for pair in @shown.pairs key (pair.first.id, pair.second.id) {
+        <PairCard book_id={book_id} pair={pair}/>
       }
     </div>
     if @shown.page_count > 1 {
