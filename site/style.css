@@ -65,6 +65,7 @@ h1 { font-size: 2rem; overflow-wrap: anywhere }
 .pair > * { margin: 0 }
 .pair .wordings { flex: 1 1 18rem }
 .pair .wordings > div { flex: 1 1 0; overflow-wrap: anywhere }
+.accepted { justify-content: center }
 
 /* Signing in */
 .welcome {

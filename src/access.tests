@@ -122,6 +122,11 @@ fn use_each_route(desk: Cast, name: Str) {
   desk.rule("{name}'s stat", "دولة")
   desk.respell("{name}'s stat", "{name}'s state")
 
+  desk.rule("{name}'s polity", "الدولة")
+  hala.send(desk.accepting())
+  hala.send(desk.taking_back("{name}'s polity"))
+  hala.send(desk.accepting())
+
   desk.ask(rami, "slip", "زلة")
   rami.send(Server.queries.withdraw(book, desk.seen(rami, "slip").value.query_id))
   desk.ask(rami, "slip", "معرفة")

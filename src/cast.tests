@@ -141,6 +141,16 @@ pub fn Cast.near_pairs(self) -> List<NearPair> {
   @hala.send(Server.desk.open(@book, :near_pairs, 1)).pairs
 }
 
+// The call that would accept the first pair on the list, as it stands now.
+pub fn Cast.accepting(self) -> ExportCall<()> {
+  Server.near_pairs.accept(@book, Seen.of(@near_pairs()[0].pairing))
+}
+
+// The call that would take back the term's first acceptance.
+pub fn Cast.taking_back(self, name: Name) -> ExportCall<()> {
+  Server.near_pairs.take_back(@book, Seen.of(@dossier(name).accepted[0].pairing))
+}
+
 // The call that would write a first note on the term.
 pub fn Cast.noting(self, name: Name, text: NoteText) -> ExportCall<NoteText> {
   Server.notes.save(@book, @term_id(name), Edit.of("", text))

@@ -5,6 +5,7 @@ import ./books
 import ./cast { Cast, extra_forms_box }
 import ./desk
 import ./main { play }
+import ./terms
 
 with scenarios, test_tabs
 
@@ -94,7 +95,7 @@ test "the list's second page starts where its first one ends" {
   })
 }
 
-test "neither a translator nor an admin can read the list" {
+test "neither a translator nor an admin can read the list, accept a pair or take that back" {
   play(() => {
     desk = Cast()
     desk.rule("state", "دولة")
@@ -103,5 +104,113 @@ test "neither a translator nor an admin can read the list" {
     expect desk.rami.send(reading) fails e and e.kind is :forbidden
     expect signed_in("admin").send(reading) fails e and e.kind is :not_found
     expect not desk.rami.open_tab("/books/{desk.book}").screen().contains("Near pairs")
+
+    expect desk.rami.send(desk.accepting()) fails e and e.kind is :forbidden
+    expect signed_in("admin").send(desk.accepting()) fails e and e.kind is :not_found
+    desk.hala.send(desk.accepting())
+    expect desk.rami.send(desk.taking_back("state")) fails e and e.kind is :forbidden
+    expect signed_in("admin").send(desk.taking_back("state")) fails e and e.kind is :not_found
+    tab = desk.rami.open_tab(desk.term_path("state"))
+    expect tab.texts(css(".accepted a")) == ["polity"] and tab.count(css(".accepted button")) == 0
+  })
+}
+
+// Rami has confirmed "state", and "polity" is near it.
+fn desk_with_a_near_pair() -> Cast {
+  desk = Cast()
+  desk.ask(desk.rami, "state", "دولة")
+  desk.rule("state", "دولة")
+  desk.confirm(desk.rami, "state")
+  desk.rule("polity", "الدولة")
+  desk
+}
+
+test "accepting a pair adds no ruling, sends nothing back and allows no word" {
+  play(() => {
+    desk = desk_with_a_near_pair()
+    tab = desk.hala.open_tab("/books/{desk.book}?tray=near_pairs")
+    tab.click("Accept state and polity")
+    expect tab.is_visible("Near pairs (0)") and tab.count(css(".pair")) == 0
+    expect desk.dossier(each("state", "polity")).matter.ruling_number == 1
+    expect desk.statuses("state") == [:confirmed]
+    expect desk.rule("polity", "دولة") fails e and e.message.contains("“state” already has")
+
+    tab.visit(desk.term_path("state"))
+    expect tab.texts(css(".accepted p")) == ["Accepted as near polity, which is الدولة"]
+    tab.click("polity")
+    expect tab.texts(css(".accepted p")) == ["Accepted as near state, which is دولة"]
+    expect tab.count(css(".near")) == 0
+    tab.click("Take back the acceptance of state")
+    expect tab.count(css(".accepted")) == 0 and tab.count(css(".near")) == 1
+    expect names_listed(desk) == ["state polity"]
+  })
+}
+
+test "an acceptance quiets only its own spellings, between its own terms" {
+  (name, proposal, near) = each(
+    ("polity", "الدولة", ""),
+    ("state", "دولة", ""),
+    ("polity", "الدَّولة", "state"),
+    ("government", "الدولة", "state"),
+  )
+
+  play(() => {
+    desk = desk_with_a_near_pair()
+    desk.hala.send(desk.accepting())
+    desk.ask(desk.nour, name, proposal)
+    warned = desk.nour.send(Server.terms.rivals(desk.book, name, [proposal])).near
+    expect warned.map(it => it.name).join(", ") == near
+    expect desk.dossier(name).queries.last()?.near == warned
+  })
+}
+
+test "another form or name ends an acceptance for good, and refuses an older screen" {
+  play(() => {
+    desk = desk_with_a_near_pair()
+    late = desk.accepting()
+    desk.hala.send(desk.accepting())
+    desk.rule("polity", "الدولة", guidance: "With its article.")
+    expect names_listed(desk) == []
+    desk.rule("polity", "الدَّولة")
+    expect names_listed(desk) == ["state polity"]
+    desk.rule("polity", "الدولة")
+    expect desk.hala.send(late) fails e and e.message.contains("changed since you saw it")
+    expect names_listed(desk) == ["state polity"] and desk.dossier("state").accepted.is_empty()
+
+    desk.hala.send(desk.accepting())
+    desk.hala.send(desk.taking_back("polity"))
+    expect names_listed(desk) == ["state polity"]
+    desk.hala.send(desk.accepting())
+    desk.respell("state", "statehood")
+    expect names_listed(desk) == ["statehood polity"]
+    desk.respell("statehood", "state")
+    expect names_listed(desk) == ["state polity"]
+  })
+}
+
+test "guidance, capitals, spacing or a new editor neither refuses an acceptance nor ends it" {
+  is_accepted_first = each(false, true)
+  play(() => {
+    desk = desk_with_a_near_pair()
+    accepting = desk.accepting()
+    if is_accepted_first { desk.hala.send(accepting) }
+    desk.rule("state", "دولة", guidance: "No vowels.")
+    desk.respell("polity", " Polity")
+    desk.hand_over_to("nour")
+    if not is_accepted_first { desk.nour.send(accepting) }
+    expect names_listed(Cast { ..desk, hala: desk.nour }) == []
+  })
+}
+
+test "Accept is stopped once if the forms have changed under the editor's eyes" {
+  play(() => {
+    desk = desk_with_a_near_pair()
+    tab = desk.hala.open_tab("/books/{desk.book}?tray=near_pairs")
+    desk.rule("polity", "الدولة", extra: ["كيان"])
+    test_tabs.wait(3s)
+    tab.click("Accept state and polity")
+    expect tab.has_text(css("body"), "has changed since") and names_listed(desk).size == 1
+    tab.click("Accept state and polity")
+    expect names_listed(desk) == []
   })
 }

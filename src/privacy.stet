@@ -8,6 +8,7 @@ import ./books
 import ./cards { Footing }
 import ./desk
 import ./glossary
+import ./near_pairs { Pairing }
 import ./notes
 import ./queries
 import ./query { Question }
@@ -25,6 +26,8 @@ pub type Call =
   | remove(term_id: Text, name: Seen<Text>)
   | uphold(seen: Seen<Footing>, reply: Remark)
   | refile(seen: Seen<Footing>, name: NewName)
+  | accept(seen: Seen<Pairing>)
+  | take_back(seen: Seen<Pairing>)
   | ask(name: NewName, question: Question)
   | withdraw(query_id: Text)
   | confirm(seen: Seen<Footing>)
@@ -43,6 +46,8 @@ fn reply_to(edit db: State, edit tx: Tx, user: User, book_id: Text, call: Call) 
     :withdraw(query_id) => queries.withdraw(user, edit db, book_id, query_id)
     :confirm(seen) => queries.confirm(user, edit db, book_id, seen)
     :remove(term_id, name) => glossary.remove(user, edit db, book_id, term_id, name)
+    :accept(seen) => near_pairs.accept(user, edit db, book_id, seen)
+    :take_back(seen) => near_pairs.take_back(user, edit db, book_id, seen)
     :uphold(seen, reply) => queries.uphold(user, edit db, book_id, seen, reply)
   }
 

@@ -40,7 +40,7 @@ pub fn rule_again(
     respelled_from: saved.name,
   }
 
-  var respelled = Term { ..saved, name }
+  var respelled = Term { ..saved, name, revision: saved.revision + 1 }
   respelled.rulings.push(renewed)
   keep_waiting(edit db.queries, editor.key(term_id), respelled.ruling_number())
   db.terms.put(editor.key(term_id), respelled)

@@ -7,6 +7,7 @@ import ./books
 import ./desk
 import ./glossary
 import ./handover
+import ./near_pairs
 import ./notes
 import ./people
 import ./queries
@@ -30,6 +31,7 @@ pub fn add(edit router: backend.Router) {
   desk.add_routes(edit router)
   glossary.add_routes(edit router)
   handover.add_routes(edit router)
+  near_pairs.add_routes(edit router)
   notes.add_routes(edit router)
   people.add_routes(edit router)
   queries.add_routes(edit router)

@@ -84,6 +84,39 @@ pub fn new_names_are_new_rulings(before: State, after: State) -> Bool {
   })
 }
 
+// Since it never goes down, an acceptance that a change has ended can't come back.
+pub fn revisions_follow_names_and_forms(before: State, after: State) -> Bool {
+  after.terms.all_changes(before.terms, (_, old_term, new_term) => {
+    previous = old_term else return true
+    changed = new_term else return true
+    was = previous.ruling() else return true
+    now = changed.ruling() else return false
+    is_as_it_was = term_names.key(changed.name) == term_names.key(previous.name)
+      and now.wording == was.wording
+      and now.extra_forms.map(it => it.spelling) == was.extra_forms.map(it => it.spelling)
+    if is_as_it_was {
+      changed.revision == previous.revision
+    } else {
+      changed.revision > previous.revision
+    }
+  })
+}
+
+pub fn acceptances_are_current(before: State, after: State, tx: Tx) -> Bool {
+  after.acceptances.all_changes(before.acceptances, (key, _, new_acceptance) => {
+    if not is_by_editor(before, key.0, tx) { return false }
+    accepted = new_acceptance else return true
+    is_ruled_at(after, key.0, key.1, accepted.first_revision)
+      and is_ruled_at(after, key.0, key.2, accepted.second_revision)
+  })
+}
+
+fn is_ruled_at(db: State, book_id: Str, term_id: Str, revision: Int) -> Bool {
+  db.terms.get((book_id, term_id)) is some(saved)
+    and saved.rulings.size > 0
+    and saved.revision == revision
+}
+
 pub fn shared_words_are_allowed(before: State, after: State) -> Bool {
   after.terms.all_changes(before.terms, ((book_id, id), old_term, new_term) => {
     if new_term?.rulings == old_term?.rulings { return true }

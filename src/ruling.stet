@@ -90,10 +90,11 @@ pub fn give(
   var ruled = db.terms.get((book_id, term_id)) else fail calls.not_found()
   Decision { wording, guidance, allowed, .. } = decision
   extra_spellings = checked_extra_forms(decision)
-  if ruled.ruling() is some(current)
-      and current.wording == wording
-      and current.extra_forms.map(it => it.spelling) == extra_spellings
-      and current.guidance == guidance {
+  keeps_forms = ruled.ruling() is some(current)
+    and current.wording == wording
+    and current.extra_forms.map(it => it.spelling) == extra_spellings
+
+  if keeps_forms and ruled.ruling()?.guidance == guidance {
     fail calls.invalid("That's the ruling already.", field: "wording")
   }
 
@@ -109,6 +110,7 @@ pub fn give(
     extra_forms,
   })
 
+  if not keeps_forms { ruled.revision += 1 }
   db.terms.put((book_id, term_id), ruled)
 }
 

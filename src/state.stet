@@ -10,7 +10,7 @@ import ./query { Query }
 import ./roles { Role }
 import ./rules
 import ./sharing
-import ./term { Note, Term }
+import ./term { Acceptance, Note, Term }
 
 // A form shows the message that follows each `where`.
 pub type UserName = Text
@@ -63,6 +63,8 @@ pub type State {
   pub seats: store.Table<Key, Seat, store.InMemory, SeatIndexes> = store.Table(),
   pub terms: store.Table<Key, Term, store.InMemory, TermIndexes> = store.Table(),
   pub queries: store.Table<Key, Query, store.InMemory, QueryIndexes> = store.Table(),
+  // By book, and then the near pair's two terms, of which the older is first.
+  pub acceptances: store.Table<(Text, Text, Text), Acceptance> = store.Table(),
   // By writer, book and term.
   pub notes: store.Table<(Text, Text, Text), Private<Note>> = store.Table(),
 }
@@ -127,7 +129,7 @@ pub State is saved_state.Stored {
   // also has `stet prove` show that no mutation can break that rule.
   fn rules(before: State, after: State, edit tx: Tx) {
     // A new table won't compile until it's listed here. Give it a rule too.
-    State { names: _, books: _, seats: _, terms: _, queries: _, notes: _ } = after
+    State { names: _, books: _, seats: _, terms: _, queries: _, acceptances: _, notes: _ } = after
 
     tx.guard_rule(
       "only staff can set someone else's name",
@@ -181,6 +183,18 @@ pub State is saved_state.Stored {
       rules.new_names_are_new_rulings(before, after),
     )
     proved require kept_names
+
+    kept_revisions = tx.keeps_rule(
+      "a ruled term's revision goes up just when its name or its forms change",
+      rules.revisions_follow_names_and_forms(before, after),
+    )
+    proved require kept_revisions
+
+    kept_acceptances = tx.keeps_rule(
+      "only a book's editor accepts a near pair, as its terms stand, or takes that back",
+      rules.acceptances_are_current(before, after, tx),
+    )
+    proved require kept_acceptances
 
     kept_askers = tx.keeps_rule(
       "only a book's translator asks, and what they asked is never rewritten",

@@ -24,8 +24,8 @@ fn ruling_of(wording: term.Wording, shares_with: List<Text> = []) -> term.Ruling
   term.Ruling { wording, guidance: "", shares_with, editor_id: "hala", given_at: Moment.epoch() }
 }
 
-fn put_term(edit db: State, name: term.Name, rulings: List<term.Ruling>) {
-  db.terms.put(("book", name), Term { name, rulings })
+fn put_term(edit db: State, name: term.Name, rulings: List<term.Ruling>, revision: Int? = none) {
+  db.terms.put(("book", name), Term { name, rulings, revision: revision else rulings.size })
 }
 
 fn put_query(edit db: State, id: Str, row: Query) { db.queries.put(("book", id), row) }
@@ -160,17 +160,56 @@ test "an editor who is demoted can change nothing in their book" {
 test "a ruling is never edited or erased" {
   (first, second) = (ruling_of("معرفة"), ruling_of("عِلْم"))
   expect is_allowed("hala", db => put_term(edit db, "science", [first, second, ruling_of("علم")]))
-  expect not is_allowed("hala", db => put_term(edit db, "science", [first, ruling_of("علم")]))
-  expect not is_allowed("hala", db => put_term(edit db, "science", [first]))
+  expect not is_allowed(
+    "hala",
+    db => put_term(edit db, "science", [first, ruling_of("علم")], revision: 3),
+  )
+  expect not is_allowed("hala", db => put_term(edit db, "science", [first], revision: 3))
   expect not is_allowed("hala", db => db.terms.remove(("book", "science")))
 }
 
 test "a term that has a ruling only takes another name with a new one" {
   (name, is_ruled_again) = (each("knowledge", " Science\u{200F}"), each(false, true))
-  var renamed = Term { name, rulings: [ruling_of("معرفة"), ruling_of("عِلْم")] }
+  var renamed = Term {
+    name,
+    rulings: [ruling_of("معرفة"), ruling_of("عِلْم")],
+    revision: if name == "knowledge" { 3 } else { 2 },
+  }
+
   if is_ruled_again { renamed.rulings.push(ruling_of("عِلْم")) }
   expect is_allowed("hala", db => db.terms.put(("book", "science"), renamed))
     == (is_ruled_again or name != "knowledge")
+}
+
+test "a ruled term's revision goes up just when its name or its forms change" {
+  (name, wording, has_extra) = (each("science", "knowledge"), each("عِلْم", "علم"), each(false, true))
+  var ruled = Term {
+    name,
+    rulings: [ruling_of("معرفة"), ruling_of("عِلْم"), ruling_of(wording)],
+    revision: each(1, 2, 3),
+  }
+
+  if has_extra {
+    ruled.rulings[2].extra_forms.push(term.Form { spelling: "علوم", shares_with: [] })
+  }
+
+  is_changed = name != "science" or wording != "عِلْم" or has_extra
+  expect is_allowed("hala", db => db.terms.put(("book", "science"), ruled))
+    == (ruled.revision == if is_changed { 3 } else { 2 })
+}
+
+test "only a book's editor accepts a near pair, as its terms stand, or takes that back" {
+  user = each("hala", "omar", "rami", "admin")
+  accepted = Acceptance { first_revision: each(0, 1, 2), second_revision: each(1, 2, 3) }
+  key: (Text, Text, Text) = ("book", "lore", "science")
+  var before = sample()
+  put_term(edit before, "lore", [ruling_of("العلم")])
+  expect is_allowed_as(user, role_of(user), before: before, db => db.acceptances.put(key, accepted))
+    == (user == "hala" and accepted == Acceptance { first_revision: 1, second_revision: 2 })
+
+  before.acceptances.put(key, accepted)
+  expect is_allowed_as(user, role_of(user), before: before, db => db.acceptances.remove(key))
+    == (user == "hala")
 }
 
 test "two terms share a word only if the editor has allowed that pair" {

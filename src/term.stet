@@ -41,8 +41,10 @@ pub fn Ruling.forms(self) -> List<Form> {
 
 pub fn Ruling.extra_spellings(self) -> List<Text> { @extra_forms.map(it => Text(it.spelling)) }
 
-// The rulings are numbered from 1, oldest first, and the last one is in force.
-pub data Term { name: Name, rulings: List<Ruling> = [] }
+// The rulings are numbered from 1, oldest first, and the last one is in force. `revision` goes up
+// with each ruling that changes the term's name or forms, and so tells if they changed and came
+// back.
+pub data Term { name: Name, rulings: List<Ruling> = [], revision: Int = 0 }
 
 pub fn Term.ruling(self) -> Ruling? { @rulings.last() }
 
@@ -71,6 +73,10 @@ pub fn Term.name_under(self, number: Size) -> Name {
 pub fn Term.name_at(self, moment: Moment) -> Name {
   @name_under(@rulings.count(it => it.given_at <= moment))
 }
+
+// The editor's word that two terms may be near. It counts while they're at these revisions, so a
+// change to either ends it without touching it, and can't miss it.
+pub data Acceptance { first_revision: Int, second_revision: Int }
 
 pub type NoteText = Text where it.char_count() <= 5_000, "Keep the note to 5,000 characters."
 

@@ -5,7 +5,7 @@ import ./access { Member }
 import ./account
 import ./cards { Card }
 import ./glossary { Rival }
-import ./near_pairs
+import ./near_pairs { NearPair }
 import ./respelling { Stakes }
 import ./ruling { Decision }
 import ./sharing
@@ -32,6 +32,7 @@ pub data Dossier {
   stakes: Stakes,
   rulings: List<GivenRuling>,  // The one in force is first.
   shares_with: List<Rival>,
+  accepted: List<NearPair>,  // This term is the first of each.
   queries: List<Card>,
 }
 
@@ -43,6 +44,7 @@ export query one(user: User, db: State, book_id: Text, term_id: Text) -> Dossier
     stakes: respelling.stakes(db, member, term_id),
     rulings: history(db, member, saved),
     shares_with: glossary.rivals_on(db, member, term_id, saved.words()),
+    accepted: near_pairs.accepted_with(db, member, term_id),
     queries: member.queries_about(db, term_id)
       .map(((id, asked)) => cards.card(db, member, id, asked)),
   }

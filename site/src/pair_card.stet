@@ -1,14 +1,24 @@
-// A near pair, as the editor's desk lists it.
+// A near pair, as the editor's desk lists it, and as its terms' screens name it once it's accepted.
+import calls
+import icons { Icon }
 import ../../src/glossary { Rival }
 import ../../src/near_pairs { NearPair }
-import ./wording { FormList }
+import ./wording { FormList, InLine }
 
 pub view PairCard(book_id: Text, pair: NearPair) {
+  live decision = calls.deciding_on(pair.pairing)
+
   <article class="card pair">
     <dl class="wordings">
       <Side book_id={book_id} side={pair.first}/>
       <Side book_id={book_id} side={pair.second}/>
     </dl>
+    <button
+      aria-label="Accept {pair.first.name} and {pair.second.name}"
+      on.click={await Server.near_pairs.accept(book_id, @decision.seen)}
+    >
+      <Icon name={icons.check}/>"Accept"
+    </button>
   </article>
 }
 
@@ -16,5 +26,27 @@ view Side(book_id: Text, side: Rival) {
   <div>
     <dt><a class="term" dir="auto" href="/books/{book_id}/terms/{side.id}">{side.name}</a></dt>
     <dd><FormList forms={side.forms}/></dd>
+  </div>
+}
+
+// The screen's own term is the pair's first.
+pub view AcceptedPair(book_id: Text, pair: NearPair, is_editor: Bool) {
+  live decision = calls.deciding_on(pair.pairing)
+
+  <div class="row accepted">
+    <p>
+      "Accepted as near "
+      <a dir="auto" href="/books/{book_id}/terms/{pair.second.id}">{pair.second.name}</a>
+      ", which is " <InLine forms={pair.second.forms}/>
+    </p>
+    if is_editor {
+      <button
+        class="ghost small"
+        aria-label="Take back the acceptance of {pair.second.name}"
+        on.click={await Server.near_pairs.take_back(book_id, @decision.seen)}
+      >
+        "Take back"
+      </button>
+    }
   </div>
 }

@@ -4,6 +4,7 @@ import ../../src/books
 import ../../src/terms { Dossier, GivenRuling }
 import ./book_layout { BookLayout }
 import ./notes_screen { TermNote }
+import ./pair_card { AcceptedPair }
 import ./query_card { QueryCard }
 import ./ruling_form { RulingForm }
 import ./term_tools { TermTools }
@@ -24,7 +25,7 @@ view TermScreen(book_id: Text, term_id: Text) at "/books/{book_id}/terms/{term_i
   </header>
   <div class="dossier">
     <div class="stack">
-      <RulingInForce book_id={book_id} dossier={@dossier}/>
+      <RulingInForce book_id={book_id} dossier={@dossier} is_editor={@book.is_editor}/>
       if not @dossier.queries.is_empty() {
         <h2>{@dossier.queries.size.with_noun("query", "queries")}</h2>
       }
@@ -50,7 +51,7 @@ view TermScreen(book_id: Text, term_id: Text) at "/books/{book_id}/terms/{term_i
   </div>
 }
 
-view RulingInForce(book_id: Text, dossier: Dossier) {
+view RulingInForce(book_id: Text, dossier: Dossier, is_editor: Bool) {
   <div class="in-force">
     if dossier.rulings.first() is some(current) {
       <Arabic class="headword" text={current.wording}/>
@@ -65,6 +66,9 @@ view RulingInForce(book_id: Text, dossier: Dossier) {
           }
           <a href="/books/{book_id}/terms/{other.id}">{other.name}</a>
         </p>
+      }
+      for pair in dossier.accepted key pair.second.id {
+        <AcceptedPair book_id={book_id} pair={pair} is_editor={is_editor}/>
       }
       <Signature given={current}/>
     } else {
