@@ -8,22 +8,37 @@ import ./cast { Cast }
 import ./desk { Counts, ToDo, Tray }
 import ./glossary { Standing }
 import ./main { play }
+import ./near_pairs { NearPair, Pairing }
 import ./queries
 import ./query { Status }
+import ./ruling { Decision, Tick }
 import ./team
 import ./term { Name, Wording }
+import ./terms
 
 type Topic = science | flag | knowledge
 type Translator = rami | nour
 
-table Spelling | text: Str                     | word: Int {
-  plain        | "علم"                         | 1
-  vowelled     | "عِلْم"                         | 1
-  stretched    | "عـلم"                        | 1
-  pasted       | "\u{200F}\u{FECB}ل\u{08D4}م " | 1
-  other        | "راية"                        | 2
-  other_marked | "رَايَة"                        | 2
+// Two words of one `family` are near.
+table Spelling    | text: Str                     | word: Int | family: Int {
+  plain           | "علم"                         | 1         | 1
+  vowelled        | "عِلْم"                         | 1         | 1
+  stretched       | "عـلم"                        | 1         | 1
+  pasted          | "\u{200F}\u{FECB}ل\u{08D4}م " | 1         | 1
+  other           | "راية"                        | 2         | 2
+  other_marked    | "رَايَة"                        | 2         | 2
+  definite        | "العلم"                       | 3         | 1
+  definite_marked | "العِلم"                       | 3         | 1
+  quoted          | "«علم»"                       | 4         | 1
+  loose           | "رايه"                        | 5         | 2
 }
+
+fn is_near(one: Spelling, other: Spelling) -> Bool {
+  one.family == other.family and one.word != other.word
+}
+
+fn has_word(forms: [Spelling], word: Int) -> Bool { forms.any(it => it.word == word) }
+fn texts_of(forms: [Spelling]) -> List<Text> { forms.map(it => Text(it.text)) }
 
 // The ways to write a topic's name. Two with the same `term` differ only in spaces and marks.
 table Naming | ending: Str  | term: Int {
@@ -36,11 +51,18 @@ table Naming | ending: Str  | term: Int {
 // Which query a step is about, counting back from the newest.
 type Pick = Int where 0 <= it < 6
 
+// What follows a ruling's wording. A tick may be from a warning that showed only the wording's
+// word.
+type Extra = no_forms | one(Spelling) | two(Spelling, Spelling, is_tick_old: Bool)
+
 type Step =
   | ask(topic: Topic, asker: Translator, proposal: Spelling)
   | confirm(pick: Pick, sender: Translator, reloads_first: Bool)
   | withdraw(pick: Pick, sender: Translator)
-  | rule(topic: Topic, spelling: Spelling, ticked: [Topic; 2])
+  | rule(topic: Topic, spelling: Spelling, extra: Extra, ticked: [Topic; 2])
+  | reword_guidance(topic: Topic)
+  | accept(pick: Pick, reloads_first: Bool)
+  | take_back(topic: Topic)
   | respell(topic: Topic, naming: Naming, ticked: [Topic; 2])
   | uphold(pick: Pick)
   | refile(pick: Pick, topic: Topic)
@@ -58,11 +80,27 @@ data Asked {
   last_confirmed: Spelling? = none,
   to_replace: Spelling? = none,
   respelled_from: List<Naming> = [],
+  extra_forms_met: List<Spelling> = [],
 }
+
+// Two topics, in the order of their cases.
+type Pair = (Topic, Topic)
+
+fn pair_of(one: Topic, other: Topic) -> Pair {
+  if Int(one) < Int(other) { (one, other) } else { (other, one) }
+}
+
+fn is_in(pair: Pair, topic: Topic) -> Bool { pair.0 == topic or pair.1 == topic }
+
+// A near pair as the editor last loaded it.
+data PairScreen { pair: Pair, pairing: Pairing, is_stale: Bool = false }
 
 // A person is a `Translator?`, where none is Hala. She's only on the book while she edits it.
 data Model {
-  rulings: Map<Topic, Spelling> = Map(),
+  rulings: Map<Topic, List<Spelling>> = Map(),
+  guided: List<Topic> = [],
+  accepted: List<Pair> = [],
+  pair_screen: PairScreen? = none,
   namings: Map<Topic, Naming> = Map(),
   queries: List<Asked> = [],
   absent: Translator? = none,
@@ -84,24 +122,77 @@ fn Model.position(self, pick: Pick) -> Size? {
   @queries.size - 1 - pick % @queries.size
 }
 
-// The terms that `topic` would newly share a word with.
-fn Model.clashes(self, topic: Topic, spelling: Spelling) -> List<Topic> {
-  if @rulings.get(topic)?.word == spelling.word { return [] }
-  Topic.all.filter(other => @rulings.get(other)?.word == spelling.word)
+fn Model.forms(self, topic: Topic) -> List<Spelling> { @rulings.get(topic) else [] }
+
+fn Model.extra_forms(self, topic: Topic) -> List<Spelling> {
+  forms = @rulings.get(topic) else return []
+  forms[1..]
 }
 
-fn Model.rule(edit self, topic: Topic, spelling: Spelling, ticked: [Topic]) -> Outcome {
-  previous = @rulings.get(topic)
-  if previous == spelling or @clashes(topic, spelling).any(it => not ticked.has(it)) {
-    return :invalid
+fn Model.share_a_word(self, one: Topic, other: Topic) -> Bool {
+  @forms(one).any(it => has_word(@forms(other), it.word))
+}
+
+// The terms that `topic` would newly share a word with.
+fn Model.clashes(self, topic: Topic, spelling: Spelling) -> List<Topic> {
+  if has_word(@forms(topic), spelling.word) { return [] }
+  Topic.all.filter(other => has_word(@forms(other), spelling.word))
+}
+
+// The forms of `other` that a proposal is warned of being near.
+fn Model.near(self, topic: Topic, proposal: Spelling, other: Topic) -> List<Spelling> {
+  is_quiet = @accepted.has(pair_of(topic, other)) and @forms(topic).has(proposal)
+  if other == topic or is_quiet { return [] }
+  @forms(other).filter(it => is_near(it, proposal))
+}
+
+fn Model.listed(self) -> List<Pair> {
+  pairs: List<Pair> = [(:science, :flag), (:science, :knowledge), (:flag, :knowledge)]
+  pairs.filter(((one, other)) => {
+    @forms(one).any(form => @forms(other).any(it => is_near(it, form)))
+      and not @share_a_word(one, other)
+      and not @accepted.has((one, other))
+  })
+}
+
+fn Model.end_acceptances(edit self, topic: Topic) {
+  @accepted.retain(it => not is_in(it, topic))
+  if edit @pair_screen is some(screen) and is_in(screen.pair, topic) { screen.is_stale = true }
+}
+
+fn Model.rule(
+  edit self,
+  topic: Topic,
+  forms: List<Spelling>,
+  ticked: [Topic],
+  shown: [Spelling],
+  has_guidance: Bool,
+) -> Outcome {
+  previous = @forms(topic)
+  if previous == forms and @guided.has(topic) == has_guidance { return :invalid }
+  for form in forms {
+    is_unticked =
+      @clashes(topic, form).any(it => not ticked.has(it) or not has_word(shown, form.word))
+    if is_unticked or forms.count(it => it == form) > 1 { return :invalid }
   }
 
-  @rulings[topic] = spelling
+  if previous != forms { @end_acceptances(topic) }
+  @rulings[topic] = forms
+  @guided.retain(it => it != topic)
+  if has_guidance { @guided.push(topic) }
   for edit asked in @queries {
     if asked.topic != topic { continue }
     asked.status = if asked.status is :waiting { :ruled } else { :returned }
     if asked.status is :returned {
-      asked.to_replace = if asked.last_confirmed is none { previous } else { asked.last_confirmed }
+      asked.to_replace = if asked.last_confirmed is none {
+        previous.first()
+      } else {
+        asked.last_confirmed
+      }
+    }
+
+    for form in forms[1..] {
+      if not asked.extra_forms_met.has(form) { asked.extra_forms_met.push(form) }
     }
 
     asked.is_screen_stale = true
@@ -112,9 +203,10 @@ fn Model.rule(edit self, topic: Topic, spelling: Spelling, ticked: [Topic]) -> O
 
 fn Model.respell(edit self, topic: Topic, naming: Naming, ticked: [Topic]) -> Outcome {
   previous = @naming(topic)
-  if @rulings.get(topic) is some(spelling) and naming.term != previous.term {
-    sharers = Topic.all.filter(it => it != topic and @rulings.get(it)?.word == spelling.word)
+  if @rulings.has(topic) and naming.term != previous.term {
+    sharers = Topic.all.filter(it => it != topic and @share_a_word(topic, it))
     if sharers.any(it => not ticked.has(it)) { return :invalid }
+    @end_acceptances(topic)
     for edit asked in @queries {
       if asked.topic != topic { continue }
       asked.is_screen_stale = true
@@ -130,11 +222,13 @@ fn Model.respell(edit self, topic: Topic, naming: Naming, ticked: [Topic]) -> Ou
 
 fn Model.confirm(edit self, at: Size, sender: Translator) -> Outcome {
   if not @is_on_book(sender) { return :not_found }
+  forms = @forms(@queries[at].topic)
   edit asked = @queries[at]
   if asked.asker != sender { return :forbidden }
   if asked.status is :waiting or asked.is_screen_stale { return :invalid }
   asked.status = :confirmed
-  asked.last_confirmed = @rulings.get(asked.topic)
+  asked.last_confirmed = forms[0]
+  asked.extra_forms_met = forms[1..]
   asked.to_replace = none
   asked.respelled_from.clear()
   :done
@@ -151,6 +245,7 @@ fn Model.withdraw(edit self, at: Size, sender: Translator) -> Outcome {
 fn Model.uphold(edit self, at: Size) -> Outcome {
   if @queries[at].status is not :waiting or not @rulings.has(@queries[at].topic) { return :invalid }
   @queries[at].status = :ruled
+  @queries[at].extra_forms_met = @forms(@queries[at].topic)[1..]
   :done
 }
 
@@ -212,6 +307,39 @@ fn Model.reload(edit self, real: Cast, at: Size) {
   @queries[at].is_screen_stale = false
 }
 
+fn Model.topic_named(self, name: Str) -> Topic {
+  Topic.all.first_where(it => @name(it) == name) else panic("nobody raised that term")
+}
+
+fn Model.pair_in(self, shown: NearPair) -> Pair {
+  pair_of(@topic_named(shown.first.name), @topic_named(shown.second.name))
+}
+
+fn is_same_set(pairs: [Pair], others: [Pair]) -> Bool {
+  pairs.size == others.size and others.all(it => pairs.has(it))
+}
+
+// Each tick is for the words of `shown`.
+fn send_ruling(
+  real: Cast,
+  edit model: Model,
+  topic: Topic,
+  forms: List<Spelling>,
+  ticked: [Topic],
+  shown: [Spelling],
+  has_guidance: Bool = false,
+) {
+  decision = Decision {
+    wording: wording_of(forms[0]),
+    extra_forms: texts_of(forms[1..]).join("\n"),
+    guidance: if has_guidance { "No vowels." } else { "" },
+    allowed: ticked.map(it => Tick { name: model.name(it), forms: texts_of(shown) }),
+  }
+
+  call = Server.terms.rule(real.book, Seen.of(real.dossier(model.name(topic)).matter), decision)
+  expect outcome(real.hala, call) == model.rule(topic, forms, ticked, shown, has_guidance)
+}
+
 fn take_step(real: Cast, edit model: Model, step: Step) {
   match step {
     :ask(topic, asker, proposal) => {
@@ -233,9 +361,41 @@ fn take_step(real: Cast, edit model: Model, step: Step) {
       call = Server.queries.withdraw(real.book, model.queries[at].screen.query_id)
       expect outcome(client_of(real, sender), call) == model.withdraw(at, sender)
     }
-    :rule(topic, spelling, ticked) => {
-      call = real.ruling(model.name(topic), wording_of(spelling), ticked.map(it => model.name(it)))
-      expect outcome(real.hala, call) == model.rule(topic, spelling, ticked)
+    :rule(topic, spelling, extra, ticked) => {
+      forms: List<Spelling> = match extra {
+        :no_forms => [spelling]
+        :one(second) => [spelling, second]
+        :two(second, third, _) => [spelling, second, third]
+      }
+
+      shown = if extra is :two(_, _, true) { forms[..1] } else { forms[..] }
+      send_ruling(real, edit model, topic, forms, ticked, shown)
+    }
+    :reword_guidance(topic) => {
+      forms = model.forms(topic)
+      if forms.is_empty() { return }
+      send_ruling(real, edit model, topic, forms, [], [], has_guidance: not model.guided.has(topic))
+    }
+    :accept(pick, reloads_first) => {
+      listed = real.near_pairs()
+      if not listed.is_empty() and (reloads_first or model.pair_screen is none) {
+        shown = listed[pick % listed.size]
+        model.pair_screen = PairScreen { pair: model.pair_in(shown), pairing: shown.pairing }
+      }
+
+      screen = model.pair_screen else return
+      call = Server.near_pairs.accept(real.book, Seen.of(screen.pairing))
+      expect outcome(real.hala, call) == if screen.is_stale { :invalid } else { :done }
+      if not screen.is_stale and not model.accepted.has(screen.pair) {
+        model.accepted.push(screen.pair)
+      }
+    }
+    :take_back(topic) => {
+      named = real.dossier(model.name(topic)).accepted.map(it => model.pair_in(it))
+      expect is_same_set(named, model.accepted.filter(it => is_in(it, topic)))
+      pair = named.first() else return
+      real.hala.send(real.taking_back(model.name(topic)))
+      model.accepted.retain(it => it != pair)
     }
     :respell(topic, naming, ticked) => {
       call =
@@ -277,9 +437,15 @@ fn compare_card(model: Model, card: Card, asked: Asked) {
   expect card.question.proposal == asked.proposal.text
 
   is_waiting = asked.status is :waiting
-  answer = if is_waiting { none } else { model.rulings.get(asked.topic) }
+  answer = if is_waiting { none } else { model.forms(asked.topic).first() }
   replaced = if asked.to_replace != answer { asked.to_replace } else { none }
   expect card.answer?.wording == answer?.text and card.answer?.replaces == replaced?.text
+
+  if card.answer is some(given) {
+    forms = model.forms(asked.topic)
+    expect given.extra_forms == texts_of(forms[1..])
+    expect given.dropped == texts_of(asked.extra_forms_met.filter(it => not forms.has(it)))
+  }
 
   earlier = asked.respelled_from.filter(it => it.term != model.naming(asked.topic).term)
   expect (card.answer?.earlier_names else []) == earlier.map(it => Text(name_of(asked.topic, it)))
@@ -287,6 +453,17 @@ fn compare_card(model: Model, card: Card, asked: Asked) {
   flagged: List<Topic> = if is_waiting { model.clashes(asked.topic, asked.proposal) } else { [] }
   expect card.clashes.map(it => it.name).sorted()
     == flagged.map(it => Text(model.name(it))).sorted()
+
+  for other in Topic.all {
+    warned = card.near.filter(it => it.name == model.name(other)).flat_map(it => it.forms)
+    near: List<Spelling> = if is_waiting {
+      model.near(asked.topic, asked.proposal, other)
+    } else {
+      []
+    }
+
+    expect warned == texts_of(near)
+  }
 }
 
 fn compare_desk(real: Cast, model: Model, owner: Translator?) {
@@ -307,7 +484,7 @@ fn compare_desk(real: Cast, model: Model, owner: Translator?) {
     confirmed: model.tray(owner, :confirmed).size,
     returned: to_confirm.count(it => it.status is :returned),
     clashing: waiting.count(it => not model.clashes(it.topic, it.proposal).is_empty()),
-    near_pairs: 0,
+    near_pairs: if owner == model.editor { model.listed().size } else { 0 },
   }
 
   for tray in Tray.all.filter(it => it is not :near_pairs) {
@@ -325,10 +502,12 @@ fn compare_desk(real: Cast, model: Model, owner: Translator?) {
 fn compare_desks(real: Cast, model: Model) {
   compare_desk(real, model, none)
   for translator in Translator.all { compare_desk(real, model, translator) }
+  listed = under_editor(real, model).near_pairs().map(it => model.pair_in(it))
+  expect is_same_set(listed, model.listed())
   for entry in client_of(real, model.editor).send(Server.glossary.list(real.book)) {
-    topic = Topic.all.first_where(it => model.name(it) == entry.name)
-      else panic("nobody raised that term")
-    expect entry.wording == (model.rulings.get(topic)?.text else "")
+    topic = model.topic_named(entry.name)
+    expect entry.wording == (model.forms(topic).first()?.text else "")
+    expect entry.extra_forms == texts_of(model.extra_forms(topic))
     expect entry.standing == model.standing(topic)
   }
 }
@@ -351,7 +530,7 @@ test "the desk agrees with a plain model" (steps: [Step; 60]) with scenarios {
       expect last.statuses(model.name(topic))
         == model.queries.filter(it => it.topic == topic).map(it => it.status)
       expect last.dossier(model.name(topic)).rulings.first()?.wording
-        == model.rulings.get(topic)?.text
+        == model.forms(topic).first()?.text
     }
   })
 }

@@ -174,3 +174,31 @@ test "if both terms of a pair are respelled at once, the later is refused" (lags
       == if is_accepted(replies[0]) { "knowledge, flag" } else { "science, banner" }
   })
 }
+
+test "of two rulings that reach for one word in their extra forms, just one is given" (
+  lags: [Lag; 2],
+) {
+  play(() => {
+    desk = Cast()
+    rulings = [
+      desk.ruling("power", "قوة", extra: ["سُلْطة"]),
+      desk.ruling("authority", "نفوذ", extra: ["سلطة"]),
+    ]
+    replies = race(rulings.map(it => desk.hala.new_call(it)), lags)
+    expect replies.count(it => it.contains("already has this word")) == 1
+    expect desk.rami.send(Server.glossary.list(desk.book)).map(it => it.extra_forms.size == 1)
+      == replies.map(is_accepted)
+  })
+}
+
+test "an acceptance that races a change of forms never counts for the new ones" (lags: [Lag; 2]) {
+  play(() => {
+    desk = Cast()
+    desk.rule("state", "دولة")
+    desk.rule("polity", "الدولة")
+    racers = [desk.accepting(), desk.ruling("polity", "الدولة", extra: ["كيان"])]
+    replies = race(racers.map(it => desk.hala.new_call(it)), lags)
+    expect is_accepted(replies[0]) or replies[0].contains("changed since you saw it")
+    expect is_accepted(replies[1]) and desk.near_pairs().size == 1
+  })
+}
