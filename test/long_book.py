@@ -52,6 +52,18 @@ def crowd_one_word(editor, translator, book, names):
     return term
 
 
+def rule(editor, book, name, forms, allowed=(), call=Person.call):
+    term = editor.call("glossary/add", book_id=book, name=name)
+    matter = editor.call("terms/one", book_id=book, term_id=term)["matter"]
+    decision = {"wording": forms[0], "extra_forms": "\n".join(forms[1:]), "guidance": "", "allowed": allowed}
+    call(editor, "terms/rule", book_id=book, seen=matter, decision=decision)
+    return term
+
+
+def six_forms(number, ending=""):
+    return [(letter + longest_wording(number))[:120 - len(ending)] + ending for letter in "سشصضطظ"]
+
+
 def timed(person, export, **arguments):
     start = time.monotonic()
     result = person.call(export, **arguments)
@@ -80,3 +92,27 @@ with server():
           seen={"ruling_number": 1, "answered": 500}, change={"was": names[-1], "now": "flag"})
     cards = timed(hala, "terms/one", book_id=book, term_id=term)["queries"]
     assert [card["status"] for card in cards] == ["returned"] * 500 + ["waiting"] * 2500
+
+    # Every term has six of the longest forms. The last 300 are all near one another.
+    book = hala.call("books/open", details={"title": "Many Forms", "author": ""})
+    hala.call("team/add", book_id=book, email="rami@example.com")
+    for number in range(TERMS - 300):
+        rule(hala, book, f"term {number}", six_forms(number))
+    for number in range(300):
+        forms = six_forms(TERMS, format(number, "09b").replace("0", ".").replace("1", "!"))
+        term = rule(hala, book, f"near {number}", forms)
+    tray = timed(hala, "desk/open", book_id=book, tray="near_pairs", page=1)
+    assert tray["counts"]["near_pairs"] == 300 * 299 // 2
+    timed(hala, "near_pairs/accept", book_id=book, seen=tray["pairs"][0]["pairing"])
+    assert len(timed(rami, "terms/rivals", book_id=book, name="", wordings=forms)["near"]) == 299
+    assert timed(rami, "glossary/list", book_id=book)[-1]["extra_forms"] == forms[1:]
+
+    # A hundred more share all six of their words.
+    forms = six_forms(TERMS + 1)
+    for name in names[:-1]:
+        rule(hala, book, name, forms, ticks(names, forms))
+    term = rule(hala, book, names[-1], forms, ticks(names, forms), call=timed)
+    timed(hala, "glossary/respell", book_id=book, term_id=term, allowed=ticks(names, forms),
+          seen={"ruling_number": 1, "answered": 0}, change={"was": names[-1], "now": "flag"})
+    assert [it["forms"] for it in timed(hala, "terms/one", book_id=book, term_id=term)["shares_with"]] == [forms] * 99
+    timed(rami, "glossary/list", book_id=book)
