@@ -53,6 +53,7 @@ h1 { font-size: 2rem; overflow-wrap: anywhere }
 .facing blockquote { margin: 0; padding: 0; font: 1.1rem/1.5 var(--font-heading); color: inherit }
 .facing p { color: var(--muted-foreground) }
 .attention { max-width: none }
+[role=tablist] { flex-wrap: wrap; row-gap: 0 }  /* so that a phone shows every count */
 .query .buttons:not(:has(*)), .consequences:not(:has(*)) { display: none }
 .wordings { display: flex; flex-wrap: wrap; justify-content: end; gap: .5rem }
 .wordings > div { display: block; flex: 0 1 auto; min-width: 6rem; padding: .5rem .75rem; border-radius: var(--radius); background: var(--paper); text-align: center }
