@@ -97,6 +97,11 @@ pub fn Member.works_with(self, db: State, person_id: Str) -> Bool {
 }
 
 pub fn Member.terms(self, db: State) -> List<(Text, Term)> {
+  claim every it in result { db.terms.row((@book_id, it.0)) == it.1 }
+  claim every id: Text {
+    if db.terms.row((@book_id, id)) is some(saved) { result.has((id, saved)) }
+  }
+
   db.terms.all().under(@book_id).map(row => (row.key().1, row.value()))
 }
 

@@ -63,9 +63,7 @@ fn standing_of(db: State, member: Member, id: Str, saved: Term) -> Standing {
 
 // The book's other terms that have any of these words, oldest first.
 pub fn rivals_on(db: State, member: Member, term_id: Str, words: [Text]) -> List<Rival> {
-  var ids = words.flat_map(word => db.terms_on(member.book_id, word)).sorted()
-  ids.dedup()
-  ids.filter(id => id != term_id).map(id => {
+  db.terms_on_any(member.book_id, words).filter(id => id != term_id).map(id => {
     rival = member.term(db, id)
     Rival {
       id,

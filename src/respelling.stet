@@ -5,6 +5,7 @@ import ../share/arabic
 import ./access { Member }
 import ./query { Query }
 import ./ruling { Tick }
+import ./sharing
 import ./state { Key, QueryIndexes, State }
 import ./term { Form, NewName, Ruling, Term, Wording }
 
@@ -30,11 +31,7 @@ pub fn rule_again(
   saved = editor.term(db, term_id)
   current = saved.ruling() else panic("the term has a ruling")
   renewed = Ruling {
-    ..current,
-    shares_with: ticked_afresh(db, editor, term_id, current.wording, allowed).shares_with,
-    extra_forms: current.extra_forms.map(
-      it => ticked_afresh(db, editor, term_id, it.spelling, allowed)
-    ),
+    ..reallowed(db, editor, term_id, current, allowed),
     editor_id: editor.id,
     given_at: now,
     respelled_from: saved.name,
@@ -44,6 +41,45 @@ pub fn rule_again(
   respelled.rulings.push(renewed)
   keep_waiting(edit db.queries, editor.key(term_id), respelled.ruling_number())
   db.terms.put(editor.key(term_id), respelled)
+  proof sharing.listing_the_rivals_records_every_pair(old db, db, editor.book_id, term_id)
+}
+
+// The same ruling, with each of its pairs allowed again.
+fn reallowed(db: State, editor: Member, term_id: Str, given: Ruling, allowed: [Tick]) -> Ruling {
+  claim if succeeds {
+    result.wording == given.wording
+      and result.guidance == given.guidance
+      and result.extra_forms.map(it => it.spelling) == given.extra_forms.map(it => it.spelling)
+  }
+
+  claim if succeeds {
+    sharing.lists_its_rivals(db, editor.book_id, term_id, result)
+  }
+
+  claim every other_id: Text {
+    every word: Text {
+      if succeeds
+          and sharing.in_force(db, editor.book_id, term_id) == given
+          and sharing.share(db, editor.book_id, term_id, other_id, word) {
+        sharing.has_tick(db, editor.book_id, other_id, word, allowed)
+      }
+    }
+  }
+
+  shares_with = ticked_afresh(db, editor, term_id, given.wording, allowed).shares_with
+  var extra_forms = List<Form>()
+  for done, form in given.extra_forms {
+    invariant extra_forms.size == done
+    invariant every i, ticked in extra_forms {
+      ticked.spelling == given.extra_forms[i].spelling
+        and sharing.are_the_rivals(db, editor.book_id, term_id, ticked.spelling, ticked.shares_with)
+        and sharing.ticks_every_pair(db, editor.book_id, term_id, ticked.spelling, allowed)
+    }
+
+    extra_forms.push(ticked_afresh(db, editor, term_id, form.spelling, allowed))
+  }
+
+  Ruling { ..given, shares_with, extra_forms }
 }
 
 // Fails if another term has the word and isn't ticked for it, whatever was allowed before.
@@ -54,6 +90,15 @@ fn ticked_afresh(
   spelling: Wording,
   allowed: [Tick],
 ) -> Form {
+  claim if succeeds { result.spelling == spelling }
+  claim if succeeds {
+    sharing.are_the_rivals(db, editor.book_id, term_id, spelling, result.shares_with)
+  }
+
+  claim if succeeds {
+    sharing.ticks_every_pair(db, editor.book_id, term_id, spelling, allowed)
+  }
+
   shares_with = ruling.rivals(db, editor.book_id, term_id, spelling)
   unticked = ruling.unticked(db, editor.book_id, shares_with, arabic.bare(spelling), allowed)
   if unticked.first() is some(id) {

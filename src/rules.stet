@@ -4,6 +4,7 @@ import ../share/blanks { looks_blank }
 import ../share/term_names
 import ./query { Query }
 import ./roles { Role }
+import ./sharing
 import ./state { State }
 
 pub fn names_are_set_by_owner_or_staff(before: State, after: State, tx: Tx) -> Bool {
@@ -118,14 +119,23 @@ fn is_ruled_at(db: State, book_id: Str, term_id: Str, revision: Int) -> Bool {
 }
 
 pub fn shared_words_are_allowed(before: State, after: State) -> Bool {
+  claim if sharing.new_rulings_record_their_pairs(before, after) { result }
+
   after.terms.all_changes(before.terms, ((book_id, id), old_term, new_term) => {
     if new_term?.rulings == old_term?.rulings { return true }
     changed = new_term else return true
-    changed.words().all(word => {
-      after.terms_on(book_id, word)
-        .all(other => other == id or after.share_by_permission(book_id, id, other, word))
-    })
+    changed.words().all(word => is_shared_by_permission(after, book_id, id, word))
   })
+}
+
+fn is_shared_by_permission(db: State, book_id: Str, term_id: Str, word: Str) -> Bool {
+  claim if sharing.has_word(db, book_id, term_id, word)
+      and sharing.records_every_pair(db, book_id, term_id) {
+    result
+  }
+
+  db.terms_on(book_id, word)
+    .all(other => other == term_id or db.share_by_permission(book_id, term_id, other, word))
 }
 
 pub fn questions_are_their_askers(before: State, after: State, tx: Tx) -> Bool {

@@ -11,6 +11,12 @@ import ./term { Form, Remark, Ruling, Term, Wording, max_extra_forms }
 // so it doesn't count for a name or a word that the term has taken since.
 pub data Tick { name: Text, forms: List<Text> }
 
+fn Tick.shows(self, word: Str) -> Bool {
+  claim result == sharing.shows(self, word)
+
+  @forms.any(form => arabic.bare(form) == word)
+}
+
 // `extra_forms` has one to a line.
 pub data Decision {
   wording: Wording,
@@ -35,15 +41,18 @@ pub spec fn has_the_forms_of(given: Ruling, decision: Decision) -> Bool {
     and every i, form in given.extra_forms { form.spelling == lines[i] }
 }
 
-pub spec fn is_in_order(db: State, book_id: Str, term_id: Str, decision: Decision) -> Bool {
+spec fn has_valid_forms(decision: Decision) -> Bool {
   lines = typed_forms.in_lines(decision.extra_forms)
-  lines.size <= 5
+  lines.size <= 5 and every i, line in lines {
+    Wording.of(line) is not none and line != decision.wording and not lines[..i].has(line)
+  }
+}
+
+pub spec fn is_in_order(db: State, book_id: Str, term_id: Str, decision: Decision) -> Bool {
+  has_valid_forms(decision)
     and sharing.ticks_every_pair(db, book_id, term_id, decision.wording, decision.allowed)
-    and every i, line in lines {
-      Wording.of(line) is not none
-        and line != decision.wording
-        and not lines[..i].has(line)
-        and sharing.ticks_every_pair(db, book_id, term_id, line, decision.allowed)
+    and every line in typed_forms.in_lines(decision.extra_forms) {
+      sharing.ticks_every_pair(db, book_id, term_id, line, decision.allowed)
     }
 }
 
@@ -99,8 +108,18 @@ pub fn give(
   }
 
   shares_with = permitted(db, book_id, term_id, wording, allowed, "wording").shares_with
-  extra_forms =
-    extra_spellings.map(it => permitted(db, book_id, term_id, it, allowed, "extra_forms"))
+  var extra_forms = List<Form>()
+  for done, spelling in extra_spellings {
+    invariant extra_forms.size == done
+    invariant every i, form in extra_forms {
+      form.spelling == extra_spellings[i]
+        and sharing.are_the_rivals(db, book_id, term_id, form.spelling, form.shares_with)
+        and has_leave(db, book_id, term_id, form.spelling, form.shares_with, allowed)
+    }
+
+    extra_forms.push(permitted(db, book_id, term_id, spelling, allowed, "extra_forms"))
+  }
+
   ruled.rulings.push(Ruling {
     wording,
     guidance,
@@ -112,9 +131,13 @@ pub fn give(
 
   if not keeps_forms { ruled.revision += 1 }
   db.terms.put((book_id, term_id), ruled)
+  proof sharing.listing_the_rivals_records_every_pair(old db, db, book_id, term_id)
 }
 
 fn checked_extra_forms(decision: Decision) -> List<Wording> {
+  claim if succeeds { result == typed_forms.in_lines(decision.extra_forms) }
+  claim succeeds == has_valid_forms(decision)
+
   lines = typed_forms.in_lines(decision.extra_forms)
   if lines.size > max_extra_forms {
     fail calls.invalid(
@@ -137,6 +160,26 @@ fn checked_extra_forms(decision: Decision) -> List<Wording> {
   )
 }
 
+spec fn has_leave(
+  db: State,
+  book_id: Str,
+  term_id: Str,
+  spelling: Str,
+  ids: [Text],
+  allowed: [Tick],
+) -> Bool {
+  opaque
+
+  every id in ids {
+    every word: Text {
+      if sharing.spells(spelling, word) {
+        sharing.has_tick(db, book_id, id, word, allowed)
+          or sharing.share_by_permission(db, book_id, term_id, id, word)
+      }
+    }
+  }
+}
+
 // Fails at `field` if another term has the word, unless that's ticked now or was allowed already.
 fn permitted(
   db: State,
@@ -146,6 +189,17 @@ fn permitted(
   allowed: [Tick],
   field: Str,
 ) -> Form {
+  claim if succeeds { result.spelling == spelling }
+  claim if succeeds {
+    sharing.are_the_rivals(db, book_id, term_id, spelling, result.shares_with)
+  }
+
+  claim if succeeds {
+    has_leave(db, book_id, term_id, spelling, result.shares_with, allowed)
+  }
+
+  claim if sharing.ticks_every_pair(db, book_id, term_id, spelling, allowed) { succeeds }
+
   word = arabic.bare(spelling)
   shares_with = rivals(db, book_id, term_id, spelling)
   refused = unticked(db, book_id, shares_with, word, allowed)
@@ -166,9 +220,7 @@ pub fn unticked(
     result.has(id) == (rival_ids.has(id) and not sharing.has_tick(db, book_id, id, word, allowed))
   }
 
-  ticked = allowed
-    .filter(it => it.forms.any(form => arabic.bare(form) == word))
-    .map(it => term_names.key(it.name))
+  ticked = allowed.filter(it => it.shows(word)).map(it => term_names.key(it.name))
   rival_ids.filter(id => not ticked.has(term_names.key(name_of(db, book_id, id))))
 }
 

@@ -5,7 +5,7 @@ import ../share/arabic
 import ../share/term_names
 import ./ruling { Tick }
 import ./state { State }
-import ./term { Ruling }
+import ./term { Form, Ruling, Term }
 
 pub spec fn in_force(db: State, book_id: Str, term_id: Str) -> Ruling? {
   (try db.terms.row((book_id, term_id))).rulings.last()
@@ -22,10 +22,16 @@ pub spec fn has_form(given: Ruling, spelling: Str) -> Bool {
   given.wording == spelling or any form in given.extra_forms { form.spelling == spelling }
 }
 
-pub spec fn has_word(db: State, book_id: Str, term_id: Str, word: Str) -> Bool {
-  in_force(db, book_id, term_id) is some(given)
+pub spec fn is_on(saved: Term, word: Str) -> Bool {
+  opaque
+
+  saved.rulings.last() is some(given)
     and (spells(given.wording, word)
       or any form in given.extra_forms { spells(form.spelling, word) })
+}
+
+pub spec fn has_word(db: State, book_id: Str, term_id: Str, word: Str) -> Bool {
+  db.terms.row((book_id, term_id)) is some(saved) and is_on(saved, word)
 }
 
 pub spec fn share(db: State, book_id: Str, first_id: Str, second_id: Str, word: Str) -> Bool {
@@ -35,12 +41,18 @@ pub spec fn share(db: State, book_id: Str, first_id: Str, second_id: Str, word: 
 }
 
 // Whether the term's ruling records that the editor let it share `word` with the other.
-pub spec fn records_pair(db: State, book_id: Str, term_id: Str, other_id: Str, word: Str) -> Bool {
-  in_force(db, book_id, term_id) is some(given)
+pub spec fn records(saved: Term, other_id: Str, word: Str) -> Bool {
+  opaque
+
+  saved.rulings.last() is some(given)
     and ((spells(given.wording, word) and given.shares_with.has(other_id))
       or any form in given.extra_forms {
         spells(form.spelling, word) and form.shares_with.has(other_id)
       })
+}
+
+pub spec fn records_pair(db: State, book_id: Str, term_id: Str, other_id: Str, word: Str) -> Bool {
+  db.terms.row((book_id, term_id)) is some(saved) and records(saved, other_id, word)
 }
 
 pub spec fn is_allowed(db: State, book_id: Str, first_id: Str, second_id: Str, word: Str) -> Bool {
@@ -61,10 +73,15 @@ pub spec fn share_by_permission(
 
 // Whether one of the ticks is for the name that the term has now, and showed `word`.
 pub spec fn has_tick(db: State, book_id: Str, term_id: Str, word: Str, ticks: [Tick]) -> Bool {
+  opaque
+
   db.terms.row((book_id, term_id)) is some(saved) and any tick in ticks {
-    term_names.key(tick.name) == term_names.key(saved.name)
-      and any form in tick.forms { spells(form, word) }
+    term_names.key(tick.name) == term_names.key(saved.name) and shows(tick, word)
   }
+}
+
+pub spec fn shows(tick: Tick, word: Str) -> Bool {
+  any form in tick.forms { spells(form, word) }
 }
 
 // Whether each other term that has the word of `spelling` is ticked for it.
@@ -75,9 +92,32 @@ pub spec fn ticks_every_pair(
   spelling: Str,
   ticks: [Tick],
 ) -> Bool {
+  opaque
+
   every other_id: Text {
-    if other_id != term_id and has_word(db, book_id, other_id, arabic.bare(spelling)) {
-      has_tick(db, book_id, other_id, arabic.bare(spelling), ticks)
+    every word: Text {
+      if other_id != term_id and spells(spelling, word) and has_word(db, book_id, other_id, word) {
+        has_tick(db, book_id, other_id, word, ticks)
+      }
+    }
+  }
+}
+
+// Whether `ids` are just the other terms that have the word of `spelling`.
+pub spec fn are_the_rivals(
+  db: State,
+  book_id: Str,
+  term_id: Str,
+  spelling: Str,
+  ids: [Text],
+) -> Bool {
+  opaque
+
+  every id: Text {
+    every word: Text {
+      if spells(spelling, word) {
+        ids.has(id) == (id != term_id and has_word(db, book_id, id, word))
+      }
     }
   }
 }
@@ -87,13 +127,28 @@ spec fn clash(db: State, book_id: Str, first_id: Str, second_id: Str, word: Str)
     and not is_allowed(db, book_id, first_id, second_id, word)
 }
 
+spec fn is_clear(db: State, book_id: Str, first_id: Str, second_id: Str) -> Bool {
+  opaque
+
+  every word: Text { not clash(db, book_id, first_id, second_id, word) }
+}
+
 pub spec fn has_no_clash(db: State) -> Bool {
   opaque
 
   every key, _ in db.terms.contents() {
-    every other, _ in db.terms.contents() {
-      every word: Text { not clash(db, key.0, key.1, other.1, word) }
-    }
+    every other, _ in db.terms.contents() { is_clear(db, key.0, key.1, other.1) }
+  }
+}
+
+proof fn no_pair_clashes(db: State, book_id: Str, first_id: Str, second_id: Str, word: Text) {
+  require has_no_clash(db)
+  claim not clash(db, book_id, first_id, second_id, word)
+
+  if share(db, book_id, first_id, second_id, word) {
+    prove db.terms.contents().has((book_id, first_id))
+      and db.terms.contents().has((book_id, second_id))
+    prove is_clear(db, book_id, first_id, second_id)
   }
 }
 
@@ -121,16 +176,18 @@ pub proof fn marks_never_hide_a_clash(
   }
 
   arabic.only_the_letters_count(first_form, second_form)
-  prove not clash(db, book_id, first_id, second_id, arabic.bare(first_form))
+  if arabic.bare(first_form) returns word {
+    no_pair_clashes(db, book_id, first_id, second_id, word)
+  }
 }
 
 pub spec fn records_every_pair(db: State, book_id: Str, term_id: Str) -> Bool {
   opaque
 
-  every other, _ in db.terms.contents() {
+  every other_id: Text {
     every word: Text {
-      if share(db, book_id, term_id, other.1, word) {
-        records_pair(db, book_id, term_id, other.1, word)
+      if share(db, book_id, term_id, other_id, word) {
+        records_pair(db, book_id, term_id, other_id, word)
       }
     }
   }
@@ -155,26 +212,26 @@ pub proof fn only_a_new_ruling_can_clash(before: State, after: State) {
   claim has_no_clash(after)
 
   prove every key, _ in after.terms.contents() {
-    every other, _ in after.terms.contents() {
-      every word: Text { not clash(after, key.0, key.1, other.1, word) }
-    }
+    every other, _ in after.terms.contents() { is_clear(after, key.0, key.1, other.1) }
   } by {
-    pair_stays_clear(before, after, key.0, key.1, other.1, word)
+    prove every word: Text { not clash(after, key.0, key.1, other.1, word) } by {
+      pair_stays_clear(before, after, key.0, key.1, other.1, word)
+    }
   }
 }
 
 proof fn pair_stays_clear(
   before: State,
   after: State,
-  book_id: Str,
-  first_id: Str,
-  second_id: Str,
-  word: Str,
+  book_id: Text,
+  first_id: Text,
+  second_id: Text,
+  word: Text,
 ) {
   require has_no_clash(before), new_rulings_record_their_pairs(before, after)
   claim not clash(after, book_id, first_id, second_id, word)
 
-  prove not clash(before, book_id, first_id, second_id, word)
+  no_pair_clashes(before, book_id, first_id, second_id, word)
 
   if clash(after, book_id, first_id, second_id, word) {
     prove after.terms.contents().has((book_id, first_id))
@@ -187,4 +244,35 @@ proof fn pair_stays_clear(
     prove in_force(before, book_id, first_id) == in_force(after, book_id, first_id)
     prove in_force(before, book_id, second_id) == in_force(after, book_id, second_id)
   }
+}
+
+pub spec fn lists_its_rivals(db: State, book_id: Str, term_id: Str, given: Ruling) -> Bool {
+  are_the_rivals(db, book_id, term_id, given.wording, given.shares_with)
+    and every form in given.extra_forms {
+      are_the_rivals(db, book_id, term_id, form.spelling, form.shares_with)
+    }
+}
+
+// It's enough for a change to one term that each of its forms lists the terms that had its word.
+pub proof fn listing_the_rivals_records_every_pair(
+  before: State,
+  after: State,
+  book_id: Str,
+  term_id: Str,
+) {
+  require after.terms.differs_only_at(before.terms, (book_id, term_id))
+  require in_force(after, book_id, term_id) is some(given)
+    and lists_its_rivals(before, book_id, term_id, given)
+  claim records_every_pair(after, book_id, term_id)
+  claim new_rulings_record_their_pairs(before, after)
+
+  prove every other_id: Text {
+    every word: Text {
+      if share(after, book_id, term_id, other_id, word) {
+        has_word(before, book_id, other_id, word)
+      }
+    }
+  }
+
+  prove records_every_pair(after, book_id, term_id)
 }

@@ -6,6 +6,7 @@ import server/saved_state { Tx }
 import server/store
 import ../share/term_names
 import ./book { Book, Seat }
+import ./near_rule
 import ./query { Query }
 import ./roles { Role }
 import ./rules
@@ -41,9 +42,38 @@ pub data TermIndexes {
 
 pub TermIndexes is store.Indexes<Key, Term> {
   fn add_keys(edit self, key: Key, row: Term) {
+    claim every it: Key {
+      @name.has(it) == ((old @name).has(it) or it == (key.0, term_names.key(row.name)))
+    }
+
+    claim every it: Key {
+      @word.has(it) == ((old @word).has(it) or (it.0 == key.0 and sharing.is_on(row, it.1)))
+    }
+
+    claim every it: Key {
+      @outline.has(it)
+        == ((old @outline).has(it) or (it.0 == key.0 and near_rule.has_outline(row, it.1)))
+    }
+
     @name.add_unique((key.0, term_names.key(row.name)))
-    for word in row.words() { @word.add((key.0, word)) }
-    for outline in row.outlines() { @outline.add((key.0, outline)) }
+    words = row.words()
+    for done, word in words {
+      invariant every it: Key {
+        @word.has(it) == ((old @word).has(it) or (it.0 == key.0 and words[..done].has(it.1)))
+      }
+
+      @word.add((key.0, word))
+    }
+
+    outlines = row.outlines()
+    for done, outline in outlines {
+      invariant every it: Key {
+        @outline.has(it)
+          == ((old @outline).has(it) or (it.0 == key.0 and outlines[..done].has(it.1)))
+      }
+
+      @outline.add((key.0, outline))
+    }
   }
 }
 
@@ -89,8 +119,45 @@ pub fn State.terms_on(self, book_id: Str, word: Str) -> List<Text> {
 }
 
 // The ids of the book's terms that have a word with this outline.
-pub fn State.terms_with_outline(self, book_id: Str, outline: Str) -> List<Text> {
-  @terms.all_with_key(it => it.outline, (book_id, outline)).keys().map(key => key.1)
+fn State.terms_with_outline(self, book_id: Str, outline: Str) -> List<Text> {
+  claim every id: Text {
+    result.has(id)
+      == (@terms.row((book_id, id)) is some(saved) and near_rule.has_outline(saved, outline))
+  }
+
+  keys = @terms.all_with_key(it => it.outline, (book_id, outline)).keys()
+  prove every key in keys {
+    key.0 == book_id and @terms.row(key) is some(saved) and near_rule.has_outline(saved, outline)
+  }
+
+  keys.map(key => key.1)
+}
+
+pub fn State.terms_on_any(self, book_id: Str, words: [Text]) -> List<Text> {
+  claim every id: Text {
+    result.has(id) == any word in words { sharing.has_word(self, book_id, id, word) }
+  }
+
+  oldest_first(words.flat_map(word => @terms_on(book_id, word)))
+}
+
+pub fn State.terms_with_any_outline(self, book_id: Str, outlines: [Text]) -> List<Text> {
+  claim every id: Text {
+    result.has(id)
+      == (@terms.row((book_id, id)) is some(saved)
+        and any outline in outlines { near_rule.has_outline(saved, outline) })
+  }
+
+  oldest_first(outlines.flat_map(outline => @terms_with_outline(book_id, outline)))
+}
+
+// Returns each id once. Ids sort by age.
+pub fn oldest_first(ids: [Text]) -> List<Text> {
+  claim every id: Text { result.has(id) == ids.has(id) }
+
+  var sorted = ids.sorted()
+  sorted.dedup()
+  sorted
 }
 
 // Whether two terms are both on `word`, and the editor has allowed that. The later ruling says so.
@@ -101,6 +168,10 @@ pub fn State.share_by_permission(
   second_id: Str,
   word: Str,
 ) -> Bool {
+  claim if first_id != second_id {
+    result == sharing.share_by_permission(self, book_id, first_id, second_id, word)
+  }
+
   first = @terms.get((book_id, first_id))?.forms_on(word) else return false
   second = @terms.get((book_id, second_id))?.forms_on(word) else return false
   if first.is_empty() or second.is_empty() { return false }

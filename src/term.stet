@@ -2,6 +2,8 @@
 import ../share/arabic
 import ../share/blanks { looks_blank }
 import ../share/nearness
+import ./near_rule
+import ./sharing
 
 // A name as it's saved. One from an earlier release may have nothing but invisible marks.
 pub type Name = Text
@@ -57,11 +59,24 @@ pub fn Term.forms(self) -> List<Form> { @rulings.last()?.forms() else [] }
 pub fn Term.spellings(self) -> List<Text> { @forms().map(it => Text(it.spelling)) }
 
 // The words that the term lands on, as they're compared.
-pub fn Term.words(self) -> List<Text> { @forms().map(it => arabic.bare(it.spelling)) }
+pub fn Term.words(self) -> List<Text> {
+  claim every word: Text { result.has(word) == sharing.is_on(self, word) }
 
-pub fn Term.outlines(self) -> List<Text> { @words().map(it => nearness.outline(it)) }
+  @forms().map(it => arabic.bare(it.spelling))
+}
+
+pub fn Term.outlines(self) -> List<Text> {
+  claim every outline: Text { result.has(outline) == near_rule.has_outline(self, outline) }
+
+  @words().map(it => nearness.outline(it))
+}
 
 pub fn Term.forms_on(self, word: Str) -> List<Form> {
+  claim (result.size > 0) == sharing.is_on(self, word)
+  claim every id: Text {
+    sharing.records(self, id, word) == any form in result { form.shares_with.has(id) }
+  }
+
   @forms().filter(it => arabic.bare(it.spelling) == word)
 }
 

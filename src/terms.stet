@@ -60,8 +60,7 @@ fn matter_of(db: State, member: Member, id: Str) -> Matter {
 fn history(db: State, member: Member, saved: Term) -> List<GivenRuling> {
   var rulings = List<GivenRuling>()
   for index, given in reverse saved.rulings {
-    var sharer_ids = given.forms().flat_map(it => it.shares_with).sorted()
-    sharer_ids.dedup()
+    sharer_ids = state.oldest_first(given.forms().flat_map(it => it.shares_with))
     rulings.push(GivenRuling {
       number: index + 1,
       name: saved.name_under(index + 1),
