@@ -69,6 +69,7 @@ test "a tick doesn't count for a word that its warning didn't show" with scenari
     seen = Seen.of(desk.dossier("flag").matter)
     late = ruling.Decision {
       wording: "راية",
+      extra_forms: "",
       guidance: "",
       allowed: [Tick { name: "science", forms: ["عِلْم"] }],
     }

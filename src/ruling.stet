@@ -17,13 +17,9 @@ fn Tick.shows(self, word: Str) -> Bool {
   @forms.any(form => arabic.bare(form) == word)
 }
 
-// `extra_forms` has one to a line.
-pub data Decision {
-  wording: Wording,
-  extra_forms: Text = "",
-  guidance: Remark,
-  allowed: List<Tick>,
-}
+// `extra_forms` has one to a line. It has no default, so that a page that doesn't know of it can't
+// drop them.
+pub data Decision { wording: Wording, extra_forms: Text, guidance: Remark, allowed: List<Tick> }
 
 // The ids of the book's other terms that are ruled to have the same word as `wording`.
 pub fn rivals(db: State, book_id: Str, term_id: Str, wording: Str) -> List<Text> {

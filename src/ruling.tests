@@ -15,6 +15,7 @@ fn is_given(
 ) -> Bool {
   decision = Decision {
     wording,
+    extra_forms: "",
     guidance: "",
     allowed: allowed.map(name => Tick { name, forms: [Text(wording)] }),
   }

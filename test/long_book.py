@@ -29,7 +29,7 @@ def fill(editor, translator, book):
             term = translator.call("queries/ask", book_id=book, name=f"term {number}", question=question)
         if number % 2 == 0:
             matter = editor.call("terms/one", book_id=book, term_id=term)["matter"]
-            decision = {"wording": wording, "guidance": "g" * 1000, "allowed": []}
+            decision = {"wording": wording, "extra_forms": "", "guidance": "g" * 1000, "allowed": []}
             editor.call("terms/rule", book_id=book, seen=matter, decision=decision)
 
 
@@ -45,7 +45,7 @@ def crowd_one_word(editor, translator, book, names):
     for name in names:
         term = editor.call("glossary/add", book_id=book, name=name)
         matter = editor.call("terms/one", book_id=book, term_id=term)["matter"]
-        decision = {"wording": "عَلَم", "guidance": "", "allowed": ticks(names, ["علم"])}
+        decision = {"wording": "عَلَم", "extra_forms": "", "guidance": "", "allowed": ticks(names, ["علم"])}
         editor.call("terms/rule", book_id=book, seen=matter, decision=decision)
     for _ in range(2500):
         translator.call("queries/ask", book_id=book, name=names[-1], question=question)
