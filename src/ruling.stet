@@ -37,7 +37,8 @@ pub spec fn has_the_forms_of(given: Ruling, decision: Decision) -> Bool {
     and every i, form in given.extra_forms { form.spelling == lines[i] }
 }
 
-spec fn has_valid_forms(decision: Decision) -> Bool {
+// There are at most five extra forms, each is a wording, and no form is repeated.
+pub spec fn has_valid_forms(decision: Decision) -> Bool {
   lines = typed_forms.in_lines(decision.extra_forms)
   lines.size <= 5 and every i, line in lines {
     Wording.of(line) is not none and line != decision.wording and not lines[..i].has(line)
@@ -64,6 +65,8 @@ pub fn give(
   claim if succeeds {
     sharing.in_force(db, book_id, term_id) is some(given) and has_the_forms_of(given, decision)
   }
+
+  claim if succeeds { has_valid_forms(decision) }
 
   // Every ruling has a new number, which is what sends the term's queries back.
   claim if succeeds and (old db).ruling_number(book_id, term_id) is some(number) {

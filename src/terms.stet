@@ -113,6 +113,7 @@ export mutation rule(
       and given.guidance == decision.guidance
   }
 
+  claim if succeeds { ruling.has_valid_forms(decision) }
   claim if succeeds {
     db.terms.row((book_id, term_id)) is some(ruled)
       and ruled.rulings.size == seen.value.ruling_number + 1
