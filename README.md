@@ -1,6 +1,13 @@
 # The Translators' Term Desk
 
-A query desk for Arabic translators who share a long book. A translator quotes a sentence and proposes wording for a term, and the editor rules. The desk warns when two terms would land on one Arabic word, whatever their vowel marks or stretching, and lets them share it only if the editor ticks that pair. When a ruling changes, or its term is respelled, every answered query about the term goes back to its asker's desk to be confirmed. The editor keeps private notes, and the team can search or download the glossary.
+A query desk for Arabic translators who share a long book. A translator quotes a sentence and proposes wording for a term, and the editor rules. The desk warns when two terms would land on one Arabic word, whatever their vowel marks or stretching, and lets them share it only if the editor ticks that pair. A ruling may have up to five extra forms, such as a plural, and every one is compared. When a ruling changes, or its term is respelled, every answered query about the term goes back to its asker's desk to be confirmed. The editor keeps private notes, and the team can search or download the glossary.
+
+Near words, such as دولة and الدولة, bring a milder warning, and the editor's desk lists each such pair of terms until it's accepted. Two different words are near if they match once:
+1. Punctuation counts as a space.
+2. أ, إ and آ count as ا, both ؤ and ئ as ء, ة as ه, and ى as ي.
+3. ال is dropped from the start of each word, repeatedly, so long as two letters remain.
+
+**Nothing else is guessed,** such as a plural, or ال after ب. So neither دول nor بالدولة is near دولة. To have one compared, add it as an extra form.
 
 The screens are in English, and news arrives on the desk and not by mail. NOTES.md has the rules and the open questions.
 
@@ -16,27 +23,30 @@ To check it, run `stet prove --thorough` and `stet test --thorough --scripts`. A
 The proofs take Stet's store and sign-in on trust, and say nothing of a call that crashes.
 
 For every mutation, including any that's added later (src/state.stet, rules.stet and sharing.stet):
-- Starting from an empty server, two of a book's terms are never on one word unless a ruling records that pair as allowed. A new ruling has to record each of its pairs itself.
-- That covers any two saved wordings that differ only in vowel marks, Quranic signs or stretching, however many each has. It leaves out the madda, which is only tested.
+- Starting from an empty server, two of a book's terms never share a word, in any of their forms, unless a ruling records that pair as allowed that word. A new ruling has to record each of its pairs itself.
+- That covers any two saved forms that differ only in vowel marks, Quranic signs or stretching, however many each has. It leaves out the madda, which is only tested.
 - Only a book's editor rules or changes its team, and not once they're demoted. A ruling is never edited or erased.
 - Only its asker confirms a query, while they're on the book, once it's answered, and only the ruling that's in force. An answered query's confirmation is never erased.
 - A translator's sentence, proposal and reasoning are never rewritten, and an answered query is never removed.
 - Only its writer changes a note, and only an admin hands a book over.
 - Nobody's name is deleted while they're on a book.
 - A term that has a ruling only takes another name along with a new ruling.
-- No term or person is given a name that looks blank. Which characters count as blank is only tested.
+- Only a book's editor accepts a near pair, or takes that back. An acceptance records its two terms' present revisions. A ruled term's revision goes up just when its name or forms change, and never comes back down.
+- No new name, title or quoted sentence looks blank. Which characters count as blank is only tested.
 - Only an admin disables or enables an account, or deletes a disabled invitation (src/main.stet and people.stet).
 
 For today's routes, so a new one needs claims of its own:
-- **Ruling** records a pair only if the page sent a tick for the other term's present name, or it already shared its word by permission. The wording and guidance are saved as they were sent, and no other term or proposal changes. From an up-to-date screen, the editor's new wording is accepted once its pairs are ticked.
-- **Respelling** a term that has a ruling adds one ruling, with the same wording and guidance, and the earlier name. It's only saved with a tick for each term that shares its word. It answers no waiting query, and touches no other query or term. If the term has no ruling, or the two names count as one, it adds no ruling. That a respelling is accepted is only tested.
+- **Ruling** allows a pair a word only if the page sent a tick with that word and the other term's present name, or they already shared that word by permission. The wording, the extra forms and the guidance are saved as they were sent, and no other term or proposal changes. There are at most five extra forms, and no form is repeated. From an up-to-date screen, the editor's new wording is accepted once its forms are valid and their pairs are ticked. Splitting the box of extra forms into lines, without the blank ones, is only tested.
+- **Respelling** a term that has a ruling adds one ruling, with the same forms and guidance, and the earlier name. It's only saved if each word that it shares is ticked, for each term that shares it. It answers no waiting query, and touches no other query or term. If the term has no ruling, or the two names count as one, it adds no ruling. That a respelling is accepted is only tested.
+- **The list of near pairs** has just those that haven't been accepted at their terms' present revisions (src/near_rule.stet). A desk sends its pairs and their count to nobody but the book's editor. Which words are near, and counting, paging and showing the list, are only tested.
+- **Accepting** succeeds just when the book's editor sends a near pair at its present revisions. It accepts that pair alone, and changes no term and no query, so it allows no word. A pair that's taken back isn't accepted.
 - Every ruling gets a new number, under which no query is confirmed. Only a respelling leaves one waiting.
 - A query never says that wording replaces itself.
-- **Asking** is accepted from the book's translators and nobody else, and adds one query, with its proposal as it was sent.
+- **Asking** is accepted from the book's translators and nobody else, unless the sentence looks blank, and adds one query, with its proposal as it was sent.
 - **Confirming** is accepted just when the asker, who is still on the book, sends the number of the latest ruling, and that has answered them. That number is what's saved.
 - An asker's desk files their answered query under "To confirm" just until they've confirmed the latest ruling. Finding their queries, and counting them, is only tested.
-- No note changes the answer or the refusal when one reads the list of books, a book, its team, its glossary, a desk, a term, or the warning of a clash.
-- Someone else's note doesn't change the answer or the refusal when one asks, withdraws, confirms, upholds, refiles, respells, removes a term, or reads or saves one's own note (src/privacy.stet). Just one function can look inside a saved note, and it opens only the asking member's own.
+- No note changes the answer or the refusal when one reads the list of books, a book, its team, its glossary, a desk, a term, or the warning of a clash or a near word.
+- Someone else's note doesn't change the answer or the refusal when one asks, withdraws, confirms, upholds, refiles, respells, removes a term, accepts a near pair or takes that back, or reads or saves one's own note (src/privacy.stet). Just one function can look inside a saved note, and it opens only the asking member's own.
 - The test of membership passes just a book's editor and its translators. It counts as the editor just the person whom the book names, unless they've been demoted.
 
 ## What's checked as it runs
@@ -48,15 +58,16 @@ For today's routes, so a new one needs claims of its own:
 - That two spellings of a term's name are one term, and that a query is filed under the term that it names.
 - That each of the other routes asks for membership, so that books are kept apart.
 - That no other route, and nothing that a call saves, gives a note away to a translator, an admin or the book's next editor. How long a reply takes isn't checked.
-- Which wording and earlier names a returned query shows, the names in a term's history, what a search finds, and that the ruling form follows a change from another tab.
+- Which terms and forms a warning names, that an acceptance quiets it, and which accepted pairs a term's screen names.
+- Which wording, dropped forms and earlier names a returned query shows, the names in a term's history, what a search finds, and that the ruling form follows a change from another tab.
 - That a desk has all of its queries, that deleting an account deletes its name, that a ruling is refused if a query has come in unseen, and everything that the page shows or sends, including its warnings, counts and ticks.
 - Old screens, races, a lost reply and restarts. src/races.tests runs each race some 200 times.
 
-src/model.tests plays generated days, on which people ask, rule, respell, confirm, uphold, refile, withdraw, change the team and hand the book over, and compares everyone's desk with a plain model after each step. test/long_book.py runs 1,000 terms and 3,000 queries through the built server, and respells a term that has 99 pairs and 3,000 more.
+src/model.tests plays generated days, on which people ask, rule, respell, accept near pairs, confirm, uphold, refile, withdraw, change the team and hand the book over, and compares everyone's desk with a plain model after each step. test/long_book.py runs 1,000 terms and 3,000 queries through the built server, and respells a term that has 99 pairs and 3,000 more. It then fills a book with terms of six forms, and 44,850 near pairs. test/old_books.py opens books that were saved before there were extra forms.
 
 ## The code
-- share/arabic.stet says when two spellings are one word, term_names.stet when two names are one term, and blanks.stet when a name looks blank.
-- In src/, book, term and query.stet are the saved rows, access.stet says who may do what, ruling.stet gives a ruling, and respelling.stet gives it again under another name. sharing.stet and privacy.stet are only for proofs. The files that routes.stet lists are what the page calls.
+- share/arabic.stet says when two spellings are one word, nearness.stet when two words are near, term_names.stet when two names are one term, and blanks.stet when a name looks blank.
+- In src/, book, term and query.stet are the saved rows, access.stet says who may do what, ruling.stet gives a ruling, and respelling.stet gives it again under another name. sharing.stet, near_rule.stet and privacy.stet are only for proofs. The files that routes.stet lists are what the page calls.
 - site/src/ has a file for each screen, starting from app.stet.
 
 The page uses Stet's look, data table, pagination, tabs, dialogs, toasts, menus, combobox, avatars and icons. It leaves out diff_view, since a ruling is a word or two and reads better whole, and panes, since the two columns of a term's screen have to stack on a phone. Its buttons are labeled and its commands are few, so there are no tooltips or shortcuts.
@@ -71,6 +82,6 @@ For a hosting service, run `stet release --verify --target x86_64-linux-gnu` and
 - ADMIN_EMAIL and ADMIN_PASSWORD add an admin. Use an address that's yours, since its mail can reset the password. If no admin can sign in, a new address adds another.
 - SMTP is the mail relay's HOST:PORT, and SMTP_LOGIN is user:password@HOST if it needs a login. MAIL_FROM is the sender's address, and SITE_URL is where a mail's links lead.
 
-Rulings now record a respelled term's earlier name. A release from before that won't start on data that has one, so take a backup before you upgrade from it.
+Take a backup before you upgrade from a release that has no extra forms. It won't start on the data again once any ruling has changed a term's name or forms, or a near pair has been accepted. Tabs that are open have to be reloaded.
 
 A release that ignores more marks than the last one won't start if two saved rulings now land on one word without permission. It changes nothing, and its log gives the book's id and the term's. In the earlier release, open /books/BOOK/terms/TERM, and rule again on whichever of the two has the rare mark. Choose other wording, or drop the mark and tick the pair.
