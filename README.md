@@ -82,6 +82,6 @@ For a hosting service, run `stet release --verify --target x86_64-linux-gnu` and
 - ADMIN_EMAIL and ADMIN_PASSWORD add an admin. Use an address that's yours, since its mail can reset the password. If no admin can sign in, a new address adds another.
 - SMTP is the mail relay's HOST:PORT, and SMTP_LOGIN is user:password@HOST if it needs a login. MAIL_FROM is the sender's address, and SITE_URL is where a mail's links lead.
 
-Take a backup before you upgrade from a release that has no extra forms. It won't start on the data again once any ruling has changed a term's name or forms, or a near pair has been accepted. Tabs that are open have to be reloaded.
+Take a backup before you upgrade from a release that has no extra forms. That release may refuse the data once anyone has ruled, respelled or accepted a near pair in this one. Tabs that are open have to be reloaded.
 
 A release that ignores more marks than the last one won't start if two saved rulings now land on one word without permission. It changes nothing, and its log gives the book's id and the term's. In the earlier release, open /books/BOOK/terms/TERM, and rule again on whichever of the two has the rare mark. Choose other wording, or drop the mark and tick the pair.
