@@ -8,7 +8,7 @@ None.
 ### Who may see and do what
 - **Someone who isn't on a book** sees nothing of it and can't change it, even if they edit other books.
 - **A translator** on a book reads its glossary, its rulings and everyone's queries. They ask in their own name, withdraw their own query until it's answered, and confirm rulings on their own queries.
-- **A book's editor** reads the same. Only they rule, allow a pair, list and accept near pairs, look after the list of terms, and choose the translators.
+- **A book's editor** reads the same. Only they rule, restore a ruling, allow a pair, list and accept near pairs, look after the list of terms, and choose the translators.
 - **An admin** says who is an editor, sees every book's title and editor, and can hand a book to another editor, or to themselves.
 - Only an admin shuts someone out or lets them back in: by disabling or enabling an account, or deleting a disabled invitation.
 - Nobody but its writer can read or change a private note, or tell that there is one.
@@ -20,6 +20,7 @@ None.
 - Respelling never carries a permission or a confirmation over to another name.
 - Comparing, searching and respelling never alter stored Arabic. A proposal and every form of a ruling are kept exactly as they were typed.
 - A ruling is never edited or erased. It's replaced by the next one, and stays in the term's history.
+- A restored ruling has exactly the forms and guidance of the one that the editor chose, mark for mark and in the same order.
 
 ### Confirmations
 - When a ruling is changed, everyone who asked about that term gets their query back to confirm.
@@ -38,6 +39,7 @@ None.
 - A returned query lists as dropped each extra form that the term has had since its asker last confirmed it, or was answered, unless that exact spelling is still among its forms.
 - Near words need no tick and stop nothing. They bring a milder warning as someone types a proposal or a ruling, and on a waiting query, even between terms that also share a word.
 - Two terms that have near forms, and share no word, are a near pair. Accepting one takes it off the editor's list, adds no ruling and sends nothing back.
+- The editor's list shows all of a pair's forms, and marks those that are near one of the other term's, by more than color.
 - An accepted pair's exact spellings bring no near warning between those two terms. The whole team sees it named on both terms' screens, where the editor can take it back.
 - An acceptance ends for good when either term takes another name, or its forms change at all, even in their order. Accepting from a screen older than such a change is refused. New guidance, a name's capitals or spacing, or a new editor does neither.
 - A new editor doesn't inherit the notes. Their writer can't read them either, unless the book is handed back.
@@ -56,11 +58,17 @@ None.
 - A query names each of the term's other names since its asker last confirmed it, or was answered. It keeps the editor's reply through a respelling, though not through any other new ruling.
 - A tick is for two names, and the words that its warning showed. If any of those changes before the editor saves, it's cleared. From an old screen, it counts for no other name or word.
 - Changing only a name's capitals, spacing or invisible marks adds no ruling and sends nothing back. Nor does respelling a term with no ruling. Terms that an earlier release respelled stay as they are.
+- Restoring an earlier ruling gives it again as a new ruling, under the term's present name. The whole team sees which one was restored, by whom and when. The editor is first shown its forms, its guidance, any near words and whose queries will go back.
+- A restoring sends every answered query back, even one whose asker had confirmed the ruling that's restored. A waiting query stays waiting.
+- A restoring brings back no old permission or acceptance. A word that another term has needs a tick, as in any ruling, unless the two still share it.
+- An earlier ruling with exactly the forms and guidance in force can't be restored.
+- A restoring is refused if the term has been ruled on, restored or respelled, even in its capitals, since the editor's screen showed it. They then start afresh. A query that has come in doesn't stop it.
 - The editor can remove a term that has no ruling and no query.
-- A ruling answers every query that's waiting on its term, and is refused if one has come in that the editor hasn't seen.
+- A ruling that the editor types answers every query that's waiting on its term, and is refused if one has come in that the editor hasn't seen.
 - A query about a term that has a ruling still waits for the editor. They may uphold the ruling for it, which leaves other confirmations alone, or refile it under another term.
 - A first ruling needs confirming too, and each query is confirmed separately.
 - A proposal that clashes is flagged, and can still be sent. Proposals aren't compared with one another.
 - The editor's desk and the glossary don't wait for a confirmation from someone who has left the book. They do wait for someone who is only disabled.
 - Searching the glossary or the notes finds all or part of any form, ignoring whatever comparison does, and a form that as a whole is near the search. In other text it ignores only capitals, accents and vowel marks.
+- In the glossary, every form ends at one right edge, on a phone too.
 - The downloaded glossary has only the terms with a ruling. Saving a blank note erases it.
