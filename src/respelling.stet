@@ -1,12 +1,10 @@
 // Giving another name to a term that has a ruling, which counts as a new ruling.
 import calls
-import server/store
 import ../share/arabic
 import ./access { Member }
-import ./query { Query }
 import ./ruling { Tick }
 import ./sharing
-import ./state { Key, QueryIndexes, State }
+import ./state { State }
 import ./term { Form, NewName, Ruling, Term, Wording }
 
 // What the editor is told before they save: the ruling that's given again, and how many queries go
@@ -39,7 +37,7 @@ pub fn rule_again(
 
   var respelled = Term { ..saved, name, revision: saved.revision + 1 }
   respelled.rulings.push(renewed)
-  keep_waiting(edit db.queries, editor.key(term_id), respelled.ruling_number())
+  ruling.keep_waiting(edit db.queries, editor.key(term_id), respelled.ruling_number())
   db.terms.put(editor.key(term_id), respelled)
   proof sharing.listing_the_rivals_records_every_pair(old db, db, editor.book_id, term_id)
 }
@@ -108,36 +106,4 @@ fn ticked_afresh(
   }
 
   Form { spelling, shares_with }
-}
-
-type Queries = store.Table<Key, Query, store.InMemory, QueryIndexes>
-
-// Has the queries that ruling `number` would answer wait for the one after it.
-fn keep_waiting(edit queries: Queries, term_key: Key, number: Size) {
-  claim every key: Key {
-    queries.row(key) == put_off(old queries, key, term_key, number)
-  }
-
-  keys = queries.all_with_key(it => it.term, term_key).keys()
-  for done, key in keys {
-    invariant every other: Key {
-      queries.row(other)
-        == if keys[..done].has(other) {
-          put_off(old queries, other, term_key, number)
-        } else {
-          (old queries).row(other)
-        }
-    }
-
-    asked = queries.get(key) else panic("the index has just found it")
-    if asked.first_ruling == number {
-      queries.put(key, Query { ..asked, first_ruling: number + 1, confirmed_ruling: none })
-    }
-  }
-}
-
-spec fn put_off(queries: Queries, key: Key, term_key: Key, number: Size) -> Query? {
-  asked = try queries.row(key)
-  if (key.0, asked.term_id) != term_key or asked.first_ruling != number { return asked }
-  Query { ..asked, first_ruling: number + 1, confirmed_ruling: none }
 }

@@ -1,10 +1,12 @@
 // Giving a ruling, which is the only way that a term comes to have a word.
 import calls
+import server/store
 import ../share/arabic
 import ../share/term_names
 import ../share/typed_forms
+import ./query { Query }
 import ./sharing
-import ./state { State }
+import ./state { Key, QueryIndexes, State }
 import ./term { Form, Remark, Ruling, Term, Wording, max_extra_forms }
 
 // The editor's leave to share words with another term. It has that term as the warning showed it,
@@ -95,40 +97,40 @@ pub fn give(
   claim if succeeds { sharing.records_every_pair(db, book_id, term_id) }
   claim if succeeds { sharing.new_rulings_record_their_pairs(old db, db) }
 
-  var ruled = db.terms.get((book_id, term_id)) else fail calls.not_found()
-  Decision { wording, guidance, allowed, .. } = decision
-  extra_spellings = checked_extra_forms(decision)
-  keeps_forms = ruled.ruling() is some(current)
-    and current.wording == wording
-    and current.extra_forms.map(it => it.spelling) == extra_spellings
+  draft = Ruling {
+    wording: decision.wording,
+    guidance: decision.guidance,
+    shares_with: [],
+    editor_id,
+    given_at: now,
+    extra_forms: checked_extra_forms(decision).map(spelling => Form { spelling, shares_with: [] }),
+  }
 
-  if keeps_forms and ruled.ruling()?.guidance == guidance {
+  put_in_force(edit db, book_id, term_id, draft, decision.allowed)
+}
+
+// Adds `draft` to the term's rulings. Its pairs are worked out afresh, whatever it lists.
+pub fn put_in_force(edit db: State, book_id: Str, term_id: Str, draft: Ruling, allowed: [Tick]) {
+  var ruled = db.terms.get((book_id, term_id)) else fail calls.not_found()
+  if ruled.has_in_force(draft) {
     fail calls.invalid("That's the ruling already.", field: "wording")
   }
 
-  shares_with = permitted(db, book_id, term_id, wording, allowed, "wording").shares_with
+  shares_with = permitted(db, book_id, term_id, draft.wording, allowed, "wording").shares_with
   var extra_forms = List<Form>()
-  for done, spelling in extra_spellings {
+  for done, drafted in draft.extra_forms {
     invariant extra_forms.size == done
     invariant every i, form in extra_forms {
-      form.spelling == extra_spellings[i]
+      form.spelling == draft.extra_forms[i].spelling
         and sharing.are_the_rivals(db, book_id, term_id, form.spelling, form.shares_with)
         and has_leave(db, book_id, term_id, form.spelling, form.shares_with, allowed)
     }
 
-    extra_forms.push(permitted(db, book_id, term_id, spelling, allowed, "extra_forms"))
+    extra_forms.push(permitted(db, book_id, term_id, drafted.spelling, allowed, "extra_forms"))
   }
 
-  ruled.rulings.push(Ruling {
-    wording,
-    guidance,
-    shares_with,
-    editor_id,
-    given_at: now,
-    extra_forms,
-  })
-
-  if not keeps_forms { ruled.revision += 1 }
+  if not ruled.has_forms_in_force(draft) { ruled.revision += 1 }
+  ruled.rulings.push(Ruling { ..draft, shares_with, extra_forms })
   db.terms.put((book_id, term_id), ruled)
   proof sharing.listing_the_rivals_records_every_pair(old db, db, book_id, term_id)
 }
@@ -232,4 +234,36 @@ fn clash(db: State, book_id: Str, rival_id: Str, field: Str) -> calls.CallError 
     "“{name_of(db, book_id, rival_id)}” already has this word. Allow the pair, or choose other wording.",
     field: field,
   )
+}
+
+type Queries = store.Table<Key, Query, store.InMemory, QueryIndexes>
+
+// Has the queries that ruling `number` would answer wait for the one after it.
+pub fn keep_waiting(edit queries: Queries, term_key: Key, number: Size) {
+  claim every key: Key {
+    queries.row(key) == put_off(old queries, key, term_key, number)
+  }
+
+  keys = queries.all_with_key(it => it.term, term_key).keys()
+  for done, key in keys {
+    invariant every other: Key {
+      queries.row(other)
+        == if keys[..done].has(other) {
+          put_off(old queries, other, term_key, number)
+        } else {
+          (old queries).row(other)
+        }
+    }
+
+    asked = queries.get(key) else panic("the index has just found it")
+    if asked.first_ruling == number {
+      queries.put(key, Query { ..asked, first_ruling: number + 1, confirmed_ruling: none })
+    }
+  }
+}
+
+spec fn put_off(queries: Queries, key: Key, term_key: Key, number: Size) -> Query? {
+  asked = try queries.row(key)
+  if (key.0, asked.term_id) != term_key or asked.first_ruling != number { return asked }
+  Query { ..asked, first_ruling: number + 1, confirmed_ruling: none }
 }

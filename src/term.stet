@@ -58,6 +58,18 @@ pub fn Term.forms(self) -> List<Form> { @rulings.last()?.forms() else [] }
 
 pub fn Term.spellings(self) -> List<Text> { @forms().map(it => Text(it.spelling)) }
 
+// Whether the forms in force are those of `given`, mark for mark and in the same order.
+pub fn Term.has_forms_in_force(self, given: Ruling) -> Bool {
+  @rulings.last() is some(current)
+    and current.wording == given.wording
+    and current.extra_forms.map(it => it.spelling) == given.extra_forms.map(it => it.spelling)
+}
+
+// Whether its guidance is too, so that giving it would change nothing.
+pub fn Term.has_in_force(self, given: Ruling) -> Bool {
+  @has_forms_in_force(given) and @rulings.last()?.guidance == given.guidance
+}
+
 // The words that the term lands on, as they're compared.
 pub fn Term.words(self) -> List<Text> {
   claim every word: Text { result.has(word) == sharing.is_on(self, word) }
