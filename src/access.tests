@@ -55,6 +55,7 @@ test "only staff can tell what a member's email address is" with scenarios {
     salt = desk.term_id("salt")
     replies = [
       bo.post_call(desk.ruling("salt", "ملح")),
+      bo.post_call(desk.restoring("salt", 1)),
       bo.post_call(desk.noting("salt", "Mine.")),
       bo.post_call(desk.respelling("salt", "sea salt")),
       bo.post_call(Server.glossary.remove(book, salt, calls.Seen.of("salt"))),
@@ -121,6 +122,8 @@ fn use_each_route(desk: Cast, name: Str) {
 
   desk.rule("{name}'s stat", "دولة")
   desk.respell("{name}'s stat", "{name}'s state")
+  desk.rule("{name}'s state", "كيان")
+  desk.restore("{name}'s state", 1)
 
   desk.rule("{name}'s polity", "الدولة")
   hala.send(desk.accepting())

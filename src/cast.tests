@@ -106,6 +106,17 @@ pub fn Cast.respell(self, name: Name, new_name: Name, allowed: List<Name> = []) 
   _ = @hala.send(@respelling(name, new_name, allowed))
 }
 
+// The call that would restore a ruling of the term as it stands now.
+pub fn Cast.restoring(self, name: Name, number: Int, allowed: List<Name> = []) -> ExportCall<()> {
+  Dossier { version, rulings, .. } = @dossier(name)
+  forms = rulings.filter(it => it.number == number).flat_map(it => [it.wording] + it.extra_forms)
+  Server.terms.restore(@book, Seen.of(version), number, ticks(allowed, forms))
+}
+
+pub fn Cast.restore(self, name: Name, number: Int, allowed: List<Name> = []) {
+  @hala.send(@restoring(name, number, allowed))
+}
+
 pub fn Cast.term_path(self, name: Name) -> Text { "/books/{@book}/terms/{@term_id(name)}" }
 
 pub fn Cast.asking(self, name: Name, proposal: Wording) -> ExportCall<Text> {

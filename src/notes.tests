@@ -74,6 +74,7 @@ fn try_editors_work(desk: Cast, outsider: TestClient) -> List<Int> {
     outsider.post_call(desk.respelling("stat", "status")),
     outsider.post_call(Server.glossary.remove(book, desk.term_id("slip"), Seen.of("slip"))),
     outsider.post_call(desk.ruling("state", "حالة")),
+    outsider.post_call(desk.restoring("state", 1)),
     outsider.post_call(desk.noting("state", "My own note.")),
   ]
 
@@ -90,8 +91,8 @@ test "nobody else can tell that the editor has a note" with scenarios {
       notes.map(it => desk.hala.post_call(it))[0]
     })
 
-    expect try_editors_work(desk, rami) == [403; 6]
-    expect try_editors_work(desk, admin) == [404; 6]
+    expect try_editors_work(desk, rami) == [403; 7]
+    expect try_editors_work(desk, admin) == [404; 7]
     for name in noted {
       _ = rami.send(Server.terms.rivals(desk.book, name, ["ولاية"]))
     }

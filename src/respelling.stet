@@ -33,6 +33,7 @@ pub fn rule_again(
     editor_id: editor.id,
     given_at: now,
     respelled_from: saved.name,
+    restored_from: none,
   }
 
   var respelled = Term { ..saved, name, revision: saved.revision + 1 }

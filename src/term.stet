@@ -34,6 +34,8 @@ pub data Ruling {
   // The term's name until then, if this ruling was given by respelling it.
   respelled_from: Name? = none,
   extra_forms: List<Form> = [],
+  // The number of the earlier ruling, if this one was given by restoring it.
+  restored_from: Int? = none,
 }
 
 // The wording is the first form.

@@ -7,29 +7,36 @@ import ./cards { Card }
 import ./glossary { Rival }
 import ./near_pairs { NearPair }
 import ./respelling { Stakes }
-import ./ruling { Decision }
+import ./ruling { Decision, Tick }
 import ./sharing
 import ./state { State }
-import ./term { Name, Term }
+import ./term { Name, Ruling, Term }
 
 // What the editor had in front of them. If any of it has changed, their ruling is refused.
 pub data Matter { id: Text, name: Name, ruling_number: Int, waiting_ids: List<Text> }
+
+// The term as the editor saw it when they chose to restore a ruling. It leaves out the queries,
+// since a restoring answers none.
+pub data Version { term_id: Text, name: Name, ruling_number: Int }
 
 pub data GivenRuling {
   key number: Int,
   name: Text,  // This and `allowed_with` have the names as they were at the time.
   respelled_from: Text?,
+  restored_from: Int?,
   wording: Text,
   extra_forms: List<Text>,
   guidance: Text,
   allowed_with: List<Text>,
   editor: Text,
   given_at: Moment,
+  can_be_restored: Bool,
 }
 
 pub data Dossier {
   matter: Matter,
   stakes: Stakes,
+  version: Version,
   rulings: List<GivenRuling>,  // The one in force is first.
   shares_with: List<Rival>,
   accepted: List<NearPair>,  // This term is the first of each.
@@ -42,6 +49,7 @@ export query one(user: User, db: State, book_id: Text, term_id: Text) -> Dossier
   Dossier {
     matter: matter_of(db, member, term_id),
     stakes: respelling.stakes(db, member, term_id),
+    version: version_of(term_id, saved),
     rulings: history(db, member, saved),
     shares_with: glossary.rivals_on(db, member, term_id, saved.words()),
     accepted: near_pairs.accepted_with(db, member, term_id),
@@ -57,6 +65,10 @@ fn matter_of(db: State, member: Member, id: Str) -> Matter {
   Matter { id, name: saved.name, ruling_number, waiting_ids: waiting.map(it => it.0) }
 }
 
+fn version_of(term_id: Str, saved: Term) -> Version {
+  Version { term_id, name: saved.name, ruling_number: saved.ruling_number() }
+}
+
 fn history(db: State, member: Member, saved: Term) -> List<GivenRuling> {
   var rulings = List<GivenRuling>()
   for index, given in reverse saved.rulings {
@@ -65,12 +77,14 @@ fn history(db: State, member: Member, saved: Term) -> List<GivenRuling> {
       number: index + 1,
       name: saved.name_under(index + 1),
       respelled_from: given.respelled_from,
+      restored_from: given.restored_from,
       wording: given.wording,
       extra_forms: given.extra_spellings(),
       guidance: given.guidance,
       allowed_with: sharer_ids.map(id => Text(member.term(db, id).name_at(given.given_at))),
       editor: account.name_of(db, given.editor_id),
       given_at: given.given_at,
+      can_be_restored: not saved.has_in_force(given),
     })
   }
 
@@ -150,4 +164,35 @@ export mutation rule(
   id = seen.value.id
   seen.check_unchanged(matter_of(db, editor, id))
   ruling.give(edit db, book_id, id, decision, editor.id, tx.now)
+}
+
+// Gives ruling `number` again, as a new ruling, so that no old confirmation, permission or
+// acceptance comes back with it.
+export mutation restore(
+  user: User,
+  edit db: State,
+  edit tx: Tx,
+  book_id: Text,
+  seen: Seen<Version>,
+  number: Int,
+  allowed: List<Tick>,
+) {
+  editor = access.editor(db, user, book_id)
+  id = seen.value.term_id
+  saved = editor.term(db, id)
+  seen.check_unchanged(version_of(id, saved))
+  if not (1 <= number <= saved.ruling_number()) {
+    fail calls.invalid("The term has no such ruling.")
+  }
+
+  restored = Ruling {
+    ..saved.rulings[number - 1],
+    editor_id: editor.id,
+    given_at: tx.now,
+    respelled_from: none,
+    restored_from: number,
+  }
+
+  ruling.put_in_force(edit db, book_id, id, restored, allowed)
+  ruling.keep_waiting(edit db.queries, editor.key(id), saved.ruling_number() + 1)
 }
