@@ -34,11 +34,12 @@ h1 { font-size: 2rem; overflow-wrap: anywhere }
 .dossier { display: flex; flex-wrap: wrap; align-items: start; gap: 2rem }
 .dossier > div { flex: 3 1 24rem; min-width: 0 }
 .dossier > aside { flex: 2 1 19rem; min-width: 0 }
-.in-force { display: grid; gap: .5rem; justify-items: center; padding: 1.5rem; border-radius: var(--radius); background: var(--paper); text-align: center }
+.in-force, .restored { display: grid; gap: .5rem; justify-items: center; padding: 1.5rem; border-radius: var(--radius); background: var(--paper); text-align: center }
 .history p:has(> :empty) { display: none }
+.history button { justify-self: start; margin-top: .5rem }
 .headword { font-size: 3rem; overflow-wrap: anywhere }
 .forms { display: inline-grid; justify-items: center; max-width: 100%; overflow-wrap: anywhere }
-.in-force .forms { font-size: 1.25rem }
+.in-force .forms, .restored .forms { font-size: 1.25rem }
 .clash .stack, .near .stack { --gap: .5rem }
 .clash [lang=ar], .near [lang=ar] { line-height: 1 }
 .note button { background: var(--card) }

@@ -1,4 +1,6 @@
 // Everything about one term. This is where the editor rules.
+import calls
+import icons { Icon }
 import widgets/relative_time { RelativeTime }
 import ../../src/books
 import ../../src/terms { Dossier, GivenRuling }
@@ -6,6 +8,7 @@ import ./book_layout { BookLayout }
 import ./notes_screen { TermNote }
 import ./pair_card { AcceptedPair }
 import ./query_card { QueryCard }
+import ./restore_dialog { RestoreDialog }
 import ./ruling_form { RulingForm }
 import ./term_tools { TermTools }
 import ./wording { Arabic, FormList, InLine, Prose }
@@ -34,12 +37,7 @@ view TermScreen(book_id: Text, term_id: Text) at "/books/{book_id}/terms/{term_i
         <QueryCard book_id={book_id} card={card} is_editor={@book.is_editor}/>
       }
       if @dossier.rulings.size > 1 {
-        <h2>"Earlier rulings"</h2>
-        <ul class="list history">
-          for given in @dossier.rulings[1..] {
-            <EarlierRuling given={given} name={@dossier.matter.name}/>
-          }
-        </ul>
+        <EarlierRulings book_id={book_id} dossier={@dossier} is_editor={@book.is_editor}/>
       }
     </div>
     if @book.is_editor {
@@ -77,7 +75,33 @@ view RulingInForce(book_id: Text, dossier: Dossier, is_editor: Bool) {
   </div>
 }
 
-view EarlierRuling(given: GivenRuling, name: Str) {
+view EarlierRulings(book_id: Text, dossier: Dossier, is_editor: Bool) {
+  live decision = calls.deciding_on(dossier.version)
+  var chosen: GivenRuling? = none
+
+  <h2>"Earlier rulings"</h2>
+  <ul class="list history">
+    for given in dossier.rulings[1..] {
+      <EarlierRuling
+        given={given}
+        name={dossier.matter.name}
+        is_editor={is_editor}
+        on.restore={@chosen = given}
+      />
+    }
+  </ul>
+  if @chosen is some(given) {
+    <RestoreDialog
+      book_id={book_id}
+      dossier={dossier}
+      given={given}
+      seen={@decision.seen}
+      on.close={@chosen = none}
+    />
+  }
+}
+
+view EarlierRuling(given: GivenRuling, name: Str, is_editor: Bool, on.restore) {
   <li>
     <div>
       <p><Prose text={given.guidance}/></p>
@@ -90,6 +114,11 @@ view EarlierRuling(given: GivenRuling, name: Str) {
           "Shared {if given.extra_forms.is_empty() { "its" } else { "a" }} word with {given.allowed_with.join(", ")}"
         </small>
       }
+      if is_editor and given.can_be_restored {
+        <button class="small" aria-label="Restore ruling {given.number}" on.click={on.restore()}>
+          <Icon name={icons.undo_2}/>"Restore"
+        </button>
+      }
     </div>
     <FormList forms={[given.wording] + given.extra_forms}/>
   </li>
@@ -99,6 +128,7 @@ view Signature(given: GivenRuling) {
   <small class="muted">
     "Ruling {given.number} · "
     if given.respelled_from is some(earlier) { "respelled from “" <bdi>{earlier}</bdi> "” · " }
+    if given.restored_from is some(number) { "ruling {number} restored by " }
     <bdi>{given.editor}</bdi>
     " · "
     <RelativeTime at={given.given_at} is_past={true}/>
