@@ -45,6 +45,10 @@ h1 { font-size: 2rem; overflow-wrap: anywhere }
 .note button { background: var(--card) }
 .note { background: var(--paper) }
 
+/* The glossary's forms end at one right edge. A long one wraps, or it would push that out of sight. */
+td .forms { justify-items: end; width: max-content; max-width: 16rem; white-space: normal; text-align: right }
+td:has(.forms) { margin-left: auto }  /* for when a card gives them a line of their own */
+
 /* Queries */
 .ask { max-width: 40rem }
 .query { display: grid; gap: .75rem }

@@ -1,3 +1,4 @@
+import test_tabs { css }
 import server/scenarios
 import ./cast { Cast }
 import ./main { play }
@@ -77,5 +78,24 @@ test "a tick doesn't count for a word that its warning didn't show" with scenari
     desk.rule("science", "راية")
     expect desk.hala.send(Server.terms.rule(desk.book, seen, late)) fails e
       and e.message.contains("“science” already has this word")
+  })
+}
+
+test "every form ends at one right edge, in sight, on a wide screen and on a phone"
+    with scenarios, test_tabs {
+  (width, has_long_form) = (each(1280, 390, 320), each(false, true))
+  play(() => {
+    desk = Cast()
+    desk.rule("state", "دولة", extra: ["دول", "كيان سياسي"])
+    desk.rule("government", "حكومة", extra: ["«دولة»"])
+    if has_long_form {
+      desk.rule("the separation of powers", "فصل", extra: ["فصل السلطات ".repeat(10)])
+    }
+
+    tab = desk.rami.open_tab("/books/{desk.book}/glossary")
+    tab.resize(width, 800)
+    edges = tab.bounding_boxes(css("td [lang=ar]")).map(it => it.x + it.width)
+    expect edges.size == if has_long_form { 7 } else { 5 }
+    expect edges.all(it => (it - edges[0]).abs() < 0.5) and edges[0] < F64(width)
   })
 }
