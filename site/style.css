@@ -71,6 +71,9 @@ td:has(.forms) { margin-left: auto }  /* for when a card gives them a line of th
 .pair > * { margin: 0 }
 .pair .wordings { flex: 1 1 18rem }
 .pair .wordings > div { flex: 1 1 0; overflow-wrap: anywhere }
+.pair .forms { gap: .25rem; margin-top: .5rem }
+.pair mark { display: flex; flex-wrap: wrap; align-items: center; justify-content: center; column-gap: .5rem; padding-inline: .5rem; border: 1.5px solid; border-radius: var(--radius) }
+.pair mark small { font-size: .75rem }
 .accepted { justify-content: center }
 
 /* Signing in */

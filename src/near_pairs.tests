@@ -68,6 +68,23 @@ test "the desk counts the near pairs, and shows each once, with its forms and it
   })
 }
 
+test "the list marks just the forms that are near one of the other term's" {
+  play(() => {
+    desk = Cast()
+    desk.rule("state", "دولة", extra: ["دول", "كيان سياسي"])
+    desk.rule("government", "حكومة", extra: ["«دولة»"])
+    tab = desk.hala.open_tab("/books/{desk.book}?tray=near_pairs")
+    expect tab.texts(css(".pair [lang=ar]")) == ["دولة", "دول", "كيان سياسي", "حكومة", "«دولة»"]
+    expect tab.texts(css(".pair mark")) == ["near دولة", "near «دولة»"]
+
+    // Two of one term's forms may be near each other, and a third term's don't count.
+    desk.rule("government", "حكومة", extra: ["الحكومة", "«دولة»", "الدَّوله"])
+    desk.rule("nations", "الدول")
+    test_tabs.wait(3s)
+    expect tab.texts(css(".pair mark [lang=ar]")) == ["دولة", "«دولة»", "الدَّوله", "دول", "الدول"]
+  })
+}
+
 test "two terms that share a word aren't a near pair, and nor are two in different books" {
   play(() => {
     desk = Cast()
