@@ -48,7 +48,7 @@ table Naming | ending: Str  | term: Int {
   glossed    | " (sense 2)" | 3
 }
 
-// Which query a step is about, counting back from the newest.
+// Which query or ruling a step is about, counting back from the newest.
 type Pick = Int where 0 <= it < 6
 
 // What follows a ruling's wording. A tick may be from a warning that showed only the wording's
@@ -61,6 +61,7 @@ type Step =
   | withdraw(pick: Pick, sender: Translator)
   | rule(topic: Topic, spelling: Spelling, extra: Extra, ticked: [Topic; 2])
   | reword_guidance(topic: Topic)
+  | restore(topic: Topic, pick: Pick, ticked: [Topic; 2])
   | accept(pick: Pick, reloads_first: Bool)
   | take_back(topic: Topic)
   | respell(topic: Topic, naming: Naming, ticked: [Topic; 2])
@@ -95,10 +96,13 @@ fn is_in(pair: Pair, topic: Topic) -> Bool { pair.0 == topic or pair.1 == topic 
 // A near pair as the editor last loaded it.
 data PairScreen { pair: Pair, pairing: Pairing, is_stale: Bool = false }
 
+data Given { topic: Topic, forms: List<Spelling>, has_guidance: Bool }
+
 // A person is a `Translator?`, where none is Hala. She's only on the book while she edits it.
 data Model {
   rulings: Map<Topic, List<Spelling>> = Map(),
   guided: List<Topic> = [],
+  history: List<Given> = [],
   accepted: List<Pair> = [],
   pair_screen: PairScreen? = none,
   namings: Map<Topic, Naming> = Map(),
@@ -128,6 +132,9 @@ fn Model.extra_forms(self, topic: Topic) -> List<Spelling> {
   forms = @rulings.get(topic) else return []
   forms[1..]
 }
+
+// Oldest first.
+fn Model.history_of(self, topic: Topic) -> List<Given> { @history.filter(it => it.topic == topic) }
 
 fn Model.share_a_word(self, one: Topic, other: Topic) -> Bool {
   @forms(one).any(it => has_word(@forms(other), it.word))
@@ -167,6 +174,7 @@ fn Model.rule(
   ticked: [Topic],
   shown: [Spelling],
   has_guidance: Bool,
+  is_restored: Bool = false,
 ) -> Outcome {
   previous = @forms(topic)
   if previous == forms and @guided.has(topic) == has_guidance { return :invalid }
@@ -180,8 +188,11 @@ fn Model.rule(
   @rulings[topic] = forms
   @guided.retain(it => it != topic)
   if has_guidance { @guided.push(topic) }
+  @history.push(Given { topic, forms, has_guidance })
   for edit asked in @queries {
     if asked.topic != topic { continue }
+    asked.is_screen_stale = true
+    if is_restored and asked.status is :waiting { continue }
     asked.status = if asked.status is :waiting { :ruled } else { :returned }
     if asked.status is :returned {
       asked.to_replace = if asked.last_confirmed is none {
@@ -194,8 +205,6 @@ fn Model.rule(
     for form in forms[1..] {
       if not asked.extra_forms_met.has(form) { asked.extra_forms_met.push(form) }
     }
-
-    asked.is_screen_stale = true
   }
 
   :done
@@ -207,6 +216,7 @@ fn Model.respell(edit self, topic: Topic, naming: Naming, ticked: [Topic]) -> Ou
     sharers = Topic.all.filter(it => it != topic and @share_a_word(topic, it))
     if sharers.any(it => not ticked.has(it)) { return :invalid }
     @end_acceptances(topic)
+    @history.push(Given { topic, forms: @forms(topic), has_guidance: @guided.has(topic) })
     for edit asked in @queries {
       if asked.topic != topic { continue }
       asked.is_screen_stale = true
@@ -376,6 +386,15 @@ fn take_step(real: Cast, edit model: Model, step: Step) {
       if forms.is_empty() { return }
       send_ruling(real, edit model, topic, forms, [], [], has_guidance: not model.guided.has(topic))
     }
+    :restore(topic, pick, ticked) => {
+      history = model.history_of(topic)
+      if history.is_empty() { return }
+      at = history.size - 1 - pick % history.size
+      Given { forms, has_guidance, .. } = history[at]
+      call = real.restoring(model.name(topic), at + 1, ticked.map(it => model.name(it)))
+      expect outcome(real.hala, call)
+        == model.rule(topic, forms, ticked, forms, has_guidance, is_restored: true)
+    }
     :accept(pick, reloads_first) => {
       listed = real.near_pairs()
       if not listed.is_empty() and (reloads_first or model.pair_screen is none) {
@@ -508,6 +527,7 @@ fn compare_desks(real: Cast, model: Model) {
     topic = model.topic_named(entry.name)
     expect entry.wording == (model.forms(topic).first()?.text else "")
     expect entry.extra_forms == texts_of(model.extra_forms(topic))
+    expect entry.guidance == if model.guided.has(topic) { "No vowels." } else { "" }
     expect entry.standing == model.standing(topic)
   }
 }
@@ -531,6 +551,11 @@ test "the desk agrees with a plain model" (steps: [Step; 60]) with scenarios {
         == model.queries.filter(it => it.topic == topic).map(it => it.status)
       expect last.dossier(model.name(topic)).rulings.first()?.wording
         == model.forms(topic).first()?.text
+
+      history = model.history_of(topic).reversed()
+      expect last.dossier(model.name(topic)).rulings
+          .map(it => ([it.wording] + it.extra_forms, it.can_be_restored))
+        == history.map(it => (texts_of(it.forms), it != history[0]))
     }
   })
 }

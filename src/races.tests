@@ -6,6 +6,7 @@ import ./cast { Cast }
 import ./glossary
 import ./main { play }
 import ./queries
+import ./term { Wording }
 
 with scenarios
 
@@ -200,5 +201,42 @@ test "an acceptance that races a change of forms never counts for the new ones" 
     replies = race(racers.map(it => desk.hala.new_call(it)), lags)
     expect is_accepted(replies[0]) or replies[0].contains("changed since you saw it")
     expect is_accepted(replies[1]) and desk.near_pairs().size == 1
+  })
+}
+
+test "of two restorings and a ruling on one term at once, just one is saved" (lags: [Lag; 3]) {
+  play(() => {
+    desk = Cast()
+    wordings: List<Wording> = ["علم", "بيرق", "لواء"]
+    for wording in wordings[..2] { desk.rule("flag", wording) }
+    desk.rule("flag", "راية")
+    racers = [desk.restoring("flag", 1), desk.restoring("flag", 2), desk.ruling("flag", "لواء")]
+    replies = race(racers.map(it => desk.hala.new_call(it)), lags)
+    expect replies.count(it => it.contains("changed since you saw it")) == 2
+
+    rulings = desk.dossier("flag").rulings
+    expect rulings.size == 4
+    expect wordings.map(it => it == rulings[0].wording) == replies.map(is_accepted)
+  })
+}
+
+test "a restoring answers no query that races it, and shares no word that's being taken" (
+  lags: [Lag; 3],
+) {
+  play(() => {
+    desk = Cast()
+    desk.rule("flag", "عَلَم")
+    desk.rule("flag", "راية")
+    racers = [
+      desk.hala.new_call(desk.restoring("flag", 1)),
+      desk.hala.new_call(desk.ruling("science", "عِلْم")),
+      desk.rami.new_call(desk.asking("flag", "لواء")),
+    ]
+
+    replies = race(racers, lags)
+    expect replies.count(it => it.contains("already has this word")) == 1
+    expect desk.rami.send(Server.glossary.list(desk.book)).map(it => it.words == "علم")
+      == replies[..2].map(is_accepted)
+    expect is_accepted(replies[2]) and desk.statuses("flag") == [:waiting]
   })
 }
