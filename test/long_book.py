@@ -71,6 +71,12 @@ def timed(person, export, **arguments):
     return result
 
 
+def restore(editor, book, term, number, allowed=()):
+    version = editor.call("terms/one", book_id=book, term_id=term)["version"]
+    timed(editor, "terms/restore", book_id=book, seen=version, number=number, allowed=allowed)
+    return timed(editor, "terms/one", book_id=book, term_id=term)
+
+
 with server():
     hala, rami = Person(), join("rami@example.com")
     hala.call("account/sign_in", email="hala@example.com", password=PASSWORD)
@@ -92,6 +98,15 @@ with server():
           seen={"ruling_number": 1, "answered": 500}, change={"was": names[-1], "now": "flag"})
     cards = timed(hala, "terms/one", book_id=book, term_id=term)["queries"]
     assert [card["status"] for card in cards] == ["returned"] * 500 + ["waiting"] * 2500
+
+    # The term leaves its word and is restored to it, with all 99 pairs, while 2,500 more queries wait.
+    rule(hala, book, "flag", ["راية"])
+    question = {"sentence": "word " * 400, "place": "", "proposal": "علم", "comment": ""}
+    for _ in range(2500):
+        rami.call("queries/ask", book_id=book, name="flag", question=question)
+    dossier = restore(hala, book, term, 1, ticks(names, ["علم"]))
+    assert [card["status"] for card in dossier["queries"]] == ["returned"] * 3000 + ["waiting"] * 2500
+    assert len(dossier["shares_with"]) == 99
 
     # Every term has six of the longest forms. The last 300 are all near one another.
     book = hala.call("books/open", details={"title": "Many Forms", "author": ""})
@@ -116,3 +131,11 @@ with server():
           seen={"ruling_number": 1, "answered": 0}, change={"was": names[-1], "now": "flag"})
     assert [it["forms"] for it in timed(hala, "terms/one", book_id=book, term_id=term)["shares_with"]] == [forms] * 99
     timed(rami, "glossary/list", book_id=book)
+
+    # The last of them goes through 100 more rulings, and has its first one back.
+    for number in range(100):
+        rule(hala, book, "flag", six_forms(TERMS + 2 + number))
+    dossier = restore(hala, book, term, 1, ticks(names, forms))
+    restored = dossier["rulings"][0]
+    assert (restored["number"], [restored["wording"]] + restored["extra_forms"]) == (103, forms)
+    assert len(dossier["shares_with"]) == 99

@@ -42,8 +42,13 @@ with server():
     assert dossier["queries"][0]["question"]["sentence"] == "\u200f"
     decision = {"wording": "عَلَم", "extra_forms": "أعلام", "guidance": "", "allowed": []}
     hala.call("terms/rule", book_id=untitled, seen=dossier["matter"], decision=decision)
+    version = hala.call("terms/one", book_id=untitled, term_id=flag)["version"]
+    hala.call("terms/restore", book_id=untitled, seen=version, number=1, allowed=[])
     details = {"title": "\u200f", "author": ""}
     hala.call("books/retitle", book_id=untitled, change={"was": details, "now": details | {"author": "Hart"}})
 
 with server():
     assert names(near_pairs(book)) == [("state", "government"), ("polity", "government")]
+    rulings = hala.call("terms/one", book_id=untitled, term_id=flag)["rulings"]
+    assert [(it["wording"], it["extra_forms"], it.get("restored_from")) for it in rulings] == [
+        ("عَلَم", [], 1), ("عَلَم", ["أعلام"], None), ("عَلَم", [], None)]
