@@ -125,6 +125,7 @@ export mutation respell(
       and given.extra_forms.map(it => it.spelling) == previous.extra_forms.map(it => it.spelling)
       and given.guidance == previous.guidance
       and given.respelled_from == was.name
+      and given.restored_from is none
   }
 
   // Each term that shares a word was ticked for it in this call, whatever had been allowed before.

@@ -109,8 +109,33 @@ pub fn give(
   put_in_force(edit db, book_id, term_id, draft, decision.allowed)
 }
 
+pub spec fn is_ticked(
+  db: State,
+  book_id: Str,
+  term_id: Str,
+  given: Ruling,
+  allowed: [Tick],
+) -> Bool {
+  sharing.ticks_every_pair(db, book_id, term_id, given.wording, allowed)
+    and every form in given.extra_forms {
+      sharing.ticks_every_pair(db, book_id, term_id, form.spelling, allowed)
+    }
+}
+
 // Adds `draft` to the term's rulings. Its pairs are worked out afresh, whatever it lists.
 pub fn put_in_force(edit db: State, book_id: Str, term_id: Str, draft: Ruling, allowed: [Tick]) {
+  // The term shares no word unless it's ticked now, or the pair shared it by permission already.
+  claim every id: Text {
+    every word: Text {
+      if succeeds and sharing.records_pair(db, book_id, term_id, id, word) {
+        sharing.has_tick(old db, book_id, id, word, allowed)
+          or sharing.share_by_permission(old db, book_id, term_id, id, word)
+      }
+    }
+  }
+
+  claim if succeeds { sharing.records_every_pair(db, book_id, term_id) }
+
   var ruled = db.terms.get((book_id, term_id)) else fail calls.not_found()
   if ruled.has_in_force(draft) {
     fail calls.invalid("That's the ruling already.", field: "wording")

@@ -166,6 +166,23 @@ export mutation rule(
   ruling.give(edit db, book_id, id, decision, editor.id, tx.now)
 }
 
+// Whether two rulings have the same forms, mark for mark and in order, and the same guidance.
+spec fn say_the_same(one: Ruling, other: Ruling) -> Bool {
+  one.wording == other.wording
+    and one.guidance == other.guidance
+    and one.extra_forms.size == other.extra_forms.size
+    and every i, form in one.extra_forms { form.spelling == other.extra_forms[i].spelling }
+}
+
+// Whether the term is as the editor saw it, and has a ruling `number` that differs from its latest.
+spec fn is_open_to_restore(db: State, book_id: Str, seen: Version, number: Int) -> Bool {
+  db.terms.row((book_id, seen.term_id)) is some(saved)
+    and saved.name == seen.name
+    and saved.rulings.size == seen.ruling_number
+    and 1 <= number <= saved.rulings.size
+    and not say_the_same(saved.rulings[saved.rulings.size - 1], saved.rulings[number - 1])
+}
+
 // Gives ruling `number` again, as a new ruling, so that no old confirmation, permission or
 // acceptance comes back with it.
 export mutation restore(
@@ -177,6 +194,61 @@ export mutation restore(
   number: Int,
   allowed: List<Tick>,
 ) {
+  spec term_id = seen.value.term_id
+  spec key = (book_id, term_id)
+
+  // Only the book's editor restores, from a screen that's up to date, and never what's in force.
+  claim if succeeds {
+    access.edits(old db, user, book_id) and is_open_to_restore(old db, book_id, seen.value, number)
+  }
+
+  // That's accepted once the ruling's pairs are ticked, whatever queries have come in.
+  claim if access.edits(old db, user, book_id)
+      and is_open_to_restore(old db, book_id, seen.value, number)
+      and (old db).terms.row(key) is some(was)
+      and ruling.is_ticked(old db, book_id, term_id, was.rulings[number - 1], allowed) {
+    succeeds
+  }
+
+  // It adds one ruling, which has exactly the forms and guidance of the chosen one, and says which
+  // that was, who restored it and when. The term keeps its name, and no other term changes.
+  claim if succeeds {
+    (old db).terms.row(key) is some(was)
+      and db.terms.row(key) is some(now)
+      and now.name == was.name
+      and now.rulings.size == was.rulings.size + 1
+      and now.rulings.last() is some(given)
+      and say_the_same(given, was.rulings[number - 1])
+      and given.restored_from == number
+      and given.respelled_from is none
+      and given.editor_id == user.id
+      and given.given_at == (old tx).now
+      and db.terms.differs_only_at((old db).terms, key)
+  }
+
+  // What the chosen ruling was once allowed counts for nothing.
+  claim every other_id: Text {
+    every word: Text {
+      if succeeds and sharing.share(db, book_id, term_id, other_id, word) {
+        sharing.has_tick(old db, book_id, other_id, word, allowed)
+          or sharing.share_by_permission(old db, book_id, term_id, other_id, word)
+      }
+    }
+  }
+
+  // A query that was waiting still waits, and no other is touched, so none confirms the new ruling.
+  claim every query_key, asked in (old db).queries.contents() {
+    if succeeds
+        and (query_key.0, asked.term_id) == key
+        and asked.first_ruling > seen.value.ruling_number {
+      db.queries.row(query_key) is some(kept)
+        and kept.term_id == term_id
+        and kept.first_ruling > seen.value.ruling_number + 1
+    } else if succeeds {
+      db.queries.row(query_key) == asked
+    }
+  }
+
   editor = access.editor(db, user, book_id)
   id = seen.value.term_id
   saved = editor.term(db, id)

@@ -29,7 +29,9 @@ const standings =
 const columns = [
   data_table.column("name", "Term"),
   // `numeric` sets the column and its heading on the right.
-  data_table.column("wording", "Arabic", numeric: true, cell_class: "card-top", also_shows: ["words"]),
+  data_table.column("wording", "Arabic", numeric: true, cell_class: "card-top", also_shows: [
+    "words",
+  ]),
   data_table.column("guidance", "Guidance", sortable: false, cell_class: "wrap wide-only"),
   data_table.column("shares_with", "Shares its word with", cell_class: "wrap wide-only"),
   data_table.column("standing", "Standing", options: standings, searchable: false),

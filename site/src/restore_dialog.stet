@@ -38,6 +38,7 @@ pub view RestoreDialog(
 
   <dialog.Dialog aria-label="Restore ruling {given.number}?" on.close={on.close()}>
     <h2>"Restore ruling {given.number}?"</h2>
+    // allow(unchecked-edit): Its only fields are ticks, and `seen` catches a change of ruling.
     <form on.submit={await send(form)}>
       <div class="restored">
         <Arabic class="headword" text={given.wording}/>
