@@ -1,8 +1,8 @@
 # The Translators' Term Desk
 
-A query desk for Arabic translators who share a long book. A translator quotes a sentence and proposes wording for a term, and the editor rules. The desk warns when two terms would land on one Arabic word, whatever their vowel marks or stretching, and lets them share it only if the editor ticks that pair. A ruling may have up to five extra forms, such as a plural, and every one is compared. When a ruling changes, or its term is respelled, every answered query about the term goes back to its asker's desk to be confirmed. The editor keeps private notes, and the team can search or download the glossary.
+A query desk for Arabic translators who share a long book. A translator quotes a sentence and proposes wording for a term, and the editor rules. The desk warns when two terms would land on one Arabic word, whatever their vowel marks or stretching, and lets them share it only if the editor ticks that pair. A ruling may have up to five extra forms, such as a plural, and every one is compared. The editor can restore an earlier ruling, which gives it again as a new one. When a ruling changes, or its term is respelled, every answered query about the term goes back to its asker's desk to be confirmed. The editor keeps private notes, and the team can search or download the glossary.
 
-Near words, such as دولة and الدولة, bring a milder warning, and the editor's desk lists each such pair of terms until it's accepted. Two different words are near if they match once:
+Near words, such as دولة and الدولة, bring a milder warning, and the editor's desk lists each such pair of terms, with its near forms marked, until it's accepted. Two different words are near if they match once:
 1. Punctuation counts as a space.
 2. أ, إ and آ count as ا, both ؤ and ئ as ء, ة as ه, and ى as ي.
 3. ال is dropped from the start of each word, repeatedly, so long as two letters remain.
@@ -38,9 +38,10 @@ For every mutation, including any that's added later (src/state.stet, rules.stet
 For today's routes, so a new one needs claims of its own:
 - **Ruling** allows a pair a word only if the page sent a tick with that word and the other term's present name, or they already shared that word by permission. The wording, the extra forms and the guidance are saved as they were sent, and no other term or proposal changes. There are at most five extra forms, and no form is repeated. From an up-to-date screen, the editor's new wording is accepted once its forms are valid and their pairs are ticked. Splitting the box of extra forms into lines, without the blank ones, is only tested.
 - **Respelling** a term that has a ruling adds one ruling, with the same forms and guidance, and the earlier name. It's only saved if each word that it shares is ticked, for each term that shares it. It answers no waiting query, and touches no other query or term. If the term has no ruling, or the two names count as one, it adds no ruling. That a respelling is accepted is only tested.
-- **The list of near pairs** has just those that haven't been accepted at their terms' present revisions (src/near_rule.stet). A desk sends its pairs and their count to nobody but the book's editor. Which words are near, and counting, paging and showing the list, are only tested.
+- **Restoring** adds one ruling, with exactly the forms and guidance of the chosen one, in order, and records which that was, who restored it and when. The term keeps its name. It's only accepted from the book's editor, if the term still has the name and the latest ruling that they saw, and if the chosen ruling differs from that. It's then accepted once its pairs are ticked. It leaves the term sharing a word only if that was ticked, or the pair still shared it by permission. It answers no waiting query, and touches no other query or term. Which rulings have the button, and what the page shows and sends, is only tested.
+- **The list of near pairs** has just those that haven't been accepted at their terms' present revisions (src/near_rule.stet). A desk sends its pairs and their count to nobody but the book's editor. Which words are near, and counting, paging, showing and marking the list, are only tested.
 - **Accepting** succeeds just when the book's editor sends a near pair at its present revisions. It accepts that pair alone, and changes no term and no query, so it allows no word. A pair that's taken back isn't accepted.
-- Every ruling gets a new number, under which no query is confirmed. Only a respelling leaves one waiting.
+- Every ruling gets a new number, under which no query is confirmed. Only a respelling or a restoring leaves one waiting.
 - A query never says that wording replaces itself.
 - **Asking** is accepted from the book's translators and nobody else, unless the sentence looks blank, and adds one query, with its proposal as it was sent.
 - **Confirming** is accepted just when the asker, who is still on the book, sends the number of the latest ruling, and that has answered them. That number is what's saved.
@@ -60,14 +61,14 @@ For today's routes, so a new one needs claims of its own:
 - That no other route, and nothing that a call saves, gives a note away to a translator, an admin or the book's next editor. How long a reply takes isn't checked.
 - Which terms and forms a warning names, that an acceptance quiets it, and which accepted pairs a term's screen names.
 - Which wording, dropped forms and earlier names a returned query shows, the names in a term's history, what a search finds, and that the ruling form follows a change from another tab.
-- That a desk has all of its queries, that deleting an account deletes its name, that a ruling is refused if a query has come in unseen, and everything that the page shows or sends, including its warnings, counts and ticks.
+- That a desk has all of its queries, that deleting an account deletes its name, that a ruling is refused if a query has come in unseen, and everything that the page shows or sends, including its warnings, counts and ticks, and the glossary's right edge.
 - Old screens, races, a lost reply and restarts. src/races.tests runs each race some 200 times.
 
-src/model.tests plays generated days, on which people ask, rule, respell, accept near pairs, confirm, uphold, refile, withdraw, change the team and hand the book over, and compares everyone's desk with a plain model after each step. test/long_book.py runs 1,000 terms and 3,000 queries through the built server, and respells a term that has 99 pairs and 3,000 more. It then fills a book with terms of six forms, and 44,850 near pairs. test/old_books.py opens books that were saved before there were extra forms.
+src/model.tests plays generated days, on which people ask, rule, restore, respell, accept near pairs, confirm, uphold, refile, withdraw, change the team and hand the book over, and compares everyone's desk with a plain model after each step. test/long_book.py runs 1,000 terms and 3,000 queries through the built server, and respells a term that has 99 pairs and 3,000 more. It then fills a book with terms of six forms, and 44,850 near pairs. In each book it restores a ruling that has 99 pairs. test/old_books.py opens books that were saved before there were extra forms, and restores one of their rulings.
 
 ## The code
 - share/arabic.stet says when two spellings are one word, nearness.stet when two words are near, term_names.stet when two names are one term, and blanks.stet when a name looks blank.
-- In src/, book, term and query.stet are the saved rows, access.stet says who may do what, ruling.stet gives a ruling, and respelling.stet gives it again under another name. sharing.stet, near_rule.stet and privacy.stet are only for proofs. The files that routes.stet lists are what the page calls.
+- In src/, book, term and query.stet are the saved rows, access.stet says who may do what, ruling.stet gives a ruling, respelling.stet gives it again under another name, and terms.stet restores an earlier one. sharing.stet, near_rule.stet and privacy.stet are only for proofs. The files that routes.stet lists are what the page calls.
 - site/src/ has a file for each screen, starting from app.stet.
 
 The page uses Stet's look, data table, pagination, tabs, dialogs, toasts, menus, combobox, avatars and icons. It leaves out diff_view, since a ruling is a word or two and reads better whole, and panes, since the two columns of a term's screen have to stack on a phone. Its buttons are labeled and its commands are few, so there are no tooltips or shortcuts.
@@ -82,6 +83,6 @@ For a hosting service, run `stet release --verify --target x86_64-linux-gnu` and
 - ADMIN_EMAIL and ADMIN_PASSWORD add an admin. Use an address that's yours, since its mail can reset the password. If no admin can sign in, a new address adds another.
 - SMTP is the mail relay's HOST:PORT, and SMTP_LOGIN is user:password@HOST if it needs a login. MAIL_FROM is the sender's address, and SITE_URL is where a mail's links lead.
 
-Take a backup before you upgrade from a release that has no extra forms. That release may refuse the data once anyone has ruled, respelled or accepted a near pair in this one. Tabs that are open have to be reloaded.
+Take a backup before you upgrade from a release that can't restore a ruling. That release may refuse the data once anyone has ruled, respelled, restored or accepted a near pair in this one. Tabs that are open have to be reloaded.
 
 A release that ignores more marks than the last one won't start if two saved rulings now land on one word without permission. It changes nothing, and its log gives the book's id and the term's. In the earlier release, open /books/BOOK/terms/TERM, and rule again on whichever of the two has the rare mark. Choose other wording, or drop the mark and tick the pair.
