@@ -20,35 +20,49 @@ That needs Node 22.15 or later. Open http://127.0.0.1:8081 and sign in. Invite e
 To check it, run `stet prove --thorough` and `stet test --thorough --scripts`. After changing a saved type, run `stet accept`.
 
 ## What's proved
-The proofs take Stet's store and sign-in on trust, and say nothing of a call that crashes.
+These limits apply to every rule below:
+- The proofs are about the server. **What the screens and the download show, and what the page sends, is only tested.** That includes which ruling a Restore button stands for, and whether a box was really ticked.
+- **That outsiders can't read a book is only tested.** The check of membership is proved, but not that each read makes it.
+- The proofs take the code's own word for which names count as one, which words are near, and what looks blank. They do the same for which spellings are one word, apart from the rule about marks below. Those comparisons are only tested.
+- They take Stet's store and sign-in on trust, and say nothing of a call that crashes.
 
-For every mutation, including any that's added later (src/state.stet, rules.stet and sharing.stet):
-- Starting from an empty server, two of a book's terms never share a word, in any of their forms, unless a ruling records that pair as allowed that word. A new ruling has to record each of its pairs itself.
-- That covers any two saved forms that differ only in vowel marks, Quranic signs or stretching, however many each has. It leaves out the madda, which is only tested.
+### For every change to the data, even by code that's added later
+These are in src/state.stet, rules.stet and sharing.stet.
+- Starting from an empty server, two of a book's terms never share a word, in any of their forms, unless a ruling records that the pair is allowed that word. A new ruling has to record each of its pairs itself.
+- Two forms are one word if they differ only in vowel marks, Quranic signs or stretching, however many each has. The madda is only tested.
 - Only a book's editor rules or changes its team, and not once they're demoted. A ruling is never edited or erased.
-- Only its asker confirms a query, while they're on the book, once it's answered, and only the ruling that's in force. An answered query's confirmation is never erased.
-- A translator's sentence, proposal and reasoning are never rewritten, and an answered query is never removed.
-- Only its writer changes a note, and only an admin hands a book over.
-- Nobody's name is deleted while they're on a book.
 - A term that has a ruling only takes another name along with a new ruling.
-- Only a book's editor accepts a near pair, or takes that back. An acceptance records its two terms' present revisions. A ruled term's revision goes up just when its name or forms change, and never comes back down.
-- No new name, title or quoted sentence looks blank. Which characters count as blank is only tested.
+- Only its asker confirms a query, while they're on the book and once it's answered. They can only confirm the ruling in force, and an answered query's confirmation is never erased.
+- A translator's sentence, proposal and reasoning are never rewritten, and an answered query is never removed.
+- Only a book's editor accepts a near pair, or takes that back. An acceptance ends for good when either term takes another name or its forms change, and no other change to a term ends it.
+- Only its writer changes a note, and only an admin hands a book over.
 - Only an admin disables or enables an account, or deletes a disabled invitation (src/main.stet and people.stet).
+- Nobody's name is deleted while they're on a book.
+- No new name, title or quoted sentence looks blank.
 
-For today's routes, so a new one needs claims of its own:
-- **Ruling** allows a pair a word only if the page sent a tick with that word and the other term's present name, or they already shared that word by permission. The wording, the extra forms and the guidance are saved as they were sent, and no other term or proposal changes. There are at most five extra forms, and no form is repeated. From an up-to-date screen, the editor's new wording is accepted once its forms are valid and their pairs are ticked. Splitting the box of extra forms into lines, without the blank ones, is only tested.
-- **Respelling** a term that has a ruling adds one ruling, with the same forms and guidance, and the earlier name. It's only saved if each word that it shares is ticked, for each term that shares it. It answers no waiting query, and touches no other query or term. If the term has no ruling, or the two names count as one, it adds no ruling. That a respelling is accepted is only tested.
-- **Restoring** adds one ruling, with exactly the forms and guidance of the chosen one, in order, and records which that was, who restored it and when. The term keeps its name. It's only accepted from the book's editor, if the term still has the name and the latest ruling that they saw, and if the chosen ruling differs from that. It's then accepted once its pairs are ticked. It leaves the term sharing a word only if that was ticked, or the pair still shared it by permission. It answers no waiting query, and touches no other query or term. Which rulings have the button, and what the page shows and sends, is only tested.
-- **The list of near pairs** has just those that haven't been accepted at their terms' present revisions (src/near_rule.stet). A desk sends its pairs and their count to nobody but the book's editor. Which words are near, and counting, paging, showing and marking the list, are only tested.
-- **Accepting** succeeds just when the book's editor sends a near pair at its present revisions. It accepts that pair alone, and changes no term and no query, so it allows no word. A pair that's taken back isn't accepted.
-- Every ruling gets a new number, under which no query is confirmed. Only a respelling or a restoring leaves one waiting.
-- A query never says that wording replaces itself.
-- **Asking** is accepted from the book's translators and nobody else, unless the sentence looks blank, and adds one query, with its proposal as it was sent.
-- **Confirming** is accepted just when the asker, who is still on the book, sends the number of the latest ruling, and that has answered them. That number is what's saved.
-- An asker's desk files their answered query under "To confirm" just until they've confirmed the latest ruling. Finding their queries, and counting them, is only tested.
-- No note changes the answer or the refusal when one reads the list of books, a book, its team, its glossary, a desk, a term, or the warning of a clash or a near word.
-- Someone else's note doesn't change the answer or the refusal when one asks, withdraws, confirms, upholds, refiles, respells, removes a term, accepts a near pair or takes that back, or reads or saves one's own note (src/privacy.stet). Just one function can look inside a saved note, and it opens only the asking member's own.
-- The test of membership passes just a book's editor and its translators. It counts as the editor just the person whom the book names, unless they've been demoted.
+### For the calls that the server has today
+A new call needs claims of its own. A *tick* is the editor's leave to share a word, and only counts if it has that word and the other term's present name.
+
+- **Ruling** saves the wording, the extra forms and the guidance as they were sent, and changes no other term and no query.
+  - There are at most five extra forms, and no form is repeated. Splitting their box into lines, without the blank ones, is only tested.
+  - The term shares a word with another only if that was ticked, or the two already shared it by permission.
+  - From an up-to-date screen, new wording is accepted once its forms are valid and their pairs are ticked. That a change to just the extra forms or the guidance is accepted is only tested.
+- **Restoring** adds one ruling, with exactly the forms and guidance of the chosen one, in order. It records which that was, who restored it and when. The term keeps its name.
+  - It's only accepted from the book's editor, if the term still has the name and the latest ruling that they saw, and if the chosen ruling differs from that one. It's then accepted once its pairs are ticked.
+  - The term shares a word with another only if that was ticked, or the two still shared it by permission.
+- **Respelling** a term that has a ruling adds one ruling, with the same forms and guidance, and records the earlier name. If the term has no ruling, or the two names count as one, it adds none.
+  - That ruling is only saved if every word that the term shares is ticked afresh, for each term that shares it.
+  - That a respelling is accepted, and gives the term the name that was typed, is only tested.
+- **Any new ruling,** whether typed, restored or respelled, starts with no query confirmed. A typed one answers all of the term's waiting queries. The other two leave those waiting, and change no other query or term.
+- **Asking** is accepted from the book's translators and nobody else, unless the sentence looks blank. It adds one query, with its proposal as it was sent.
+- **Confirming** is accepted just when the asker, who is still on the book, confirms the latest ruling, and their query has been answered. What's saved is the ruling that they confirmed, and never a later one.
+- **An asker's desk** files their answered query under "To confirm" just until they've confirmed the latest ruling. Finding their queries, and counting them, is only tested. A query never says that wording replaces itself.
+- **The list of near pairs** has every near pair that isn't accepted as it now stands, and nothing else (src/near_rule.stet). A desk sends the list and its count to nobody but the book's editor. Counting, paging and marking it are only tested.
+- **Accepting** succeeds just when the book's editor sends a near pair whose names and forms haven't changed since they saw it. It accepts that pair alone, and changes no term and no query, so it allows no word. A pair that's taken back is no longer accepted.
+- **Private notes** are opened by just one function, and only for their writer. The replies to the calls below don't even tell anyone else that a note exists (src/privacy.stet). For other calls, including ruling, restoring, listing one's notes and the download, that's only tested.
+  - No note changes what anyone gets from the list of books, a book, its team, its glossary, a desk, a term, or the warning of a clash or a near word.
+  - Someone else's note doesn't change the reply when one asks, withdraws, confirms, upholds, refiles, respells, removes a term, accepts a near pair or takes that back, or reads or saves one's own note.
+- **The check of membership** passes just a book's editor and its translators. The editor is the person whom the book names, unless they've been demoted.
 
 ## What's checked as it runs
 - Each change is checked against the rules in src/rules.stet, and isn't saved if it breaks one. For the rule that only staff set someone else's name, that check is all there is.
@@ -56,8 +70,8 @@ For today's routes, so a new one needs claims of its own:
 
 ## What's only tested
 - That the list of marks is complete, by comparing it with Unicode's tables. That different letters make different words, and the handling of hamzas, maddas, invisible characters and pasted text.
-- That two spellings of a term's name are one term, and that a query is filed under the term that it names.
-- That each of the other routes asks for membership, so that books are kept apart.
+- Which spellings of a name are one term and which are two, and that a query is filed under the term that it names.
+- That every read of a book checks membership, so that books are kept apart.
 - That no other route, and nothing that a call saves, gives a note away to a translator, an admin or the book's next editor. How long a reply takes isn't checked.
 - Which terms and forms a warning names, that an acceptance quiets it, and which accepted pairs a term's screen names.
 - Which wording, dropped forms and earlier names a returned query shows, the names in a term's history, what a search finds, and that the ruling form follows a change from another tab.
