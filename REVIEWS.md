@@ -30,3 +30,38 @@ I saw each of these. None breaks a written rule, and some are deliberate, but ea
 6. **A term shows "Settled" while its pages may have the old wording.** A translator confirms علم and is taken off the book, and the ruling changes to راية. Their query is in none of the editor's trays, so nobody is asked to correct their pages.
 7. **A note can be lost during a handover.** The editor writes a note on a term with no ruling and no query, and the next editor removes that term. When the book is handed back, the note is gone from "Your notes".
 8. **Any editor can rename another book's invited translator,** by inviting the same address again under another name. That book's team then shows the new name.
+
+## 2027-01-08, at 8be85d8, a second look at the same code
+
+### What I tried
+I looked where the review above didn't, on the built server and in Chromium.
+- **Work in hand:** a half-typed ruling, note or query beside Refile, Uphold, Respell, a link and Back, a reload, a closed tab, an ended session and a killed server. Also one note in two tabs, ten tabs at once, and a query or a ruling that comes during a slow save.
+- **Doing it twice:** double clicks on Confirm, Accept, Send, Disable and Make editor. Also ticking one of two pairs, and changing the wording after a tick on a slow network.
+- **Accounts and mail:** odd addresses, inviting twice, joining while invited, namesakes and a demoted editor. A relay refused, deferred or hung on some addresses, and was down across a restart. The other mails arrived.
+- **Stored data:** a second server on the same folder waits, a changed byte stops the start, and a journal that's cut short starts with a warning.
+- **Text and size:** 24 searches, sorting by Arabic, paging, the download, odd names and sentences, the width of eight screens on a phone, and 2,000 notes.
+- **Not tried:** a backup, since `stet deploy docker` needs a tool that this toolchain lacks.
+
+I found one more bug, in the page, and none in the server. Bug 1 above is still open.
+
+### Bugs
+
+**2. Refiling a query throws away the ruling that the editor is typing, with no warning.**
+- *Input.* "state" is ruled دولة, and Rami and Nour each have a query waiting on it. On its screen, the editor types the wording حُكُومة, the extra form حكومات and the guidance "Only for the apparatus." Before saving, they see that Rami's query is about another sense, and refile it under "condition". The page opens "condition", and they press Back to finish the ruling.
+- *Right answer.* Their text is still there or is quoted to them, or they're warned before it goes. They cancelled nothing, and the rest of the page keeps it: it's put back after a link and Back, or a reload, and it's quoted after a link away and a link back. An unsaved private note is quoted after this very refiling.
+- *What it did.* The wording box had دولة again, and the other two were empty. There was no notice on either term's screen. Returning by a link, reloading and opening a new tab didn't bring the text back. It also happens when the refiled query is the only one. No saved data is lost.
+
+### For the owner to decide
+I saw each of these. They're numbered on from the list above.
+
+9. **Some ordinary ways of writing a word bring no warning,** not even the near one.
+   - Two forms in one box are compared as one phrase. With "state" ruled دولة, nothing is said of "دولة / دول", "دولة، دول" or "دولة (ج. دول)" for another term.
+   - Nor is anything said of لاوعي beside لا وعي, رأسمال beside رأس مال, or القرن ٢٠ beside القرن 20.
+   - مستشفى and a Persian keyboard's مستشفی look the same, but are only near, so they need no tick.
+10. **A later ruling hides the editor's reply from everyone, even if it hasn't been read.** The editor upholds سلطة for a query, and replies "In this sentence only, write طاقة." They then add the plural سلطات as an extra form. The reply is on neither the translator's desk nor the term's screen, and the translator is asked to confirm سلطة. NOTES.md has this rule.
+11. **A curly apostrophe makes a second term.** "people's will" and "people’s will" are two terms, as are "nation-state" and the same with a non-breaking hyphen. Phones and word processors curl it unasked. The translator sees the first among the suggestions, but isn't told "The editor has ruled on this term". Unless the editor notices and refiles the query, it won't go back when the first term's ruling changes.
+12. **A translator isn't told that their query was refiled.** They ask about "state" in "Such is the state of the nation", and it's refiled under "nation" and ruled. Their card says "nation" and "Ruled أمة". It mentions neither the refiling nor the term that they asked about.
+13. **Sending an invitation again can demote an editor.** An admin invites Eve as an editor, and hands her a book before she accepts. The only way to renew her invitation is to fill in the form again, where the role starts as "translator". If that's left, she becomes a translator with no warning, and the book still says "Edited by Eve".
+14. **Namesakes can't be told apart where it matters.** Two people called Ali have identical rows on the Team screen, and identical entries under "Hand over". So the wrong one can be taken off a book, or given one. Nobody can change their name once they've joined.
+15. **Nobody is told that an invitation wasn't delivered.** If the relay refuses the address, inviting still succeeds, and only the server's log says so.
+16. **"Your notes" isn't paged, and is slow when there are very many.** With 2,000 notes it took 7 seconds to open, and 6 for a search that matched them all. With 300, that search took 0.7.
