@@ -1,9 +1,11 @@
-// What the ruling form does when the ruling is changed somewhere else.
+// What the ruling form does when the ruling is changed some other way, in this tab or another.
 import test_tabs { BrowserTab, css }
 import server/scenarios
 import ./cast { Cast, extra_forms_box }
+import ./glossary
 import ./main { play }
-import ./term { Wording }
+import ./term { Name, Wording }
+import ./terms { Dossier }
 
 with scenarios, test_tabs
 
@@ -11,8 +13,13 @@ fn boxes(tab: BrowserTab) -> (Text, Text) {
   (tab.value("Arabic wording"), tab.value("Guidance for translators"))
 }
 
+// The book has one term, which may have been respelled.
+fn dossier(desk: Cast) -> Dossier {
+  desk.dossier(Text(desk.hala.send(Server.glossary.list(desk.book))[0].name))
+}
+
 fn in_force(desk: Cast) -> (Int, Text, Text) {
-  given = desk.dossier("state").rulings[0]
+  given = dossier(desk).rulings[0]
   (given.number, given.wording, given.guidance)
 }
 
@@ -120,6 +127,23 @@ test "what a reload puts back is still the editor's own" {
   })
 }
 
+test "a ruling from another tab is warned of, even if it comes with the answer to a note" {
+  play(() => {
+    desk = Cast()
+    desk.rule("state", "ولاية")
+    tab = desk.hala.open_tab(desk.term_path("state"))
+    tab.type("Arabic wording", "حكومة")
+    tab.type("Private note", "Ask the author.")
+    tab.set_network(:late_request(2s))
+    tab.click("Save the note")
+    desk.rule("state", "دولة")
+    tab.set_network(:ok)
+    test_tabs.wait(1m)
+    tab.click("Change the ruling")
+    expect is_warned(tab) and in_force(desk) == (2, "دولة", "")
+  })
+}
+
 table Choice | wording: Str | forms: Str | guidance: Str {
   first      | "ولاية"      | ""         | ""
   second     | "دولة"       | "دول"      | "No vowels."
@@ -130,25 +154,38 @@ type Step =
   | type_wording(Choice)
   | type_forms(Choice)
   | type_guidance(Choice)
+  | pick_proposal
   | rule_elsewhere(wording: Choice, forms: Choice, guidance: Choice)
+  | restore_here(pick: u8)
+  | respell_here
   | save
+
+// A wording, its extra forms and its guidance.
+type Boxes = (Choice, Choice, Choice)
 
 // Each `typed_` field is none while the editor hasn't changed that box.
 data Form {
-  number: Int = 1,
-  wording: Choice = :first,
-  forms: Choice = :first,
-  guidance: Choice = :first,
+  name: Name = "state",
+  rulings: List<Boxes> = [(:first, :first, :first)],
+  has_proposal: Bool = true,
   typed_wording: Choice? = none,
   typed_forms: Choice? = none,
   typed_guidance: Choice? = none,
   owes_warning: Bool = false,
 }
 
-fn Form.ruled(self) -> (Choice, Choice, Choice) { (@wording, @forms, @guidance) }
+fn Form.ruled(self) -> Boxes { @rulings[@rulings.size - 1] }
 
-fn Form.shown(self) -> (Choice, Choice, Choice) {
-  (@typed_wording else @wording, @typed_forms else @forms, @typed_guidance else @guidance)
+fn Form.shown(self) -> Boxes {
+  (wording, forms, guidance) = @ruled()
+  (@typed_wording else wording, @typed_forms else forms, @typed_guidance else guidance)
+}
+
+// However a ruling comes, the editor is owed a warning of it just if they had begun their own.
+fn Form.add_ruling(edit self, given: Boxes) {
+  @rulings.push(given)
+  @owes_warning =
+    @typed_wording is not none or @typed_forms is not none or @typed_guidance is not none
 }
 
 fn take_step(desk: Cast, tab: BrowserTab, edit form: Form, step: Step) {
@@ -156,35 +193,58 @@ fn take_step(desk: Cast, tab: BrowserTab, edit form: Form, step: Step) {
     :type_wording(choice) => {
       if choice == form.shown().0 { return }
       tab.type("Arabic wording", choice.wording)
-      form.typed_wording = if choice == form.wording { none } else { choice }
+      form.typed_wording = if choice == form.ruled().0 { none } else { choice }
     }
     :type_forms(choice) => {
       if choice == form.shown().1 { return }
       tab.type(extra_forms_box, choice.forms)
-      form.typed_forms = if choice == form.forms { none } else { choice }
+      form.typed_forms = if choice == form.ruled().1 { none } else { choice }
     }
     :type_guidance(choice) => {
       if choice == form.shown().2 { return }
       tab.type("Guidance for translators", choice.guidance)
-      form.typed_guidance = if choice == form.guidance { none } else { choice }
+      form.typed_guidance = if choice == form.ruled().2 { none } else { choice }
+    }
+    :pick_proposal => {
+      if not form.has_proposal { return }
+      tab.click("Use {Choice.second.wording}")
+      form.typed_wording = :second
     }
     :rule_elsewhere(wording, forms, guidance) => {
       if (wording, forms, guidance) == form.ruled() { return }
-      desk.rule("state", Text(wording.wording), guidance: Text(guidance.guidance), extra: [
+      desk.rule(form.name, Text(wording.wording), guidance: Text(guidance.guidance), extra: [
         forms.forms,
       ])
       test_tabs.wait(3s)
-      owes_warning = form.typed_wording is not none
-        or form.typed_forms is not none
-        or form.typed_guidance is not none
-      form = Form { ..form, number: form.number + 1, wording, forms, guidance, owes_warning }
+      form.add_ruling((wording, forms, guidance))
+      form.has_proposal = false
+    }
+    :restore_here(pick) => {
+      at = Int(pick) % form.rulings.size
+      chosen = form.rulings[at]
+      if chosen == form.ruled() { return }
+
+      // The first try is stopped if another tab has ruled.
+      for _ in 0..2 {
+        if dossier(desk).rulings.size > form.rulings.size { break }
+        tab.click("Restore ruling {at + 1}")
+        tab.click("Restore it")
+      }
+
+      form.add_ruling(chosen)
+    }
+    :respell_here => {
+      form.name = "state {form.rulings.size}"
+      tab.click("Respell")
+      tab.type("Source term", form.name)
+      tab.click("Save")
+      form.add_ruling(form.ruled())
     }
     :save => {
       tab.click("Change the ruling")
       expect is_warned(tab) == form.owes_warning
-      (wording, forms, guidance) = form.shown()
       if not form.owes_warning and form.shown() != form.ruled() {
-        form = Form { number: form.number + 1, wording, forms, guidance }
+        form = Form { name: form.name, rulings: form.rulings + [form.shown()], has_proposal: false }
       }
 
       form.owes_warning = false
@@ -197,14 +257,18 @@ test "each box has what the editor typed there, or else the ruling in force" (st
   play(() => {
     desk = Cast()
     desk.rule("state", "ولاية")
+    desk.ask(desk.rami, "state", Text(Choice.second.wording))
     tab = desk.hala.open_tab(desk.term_path("state"))
     var form = Form {}
-    for step in steps {
+
+    // The last save shows whether a warning was still owed.
+    for step in steps[..] + [Step.save] {
       take_step(desk, tab, edit form, step)
       expect boxes(tab) == (form.shown().0.wording, form.shown().2.guidance)
       expect tab.value(extra_forms_box) == form.shown().1.forms
-      expect desk.dossier("state").rulings[0].extra_forms.join("\n") == form.forms.forms
-      expect in_force(desk) == (form.number, form.wording.wording, form.guidance.guidance)
+      (wording, forms, guidance) = form.ruled()
+      expect dossier(desk).rulings[0].extra_forms.join("\n") == forms.forms
+      expect in_force(desk) == (form.rulings.size, wording.wording, guidance.guidance)
     }
   })
 }
