@@ -20,6 +20,7 @@ None.
 - Respelling never carries a permission or a confirmation over to another name.
 - Comparing, searching and respelling never alter stored Arabic. A proposal and every form of a ruling are kept exactly as they were typed.
 - A ruling is never edited or erased. It's replaced by the next one, and stays in the term's history.
+- Once the editor has begun typing a ruling, a ruling given since, in any tab, is never replaced without a warning.
 - A restored ruling has exactly the forms and guidance of the one that the editor chose, mark for mark and in the same order.
 
 ### Confirmations
@@ -51,7 +52,7 @@ None.
 - A translator who is made the book's editor still confirms their own earlier queries, in a "To confirm" tray of their own. They keep their place on the team for when the book is handed on, or they're demoted.
 - Terms that differ only in capitals, spacing or invisible marks are one term. A second sense needs its own name, such as "state (condition)".
 - A name, a title or a quoted sentence that has only spaces and invisible marks is refused as a blank one is. One that's already saved stays. Such a term can be respelled, and such a book's author changed.
-- A box of the ruling form follows the ruling in force until the editor types something else in it, or picks a proposal. If the ruling changes after that, their next save is stopped with a warning.
+- A box of the ruling form follows the ruling in force until the editor types something else in it, or picks a proposal. If any ruling is given after that, even by restoring or respelling in the same tab, their text stays and their next save is stopped with a warning. A second press saves.
 - Wording needs at least one Arabic letter. Repeating a ruling exactly is refused.
 - Respelling a term that has a ruling is a new ruling, with the same forms and guidance. Each term that shares a word with it needs a fresh tick, or nothing is saved. The editor is first told whose queries will go back, and the history then shows the earlier name.
 - A respelling sends every answered query back, saying what the term was respelled from, along with any wording that it already had to correct. A waiting query stays waiting.

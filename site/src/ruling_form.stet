@@ -28,18 +28,19 @@ pub view RulingForm(book_id: Text, dossier: Dossier) {
   var has_own_forms = false
   var has_own_guidance = false
 
-  // `decision` warns of every change, but the editor needs no warning of a ruling that came before
-  // they began, unless a query came too. This is the matter as such a ruling left it.
-  var followed: Matter? = none
-  var opened_under = @matter.ruling_number
+  // The matter under the last ruling that the editor needs no warning of, because it came before
+  // they began or they've had one. `decision` can't tell: it takes whatever comes with the answer
+  // to any save, such as a restoring, for their own doing.
+  var known = @matter
 
   fn follow_ruling() {
     if not @has_own_wording { @typed = @ruled_wording }
     if not @has_own_forms { @extra_forms = @ruled_forms }
     if not @has_own_guidance { @guidance = @ruled_guidance }
     has_begun = @has_own_wording or @has_own_forms or @has_own_guidance
-    if @matter.ruling_number > @opened_under and not has_begun and @matter.waiting_ids.is_empty() {
-      @followed = @matter
+    if @matter.ruling_number > @known.ruling_number and not has_begun {
+      // A query may have come too, which is for `decision` to warn of.
+      @known = Matter { ..@matter, waiting_ids: [] }
     }
   }
 
@@ -49,12 +50,21 @@ pub view RulingForm(book_id: Text, dossier: Dossier) {
     follow_ruling()
   }
 
-  // allow(unchecked-edit): A ruling that has changed meanwhile is caught by `decision`.
+  // allow(unchecked-edit): The server refuses it if the ruling has changed since `known`.
   <form
     class="card"
     on.submit={
-      seen = if @followed == @matter { calls.Seen.of(@matter) } else { @decision.seen }
-      await Server.terms.rule(book_id, seen, form)
+      is_overtaken = @known.ruling_number < @matter.ruling_number
+      seen = if is_overtaken or @known == @matter { calls.Seen.of(@known) } else { @decision.seen }
+      await Server.terms.rule(book_id, seen, form) catch e {
+        // This is their warning. After an outage, `matter` may not yet have what it's about.
+        if e.code == "changed_elsewhere" {
+          @known = (await Server.terms.one(book_id, @matter.id)).matter
+        }
+
+        fail e
+      }
+
       (@has_own_wording, @has_own_forms, @has_own_guidance) = (false, false, false)
       follow_ruling()
       toasts.show("Your ruling is given.", kind: :success)
