@@ -1,0 +1,53 @@
+// What a returned query tells its asker.
+import test_tabs { BrowserTab, css }
+import server/scenarios
+import ./cast { Cast }
+import ./main { play }
+import ./queries
+
+with scenarios, test_tabs
+
+// What the tab's one query lists under "Was ruled", once it has caught up.
+fn was_ruled(tab: BrowserTab) -> List<Text> {
+  test_tabs.wait(3s)
+  if not tab.is_visible("Was ruled") { return [] }
+  tab.texts(css(".wordings > :nth-child(2) [lang=ar]"))
+}
+
+test "an asker who has confirmed nothing is told of every wording since they were answered" {
+  play(() => {
+    desk = Cast()
+    desk.ask(desk.rami, "flag", "بيرق")
+    desk.rule("flag", "علم")
+    tab = desk.rami.open_tab(desk.term_path("flag"))
+    desk.rule("flag", "راية")
+    desk.rule("flag", "راية", guidance: "No vowels.")
+    expect was_ruled(tab) == ["علم"]
+    desk.rule("flag", "لواء")
+    expect was_ruled(tab) == ["علم", "راية"]
+    desk.restore("flag", 1)
+    expect was_ruled(tab) == ["راية", "لواء"]
+    desk.confirm(desk.rami, "flag")
+    expect was_ruled(tab).is_empty()
+    desk.rule("flag", "عَلَم")
+    expect was_ruled(tab) == ["علم"]
+  })
+}
+
+test "each asker's list starts from their own ruling" {
+  play(() => {
+    desk = Cast()
+    desk.ask(desk.rami, "flag", "بيرق")
+    desk.rule("flag", "علم")
+    desk.confirm(desk.rami, "flag")
+    desk.rule("flag", "راية")
+    desk.ask(desk.nour, "flag", "بند")
+    desk.hala.send(Server.queries.uphold(desk.book, desk.seen(desk.nour, "flag"), ""))
+    desk.restore("flag", 1)
+    path = "/books/{desk.book}"
+    (rami, nour) = (desk.rami.open_tab(path), desk.nour.open_tab(path))
+    expect was_ruled(rami) == ["راية"] and was_ruled(nour) == ["راية"]
+    desk.rule("flag", "لواء")
+    expect was_ruled(rami) == ["علم", "راية"] and was_ruled(nour) == ["راية", "علم"]
+  })
+}
