@@ -11,15 +11,15 @@ import ./term { Term }
 // Where a query stood when someone decided on it. The page passes this back in place of an id.
 pub data Footing { query_id: Text, term_id: Text, ruling_number: Int }
 
-// If the query has been returned, `replaces` is any wording to correct. `dropped` has the extra
+// If the query has been returned, `replaces` has the wordings to correct. `dropped` has the extra
 // forms that its term has lost meanwhile, and `earlier_names` those that it has been respelled
-// from, both oldest first.
+// from, all oldest first.
 pub data Answer {
   wording: Text,
   extra_forms: List<Text>,
   guidance: Text,
   reply: Text,
-  replaces: Text?,
+  replaces: List<Text>,
   dropped: List<Text>,
   earlier_names: List<Text>,
 }
@@ -70,9 +70,28 @@ pub fn clashes(db: State, member: Member, asked: Query) -> List<Rival> {
   glossary.clashes_of(db, member, asked.term_id, [Text(asked.question.proposal)])
 }
 
+// Whether the asker has been given `wording`, by the ruling that they last confirmed or a later one.
+// Until they confirm one, that's every ruling that has answered them.
+spec fn may_be_in_their_pages(asked: Query, about: Term, wording: Str) -> Bool {
+  any index, given in about.rulings {
+    given.wording == wording and index + 1 >= (asked.confirmed_ruling else asked.first_ruling)
+  }
+}
+
 fn answer(asked: Query, about: Term) -> Answer? {
+  claim if 1 <= asked.first_ruling <= about.rulings.size {
+    result is some(given) and given.wording == about.rulings[about.rulings.size - 1].wording
+  }
+
   // Nobody is told that wording replaces itself.
-  claim if result is some(given) { given.replaces != given.wording }
+  claim if result is some(given) { not given.replaces.has(given.wording) }
+
+  // They're told of every other wording that their pages may have, and of no more.
+  claim every wording: Text {
+    if result is some(given) and wording != given.wording {
+      given.replaces.has(wording) == may_be_in_their_pages(asked, about, wording)
+    }
+  }
 
   current = try about.ruling()
   if asked.status(about.ruling_number()) is :waiting { return none }
@@ -90,7 +109,7 @@ fn answer(asked: Query, about: Term) -> Answer? {
     extra_forms: current.extra_spellings(),
     guidance: current.guidance,
     reply: if last_change is none { asked.reply } else { "" },
-    replaces: if used != current.wording { Text(used) } else { none },
+    replaces: if used != current.wording { [Text(used)] } else { [] },
     dropped: dropped_since(about, asked.confirmed_ruling else asked.first_ruling),
     earlier_names: about.rulings[(asked.confirmed_ruling else asked.first_ruling)..]
       .filter_map(it => Text(try it.respelled_from))

@@ -78,8 +78,7 @@ data Asked {
   screen: Footing,
   is_screen_stale: Bool = false,
   status: Status = :waiting,
-  last_confirmed: Spelling? = none,
-  to_replace: Spelling? = none,
+  wordings_met: List<Spelling> = [],
   respelled_from: List<Naming> = [],
   extra_forms_met: List<Spelling> = [],
 }
@@ -194,14 +193,7 @@ fn Model.rule(
     asked.is_screen_stale = true
     if is_restored and asked.status is :waiting { continue }
     asked.status = if asked.status is :waiting { :ruled } else { :returned }
-    if asked.status is :returned {
-      asked.to_replace = if asked.last_confirmed is none {
-        previous.first()
-      } else {
-        asked.last_confirmed
-      }
-    }
-
+    if not asked.wordings_met.has(forms[0]) { asked.wordings_met.push(forms[0]) }
     for form in forms[1..] {
       if not asked.extra_forms_met.has(form) { asked.extra_forms_met.push(form) }
     }
@@ -237,9 +229,8 @@ fn Model.confirm(edit self, at: Size, sender: Translator) -> Outcome {
   if asked.asker != sender { return :forbidden }
   if asked.status is :waiting or asked.is_screen_stale { return :invalid }
   asked.status = :confirmed
-  asked.last_confirmed = forms[0]
+  asked.wordings_met = forms[..1]
   asked.extra_forms_met = forms[1..]
-  asked.to_replace = none
   asked.respelled_from.clear()
   :done
 }
@@ -255,6 +246,7 @@ fn Model.withdraw(edit self, at: Size, sender: Translator) -> Outcome {
 fn Model.uphold(edit self, at: Size) -> Outcome {
   if @queries[at].status is not :waiting or not @rulings.has(@queries[at].topic) { return :invalid }
   @queries[at].status = :ruled
+  @queries[at].wordings_met = @forms(@queries[at].topic)[..1]
   @queries[at].extra_forms_met = @forms(@queries[at].topic)[1..]
   :done
 }
@@ -457,11 +449,11 @@ fn compare_card(model: Model, card: Card, asked: Asked) {
 
   is_waiting = asked.status is :waiting
   answer = if is_waiting { none } else { model.forms(asked.topic).first() }
-  replaced = if asked.to_replace != answer { asked.to_replace } else { none }
-  expect card.answer?.wording == answer?.text and card.answer?.replaces == replaced?.text
+  expect card.answer?.wording == answer?.text
 
   if card.answer is some(given) {
     forms = model.forms(asked.topic)
+    expect given.replaces == texts_of(asked.wordings_met.filter(it => it != forms[0]))
     expect given.extra_forms == texts_of(forms[1..])
     expect given.dropped == texts_of(asked.extra_forms_met.filter(it => not forms.has(it)))
   }

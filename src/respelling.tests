@@ -181,7 +181,7 @@ test "a correction outlasts a respelling, and a waiting query still waits" {
     expect upheld.status is :ruled and upheld.footing.ruling_number == 3
     expect upheld.answer is some(answer)
       and answer.earlier_names.is_empty()
-      and answer.replaces is none
+      and answer.replaces.is_empty()
 
     desk.respell("sovereignty", "state sovereignty")
     expect desk.dossier("state sovereignty").queries[1].answer?.reply == "It stands."

@@ -94,8 +94,8 @@ view Wordings(proposal: Str, answer: Answer?, is_returned: Bool) {
   <dl class="wordings">
     <div><dt>"Proposed"</dt><dd><Arabic text={proposal}/></dd></div>
     if answer is some(given) {
-      if given.replaces is some(earlier) {
-        <div><dt>"Was ruled"</dt><dd class="muted"><Arabic text={earlier}/></dd></div>
+      if not given.replaces.is_empty() {
+        <div><dt>"Was ruled"</dt><dd class="muted"><FormList forms={given.replaces}/></dd></div>
       }
       if not given.dropped.is_empty() {
         <div class="dropped">
