@@ -26,6 +26,7 @@ None.
 ### Confirmations
 - When a ruling is changed, everyone who asked about that term gets their query back to confirm.
 - A confirmation of an old ruling never counts for its replacement, even if the wording later changes back.
+- A returned query names every replaced wording that its asker has been given, from their last confirmation onward.
 - Only the translator who asked can confirm, and only the ruling that's in force.
 - What a translator asked is never rewritten, and an answered query is never removed.
 
@@ -37,6 +38,7 @@ None.
 - Wherever a ruling is shown, so are its forms, in order. The download's last column has the extra ones, one to a line. A warning names only the forms that it's about.
 - A pair stays allowed a word while the two terms keep their names and both keep that word, in any form. For a further word, or one on which they part and meet again, the editor is asked again.
 - A new vowel mark, new guidance, or adding, dropping or reordering forms, is a change of ruling, so the queries go back.
+- Under "Was ruled", a returned query lists every wording from the ruling that its asker last confirmed onward, or else from the one that answered them. Each spelling is listed once, oldest first, and the exact wording in force is left out.
 - A returned query lists as dropped each extra form that the term has had since its asker last confirmed it, or was answered, unless that exact spelling is still among its forms.
 - Near words need no tick and stop nothing. They bring a milder warning as someone types a proposal or a ruling, and on a waiting query, even between terms that also share a word.
 - Two terms that have near forms, and share no word, are a near pair. Accepting one takes it off the editor's list, adds no ruling and sends nothing back.

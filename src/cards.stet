@@ -70,8 +70,8 @@ pub fn clashes(db: State, member: Member, asked: Query) -> List<Rival> {
   glossary.clashes_of(db, member, asked.term_id, [Text(asked.question.proposal)])
 }
 
-// Whether the asker has been given `wording`, by the ruling that they last confirmed or a later one.
-// Until they confirm one, that's every ruling that has answered them.
+// Whether the asker has been given `wording`, by the ruling that they last confirmed or a later
+// one. Until they confirm one, that's every ruling that has answered them.
 spec fn may_be_in_their_pages(asked: Query, about: Term, wording: Str) -> Bool {
   any index, given in about.rulings {
     given.wording == wording and index + 1 >= (asked.confirmed_ruling else asked.first_ruling)
@@ -96,25 +96,29 @@ fn answer(asked: Query, about: Term) -> Answer? {
   current = try about.ruling()
   if asked.status(about.ruling_number()) is :waiting { return none }
 
-  // A respelling repeats the ruling before it, so it changes neither the reply nor what to correct.
+  // A respelling repeats the ruling before it, so it keeps the reply.
   later_rulings = about.rulings[asked.first_ruling..]
   last_change = later_rulings.find_last_where(it => it.respelled_from is none)
 
-  // Their pages have what they last confirmed, however many rulings have come since. If they never
-  // did, it's taken to be the ruling before the last change.
-  last_used = asked.confirmed_ruling else (asked.first_ruling + (last_change else 0))
-  used = about.rulings[last_used - 1].wording
+  // They may have begun to follow any ruling from this one on, whether or not they confirmed it.
+  since = asked.confirmed_ruling else asked.first_ruling
   Answer {
     wording: current.wording,
     extra_forms: current.extra_spellings(),
     guidance: current.guidance,
     reply: if last_change is none { asked.reply } else { "" },
-    replaces: if used != current.wording { [Text(used)] } else { [] },
-    dropped: dropped_since(about, asked.confirmed_ruling else asked.first_ruling),
-    earlier_names: about.rulings[(asked.confirmed_ruling else asked.first_ruling)..]
+    replaces: replaced_since(about, since, current.wording),
+    dropped: dropped_since(about, since),
+    earlier_names: about.rulings[since..]
       .filter_map(it => Text(try it.respelled_from))
       .filter(name => not term_names.is_same_term(name, about.name)),
   }
+}
+
+// The wordings of ruling `number` and of each later one, once each, apart from `in_force`.
+fn replaced_since(about: Term, number: Int, in_force: Str) -> List<Text> {
+  wordings = about.rulings[number - 1..].map(it => Text(it.wording))
+  Set.of(wordings).into_list().filter(it => it != in_force)
 }
 
 // The extra forms of ruling `number` and of each later one, apart from those still in force.

@@ -49,5 +49,15 @@ test "each asker's list starts from their own ruling" {
     expect was_ruled(rami) == ["راية"] and was_ruled(nour) == ["راية"]
     desk.rule("flag", "لواء")
     expect was_ruled(rami) == ["علم", "راية"] and was_ruled(nour) == ["راية", "علم"]
+
+    // A phone has room for them, and for the longest wording.
+    desk.rule("flag", "راية ".repeat(24))
+    desk.rule("flag", "بيرق")
+    for tab in [rami, nour] {
+      tab.resize(320, 700)
+      expect was_ruled(tab).size == 4
+      boxes = tab.bounding_boxes(css(".wordings [lang=ar]"))
+      expect boxes.all(it => it.x >= 0.0 and it.x + it.width <= 320.0)
+    }
   })
 }

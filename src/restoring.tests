@@ -99,7 +99,7 @@ test "answered queries go back, whichever ruling they confirmed, and a waiting o
     expect desk.statuses("power") == [:returned, :returned, :waiting]
 
     answers = desk.dossier("power").queries.filter_map(it => it.answer)
-    expect answers.map(it => (it.wording, it.replaces)) == [("قوة", []), ("قوة", ["سلطة"])]
+    expect answers.map(it => (it.wording, it.replaces)) == [("قوة", ["سلطة"]), ("قوة", ["سلطة"])]
     expect answers[1].dropped == ["سلطات"]
 
     desk.rule("power", "نفوذ")

@@ -36,7 +36,7 @@ test "a translator is warned of a clash, asks anyway, and withdraws" {
   })
 }
 
-test "a returned query shows the wording that its asker last confirmed, and the new one" {
+test "a returned query shows each wording since its asker last confirmed, and the new one" {
   play(() => {
     desk = Cast()
     desk.ask(desk.rami, "state", "حكومة")
@@ -49,7 +49,7 @@ test "a returned query shows the wording that its asker last confirmed, and the 
     tab = desk.rami.open_tab(desk.term_path("state"))
     expect tab.texts(css(".query .badge")) == ["Correction to confirm"]
     expect tab.texts(css(".wordings dt")) == ["Proposed", "Was ruled", "Now ruled"]
-    expect tab.texts(css(".wordings dd")) == ["حكومة", "حالة", "دولة"]
+    expect tab.texts(css(".wordings [lang=ar]")) == ["حكومة", "حالة", "ولاية", "دولة"]
     tab.click("Confirm state")
     expect tab.texts(css(".query .badge")) == ["Confirmed"]
   })
