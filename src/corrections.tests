@@ -1,6 +1,6 @@
 // What a returned query tells its asker.
 import test_tabs { BrowserTab, css }
-import server/scenarios
+import server/scenarios { kill, start }
 import ./cast { Cast }
 import ./main { play }
 import ./queries
@@ -60,4 +60,35 @@ test "each asker's list starts from their own ruling" {
       expect boxes.all(it => it.x >= 0.0 and it.x + it.width <= 320.0)
     }
   })
+}
+
+test "a reply stays on its query, and says which ruling it was given under once another follows" {
+  play(() => {
+    desk = Cast()
+    desk.rule("power", "سلطة")
+    desk.ask(desk.rami, "power", "طاقة")
+    reply = "In this sentence only, write طاقة."
+    desk.hala.send(Server.queries.uphold(desk.book, desk.seen(desk.rami, "power"), reply))
+    expect_in_both_places(desk, "To confirm (1)", "The editor's reply: {reply}")
+
+    dated = "The editor's reply, given under ruling 1: {reply}"
+    desk.rule("power", "سلطة", extra: ["سلطات"])
+    expect_in_both_places(desk, "To confirm (1)", dated)
+    desk.confirm(desk.rami, "power")
+    expect_in_both_places(desk, "Confirmed (1)", dated)
+    desk.rule("power", "قوة")
+    expect_in_both_places(desk, "To confirm (1)", dated)
+    kill()
+    start([])
+    expect_in_both_places(desk, "To confirm (1)", dated)
+  })
+}
+
+fn expect_in_both_places(desk: Cast, tray: Str, text: Str) {
+  tab = desk.rami.open_tab("/books/{desk.book}")
+  tab.click(tray)
+  expect tab.is_visible(text)
+  tab.visit(desk.term_path("power"))
+  expect tab.is_visible(text)
+  tab.close()
 }
