@@ -83,6 +83,9 @@ fn answer(asked: Query, about: Term) -> Answer? {
     result is some(given) and given.wording == about.rulings[about.rulings.size - 1].wording
   }
 
+  // The editor's reply is there, whatever rulings have followed it.
+  claim if result is some(given) { given.reply == asked.reply }
+
   // Nobody is told that wording replaces itself.
   claim if result is some(given) { not given.replaces.has(given.wording) }
 

@@ -13,7 +13,7 @@ import ./queries
 import ./query { Status }
 import ./ruling { Decision, Tick }
 import ./team
-import ./term { Name, Wording }
+import ./term { Name, Remark, Wording }
 import ./terms
 
 type Topic = science | flag | knowledge
@@ -79,6 +79,7 @@ data Asked {
   is_screen_stale: Bool = false,
   status: Status = :waiting,
   wordings_met: List<Spelling> = [],
+  reply: Text = "",
   respelled_from: List<Naming> = [],
   extra_forms_met: List<Spelling> = [],
 }
@@ -243,9 +244,10 @@ fn Model.withdraw(edit self, at: Size, sender: Translator) -> Outcome {
   :done
 }
 
-fn Model.uphold(edit self, at: Size) -> Outcome {
+fn Model.uphold(edit self, at: Size, reply: Str) -> Outcome {
   if @queries[at].status is not :waiting or not @rulings.has(@queries[at].topic) { return :invalid }
   @queries[at].status = :ruled
+  @queries[at].reply = reply
   @queries[at].wordings_met = @forms(@queries[at].topic)[..1]
   @queries[at].extra_forms_met = @forms(@queries[at].topic)[1..]
   :done
@@ -415,8 +417,9 @@ fn take_step(real: Cast, edit model: Model, step: Step) {
     }
     :uphold(pick) => {
       at = model.position(pick) else return
-      call = Server.queries.uphold(real.book, Seen.of(model.load(real, at)), "")
-      expect outcome(real.hala, call) == model.uphold(at)
+      reply: Remark = "A reply to query {at}."
+      call = Server.queries.uphold(real.book, Seen.of(model.load(real, at)), reply)
+      expect outcome(real.hala, call) == model.uphold(at, reply)
     }
     :refile(pick, topic) => {
       at = model.position(pick) else return
@@ -454,6 +457,7 @@ fn compare_card(model: Model, card: Card, asked: Asked) {
   if card.answer is some(given) {
     forms = model.forms(asked.topic)
     expect given.replaces == texts_of(asked.wordings_met.filter(it => it != forms[0]))
+    expect given.reply == asked.reply
     expect given.extra_forms == texts_of(forms[1..])
     expect given.dropped == texts_of(asked.extra_forms_met.filter(it => not forms.has(it)))
   }

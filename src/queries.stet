@@ -98,6 +98,15 @@ export mutation uphold(
   seen: Seen<Footing>,
   reply: Remark,
 ) {
+  // The reply is saved with the number of the ruling that it's about. `State.rules` lets neither
+  // change afterwards.
+  claim if succeeds {
+    db.queries.row((book_id, seen.value.query_id)) is some(saved)
+      and saved.reply == reply
+      and db.terms.row((book_id, saved.term_id)) is some(about)
+      and saved.first_ruling == about.rulings.size
+  }
+
   editor = access.editor(db, user, book_id)
   id = seen.value.query_id
   asked = editor.query(db, id)
