@@ -27,6 +27,7 @@ None.
 - When a ruling is changed, everyone who asked about that term gets their query back to confirm.
 - A confirmation of an old ruling never counts for its replacement, even if the wording later changes back.
 - A returned query names every replaced wording that its asker has been given, from their last confirmation onward.
+- The editor's reply stays on its query, on the asker's desk and the term's screen, whatever rulings follow.
 - Only the translator who asked can confirm, and only the ruling that's in force.
 - What a translator asked is never rewritten, and an answered query is never removed.
 
@@ -58,7 +59,8 @@ None.
 - Wording needs at least one Arabic letter. Repeating a ruling exactly is refused.
 - Respelling a term that has a ruling is a new ruling, with the same forms and guidance. Each term that shares a word with it needs a fresh tick, or nothing is saved. The editor is first told whose queries will go back, and the history then shows the earlier name.
 - A respelling sends every answered query back, saying what the term was respelled from, along with any wording that it already had to correct. A waiting query stays waiting.
-- A query names each of the term's other names since its asker last confirmed it, or was answered. It keeps the editor's reply through a respelling, though not through any other new ruling.
+- A query names each of the term's other names since its asker last confirmed it, or was answered.
+- Once any ruling has followed the editor's reply, even a respelling, the reply says which ruling it was given under.
 - A tick is for two names, and the words that its warning showed. If any of those changes before the editor saves, it's cleared. From an old screen, it counts for no other name or word.
 - Changing only a name's capitals, spacing or invisible marks adds no ruling and sends nothing back. Nor does respelling a term with no ruling. Terms that an earlier release respelled stay as they are.
 - Restoring an earlier ruling gives it again as a new ruling, under the term's present name. The whole team sees which one was restored, by whom and when. The editor is first shown its forms, its guidance, any near words and whose queries will go back.

@@ -13,12 +13,13 @@ pub data Footing { query_id: Text, term_id: Text, ruling_number: Int }
 
 // If the query has been returned, `replaces` has the wordings to correct. `dropped` has the extra
 // forms that its term has lost meanwhile, and `earlier_names` those that it has been respelled
-// from, all oldest first.
+// from, all oldest first. `replied_under` is the ruling that answered it, once another has followed.
 pub data Answer {
   wording: Text,
   extra_forms: List<Text>,
   guidance: Text,
   reply: Text,
+  replied_under: Int?,
   replaces: List<Text>,
   dropped: List<Text>,
   earlier_names: List<Text>,
@@ -83,8 +84,11 @@ fn answer(asked: Query, about: Term) -> Answer? {
     result is some(given) and given.wording == about.rulings[about.rulings.size - 1].wording
   }
 
-  // The editor's reply is there, whatever rulings have followed it.
+  // The editor's reply is there whatever rulings have followed it, and isn't taken to be about them.
   claim if result is some(given) { given.reply == asked.reply }
+  claim if result is some(given) {
+    (given.replied_under else about.rulings.size) == asked.first_ruling
+  }
 
   // Nobody is told that wording replaces itself.
   claim if result is some(given) { not given.replaces.has(given.wording) }
@@ -99,17 +103,14 @@ fn answer(asked: Query, about: Term) -> Answer? {
   current = try about.ruling()
   if asked.status(about.ruling_number()) is :waiting { return none }
 
-  // A respelling repeats the ruling before it, so it keeps the reply.
-  later_rulings = about.rulings[asked.first_ruling..]
-  last_change = later_rulings.find_last_where(it => it.respelled_from is none)
-
   // They may have begun to follow any ruling from this one on, whether or not they confirmed it.
   since = asked.confirmed_ruling else asked.first_ruling
   Answer {
     wording: current.wording,
     extra_forms: current.extra_spellings(),
     guidance: current.guidance,
-    reply: if last_change is none { asked.reply } else { "" },
+    reply: asked.reply,
+    replied_under: if about.ruling_number() > asked.first_ruling { asked.first_ruling } else { none },
     replaces: replaced_since(about, since, current.wording),
     dropped: dropped_since(about, since),
     earlier_names: about.rulings[since..]

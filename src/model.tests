@@ -80,6 +80,7 @@ data Asked {
   status: Status = :waiting,
   wordings_met: List<Spelling> = [],
   reply: Text = "",
+  replied_under: Int = 0,
   respelled_from: List<Naming> = [],
   extra_forms_met: List<Spelling> = [],
 }
@@ -248,6 +249,7 @@ fn Model.uphold(edit self, at: Size, reply: Str) -> Outcome {
   if @queries[at].status is not :waiting or not @rulings.has(@queries[at].topic) { return :invalid }
   @queries[at].status = :ruled
   @queries[at].reply = reply
+  @queries[at].replied_under = @history_of(@queries[at].topic).size
   @queries[at].wordings_met = @forms(@queries[at].topic)[..1]
   @queries[at].extra_forms_met = @forms(@queries[at].topic)[1..]
   :done
@@ -458,6 +460,11 @@ fn compare_card(model: Model, card: Card, asked: Asked) {
     forms = model.forms(asked.topic)
     expect given.replaces == texts_of(asked.wordings_met.filter(it => it != forms[0]))
     expect given.reply == asked.reply
+    if not asked.reply.is_empty() {
+      is_followed = model.history_of(asked.topic).size > asked.replied_under
+      expect given.replied_under == if is_followed { some(asked.replied_under) } else { none }
+    }
+
     expect given.extra_forms == texts_of(forms[1..])
     expect given.dropped == texts_of(asked.extra_forms_met.filter(it => not forms.has(it)))
   }

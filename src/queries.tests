@@ -80,7 +80,7 @@ test "upholding a ruling answers one query, which a later change still sends bac
 
     desk.rule("state", "ولاية")
     expect desk.statuses("state") == [:returned, :returned]
-    expect desk.dossier("state").queries[1].answer?.reply == ""
+    expect desk.dossier("state").queries[1].answer?.reply == "It stands."
   })
 }
 

@@ -184,7 +184,8 @@ test "a correction outlasts a respelling, and a waiting query still waits" {
       and answer.replaces.is_empty()
 
     desk.respell("sovereignty", "state sovereignty")
-    expect desk.dossier("state sovereignty").queries[1].answer?.reply == "It stands."
+    later = desk.dossier("state sovereignty").queries[1].answer
+    expect later?.reply == "It stands." and later?.replied_under == 3
   })
 }
 

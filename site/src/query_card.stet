@@ -20,6 +20,11 @@ table tone(status: Status) -> Literal {
   :confirmed => "success"
 }
 
+fn reply_label(answer: Answer) -> Text {
+  number = answer.replied_under else return "The editor's reply"
+  "The editor's reply, given under ruling {number}"
+}
+
 // It's laid out like a facing-page edition, with the source on the left and the Arabic on the
 // right. On a term's own screen, it leaves out the term's name and guidance.
 pub view QueryCard(book_id: Text, card: Card, is_editor: Bool, names_term: Bool = false) {
@@ -49,7 +54,7 @@ pub view QueryCard(book_id: Text, card: Card, is_editor: Bool, names_term: Bool 
         <Remark label="Reasoning" text={card.question.comment}/>
         if card.answer is some(answer) {
           if names_term { <Remark label="Guidance" text={answer.guidance}/> }
-          <Remark label="The editor's reply" text={answer.reply}/>
+          <Remark label={reply_label(answer)} text={answer.reply}/>
         }
       </div>
       <Wordings
