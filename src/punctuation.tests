@@ -1,0 +1,50 @@
+// Names that differ only in the shape of an apostrophe, a quotation mark or a hyphen.
+import test_tabs { css }
+import server/scenarios
+import ./cast { Cast }
+import ./glossary
+import ./main { play }
+
+with scenarios, test_tabs
+
+fn names(desk: Cast) -> List<Text> {
+  desk.rami.send(Server.glossary.list(desk.book)).map(it => it.name)
+}
+
+test "a curly apostrophe names the same term, and respelling it so makes no ruling" {
+  play(() => {
+    desk = Cast()
+    desk.rule("people's will", "إرادة الشعب")
+    asker = desk.rami.open_tab("/books/{desk.book}/ask")
+    asker.type("Source term", "people’s will")
+    expect asker.texts(css(".known [lang=ar]")) == ["إرادة الشعب"]
+    asker.type("The sentence", "The people’s will endures.")
+    asker.type("Your proposal", "مشيئة الشعب")
+    asker.click("Send to the editor")
+    expect asker.texts(css("h1")) == ["people's will"] and names(desk) == ["people's will"]
+    expect asker.texts(css(".query mark")) == ["people’s will"]
+
+    tab = desk.hala.open_tab(desk.term_path("people's will"))
+    tab.click("Uphold the ruling for rami")
+    tab.click("Uphold it")
+    desk.confirm(desk.rami, "people's will")
+    tab.click("Respell")
+    tab.type("Source term", "people’s will")
+    expect tab.has_text(css("dialog"), "no query goes back")
+    tab.click("Save")
+    expect names(desk) == ["people’s will"] and desk.dossier("people's will").rulings.size == 1
+    expect desk.statuses("people's will") == [:confirmed]
+  })
+}
+
+test "any hyphen names the same term, but a space or a missing apostrophe makes another" {
+  play(() => {
+    desk = Cast()
+    for name in ["nation-state", "nation\u{2010}state", "nation\u{2011}state", "nation state"] {
+      _ = desk.term_id(Text(name))
+    }
+
+    for name in ["people's will", "peoples will"] { _ = desk.term_id(Text(name)) }
+    expect names(desk) == ["nation-state", "nation state", "people's will", "peoples will"]
+  })
+}
