@@ -40,12 +40,15 @@ fn is_near(one: Spelling, other: Spelling) -> Bool {
 fn has_word(forms: [Spelling], word: Int) -> Bool { forms.any(it => it.word == word) }
 fn texts_of(forms: [Spelling]) -> List<Text> { forms.map(it => Text(it.text)) }
 
-// The ways to write a topic's name. Two with the same `term` differ only in spaces and marks.
+// The ways to write a topic's name. Two with the same `term` differ only in spaces and marks,
+// or in the shape of their punctuation.
 table Naming | ending: Str  | term: Int {
   singular   | ""           | 1
   spaced     | " \u{200F}"  | 1
   plural     | "s"          | 2
   glossed    | " (sense 2)" | 3
+  straight   | "'s \"by-law\"" | 4
+  curled     | "’s “by\u{2011}law”" | 4
 }
 
 // Which query or ruling a step is about, counting back from the newest.
