@@ -61,7 +61,7 @@ None.
 - A respelling sends every answered query back, saying what the term was respelled from, along with any wording that it already had to correct. A waiting query stays waiting.
 - A query names each of the term's other names since its asker last confirmed it, or was answered.
 - Once any ruling has followed the editor's reply, even a respelling, the reply says which ruling it was given under.
-- A tick is for two names, and the words that its warning showed. If any of those changes before the editor saves, it's cleared. From an old screen, it counts for no other name or word.
+- A tick is for two names, and the words that its warning showed. If any of those changes before the editor saves, it's cleared. From an old screen, it counts for no other term, name or word.
 - Changing only a name's capitals, spacing or invisible marks adds no ruling and sends nothing back. Nor does respelling a term with no ruling. Terms that an earlier release respelled stay as they are.
 - Restoring an earlier ruling gives it again as a new ruling, under the term's present name. The whole team sees which one was restored, by whom and when. The editor is first shown its forms, its guidance, any near words and whose queries will go back.
 - A restoring sends every answered query back, even one whose asker had confirmed the ruling that's restored. A waiting query stays waiting.

@@ -13,7 +13,8 @@ pub data Footing { query_id: Text, term_id: Text, ruling_number: Int }
 
 // If the query has been returned, `replaces` has the wordings to correct. `dropped` has the extra
 // forms that its term has lost meanwhile, and `earlier_names` those that it has been respelled
-// from, all oldest first. `replied_under` is the ruling that answered it, once another has followed.
+// from, all oldest first. `replied_under` is the ruling that answered it, once another has
+// followed.
 pub data Answer {
   wording: Text,
   extra_forms: List<Text>,
@@ -84,7 +85,8 @@ fn answer(asked: Query, about: Term) -> Answer? {
     result is some(given) and given.wording == about.rulings[about.rulings.size - 1].wording
   }
 
-  // The editor's reply is there whatever rulings have followed it, and isn't taken to be about them.
+  // The editor's reply is there whatever rulings have followed it, and isn't taken to be about
+  // them.
   claim if result is some(given) { given.reply == asked.reply }
   claim if result is some(given) {
     (given.replied_under else about.rulings.size) == asked.first_ruling
@@ -110,7 +112,11 @@ fn answer(asked: Query, about: Term) -> Answer? {
     extra_forms: current.extra_spellings(),
     guidance: current.guidance,
     reply: asked.reply,
-    replied_under: if about.ruling_number() > asked.first_ruling { asked.first_ruling } else { none },
+    replied_under: if about.ruling_number() > asked.first_ruling {
+      asked.first_ruling
+    } else {
+      none
+    },
     replaces: replaced_since(about, since, current.wording),
     dropped: dropped_since(about, since),
     earlier_names: about.rulings[since..]

@@ -52,8 +52,12 @@ pub fn Cast.dossier(self, name: Name) -> Dossier {
   @hala.send(Server.terms.one(@book, @term_id(name)))
 }
 
-// Ticks each of the terms for all of these forms.
-fn ticks(names: [Name], forms: List<Text>) -> List<Tick> { names.map(name => Tick { name, forms }) }
+// Ticks each of the terms for all of these forms. A name that isn't in the glossary is left out.
+pub fn Cast.ticks(self, names: [Name], forms: List<Text>) -> List<Tick> {
+  if names.is_empty() { return [] }
+  entries = @hala.send(Server.glossary.list(@book)).filter(it => names.any(name => name == it.name))
+  entries.map(it => Tick { id: it.id, name: it.name, forms })
+}
 
 // The call that would rule on the term as it stands now. `allowed` has other terms' names.
 pub fn Cast.ruling(
@@ -68,7 +72,7 @@ pub fn Cast.ruling(
     wording,
     extra_forms: extra.join("\n"),
     guidance,
-    allowed: ticks(allowed, [Text(wording)] + extra),
+    allowed: @ticks(allowed, [Text(wording)] + extra),
   }
 
   Server.terms.rule(@book, Seen.of(@dossier(name).matter), decision)
@@ -98,7 +102,7 @@ pub fn Cast.respelling(
     matter.id,
     Seen.of(stakes),
     Edit.of(name, new_name),
-    ticks(allowed, rulings.first_items(1).flat_map(it => [it.wording] + it.extra_forms)),
+    @ticks(allowed, rulings.first_items(1).flat_map(it => [it.wording] + it.extra_forms)),
   )
 }
 
@@ -110,7 +114,7 @@ pub fn Cast.respell(self, name: Name, new_name: Name, allowed: List<Name> = []) 
 pub fn Cast.restoring(self, name: Name, number: Int, allowed: List<Name> = []) -> ExportCall<()> {
   Dossier { version, rulings, .. } = @dossier(name)
   forms = rulings.filter(it => it.number == number).flat_map(it => [it.wording] + it.extra_forms)
-  Server.terms.restore(@book, Seen.of(version), number, ticks(allowed, forms))
+  Server.terms.restore(@book, Seen.of(version), number, @ticks(allowed, forms))
 }
 
 pub fn Cast.restore(self, name: Name, number: Int, allowed: List<Name> = []) {

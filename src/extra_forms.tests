@@ -5,7 +5,7 @@ import server/scenarios
 import ./cast { Cast, extra_forms_box }
 import ./main { play }
 import ./queries
-import ./ruling { Decision, Tick }
+import ./ruling { Decision }
 import ./terms
 
 with scenarios, test_tabs
@@ -56,7 +56,7 @@ test "a tick doesn't count for a word that the other term has gained since" {
       wording: "نفوذ",
       extra_forms: "تأثير",
       guidance: "",
-      allowed: [Tick { name: "influence", forms: ["نفوذ"] }],
+      allowed: desk.ticks(["influence"], ["نفوذ"]),
     }
 
     desk.rule("influence", "نفوذ", extra: ["تأثير"])

@@ -63,6 +63,18 @@ test "a tick from an old screen doesn't count for the other term's new name" wit
   })
 }
 
+test "a tick doesn't count for another term that has taken its name and its word" with scenarios {
+  play(() => {
+    desk = Cast()
+    desk.rule("science", "عِلْم")
+    late = desk.ruling("flag", "عَلَم", allowed: ["science"])
+    desk.rule("science", "معرفة")
+    desk.respell("science", "knowledge")
+    desk.rule("science", "عِلْم")
+    expect desk.hala.send(late) fails e and e.message.contains("“science” already has this word")
+  })
+}
+
 test "a tick doesn't count for a word that its warning didn't show" with scenarios {
   play(() => {
     desk = Cast()
@@ -72,7 +84,7 @@ test "a tick doesn't count for a word that its warning didn't show" with scenari
       wording: "راية",
       extra_forms: "",
       guidance: "",
-      allowed: [Tick { name: "science", forms: ["عِلْم"] }],
+      allowed: desk.ticks(["science"], ["عِلْم"]),
     }
 
     desk.rule("science", "راية")

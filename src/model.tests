@@ -11,7 +11,7 @@ import ./main { play }
 import ./near_pairs { NearPair, Pairing }
 import ./queries
 import ./query { Status }
-import ./ruling { Decision, Tick }
+import ./ruling { Decision }
 import ./team
 import ./term { Name, Remark, Wording }
 import ./terms
@@ -42,12 +42,12 @@ fn texts_of(forms: [Spelling]) -> List<Text> { forms.map(it => Text(it.text)) }
 
 // The ways to write a topic's name. Two with the same `term` differ only in spaces and marks,
 // or in the shape of their punctuation.
-table Naming | ending: Str  | term: Int {
-  singular   | ""           | 1
-  spaced     | " \u{200F}"  | 1
-  plural     | "s"          | 2
-  glossed    | " (sense 2)" | 3
-  straight   | "'s \"by-law\"" | 4
+table Naming | ending: Str          | term: Int {
+  singular   | ""                   | 1
+  spaced     | " \u{200F}"          | 1
+  plural     | "s"                  | 2
+  glossed    | " (sense 2)"         | 3
+  straight   | "'s \"by-law\""      | 4
   curled     | "’s “by\u{2011}law”" | 4
 }
 
@@ -342,7 +342,7 @@ fn send_ruling(
     wording: wording_of(forms[0]),
     extra_forms: texts_of(forms[1..]).join("\n"),
     guidance: if has_guidance { "No vowels." } else { "" },
-    allowed: ticked.map(it => Tick { name: model.name(it), forms: texts_of(shown) }),
+    allowed: real.ticks(ticked.map(it => model.name(it)), texts_of(shown)),
   }
 
   call = Server.terms.rule(real.book, Seen.of(real.dossier(model.name(topic)).matter), decision)

@@ -10,8 +10,8 @@ import ./state { Key, QueryIndexes, State }
 import ./term { Form, Remark, Ruling, Term, Wording, max_extra_forms }
 
 // The editor's leave to share words with another term. It has that term as the warning showed it,
-// so it doesn't count for a name or a word that the term has taken since.
-pub data Tick { name: Text, forms: List<Text> }
+// so it doesn't count for another term, or for a name or a word that the term has taken since.
+pub data Tick { id: Text, name: Text, forms: List<Text> }
 
 fn Tick.shows(self, word: Str) -> Bool {
   claim result == sharing.shows(self, word)
@@ -246,8 +246,8 @@ pub fn unticked(
     result.has(id) == (rival_ids.has(id) and not sharing.has_tick(db, book_id, id, word, allowed))
   }
 
-  ticked = allowed.filter(it => it.shows(word)).map(it => term_names.key(it.name))
-  rival_ids.filter(id => not ticked.has(term_names.key(name_of(db, book_id, id))))
+  ticked = allowed.filter(it => it.shows(word)).map(it => (it.id, term_names.key(it.name)))
+  rival_ids.filter(id => not ticked.has((id, term_names.key(name_of(db, book_id, id)))))
 }
 
 fn name_of(db: State, book_id: Str, rival_id: Str) -> Text {

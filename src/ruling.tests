@@ -17,7 +17,7 @@ fn is_given(
     wording,
     extra_forms: "",
     guidance: "",
-    allowed: allowed.map(name => Tick { name, forms: [Text(wording)] }),
+    allowed: allowed.map(name => Tick { id: name, name, forms: [Text(wording)] }),
   }
 
   give(edit db, book_id, id, decision, "hala", Moment.epoch()) catch _ { return false }

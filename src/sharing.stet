@@ -71,12 +71,14 @@ pub spec fn share_by_permission(
     and is_allowed(db, book_id, first_id, second_id, word)
 }
 
-// Whether one of the ticks is for the name that the term has now, and showed `word`.
+// Whether one of the ticks is for this very term, by the name that it has now, and showed `word`.
 pub spec fn has_tick(db: State, book_id: Str, term_id: Str, word: Str, ticks: [Tick]) -> Bool {
   opaque
 
   db.terms.row((book_id, term_id)) is some(saved) and any tick in ticks {
-    term_names.key(tick.name) == term_names.key(saved.name) and shows(tick, word)
+    tick.id == term_id
+      and term_names.key(tick.name) == term_names.key(saved.name)
+      and shows(tick, word)
   }
 }
 

@@ -33,19 +33,23 @@ def fill(editor, translator, book):
             editor.call("terms/rule", book_id=book, seen=matter, decision=decision)
 
 
-def ticks(names, forms):
-    return [{"name": name, "forms": forms} for name in names]
+def ticks(ids, forms):
+    return [{"id": id, "name": name, "forms": forms} for name, id in ids.items()]
 
 
-def crowd_one_word(editor, translator, book, names):
-    """Gives all the names one word, and the last one 500 answered queries and 2,500 that wait."""
+def add_terms(editor, book, names):
+    return {name: editor.call("glossary/add", book_id=book, name=name) for name in names}
+
+
+def crowd_one_word(editor, translator, book, ids):
+    """Gives all the terms one word, and the last one 500 answered queries and 2,500 that wait."""
+    names = list(ids)
     question = {"sentence": "word " * 400, "place": "", "proposal": "علم", "comment": ""}
     for _ in range(500):
         translator.call("queries/ask", book_id=book, name=names[-1], question=question)
-    for name in names:
-        term = editor.call("glossary/add", book_id=book, name=name)
+    for term in ids.values():
         matter = editor.call("terms/one", book_id=book, term_id=term)["matter"]
-        decision = {"wording": "عَلَم", "extra_forms": "", "guidance": "", "allowed": ticks(names, ["علم"])}
+        decision = {"wording": "عَلَم", "extra_forms": "", "guidance": "", "allowed": ticks(ids, ["علم"])}
         editor.call("terms/rule", book_id=book, seen=matter, decision=decision)
     for _ in range(2500):
         translator.call("queries/ask", book_id=book, name=names[-1], question=question)
@@ -93,8 +97,9 @@ with server():
     assert wordings == [longest_wording(n) if n % 2 == 0 else "" for n in range(TERMS)]
 
     names = [f"sense {number}".ljust(80, "s") for number in range(100)]
-    term = crowd_one_word(hala, rami, book, names)
-    timed(hala, "glossary/respell", book_id=book, term_id=term, allowed=ticks(names, ["علم"]),
+    ids = add_terms(hala, book, names)
+    term = crowd_one_word(hala, rami, book, ids)
+    timed(hala, "glossary/respell", book_id=book, term_id=term, allowed=ticks(ids, ["علم"]),
           seen={"ruling_number": 1, "answered": 500}, change={"was": names[-1], "now": "flag"})
     cards = timed(hala, "terms/one", book_id=book, term_id=term)["queries"]
     assert [card["status"] for card in cards] == ["returned"] * 500 + ["waiting"] * 2500
@@ -104,7 +109,7 @@ with server():
     question = {"sentence": "word " * 400, "place": "", "proposal": "علم", "comment": ""}
     for _ in range(2500):
         rami.call("queries/ask", book_id=book, name="flag", question=question)
-    dossier = restore(hala, book, term, 1, ticks(names, ["علم"]))
+    dossier = restore(hala, book, term, 1, ticks(ids, ["علم"]))
     assert [card["status"] for card in dossier["queries"]] == ["returned"] * 3000 + ["waiting"] * 2500
     assert len(dossier["shares_with"]) == 99
 
@@ -123,11 +128,11 @@ with server():
     assert timed(rami, "glossary/list", book_id=book)[-1]["extra_forms"] == forms[1:]
 
     # A hundred more share all six of their words.
-    forms = six_forms(TERMS + 1)
+    forms, ids = six_forms(TERMS + 1), add_terms(hala, book, names)
     for name in names[:-1]:
-        rule(hala, book, name, forms, ticks(names, forms))
-    term = rule(hala, book, names[-1], forms, ticks(names, forms), call=timed)
-    timed(hala, "glossary/respell", book_id=book, term_id=term, allowed=ticks(names, forms),
+        rule(hala, book, name, forms, ticks(ids, forms))
+    term = rule(hala, book, names[-1], forms, ticks(ids, forms), call=timed)
+    timed(hala, "glossary/respell", book_id=book, term_id=term, allowed=ticks(ids, forms),
           seen={"ruling_number": 1, "answered": 0}, change={"was": names[-1], "now": "flag"})
     assert [it["forms"] for it in timed(hala, "terms/one", book_id=book, term_id=term)["shares_with"]] == [forms] * 99
     timed(rami, "glossary/list", book_id=book)
@@ -135,7 +140,7 @@ with server():
     # The last of them goes through 100 more rulings, and has its first one back.
     for number in range(100):
         rule(hala, book, "flag", six_forms(TERMS + 2 + number))
-    dossier = restore(hala, book, term, 1, ticks(names, forms))
+    dossier = restore(hala, book, term, 1, ticks(ids, forms))
     restored = dossier["rulings"][0]
     assert (restored["number"], [restored["wording"]] + restored["extra_forms"]) == (103, forms)
     assert len(dossier["shares_with"]) == 99

@@ -144,7 +144,7 @@ fn words_in(forms: [Text]) -> List<Text> {
   distinct_texts(forms.map(it => arabic.bare(it))).sorted()
 }
 
-// A tick sends back the other term's name and forms, as they're shown above the box.
+// A tick sends back the other term's id, and its name and forms as they're shown above the box.
 view PairBox(name: Str, other: Rival, row: Int) {
   var is_ticked = false
 
@@ -153,6 +153,7 @@ view PairBox(name: Str, other: Rival, row: Int) {
     "Let “{name}” and “{other.name}” share {if words_in(other.forms).size > 1 { "them" } else { "it" }}"
   </label>
   if @is_ticked {
+    <input type="hidden" name="allowed[{row}].id" value={other.id}/>
     <input type="hidden" name="allowed[{row}].name" value={other.name}/>
     for spelling in other.forms {
       <input type="hidden" name="allowed[{row}].forms" value={spelling}/>
