@@ -15,6 +15,7 @@ None.
 
 ### Rulings
 - Two terms in one book never share a word, in any of their forms, unless the editor has expressly allowed that pair that word. Three terms on one word are three pairs. Accepting a near pair never allows it.
+- Every saved book opens with all of its terms.
 - Every near pair is either on the editor's list, or was accepted by the book's editor with its present names and forms.
 - Vowel marks and stretching never make two renderings count as different words.
 - Respelling never carries a permission or a confirmation over to another name.
@@ -53,13 +54,14 @@ None.
 - An editor who is demoted loses their books at once, and an admin then hands them over.
 - A translator who is taken off a book leaves their queries behind, and has them again if they're added back.
 - A translator who is made the book's editor still confirms their own earlier queries, in a "To confirm" tray of their own. They keep their place on the team for when the book is handed on, or they're demoted.
-- Terms that differ only in capitals, spacing or invisible marks are one term. A second sense needs its own name, such as "state (condition)".
+- Terms that differ only in capitals, spacing or invisible marks are one term. The shapes of punctuation that README.md lists count as capitals do, here and below. A second sense needs its own name, such as "state (condition)".
+- Two terms that an earlier release saved under such shapes stay two, each with its own rulings, queries, note and ticks. A name goes to the one whose punctuation it has, or else to the older. Neither can be respelled to a name that goes to the other, and no third can be made.
 - A name, a title or a quoted sentence that has only spaces and invisible marks is refused as a blank one is. One that's already saved stays. Such a term can be respelled, and such a book's author changed.
 - A box of the ruling form follows the ruling in force until the editor types something else in it, or picks a proposal. If any ruling is given after that, even by restoring or respelling in the same tab, their text stays and their next save is stopped with a warning. A second press saves.
 - Wording needs at least one Arabic letter. Repeating a ruling exactly is refused.
 - Respelling a term that has a ruling is a new ruling, with the same forms and guidance. Each term that shares a word with it needs a fresh tick, or nothing is saved. The editor is first told whose queries will go back, and the history then shows the earlier name.
 - A respelling sends every answered query back, saying what the term was respelled from, along with any wording that it already had to correct. A waiting query stays waiting.
-- A query names each of the term's other names since its asker last confirmed it, or was answered.
+- A query names each of the term's other names since its asker last confirmed it, or was answered. Here a name with another shape of punctuation is another name.
 - Once any ruling has followed the editor's reply, even a respelling, the reply says which ruling it was given under.
 - A tick is for two names, and the words that its warning showed. If any of those changes before the editor saves, it's cleared. From an old screen, it counts for no other term, name or word.
 - Changing only a name's capitals, spacing or invisible marks adds no ruling and sends nothing back. Nor does respelling a term with no ruling. Terms that an earlier release respelled stay as they are.

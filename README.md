@@ -9,6 +9,13 @@ Near words, such as دولة and الدولة, bring a milder warning, and the e
 
 **Nothing else is guessed,** such as a plural, or ال after ب. So neither دول nor بالدولة is near دولة. To have one compared, add it as an extra form.
 
+A term's name is kept as it's typed. Two names are one term if they differ only in capitals, spacing, invisible marks, or these shapes:
+- the apostrophes ', ‘ and ’;
+- the quotation marks ", “ and ”;
+- the hyphens -, U+2010 and U+2011.
+
+**Nothing else is guessed there either,** so "nation state" and "nation-state" are two terms, as are "peoples will" and "people's will".
+
 The screens are in English, and news arrives on the desk and not by mail. NOTES.md has the rules and the open questions.
 
 ## Starting it

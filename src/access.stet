@@ -110,8 +110,24 @@ pub fn Member.term(self, db: State, id: Str) -> Term {
 }
 
 pub fn Member.id_of_term(self, db: State, name: Str) -> Text? {
-  (key, _) = try db.terms.find(it => it.name, (@book_id, term_names.key(name)))
-  key.1
+  // A name goes to a term that it names, whenever the book has one.
+  claim if result is some(id) {
+    db.terms.row((@book_id, id)) is some(found)
+      and term_names.key(found.name) == term_names.key(name)
+  }
+
+  claim every id: Text {
+    if db.terms.row((@book_id, id)) is some(saved)
+        and term_names.key(saved.name) == term_names.key(name) {
+      result is not none
+    }
+  }
+
+  keys = db.terms.all_with_key(it => it.name, (@book_id, term_names.key(name))).keys()
+  if keys.is_empty() { return none }
+  namesakes =
+    keys.map(key => Text(db.terms.get(key)?.name else panic("the index has just found it")))
+  keys[term_names.meant_by(name, namesakes)].1
 }
 
 pub fn Member.query(self, db: State, id: Str) -> Query {

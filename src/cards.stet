@@ -119,9 +119,10 @@ fn answer(asked: Query, about: Term) -> Answer? {
     },
     replaces: replaced_since(about, since, current.wording),
     dropped: dropped_since(about, since),
+    // An earlier release may have sent it back for nothing but the shape of an apostrophe.
     earlier_names: about.rulings[since..]
       .filter_map(it => Text(try it.respelled_from))
-      .filter(name => not term_names.is_same_term(name, about.name)),
+      .filter(name => term_names.strict_key(name) != term_names.strict_key(about.name)),
   }
 }
 

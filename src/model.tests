@@ -51,6 +51,9 @@ table Naming | ending: Str          | term: Int {
   curled     | "’s “by\u{2011}law”" | 4
 }
 
+// An earlier name is shown unless only its spaces and marks differ.
+fn reads_alike(one: Naming, other: Naming) -> Bool { one == other or one.term == 1 == other.term }
+
 // Which query or ruling a step is about, counting back from the newest.
 type Pick = Int where 0 <= it < 6
 
@@ -472,7 +475,7 @@ fn compare_card(model: Model, card: Card, asked: Asked) {
     expect given.dropped == texts_of(asked.extra_forms_met.filter(it => not forms.has(it)))
   }
 
-  earlier = asked.respelled_from.filter(it => it.term != model.naming(asked.topic).term)
+  earlier = asked.respelled_from.filter(it => not reads_alike(it, model.naming(asked.topic)))
   expect (card.answer?.earlier_names else []) == earlier.map(it => Text(name_of(asked.topic, it)))
 
   flagged: List<Topic> = if is_waiting { model.clashes(asked.topic, asked.proposal) } else { [] }

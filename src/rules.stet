@@ -85,6 +85,16 @@ pub fn new_names_are_new_rulings(before: State, after: State) -> Bool {
   })
 }
 
+// Namesakes that an earlier release saved can stay, so this can't be an invariant.
+pub fn new_names_are_free(before: State, after: State) -> Bool {
+  after.terms.all_changes(before.terms, (key, old_term, new_term) => {
+    changed = new_term else return true
+    name = term_names.key(changed.name)
+    if old_term is some(previous) and term_names.key(previous.name) == name { return true }
+    after.terms.all_with_key(it => it.name, (key.0, name)).keys().all(it => it == key)
+  })
+}
+
 // Since it never goes down, an acceptance that a change has ended can't come back.
 pub fn revisions_follow_names_and_forms(before: State, after: State) -> Bool {
   after.terms.all_changes(before.terms, (_, old_term, new_term) => {

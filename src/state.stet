@@ -33,9 +33,10 @@ pub SeatIndexes is store.Indexes<Key, Seat> {
 }
 
 // Each key is a book's id, and then the term's name, one of its words or such a word's outline, as
-// it's compared.
+// it's compared. Terms that an earlier release saved may share a `name`, but never a `strict_name`.
 pub data TermIndexes {
   name: store.Index<(Text, Text)>,
+  strict_name: store.Index<(Text, Text)>,
   word: store.Index<(Text, Text)>,
   outline: store.Index<(Text, Text)>,
 }
@@ -55,7 +56,8 @@ pub TermIndexes is store.Indexes<Key, Term> {
         == ((old @outline).has(it) or (it.0 == key.0 and near_rule.has_outline(row, it.1)))
     }
 
-    @name.add_unique((key.0, term_names.key(row.name)))
+    @name.add((key.0, term_names.key(row.name)))
+    @strict_name.add_unique((key.0, term_names.strict_key(row.name)))
     words = row.words()
     for done, word in words {
       invariant every it: Key {
@@ -254,6 +256,12 @@ pub State is saved_state.Stored {
       rules.new_names_are_new_rulings(before, after),
     )
     proved require kept_names
+
+    kept_apart = tx.keeps_rule(
+      "no term takes a name that another of the book's has",
+      rules.new_names_are_free(before, after),
+    )
+    proved require kept_apart
 
     kept_revisions = tx.keeps_rule(
       "a ruled term's revision goes up just when its name or its forms change",

@@ -181,6 +181,21 @@ test "a term that has a ruling only takes another name with a new one" {
     == (is_ruled_again or name != "knowledge")
 }
 
+test "no term takes a name that another has, but namesakes that are saved can stay" {
+  var before = sample()
+  for name in ["people's will", "people’s will", "will"] { put_term(edit before, Text(name), []) }
+  (id, name, is_free) = each(
+    ("new", "people‘s will", false),
+    ("will", "people‘s will", false),
+    ("new", "peoples will", true),
+    ("people’s will", "People’s Will", true),
+  )
+
+  expect is_allowed_as("hala", :editor, before: before, db => db.terms.put(("book", id), Term {
+    name,
+  })) == is_free
+}
+
 test "a ruled term's revision goes up just when its name or its forms change" {
   (name, wording, has_extra) = (each("science", "knowledge"), each("عِلْم", "علم"), each(false, true))
   var ruled = Term {

@@ -76,9 +76,10 @@ pub view TermField(entries: [Entry], edit name: Text) {
 }
 
 view KnownRuling(entries: [Entry], name: Str) {
-  live by_key = Map.of(entries, it => (term_names.key(it.name), it))
+  live by_key = entries.group_by(it => term_names.key(it.name))
 
-  entry = @by_key.get(term_names.key(name)) else return
+  namesakes = @by_key.get(term_names.key(name)) else return
+  entry = namesakes[term_names.meant_by(name, namesakes.map(it => it.name))]
 
   if not entry.wording.is_empty() {
     <div class="alert known" role="status">

@@ -77,7 +77,9 @@ view RespellDialog(book_id: Text, dossier: Dossier, on.close) {
         } else if dossier.rulings.is_empty() {
           <p>"It has no ruling yet, so no query goes back."</p>
         } else {
-          <p>"Another name counts as a new ruling. For capitals or spacing, no query goes back."</p>
+          <p>
+            "Another name counts as a new ruling. For capitals, spacing, or the shape of a quotation mark, an apostrophe or a hyphen, no query goes back."
+          </p>
         }
       </div>
       <footer>
