@@ -3,6 +3,7 @@ import test_tabs { BrowserTab, css }
 import server/scenarios
 import ./cast { Cast, extra_forms_box }
 import ./main { play }
+import ./term { Remark }
 
 with scenarios, test_tabs
 
@@ -40,5 +41,74 @@ test "the ruling that was being typed is there after Back, and not in the other 
     expect [given.wording] + given.extra_forms + [given.guidance] == typed
     expect desk.statuses("state") == if has_another_query { [:ruled] } else { [] }
     expect desk.statuses("condition") == [:waiting]
+  })
+}
+
+type WayOut = link | refiling
+type WayBack = back | reload_and_back | link
+type Meanwhile = nothing | query | ruling
+
+// Stet quotes the text in a notice where it doesn't put it back.
+test "typing is never lost by leaving the term, and never comes back over a later ruling" {
+  (way_out, way_back, meanwhile) = (each(WayOut.all), each(WayBack.all), each(Meanwhile.all))
+  set_time_limit(5m)
+  play(() => {
+    desk = Cast()
+    desk.rule("state", "كيان")
+    desk.rule("condition", "دولة")
+    tab = desk.hala.open_tab(desk.term_path("state"))
+    tab.type("Arabic wording", "دولة")
+    tab.click("Let “state” and “condition” share it")
+    tab.click("Change the ruling")
+    desk.ask(desk.rami, "state", "حالة")
+    test_tabs.wait(20s)
+
+    // The guidance is left alone, so a ruling that changes only that touches none of their text.
+    for i in 0..2 { tab.type(labels[i], typed[i]) }
+    match way_out {
+      :link => tab.click("condition")
+      :refiling => refile(tab, "condition")
+    }
+
+    expect tab.texts(css("h1")) == ["condition"] and boxes(tab) == ["دولة", "", ""]
+    guidance: Remark = if meanwhile is :ruling { "No vowels." } else { "" }
+    match meanwhile {
+      :nothing => {}
+      :query => desk.ask(desk.nour, "state", "ولاية")
+      :ruling => desk.rule("state", "دولة", guidance: guidance)
+    }
+
+    test_tabs.wait(3s)
+    if way_back is :reload_and_back { tab.reload() }
+    if way_back is :link { tab.click("state") } else { tab.back() }
+    test_tabs.wait(3s)
+    if way_back is :link or meanwhile is :ruling {
+      expect boxes(tab) == ["دولة", "", Text(guidance)]
+      expect typed[..2].all(it => tab.screen().contains(it))
+    } else {
+      expect boxes(tab) == typed[..2] + [""]
+    }
+  })
+}
+
+test "a tick doesn't come back for other names or words, and the typing isn't lost with it" {
+  change = each("its name", "their name", "their words")
+  play(() => {
+    desk = Cast()
+    desk.rule("government", "حكومة")
+    desk.ask(desk.rami, "state", "حالة")
+    tab = desk.hala.open_tab(desk.term_path("state"))
+    fill_in(tab)
+    tab.click("Let “state” and “government” share it")
+    refile(tab, "condition")
+    match change {
+      "its name" => desk.respell("state", "polity")
+      "their name" => desk.respell("government", "cabinet")
+      else => desk.rule("government", "حكومة", extra: ["حكومات"])
+    }
+
+    tab.back()
+    test_tabs.wait(3s)
+    expect tab.count(css(".clash input:checked")) == 0 and tab.screen().contains(typed[2])
   })
 }
