@@ -58,6 +58,7 @@ None.
 - Two terms that an earlier release saved under such shapes stay two, each with its own rulings, queries, note and ticks. A name goes to the one whose punctuation it has, or else to the older. Neither can be respelled to a name that goes to the other, and no third can be made.
 - A name, a title or a quoted sentence that has only spaces and invisible marks is refused as a blank one is. One that's already saved stays. Such a term can be respelled, and such a book's author changed.
 - A box of the ruling form follows the ruling in force until the editor types something else in it, or picks a proposal. If any ruling is given after that, even by restoring or respelling in the same tab, their text stays and their next save is stopped with a warning. A second press saves.
+- Refiling opens the other term as a link would. Back then puts a half-typed ruling in its boxes again. It's quoted in a notice instead if they return by a link, if the term has been ruled on since they began, or if they had picked a proposal or ticked a pair.
 - Wording needs at least one Arabic letter. Repeating a ruling exactly is refused.
 - Respelling a term that has a ruling is a new ruling, with the same forms and guidance. Each term that shares a word with it needs a fresh tick, or nothing is saved. The editor is first told whose queries will go back, and the history then shows the earlier name.
 - A respelling sends every answered query back, saying what the term was respelled from, along with any wording that it already had to correct. A waiting query stays waiting.

@@ -44,6 +44,22 @@ test "guidance that's typed in a second tab doesn't bring back old wording" {
   })
 }
 
+test "a box keeps the keyboard when the form follows a ruling, from here or elsewhere" {
+  play(() => {
+    desk = Cast()
+    tab = desk.hala.open_tab(desk.term_path("state"))
+    tab.type("Arabic wording", "ولاية")
+    tab.press("enter")
+    expect tab.texts(css(".headword")) == ["ولاية"] and tab.is_focused("Arabic wording")
+    for i, label in ["Guidance for translators", "Private note"] {
+      tab.focus(label)
+      desk.rule("state", "دولة", guidance: "Note {i}.")
+      test_tabs.wait(3s)
+      expect boxes(tab) == ("دولة", "Note {i}.") and tab.is_focused(label)
+    }
+  })
+}
+
 test "wording that was typed before the change stays, and its first save is stopped" {
   play(() => {
     desk = Cast()

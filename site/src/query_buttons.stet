@@ -1,4 +1,5 @@
 // What its asker and the editor can do about a query.
+import browser
 import calls
 import icons { Icon }
 import router
@@ -94,13 +95,23 @@ view EditorButtons(book_id: Text, card: Card) {
     <RefileDialog
       book_id={book_id}
       on.refile={
+        here = router.shown_url()
         term_id = await Server.queries.refile(book_id, @decision.seen, value)
         @open = none
-        router.push("/books/{book_id}/terms/{term_id}")
+        if router.shown_url() == here { await follow_link("/books/{book_id}/terms/{term_id}") }
       }
       on.close={@open = none}
     />
   }
+}
+
+// Stet takes `router.push` for a Cancel, and drops what's typed on the screen. A link keeps it.
+fn follow_link(to: Href) {
+  link = document.create_element("a")
+  link.href = to
+  document.body.append(link)
+  await link.click()
+  link.remove()
 }
 
 view UpholdDialog(asker: Str, on.uphold: Remark, on.close) {

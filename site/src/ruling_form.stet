@@ -9,6 +9,8 @@ import ../../src/glossary { Rival }
 import ../../src/terms { Dossier, Matter }
 import ./wording { Arabic, ClashWarning, NearWarning, TakenBy, WordingField }
 
+const controls = ".ruling :is([name=wording], textarea, footer button)"
+
 pub view RulingForm(book_id: Text, dossier: Dossier) {
   live matter = dossier.matter
   live decision = calls.deciding_on(@matter)
@@ -33,6 +35,10 @@ pub view RulingForm(book_id: Text, dossier: Dossier) {
   // to any save, such as a restoring, for their own doing.
   var known = @matter
 
+  // Stet puts typing back, as after Back or a reload, only in a form that has the same key. So text
+  // that was begun under an earlier ruling is quoted instead, and can't replace this one unwarned.
+  var begun_under = @matter.ruling_number
+
   fn follow_ruling() {
     if not @has_own_wording { @typed = @ruled_wording }
     if not @has_own_forms { @extra_forms = @ruled_forms }
@@ -41,6 +47,11 @@ pub view RulingForm(book_id: Text, dossier: Dossier) {
     if @matter.ruling_number > @known.ruling_number and not has_begun {
       // A query may have come too, which is for `decision` to warn of.
       @known = Matter { ..@matter, waiting_ids: [] }
+      @begun_under = @matter.ruling_number
+
+      // The new key replaces the form's elements.
+      focused = Window.find(controls, "name").find_where(it => it.1) else return
+      Window.focus_match(controls, focused)
     }
   }
 
@@ -52,7 +63,8 @@ pub view RulingForm(book_id: Text, dossier: Dossier) {
 
   // allow(unchecked-edit): The server refuses it if the ruling has changed since `known`.
   <form
-    class="card"
+    class="card ruling"
+    key={(@matter.id, @begun_under)}
     on.submit={
       is_overtaken = @known.ruling_number < @matter.ruling_number
       seen = if is_overtaken or @known == @matter { calls.Seen.of(@known) } else { @decision.seen }
