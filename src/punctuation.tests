@@ -37,6 +37,21 @@ test "a curly apostrophe names the same term, and respelling it so makes no ruli
   })
 }
 
+test "a search finds a term by any shape of its punctuation" {
+  screen = each("glossary", "notes")
+  play(() => {
+    desk = Cast()
+    for name in ["the \"people's\" by-law", "state"] {
+      _ = desk.hala.send(desk.noting(Text(name), "Ask the author."))
+    }
+
+    tab = desk.hala.open_tab("/books/{desk.book}/{screen}")
+    tab.type(css("input[type=search]"), "“people’s” by\u{2011}law")
+    test_tabs.wait(1s)
+    expect tab.texts(css("main .term")) == ["the \"people's\" by-law"]
+  })
+}
+
 test "any hyphen names the same term, but a space or a missing apostrophe makes another" {
   play(() => {
     desk = Cast()

@@ -137,10 +137,14 @@ with server():
     assert [it["forms"] for it in timed(hala, "terms/one", book_id=book, term_id=term)["shares_with"]] == [forms] * 99
     timed(rami, "glossary/list", book_id=book)
 
-    # The last of them goes through 100 more rulings, and has its first one back.
+    # The last of them goes through 100 more rulings, which 100 queries then list, and has its first one back.
+    for _ in range(100):
+        rami.call("queries/ask", book_id=book, name="flag", question=question)
     for number in range(100):
         rule(hala, book, "flag", six_forms(TERMS + 2 + number))
     dossier = restore(hala, book, term, 1, ticks(ids, forms))
     restored = dossier["rulings"][0]
     assert (restored["number"], [restored["wording"]] + restored["extra_forms"]) == (103, forms)
+    replaced = [six_forms(TERMS + 2 + number)[0] for number in range(100)]
+    assert [card["answer"]["replaces"] for card in dossier["queries"]] == [replaced] * 100
     assert len(dossier["shares_with"]) == 99
