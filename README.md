@@ -1,6 +1,6 @@
 # The Translators' Term Desk
 
-A query desk for Arabic translators who share a long book. A translator quotes a sentence and proposes wording for a term, and the editor rules. The desk warns when two terms would land on one Arabic word, whatever their vowel marks or stretching, and lets them share it only if the editor ticks that pair. A ruling may have up to five extra forms, such as a plural, and every one is compared. The editor can restore an earlier ruling, which gives it again as a new one. When a ruling changes, or its term is respelled, every answered query about the term goes back to its asker's desk to be confirmed. The editor keeps private notes, and the team can search or download the glossary.
+A query desk for Arabic translators who share a long book. A translator quotes a sentence and proposes wording for a term, and the editor rules. The desk warns when two terms would land on one Arabic word, whatever their vowel marks or stretching, and lets them share it only if the editor ticks that pair. A ruling may have up to five extra forms, such as a plural, and every one is compared. The editor can restore an earlier ruling, which gives it again as a new one. When a ruling changes, or its term is respelled, every answered query about the term goes back to its asker's desk to be confirmed, with each wording to take out and any reply that the editor gave. The editor keeps private notes, and the team can search or download the glossary.
 
 Near words, such as دولة and الدولة, bring a milder warning, and the editor's desk lists each such pair of terms, with its near forms marked, until it's accepted. Two different words are near if they match once:
 1. Punctuation counts as a space.
@@ -39,8 +39,9 @@ These are in src/state.stet, rules.stet and sharing.stet.
 - Two forms are one word if they differ only in vowel marks, Quranic signs or stretching, however many each has. The madda is only tested.
 - Only a book's editor rules or changes its team, and not once they're demoted. A ruling is never edited or erased.
 - A term that has a ruling only takes another name along with a new ruling.
+- No term takes a name that another in its book has. Two that an earlier release saved under one name can stay.
 - Only its asker confirms a query, while they're on the book and once it's answered. They can only confirm the ruling in force, and an answered query's confirmation is never erased.
-- A translator's sentence, proposal and reasoning are never rewritten, and an answered query is never removed.
+- A translator's sentence, proposal and reasoning are never rewritten, and an answered query is never removed. Nor is its reply changed.
 - Only a book's editor accepts a near pair, or takes that back. An acceptance ends for good when either term takes another name or its forms change, and no other change to a term ends it.
 - Only its writer changes a note, and only an admin hands a book over.
 - Only an admin disables or enables an account, or deletes a disabled invitation (src/main.stet and people.stet).
@@ -48,7 +49,7 @@ These are in src/state.stet, rules.stet and sharing.stet.
 - No new name, title or quoted sentence looks blank.
 
 ### For the calls that the server has today
-A new call needs claims of its own. A *tick* is the editor's leave to share a word, and only counts if it has that word and the other term's present name.
+A new call needs claims of its own. A *tick* is the editor's leave to share a word, and only counts for that word and that very term, under its present name.
 
 - **Ruling** saves the wording, the extra forms and the guidance as they were sent, and changes no other term and no query.
   - There are at most five extra forms, and no form is repeated. Splitting their box into lines, without the blank ones, is only tested.
@@ -63,7 +64,10 @@ A new call needs claims of its own. A *tick* is the editor's leave to share a wo
 - **Any new ruling,** whether typed, restored or respelled, starts with no query confirmed. A typed one answers all of the term's waiting queries. The other two leave those waiting, and change no other query or term.
 - **Asking** is accepted from the book's translators and nobody else, unless the sentence looks blank. It adds one query, with its proposal as it was sent.
 - **Confirming** is accepted just when the asker, who is still on the book, confirms the latest ruling, and their query has been answered. What's saved is the ruling that they confirmed, and never a later one.
-- **An asker's desk** files their answered query under "To confirm" just until they've confirmed the latest ruling. Finding their queries, and counting them, is only tested. A query never says that wording replaces itself.
+- **An asker's desk** files their answered query under "To confirm" just until they've confirmed the latest ruling. Finding their queries, and counting them, is only tested.
+- **An answer** has the wording in force, and lists just the other wordings from the ruling that its asker last confirmed onward, or else from the one that answered them. It has the editor's reply, and says which ruling answered the query if another has followed. The list's order, that it has no repeats, and putting the answer on its query's card are only tested.
+- **Upholding** saves the reply as it was sent, with the number of the ruling in force. That it's accepted is only tested.
+- **Looking up a name** finds a term of that name whenever the book has one. Which it finds of two that an earlier release saved is only tested.
 - **The list of near pairs** has every near pair that isn't accepted as it now stands, and nothing else (src/near_rule.stet). A desk sends the list and its count to nobody but the book's editor. Counting, paging and marking it are only tested.
 - **Accepting** succeeds just when the book's editor sends a near pair whose names and forms haven't changed since they saw it. It accepts that pair alone, and changes no term and no query, so it allows no word. A pair that's taken back is no longer accepted.
 - **Private notes** are opened by just one function, and only for their writer. The replies to the calls below don't even tell anyone else that a note exists (src/privacy.stet). For other calls, including ruling, restoring, listing one's notes and the download, that's only tested.
@@ -81,11 +85,12 @@ A new call needs claims of its own. A *tick* is the editor's leave to share a wo
 - That every read of a book checks membership, so that books are kept apart.
 - That no other route, and nothing that a call saves, gives a note away to a translator, an admin or the book's next editor. How long a reply takes isn't checked.
 - Which terms and forms a warning names, that an acceptance quiets it, and which accepted pairs a term's screen names.
-- Which wording, dropped forms and earlier names a returned query shows, the names in a term's history, what a search finds, and that the ruling form follows a change from another tab.
+- Which dropped forms and earlier names a returned query shows, the names in a term's history, and what a search finds.
+- That the ruling form follows a new ruling, warns of one that came after the editor began, and keeps their typing through a refiling.
 - That a desk has all of its queries, that deleting an account deletes its name, that a ruling is refused if a query has come in unseen, and everything that the page shows or sends, including its warnings, counts and ticks, and the glossary's right edge.
 - Old screens, races, a lost reply and restarts. src/races.tests runs each race some 200 times.
 
-src/model.tests plays generated days, on which people ask, rule, restore, respell, accept near pairs, confirm, uphold, refile, withdraw, change the team and hand the book over, and compares everyone's desk with a plain model after each step. test/long_book.py runs 1,000 terms and 3,000 queries through the built server, and respells a term that has 99 pairs and 3,000 more. It then fills a book with terms of six forms, and 44,850 near pairs. In each book it restores a ruling that has 99 pairs. test/old_books.py opens books that were saved before there were extra forms, and restores one of their rulings.
+src/model.tests plays generated days, on which people ask, rule, restore, respell, accept near pairs, confirm, uphold, refile, withdraw, change the team and hand the book over, and compares everyone's desk with a plain model after each step. test/long_book.py runs 1,000 terms and 3,000 queries through the built server, and respells a term that has 99 pairs and 3,000 more. It then fills a book with terms of six forms, and 44,850 near pairs. In each book it restores a ruling that has 99 pairs. test/old_books.py opens books that were saved before there were extra forms, and restores one of their rulings. src/namesakes.tests opens one that has both "people's will" and "people’s will".
 
 ## The code
 - share/arabic.stet says when two spellings are one word, nearness.stet when two words are near, term_names.stet when two names are one term, and blanks.stet when a name looks blank.
@@ -104,6 +109,6 @@ For a hosting service, run `stet release --verify --target x86_64-linux-gnu` and
 - ADMIN_EMAIL and ADMIN_PASSWORD add an admin. Use an address that's yours, since its mail can reset the password. If no admin can sign in, a new address adds another.
 - SMTP is the mail relay's HOST:PORT, and SMTP_LOGIN is user:password@HOST if it needs a login. MAIL_FROM is the sender's address, and SITE_URL is where a mail's links lead.
 
-Take a backup before you upgrade from a release that can't restore a ruling. That release may refuse the data once anyone has ruled, respelled, restored or accepted a near pair in this one. Tabs that are open have to be reloaded.
+Take a backup before you upgrade from a release that can't restore a ruling. That release may refuse the data once anyone has ruled, respelled, restored or accepted a near pair in this one. After any upgrade, tabs that are open have to be reloaded.
 
 A release that ignores more marks than the last one won't start if two saved rulings now land on one word without permission. It changes nothing, and its log gives the book's id and the term's. In the earlier release, open /books/BOOK/terms/TERM, and rule again on whichever of the two has the rare mark. Choose other wording, or drop the mark and tick the pair.
