@@ -2,8 +2,11 @@
 import server/scenarios
 import ./account { joined }  // so that stet eval has it
 
-// Starts the server and runs a scene. Put any settings that the server needs here, as in "LIMIT=5".
-pub fn play(files: [(Str, [u8])] = [], scene: fn()) {
+// Starts the server and runs a scene. For `stet eval` to use it, it has to take nothing else.
+pub fn play(scene: fn()) { play_on([], scene) }
+
+// The disk starts with `files`. Put any settings that the server needs here, as in "LIMIT=5".
+pub fn play_on(files: [(Str, [u8])], scene: fn()) {
   settings: [Str] = [
     "ADMIN_EMAIL=admin@example.com",
     "ADMIN_PASSWORD=a-password",

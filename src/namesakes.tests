@@ -9,7 +9,7 @@ import ./account { mailed_code, signed_in }
 import ./books
 import ./cast { Cast, extra_forms_box }
 import ./glossary
-import ./main { play }
+import ./main { play_on }
 import ./notes
 import ./queries
 import ./reset
@@ -40,7 +40,7 @@ fn in_the_old_book(scene: fn(Cast)) {
     ("data/state.repeats", repeats_file),
   ]
 
-  play(files: files, () => {
+  play_on(files, () => {
     hala = with_new_password("hala")
     book = hala.send(Server.books.mine())[0].id
     scene(Cast { book, hala, rami: with_new_password("rami"), nour: with_new_password("nour") })
