@@ -134,8 +134,7 @@ fn use_each_route(desk: Cast, name: Str) {
   rami.send(Server.queries.withdraw(book, desk.seen(rami, "slip").value.query_id))
   desk.ask(rami, "slip", "معرفة")
   desk.ask(rami, science, "دراية")
-  (misfiled, challenge) = (desk.seen(rami, "slip"), desk.seen(rami, science))
-  _ = hala.send(Server.queries.refile(book, misfiled, science))
-  hala.send(Server.queries.uphold(book, challenge, "{name}'s reply"))
+  desk.uphold(rami, science, reply: "{name}'s reply")
+  _ = hala.send(Server.queries.refile(book, desk.seen(rami, "slip"), science))
   hala.send(Server.glossary.remove(book, desk.term_id("slip"), calls.Seen.of("slip")))
 }

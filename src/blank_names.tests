@@ -18,11 +18,12 @@ test "a term's name that doesn't show is refused as a blank one is" {
   play(() => {
     desk = Cast()
     desk.ask(desk.rami, "state", "دولة")
+    path = desk.term_path("state")
     before = (desk.rami.send(Server.glossary.list(desk.book)), desk.dossier("state"))
     tab = match way {
       :asking => desk.rami.open_tab("/books/{desk.book}/ask")
       :adding => desk.hala.open_tab("/books/{desk.book}/glossary")
-      :refiling | :respelling => desk.hala.open_tab(desk.term_path("state"))
+      :refiling | :respelling => desk.hala.open_tab(path)
     }
 
     match way {
@@ -44,7 +45,8 @@ test "a term's name that doesn't show is refused as a blank one is" {
 
     tab.type("Source term", "state\u{200F}")
     tab.press("enter")
-    expect tab.count(css(".field-error")) == 0 and tab.address() == desk.term_path("state")
+    expect tab.count(css(".field-error")) == 0 and tab.address() == path
+    expect desk.add_term("state") == before.1.matter.id
   })
 }
 

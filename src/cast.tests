@@ -15,7 +15,7 @@ import ./query { Question, Status }
 import ./ruling { Decision, Tick }
 import ./team
 import ./term { Name, NoteText, Remark, Wording }
-import ./terms { Dossier }
+import ./terms { Dossier, GivenRuling }
 
 pub const extra_forms_box = "Extra forms (up to five, one to a line)"
 
@@ -45,11 +45,35 @@ pub fn Cast.hand_over_to(self, name: Str) {
   admin.send(Server.handover.give(Seen.of(assignment else panic("not listed")), id))
 }
 
-// This adds the term if it's new.
-pub fn Cast.term_id(self, name: Name) -> Text { @hala.send(Server.glossary.add(@book, name)) }
+// Returns the id of the term that the server takes `name` to mean, which it adds if there's none.
+pub fn Cast.add_term(self, name: Name) -> Text { @hala.send(Server.glossary.add(@book, name)) }
+
+// The book's terms, oldest first.
+pub fn Cast.names(self) -> List<Text> { @hala.send(Server.glossary.list(@book)).map(it => it.name) }
+
+// This and the lookups below add nothing, and take a term's name exactly as it's saved.
+pub fn Cast.term_id(self, name: Name) -> Text {
+  entry = @hala.send(Server.glossary.list(@book)).first_where(it => it.name == name)
+  entry?.id else panic("the book has no term of that name")
+}
 
 pub fn Cast.dossier(self, name: Name) -> Dossier {
   @hala.send(Server.terms.one(@book, @term_id(name)))
+}
+
+pub fn Cast.term_path(self, name: Name) -> Text { "/books/{@book}/terms/{@term_id(name)}" }
+
+// The number of the ruling in force, its forms and its guidance.
+pub fn Cast.in_force(self, name: Name) -> (Int, List<Text>, Text) {
+  given = @dossier(name).rulings[0]
+  (given.number, forms_of(given), given.guidance)
+}
+
+pub fn forms_of(given: GivenRuling) -> List<Text> { [given.wording] + given.extra_forms }
+
+// Of the queries about the term, oldest first.
+pub fn Cast.statuses(self, name: Name) -> List<Status> {
+  @dossier(name).queries.map(it => it.status)
 }
 
 // Ticks each of the terms for all of these forms. A name that isn't in the glossary is left out.
@@ -59,7 +83,8 @@ pub fn Cast.ticks(self, names: [Name], forms: List<Text>) -> List<Tick> {
   entries.map(it => Tick { id: it.id, name: it.name, forms })
 }
 
-// The call that would rule on the term as it stands now. `allowed` has other terms' names.
+// Adds the term if it's new, and returns the call that would rule on it as it stands now. `allowed`
+// has other terms' names.
 pub fn Cast.ruling(
   self,
   name: Name,
@@ -75,7 +100,8 @@ pub fn Cast.ruling(
     allowed: @ticks(allowed, [Text(wording)] + extra),
   }
 
-  Server.terms.rule(@book, Seen.of(@dossier(name).matter), decision)
+  matter = @hala.send(Server.terms.one(@book, @add_term(name))).matter
+  Server.terms.rule(@book, Seen.of(matter), decision)
 }
 
 pub fn Cast.rule(
@@ -102,7 +128,7 @@ pub fn Cast.respelling(
     matter.id,
     Seen.of(stakes),
     Edit.of(name, new_name),
-    @ticks(allowed, rulings.first_items(1).flat_map(it => [it.wording] + it.extra_forms)),
+    @ticks(allowed, rulings.first_items(1).flat_map(forms_of)),
   )
 }
 
@@ -113,15 +139,13 @@ pub fn Cast.respell(self, name: Name, new_name: Name, allowed: List<Name> = []) 
 // The call that would restore a ruling of the term as it stands now.
 pub fn Cast.restoring(self, name: Name, number: Int, allowed: List<Name> = []) -> ExportCall<()> {
   Dossier { version, rulings, .. } = @dossier(name)
-  forms = rulings.filter(it => it.number == number).flat_map(it => [it.wording] + it.extra_forms)
+  forms = rulings.filter(it => it.number == number).flat_map(forms_of)
   Server.terms.restore(@book, Seen.of(version), number, @ticks(allowed, forms))
 }
 
 pub fn Cast.restore(self, name: Name, number: Int, allowed: List<Name> = []) {
   @hala.send(@restoring(name, number, allowed))
 }
-
-pub fn Cast.term_path(self, name: Name) -> Text { "/books/{@book}/terms/{@term_id(name)}" }
 
 pub fn Cast.asking(self, name: Name, proposal: Wording) -> ExportCall<Text> {
   question = Question { sentence: "The {name} endures.", place: "p. 12", proposal, comment: "" }
@@ -146,9 +170,13 @@ pub fn Cast.confirm(self, translator: TestClient, name: Name) {
   translator.send(@confirming(translator, name))
 }
 
-// Of the queries about the term, oldest first.
-pub fn Cast.statuses(self, name: Name) -> List<Status> {
-  @dossier(name).queries.map(it => it.status)
+// The call that would uphold the ruling for the translator's latest query about the term.
+pub fn Cast.upholding(self, asker: TestClient, name: Name, reply: Remark = "") -> ExportCall<()> {
+  Server.queries.uphold(@book, @seen(asker, name), reply)
+}
+
+pub fn Cast.uphold(self, asker: TestClient, name: Name, reply: Remark = "") {
+  @hala.send(@upholding(asker, name, reply))
 }
 
 // The first page of the editor's list.
@@ -166,7 +194,7 @@ pub fn Cast.taking_back(self, name: Name) -> ExportCall<()> {
   Server.near_pairs.take_back(@book, Seen.of(@dossier(name).accepted[0].pairing))
 }
 
-// The call that would write a first note on the term.
+// Adds the term if it's new, and returns the call that would write a first note on it.
 pub fn Cast.noting(self, name: Name, text: NoteText) -> ExportCall<NoteText> {
-  Server.notes.save(@book, @term_id(name), Edit.of("", text))
+  Server.notes.save(@book, @add_term(name), Edit.of("", text))
 }

@@ -3,7 +3,6 @@ import test_tabs { BrowserTab, css }
 import server/scenarios { kill, start }
 import ./cast { Cast }
 import ./main { play }
-import ./queries
 
 with scenarios, test_tabs
 
@@ -42,7 +41,7 @@ test "each asker's list starts from their own ruling" {
     desk.confirm(desk.rami, "flag")
     desk.rule("flag", "راية")
     desk.ask(desk.nour, "flag", "بند")
-    desk.hala.send(Server.queries.uphold(desk.book, desk.seen(desk.nour, "flag"), ""))
+    desk.uphold(desk.nour, "flag")
     desk.restore("flag", 1)
     path = "/books/{desk.book}"
     (rami, nour) = (desk.rami.open_tab(path), desk.nour.open_tab(path))
@@ -68,7 +67,7 @@ test "a reply stays on its query, and says which ruling it was given under once 
     desk.rule("power", "سلطة")
     desk.ask(desk.rami, "power", "طاقة")
     reply = "In this sentence only, write طاقة."
-    desk.hala.send(Server.queries.uphold(desk.book, desk.seen(desk.rami, "power"), reply))
+    desk.uphold(desk.rami, "power", reply: reply)
     expect_in_both_places(desk, "To confirm (1)", "The editor's reply: {reply}")
 
     dated = "The editor's reply, given under ruling 1: {reply}"

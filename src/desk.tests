@@ -63,7 +63,7 @@ test "the glossary says how each term stands, and doesn't wait for someone who h
   play(() => {
     desk = busy_desk()
     desk.confirm(desk.rami, "state")
-    _ = desk.term_id("tribe")
+    _ = desk.add_term("tribe")
     tab = desk.hala.open_tab("/books/{desk.book}/glossary")
     expect tab.texts(css("tbody .term"))[3..] == ["province", "science", "state", "tribe"]
     expect tab.texts(css("tbody .status"))

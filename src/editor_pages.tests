@@ -57,7 +57,7 @@ test "the glossary is in order, and is searched without marks or stretching" {
     desk.rule("state", "دولة")
     desk.rule("science", "عِلْم")
     desk.rule("flag", "عَـلَم", allowed: ["science"])
-    _ = desk.term_id("nation")
+    _ = desk.add_term("nation")
     tab = desk.rami.open_tab("/books/{desk.book}/glossary")
     expect tab.is_visible("4 terms, 3 with a ruling")
     expect tab.texts(css("tbody .term")) == ["flag", "nation", "science", "state"]
@@ -75,6 +75,7 @@ test "the glossary is in order, and is searched without marks or stretching" {
 test "the editor respells a term, and removes it" {
   play(() => {
     desk = Cast()
+    _ = desk.add_term("stat")
     tab = desk.hala.open_tab(desk.term_path("stat"))
     tab.click("Respell")
     tab.type("Source term", "state")
@@ -128,6 +129,7 @@ test "a tick covers only its own pair, if a third term takes the word meanwhile"
   play(() => {
     desk = Cast()
     desk.rule("science", "عِلْم")
+    _ = desk.add_term("flag")
     tab = desk.hala.open_tab(desk.term_path("flag"))
     tab.type("Arabic wording", "عَلَم")
     tab.type("Guidance for translators", "Print the vowels.")
@@ -154,6 +156,7 @@ test "a tick is cleared if either of its terms takes another name" {
   play(() => {
     desk = Cast()
     desk.rule("science", "عِلْم")
+    _ = desk.add_term("flag")
     tab = desk.hala.open_tab(desk.term_path("flag"))
     tab.type("Arabic wording", "عَلَم")
     tab.click("Let “flag” and “science” share it")
@@ -167,6 +170,7 @@ test "a tick is cleared if the pair meets on another word" {
   play(() => {
     desk = Cast()
     desk.rule("science", "عِلْم")
+    _ = desk.add_term("flag")
     tab = desk.hala.open_tab(desk.term_path("flag"))
     tab.type("Arabic wording", "عَلَم")
     tab.click("Let “flag” and “science” share it")

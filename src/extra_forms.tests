@@ -4,7 +4,6 @@ import test_tabs { css }
 import server/scenarios
 import ./cast { Cast, extra_forms_box }
 import ./main { play }
-import ./queries
 import ./ruling { Decision }
 import ./terms
 
@@ -51,6 +50,7 @@ test "a tick doesn't count for a word that the other term has gained since" {
   play(() => {
     desk = Cast()
     desk.rule("influence", "نفوذ")
+    _ = desk.add_term("sway")
     seen = Seen.of(desk.dossier("sway").matter)
     late = Decision {
       wording: "نفوذ",
@@ -127,6 +127,7 @@ test "a tick is cleared when its pair gains a word, and one fresh tick allows bo
   play(() => {
     desk = Cast()
     desk.rule("influence", "نفوذ")
+    _ = desk.add_term("sway")
     tab = desk.hala.open_tab(desk.term_path("sway"))
     tab.type("Arabic wording", "نفوذ")
     tab.type(extra_forms_box, "تأثير")
@@ -147,6 +148,7 @@ test "a reload doesn't put a tick back under a warning that shows more" {
   play(() => {
     desk = Cast()
     desk.rule("influence", "نفوذ", extra: ["سطوة"])
+    _ = desk.add_term("sway")
     tab = desk.hala.open_tab(desk.term_path("sway"))
     tab.type("Arabic wording", "نفوذ")
     tab.type(extra_forms_box, "سطوة\nتأثير")
@@ -163,6 +165,7 @@ test "a reload doesn't put a tick back under a warning that shows more" {
 test "the box says why its forms are refused, and saves them as they're typed" {
   play(() => {
     desk = Cast()
+    _ = desk.add_term("lion")
     tab = desk.hala.open_tab(desk.term_path("lion"))
     tab.type("Arabic wording", "أَسَد")
     tab.type(extra_forms_box, "lions")
@@ -226,7 +229,7 @@ test "dropped forms go by their spelling, from when a query that was never confi
     desk.rule("state", "دولة", extra: ["ملك"])
     desk.rule("state", "دولة", extra: ["دول", "ولاية", "حكومة"])
     desk.ask(desk.rami, "state", "حكومة")
-    desk.hala.send(Server.queries.uphold(desk.book, desk.seen(desk.rami, "state"), ""))
+    desk.uphold(desk.rami, "state")
     desk.rule("state", "دولة", extra: ["دول", "أمة"])
     desk.rule("state", "ولاية", extra: ["دُوَل", "حكومة"])
     expect desk.dossier("state").queries[0].answer?.dropped == ["دول", "أمة"]

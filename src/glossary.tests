@@ -7,9 +7,9 @@ import ./terms
 test "a term is listed once, whatever its capitals and spaces" with scenarios {
   play(() => {
     desk = Cast()
-    expect desk.term_id("Civil society") == desk.term_id(" civil  SOCIETY ")
-    expect desk.term_id("Civil society") == desk.term_id("\u{200E}civil society\u{200F}")
-    expect desk.rami.send(Server.glossary.list(desk.book)).map(it => it.name) == ["Civil society"]
+    expect desk.add_term("Civil society") == desk.add_term(" civil  SOCIETY ")
+    expect desk.add_term("Civil society") == desk.add_term("\u{200E}civil society\u{200F}")
+    expect desk.names() == ["Civil society"]
   })
 }
 
@@ -17,7 +17,7 @@ test "a term can be respelled, but not as another term" with scenarios {
   play(() => {
     desk = Cast()
     desk.rule("sovereinty", "سيادة")
-    _ = desk.term_id("state")
+    _ = desk.add_term("state")
     expect desk.respell("sovereinty", "State") fails e
       and e.message == "The glossary already has that term."
 
@@ -30,10 +30,10 @@ test "only a term with no ruling can be removed" with scenarios {
   play(() => {
     desk = Cast()
     desk.rule("state", "دولة")
-    desk.hala.send(Server.glossary.remove(desk.book, desk.term_id("stat"), Seen.of("stat")))
+    desk.hala.send(Server.glossary.remove(desk.book, desk.add_term("stat"), Seen.of("stat")))
     removing = Server.glossary.remove(desk.book, desk.term_id("state"), Seen.of("state"))
     expect desk.hala.send(removing) fails e and e.message.contains("has a ruling")
-    expect desk.rami.send(Server.glossary.list(desk.book)).map(it => it.name) == ["state"]
+    expect desk.names() == ["state"]
   })
 }
 
@@ -79,6 +79,7 @@ test "a tick doesn't count for a word that its warning didn't show" with scenari
   play(() => {
     desk = Cast()
     desk.rule("science", "عِلْم")
+    _ = desk.add_term("flag")
     seen = Seen.of(desk.dossier("flag").matter)
     late = ruling.Decision {
       wording: "راية",

@@ -4,7 +4,7 @@ import calls { ExportCall, Seen }
 import server/scenarios { TestClient, kill, start }
 import ./books
 import ./cards { Card, Footing }
-import ./cast { Cast }
+import ./cast { Cast, forms_of }
 import ./desk { Counts, ToDo, Tray }
 import ./glossary { Standing }
 import ./main { play }
@@ -348,6 +348,7 @@ fn send_ruling(
     allowed: real.ticks(ticked.map(it => model.name(it)), texts_of(shown)),
   }
 
+  _ = real.add_term(model.name(topic))
   call = Server.terms.rule(real.book, Seen.of(real.dossier(model.name(topic)).matter), decision)
   expect outcome(real.hala, call) == model.rule(topic, forms, ticked, shown, has_guidance)
 }
@@ -412,6 +413,7 @@ fn take_step(real: Cast, edit model: Model, step: Step) {
       }
     }
     :take_back(topic) => {
+      _ = real.add_term(model.name(topic))
       named = real.dossier(model.name(topic)).accepted.map(it => model.pair_in(it))
       expect is_same_set(named, model.accepted.filter(it => is_in(it, topic)))
       pair = named.first() else return
@@ -419,6 +421,7 @@ fn take_step(real: Cast, edit model: Model, step: Step) {
       model.accepted.retain(it => it != pair)
     }
     :respell(topic, naming, ticked) => {
+      _ = real.add_term(model.name(topic))
       call =
         real.respelling(model.name(topic), name_of(topic, naming), ticked.map(it => model.name(it)))
       expect outcome(real.hala, call) == model.respell(topic, naming, ticked)
@@ -556,14 +559,14 @@ test "the desk agrees with a plain model" (steps: [Step; 60]) with scenarios {
     compare_desks(real, model)
     last = under_editor(real, model)
     for topic in Topic.all {
+      _ = last.add_term(model.name(topic))
       expect last.statuses(model.name(topic))
         == model.queries.filter(it => it.topic == topic).map(it => it.status)
       expect last.dossier(model.name(topic)).rulings.first()?.wording
         == model.forms(topic).first()?.text
 
       history = model.history_of(topic).reversed()
-      expect last.dossier(model.name(topic)).rulings
-          .map(it => ([it.wording] + it.extra_forms, it.can_be_restored))
+      expect last.dossier(model.name(topic)).rulings.map(it => (forms_of(it), it.can_be_restored))
         == history.map(it => (texts_of(it.forms), it != history[0]))
     }
   })

@@ -47,10 +47,6 @@ fn in_the_old_book(scene: fn(Cast)) {
   })
 }
 
-fn names(desk: Cast) -> List<Text> {
-  desk.rami.send(Server.glossary.list(desk.book)).map(it => it.name)
-}
-
 test "it opens with both terms, and each keeps its own rulings, queries and note" {
   in_the_old_book(desk => {
     expect desk.rami.send(Server.glossary.list(desk.book))[..2]
@@ -69,7 +65,7 @@ test "it opens with both terms, and each keeps its own rulings, queries and note
 
 test "a name goes to the term that it went to before, or else to the older, and shows its ruling" {
   in_the_old_book(desk => {
-    before = names(desk)
+    before = desk.names()
     tab = desk.rami.open_tab("/books/{desk.book}/ask")
     for (typed, meant, wording) in [
       ("People’s Will", second, "مشيئة الشعب"),
@@ -88,7 +84,7 @@ test "a name goes to the term that it went to before, or else to the older, and 
       desk.rami.send(withdrawing)
     }
 
-    expect names(desk) == before
+    expect desk.names() == before
   })
 }
 
@@ -106,9 +102,10 @@ test "respelling makes no third, and gives neither a name that goes to the other
 
     desk.respell(second, "People’s Will")
     desk.respell(first, third)
-    expect names(desk)[..2] == ["people‘s will", "People’s Will"]
-    expect desk.dossier(first).matter.name == third
-    expect desk.statuses(first) == [:confirmed] and desk.statuses(second) == [:confirmed]
+    expect desk.names()[..2] == ["people‘s will", "People’s Will"]
+    expect desk.add_term(first) == desk.term_id(third)
+    expect desk.add_term(second) == desk.term_id("People’s Will")
+    expect desk.statuses(third) == [:confirmed] and desk.statuses("People’s Will") == [:confirmed]
 
     // Once they've parted, they can't be namesakes again.
     desk.respell(third, "general will")
@@ -118,6 +115,7 @@ test "respelling makes no third, and gives neither a name that goes to the other
 
 test "a term that takes both of their words needs a tick for each" {
   in_the_old_book(desk => {
+    _ = desk.add_term("popular will")
     tab = desk.hala.open_tab(desk.term_path("popular will"))
     tab.type("Arabic wording", "إرادة الشعب")
     tab.type(extra_forms_box, "مشيئة الشعب")

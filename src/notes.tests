@@ -17,6 +17,7 @@ test "the editor writes, finds and erases notes" with scenarios, test_tabs {
   play(() => {
     desk = Cast()
     _ = desk.hala.send(desk.noting("nation", "Check the 1962 edition."))
+    _ = desk.add_term("state")
     tab = desk.hala.open_tab(desk.term_path("state"))
     tab.type("Private note", "Ask the author.")
     tab.click("Save the note")
@@ -44,6 +45,7 @@ test "a note from an old screen doesn't overwrite a newer one" with scenarios {
 test "a translator is neither offered notes nor allowed them" with scenarios, test_tabs {
   play(() => {
     desk = Cast()
+    _ = desk.add_term("state")
     tab = desk.rami.open_tab(desk.term_path("state"))
     expect not tab.is_visible("Notes") and not tab.is_visible("Private note")
     tab.visit("/books/{desk.book}/notes")
@@ -58,7 +60,7 @@ const noted: List<Name> = ["state", "stat", "slip"]
 
 fn desk_to_annotate() -> Cast {
   desk = Cast()
-  for name in noted { _ = desk.term_id(name) }
+  for name in noted { _ = desk.add_term(name) }
   desk.rule("state", "ولاية")
   desk.ask(desk.rami, "state", "ولاية")
   desk.ask(desk.rami, "stat", "دولة")
@@ -69,7 +71,7 @@ fn desk_to_annotate() -> Cast {
 fn try_editors_work(desk: Cast, outsider: TestClient) -> List<Int> {
   book = desk.book
   replies: List<Reply> = [
-    outsider.post_call(Server.queries.uphold(book, desk.seen(desk.rami, "state"), "It stands.")),
+    outsider.post_call(desk.upholding(desk.rami, "state", reply: "It stands.")),
     outsider.post_call(Server.queries.refile(book, desk.seen(desk.rami, "stat"), "state")),
     outsider.post_call(desk.respelling("stat", "status")),
     outsider.post_call(Server.glossary.remove(book, desk.term_id("slip"), Seen.of("slip"))),

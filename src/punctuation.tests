@@ -2,14 +2,9 @@
 import test_tabs { css }
 import server/scenarios
 import ./cast { Cast }
-import ./glossary
 import ./main { play }
 
 with scenarios, test_tabs
-
-fn names(desk: Cast) -> List<Text> {
-  desk.rami.send(Server.glossary.list(desk.book)).map(it => it.name)
-}
 
 test "a curly apostrophe names the same term, and respelling it so makes no ruling" {
   play(() => {
@@ -21,7 +16,7 @@ test "a curly apostrophe names the same term, and respelling it so makes no ruli
     asker.type("The sentence", "The people’s will endures.")
     asker.type("Your proposal", "مشيئة الشعب")
     asker.click("Send to the editor")
-    expect asker.texts(css("h1")) == ["people's will"] and names(desk) == ["people's will"]
+    expect asker.texts(css("h1")) == ["people's will"] and desk.names() == ["people's will"]
     expect asker.texts(css(".query mark")) == ["people’s will"]
 
     tab = desk.hala.open_tab(desk.term_path("people's will"))
@@ -32,8 +27,9 @@ test "a curly apostrophe names the same term, and respelling it so makes no ruli
     tab.type("Source term", "people’s will")
     expect tab.has_text(css("dialog"), "no query goes back")
     tab.click("Save")
-    expect names(desk) == ["people’s will"] and desk.dossier("people's will").rulings.size == 1
-    expect desk.statuses("people's will") == [:confirmed]
+    expect desk.names() == ["people’s will"] and desk.dossier("people’s will").rulings.size == 1
+    expect desk.add_term("people's will") == desk.term_id("people’s will")
+    expect desk.statuses("people’s will") == [:confirmed]
   })
 }
 
@@ -56,10 +52,10 @@ test "any hyphen names the same term, but a space or a missing apostrophe makes 
   play(() => {
     desk = Cast()
     for name in ["nation-state", "nation\u{2010}state", "nation\u{2011}state", "nation state"] {
-      _ = desk.term_id(Text(name))
+      _ = desk.add_term(Text(name))
     }
 
-    for name in ["people's will", "peoples will"] { _ = desk.term_id(Text(name)) }
-    expect names(desk) == ["nation-state", "nation state", "people's will", "peoples will"]
+    for name in ["people's will", "peoples will"] { _ = desk.add_term(Text(name)) }
+    expect desk.names() == ["nation-state", "nation state", "people's will", "peoples will"]
   })
 }

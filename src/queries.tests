@@ -68,14 +68,14 @@ test "upholding a ruling answers one query, which a later change still sends bac
   play(() => {
     desk = Cast()
     desk.ask(desk.rami, "state", "دولة")
-    too_soon = Server.queries.uphold(desk.book, desk.seen(desk.rami, "state"), "")
+    too_soon = desk.upholding(desk.rami, "state")
     expect desk.hala.send(too_soon) fails e and e.message == "This term has no ruling to uphold."
     desk.rule("state", "دولة")
     desk.confirm(desk.rami, "state")
 
     desk.ask(desk.nour, "state", "ولاية")
     expect desk.confirm(desk.nour, "state") fails e and e.message.contains("hasn't answered")
-    desk.hala.send(Server.queries.uphold(desk.book, desk.seen(desk.nour, "state"), "It stands."))
+    desk.uphold(desk.nour, "state", reply: "It stands.")
     expect desk.statuses("state") == [:confirmed, :ruled]
 
     desk.rule("state", "ولاية")

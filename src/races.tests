@@ -78,8 +78,8 @@ test "two translators who raise a term at once get one term" (lags: [Lag; 2]) {
       desk.nour.new_call(desk.asking("State", "ولاية")),
     ]
 
-    expect race(racers, lags).all(is_accepted)
-    expect desk.statuses("state") == [:waiting, :waiting]
+    expect race(racers, lags).all(is_accepted) and desk.names().size == 1
+    expect desk.statuses(Text(desk.names()[0])) == [:waiting, :waiting]
   })
 }
 
@@ -109,7 +109,7 @@ test "a query is withdrawn or answered, and never both" (lags: [Lag; 2], is_uphe
     desk.ask(desk.rami, "state", "ولاية")
     seen = desk.seen(desk.rami, "state")
     answering = if is_upheld {
-      Server.queries.uphold(desk.book, seen, "")
+      desk.upholding(desk.rami, "state")
     } else {
       desk.ruling("state", "ولاية")
     }
@@ -129,7 +129,7 @@ test "a query is withdrawn or answered, and never both" (lags: [Lag; 2], is_uphe
 test "a query isn't lost if its term is being removed" (lags: [Lag; 2]) {
   play(() => {
     desk = Cast()
-    removing = Server.glossary.remove(desk.book, desk.term_id("state"), Seen.of("state"))
+    removing = Server.glossary.remove(desk.book, desk.add_term("state"), Seen.of("state"))
     replies =
       race([desk.hala.new_call(removing), desk.rami.new_call(desk.asking("state", "دولة"))], lags)
     expect is_accepted(replies[0]) or replies[0].contains("Someone has asked")
@@ -155,7 +155,8 @@ test "a respelling neither takes a confirmation nor answers a query that races i
     expect is_accepted(replies[1]) or replies[1].contains("The ruling has changed")
 
     // A query that comes second raises the old name afresh.
-    expect desk.statuses("state") + desk.statuses("stat") == [:returned, :waiting]
+    expect desk.names() == ["state"] or desk.names() == ["state", "stat"]
+    expect desk.names().flat_map(it => desk.statuses(Text(it))) == [:returned, :waiting]
   })
 }
 
@@ -171,7 +172,7 @@ test "if both terms of a pair are respelled at once, the later is refused" (lags
 
     replies = race(respellings.map(it => desk.hala.new_call(it)), lags)
     expect replies.count(it => it.contains("Allow the pair")) == 1
-    expect desk.rami.send(Server.glossary.list(desk.book)).map(it => it.name).join(", ")
+    expect desk.names().join(", ")
       == if is_accepted(replies[0]) { "knowledge, flag" } else { "science, banner" }
   })
 }

@@ -37,8 +37,7 @@ test "the ruling that was being typed is there after Back, and not in the other 
     expect tab.texts(css("h1")) == ["state"] and boxes(tab) == typed
 
     tab.click("Change the ruling")
-    given = desk.dossier("state").rulings[0]
-    expect [given.wording] + given.extra_forms + [given.guidance] == typed
+    expect desk.in_force("state") == (2, typed[..2], typed[2])
     expect desk.statuses("state") == if has_another_query { [:ruled] } else { [] }
     expect desk.statuses("condition") == [:waiting]
   })

@@ -3,7 +3,6 @@ import server/scenarios
 import ./cast { Cast }
 import ./main { play }
 import ./notes
-import ./queries
 import ./term { Name }
 
 with scenarios, test_tabs
@@ -69,13 +68,14 @@ test "a respelled term with no ruling still has none" {
 test "a respelling is refused if it would send back more than the editor was told" {
   play(() => {
     desk = Cast()
+    _ = desk.add_term("stat")
     before_ruling = desk.respelling("stat", "state")
     desk.rule("stat", "دولة")
     expect desk.hala.send(before_ruling) fails e and e.message.contains("changed since you saw it")
 
     before_upholding = desk.respelling("stat", "state")
     desk.ask(desk.rami, "stat", "دولة")
-    desk.hala.send(Server.queries.uphold(desk.book, desk.seen(desk.rami, "stat"), ""))
+    desk.uphold(desk.rami, "stat")
     expect desk.hala.send(before_upholding) fails e
       and e.message.contains("changed since you saw it")
   })
@@ -175,8 +175,7 @@ test "a correction outlasts a respelling, and a waiting query still waits" {
     expect tab.texts(css(".wordings dt")) == ["Proposed", "Was ruled", "Now ruled"]
     expect tab.texts(css(".wordings dd")) == ["حكم", "سلطة", "سيادة"]
 
-    seen = desk.seen(desk.nour, "sovereignty")
-    desk.hala.send(Server.queries.uphold(desk.book, seen, "It stands."))
+    desk.uphold(desk.nour, "sovereignty", reply: "It stands.")
     upheld = desk.dossier("sovereignty").queries[1]
     expect upheld.status is :ruled and upheld.footing.ruling_number == 3
     expect upheld.answer is some(answer)

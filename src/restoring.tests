@@ -7,12 +7,6 @@ import ./term { Name }
 
 with scenarios
 
-// The forms in force, and the guidance.
-fn in_force(desk: Cast, name: Name) -> (List<Text>, Text) {
-  given = desk.dossier(name).rulings[0]
-  ([given.wording] + given.extra_forms, given.guidance)
-}
-
 fn restorable(desk: Cast, name: Name) -> List<Int> {
   desk.dossier(name).rulings.filter(it => it.can_be_restored).map(it => it.number)
 }
@@ -24,7 +18,7 @@ test "a ruling is restored whole, unless it's in force or there's no such ruling
     desk.rule("state", "كيان")
     history = desk.dossier("state").rulings.map(it => it.wording)
     desk.restore("state", 1)
-    expect in_force(desk, "state") == (["دَوْلة", "دُوَل", "ولايـة"], "Print the vowels.")
+    expect desk.in_force("state") == (3, ["دَوْلة", "دُوَل", "ولايـة"], "Print the vowels.")
     expect desk.dossier("state").rulings[1..].map(it => it.wording) == history
     expect restorable(desk, "state") == [2]
 
@@ -39,8 +33,9 @@ test "a ruling is restored whole, unless it's in force or there's no such ruling
 
     expect desk.dossier("state") == before
     desk.restore("state", 2)
-    expect in_force(desk, "state") == (["كيان"], "")
+    expect desk.in_force("state") == (4, ["كيان"], "")
     expect desk.dossier("state").rulings.map(it => it.restored_from) == [2, 1, none, none]
+    _ = desk.add_term("nation")
     expect desk.restore("nation", 1) fails e and e.message == "The term has no such ruling."
   })
 }
@@ -54,7 +49,7 @@ test "a vowel mark, the order of the forms or the guidance is enough to restore"
     desk.rule("state", "دولة", guidance: guidance, extra: [first, second])
     expect restorable(desk, "state") == [1]
     desk.restore("state", 1)
-    expect in_force(desk, "state") == (["دولة", "دول", "ولاية "], "")
+    expect desk.in_force("state") == (3, ["دولة", "دول", "ولاية "], "")
   })
 }
 
@@ -66,7 +61,7 @@ test "a restoring is never shown as a respelling, nor a respelling as a restorin
     desk.respell("nation", "the nation")
     expect restorable(desk, "the nation") == [1]
     desk.restore("the nation", 1)
-    expect in_force(desk, "the nation") == (["أمة"], "")
+    expect desk.in_force("the nation") == (4, ["أمة"], "")
 
     desk.restore("the nation", 3)
     desk.respell("the nation", "a nation")
@@ -179,7 +174,7 @@ test "a restoring is refused if the term has changed since the editor saw it" {
       :capitalized => desk.respell("flag", "Flag")
     }
 
-    name: Name = if change is :respelled { "banner" } else { "flag" }
+    name: Name = Text(desk.names()[0])
     before = desk.dossier(name)
     expect desk.hala.send(late) fails e and e.message.contains("changed since you saw it")
     expect desk.dossier(name) == before

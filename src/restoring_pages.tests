@@ -4,7 +4,6 @@ import test_tabs { BrowserTab, css }
 import server/scenarios { kill, start }
 import ./cast { Cast, extra_forms_box }
 import ./main { play }
-import ./term { Name }
 
 with scenarios, test_tabs
 
@@ -175,11 +174,6 @@ test "the history names who restored a ruling and when, and who first gave it" {
 
 fn is_warned(tab: BrowserTab) -> Bool { tab.has_text(css("aside"), "has changed since you") }
 
-fn in_force(desk: Cast, name: Name) -> (Int, List<Text>, Text) {
-  given = desk.dossier(name).rulings[0]
-  (given.number, [given.wording] + given.extra_forms, given.guidance)
-}
-
 test "wording that was typed before a restoring stays, and its first save is stopped" {
   has_typed = each(true, false)
   play(() => {
@@ -193,14 +187,14 @@ test "wording that was typed before a restoring stays, and its first save is sto
     tab.double_click("Change the ruling")
     expect is_warned(tab) == has_typed
     if not has_typed {
-      expect in_force(desk, "state") == (4, ["دَوْلة", "دُوَل"], "Print every vowel.")
+      expect desk.in_force("state") == (4, ["دَوْلة", "دُوَل"], "Print every vowel.")
       return
     }
 
-    expect in_force(desk, "state") == (3, ["دَوْلة", "دُوَل"], "Print the vowels.")
+    expect desk.in_force("state") == (3, ["دَوْلة", "دُوَل"], "Print the vowels.")
     test_tabs.wait(1s)
     tab.click("Change the ruling")
-    expect in_force(desk, "state") == (4, ["دولة", "دُوَل"], "Print every vowel.")
+    expect desk.in_force("state") == (4, ["دولة", "دُوَل"], "Print every vowel.")
   })
 }
 
@@ -215,7 +209,7 @@ test "a proposal that was picked before a restoring doesn't replace it unannounc
     restore(tab, 1)
     tab.type("Guidance for translators", "No vowels.")
     tab.click("Change the ruling")
-    expect is_warned(tab) and in_force(desk, "power") == (3, ["قوة"], "")
+    expect is_warned(tab) and desk.in_force("power") == (3, ["قوة"], "")
     expect desk.statuses("power") == [:waiting] and tab.value("Arabic wording") == "نفوذ"
   })
 }

@@ -2,25 +2,13 @@
 import test_tabs { BrowserTab, css }
 import server/scenarios
 import ./cast { Cast, extra_forms_box }
-import ./glossary
 import ./main { play }
 import ./term { Name, Wording }
-import ./terms { Dossier }
 
 with scenarios, test_tabs
 
 fn boxes(tab: BrowserTab) -> (Text, Text) {
   (tab.value("Arabic wording"), tab.value("Guidance for translators"))
-}
-
-// The book has one term, which may have been respelled.
-fn dossier(desk: Cast) -> Dossier {
-  desk.dossier(Text(desk.hala.send(Server.glossary.list(desk.book))[0].name))
-}
-
-fn in_force(desk: Cast) -> (Int, Text, Text) {
-  given = dossier(desk).rulings[0]
-  (given.number, given.wording, given.guidance)
 }
 
 fn is_warned(tab: BrowserTab) -> Bool { tab.has_text(css("aside"), "has changed since you") }
@@ -40,13 +28,14 @@ test "guidance that's typed in a second tab doesn't bring back old wording" {
 
     second.type("Guidance for translators", "No vowels.")
     second.click("Change the ruling")
-    expect in_force(desk) == (3, "دولة", "No vowels.")
+    expect desk.in_force("state") == (3, ["دولة"], "No vowels.")
   })
 }
 
 test "a box keeps the keyboard when the form follows a ruling, from here or elsewhere" {
   play(() => {
     desk = Cast()
+    _ = desk.add_term("state")
     tab = desk.hala.open_tab(desk.term_path("state"))
     tab.type("Arabic wording", "ولاية")
     tab.press("enter")
@@ -69,9 +58,9 @@ test "wording that was typed before the change stays, and its first save is stop
     desk.rule("state", "دولة", guidance: "No vowels.")
     test_tabs.wait(3s)
     tab.click("Change the ruling")
-    expect is_warned(tab) and in_force(desk) == (2, "دولة", "No vowels.")
+    expect is_warned(tab) and desk.in_force("state") == (2, ["دولة"], "No vowels.")
     tab.click("Change the ruling")
-    expect in_force(desk) == (3, "حكومة", "No vowels.")
+    expect desk.in_force("state") == (3, ["حكومة"], "No vowels.")
   })
 }
 
@@ -106,7 +95,7 @@ test "a query still stops the first save, if it comes with a ruling or after one
     tab.click("Change the ruling")
     expect is_warned(tab) and desk.statuses("state") == [:waiting]
     tab.click("Change the ruling")
-    expect in_force(desk) == (3, "دولة", "No vowels.")
+    expect desk.in_force("state") == (3, ["دولة"], "No vowels.")
   })
 }
 
@@ -123,7 +112,7 @@ test "a save that a change overtakes is refused once, and then has the new wordi
     test_tabs.wait(1m)
     expect is_warned(tab)
     tab.click("Change the ruling")
-    expect in_force(desk) == (3, "دولة", "No vowels.")
+    expect desk.in_force("state") == (3, ["دولة"], "No vowels.")
   })
 }
 
@@ -156,7 +145,7 @@ test "a ruling from another tab is warned of, even if it comes with the answer t
     tab.set_network(:ok)
     test_tabs.wait(1m)
     tab.click("Change the ruling")
-    expect is_warned(tab) and in_force(desk) == (2, "دولة", "")
+    expect is_warned(tab) and desk.in_force("state") == (2, ["دولة"], "")
   })
 }
 
@@ -242,7 +231,7 @@ fn take_step(desk: Cast, tab: BrowserTab, edit form: Form, step: Step) {
 
       // The first try is stopped if another tab has ruled.
       for _ in 0..2 {
-        if dossier(desk).rulings.size > form.rulings.size { break }
+        if desk.dossier(form.name).rulings.size > form.rulings.size { break }
         tab.click("Restore ruling {at + 1}")
         tab.click("Restore it")
       }
@@ -283,8 +272,8 @@ test "each box has what the editor typed there, or else the ruling in force" (st
       expect boxes(tab) == (form.shown().0.wording, form.shown().2.guidance)
       expect tab.value(extra_forms_box) == form.shown().1.forms
       (wording, forms, guidance) = form.ruled()
-      expect dossier(desk).rulings[0].extra_forms.join("\n") == forms.forms
-      expect in_force(desk) == (form.rulings.size, wording.wording, guidance.guidance)
+      spellings = [Text(wording.wording)] + forms.forms.lines().map(it => Text(it))
+      expect desk.in_force(form.name) == (form.rulings.size, spellings, guidance.guidance)
     }
   })
 }

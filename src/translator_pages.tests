@@ -91,7 +91,8 @@ test "a translator is shown the ruling on a term that was entered with a space a
   play(() => {
     desk = Cast()
     desk.rule("state ", "دولة")
-    tab = desk.rami.open_tab(desk.term_path("state"))
+    expect desk.add_term("state") == desk.term_id("state ")
+    tab = desk.rami.open_tab(desk.term_path("state "))
     tab.click("Ask about it")
     expect tab.texts(css(".known [lang=ar]")) == ["دولة"]
   })
@@ -109,7 +110,7 @@ test "a term's ruling is shown for just the names that the server would file und
         for last in ["belief", "be\u{00AD}lief ", "beliefs"] {
           name: Name = "{first}{gap}{last}"
           tab.type("Source term", name)
-          expect tab.is_visible(css(".known")) == (desk.term_id(name) == ruled_id)
+          expect tab.is_visible(css(".known")) == (desk.add_term(name) == ruled_id)
         }
       }
     }
