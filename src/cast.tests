@@ -17,8 +17,6 @@ import ./team
 import ./term { Name, NoteText, Remark, Wording }
 import ./terms { Dossier, GivenRuling }
 
-pub const extra_forms_box = "Extra forms (up to five, one to a line)"
-
 // Hala edits the book, and Rami and Nour translate it.
 pub data Cast { book: Text, hala: TestClient, rami: TestClient, nour: TestClient }
 
@@ -74,6 +72,12 @@ pub fn forms_of(given: GivenRuling) -> List<Text> { [given.wording] + given.extr
 // Of the queries about the term, oldest first.
 pub fn Cast.statuses(self, name: Name) -> List<Status> {
   @dossier(name).queries.map(it => it.status)
+}
+
+// Each term that a proposal would be flagged against, with the forms that it lands on.
+pub fn Cast.flags(self, name: Str, proposal: Str) -> List<Text> {
+  @rami.send(Server.terms.rivals(@book, name, [proposal])).clashes
+    .map(it => "{it.name}: {it.forms.join(" ")}")
 }
 
 // Ticks each of the terms for all of these forms. A name that isn't in the glossary is left out.

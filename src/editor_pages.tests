@@ -6,35 +6,6 @@ import ./main { play }
 
 with scenarios, test_tabs
 
-test "the editor is warned of a clash, and has to allow the pair" {
-  play(() => {
-    desk = Cast()
-    desk.rule("science", "عِلْم")
-    tab = desk.hala.open_tab("/books/{desk.book}/glossary")
-    tab.click("Add a term")
-    tab.type("Source term", "flag")
-    tab.click("Go on to the ruling")
-    tab.type("Arabic wording", "راية")
-    expect tab.count(css(".clash")) == 0
-
-    tab.type("Arabic wording", "عَـلَم")
-    expect tab.texts(css(".clash p")) == ["“science” is already عِلْم"]
-    tab.click("Give the ruling")
-    expect tab.is_visible(
-      "“science” already has this word. Allow the pair, or choose other wording."
-    )
-
-    tab.click("Let “flag” and “science” share it")
-    tab.click("Give the ruling")
-    expect tab.texts(css(".headword")) == ["عَـلَم"]
-    expect tab.texts(css(".sharing")) == ["Allowed to share its word with science"]
-    expect tab.count(css(".clash")) == 0
-
-    tab.click("science")
-    expect tab.texts(css(".sharing")) == ["Allowed to share its word with flag"]
-  })
-}
-
 test "a changed ruling goes into the history, once, even if the reply is lost" {
   play(() => {
     desk = Cast()
@@ -87,25 +58,6 @@ test "the editor respells a term, and removes it" {
   })
 }
 
-test "the editor takes up a proposal, and is told whose queries a change sends back" {
-  play(() => {
-    desk = Cast()
-    desk.ask(desk.rami, "state", "ولاية")
-    desk.ask(desk.rami, "state", "حكومة")
-    desk.rule("state", "ولاية")
-    desk.ask(desk.nour, "state", "دَوْلة")
-    tab = desk.hala.open_tab(desk.term_path("state"))
-    expect tab.texts(css(".proposals button")) == ["دَوْلة"]
-    expect tab.texts(css(".consequences p"))
-      == ["This answers 1 waiting query.", "A change sends 2 queries back to rami."]
-    tab.click("Use دَوْلة")
-    tab.click("Change the ruling")
-    expect tab.texts(css(".headword")) == ["دَوْلة"]
-    expect tab.texts(css(".query .badge"))
-      == ["Correction to confirm", "Correction to confirm", "Ruling to confirm"]
-  })
-}
-
 test "the editor refiles a misspelled query, and upholds the ruling for it" {
   play(() => {
     desk = Cast()
@@ -122,61 +74,5 @@ test "the editor refiles a misspelled query, and upholds the ruling for it" {
     tab.click("Uphold it")
     expect tab.is_visible("The editor's reply: It suits this too.")
     expect desk.statuses("state") == [:ruled] and tab.has_text(css(".in-force"), "Ruling 1")
-  })
-}
-
-test "a tick covers only its own pair, if a third term takes the word meanwhile" {
-  play(() => {
-    desk = Cast()
-    desk.rule("science", "عِلْم")
-    _ = desk.add_term("flag")
-    tab = desk.hala.open_tab(desk.term_path("flag"))
-    tab.type("Arabic wording", "عَلَم")
-    tab.type("Guidance for translators", "Print the vowels.")
-    tab.click("Let “flag” and “science” share it")
-    desk.rule("knowledge", "علم", allowed: ["science"])
-    test_tabs.wait(3s)
-    tab.click("Give the ruling")
-    expect desk.dossier("flag").rulings.is_empty()
-
-    tab.click("Let “flag” and “knowledge” share it")
-    tab.click("Give the ruling")
-    expect tab.texts(css(".sharing a")) == ["science", "knowledge"]
-    expect tab.has_text(css(".in-force"), "Print the vowels.")
-  })
-}
-
-test "a tick is cleared if either of its terms takes another name" {
-  (name, new_name, pair, stays) = each(
-    ("flag", "banner", "“banner” and “science”", false),
-    ("science", "knowledge", "“flag” and “knowledge”", false),
-    ("science", "Science", "“flag” and “Science”", true),
-  )
-
-  play(() => {
-    desk = Cast()
-    desk.rule("science", "عِلْم")
-    _ = desk.add_term("flag")
-    tab = desk.hala.open_tab(desk.term_path("flag"))
-    tab.type("Arabic wording", "عَلَم")
-    tab.click("Let “flag” and “science” share it")
-    desk.respell(name, new_name)
-    test_tabs.wait(3s)
-    expect tab.is_checked("Let {pair} share it") == stays
-  })
-}
-
-test "a tick is cleared if the pair meets on another word" {
-  play(() => {
-    desk = Cast()
-    desk.rule("science", "عِلْم")
-    _ = desk.add_term("flag")
-    tab = desk.hala.open_tab(desk.term_path("flag"))
-    tab.type("Arabic wording", "عَلَم")
-    tab.click("Let “flag” and “science” share it")
-    desk.rule("science", "راية")
-    tab.type("Arabic wording", "راية")
-    expect tab.texts(css(".clash p")) == ["“science” is already راية"]
-    expect not tab.is_checked("Let “flag” and “science” share it")
   })
 }

@@ -2,69 +2,13 @@
 import calls { Seen }
 import test_tabs { css }
 import server/scenarios
-import ./cast { Cast, extra_forms_box }
+import ./cast { Cast }
 import ./main { play }
 import ./ruling { Decision }
+import ./term_page { extra_forms_box }
 import ./terms
 
 with scenarios, test_tabs
-
-// Each term that a proposal would be flagged against, with the forms that it lands on.
-fn flags(desk: Cast, name: Str, proposal: Str) -> List<Text> {
-  desk.rami.send(Server.terms.rivals(desk.book, name, [proposal])).clashes
-    .map(it => "{it.name}: {it.forms.join(" ")}")
-}
-
-test "an extra form's word is taken, and a tick for it allows no other" {
-  play(() => {
-    desk = Cast()
-    desk.rule("power", "قوة", extra: ["سُلْطة"])
-    expect flags(desk, "authority", "سلطة") == ["power: سُلْطة"]
-    expect desk.rule("authority", "سلطة") fails e and e.message.contains("“power” already has")
-    desk.rule("authority", "سلطة", allowed: ["power"])
-    desk.rule("authority", "سلطة", guidance: "Of an office.")
-    expect flags(desk, "authority", "سلطة") == []
-
-    expect flags(desk, "authority", "قوة") == ["power: قوة"]
-    expect desk.rule("authority", "سلطة", extra: ["قوة"]) fails e
-      and e.message.contains("“power” already has")
-    desk.rule("authority", "سلطة", allowed: ["power"], extra: ["قوة"])
-    expect desk.dossier("authority").rulings.map(it => it.allowed_with)
-      == [["power"], ["power"], ["power"]]
-  })
-}
-
-test "a pair that parts on one word needs a tick to meet on it again, though it kept another" {
-  play(() => {
-    desk = Cast()
-    desk.rule("power", "قوة", extra: ["سلطة"])
-    desk.rule("authority", "سلطة", allowed: ["power"], extra: ["قوة"])
-    desk.rule("power", "سلطة", extra: ["قوة"])
-    desk.rule("power", "سلطة")
-    expect desk.rule("power", "سلطة", extra: ["قوة"]) fails e
-      and e.message.contains("“authority” already has")
-  })
-}
-
-test "a tick doesn't count for a word that the other term has gained since" {
-  play(() => {
-    desk = Cast()
-    desk.rule("influence", "نفوذ")
-    _ = desk.add_term("sway")
-    seen = Seen.of(desk.dossier("sway").matter)
-    late = Decision {
-      wording: "نفوذ",
-      extra_forms: "تأثير",
-      guidance: "",
-      allowed: desk.ticks(["influence"], ["نفوذ"]),
-    }
-
-    desk.rule("influence", "نفوذ", extra: ["تأثير"])
-    expect desk.hala.send(Server.terms.rule(desk.book, seen, late)) fails e
-      and e.message.contains("“influence” already has")
-    expect desk.dossier("sway").rulings.is_empty()
-  })
-}
 
 test "a blank form is left out, and two of one term's forms may be one word" {
   play(() => {
@@ -72,7 +16,7 @@ test "a blank form is left out, and two of one term's forms may be one word" {
     desk.rule("lion", "أَسَد", extra: ["", "أُسْد", " \u{200F}"])
     expect desk.dossier("lion").rulings.map(it => (it.wording, it.extra_forms))
       == [("أَسَد", ["أُسْد"])]
-    expect flags(desk, "lion", "أُسْد") == [] and flags(desk, "cat", "أسد") == ["lion: أَسَد أُسْد"]
+    expect desk.flags("lion", "أُسْد") == [] and desk.flags("cat", "أسد") == ["lion: أَسَد أُسْد"]
 
     five: List<Text> = ["ليث", " سبع ", "", "ضرغام", "هزبر", "ع".repeat(120)]
     desk.rule("lion", "أَسَد", extra: five)
@@ -120,45 +64,6 @@ test "a respelling keeps the forms, and needs a tick for a word in any of them" 
     expect desk.respell("power", "might") fails e and e.message.contains("“authority” has the same")
     desk.respell("power", "might", allowed: ["authority"])
     expect desk.dossier("might").rulings[0].extra_forms == ["قوى", "سُلْطة"]
-  })
-}
-
-test "a tick is cleared when its pair gains a word, and one fresh tick allows both" {
-  play(() => {
-    desk = Cast()
-    desk.rule("influence", "نفوذ")
-    _ = desk.add_term("sway")
-    tab = desk.hala.open_tab(desk.term_path("sway"))
-    tab.type("Arabic wording", "نفوذ")
-    tab.type(extra_forms_box, "تأثير")
-    tab.click("Let “sway” and “influence” share it")
-    desk.rule("influence", "نفوذ", extra: ["تأثير"])
-    test_tabs.wait(3s)
-    tab.click("Give the ruling")
-    expect desk.dossier("sway").rulings.is_empty()
-
-    expect tab.texts(css(".clash p")) == ["“influence” is already نفوذ and تأثير"]
-    tab.click("Let “sway” and “influence” share them")
-    tab.click("Give the ruling")
-    expect tab.texts(css(".sharing")) == ["Allowed to share نفوذ and تأثير with influence"]
-  })
-}
-
-test "a reload doesn't put a tick back under a warning that shows more" {
-  play(() => {
-    desk = Cast()
-    desk.rule("influence", "نفوذ", extra: ["سطوة"])
-    _ = desk.add_term("sway")
-    tab = desk.hala.open_tab(desk.term_path("sway"))
-    tab.type("Arabic wording", "نفوذ")
-    tab.type(extra_forms_box, "سطوة\nتأثير")
-    tab.click("Let “sway” and “influence” share them")
-    tab.set_network(:offline)
-    desk.rule("influence", "نفوذ", extra: ["سطوة", "تأثير"])
-    tab.set_network(:ok)
-    tab.reload()
-    test_tabs.wait(3s)
-    expect not tab.is_checked("Let “sway” and “influence” share them")
   })
 }
 

@@ -53,47 +53,6 @@ test "respelling doesn't carry a pair or a confirmation over to another name" wi
   })
 }
 
-test "a tick from an old screen doesn't count for the other term's new name" with scenarios {
-  play(() => {
-    desk = Cast()
-    desk.rule("science", "عِلْم")
-    late = desk.ruling("flag", "عَلَم", allowed: ["science"])
-    desk.respell("science", "knowledge")
-    expect desk.hala.send(late) fails e and e.message.contains("“knowledge” already has this word")
-  })
-}
-
-test "a tick doesn't count for another term that has taken its name and its word" with scenarios {
-  play(() => {
-    desk = Cast()
-    desk.rule("science", "عِلْم")
-    late = desk.ruling("flag", "عَلَم", allowed: ["science"])
-    desk.rule("science", "معرفة")
-    desk.respell("science", "knowledge")
-    desk.rule("science", "عِلْم")
-    expect desk.hala.send(late) fails e and e.message.contains("“science” already has this word")
-  })
-}
-
-test "a tick doesn't count for a word that its warning didn't show" with scenarios {
-  play(() => {
-    desk = Cast()
-    desk.rule("science", "عِلْم")
-    _ = desk.add_term("flag")
-    seen = Seen.of(desk.dossier("flag").matter)
-    late = ruling.Decision {
-      wording: "راية",
-      extra_forms: "",
-      guidance: "",
-      allowed: desk.ticks(["science"], ["عِلْم"]),
-    }
-
-    desk.rule("science", "راية")
-    expect desk.hala.send(Server.terms.rule(desk.book, seen, late)) fails e
-      and e.message.contains("“science” already has this word")
-  })
-}
-
 test "every form ends at one right edge, in sight, on a wide screen and on a phone"
     with scenarios, test_tabs {
   (width, has_long_form) = (each(1280, 390, 320), each(false, true))

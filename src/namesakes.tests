@@ -7,13 +7,14 @@ import test_tabs { css }
 import server/scenarios { TestClient, anonymous, checkpoint, kill, start }
 import ./account { mailed_code, signed_in }
 import ./books
-import ./cast { Cast, extra_forms_box }
+import ./cast { Cast }
 import ./glossary
 import ./main { play_on }
 import ./notes
 import ./queries
 import ./reset
 import ./term { Name }
+import ./term_page { extra_forms_box }
 
 with scenarios, test_tabs
 

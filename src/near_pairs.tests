@@ -2,9 +2,10 @@ import test_tabs { css }
 import server/scenarios
 import ./account { signed_in }
 import ./books
-import ./cast { Cast, extra_forms_box }
+import ./cast { Cast }
 import ./desk
 import ./main { play }
+import ./term_page { extra_forms_box }
 import ./terms
 
 with scenarios, test_tabs

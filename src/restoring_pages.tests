@@ -2,17 +2,13 @@
 import csv
 import test_tabs { BrowserTab, css }
 import server/scenarios { kill, start }
-import ./cast { Cast, extra_forms_box }
+import ./cast { Cast }
 import ./main { play }
+import ./term_page { extra_forms_box, restore }
 
 with scenarios, test_tabs
 
 fn forms_in_force(tab: BrowserTab) -> List<Text> { tab.texts(css(".in-force [lang=ar]")) }
-
-fn restore(tab: BrowserTab, number: Int) {
-  tab.click("Restore ruling {number}")
-  tab.click("Restore it")
-}
 
 test "the editor is asked first, and the whole team then has the ruling back, after a restart too" {
   play(() => {
@@ -169,47 +165,5 @@ test "the history names who restored a ruling and when, and who first gave it" {
       "Ruling 2 · hala · 4 hours ago",
       "Ruling 1 · hala · 4 hours ago",
     ]
-  })
-}
-
-fn is_warned(tab: BrowserTab) -> Bool { tab.has_text(css("aside"), "has changed since you") }
-
-test "wording that was typed before a restoring stays, and its first save is stopped" {
-  has_typed = each(true, false)
-  play(() => {
-    desk = Cast()
-    desk.rule("state", "دَوْلة", guidance: "Print the vowels.", extra: ["دُوَل"])
-    desk.rule("state", "كيان")
-    tab = desk.hala.open_tab(desk.term_path("state"))
-    if has_typed { tab.type("Arabic wording", "دولة") }
-    restore(tab, 1)
-    tab.type("Guidance for translators", "Print every vowel.")
-    tab.double_click("Change the ruling")
-    expect is_warned(tab) == has_typed
-    if not has_typed {
-      expect desk.in_force("state") == (4, ["دَوْلة", "دُوَل"], "Print every vowel.")
-      return
-    }
-
-    expect desk.in_force("state") == (3, ["دَوْلة", "دُوَل"], "Print the vowels.")
-    test_tabs.wait(1s)
-    tab.click("Change the ruling")
-    expect desk.in_force("state") == (4, ["دولة", "دُوَل"], "Print every vowel.")
-  })
-}
-
-test "a proposal that was picked before a restoring doesn't replace it unannounced" {
-  play(() => {
-    desk = Cast()
-    desk.rule("power", "قوة")
-    desk.rule("power", "سلطة")
-    desk.ask(desk.rami, "power", "نفوذ")
-    tab = desk.hala.open_tab(desk.term_path("power"))
-    tab.click("Use نفوذ")
-    restore(tab, 1)
-    tab.type("Guidance for translators", "No vowels.")
-    tab.click("Change the ruling")
-    expect is_warned(tab) and desk.in_force("power") == (3, ["قوة"], "")
-    expect desk.statuses("power") == [:waiting] and tab.value("Arabic wording") == "نفوذ"
   })
 }

@@ -1,17 +1,13 @@
-// What the ruling form does when the ruling is changed some other way, in this tab or another.
+// The ruling form: what its boxes hold, when a save is stopped, and what becomes of the typing when
+// the editor leaves.
 import test_tabs { BrowserTab, css }
 import server/scenarios
-import ./cast { Cast, extra_forms_box }
+import ./cast { Cast }
 import ./main { play }
-import ./term { Name, Wording }
+import ./term { Name, Remark, Wording }
+import ./term_page { boxes, extra_forms_box, fill_in, half_typed, is_warned, refile, restore }
 
 with scenarios, test_tabs
-
-fn boxes(tab: BrowserTab) -> (Text, Text) {
-  (tab.value("Arabic wording"), tab.value("Guidance for translators"))
-}
-
-fn is_warned(tab: BrowserTab) -> Bool { tab.has_text(css("aside"), "has changed since you") }
 
 test "guidance that's typed in a second tab doesn't bring back old wording" {
   play(() => {
@@ -24,7 +20,7 @@ test "guidance that's typed in a second tab doesn't bring back old wording" {
     test_tabs.wait(3s)
     expect first.is_focused("Change the ruling") and first.is_visible("Your ruling is given.")
     expect second.texts(css(".headword")) == ["دولة"]
-    expect boxes(second) == ("دولة", "")
+    expect boxes(second) == ["دولة", "", ""]
 
     second.type("Guidance for translators", "No vowels.")
     second.click("Change the ruling")
@@ -44,7 +40,7 @@ test "a box keeps the keyboard when the form follows a ruling, from here or else
       tab.focus(label)
       desk.rule("state", "دولة", guidance: "Note {i}.")
       test_tabs.wait(3s)
-      expect boxes(tab) == ("دولة", "Note {i}.") and tab.is_focused(label)
+      expect boxes(tab) == ["دولة", "", "Note {i}."] and tab.is_focused(label)
     }
   })
 }
@@ -75,7 +71,7 @@ test "a proposal that was picked stays, even if it was the wording in force" {
     desk.rule("state", "دولة")
     test_tabs.wait(3s)
     tab.click("Change the ruling")
-    expect is_warned(tab) and boxes(tab) == (Text(proposal), "")
+    expect is_warned(tab) and boxes(tab) == [Text(proposal), "", ""]
   })
 }
 
@@ -128,7 +124,7 @@ test "what a reload puts back is still the editor's own" {
     tab.reload()
     desk.rule("state", "دولة", guidance: "No vowels.")
     test_tabs.wait(3s)
-    expect boxes(tab) == ("حكومة", "No vowels.")
+    expect boxes(tab) == ["حكومة", "", "No vowels."]
   })
 }
 
@@ -149,6 +145,134 @@ test "a ruling from another tab is warned of, even if it comes with the answer t
   })
 }
 
+test "wording that was typed before a restoring stays, and its first save is stopped" {
+  has_typed = each(true, false)
+  play(() => {
+    desk = Cast()
+    desk.rule("state", "دَوْلة", guidance: "Print the vowels.", extra: ["دُوَل"])
+    desk.rule("state", "كيان")
+    tab = desk.hala.open_tab(desk.term_path("state"))
+    if has_typed { tab.type("Arabic wording", "دولة") }
+    restore(tab, 1)
+    tab.type("Guidance for translators", "Print every vowel.")
+    tab.double_click("Change the ruling")
+    expect is_warned(tab) == has_typed
+    if not has_typed {
+      expect desk.in_force("state") == (4, ["دَوْلة", "دُوَل"], "Print every vowel.")
+      return
+    }
+
+    expect desk.in_force("state") == (3, ["دَوْلة", "دُوَل"], "Print the vowels.")
+    test_tabs.wait(1s)
+    tab.click("Change the ruling")
+    expect desk.in_force("state") == (4, ["دولة", "دُوَل"], "Print every vowel.")
+  })
+}
+
+test "a proposal that was picked before a restoring doesn't replace it unannounced" {
+  play(() => {
+    desk = Cast()
+    desk.rule("power", "قوة")
+    desk.rule("power", "سلطة")
+    desk.ask(desk.rami, "power", "نفوذ")
+    tab = desk.hala.open_tab(desk.term_path("power"))
+    tab.click("Use نفوذ")
+    restore(tab, 1)
+    tab.type("Guidance for translators", "No vowels.")
+    tab.click("Change the ruling")
+    expect is_warned(tab) and desk.in_force("power") == (3, ["قوة"], "")
+    expect desk.statuses("power") == [:waiting] and tab.value("Arabic wording") == "نفوذ"
+  })
+}
+
+test "the editor takes up a proposal, and is told whose queries a change sends back" {
+  play(() => {
+    desk = Cast()
+    desk.ask(desk.rami, "state", "ولاية")
+    desk.ask(desk.rami, "state", "حكومة")
+    desk.rule("state", "ولاية")
+    desk.ask(desk.nour, "state", "دَوْلة")
+    tab = desk.hala.open_tab(desk.term_path("state"))
+    expect tab.texts(css(".proposals button")) == ["دَوْلة"]
+    expect tab.texts(css(".consequences p"))
+      == ["This answers 1 waiting query.", "A change sends 2 queries back to rami."]
+    tab.click("Use دَوْلة")
+    tab.click("Change the ruling")
+    expect tab.texts(css(".headword")) == ["دَوْلة"]
+    expect tab.texts(css(".query .badge"))
+      == ["Correction to confirm", "Correction to confirm", "Ruling to confirm"]
+  })
+}
+
+test "the ruling that was being typed is there after Back, and not in the other term's form" {
+  has_another_query = each(true, false)
+  play(() => {
+    desk = Cast()
+    desk.rule("state", "دولة")
+    desk.ask(desk.rami, "state", "حالة")
+    if has_another_query { desk.ask(desk.nour, "state", "ولاية") }
+    tab = desk.hala.open_tab(desk.term_path("state"))
+    fill_in(tab, half_typed)
+    refile(tab, "condition")
+    expect tab.texts(css("h1")) == ["condition"] and boxes(tab) == ["", "", ""]
+    tab.back()
+    expect tab.texts(css("h1")) == ["state"] and boxes(tab) == half_typed
+
+    tab.click("Change the ruling")
+    expect desk.in_force("state") == (2, half_typed[..2], half_typed[2])
+    expect desk.statuses("state") == if has_another_query { [:ruled] } else { [] }
+    expect desk.statuses("condition") == [:waiting]
+  })
+}
+
+type WayOut = link | refiling
+type WayBack = back | reload_and_back | link
+type Meanwhile = nothing | query | ruling
+
+// Stet quotes the text in a notice where it doesn't put it back.
+test "typing is never lost by leaving the term, and never comes back over a later ruling" {
+  (way_out, way_back, meanwhile) = (each(WayOut.all), each(WayBack.all), each(Meanwhile.all))
+  set_time_limit(5m)
+  play(() => {
+    desk = Cast()
+    desk.rule("state", "كيان")
+    desk.rule("condition", "دولة")
+    tab = desk.hala.open_tab(desk.term_path("state"))
+    tab.type("Arabic wording", "دولة")
+    tab.click("Let “state” and “condition” share it")
+    tab.click("Change the ruling")
+    desk.ask(desk.rami, "state", "حالة")
+    test_tabs.wait(20s)
+
+    // The guidance is left alone, so a ruling that changes only that touches none of their text.
+    fill_in(tab, half_typed[..2])
+    match way_out {
+      :link => tab.click("condition")
+      :refiling => refile(tab, "condition")
+    }
+
+    expect tab.texts(css("h1")) == ["condition"] and boxes(tab) == ["دولة", "", ""]
+    guidance: Remark = if meanwhile is :ruling { "No vowels." } else { "" }
+    match meanwhile {
+      :nothing => {}
+      :query => desk.ask(desk.nour, "state", "ولاية")
+      :ruling => desk.rule("state", "دولة", guidance: guidance)
+    }
+
+    test_tabs.wait(3s)
+    if way_back is :reload_and_back { tab.reload() }
+    if way_back is :link { tab.click("state") } else { tab.back() }
+    test_tabs.wait(3s)
+    if way_back is :link or meanwhile is :ruling {
+      expect boxes(tab) == ["دولة", "", Text(guidance)]
+      expect half_typed[..2].all(it => tab.screen().contains(it))
+    } else {
+      expect boxes(tab) == half_typed[..2] + [""]
+    }
+  })
+}
+
+// The rest of this file compares the form with a plain model.
 table Choice | wording: Str | forms: Str | guidance: Str {
   first      | "ولاية"      | ""         | ""
   second     | "دولة"       | "دول"      | "No vowels."
@@ -269,8 +393,8 @@ test "each box has what the editor typed there, or else the ruling in force" (st
     // The last save shows whether a warning was still owed.
     for step in steps[..] + [Step.save] {
       take_step(desk, tab, edit form, step)
-      expect boxes(tab) == (form.shown().0.wording, form.shown().2.guidance)
-      expect tab.value(extra_forms_box) == form.shown().1.forms
+      shown = form.shown()
+      expect boxes(tab) == [shown.0.wording, shown.1.forms, shown.2.guidance]
       (wording, forms, guidance) = form.ruled()
       spellings = [Text(wording.wording)] + forms.forms.lines().map(it => Text(it))
       expect desk.in_force(form.name) == (form.rulings.size, spellings, guidance.guidance)
