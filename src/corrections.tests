@@ -91,3 +91,74 @@ fn expect_in_both_places(desk: Cast, tray: Str, text: Str) {
   expect tab.is_visible(text)
   tab.close()
 }
+
+test "a returned query shows each wording since its asker last confirmed, and the new one" {
+  play(() => {
+    desk = Cast()
+    desk.ask(desk.rami, "state", "حكومة")
+    desk.rule("state", "حالة")
+    desk.confirm(desk.rami, "state")
+    desk.rule("state", "ولاية")
+    desk.rule("state", "دولة")
+    expect not desk.nour.open_tab(desk.term_path("state")).is_visible("Confirm state")
+
+    tab = desk.rami.open_tab(desk.term_path("state"))
+    expect tab.texts(css(".query .badge")) == ["Correction to confirm"]
+    expect tab.texts(css(".wordings dt")) == ["Proposed", "Was ruled", "Now ruled"]
+    expect tab.texts(css(".wordings [lang=ar]")) == ["حكومة", "حالة", "ولاية", "دولة"]
+    tab.click("Confirm state")
+    expect tab.texts(css(".query .badge")) == ["Confirmed"]
+  })
+}
+
+test "a correction on the desk has the replaced wording and the guidance, and leads to its term" {
+  play(() => {
+    desk = Cast()
+    desk.ask(desk.rami, "church & state", "الكنيسة والحكم")
+    desk.rule("church & state", "الكنيسة والدولة")
+    desk.rule("church & state", "الدين والدولة", guidance: "It isn't about one church.")
+    tab = desk.rami.open_tab("/books/{desk.book}")
+    expect tab.texts(css(".wordings dd")) == ["الكنيسة والحكم", "الكنيسة والدولة", "الدين والدولة"]
+    expect tab.is_visible("Guidance: It isn't about one church.")
+
+    tab.click("church & state")
+    tab.click("Ask about it")
+    expect tab.value("Source term") == "church & state"
+  })
+}
+
+test "a returned query lists a dropped form until its asker confirms, whatever comes between" {
+  play(() => {
+    desk = Cast()
+    desk.ask(desk.rami, "state", "حكومة")
+    desk.rule("state", "دولة", extra: ["دول", "ولاية"])
+    desk.confirm(desk.rami, "state")
+    desk.rule("state", "دولة", extra: ["دول"])
+    desk.rule("state", "دولة", guidance: "No vowels.", extra: ["دول"])
+    desk.respell("state", "the state")
+    desk.rule("province", "ولاية")
+
+    tab = desk.rami.open_tab(desk.term_path("the state"))
+    expect tab.has_text(css(".in-force"), "Ruling 4")
+    expect tab.texts(css(".query .badge")) == ["Correction to confirm"]
+    expect tab.texts(css(".wordings dt")) == ["Proposed", "Dropped", "Now ruled"]
+    expect tab.texts(css(".ruled [lang=ar]")) == ["دولة", "دول"]
+    expect tab.texts(css(".dropped [lang=ar]")) == ["ولاية"]
+    expect tab.texts(css(".history li:last-child [lang=ar]")) == ["دولة", "دول", "ولاية"]
+    tab.click("Confirm the state")
+    expect tab.texts(css(".wordings dt")) == ["Proposed", "Ruled"]
+  })
+}
+
+test "dropped forms go by their spelling, from when a query that was never confirmed was answered" {
+  play(() => {
+    desk = Cast()
+    desk.rule("state", "دولة", extra: ["ملك"])
+    desk.rule("state", "دولة", extra: ["دول", "ولاية", "حكومة"])
+    desk.ask(desk.rami, "state", "حكومة")
+    desk.uphold(desk.rami, "state")
+    desk.rule("state", "دولة", extra: ["دول", "أمة"])
+    desk.rule("state", "ولاية", extra: ["دُوَل", "حكومة"])
+    expect desk.dossier("state").queries[0].answer?.dropped == ["دول", "أمة"]
+  })
+}

@@ -56,17 +56,6 @@ test "adding, changing, reordering or dropping forms is a new ruling, and repeat
   })
 }
 
-test "a respelling keeps the forms, and needs a tick for a word in any of them" {
-  play(() => {
-    desk = Cast()
-    desk.rule("authority", "سلطة")
-    desk.rule("power", "قوة", allowed: ["authority"], extra: ["قوى", "سُلْطة"])
-    expect desk.respell("power", "might") fails e and e.message.contains("“authority” has the same")
-    desk.respell("power", "might", allowed: ["authority"])
-    expect desk.dossier("might").rulings[0].extra_forms == ["قوى", "سُلْطة"]
-  })
-}
-
 test "the box says why its forms are refused, and saves them as they're typed" {
   play(() => {
     desk = Cast()
@@ -102,41 +91,5 @@ test "wherever a ruling is shown, so are its forms, in order" {
     tab.type("Source term", "state")
     expect tab.texts(css("[role=option] [lang=ar]")) == ["دولة", "ولاية", "دول"]
     expect tab.texts(css(".known [lang=ar]")) == ["دولة", "ولاية", "دول"]
-  })
-}
-
-test "a returned query lists a dropped form until its asker confirms, whatever comes between" {
-  play(() => {
-    desk = Cast()
-    desk.ask(desk.rami, "state", "حكومة")
-    desk.rule("state", "دولة", extra: ["دول", "ولاية"])
-    desk.confirm(desk.rami, "state")
-    desk.rule("state", "دولة", extra: ["دول"])
-    desk.rule("state", "دولة", guidance: "No vowels.", extra: ["دول"])
-    desk.respell("state", "the state")
-    desk.rule("province", "ولاية")
-
-    tab = desk.rami.open_tab(desk.term_path("the state"))
-    expect tab.has_text(css(".in-force"), "Ruling 4")
-    expect tab.texts(css(".query .badge")) == ["Correction to confirm"]
-    expect tab.texts(css(".wordings dt")) == ["Proposed", "Dropped", "Now ruled"]
-    expect tab.texts(css(".ruled [lang=ar]")) == ["دولة", "دول"]
-    expect tab.texts(css(".dropped [lang=ar]")) == ["ولاية"]
-    expect tab.texts(css(".history li:last-child [lang=ar]")) == ["دولة", "دول", "ولاية"]
-    tab.click("Confirm the state")
-    expect tab.texts(css(".wordings dt")) == ["Proposed", "Ruled"]
-  })
-}
-
-test "dropped forms go by their spelling, from when a query that was never confirmed was answered" {
-  play(() => {
-    desk = Cast()
-    desk.rule("state", "دولة", extra: ["ملك"])
-    desk.rule("state", "دولة", extra: ["دول", "ولاية", "حكومة"])
-    desk.ask(desk.rami, "state", "حكومة")
-    desk.uphold(desk.rami, "state")
-    desk.rule("state", "دولة", extra: ["دول", "أمة"])
-    desk.rule("state", "ولاية", extra: ["دُوَل", "حكومة"])
-    expect desk.dossier("state").queries[0].answer?.dropped == ["دول", "أمة"]
   })
 }

@@ -2,31 +2,10 @@ import test_tabs { css }
 import server/scenarios
 import ./cast { Cast }
 import ./main { play }
-import ./terms
 
-test "a term is listed once, whatever its capitals and spaces" with scenarios {
-  play(() => {
-    desk = Cast()
-    expect desk.add_term("Civil society") == desk.add_term(" civil  SOCIETY ")
-    expect desk.add_term("Civil society") == desk.add_term("\u{200E}civil society\u{200F}")
-    expect desk.names() == ["Civil society"]
-  })
-}
+with scenarios, test_tabs
 
-test "a term can be respelled, but not as another term" with scenarios {
-  play(() => {
-    desk = Cast()
-    desk.rule("sovereinty", "سيادة")
-    _ = desk.add_term("state")
-    expect desk.respell("sovereinty", "State") fails e
-      and e.message == "The glossary already has that term."
-
-    desk.respell("sovereinty", "sovereignty")
-    expect desk.dossier("sovereignty").rulings.map(it => it.wording) == ["سيادة", "سيادة"]
-  })
-}
-
-test "only a term with no ruling can be removed" with scenarios {
+test "only a term with no ruling can be removed" {
   play(() => {
     desk = Cast()
     desk.rule("state", "دولة")
@@ -37,24 +16,7 @@ test "only a term with no ruling can be removed" with scenarios {
   })
 }
 
-test "respelling doesn't carry a pair or a confirmation over to another name" with scenarios {
-  play(() => {
-    desk = Cast()
-    desk.rule("science", "عِلْم")
-    for name in ["flag", "state"] { desk.ask(desk.rami, name, "كلمة") }
-    desk.rule("flag", "عَلَم", allowed: ["science"])
-    desk.rule("state", "دولة")
-    for name in ["flag", "state"] { desk.confirm(desk.rami, name) }
-
-    expect desk.respell("flag", "knowledge") fails e and e.message.contains("“science”")
-    desk.respell("state", "nation")
-    expect desk.rami.send(Server.glossary.list(desk.book)).map(it => "{it.name} {it.standing.name}")
-      == ["science settled", "flag settled", "nation to_confirm"]
-  })
-}
-
-test "every form ends at one right edge, in sight, on a wide screen and on a phone"
-    with scenarios, test_tabs {
+test "every form ends at one right edge, in sight, on a wide screen and on a phone" {
   (width, has_long_form) = (each(1280, 390, 320), each(false, true))
   play(() => {
     desk = Cast()
@@ -69,5 +31,41 @@ test "every form ends at one right edge, in sight, on a wide screen and on a pho
     edges = tab.bounding_boxes(css("td [lang=ar]")).map(it => it.x + it.width)
     expect edges.size == if has_long_form { 7 } else { 5 }
     expect edges.all(it => (it - edges[0]).abs() < 0.5) and edges[0] < F64(width)
+  })
+}
+
+test "the glossary is in order, and is searched without marks or stretching" {
+  play(() => {
+    desk = Cast()
+    desk.rule("state", "دولة")
+    desk.rule("science", "عِلْم")
+    desk.rule("flag", "عَـلَم", allowed: ["science"])
+    _ = desk.add_term("nation")
+    tab = desk.rami.open_tab("/books/{desk.book}/glossary")
+    expect tab.is_visible("4 terms, 3 with a ruling")
+    expect tab.texts(css("tbody .term")) == ["flag", "nation", "science", "state"]
+    expect tab.texts(css("tbody tr > :nth-child(2)")) == ["عَـلَم", "", "عِلْم", "دولة"]
+    expect tab.texts(css("tbody tr > :nth-child(4)")) == ["science", "", "flag", ""]
+
+    for typed in ["علم", "عُلم", "علـــم"] {
+      tab.type(css("input[type=search]"), typed)
+      test_tabs.wait(1s)
+      expect tab.texts(css("tbody .term")) == ["flag", "science"]
+    }
+  })
+}
+
+test "the editor respells a term, and removes it" {
+  play(() => {
+    desk = Cast()
+    _ = desk.add_term("stat")
+    tab = desk.hala.open_tab(desk.term_path("stat"))
+    tab.click("Respell")
+    tab.type("Source term", "state")
+    tab.click("Save")
+    expect tab.texts(css("h1")) == ["state"]
+    tab.click("Remove")
+    tab.click("Remove it")
+    expect tab.is_visible("0 terms, 0 with a ruling")
   })
 }

@@ -1,8 +1,9 @@
+import test_tabs { css }
 import server/scenarios { kill, start }
 import ./cast { Cast }
 import ./main { play }
 
-with scenarios
+with scenarios, test_tabs
 
 test "a changed ruling goes back to everyone who asked about that term, and to nobody else" {
   play(() => {
@@ -119,5 +120,40 @@ test "nobody withdraws or confirms for someone else, and the editor doesn't ask"
     }
 
     expect desk.ask(desk.hala, "state", "دولة") fails e and e.kind is :forbidden
+  })
+}
+
+test "the editor refiles a misspelled query, and upholds the ruling for it" {
+  play(() => {
+    desk = Cast()
+    desk.rule("state", "دولة")
+    desk.ask(desk.rami, "stat", "ولاية")
+    tab = desk.hala.open_tab(desk.term_path("stat"))
+    tab.click("Refile the query from rami")
+    tab.type("Source term", "state")
+    tab.press("enter")
+    expect tab.texts(css("h1")) == ["state"]
+
+    tab.click("Uphold the ruling for rami")
+    tab.type("Your reply (optional)", "It suits this too.")
+    tab.click("Uphold it")
+    expect tab.is_visible("The editor's reply: It suits this too.")
+    expect desk.statuses("state") == [:ruled] and tab.has_text(css(".in-force"), "Ruling 1")
+  })
+}
+
+test "Confirm is stopped once if the ruling has changed under the translator's eyes" {
+  play(() => {
+    desk = Cast()
+    desk.ask(desk.rami, "state", "ولاية")
+    desk.rule("state", "ولاية")
+    tab = desk.rami.open_tab(desk.term_path("state"))
+    desk.rule("state", "دولة")
+    test_tabs.wait(3s)
+    tab.click("Confirm state")
+    expect tab.has_text(css("body"), "has changed since")
+    expect desk.statuses("state") == [:returned]
+    tab.click("Confirm state")
+    expect desk.statuses("state") == [:confirmed]
   })
 }

@@ -1,6 +1,7 @@
 import test_tabs { css }
 import server/scenarios
 import ./cast { Cast }
+import ./glossary
 import ./main { play }
 import ./notes
 import ./term { Name }
@@ -202,5 +203,45 @@ test "the history has each name as it was when the ruling was given" {
     ]
 
     expect tab.has_text(css(".history"), "Ruling 2 · respelled from “flag”")
+  })
+}
+
+test "respelling doesn't carry a pair or a confirmation over to another name" {
+  play(() => {
+    desk = Cast()
+    desk.rule("science", "عِلْم")
+    for name in ["flag", "state"] { desk.ask(desk.rami, name, "كلمة") }
+    desk.rule("flag", "عَلَم", allowed: ["science"])
+    desk.rule("state", "دولة")
+    for name in ["flag", "state"] { desk.confirm(desk.rami, name) }
+
+    expect desk.respell("flag", "knowledge") fails e and e.message.contains("“science”")
+    desk.respell("state", "nation")
+    expect desk.rami.send(Server.glossary.list(desk.book)).map(it => "{it.name} {it.standing.name}")
+      == ["science settled", "flag settled", "nation to_confirm"]
+  })
+}
+
+test "a term can be respelled, but not as another term" {
+  play(() => {
+    desk = Cast()
+    desk.rule("sovereinty", "سيادة")
+    _ = desk.add_term("state")
+    expect desk.respell("sovereinty", "State") fails e
+      and e.message == "The glossary already has that term."
+
+    desk.respell("sovereinty", "sovereignty")
+    expect desk.dossier("sovereignty").rulings.map(it => it.wording) == ["سيادة", "سيادة"]
+  })
+}
+
+test "a respelling keeps the forms, and needs a tick for a word in any of them" {
+  play(() => {
+    desk = Cast()
+    desk.rule("authority", "سلطة")
+    desk.rule("power", "قوة", allowed: ["authority"], extra: ["قوى", "سُلْطة"])
+    expect desk.respell("power", "might") fails e and e.message.contains("“authority” has the same")
+    desk.respell("power", "might", allowed: ["authority"])
+    expect desk.dossier("might").rulings[0].extra_forms == ["قوى", "سُلْطة"]
   })
 }

@@ -112,3 +112,18 @@ test "a search finds the forms that are near it, and guesses no others" {
     expect search(tab, "الدول") == ["by the state"] and search(tab, "«»").is_empty()
   })
 }
+
+test "a search finds a term by any shape of its punctuation" {
+  screen = each("glossary", "notes")
+  play(() => {
+    desk = Cast()
+    for name in ["the \"people's\" by-law", "state"] {
+      _ = desk.hala.send(desk.noting(Text(name), "Ask the author."))
+    }
+
+    tab = desk.hala.open_tab("/books/{desk.book}/{screen}")
+    tab.type(css("input[type=search]"), "“people’s” by\u{2011}law")
+    test_tabs.wait(1s)
+    expect tab.texts(css("main .term")) == ["the \"people's\" by-law"]
+  })
+}
