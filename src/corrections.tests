@@ -162,3 +162,17 @@ test "dropped forms go by their spelling, from when a query that was never confi
     expect desk.dossier("state").queries[0].answer?.dropped == ["دول", "أمة"]
   })
 }
+
+test "a spelling is listed by what it was, whether it's now the wording or an extra form" {
+  play(() => {
+    desk = Cast()
+    desk.ask(desk.rami, "state", "حكومة")
+    desk.rule("state", "دولة", extra: ["ولاية"])
+    desk.confirm(desk.rami, "state")
+    tab = desk.rami.open_tab(desk.term_path("state"))
+    desk.rule("state", "كيان", extra: ["دولة"])
+    expect was_ruled(tab) == ["دولة"] and tab.texts(css(".dropped [lang=ar]")) == ["ولاية"]
+    desk.rule("state", "ولاية")
+    expect was_ruled(tab) == ["دولة", "كيان"] and tab.texts(css(".dropped [lang=ar]")) == ["دولة"]
+  })
+}

@@ -1,3 +1,4 @@
+import csv
 import test_tabs { css }
 import server/scenarios
 import ./cast { Cast }
@@ -67,5 +68,22 @@ test "the editor respells a term, and removes it" {
     tab.click("Remove")
     tab.click("Remove it")
     expect tab.is_visible("0 terms, 0 with a ruling")
+  })
+}
+
+test "the glossary and its download sort names whatever their capitals and apostrophes" {
+  play(() => {
+    desk = Cast()
+    desk.rule("peoples", "شعوب")
+    desk.rule("people’s will", "إرادة")
+    desk.rule("People's front", "جبهة")
+    desk.rule("people's war", "حرب")
+    desk.rule("people's zeal", "حماسة")
+    in_order: List<Text> = [
+      "People's front", "people's war", "people’s will", "people's zeal", "peoples",
+    ]
+    path = "/books/{desk.book}/glossary"
+    expect desk.rami.open_tab(path).texts(css("tbody .term")) == in_order
+    expect csv.rows(desk.rami.get("{path}.csv").body, ',')[1..].map(it => it[0]) == in_order
   })
 }

@@ -232,3 +232,16 @@ test "Accept is stopped once if the forms have changed under the editor's eyes" 
     expect names_listed(desk) == []
   })
 }
+
+test "an older screen can't take back the acceptance that followed a new form" {
+  play(() => {
+    desk = desk_with_a_near_pair()
+    desk.hala.send(desk.accepting())
+    late = desk.taking_back("state")
+    desk.rule("polity", "الدولة", extra: ["كيان"])
+    desk.hala.send(desk.accepting())
+    expect desk.hala.send(late) fails e and e.message.contains("changed since you saw it")
+    expect names_listed(desk) == []
+    expect desk.dossier("state").accepted.map(it => it.second.name) == ["polity"]
+  })
+}

@@ -185,6 +185,86 @@ test "a proposal that was picked before a restoring doesn't replace it unannounc
   })
 }
 
+test "upholding the ruling in the same tab doesn't stop the save" {
+  play(() => {
+    desk = Cast()
+    desk.rule("state", "دولة")
+    for translator in [desk.rami, desk.nour] { desk.ask(translator, "state", "ولاية") }
+    tab = desk.hala.open_tab(desk.term_path("state"))
+    tab.type("Guidance for translators", "No vowels.")
+    tab.click("Uphold the ruling for rami")
+    tab.click("Uphold it")
+    tab.click("Change the ruling")
+    expect not is_warned(tab) and desk.in_force("state") == (2, ["دولة"], "No vowels.")
+    expect tab.texts(css(".query .badge")) == ["Correction to confirm", "Ruling to confirm"]
+    expect desk.statuses("state") == [:returned, :ruled]
+  })
+}
+
+test "a query that comes in after the editor began stops their first save" {
+  play(() => {
+    desk = Cast()
+    desk.rule("state", "دولة")
+    tab = desk.hala.open_tab(desk.term_path("state"))
+    tab.type("Guidance for translators", "No vowels.")
+    desk.ask(desk.rami, "state", "ولاية")
+    test_tabs.wait(3s)
+    tab.click("Change the ruling")
+    expect is_warned(tab) and desk.statuses("state") == [:waiting]
+    tab.click("Change the ruling")
+    expect desk.in_force("state") == (2, ["دولة"], "No vowels.")
+    expect desk.statuses("state") == [:ruled]
+  })
+}
+
+test "respelling a name's capitals in the same tab doesn't stop the save" {
+  play(() => {
+    desk = Cast()
+    desk.rule("state", "دولة")
+    tab = desk.hala.open_tab(desk.term_path("state"))
+    tab.type("Guidance for translators", "No vowels.")
+    tab.click("Respell")
+    tab.type("Source term", "State")
+    tab.click("Save")
+    tab.click("Change the ruling")
+    expect not is_warned(tab) and desk.in_force("State") == (2, ["دولة"], "No vowels.")
+  })
+}
+
+test "refiling a query under its own term leaves the typing, and doesn't stop the save" {
+  play(() => {
+    desk = Cast()
+    desk.rule("state", "دولة")
+    desk.ask(desk.rami, "state", "ولاية")
+    tab = desk.hala.open_tab(desk.term_path("state"))
+    tab.type("Guidance for translators", "No vowels.")
+    refile(tab, "STATE")
+    expect boxes(tab) == ["دولة", "", "No vowels."] and desk.statuses("state") == [:waiting]
+    tab.click("Change the ruling")
+    expect not is_warned(tab) and desk.in_force("state") == (2, ["دولة"], "No vowels.")
+    expect desk.statuses("state") == [:ruled]
+  })
+}
+
+test "each proposal is offered once, and each asker is named once, in the order that they came" {
+  play(() => {
+    desk = Cast()
+    desk.ask(desk.nour, "state", "ولاية")
+    desk.ask(desk.rami, "state", "دولة")
+    desk.ask(desk.nour, "state", "دولة")
+    desk.ask(desk.rami, "state", "دَوْلة")
+    tab = desk.hala.open_tab(desk.term_path("state"))
+    expect tab.texts(css(".proposals button")) == ["ولاية", "دولة", "دَوْلة"]
+    expect tab.texts(css(".consequences p")) == ["This answers 4 waiting queries."]
+    tab.click("Use دولة")
+    tab.click("Give the ruling")
+    expect tab.texts(css(".consequences p")) == ["A change sends 4 queries back to nour, rami."]
+    desk.take_off("nour")
+    test_tabs.wait(3s)
+    expect tab.texts(css(".consequences p")) == ["A change sends 2 queries back to rami."]
+  })
+}
+
 test "the editor takes up a proposal, and is told whose queries a change sends back" {
   play(() => {
     desk = Cast()

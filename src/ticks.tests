@@ -39,6 +39,38 @@ test "the editor is warned of a clash, and has to allow the pair" {
   })
 }
 
+test "a ruling and a respelling are each refused for the first form that lacks its tick" {
+  play(() => {
+    desk = Cast()
+    desk.rule("science", "عِلْم")
+    desk.rule("brigade", "لواء")
+    _ = desk.add_term("flag")
+    tab = desk.hala.open_tab(desk.term_path("flag"))
+    fill_in(tab, ["لِواء", "عَلَم"])
+    expect tab.texts(css(".clash p")) == ["“science” is already عِلْم", "“brigade” is already لواء"]
+    for (other, box) in [("brigade", "wording"), ("science", "extra_forms")] {
+      tab.click("Give the ruling")
+      expect tab.texts(css("label:has([name={box}]) + .field-error"))
+        == ["“{other}” already has this word. Allow the pair, or choose other wording."]
+      tab.click("Let “flag” and “{other}” share it")
+    }
+
+    tab.click("Give the ruling")
+    expect desk.in_force("flag") == (1, ["لِواء", "عَلَم"], "")
+
+    tab.click("Respell")
+    tab.type("Source term", "banner")
+    for other in ["brigade", "science"] {
+      tab.click("Save")
+      expect tab.is_visible("“{other}” has the same word. Allow the pair, or keep the term's name.")
+      tab.click("Let “banner” and “{other}” share it")
+    }
+
+    tab.click("Save")
+    expect desk.in_force("banner") == (2, ["لِواء", "عَلَم"], "")
+  })
+}
+
 test "a tick from an old screen doesn't count for the other term's new name" {
   play(() => {
     desk = Cast()
