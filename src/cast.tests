@@ -4,6 +4,7 @@ import server/scenarios { TestClient }
 import ./account { joined, signed_in }
 import ./books { Details }
 import ./cards { Footing }
+import ./decisions { Decision }
 import ./desk
 import ./glossary
 import ./handover
@@ -12,10 +13,10 @@ import ./notes
 import ./people { id_of, invited }
 import ./queries
 import ./query { Question, Status }
-import ./ruling { Decision, Tick }
 import ./team
 import ./term { Name, NoteText, Remark, Wording }
 import ./terms { Dossier, GivenRuling }
+import ./ticks { Tick }
 
 // Hala edits the book, and Rami and Nour translate it.
 pub data Cast { book: Text, hala: TestClient, rami: TestClient, nour: TestClient }

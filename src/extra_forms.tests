@@ -1,12 +1,9 @@
 // Rulings that have more forms than their wording.
-import calls { Seen }
 import test_tabs { css }
 import server/scenarios
 import ./cast { Cast }
 import ./main { play }
-import ./ruling { Decision }
 import ./term_page { extra_forms_box }
-import ./terms
 
 with scenarios, test_tabs
 

@@ -8,10 +8,10 @@ import ../share/term_names
 import ./access { Member }
 import ./desk
 import ./respelling { Stakes }
-import ./ruling { Tick }
 import ./sharing
 import ./state { Key, State }
 import ./term { Name, NewName, Term }
+import ./ticks { Tick }
 
 pub type Standing = queried | to_confirm | settled | no_ruling
 

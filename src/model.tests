@@ -5,13 +5,13 @@ import server/scenarios { TestClient, kill, start }
 import ./books
 import ./cards { Card, Footing }
 import ./cast { Cast, forms_of }
+import ./decisions { Decision }
 import ./desk { Counts, ToDo, Tray }
 import ./glossary { Standing }
 import ./main { play }
 import ./near_pairs { NearPair, Pairing }
 import ./queries
 import ./query { Status }
-import ./ruling { Decision }
 import ./team
 import ./term { Name, Remark, Wording }
 import ./terms

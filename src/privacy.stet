@@ -13,11 +13,11 @@ import ./notes
 import ./queries
 import ./query { Question }
 import ./respelling { Stakes }
-import ./ruling { Tick }
 import ./state { State }
 import ./team
 import ./term { Name, NewName, Note, NoteText, Remark }
 import ./terms
+import ./ticks { Tick }
 
 pub type Call =
   | read_note(term_id: Text)

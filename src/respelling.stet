@@ -2,10 +2,12 @@
 import calls
 import ../share/arabic
 import ./access { Member }
-import ./ruling { Tick }
+import ./ruling
 import ./sharing
 import ./state { State }
 import ./term { Form, NewName, Ruling, Term, Wording }
+import ./ticks { Tick }
+import ./waiting
 
 // What the editor is told before they save: the ruling that's given again, and how many queries go
 // back. An answered query stays with its term, so counting them is enough to notice another.
@@ -38,7 +40,7 @@ pub fn rule_again(
 
   var respelled = Term { ..saved, name, revision: saved.revision + 1 }
   respelled.rulings.push(renewed)
-  ruling.keep_waiting(edit db.queries, editor.key(term_id), respelled.ruling_number())
+  waiting.put_off(edit db.queries, editor.key(term_id), respelled.ruling_number())
   db.terms.put(editor.key(term_id), respelled)
   proof sharing.listing_the_rivals_records_every_pair(old db, db, editor.book_id, term_id)
 }
@@ -99,7 +101,7 @@ fn ticked_afresh(
   }
 
   shares_with = ruling.rivals(db, editor.book_id, term_id, spelling)
-  unticked = ruling.unticked(db, editor.book_id, shares_with, arabic.bare(spelling), allowed)
+  unticked = ticks.unticked(db, editor.book_id, shares_with, arabic.bare(spelling), allowed)
   if unticked.first() is some(id) {
     fail calls.invalid(
       "“{editor.term(db, id).name}” has the same word. Allow the pair, or keep the term's name."

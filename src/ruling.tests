@@ -1,3 +1,5 @@
+import ./term { Term }
+
 // In these tests, a term's id is its name.
 fn glossary() -> State {
   var db = State {}

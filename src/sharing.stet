@@ -3,9 +3,9 @@
 // slip in one of those can't change the rule along with the code.
 import ../share/arabic
 import ../share/term_names
-import ./ruling { Tick }
 import ./state { State }
 import ./term { Form, Ruling, Term }
+import ./ticks { Tick }
 
 pub spec fn in_force(db: State, book_id: Str, term_id: Str) -> Ruling? {
   (try db.terms.row((book_id, term_id))).rulings.last()

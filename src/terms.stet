@@ -4,13 +4,16 @@ import server/backend { Tx, User }
 import ./access { Member }
 import ./account
 import ./cards { Card }
+import ./decisions { Decision }
 import ./glossary { Rival }
 import ./near_pairs { NearPair }
 import ./respelling { Stakes }
-import ./ruling { Decision, Tick }
+import ./ruling
 import ./sharing
 import ./state { State }
 import ./term { Name, Ruling, Term }
+import ./ticks { Tick }
+import ./waiting
 
 // What the editor had in front of them. If any of it has changed, their ruling is refused.
 pub data Matter { id: Text, name: Name, ruling_number: Int, waiting_ids: List<Text> }
@@ -123,11 +126,11 @@ export mutation rule(
   // The ruling is saved as it was typed, and replaces the one that the editor saw.
   claim if succeeds {
     sharing.in_force(db, book_id, term_id) is some(given)
-      and ruling.has_the_forms_of(given, decision)
+      and decisions.has_the_forms_of(given, decision)
       and given.guidance == decision.guidance
   }
 
-  claim if succeeds { ruling.has_valid_forms(decision) }
+  claim if succeeds { decisions.has_valid_forms(decision) }
   claim if succeeds {
     db.terms.row((book_id, term_id)) is some(ruled)
       and ruled.rulings.size == seen.value.ruling_number + 1
@@ -266,5 +269,5 @@ export mutation restore(
   }
 
   ruling.put_in_force(edit db, book_id, id, restored, allowed)
-  ruling.keep_waiting(edit db.queries, editor.key(id), saved.ruling_number() + 1)
+  waiting.put_off(edit db.queries, editor.key(id), saved.ruling_number() + 1)
 }

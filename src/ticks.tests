@@ -3,8 +3,8 @@ import calls { Seen }
 import test_tabs { css }
 import server/scenarios
 import ./cast { Cast }
+import ./decisions { Decision }
 import ./main { play }
-import ./ruling { Decision }
 import ./term_page { extra_forms_box, fill_in, half_typed, refile }
 import ./terms
 

@@ -2,8 +2,8 @@
 import calls { Seen }
 import widgets/dialog
 import widgets/toasts
-import ../../src/ruling { Tick }
 import ../../src/terms { Dossier, GivenRuling, Version }
+import ../../src/ticks { Tick }
 import ./ruling_form { Clashes, GoingBack }
 import ./wording { Arabic, FormList, NearWarning, Prose }
 
