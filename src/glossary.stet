@@ -8,6 +8,7 @@ import ../share/term_names
 import ./access { Member }
 import ./desk
 import ./respelling { Stakes }
+import ./ruling
 import ./sharing
 import ./state { Key, State }
 import ./term { Name, NewName, Term }
@@ -176,7 +177,7 @@ export mutation respell(
     db.terms.put(editor.key(term_id), Term { ..saved, name })
   } else {
     seen.check_unchanged(respelling.stakes(db, editor, term_id))
-    respelling.rule_again(edit db, editor, term_id, name, allowed, tx.now)
+    ruling.give_again(edit db, editor, term_id, :respelling(name), allowed, tx.now)
   }
 
   name

@@ -2,11 +2,13 @@
 import calls
 import ../share/arabic
 import ../share/typed_forms
+import ./access { Member }
 import ./decisions { Decision, checked_extra_forms, has_the_forms_of, has_valid_forms }
 import ./sharing
 import ./state { State }
-import ./term { Form, Ruling, Wording }
+import ./term { Form, NewName, Ruling, Wording }
 import ./ticks { Tick }
+import ./waiting
 
 // The ids of the book's other terms that are ruled to have the same word as `wording`.
 pub fn rivals(db: State, book_id: Str, term_id: Str, wording: Str) -> List<Text> {
@@ -25,6 +27,7 @@ pub spec fn is_in_order(db: State, book_id: Str, term_id: Str, decision: Decisio
     }
 }
 
+// Gives the ruling that the editor typed, which answers the term's waiting queries.
 pub fn give(
   edit db: State,
   book_id: Str,
@@ -79,6 +82,33 @@ pub fn give(
   put_in_force(edit db, book_id, term_id, draft, decision.allowed)
 }
 
+// Restoring repeats the ruling with that number, and respelling repeats the one in force.
+pub type Repeat = restoring(number: Int) | respelling(name: NewName)
+
+// Gives one of the term's rulings again, as a new one, which answers no waiting query.
+pub fn give_again(
+  edit db: State,
+  editor: Member,
+  term_id: Str,
+  repeat: Repeat,
+  allowed: [Tick],
+  now: Moment,
+) {
+  saved = editor.term(db, term_id)
+  restored_from: Int? = if repeat is :restoring(number) { number } else { none }
+  new_name: NewName? = if repeat is :respelling(name) { name } else { none }
+  draft = Ruling {
+    ..saved.rulings[(restored_from else saved.ruling_number()) - 1],
+    editor_id: editor.id,
+    given_at: now,
+    respelled_from: if new_name is none { none } else { saved.name },
+    restored_from,
+  }
+
+  put_in_force(edit db, editor.book_id, term_id, draft, allowed, new_name: new_name)
+  waiting.put_off(edit db.queries, editor.key(term_id), saved.ruling_number() + 1)
+}
+
 pub spec fn is_ticked(
   db: State,
   book_id: Str,
@@ -92,8 +122,16 @@ pub spec fn is_ticked(
     }
 }
 
-// Adds `draft` to the term's rulings. Its pairs are worked out afresh, whatever it lists.
-pub fn put_in_force(edit db: State, book_id: Str, term_id: Str, draft: Ruling, allowed: [Tick]) {
+// Every ruling is added here. Its pairs are worked out afresh, whatever `draft` lists. With a
+// `new_name`, it respells the term too.
+fn put_in_force(
+  edit db: State,
+  book_id: Str,
+  term_id: Str,
+  draft: Ruling,
+  allowed: [Tick],
+  new_name: NewName? = none,
+) {
   // The term shares no word unless it's ticked now, or the pair shared it by permission already.
   claim every id: Text {
     every word: Text {
@@ -106,12 +144,58 @@ pub fn put_in_force(edit db: State, book_id: Str, term_id: Str, draft: Ruling, a
 
   claim if succeeds { sharing.records_every_pair(db, book_id, term_id) }
 
+  is_respelling = new_name is not none
   var ruled = db.terms.get((book_id, term_id)) else fail calls.not_found()
-  if ruled.has_in_force(draft) {
+  if not is_respelling and ruled.has_in_force(draft) {
     fail calls.invalid("That's the ruling already.", field: "wording")
   }
 
-  shares_with = permitted(db, book_id, term_id, draft.wording, allowed, "wording").shares_with
+  given = with_its_pairs(db, book_id, term_id, draft, allowed, is_respelling)
+  if is_respelling or not ruled.has_forms_in_force(draft) { ruled.revision += 1 }
+  if new_name is some(name) { ruled.name = name }
+  ruled.rulings.push(given)
+  db.terms.put((book_id, term_id), ruled)
+  proof sharing.listing_the_rivals_records_every_pair(old db, db, book_id, term_id)
+}
+
+// The draft, with the terms that share each of its forms' words.
+fn with_its_pairs(
+  db: State,
+  book_id: Str,
+  term_id: Str,
+  draft: Ruling,
+  allowed: [Tick],
+  is_respelling: Bool,
+) -> Ruling {
+  claim if succeeds {
+    result.wording == draft.wording
+      and result.guidance == draft.guidance
+      and result.extra_forms.map(it => it.spelling) == draft.extra_forms.map(it => it.spelling)
+  }
+
+  claim if succeeds { sharing.lists_its_rivals(db, book_id, term_id, result) }
+  claim if succeeds {
+    has_leave(db, book_id, term_id, result.wording, result.shares_with, allowed)
+      and every form in result.extra_forms {
+        has_leave(db, book_id, term_id, form.spelling, form.shares_with, allowed)
+      }
+  }
+
+  // For a respelling, only a tick will do, whatever had been allowed before.
+  claim every other_id: Text {
+    every word: Text {
+      if succeeds
+          and is_respelling
+          and sharing.in_force(db, book_id, term_id) is some(current)
+          and current.wording == draft.wording
+          and current.extra_forms == draft.extra_forms
+          and sharing.share(db, book_id, term_id, other_id, word) {
+        sharing.has_tick(db, book_id, other_id, word, allowed)
+      }
+    }
+  }
+
+  wording = permitted(db, book_id, term_id, draft.wording, allowed, is_respelling, "wording")
   var extra_forms = List<Form>()
   for done, drafted in draft.extra_forms {
     invariant extra_forms.size == done
@@ -119,15 +203,17 @@ pub fn put_in_force(edit db: State, book_id: Str, term_id: Str, draft: Ruling, a
       form.spelling == draft.extra_forms[i].spelling
         and sharing.are_the_rivals(db, book_id, term_id, form.spelling, form.shares_with)
         and has_leave(db, book_id, term_id, form.spelling, form.shares_with, allowed)
+        and if is_respelling {
+          sharing.ticks_every_pair(db, book_id, term_id, form.spelling, allowed)
+        }
     }
 
-    extra_forms.push(permitted(db, book_id, term_id, drafted.spelling, allowed, "extra_forms"))
+    extra_forms.push(
+      permitted(db, book_id, term_id, drafted.spelling, allowed, is_respelling, "extra_forms")
+    )
   }
 
-  if not ruled.has_forms_in_force(draft) { ruled.revision += 1 }
-  ruled.rulings.push(Ruling { ..draft, shares_with, extra_forms })
-  db.terms.put((book_id, term_id), ruled)
-  proof sharing.listing_the_rivals_records_every_pair(old db, db, book_id, term_id)
+  Ruling { ..draft, shares_with: wording.shares_with, extra_forms }
 }
 
 spec fn has_leave(
@@ -150,13 +236,15 @@ spec fn has_leave(
   }
 }
 
-// Fails at `field` if another term has the word, unless that's ticked now or was allowed already.
+// Fails if another term has the word without leave. `field` is the ruling form's box for
+// `spelling`.
 fn permitted(
   db: State,
   book_id: Str,
   term_id: Str,
   spelling: Wording,
   allowed: [Tick],
+  is_respelling: Bool,
   field: Str,
 ) -> Form {
   claim if succeeds { result.spelling == spelling }
@@ -169,19 +257,31 @@ fn permitted(
   }
 
   claim if sharing.ticks_every_pair(db, book_id, term_id, spelling, allowed) { succeeds }
+  claim if succeeds and is_respelling {
+    sharing.ticks_every_pair(db, book_id, term_id, spelling, allowed)
+  }
 
   word = arabic.bare(spelling)
   shares_with = rivals(db, book_id, term_id, spelling)
-  refused = ticks.unticked(db, book_id, shares_with, word, allowed)
-    .first_where(id => not db.share_by_permission(book_id, term_id, id, word))
 
-  if refused is some(id) { fail clash(db, book_id, id, field) }
+  // A permission was given to two names, so an old one counts unless the term is taking another.
+  refused = ticks.unticked(db, book_id, shares_with, word, allowed)
+    .first_where(id => is_respelling or not db.share_by_permission(book_id, term_id, id, word))
+
+  if refused is some(id) {
+    fail clash(ticks.name_of(db, book_id, id), is_respelling, field)
+  }
+
   Form { spelling, shares_with }
 }
 
-fn clash(db: State, book_id: Str, rival_id: Str, field: Str) -> calls.CallError {
+fn clash(other: Str, is_respelling: Bool, field: Str) -> calls.CallError {
+  if is_respelling {
+    return calls.invalid("“{other}” has the same word. Allow the pair, or keep the term's name.")
+  }
+
   calls.invalid(
-    "“{ticks.name_of(db, book_id, rival_id)}” already has this word. Allow the pair, or choose other wording.",
+    "“{other}” already has this word. Allow the pair, or choose other wording.",
     field: field,
   )
 }

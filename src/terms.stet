@@ -13,7 +13,6 @@ import ./sharing
 import ./state { State }
 import ./term { Name, Ruling, Term }
 import ./ticks { Tick }
-import ./waiting
 
 // What the editor had in front of them. If any of it has changed, their ruling is refused.
 pub data Matter { id: Text, name: Name, ruling_number: Int, waiting_ids: List<Text> }
@@ -260,14 +259,5 @@ export mutation restore(
     fail calls.invalid("The term has no such ruling.")
   }
 
-  restored = Ruling {
-    ..saved.rulings[number - 1],
-    editor_id: editor.id,
-    given_at: tx.now,
-    respelled_from: none,
-    restored_from: number,
-  }
-
-  ruling.put_in_force(edit db, book_id, id, restored, allowed)
-  waiting.put_off(edit db.queries, editor.key(id), saved.ruling_number() + 1)
+  ruling.give_again(edit db, editor, id, :restoring(number), allowed, tx.now)
 }

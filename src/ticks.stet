@@ -26,8 +26,14 @@ pub fn unticked(
     result.has(id) == (rival_ids.has(id) and not sharing.has_tick(db, book_id, id, word, allowed))
   }
 
-  ticked = allowed.filter(it => it.shows(word)).map(it => (it.id, term_names.key(it.name)))
-  rival_ids.filter(id => not ticked.has((id, term_names.key(name_of(db, book_id, id)))))
+  rival_ids.filter(id => not is_ticked(db, book_id, id, word, allowed))
+}
+
+fn is_ticked(db: State, book_id: Str, term_id: Str, word: Str, allowed: [Tick]) -> Bool {
+  claim result == sharing.has_tick(db, book_id, term_id, word, allowed)
+
+  name = term_names.key(name_of(db, book_id, term_id))
+  allowed.any(it => it.id == term_id and term_names.key(it.name) == name and it.shows(word))
 }
 
 pub fn name_of(db: State, book_id: Str, rival_id: Str) -> Text {
