@@ -2,9 +2,8 @@
 import ../share/term_names
 import ./access { Member }
 import ./account
-import ./glossary { Rival }
-import ./near_pairs
 import ./query { Query, Question, Status }
+import ./rival { Rival }
 import ./state { State }
 import ./term { Term }
 
@@ -60,7 +59,7 @@ pub fn card(db: State, member: Member, id: Str, asked: Query) -> Card {
     answer: answer(asked, about),
     clashes: if status is :waiting { clashes(db, member, asked) } else { [] },
     near: if status is :waiting {
-      near_pairs.near_to(db, member, asked.term_id, [Text(asked.question.proposal)])
+      rival.near_to(db, member, asked.term_id, [Text(asked.question.proposal)])
     } else {
       []
     },
@@ -69,7 +68,7 @@ pub fn card(db: State, member: Member, id: Str, asked: Query) -> Card {
 
 // The terms whose word the proposal lands on, apart from those that are allowed to share it.
 pub fn clashes(db: State, member: Member, asked: Query) -> List<Rival> {
-  glossary.clashes_of(db, member, asked.term_id, [Text(asked.question.proposal)])
+  rival.clashing_with(db, member, asked.term_id, [Text(asked.question.proposal)])
 }
 
 // Whether the asker has been given `wording`, by the ruling that they last confirmed or a later

@@ -2,12 +2,12 @@
 import calls { Edit, Seen }
 import fields
 import server/backend { Tx, User }
-import ../share/arabic
 import ../share/nearness
 import ../share/term_names
 import ./access { Member }
 import ./desk
 import ./respelling { Stakes }
+import ./rival
 import ./ruling
 import ./sharing
 import ./state { Key, State }
@@ -32,9 +32,6 @@ pub data Entry {
 
 pub Entry is fields.Fields
 
-// A term that some other wording lands on, with just those of its forms that it lands on.
-pub data Rival { key id: Text, name: Text, forms: List<Text> }
-
 export query list(user: User, db: State, book_id: Text) -> List<Entry> {
   member = access.member(db, user, book_id)
   member.terms(db).map(((id, saved)) => entry(db, member, id, saved))
@@ -50,7 +47,7 @@ fn entry(db: State, member: Member, id: Str, saved: Term) -> Entry {
     words: words.join("\n"),
     outlines: words.map(it => nearness.outline(it)),
     guidance: saved.ruling()?.guidance else "",
-    shares_with: rivals_on(db, member, id, words).map(it => it.name).join(", "),
+    shares_with: rival.on_words(db, member, id, words).map(it => it.name).join(", "),
     standing: standing_of(db, member, id, saved),
   }
 }
@@ -60,26 +57,6 @@ fn standing_of(db: State, member: Member, id: Str, saved: Term) -> Standing {
   if trays.has(:waiting) { return :queried }
   if trays.has(:to_confirm) or trays.has(:with_translators) { return :to_confirm }
   if saved.ruling_number() > 0 { :settled } else { :no_ruling }
-}
-
-// The book's other terms that have any of these words, oldest first.
-pub fn rivals_on(db: State, member: Member, term_id: Str, words: [Text]) -> List<Rival> {
-  db.terms_on_any(member.book_id, words).filter(id => id != term_id).map(id => {
-    rival = member.term(db, id)
-    Rival {
-      id,
-      name: rival.name,
-      forms: rival.spellings().filter(it => words.has(arabic.bare(it))),
-    }
-  })
-}
-
-// The terms that `wordings` would land on without permission. A word that the term has already is
-// left out, since `State.invariants` holds that it's only shared by permission.
-pub fn clashes_of(db: State, member: Member, term_id: Str, wordings: [Text]) -> List<Rival> {
-  own_words = db.terms.get(member.key(term_id))?.words() else []
-  words = wordings.map(it => arabic.bare(it)).filter(word => not own_words.has(word))
-  rivals_on(db, member, term_id, words)
 }
 
 // For a term that the editor wants to settle before anyone asks.

@@ -2,10 +2,7 @@
 // editor accepts them.
 import calls { Seen }
 import server/backend { User }
-import ../share/arabic
-import ../share/nearness
 import ./access { Member }
-import ./glossary { Rival }
 import ./near_rule
 import ./state { State }
 import ./term { Acceptance, Term }
@@ -14,8 +11,11 @@ import ./term { Acceptance, Term }
 // back in place of their ids.
 pub data Pairing { first_id: Text, second_id: Text, first_revision: Int, second_revision: Int }
 
-// Two terms that have near forms and share no word, each with all of its forms.
-pub data NearPair { pairing: Pairing, first: Rival, second: Rival }
+// One of a near pair's terms, with all of its forms.
+pub data PairedTerm { key id: Text, name: Text, forms: List<Text> }
+
+// Two terms that have near forms and share no word.
+pub data NearPair { pairing: Pairing, first: PairedTerm, second: PairedTerm }
 
 export mutation accept(user: User, edit db: State, book_id: Text, seen: Seen<Pairing>) {
   spec pair = seen.value
@@ -74,7 +74,7 @@ fn pairing(db: State, member: Member, one_id: Str, other_id: Str) -> Pairing {
   }
 }
 
-fn is_accepted(db: State, book_id: Str, one_id: Str, other_id: Str) -> Bool {
+pub fn is_accepted(db: State, book_id: Str, one_id: Str, other_id: Str) -> Bool {
   claim if one_id < other_id {
     result == near_rule.is_accepted(db, book_id, one_id, other_id)
   }
@@ -147,25 +147,7 @@ pub fn shown(db: State, member: Member, first_id: Str, second_id: Str) -> NearPa
   (first, second) = (member.term(db, first_id), member.term(db, second_id))
   NearPair {
     pairing: pairing(db, member, first_id, second_id),
-    first: Rival { id: first_id, name: first.name, forms: first.spellings() },
-    second: Rival { id: second_id, name: second.name, forms: second.spellings() },
+    first: PairedTerm { id: first_id, name: first.name, forms: first.spellings() },
+    second: PairedTerm { id: second_id, name: second.name, forms: second.spellings() },
   }
-}
-
-// The book's other terms that have a form near one of `wordings`, oldest first. An acceptance only
-// quiets the spellings that were accepted.
-pub fn near_to(db: State, member: Member, term_id: Str, wordings: [Text]) -> List<Rival> {
-  outlines = wordings.map(it => nearness.outline(arabic.bare(it)))
-  db.terms_with_any_outline(member.book_id, outlines).filter(id => id != term_id).filter_map(id => {
-    quiet: List<Text> = if is_accepted(db, member.book_id, term_id, id) {
-      member.term(db, term_id).spellings()
-    } else {
-      []
-    }
-
-    other = member.term(db, id)
-    forms = other.spellings()
-      .filter(form => wordings.any(it => not quiet.has(it) and nearness.is_near(form, it)))
-    if forms.is_empty() { none } else { Rival { id, name: other.name, forms } }
-  })
 }

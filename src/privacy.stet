@@ -13,6 +13,7 @@ import ./notes
 import ./queries
 import ./query { Question }
 import ./respelling { Stakes }
+import ./rival { Rivals }
 import ./state { State }
 import ./team
 import ./term { Name, NewName, Note, NoteText, Remark }
@@ -100,7 +101,7 @@ type Answer =
   | tray(desk.OpenTray)
   | glossary(List<glossary.Entry>)
   | dossier(terms.Dossier)
-  | rivals(terms.Rivals)
+  | rivals(Rivals)
   | refused(CallError)
   | broke(error.Error)
 

@@ -11,7 +11,7 @@ import ./ticks { Tick }
 import ./waiting
 
 // The ids of the book's other terms that are ruled to have the same word as `wording`.
-pub fn rivals(db: State, book_id: Str, term_id: Str, wording: Str) -> List<Text> {
+fn sharer_ids(db: State, book_id: Str, term_id: Str, wording: Str) -> List<Text> {
   claim every id: Text {
     result.has(id) == (id != term_id and sharing.has_word(db, book_id, id, arabic.bare(wording)))
   }
@@ -155,7 +155,7 @@ fn put_in_force(
   if new_name is some(name) { ruled.name = name }
   ruled.rulings.push(given)
   db.terms.put((book_id, term_id), ruled)
-  proof sharing.listing_the_rivals_records_every_pair(old db, db, book_id, term_id)
+  proof sharing.listing_the_sharers_records_every_pair(old db, db, book_id, term_id)
 }
 
 // The draft, with the terms that share each of its forms' words.
@@ -173,7 +173,7 @@ fn with_its_pairs(
       and result.extra_forms.map(it => it.spelling) == draft.extra_forms.map(it => it.spelling)
   }
 
-  claim if succeeds { sharing.lists_its_rivals(db, book_id, term_id, result) }
+  claim if succeeds { sharing.lists_its_sharers(db, book_id, term_id, result) }
   claim if succeeds {
     has_leave(db, book_id, term_id, result.wording, result.shares_with, allowed)
       and every form in result.extra_forms {
@@ -201,7 +201,7 @@ fn with_its_pairs(
     invariant extra_forms.size == done
     invariant every i, form in extra_forms {
       form.spelling == draft.extra_forms[i].spelling
-        and sharing.are_the_rivals(db, book_id, term_id, form.spelling, form.shares_with)
+        and sharing.are_the_sharers(db, book_id, term_id, form.spelling, form.shares_with)
         and has_leave(db, book_id, term_id, form.spelling, form.shares_with, allowed)
         and if is_respelling {
           sharing.ticks_every_pair(db, book_id, term_id, form.spelling, allowed)
@@ -249,7 +249,7 @@ fn permitted(
 ) -> Form {
   claim if succeeds { result.spelling == spelling }
   claim if succeeds {
-    sharing.are_the_rivals(db, book_id, term_id, spelling, result.shares_with)
+    sharing.are_the_sharers(db, book_id, term_id, spelling, result.shares_with)
   }
 
   claim if succeeds {
@@ -262,7 +262,7 @@ fn permitted(
   }
 
   word = arabic.bare(spelling)
-  shares_with = rivals(db, book_id, term_id, spelling)
+  shares_with = sharer_ids(db, book_id, term_id, spelling)
 
   // A permission was given to two names, so an old one counts unless the term is taking another.
   refused = ticks.unticked(db, book_id, shares_with, word, allowed)

@@ -106,7 +106,7 @@ pub spec fn ticks_every_pair(
 }
 
 // Whether `ids` are just the other terms that have the word of `spelling`.
-pub spec fn are_the_rivals(
+pub spec fn are_the_sharers(
   db: State,
   book_id: Str,
   term_id: Str,
@@ -248,15 +248,15 @@ proof fn pair_stays_clear(
   }
 }
 
-pub spec fn lists_its_rivals(db: State, book_id: Str, term_id: Str, given: Ruling) -> Bool {
-  are_the_rivals(db, book_id, term_id, given.wording, given.shares_with)
+pub spec fn lists_its_sharers(db: State, book_id: Str, term_id: Str, given: Ruling) -> Bool {
+  are_the_sharers(db, book_id, term_id, given.wording, given.shares_with)
     and every form in given.extra_forms {
-      are_the_rivals(db, book_id, term_id, form.spelling, form.shares_with)
+      are_the_sharers(db, book_id, term_id, form.spelling, form.shares_with)
     }
 }
 
 // It's enough for a change to one term that each of its forms lists the terms that had its word.
-pub proof fn listing_the_rivals_records_every_pair(
+pub proof fn listing_the_sharers_records_every_pair(
   before: State,
   after: State,
   book_id: Str,
@@ -264,7 +264,7 @@ pub proof fn listing_the_rivals_records_every_pair(
 ) {
   require after.terms.differs_only_at(before.terms, (book_id, term_id))
   require in_force(after, book_id, term_id) is some(given)
-    and lists_its_rivals(before, book_id, term_id, given)
+    and lists_its_sharers(before, book_id, term_id, given)
   claim records_every_pair(after, book_id, term_id)
   claim new_rulings_record_their_pairs(before, after)
 

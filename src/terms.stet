@@ -5,9 +5,9 @@ import ./access { Member }
 import ./account
 import ./cards { Card }
 import ./decisions { Decision }
-import ./glossary { Rival }
 import ./near_pairs { NearPair }
 import ./respelling { Stakes }
+import ./rival { Rival, Rivals }
 import ./ruling
 import ./sharing
 import ./state { State }
@@ -53,7 +53,7 @@ export query one(user: User, db: State, book_id: Text, term_id: Text) -> Dossier
     stakes: respelling.stakes(db, member, term_id),
     version: version_of(term_id, saved),
     rulings: history(db, member, saved),
-    shares_with: glossary.rivals_on(db, member, term_id, saved.words()),
+    shares_with: rival.on_words(db, member, term_id, saved.words()),
     accepted: near_pairs.accepted_with(db, member, term_id),
     queries: member.queries_about(db, term_id)
       .map(((id, asked)) => cards.card(db, member, id, asked)),
@@ -93,8 +93,6 @@ fn history(db: State, member: Member, saved: Term) -> List<GivenRuling> {
   rulings
 }
 
-pub data Rivals { clashes: List<Rival>, near: List<Rival> }
-
 // The terms that `wordings` would clash with or be near, if they were given to the term called
 // `name`. The page asks this as someone types, so any of them may be unfinished.
 export query rivals(
@@ -107,8 +105,8 @@ export query rivals(
   member = access.member(db, user, book_id)
   term_id = member.id_of_term(db, name) else ""
   Rivals {
-    clashes: glossary.clashes_of(db, member, term_id, wordings),
-    near: near_pairs.near_to(db, member, term_id, wordings),
+    clashes: rival.clashing_with(db, member, term_id, wordings),
+    near: rival.near_to(db, member, term_id, wordings),
   }
 }
 

@@ -18,15 +18,15 @@ fn Tick.shows(self, word: Str) -> Bool {
 pub fn unticked(
   db: State,
   book_id: Str,
-  rival_ids: [Text],
+  term_ids: [Text],
   word: Str,
   allowed: [Tick],
 ) -> List<Text> {
   claim every id: Text {
-    result.has(id) == (rival_ids.has(id) and not sharing.has_tick(db, book_id, id, word, allowed))
+    result.has(id) == (term_ids.has(id) and not sharing.has_tick(db, book_id, id, word, allowed))
   }
 
-  rival_ids.filter(id => not is_ticked(db, book_id, id, word, allowed))
+  term_ids.filter(id => not is_ticked(db, book_id, id, word, allowed))
 }
 
 fn is_ticked(db: State, book_id: Str, term_id: Str, word: Str, allowed: [Tick]) -> Bool {
@@ -36,6 +36,6 @@ fn is_ticked(db: State, book_id: Str, term_id: Str, word: Str, allowed: [Tick]) 
   allowed.any(it => it.id == term_id and term_names.key(it.name) == name and it.shows(word))
 }
 
-pub fn name_of(db: State, book_id: Str, rival_id: Str) -> Text {
-  db.terms.get((book_id, rival_id))?.name else panic("the index has just found it")
+pub fn name_of(db: State, book_id: Str, term_id: Str) -> Text {
+  db.terms.get((book_id, term_id))?.name else panic("the index has just found it")
 }

@@ -3,8 +3,7 @@ import calls
 import icons { Icon }
 import ../../share/arabic
 import ../../share/nearness
-import ../../src/glossary { Rival }
-import ../../src/near_pairs { NearPair }
+import ../../src/near_pairs { NearPair, PairedTerm }
 import ./wording { Arabic, InLine }
 
 pub view PairCard(book_id: Text, pair: NearPair) {
@@ -25,7 +24,7 @@ pub view PairCard(book_id: Text, pair: NearPair) {
 }
 
 // A form that's near one of the other term's is boxed, and says so.
-view Side(book_id: Text, side: Rival, other: Rival) {
+view Side(book_id: Text, side: PairedTerm, other: PairedTerm) {
   // The two terms share no word, so forms that have one outline are near.
   live outlines = other.forms.map(it => outline_of(it))
 

@@ -5,7 +5,7 @@ import ../../share/arabic
 import ../../share/term_names
 import ../../share/typed_forms
 import ../../src/cards { Card }
-import ../../src/glossary { Rival }
+import ../../src/rival { Rival }
 import ../../src/terms { Dossier, Matter }
 import ./wording { Arabic, ClashWarning, NearWarning, TakenBy, WordingField }
 

@@ -2,7 +2,7 @@
 import icons { Icon }
 import ../../share/arabic
 import ../../share/nearness
-import ../../src/glossary { Rival }
+import ../../src/rival { Rival }
 
 // Its direction is kept apart from the text around it, so punctuation doesn't change sides.
 pub view Arabic(text: Str, ...bdi) {<bdi lang="ar" dir="rtl" ...>{text}</bdi>}
