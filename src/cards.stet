@@ -1,4 +1,5 @@
 // A query as the page shows it.
+import ../share/repeats { without_repeats }
 import ../share/term_names
 import ./access { Member }
 import ./account
@@ -128,16 +129,12 @@ fn answer(asked: Query, about: Term) -> Answer? {
 // The wordings of ruling `number` and of each later one, once each, apart from `in_force`.
 fn replaced_since(about: Term, number: Int, in_force: Str) -> List<Text> {
   wordings = about.rulings[number - 1..].map(it => Text(it.wording))
-  Set.of(wordings).into_list().filter(it => it != in_force)
+  without_repeats(wordings).filter(it => it != in_force)
 }
 
-// The extra forms of ruling `number` and of each later one, apart from those still in force.
+// The extra forms of ruling `number` and of each later one, once each, apart from those in force.
 fn dropped_since(about: Term, number: Int) -> List<Text> {
   in_force = about.spellings()
-  var dropped = List<Text>()
-  for spelling in about.rulings[number - 1..].flat_map(it => it.extra_spellings()) {
-    if not in_force.has(spelling) and not dropped.has(spelling) { dropped.push(spelling) }
-  }
-
-  dropped
+  extra_forms = about.rulings[number - 1..].flat_map(it => it.extra_spellings())
+  without_repeats(extra_forms.filter(it => not in_force.has(it)))
 }

@@ -65,10 +65,10 @@ pub fn Cast.term_path(self, name: Name) -> Text { "/books/{@book}/terms/{@term_i
 // The number of the ruling in force, its forms and its guidance.
 pub fn Cast.in_force(self, name: Name) -> (Int, List<Text>, Text) {
   given = @dossier(name).rulings[0]
-  (given.number, forms_of(given), given.guidance)
+  (given.number, spellings_of(given), given.guidance)
 }
 
-pub fn forms_of(given: GivenRuling) -> List<Text> { [given.wording] + given.extra_forms }
+pub fn spellings_of(given: GivenRuling) -> List<Text> { [given.wording] + given.extra_forms }
 
 // Of the queries about the term, oldest first.
 pub fn Cast.statuses(self, name: Name) -> List<Status> {
@@ -133,7 +133,7 @@ pub fn Cast.respelling(
     matter.id,
     Seen.of(stakes),
     Edit.of(name, new_name),
-    @ticks(allowed, rulings.first_items(1).flat_map(forms_of)),
+    @ticks(allowed, rulings.first_items(1).flat_map(spellings_of)),
   )
 }
 
@@ -144,7 +144,7 @@ pub fn Cast.respell(self, name: Name, new_name: Name, allowed: List<Name> = []) 
 // The call that would restore a ruling of the term as it stands now.
 pub fn Cast.restoring(self, name: Name, number: Int, allowed: List<Name> = []) -> ExportCall<()> {
   Dossier { version, rulings, .. } = @dossier(name)
-  forms = rulings.filter(it => it.number == number).flat_map(forms_of)
+  forms = rulings.filter(it => it.number == number).flat_map(spellings_of)
   Server.terms.restore(@book, Seen.of(version), number, @ticks(allowed, forms))
 }
 

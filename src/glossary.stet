@@ -2,7 +2,7 @@
 import calls { Edit, Seen }
 import fields
 import server/backend { Tx, User }
-import ../share/nearness
+import ../share/form_search { Searchable }
 import ../share/term_names
 import ./access { Member }
 import ./desk
@@ -16,8 +16,7 @@ import ./ticks { Tick }
 
 pub type Standing = queried | to_confirm | settled | no_ruling
 
-// `wording` is empty until there's a ruling. `words` has the forms as they're compared, one to a
-// line, and `outlines` has what near words have in common. Both are to search in.
+// `wording` is empty until there's a ruling. `words` and `outlines` are a Searchable's.
 pub data Entry {
   key id: Text,
   name: Text,
@@ -39,13 +38,14 @@ export query list(user: User, db: State, book_id: Text) -> List<Entry> {
 
 fn entry(db: State, member: Member, id: Str, saved: Term) -> Entry {
   words = saved.words()
+  searchable = Searchable(words)
   Entry {
     id,
     name: saved.name,
     wording: saved.ruling()?.wording else "",
     extra_forms: saved.ruling()?.extra_spellings() else [],
-    words: words.join("\n"),
-    outlines: words.map(it => nearness.outline(it)),
+    words: searchable.words,
+    outlines: searchable.outlines,
     guidance: saved.ruling()?.guidance else "",
     shares_with: rival.on_words(db, member, id, words).map(it => it.name).join(", "),
     standing: standing_of(db, member, id, saved),

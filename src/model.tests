@@ -4,7 +4,7 @@ import calls { ExportCall, Seen }
 import server/scenarios { TestClient, kill, start }
 import ./books
 import ./cards { Card, Footing }
-import ./cast { Cast, forms_of }
+import ./cast { Cast, spellings_of }
 import ./decisions { Decision }
 import ./desk { Counts, ToDo, Tray }
 import ./glossary { Standing }
@@ -566,7 +566,8 @@ test "the desk agrees with a plain model" (steps: [Step; 60]) with scenarios {
         == model.forms(topic).first()?.text
 
       history = model.history_of(topic).reversed()
-      expect last.dossier(model.name(topic)).rulings.map(it => (forms_of(it), it.can_be_restored))
+      expect last.dossier(model.name(topic)).rulings
+          .map(it => (spellings_of(it), it.can_be_restored))
         == history.map(it => (texts_of(it.forms), it != history[0]))
     }
   })

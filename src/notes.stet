@@ -2,11 +2,12 @@
 import calls { Edit }
 import server/backend { Tx, User }
 import server/private_rows { Private }
+import ../share/form_search { Searchable }
 import ./access
 import ./state { State }
 import ./term { Note, NoteText }
 
-// `words` and `outlines` are to search in, as a glossary's entry has them.
+// `words` and `outlines` are a Searchable's.
 pub data ListedNote {
   key term_id: Text,
   term: Text,
@@ -22,12 +23,13 @@ export query list(user: User, db: State, book_id: Text) -> List<ListedNote> {
   editor = access.editor(db, user, book_id)
   listed = editor.terms(db).filter_map(((term_id, about)) => {
     Note { text, saved_at } = try editor.note(db, term_id)
+    Searchable { words, outlines } = Searchable(about.words())
     ListedNote {
       term_id,
       term: about.name,
       forms: about.spellings(),
-      words: about.words().join("\n"),
-      outlines: about.outlines(),
+      words,
+      outlines,
       text,
       saved_at,
     }

@@ -1,7 +1,7 @@
 // Giving a ruling, which is the only way that a term comes to have a word.
 import calls
 import ../share/arabic
-import ../share/typed_forms
+import ../share/form_lists
 import ./access { Member }
 import ./decisions { Decision, checked_extra_forms, has_the_forms_of, has_valid_forms }
 import ./sharing
@@ -22,7 +22,7 @@ fn sharer_ids(db: State, book_id: Str, term_id: Str, wording: Str) -> List<Text>
 pub spec fn is_in_order(db: State, book_id: Str, term_id: Str, decision: Decision) -> Bool {
   has_valid_forms(decision)
     and sharing.ticks_every_pair(db, book_id, term_id, decision.wording, decision.allowed)
-    and every line in typed_forms.in_lines(decision.extra_forms) {
+    and every line in form_lists.in_lines(decision.extra_forms) {
       sharing.ticks_every_pair(db, book_id, term_id, line, decision.allowed)
     }
 }

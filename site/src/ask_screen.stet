@@ -4,6 +4,7 @@ import router
 import text_search
 import widgets/combobox
 import widgets/toasts
+import ../../share/form_lists { forms_of }
 import ../../share/term_names
 import ../../src/glossary { Entry }
 import ../../src/queries
@@ -67,7 +68,7 @@ pub view TermField(entries: [Entry], edit name: Text) {
       >
         view row(entry) {
           <bdi>{entry.name}</bdi> <span class="end">
-            <FormList forms={[entry.wording] + entry.extra_forms}/>
+            <FormList forms={forms_of(entry.wording, entry.extra_forms)}/>
           </span>
         }
       </combobox.Combobox>
@@ -86,7 +87,7 @@ view KnownRuling(entries: [Entry], name: Str) {
       <div>
         <p>
           "The editor has ruled on this term: "
-          <InLine forms={[entry.wording] + entry.extra_forms}/>
+          <InLine forms={forms_of(entry.wording, entry.extra_forms)}/>
         </p>
         <p><Prose text={entry.guidance}/></p>
         <p class="muted">"Ask anyway if that doesn't suit your sentence."</p>

@@ -3,11 +3,13 @@ import icons { Icon }
 import router
 import extra/data_table { DataTable }
 import widgets/dialog
+import ../../share/form_lists { forms_of }
+import ../../share/form_search { Search }
 import ../../src/books
 import ../../src/glossary { Entry, Standing }
 import ./book_layout { BookLayout }
 import ./layout { Field }
-import ./wording { FormList, Prose, Search }
+import ./wording { FormList, Prose }
 
 table standing_label(standing: Standing) -> Str {
   :queried    => "Queried"
@@ -91,7 +93,7 @@ view GlossaryScreen(book_id: Text) at "/books/{book_id}/glossary" in BookLayout 
         "name" => <a class="row-link term" dir="auto" href="/books/{book_id}/terms/{entry.id}">
           {entry.name}
         </a>
-        "wording" => <FormList forms={[entry.wording] + entry.extra_forms}/>
+        "wording" => <FormList forms={forms_of(entry.wording, entry.extra_forms)}/>
         "standing" => <span class="status {tone(entry.standing)}">
           {standing_label(entry.standing)}
         </span>

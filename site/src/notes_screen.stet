@@ -4,10 +4,11 @@ import icons { Icon }
 import text_search
 import widgets/relative_time { RelativeTime }
 import widgets/toasts
+import ../../share/form_search { Search }
 import ../../src/notes { ListedNote }
 import ../../src/term { NoteText }
 import ./book_layout { BookLayout }
-import ./wording { FormList, Prose, Search }
+import ./wording { FormList, Prose }
 
 view NotesScreen(book_id: Text) at "/books/{book_id}/notes" in BookLayout {
   live listed = await Server.notes.list(book_id)

@@ -1,6 +1,7 @@
 // One query, with its answer and what the reader may do about it.
 import text_search
 import widgets/relative_time { RelativeTime }
+import ../../share/form_lists { forms_of }
 import ../../src/cards { Answer, Card }
 import ../../src/query { Status }
 import ./query_buttons { QueryButtons }
@@ -111,7 +112,7 @@ view Wordings(proposal: Str, answer: Answer?, is_returned: Bool) {
         <dt>
           if is_returned { "Now ruled" } else { "Ruled" }
         </dt>
-        <dd><FormList forms={[given.wording] + given.extra_forms}/></dd>
+        <dd><FormList forms={forms_of(given.wording, given.extra_forms)}/></dd>
       </div>
     }
   </dl>

@@ -2,6 +2,7 @@
 import calls { Seen }
 import widgets/dialog
 import widgets/toasts
+import ../../share/form_lists { forms_of }
 import ../../src/terms { Dossier, GivenRuling, Version }
 import ../../src/ticks { Tick }
 import ./ruling_form { Clashes, GoingBack }
@@ -15,7 +16,7 @@ pub view RestoreDialog(
   on.close,
 ) {
   live rivals =
-    Server.terms.rivals(book_id, dossier.matter.name, [given.wording] + given.extra_forms)
+    Server.terms.rivals(book_id, dossier.matter.name, forms_of(given.wording, given.extra_forms))
 
   fn send(allowed: List<Tick>) {
     await Server.terms.restore(book_id, seen, given.number, allowed) catch e {

@@ -2,8 +2,9 @@
 import calls
 import widgets/toasts
 import ../../share/arabic
+import ../../share/form_lists { forms_of }
+import ../../share/repeats { without_repeats }
 import ../../share/term_names
-import ../../share/typed_forms
 import ../../src/cards { Card }
 import ../../src/rival { Rival }
 import ../../src/terms { Dossier, Matter }
@@ -22,7 +23,7 @@ pub view RulingForm(book_id: Text, dossier: Dossier) {
   var extra_forms = @ruled_forms
   var guidance = @ruled_guidance
   live latest_rivals =
-    Server.terms.rivals(book_id, @matter.name, [@typed] + typed_forms.in_lines(@extra_forms))
+    Server.terms.rivals(book_id, @matter.name, forms_of(@typed, form_lists.in_lines(@extra_forms)))
   live rivals = calls.keep_previous(@latest_rivals)
 
   // A box follows the ruling in force, unless the editor has put something of their own in it.
@@ -153,7 +154,7 @@ pub view Clashes(name: Str, rivals: [Rival]) {
 }
 
 fn words_in(forms: [Text]) -> List<Text> {
-  distinct_texts(forms.map(it => arabic.bare(it))).sorted()
+  without_repeats(forms.map(it => arabic.bare(it))).sorted()
 }
 
 // A tick sends back the other term's id, and its name and forms as they're shown above the box.
@@ -174,7 +175,7 @@ view PairBox(name: Str, other: Rival, row: Int) {
 }
 
 view Proposals(queries: [Card], on.pick: Text) {
-  live proposals = distinct_texts(
+  live proposals = without_repeats(
     queries.filter(it => it.status is :waiting).map(it => Text(it.question.proposal))
   )
 
@@ -203,7 +204,7 @@ view Consequences(queries: [Card]) {
 
 pub view GoingBack(queries: [Card]) {
   live answered = queries.filter(it => it.status is not :waiting and not it.asker_has_left)
-  live askers = distinct_texts(@answered.map(it => it.asker))
+  live askers = without_repeats(@answered.map(it => it.asker))
 
   if not @answered.is_empty() {
     <p>
@@ -211,13 +212,4 @@ pub view GoingBack(queries: [Card]) {
       <bdi>{@askers.join(", ")}</bdi> "."
     </p>
   }
-}
-
-fn distinct_texts(texts: [Text]) -> List<Text> {
-  var found = List<Text>()
-  for text in texts {
-    if not found.has(text) { found.push(text) }
-  }
-
-  found
 }

@@ -2,6 +2,7 @@
 import calls
 import icons { Icon }
 import widgets/relative_time { RelativeTime }
+import ../../share/form_lists { forms_of }
 import ../../src/books
 import ../../src/terms { Dossier, GivenRuling }
 import ./book_layout { BookLayout }
@@ -120,7 +121,7 @@ view EarlierRuling(given: GivenRuling, name: Str, is_editor: Bool, on.restore) {
         </button>
       }
     </div>
-    <FormList forms={[given.wording] + given.extra_forms}/>
+    <FormList forms={forms_of(given.wording, given.extra_forms)}/>
   </li>
 }
 

@@ -1,7 +1,6 @@
 // Showing and typing Arabic wording.
 import icons { Icon }
 import ../../share/arabic
-import ../../share/nearness
 import ../../src/rival { Rival }
 
 // Its direction is kept apart from the text around it, so punctuation doesn't change sides.
@@ -71,17 +70,4 @@ pub view NearWarning(near: [Rival]) {
       </div>
     </div>
   }
-}
-
-// What someone has typed in a search box, as Arabic is compared.
-pub type Search { letters: Text, outline: Text }
-
-pub fn Search.new(typed: Str) -> Search {
-  letters = arabic.bare(typed)
-  Search { letters, outline: nearness.outline(letters) }
-}
-
-// Whether a ruling has these letters in one of its `words`, or has a form that's near as a whole.
-pub fn Search.finds(self, words: Str, outlines: [Text]) -> Bool {
-  not @letters.is_empty() and (words.contains(@letters) or outlines.has(@outline))
 }

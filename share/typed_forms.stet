@@ -1,11 +1,0 @@
-// A ruling's extra forms are typed in one box, one to a line.
-import ./blanks { looks_blank }
-
-// Returns the lines that aren't blank, each just as it was typed. `Str.lines` would drop a byte
-// order mark from the first.
-pub fn in_lines(typed: Str) -> List<Text> {
-  typed.split('\n').list().map(line => Text(line)).filter(line => not looks_blank(line))
-}
-
-expect in_lines("") == []
-expect in_lines("\u{FEFF}دُوَل \n\n \u{200F}\n ولاية\n") == ["\u{FEFF}دُوَل ", " ولاية"]
