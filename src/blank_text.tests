@@ -9,7 +9,7 @@ import ./queries
 
 with scenarios, test_tabs
 
-const blanks: List<Text> = [" ", "\u{200F}", "\u{200B} \u{200E}"]
+const blank_texts: List<Text> = [" ", "\u{200F}", "\u{200B} \u{200E}"]
 
 type Way = asking | adding | refiling | respelling
 
@@ -36,7 +36,7 @@ test "a term's name that doesn't show is refused as a blank one is" {
       :respelling => tab.click("Respell")
     }
 
-    for blank in blanks {
+    for blank in blank_texts {
       tab.type("Source term", blank)
       tab.press("enter")
       expect tab.texts(css(".field-error")) == ["Enter a term of up to 80 characters."]
@@ -60,7 +60,7 @@ test "the server refuses it too" {
       (desk.hala, Server.glossary.add(desk.book, "BLANK")),
       (desk.hala, Server.queries.refile(desk.book, desk.seen(desk.rami, "state"), "BLANK")),
     ] {
-      for blank in blanks {
+      for blank in blank_texts {
         expect sender.post(call.path, call.body.replace("BLANK", blank)).contains("Enter a term")
       }
     }
@@ -82,7 +82,7 @@ test "a person's name that doesn't show is refused as a blank one is" {
       tab.type("Password", "a-password")
     }
 
-    for blank in blanks {
+    for blank in blank_texts {
       tab.type(css("[name=name]"), blank)
       tab.press("enter")
       expect tab.texts(css(".field-error")) == ["Enter a name of up to 100 characters."]
@@ -96,7 +96,7 @@ test "a title that doesn't show is refused as a blank one is" {
     desk = Cast()
     tab = desk.hala.open_tab(if is_new { "/" } else { "/books/{desk.book}/team" })
     if is_new { tab.click("New book") }
-    for blank in blanks {
+    for blank in blank_texts {
       tab.type("Title", blank)
       tab.press("enter")
       expect tab.texts(css(".field-error")) == ["Enter a title of up to 160 characters."]
@@ -110,7 +110,7 @@ test "a sentence that doesn't show is refused as a blank one is" {
     desk = Cast()
     tab = desk.rami.open_tab("/books/{desk.book}/ask?term=state")
     tab.type("Your proposal", "دولة")
-    for blank in blanks {
+    for blank in blank_texts {
       tab.type("The sentence", blank)
       tab.click("Send to the editor")
       expect tab.texts(css(".field-error")) == ["Quote the sentence, in up to 2,000 characters."]

@@ -1,9 +1,9 @@
 // The books that someone works on.
 import calls { Edit }
 import server/backend { Staff, Tx, User }
-import ../share/blanks { looks_blank }
 import ./access { Member }
 import ./account
+import ./blank_text
 import ./book { Author, Book, Title }
 import ./desk { ToDo }
 import ./state { State }
@@ -32,15 +32,8 @@ fn summarize(db: State, member: Member) -> Summary {
 
 fn details_of(saved: Book) -> Details { Details { title: saved.title, author: saved.author } }
 
-// `Title` can't refuse this, since an earlier release may have saved one.
-fn check_shows(title: Title) {
-  if looks_blank(title) {
-    fail calls.invalid("Enter a title of up to 160 characters.", field: "title")
-  }
-}
-
 export mutation open(_: Staff, edit db: State, edit tx: Tx, details: Details) -> Text {
-  check_shows(details.title)
+  blank_text.check_shows(:title, details.title)
   id = tx.new_id()
   db.books.insert(id, Book { title: details.title, author: details.author, editor_id: tx.user_id })
   id
@@ -54,7 +47,7 @@ export mutation retitle(
 ) -> Details {
   editor = access.editor(db, user, book_id)
   details = change.over(details_of(editor.book))
-  if details.title != editor.book.title { check_shows(details.title) }
+  if details.title != editor.book.title { blank_text.check_shows(:title, details.title) }
   db.books.put(book_id, Book { ..editor.book, title: details.title, author: details.author })
   details
 }

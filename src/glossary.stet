@@ -5,6 +5,7 @@ import server/backend { Tx, User }
 import ../share/form_search { Searchable }
 import ../share/term_names
 import ./access { Member }
+import ./blank_text
 import ./desk
 import ./respelling { Stakes }
 import ./rival
@@ -144,8 +145,9 @@ export mutation respell(
   saved = editor.term(db, term_id)
 
   // `change` can't hold NewNames, since the name that's being replaced may look blank.
-  name = NewName.of(change.over(saved.name))
-    else fail calls.invalid("Enter a term of up to 80 characters.", field: "name")
+  typed = change.over(saved.name)
+  blank_text.check_shows(:term_name, typed)
+  name: NewName = typed
   if editor.id_of_term(db, name) is some(holder) and holder != term_id {
     fail calls.invalid("The glossary already has that term.")
   }

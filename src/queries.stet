@@ -4,6 +4,7 @@ import calls { Seen }
 import server/backend { Tx, User }
 import ../share/blanks { looks_blank }
 import ./access
+import ./blank_text
 import ./cards { Footing }
 import ./glossary
 import ./query { Query, Question }
@@ -39,11 +40,7 @@ export mutation ask(
   }
 
   translator = access.translator(db, user, book_id)
-
-  // `Sentence` can't refuse this, since an earlier release may have saved one.
-  if looks_blank(question.sentence) {
-    fail calls.invalid("Quote the sentence, in up to 2,000 characters.", field: "sentence")
-  }
+  blank_text.check_shows(:sentence, question.sentence)
 
   term_id = glossary.find_or_add(edit db, edit tx, translator, name)
   first_ruling = translator.term(db, term_id).ruling_number() + 1

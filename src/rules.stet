@@ -12,14 +12,11 @@ pub fn names_are_set_by_owner_or_staff(before: State, after: State, tx: Tx) -> B
     or after.names.all_changes(before.names, (id, _, _) => id == tx.user_id)
 }
 
-// A blank name that an earlier release saved can stay.
-pub fn new_names_show(before: State, after: State) -> Bool {
+// Text that an earlier release saved can stay, even if it looks blank.
+pub fn new_text_shows(before: State, after: State) -> Bool {
   after.terms.all_new_values(before.terms, row => row.name, name => not looks_blank(name))
     and after.names.all_new_values(before.names, name => name, name => not looks_blank(name))
-}
-
-pub fn new_titles_and_sentences_show(before: State, after: State) -> Bool {
-  after.books.all_new_values(before.books, row => row.title, title => not looks_blank(title))
+    and after.books.all_new_values(before.books, row => row.title, title => not looks_blank(title))
     and after.queries.all_new_values(
       before.queries,
       row => row.question.sentence,

@@ -210,16 +210,10 @@ pub State is saved_state.Stored {
     )
 
     kept_visible = tx.keeps_rule(
-      "no term or person is given a name that looks blank",
-      rules.new_names_show(before, after),
+      "no new name, title or quoted sentence looks blank",
+      rules.new_text_shows(before, after),
     )
     proved require kept_visible
-
-    kept_legible = tx.keeps_rule(
-      "no new title or quoted sentence looks blank",
-      rules.new_titles_and_sentences_show(before, after),
-    )
-    proved require kept_legible
 
     kept_books = tx.keeps_rule(
       "only its editor opens or retitles a book, and only an admin hands it over",
