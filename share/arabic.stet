@@ -61,20 +61,6 @@ pub fn is_mostly_arabic(text: Str) -> Bool {
   words.count(word => has_letter(word)) * 2 > words.size
 }
 
-// Putting a vowel mark or a stretch anywhere in a spelling never makes it another word.
-pub proof fn marks_make_no_difference(
-  plain: Str,
-  marked: Str,
-  start: [Char],
-  mark: Char,
-  end: [Char],
-) {
-  require mark is '\u{064B}'..='\u{0652}' | '\u{0670}' | '\u{0640}'
-  require plain.char_list() == start + end
-  require marked.char_list() == start + [mark] + end
-  claim is_same_word(plain, marked)
-}
-
 // A spelling without its vowel marks, Quranic signs and stretching. This lists them apart from
 // `is_mark`, so that a range that's lost from there fails the proof below.
 pub spec fn unmarked(chars: [Char]) -> [Char] {
@@ -85,10 +71,10 @@ pub spec fn unmarked(chars: [Char]) -> [Char] {
   })
 }
 
-// It doesn't matter how many marks each spelling has, or whether they have the same ones.
+// Marks never make a spelling another word, however many it has and wherever they are.
 pub proof fn only_the_letters_count(first: Str, second: Str) {
   claim if unmarked(first.char_list()) == unmarked(second.char_list()) {
-    bare(first) == bare(second)
+    is_same_word(first, second)
   }
 
   unmarking_first_changes_nothing(first.char_list())

@@ -71,7 +71,7 @@ pub fn rulings_are_only_added(before: State, after: State) -> Bool {
   })
 }
 
-// A new ruling has to record its own pairs, and nobody has confirmed it.
+// A term that has a ruling gains another whenever it takes a name that counts as a different one.
 pub fn new_names_are_new_rulings(before: State, after: State) -> Bool {
   after.terms.all_changes(before.terms, (_, old_term, new_term) => {
     previous = old_term else return true
