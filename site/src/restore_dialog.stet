@@ -5,7 +5,8 @@ import widgets/toasts
 import ../../share/form_lists { forms_of }
 import ../../src/terms { Dossier, GivenRuling, Version }
 import ../../src/ticks { Tick }
-import ./ruling_form { Clashes, GoingBack }
+import ./clashes { Clashes }
+import ./going_back { GoingBack }
 import ./wording { Arabic, FormList, NearWarning, Prose }
 
 pub view RestoreDialog(

@@ -1,14 +1,13 @@
 // The form in which the editor rules on a term. It warns of a clash as they type.
 import calls
 import widgets/toasts
-import ../../share/arabic
 import ../../share/form_lists { forms_of }
 import ../../share/repeats { without_repeats }
-import ../../share/term_names
 import ../../src/cards { Card }
-import ../../src/rival { Rival }
 import ../../src/terms { Dossier, Matter }
-import ./wording { Arabic, ClashWarning, NearWarning, TakenBy, WordingField }
+import ./clashes { Clashes }
+import ./going_back { GoingBack }
+import ./wording { Arabic, NearWarning, WordingField }
 
 const controls = ".ruling :is([name=wording], textarea, footer button)"
 
@@ -128,52 +127,6 @@ pub view RulingForm(book_id: Text, dossier: Dossier) {
   </form>
 }
 
-// Each new pair has a box of its own, which is never ticked in advance. If either name changes,
-// or the words do, it needs another tick.
-pub view Clashes(name: Str, rivals: [Rival]) {
-  if not rivals.is_empty() {
-    <ClashWarning>
-      <strong>
-        if words_in(rivals.flat_map(it => it.forms)).size > 1 {
-          "These words are taken"
-        } else {
-          "This word is taken"
-        }
-      </strong>
-      for row, rival in rivals {
-        <TakenBy rival={rival}/>
-        <PairBox
-          name={name}
-          other={rival}
-          row={row}
-          key={(term_names.key(name), term_names.key(rival.name), words_in(rival.forms))}
-        />
-      }
-    </ClashWarning>
-  }
-}
-
-fn words_in(forms: [Text]) -> List<Text> {
-  without_repeats(forms.map(it => arabic.bare(it))).sorted()
-}
-
-// A tick sends back the other term's id, and its name and forms as they're shown above the box.
-view PairBox(name: Str, other: Rival, row: Int) {
-  var is_ticked = false
-
-  <label>
-    <input type="checkbox" checked={edit @is_ticked}/>
-    "Let “{name}” and “{other.name}” share {if words_in(other.forms).size > 1 { "them" } else { "it" }}"
-  </label>
-  if @is_ticked {
-    <input type="hidden" name="allowed[{row}].id" value={other.id}/>
-    <input type="hidden" name="allowed[{row}].name" value={other.name}/>
-    for spelling in other.forms {
-      <input type="hidden" name="allowed[{row}].forms" value={spelling}/>
-    }
-  }
-}
-
 view Proposals(queries: [Card], on.pick: Text) {
   live proposals = without_repeats(
     queries.filter(it => it.status is :waiting).map(it => Text(it.question.proposal))
@@ -200,16 +153,4 @@ view Consequences(queries: [Card]) {
     }
     <GoingBack queries={queries}/>
   </div>
-}
-
-pub view GoingBack(queries: [Card]) {
-  live answered = queries.filter(it => it.status is not :waiting and not it.asker_has_left)
-  live askers = without_repeats(@answered.map(it => it.asker))
-
-  if not @answered.is_empty() {
-    <p>
-      "A change sends {@answered.size.with_noun("query", "queries")} back to "
-      <bdi>{@askers.join(", ")}</bdi> "."
-    </p>
-  }
 }

@@ -8,8 +8,9 @@ import ../../share/blanks { looks_blank }
 import ../../share/term_names
 import ../../src/glossary
 import ../../src/terms { Dossier }
+import ./clashes { Clashes }
+import ./going_back { GoingBack }
 import ./layout { Field }
-import ./ruling_form { Clashes, GoingBack }
 
 pub view TermTools(book_id: Text, dossier: Dossier) {
   live matter = dossier.matter
