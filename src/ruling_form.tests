@@ -45,6 +45,19 @@ test "a box keeps the keyboard when the form follows a ruling, from here or else
   })
 }
 
+test "the keyboard isn't carried from one term's form to another's" {
+  play(() => {
+    desk = Cast()
+    desk.rule("state", "دولة")
+    desk.rule("polity", "دولة", allowed: ["state"])
+    tab = desk.hala.open_tab(desk.term_path("state"))
+    tab.click("polity")
+    tab.focus("Guidance for translators")
+    tab.back()
+    expect tab.texts(css("h1")) == ["state"] and not tab.is_focused("Guidance for translators")
+  })
+}
+
 test "wording that was typed before the change stays, and its first save is stopped" {
   play(() => {
     desk = Cast()

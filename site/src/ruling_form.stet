@@ -4,55 +4,48 @@ import widgets/toasts
 import ../../share/form_lists { forms_of }
 import ../../share/repeats { without_repeats }
 import ../../src/cards { Card }
-import ../../src/terms { Dossier, Matter }
+import ../../src/terms { Dossier }
 import ./clashes { Clashes }
 import ./going_back { GoingBack }
+import ./save_guard { SaveGuard }
 import ./wording { Arabic, NearWarning, WordingField }
-
-const controls = ".ruling :is([name=wording], textarea, footer button)"
 
 pub view RulingForm(book_id: Text, dossier: Dossier) {
   live matter = dossier.matter
   live decision = calls.deciding_on(@matter)
   live is_change = @matter.ruling_number > 0
+  var guard = SaveGuard(@matter)
+
+  // A box follows the ruling in force, unless the editor has put something of their own in it.
+  // These are plain vars, since Stet doesn't put back typing whose handler has changed a record.
   live ruled_wording = dossier.rulings.first()?.wording else ""
   live ruled_forms = dossier.rulings.first()?.extra_forms.join("\n") else ""
   live ruled_guidance = dossier.rulings.first()?.guidance else ""
-  var typed = @ruled_wording
+  var wording = @ruled_wording
   var extra_forms = @ruled_forms
   var guidance = @ruled_guidance
-  live latest_rivals =
-    Server.terms.rivals(book_id, @matter.name, forms_of(@typed, form_lists.in_lines(@extra_forms)))
-  live rivals = calls.keep_previous(@latest_rivals)
-
-  // A box follows the ruling in force, unless the editor has put something of their own in it.
   var has_own_wording = false
   var has_own_forms = false
   var has_own_guidance = false
+  live has_begun = @has_own_wording or @has_own_forms or @has_own_guidance
 
-  // The matter under the last ruling that the editor needs no warning of, because it came before
-  // they began or they've had one. `decision` can't tell: it takes whatever comes with the answer
-  // to any save, such as a restoring, for their own doing.
-  var known = @matter
+  live latest_rivals = Server.terms.rivals(
+    book_id,
+    @matter.name,
+    forms_of(@wording, form_lists.in_lines(@extra_forms)),
+  )
+  live rivals = calls.keep_previous(@latest_rivals)
 
   // Stet puts typing back, as after Back or a reload, only in a form that has the same key. So text
   // that was begun under an earlier ruling is quoted instead, and can't replace this one unwarned.
-  var begun_under = @matter.ruling_number
+  live form_key = (@matter.id, @guard.begun_under)
+  var first_key = @form_key
 
   fn follow_ruling() {
-    if not @has_own_wording { @typed = @ruled_wording }
+    if not @has_own_wording { @wording = @ruled_wording }
     if not @has_own_forms { @extra_forms = @ruled_forms }
     if not @has_own_guidance { @guidance = @ruled_guidance }
-    has_begun = @has_own_wording or @has_own_forms or @has_own_guidance
-    if @matter.ruling_number > @known.ruling_number and not has_begun {
-      // A query may have come too, which is for `decision` to warn of.
-      @known = Matter { ..@matter, waiting_ids: [] }
-      @begun_under = @matter.ruling_number
-
-      // The new key replaces the form's elements.
-      focused = Window.find(controls, "name").find_where(it => it.1) else return
-      Window.focus_match(controls, focused)
-    }
+    if not @has_begun and @guard.is_overtaken_by(@matter) { @guard = SaveGuard.following(@matter) }
   }
 
   task following {
@@ -61,17 +54,23 @@ pub view RulingForm(book_id: Text, dossier: Dossier) {
     follow_ruling()
   }
 
-  // allow(unchecked-edit): The server refuses it if the ruling has changed since `known`.
+  task focusing {
+    run while @form_key != @first_key
+    restart on @form_key
+
+    keep_focus()
+  }
+
+  // allow(unchecked-edit): `SaveGuard.seen` has it refused if the ruling has changed.
   <form
     class="card ruling"
-    key={(@matter.id, @begun_under)}
+    key={@form_key}
     on.submit={
-      is_overtaken = @known.ruling_number < @matter.ruling_number
-      seen = if is_overtaken or @known == @matter { calls.Seen.of(@known) } else { @decision.seen }
-      await Server.terms.rule(book_id, seen, form) catch e {
+      await Server.terms.rule(book_id, @guard.seen(@matter, @decision.seen), form) catch e {
         // This is their warning. After an outage, `matter` may not yet have what it's about.
         if e.code == "changed_elsewhere" {
-          @known = (await Server.terms.one(book_id, @matter.id)).matter
+          latest = await Server.terms.one(book_id, @matter.id)
+          @guard = @guard.warned_of(latest.matter)
         }
 
         fail e
@@ -88,10 +87,10 @@ pub view RulingForm(book_id: Text, dossier: Dossier) {
     <WordingField
       label="Arabic wording"
       name="wording"
-      typed={edit @typed}
+      typed={edit @wording}
       on.input={@has_own_wording = value != @ruled_wording}
     />
-    <Proposals queries={dossier.queries} on.pick={(@typed, @has_own_wording) = (value, true)}/>
+    <Proposals queries={dossier.queries} on.pick={(@wording, @has_own_wording) = (value, true)}/>
     <div>
       <label>
         "Extra forms (up to five, one to a line)"
@@ -125,6 +124,14 @@ pub view RulingForm(book_id: Text, dossier: Dossier) {
       </button>
     </footer>
   </form>
+}
+
+const controls = ".ruling :is([name=wording], textarea, footer button)"
+
+// A new key replaces the form's elements, so this gives the keyboard to the same one of the new.
+fn keep_focus() {
+  focused = Window.find(controls, "name").find_where(it => it.1) else return
+  Window.focus_match(controls, focused)
 }
 
 view Proposals(queries: [Card], on.pick: Text) {
