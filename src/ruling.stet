@@ -6,7 +6,7 @@ import ./access { Member }
 import ./decisions { Decision, checked_extra_forms, has_the_forms_of, has_valid_forms }
 import ./sharing
 import ./state { State }
-import ./term { Form, NewName, Ruling, Wording }
+import ./term { Form, Name, NewName, Ruling, Wording }
 import ./ticks { Tick }
 import ./waiting
 
@@ -94,19 +94,17 @@ pub fn give_again(
   allowed: [Tick],
   now: Moment,
 ) {
+  claim if succeeds { sharing.new_rulings_record_their_pairs(old db, db) }
+
   saved = editor.term(db, term_id)
   restored_from: Int? = if repeat is :restoring(number) { number } else { none }
   new_name: NewName? = if repeat is :respelling(name) { name } else { none }
-  draft = Ruling {
-    ..saved.rulings[(restored_from else saved.ruling_number()) - 1],
-    editor_id: editor.id,
-    given_at: now,
-    respelled_from: if new_name is none { none } else { saved.name },
-    restored_from,
-  }
-
+  respelled_from: Name? = if new_name is none { none } else { saved.name }
+  earlier = saved.rulings[(restored_from else saved.ruling_number()) - 1]
+  draft = Ruling { ..earlier, editor_id: editor.id, given_at: now, respelled_from, restored_from }
   put_in_force(edit db, editor.book_id, term_id, draft, allowed, new_name: new_name)
   waiting.put_off(edit db.queries, editor.key(term_id), saved.ruling_number() + 1)
+  proof sharing.listing_the_sharers_records_every_pair(old db, db, editor.book_id, term_id)
 }
 
 pub spec fn is_ticked(
@@ -143,6 +141,10 @@ fn put_in_force(
   }
 
   claim if succeeds { sharing.records_every_pair(db, book_id, term_id) }
+  claim if succeeds {
+    sharing.in_force(db, book_id, term_id) is some(given)
+      and given.extra_forms.map(it => it.spelling) == draft.extra_forms.map(it => it.spelling)
+  }
 
   is_respelling = new_name is not none
   var ruled = db.terms.get((book_id, term_id)) else fail calls.not_found()
@@ -168,11 +170,11 @@ fn with_its_pairs(
   is_respelling: Bool,
 ) -> Ruling {
   claim if succeeds {
-    result.wording == draft.wording
-      and result.guidance == draft.guidance
+    result == Ruling { ..draft, shares_with: result.shares_with, extra_forms: result.extra_forms }
       and result.extra_forms.map(it => it.spelling) == draft.extra_forms.map(it => it.spelling)
   }
 
+  claim if is_ticked(db, book_id, term_id, draft, allowed) { succeeds }
   claim if succeeds { sharing.lists_its_sharers(db, book_id, term_id, result) }
   claim if succeeds {
     has_leave(db, book_id, term_id, result.wording, result.shares_with, allowed)
