@@ -1,8 +1,28 @@
 # The Translators' Term Desk
 
-A query desk for Arabic translators who share a long book. A translator quotes a sentence and proposes wording for a term, and the editor rules. The desk warns when two terms would land on one Arabic word, whatever their vowel marks or stretching, and lets them share it only if the editor ticks that pair. A ruling may have up to five extra forms, such as a plural, and every one is compared. The editor can restore an earlier ruling, which gives it again as a new one. When a ruling changes, or its term is respelled, every answered query about the term goes back to its asker's desk to be confirmed, with each wording to take out and any reply that the editor gave. The editor keeps private notes, and the team can search or download the glossary.
+This is a query desk for Arabic translators who share a long book. A translator quotes a sentence and proposes wording for a term, and the book's editor rules on it. The desk warns when two terms would land on one Arabic word, whatever their vowel marks or stretching, and lets them share it only if the editor ticks that pair. When a ruling changes, everyone who asked about the term gets their query back to confirm.
 
-Near words, such as دولة and الدولة, bring a milder warning, and the editor's desk lists each such pair of terms, with its near forms marked, until it's accepted. Two different words are near if they match once:
+The editor also keeps private notes, and the team can search or download the glossary. The screens are in English, and news arrives on the desk and not by mail. NOTES.md has the finer rules.
+
+## Try it
+You need Stet, and Node 22.15 or later. Run this in the project's folder:
+
+    ADMIN_EMAIL=you@example.com ADMIN_PASSWORD=a-long-password stet run --watch
+
+Open http://127.0.0.1:8081, and sign in with that address and password. You're an admin, so you can edit a book too. Use a private window for the translator, so that you can both stay signed in.
+
+1. **Open a book.** Press "New book", type the title `The Long Nation`, and press "Open the book". Its Team screen opens.
+2. **Add a translator.** In the private window, open the same address and press "Create an account". Type `rami@example.com`, the name `Rami` and a password, and press "Join". The terminal prints the mail that it would send, so type the code from there and press "Join" again. In your own window, type Rami's address under "Add a translator", and press "Add to the team".
+3. **Send a query.** As Rami, open the book and press "Ask". Type the term `science`, the sentence `History is not a science.` and the proposal `عِلْم`. Press "Send to the editor".
+4. **Rule on it.** In your own window, press "Desk" and then "Rule on it". Press عِلْم beside "Use a proposal", and then "Give the ruling". Rami's query now says "Ruling to confirm", and he presses "Confirm".
+5. **Meet a clash.** Press "Glossary" and then "Add a term". Type `flag`, and press "Go on to the ruling". Type the wording `عَلَم`. The desk warns "This word is taken", since only its vowel marks differ from those of "science", and it refuses the ruling as it stands. Tick "Let “flag” and “science” share it", and press "Give the ruling".
+6. **Change a ruling.** Follow the link to "science". Replace its wording with `معرفة`, and press "Change the ruling".
+7. **Confirm the change.** Rami's query now says "Correction to confirm", with عِلْم under "Was ruled" and معرفة under "Now ruled". His earlier confirmation doesn't count for it. He corrects his pages and presses "Confirm", and the glossary shows the term as "Settled".
+
+A ruling can also have guidance, and up to five extra forms, such as a plural, all of which are compared. On a term's screen, the editor can uphold its ruling for a new query, refile a query under another term, respell the term, or restore an earlier ruling. Under People, an admin invites editors and translators, and can demote or disable any other admin.
+
+## Near words and names
+Near words, such as دولة and الدولة, bring a milder warning, and the editor's desk lists each such pair of terms until it's accepted. Two different words are near if they match once:
 1. Punctuation counts as a space.
 2. أ, إ and آ count as ا, both ؤ and ئ as ء, ة as ه, and ى as ي.
 3. ال is dropped from the start of each word, repeatedly, so long as two letters remain.
@@ -16,86 +36,62 @@ A term's name is kept as it's typed. Two names are one term if they differ only 
 
 **Nothing else is guessed there either,** so "nation state" and "nation-state" are two terms, as are "peoples will" and "people's will".
 
-The screens are in English, and news arrives on the desk and not by mail. NOTES.md has the rules and the open questions.
-
-## Starting it
-
-    ADMIN_EMAIL=you@example.com ADMIN_PASSWORD=a-long-password stet run --watch
-
-That needs Node 22.15 or later. Open http://127.0.0.1:8081 and sign in. Invite editors and translators under People, and `stet run` prints the mail that it would send. An editor or an admin then opens a book, and adds its translators under Team. Any admin can demote or disable the others.
-
-To check it, run `stet prove --thorough` and `stet test --thorough --scripts`. After changing a saved type, run `stet accept`.
+## Limits that you may meet
+- Some spellings of one word bring no warning at all: شاطئ and شاطىء, قارئ and the same word with a hamza mark typed after ى, شيئا and شيـٔا, and هيئة and a PDF's ھيئة.
+- Nor do لاوعي and لا وعي, or القرن ٢٠ and القرن 20. Two forms on one line, such as "دولة / دول", are compared as one phrase.
+- مستشفى and a Persian keyboard's مستشفی look the same, but are only near, so they need no tick.
+- After another tab has ruled on a term, the first try at restoring is refused, even if your screen shows that ruling. The second works.
+- The download puts an apostrophe before text that starts with a hyphen or an equals sign, such as "-ism", so that a spreadsheet won't run it.
+- One very long name can push the glossary's Arabic out of sight, until you scroll the table sideways.
+- The desk and the glossary don't wait for a translator who has left the book, so a term can show "Settled" while their pages have the old wording.
+- A translator isn't told that their query was refiled, and it shows only its new term.
+- Your note on a term with no ruling and no query is lost if the book's next editor removes that term.
+- "Your notes" isn't paged, and takes some 7 seconds to open with 2,000 notes.
+- Any editor can rename a translator who hasn't yet accepted an invitation, by inviting that address again under another name.
+- Inviting an editor again makes them a translator, with no warning, unless the admin chooses their role again.
+- If the mail relay refuses an invitation, inviting still succeeds, and only the server's log says so.
+- Two people with one name look the same on the Team screen and under "Hand over", and nobody can change their name once they've joined.
 
 ## What's proved
-These limits apply to every rule below:
-- The proofs are about the server. **What the screens and the download show, and what the page sends, is only tested.** That includes which ruling a Restore button stands for, and whether a box was really ticked.
-- **That outsiders can't read a book is only tested.** The check of membership is proved, but not that each read makes it.
-- The proofs take the code's own word for which names count as one, which words are near, and what looks blank. They do the same for which spellings are one word, apart from the rule about marks below. Those comparisons are only tested.
-- They take Stet's store and sign-in on trust, and say nothing of a call that crashes.
+The proofs are about the server. They take Stet's store and sign-in on trust, and say nothing of a call that crashes, or of rows that another release saved. Apart from the rule about marks, they take the code's own word for which spellings are one word, which are near, which names count as one, and what looks blank.
 
-### For every change to the data, even by code that's added later
-These are in src/state.stet, rules.stet and sharing.stet.
-- Starting from an empty server, two of a book's terms never share a word, in any of their forms, unless a ruling records that the pair is allowed that word. A new ruling has to record each of its pairs itself.
-- Two forms are one word if they differ only in vowel marks, Quranic signs or stretching, however many each has. The madda is only tested.
-- Only a book's editor rules or changes its team, and not once they're demoted. A ruling is never edited or erased.
-- A term that has a ruling only takes another name along with a new ruling.
-- No term takes a name that another in its book has. Two that an earlier release saved under one name can stay.
-- Only its asker confirms a query, while they're on the book and once it's answered. They can only confirm the ruling in force, and an answered query's confirmation is never erased.
-- A translator's sentence, proposal and reasoning are never rewritten, and an answered query is never removed. Nor is its reply changed.
-- Only a book's editor accepts a near pair, or takes that back. An acceptance ends for good when either term takes another name or its forms change, and no other change to a term ends it.
-- Only its writer changes a note, and only an admin hands a book over.
-- Only an admin disables or enables an account, or deletes a disabled invitation (src/main.stet and people.stet).
-- Nobody's name is deleted while they're on a book.
+These hold for every change to the data, even by code that's added later:
+- Starting from an empty server, two of a book's terms never share a word, in any form, unless a ruling records that the pair is allowed it. Vowel marks, Quranic signs and stretching never hide such a word.
+- Only a book's editor rules, chooses its team, or accepts a near pair. An acceptance ends for good when either term takes another name or its forms change.
+- A ruling is never edited or erased. A ruled term only takes another name along with a new ruling, and no term takes a name that another in its book has.
+- Only its asker confirms a query, and only the ruling in force. What they asked is never rewritten, and an answered query keeps its reply and is never removed.
+- Only its writer changes a note. Only an admin hands a book over, or disables or enables an account. Nobody's name is deleted while they're on a book.
 - No new name, title or quoted sentence looks blank.
 
-### For the calls that the server has today
-A new call needs claims of its own. A *tick* is the editor's leave to share a word, and only counts for that word and that very term, under its present name.
+These hold for the calls that the server has today:
+- A ruling is saved with the wording, forms and guidance that were sent, and a query with its proposal. Restoring and respelling copy the earlier ruling's forms and guidance exactly.
+- A term shares a word with another only if the editor ticked that pair for that word, or the two still shared it by permission. For a respelling, only a tick will do.
+- A new ruling starts with no query confirmed. A typed one answers the term's waiting queries, and a restored or respelled one leaves them waiting.
+- A confirmation is saved for the ruling that its asker was shown. Until they confirm the latest one, their answered query belongs under "To confirm".
+- An answer has the wording in force and the editor's reply. It lists just the other wordings from the ruling that its asker last confirmed onward, or else from the one that answered them.
+- The list of near pairs has just those that aren't accepted as they now stand, and only the editor is sent it. Accepting one allows no word.
+- Valid work isn't refused: a translator's query, an asker's confirmation of the latest ruling, and the editor's new wording, restoring or acceptance, from an up-to-date screen and with its pairs ticked.
+- Just one function opens a note, and only for its writer. Someone else's note changes no reply to the calls that src/privacy.stet lists.
+- The check of membership passes just a book's editor, unless they've been demoted, and its translators.
 
-- **Ruling** saves the wording, the extra forms and the guidance as they were sent, and changes no other term and no query.
-  - There are at most five extra forms, and no form is repeated. Splitting their box into lines, without the blank ones, is only tested.
-  - The term shares a word with another only if that was ticked, or the two already shared it by permission.
-  - From an up-to-date screen, new wording is accepted once its forms are valid and their pairs are ticked. That a change to just the extra forms or the guidance is accepted is only tested.
-- **Restoring** adds one ruling, with exactly the forms and guidance of the chosen one, in order. It records which that was, who restored it and when. The term keeps its name.
-  - It's only accepted from the book's editor, if the term still has the name and the latest ruling that they saw, and if the chosen ruling differs from that one. It's then accepted once its pairs are ticked.
-  - The term shares a word with another only if that was ticked, or the two still shared it by permission.
-- **Respelling** a term that has a ruling adds one ruling, with the same forms and guidance, and records the earlier name. If the term has no ruling, or the two names count as one, it adds none.
-  - That ruling is only saved if every word that the term shares is ticked afresh, for each term that shares it.
-  - That a respelling is accepted, and gives the term the name that was typed, is only tested.
-- **Any new ruling,** whether typed, restored or respelled, starts with no query confirmed. A typed one answers all of the term's waiting queries. The other two leave those waiting, and change no other query or term.
-- **Asking** is accepted from the book's translators and nobody else, unless the sentence looks blank. It adds one query, with its proposal as it was sent.
-- **Confirming** is accepted just when the asker, who is still on the book, confirms the latest ruling, and their query has been answered. What's saved is the ruling that they confirmed, and never a later one.
-- **An asker's desk** files their answered query under "To confirm" just until they've confirmed the latest ruling. Finding their queries, and counting them, is only tested.
-- **An answer** has the wording in force, and lists just the other wordings from the ruling that its asker last confirmed onward, or else from the one that answered them. It has the editor's reply, and says which ruling answered the query if another has followed. The list's order, that it has no repeats, and putting the answer on its query's card are only tested.
-- **Upholding** saves the reply as it was sent, with the number of the ruling in force. That it's accepted is only tested.
-- **Looking up a name** finds a term of that name whenever the book has one. Which it finds of two that an earlier release saved is only tested.
-- **The list of near pairs** has every near pair that isn't accepted as it now stands, and nothing else (src/near_rule.stet). A desk sends the list and its count to nobody but the book's editor. Counting, paging and marking it are only tested.
-- **Accepting** succeeds just when the book's editor sends a near pair whose names and forms haven't changed since they saw it. It accepts that pair alone, and changes no term and no query, so it allows no word. A pair that's taken back is no longer accepted.
-- **Private notes** are opened by just one function, and only for their writer. The replies to the calls below don't even tell anyone else that a note exists (src/privacy.stet). For other calls, including ruling, restoring, listing one's notes and the download, that's only tested.
-  - No note changes what anyone gets from the list of books, a book, its team, its glossary, a desk, a term, or the warning of a clash or a near word.
-  - Someone else's note doesn't change the reply when one asks, withdraws, confirms, upholds, refiles, respells, removes a term, accepts a near pair or takes that back, or reads or saves one's own note.
-- **The check of membership** passes just a book's editor and its translators. The editor is the person whom the book names, unless they've been demoted.
-
-## What's checked as it runs
-- Each change is checked against the rules in src/rules.stet, and isn't saved if it breaks one. For the rule that only staff set someone else's name, that check is all there is.
-- Rows that another release saved are outside the proofs. A release whose checks differ tests them as it starts, for shared words and for queries that a ruling wouldn't reach.
+Each change is also checked against src/rules.stet as it's saved. For the rule that only staff set someone else's name, that check is all there is. A release whose checks differ tests the saved rows as it starts, for shared words and for queries that a ruling wouldn't reach.
 
 ## What's only tested
-- That the list of marks is complete, by comparing it with Unicode's tables. That different letters make different words, and the handling of hamzas, maddas, invisible characters and pasted text.
-- Which spellings of a name are one term and which are two, and that a query is filed under the term that it names.
-- That every read of a book checks membership, so that books are kept apart.
-- That no other route, and nothing that a call saves, gives a note away to a translator, an admin or the book's next editor. How long a reply takes isn't checked.
-- Which terms and forms a warning names, that an acceptance quiets it, and which accepted pairs a term's screen names.
-- Which dropped forms and earlier names a returned query shows, the names in a term's history, and what a search finds.
-- That the ruling form follows a new ruling, warns of one that came after the editor began, and keeps their typing through a refiling.
-- That a desk has all of its queries, that deleting an account deletes its name, that a ruling is refused if a query has come in unseen, and everything that the page shows or sends, including its warnings, counts and ticks, and the glossary's right edge.
-- Old screens, races, a lost reply and restarts. src/races.tests runs each race some 200 times.
-
-src/model.tests plays generated days, on which people ask, rule, restore, respell, accept near pairs, confirm, uphold, refile, withdraw, change the team and hand the book over, and compares everyone's desk with a plain model after each step. test/long_book.py runs 1,000 terms and 3,000 queries through the built server, and respells a term that has 99 pairs and 3,000 more. It then fills a book with terms of six forms, and 44,850 near pairs. In each book it restores a ruling that has 99 pairs. test/old_books.py opens books that were saved before there were extra forms, and restores one of their rulings. src/namesakes.tests opens one that has both "people's will" and "people’s will".
+- **Everything that the screens and the download show, and that the page sends, is only tested.** That includes the warnings, whether a box was really ticked, which ruling a Restore button stands for, and when the ruling form stops a save.
+- **That outsiders can't read a book is only tested,** since nothing proves that each read checks membership.
+- So is a note's secrecy in the other calls, such as ruling, restoring, listing notes and the download. How long a reply takes isn't checked at all.
+- So are the comparisons that the proofs take on trust, the madda, and splitting the extra forms into lines.
+- So are finding, ordering and counting a desk's queries and near pairs, putting an answer on its query, a returned query's dropped forms and earlier names, and what a search finds.
+- That a respelling, an upholding, or a change to just the extra forms or the guidance is accepted is only tested. So is refusing a ruling when a query has come in unseen.
+- Races, lost replies and restarts are tested in simulation, and src/model.tests compares generated days with a plain model. The scripts in test/ run a book of 1,000 terms through the built server, and open books from an earlier release.
 
 ## The code
-- share/arabic.stet says when two spellings are one word, nearness.stet when two words are near, term_names.stet when two names are one term, and blanks.stet when a name looks blank.
-- In src/, book, term and query.stet are the saved rows, access.stet says who may do what, ruling.stet gives a ruling, respelling.stet gives it again under another name, and terms.stet restores an earlier one. sharing.stet, near_rule.stet and privacy.stet are only for proofs. The files that routes.stet lists are what the page calls.
-- site/src/ has a file for each screen, starting from app.stet.
+To check it, run `stet prove --thorough` and `stet test --thorough --scripts`. After changing a saved type, run `stet accept`. AGENTS.md says how to work here.
+
+- share/ has what the page and the server both use, such as when two spellings are one word, two words are near, or two names are one term.
+- src/ is the server. book, term and query.stet are the saved rows, and access.stet says who may do what. ruling.stet puts every ruling in force, with the help of decisions, ticks and waiting.stet, and rival.stet finds the terms to warn of. The files that routes.stet lists are what the page calls. sharing.stet, near_rule.stet and privacy.stet are only for proofs.
+- site/src/ has a file for each screen, starting from app.stet. save_guard.stet says when the ruling form stops a save.
+- Each .tests file is named for the rule or the module that it tests. src/readme.tests follows the steps above.
 
 The page uses Stet's look, data table, pagination, tabs, dialogs, toasts, menus, combobox, avatars and icons. It leaves out diff_view, since a ruling is a word or two and reads better whole, and panes, since the two columns of a term's screen have to stack on a phone. Its buttons are labeled and its commands are few, so there are no tooltips or shortcuts.
 
