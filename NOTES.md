@@ -45,7 +45,7 @@ None.
 - Near words need no tick and stop nothing. Their warning comes as someone types a proposal or a ruling, and on a waiting query, even between terms that also share a word.
 - Two terms that have near forms, and share no word, are a near pair. The editor's list shows all of their forms, and marks the near ones by more than color.
 - Accepting a pair takes it off the list, and quiets the warning between its exact spellings. It adds no ruling and sends nothing back. The whole team sees it named on both terms' screens, where the editor can take it back.
-- An acceptance ends for good when either term takes another name, or its forms change at all, even in their order, and no restoring brings it back. Accepting or taking back from a screen older than such a change is refused. New guidance, a name's capitals or spacing, or a new editor does neither.
+- An acceptance ends for good when either term takes another name, or its forms change at all, even in their order, and no restoring brings it back. Accepting or taking back from a screen older than such a change is refused. New guidance, a respelling that counts as the same name, or a new editor does neither.
 
 ### New rulings, and what they send back
 - A new vowel mark, new guidance, adding, dropping or reordering forms, a restoring, and giving a ruled term another name each make a new ruling. Every answered query then goes back, whichever ruling its asker had confirmed, and the editor is first told whose. Typing or restoring exactly the ruling in force is refused.
@@ -57,7 +57,7 @@ None.
 ### Queries
 - A query about a term that has a ruling still waits for the editor. They may uphold the ruling for it, which leaves other confirmations alone, or refile it under another term.
 - The editor can't dismiss a query, and there's no limit on asking. One that was sent in error waits until it's withdrawn or ruled on, even if its asker has left.
-- Each query is confirmed separately.
+- A first ruling needs confirming too, and each query is confirmed separately.
 - A returned query lists what its term has had from the ruling that its asker last confirmed onward, or else from the one that answered them:
   - under "Was ruled", each wording but the exact one in force, once and oldest first;
   - under "Dropped", each extra form whose exact spelling is no longer among the term's forms;

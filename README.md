@@ -17,7 +17,7 @@ Open http://127.0.0.1:8081, and sign in with that address and password. You're a
 4. **Rule on it.** In your own window, press "Desk" and then "Rule on it". Press عِلْم beside "Use a proposal", and then "Give the ruling". Rami's query now says "Ruling to confirm", and he presses "Confirm".
 5. **Meet a clash.** Press "Glossary" and then "Add a term". Type `flag`, and press "Go on to the ruling". Type the wording `عَلَم`. The desk warns "This word is taken", since only its vowel marks differ from those of "science", and it refuses the ruling as it stands. Tick "Let “flag” and “science” share it", and press "Give the ruling".
 6. **Change a ruling.** Follow the link to "science". Replace its wording with `معرفة`, and press "Change the ruling".
-7. **Confirm the change.** Rami's query now says "Correction to confirm", with عِلْم under "Was ruled" and معرفة under "Now ruled". His earlier confirmation doesn't count for it. He corrects his pages and presses "Confirm", and the glossary shows the term as "Settled".
+7. **Confirm the change.** Rami's query now says "Correction to confirm", with عِلْم under "Was ruled" and معرفة under "Now ruled". His earlier confirmation doesn't count for it. He corrects his pages and presses "Confirm". Since the ruling changed while he had it open, the desk stops him once to make sure that he has read it. He presses again, and the glossary shows the term as "Settled".
 
 A ruling can also have guidance, and up to five extra forms, such as a plural, all of which are compared. On a term's screen, the editor can uphold its ruling for a new query, refile a query under another term, respell the term, or restore an earlier ruling. Under People, an admin invites editors and translators, and can demote or disable any other admin.
 

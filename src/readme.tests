@@ -49,6 +49,8 @@ test "a newcomer can follow the README's example" with scenarios, test_tabs {
     editor.click("Go on to the ruling")
     editor.type("Arabic wording", "عَلَم")
     expect editor.is_visible("This word is taken")
+    editor.click("Give the ruling")
+    expect editor.has_text(css("aside"), "“science” already has this word")
     editor.click("Let “flag” and “science” share it")
     editor.click("Give the ruling")
 
@@ -61,6 +63,8 @@ test "a newcomer can follow the README's example" with scenarios, test_tabs {
     expect rami.texts(css(".query .badge")) == ["Correction to confirm"]
     expect rami.texts(css(".wordings dt")) == ["Proposed", "Was ruled", "Now ruled"]
     expect rami.texts(css(".wordings dd")) == ["عِلْم", "عِلْم", "معرفة"]
+    rami.click("Confirm science")
+    expect rami.has_text(css("body"), "has changed since")
     rami.click("Confirm science")
     expect rami.texts(css(".query .badge")) == ["Confirmed"]
     rami.click("Glossary")
