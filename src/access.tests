@@ -134,7 +134,8 @@ fn use_each_route(desk: Cast, name: Str) {
   rami.send(Server.queries.withdraw(book, desk.seen(rami, "slip").value.query_id))
   desk.ask(rami, "slip", "معرفة")
   desk.ask(rami, science, "دراية")
-  desk.uphold(rami, science, reply: "{name}'s reply")
+  upholding = desk.upholding(rami, science, reply: "{name}'s reply")
   _ = hala.send(Server.queries.refile(book, desk.seen(rami, "slip"), science))
+  hala.send(upholding)
   hala.send(Server.glossary.remove(book, desk.term_id("slip"), calls.Seen.of("slip")))
 }
