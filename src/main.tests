@@ -1,6 +1,7 @@
 // Scenes run the real main on a simulated network, disk and clock.
 import server/scenarios
 import ./account { joined }  // so that stet eval has it
+import ./cast { Cast }       // so that stet eval has it
 
 // Starts the server and runs a scene. For `stet eval` to use it, it has to take nothing else.
 pub fn play(scene: fn()) { play_on([], scene) }
